@@ -1,0 +1,47 @@
+# Notes
+
+## Open questions
+The brief doesn't settle these. Each says what the app does today.
+
+- **When are a month's hours earned?** All at once on the 1st, before any leave on that day. So only the balance at the end of a month decides what the ceiling swallows.
+- **May a supervisor see balances?** Only those of the people who report to them, since they need those to decide. Admins see everyone's.
+- **Does a waiting request hold hours?** No. Only accepted leave counts, so of two requests that don't fit together, the first to be accepted wins.
+- **Can a request be accepted late?** Not once its first day has passed, since the person may have come to work. If they did stay away, an admin corrects the balance.
+- **May an admin set their own allowance?** Yes, or a workplace with one admin couldn't start. Each correction shows who made it.
+
+## Rules that always hold
+Who may see and do what:
+
+| Who | Sees | Does |
+|-|-|-|
+| A visitor | Nothing | Joins or signs in |
+| A newcomer | Their own name | Waits for an admin to set up their leave |
+| An employee | Their own balance and requests, and the holidays | Requests, withdraws and cancels their own leave |
+| A supervisor | Also the balances and requests of those who report to them | Accepts or returns those requests |
+| An admin | Everyone's balances, requests and accounts | Decides for anyone else. Sets allowances, supervisors, roles, holidays and the time zone |
+
+1. Nobody's balance is below zero on any date, however far ahead. Whatever would cause that is refused: accepting a request, a lower allowance, a correction, or removing a holiday.
+2. Earning never lifts a balance above the ceiling, and the ceiling never takes hours that someone already has.
+3. The most that someone is told they could take is exact: that much fits, and any more doesn't.
+4. Canceling leave never lowers a balance. The ceiling's effect is worked out again from that month on, so not every hour may come back for good.
+5. An employee learns nothing about anyone else's balance or requests.
+6. Nobody accepts or returns their own request, not even an admin.
+7. Only a person's own supervisor, or an admin, decides their requests.
+8. Nobody requests, withdraws or cancels leave in someone else's name.
+9. Leave is requested for today or later, and ends at most a year from today.
+10. Nobody is charged twice for one day.
+11. Leave that has been taken, which includes today's, can't be canceled.
+12. Only an admin changes an allowance, a supervisor, the holidays or the time zone.
+
+## Other rules that a user would notice
+- Hours are counted to a hundredth.
+- An opening balance includes the hours of the month in which it's set, so earning starts on the next 1st. It may be above the ceiling.
+- A new monthly rate or ceiling applies from the next 1st, and earlier months keep theirs.
+- A correction needs a reason, counts from the start of the month in which it's made, and isn't limited by the ceiling. It's undone by another correction.
+- A request costs the hours of each working day in it, apart from holidays. It may ask for only part of each day. It keeps its cost if the person's working week changes later.
+- A request that doesn't fit beside accepted leave can't be sent. Nor can one that shares a working day with another that's waiting or accepted.
+- Returning a request needs a reason. A withdrawn request is deleted, and returned and canceled ones stay on record.
+- Canceling leave that has begun gives back the days after today.
+- Holidays can be added or removed only for days after today. Adding one gives that day back to everyone who had booked it, and removing it charges them again.
+- "Today" is the date in the workplace's time zone, which is UTC until an admin sets it.
+- Someone whose account is disabled keeps their records, but is left out of the team's lists.
