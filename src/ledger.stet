@@ -1,0 +1,5 @@
+// All that's saved about one person's leave. No balance is saved: it's worked out from this each
+// time, so it can't fall behind when leave is canceled.
+import ../share/allowance { Allowance }
+
+pub data Ledger { allowance: Allowance }
