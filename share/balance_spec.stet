@@ -1,0 +1,65 @@
+// What a balance is, written from the brief. None of this runs. plan.stet is proved to agree with
+// it, so the two must stay apart, however alike they look.
+import ./allowance { Terms }
+import ./hours { Hours }
+import ./months { month_of }
+import ./plan { Plan }
+
+// The balance at the end of one day of a month. Day 31 is the end of any month.
+pub spec fn balance(plan: Plan, month: Int, day: Int) -> Hours {
+  given = plan.allowance
+  if month < given.first_month() { return given.opening }
+  start = if month == given.first_month() {
+    given.opening
+  } else {
+    after_earning(balance(plan, month - 1, 31), given.terms_in(month))
+  }
+
+  start + corrected(plan, month) - taken(plan, month, day)
+}
+
+pub spec fn after_earning(before: Hours, terms: Terms) -> Hours {
+  if before >= terms.ceiling { before } else { min(before + terms.monthly, terms.ceiling) }
+}
+
+pub spec fn corrected(plan: Plan, month: Int) -> Hours {
+  plan.allowance.corrections.sum(it => if month_of(it.date) == month { it.hours } else { 0 })
+}
+
+pub spec fn taken(plan: Plan, month: Int, day: Int) -> Hours {
+  plan.leave.sum(it => if month_of(it.date) == month and it.date.day <= day { it.hours } else { 0 })
+}
+
+// This has no horizon: it covers every day of every month.
+pub spec fn never_negative(plan: Plan) -> Bool {
+  every month: Int {
+    every day: Int { balance(plan, month, day) >= 0 }
+  }
+}
+
+pub spec fn is_quiet_after(plan: Plan, month: Int) -> Bool {
+  (every it in plan.leave { month_of(it.date) <= month })
+    and (every it in plan.allowance.corrections { month_of(it.date) <= month })
+}
+
+pub proof fn month_ends_decide(plan: Plan, last: Int) {
+  require is_quiet_after(plan, last)
+  claim never_negative(plan)
+    == (every month in plan.allowance.first_month()..=last { balance(plan, month, 31) >= 0 })
+
+  if every month in plan.allowance.first_month()..=last { balance(plan, month, 31) >= 0 } {
+    prove every month: Int {
+      every day: Int { balance(plan, month, day) >= 0 }
+    } by {
+      day_is_covered(plan, last, month, day)
+    }
+  }
+}
+
+proof fn day_is_covered(plan: Plan, last: Int, month: Int, day: Int) {
+  require is_quiet_after(plan, last)
+  require every busy in plan.allowance.first_month()..=last { balance(plan, busy, 31) >= 0 }
+  claim balance(plan, month, day) >= 0
+
+  if month > plan.allowance.first_month() { day_is_covered(plan, last, month - 1, 31) }
+}
