@@ -62,6 +62,11 @@ pub fn Plan.statement(self, last_month: Int) -> List<Month> {
     line.number == @allowance.first_month() + i and line.closing == balance(self, line.number, 31)
   }
 
+  claim every line in result {
+    line.taken == balance_spec.taken(self, line.number, 31)
+      and line.corrected == balance_spec.corrected(self, line.number)
+  }
+
   var lines = List<Month>()
   for number in @allowance.first_month()..=last_month {
     lines.push(@month(number, lines.last()?.closing else @allowance.opening))
@@ -80,7 +85,7 @@ pub fn Plan.balance_on(self, date: Date) -> Hours {
 }
 
 // After this month, nothing is taken or corrected.
-fn Plan.last_busy_month(self) -> Int {
+pub fn Plan.last_busy_month(self) -> Int {
   claim result >= @allowance.first_month() and balance_spec.is_quiet_after(self, result)
 
   var last = @allowance.first_month()
