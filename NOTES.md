@@ -45,3 +45,4 @@ Who may see and do what:
 - Holidays can be added or removed only for days after today. Adding one gives that day back to everyone who had booked it, and removing it charges them again.
 - "Today" is the date in the workplace's time zone, which is UTC until an admin sets it.
 - Someone whose account is disabled keeps their records, but is left out of the team's lists.
+- If a supervisor is made an employee or is disabled, their team has no supervisor until an admin names one, and the admins decide for them.

@@ -1,16 +1,32 @@
 // Who may see and do what. Queries and mutations get their ledgers from these functions, and don't
 // test the user themselves.
+import calls
 import server/backend { User }
 import server/private_rows
 import ./ledger { Ledger }
 import ./roles { Role }
 import ./state { State }
 
-// This is the only way into a saved ledger. It gives none if the user may not see it.
-pub fn find_ledger(db: State, user: User, person_id: Str) -> Ledger? {
-  claim if result is not none { person_id == user.id or user.role >= Role.admin.rank() }
+// Whether the user decides this person's requests.
+pub fn oversees(db: State, user: User, person_id: Str) -> Bool {
+  if person_id == user.id { return false }
+  user.role >= Role.admin.rank()
+    or (user.role >= Role.supervisor.rank() and db.supervisors.get(person_id) == user.id)
+}
 
-  if person_id != user.id and user.role < Role.admin.rank() { return none }
+// This is an export's only way into a saved ledger. It gives none if the user may not see it.
+pub fn find_ledger(db: State, user: User, person_id: Str) -> Ledger? {
+  claim if result is not none and person_id != user.id {
+    user.role >= Role.admin.rank()
+      or (user.role > Role.employee.rank() and db.supervisors.row(person_id) == user.id)
+  }
+
+  if person_id != user.id and not oversees(db, user, person_id) { return none }
   stored = try db.ledgers.get(person_id)
   stored.read(private_rows.read_as(person_id))
+}
+
+// The refusal is the same whether or not there's such a person.
+pub fn ledger_of(db: State, user: User, person_id: Str) -> Ledger {
+  find_ledger(db, user, person_id) else fail calls.not_found("That person isn't on your team.")
 }

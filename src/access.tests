@@ -3,6 +3,7 @@ import server/scenarios { anonymous }
 import server/two_worlds
 import ./account { joined, signed_in }
 import ./main { play }
+import ./office { hire }
 import ./people { invited }
 
 // This fails if a user can see or change what's another's, or use what's only for admins. It finds
@@ -30,20 +31,21 @@ test "only admins can tell what a member's email address is" with scenarios {
   })
 }
 
-const only_for_admins = "/_calls/people/* /_calls/allowances/*"
+const only_for_admins: List<Text> = [
+  "/_calls/people/*", "/_calls/allowances/*", "/_calls/workplace/*",
+]
 
-// This is called for each of two users, on one server. If the test can't make an export work, it
-// prints a line to add here, and a release waits for that.
+// This is called for each of two teams, on one server.
 fn set_up_users(name: Str) -> Customer {
-  (user, signed_out, admin) = (joined(name), joined("old-{name}"), signed_in("admin"))
+  (signed_out, admin) = (joined("old-{name}"), signed_in("admin"))
   expect signed_out.post("/_calls/sign_out", "").status() == 204
-  ((boss, _), (leaver, leaver_id)) =
-    (invited("boss-{name}", :supervisor), invited("left-{name}", :admin))
+  (boss, leaver) = (hire("boss-{name}", :supervisor), hire("left-{name}", :admin))
+  worker = hire(name, boss: boss.id)
   Customer {
-    people: [user],
-    staff: [copy admin, copy boss],  // They may see every user's data.
-    staff_only: ["/_calls/people/*", "/_calls/allowances/*"],
-    refused: [(signed_out, "/_calls/account/my_name"), (boss, only_for_admins)],
-    leavers: [(leaver, admin.new_call(Server.people.set_disabled(leaver_id, true)))],
+    people: [boss.client, worker.client],
+    staff: [copy admin],
+    staff_only: only_for_admins,
+    refused: [(signed_out, "/_calls/account/my_name")],
+    leavers: [(leaver.client, admin.new_call(Server.people.set_disabled(leaver.id, true)))],
   }
 }

@@ -1,5 +1,7 @@
 // What the server saves, and the rules that it follows. Rows are held in memory, and each change is
 // synced to a log on disk before the reply is sent.
+import time { Date }
+import tzdata
 import server/members
 import server/private_rows { Private }
 import server/saved_state
@@ -15,9 +17,20 @@ pub type State {
   // By user id. Show these to others, and not email addresses.
   pub names: store.Table<Text, UserName> = store.Table(),
   pub ledgers: store.Table<Text, Private<Ledger>> = store.Table(),  // by user id
+  // from a user's id to their supervisor's
+  pub supervisors: store.Table<Text, Text> = store.Table(),
+  pub zone: Text = "UTC",
 }
 
 pub State is store.Tables
+
+pub fn State.today(self, now: Moment) -> Date {
+  tzdata.load(@zone)?.to_local(now).date else panic("only a known time zone is saved")
+}
+
+pub fn State.put_ledger(edit self, person_id: Str, take changed: Ledger) {
+  @ledgers.put(person_id, Private(person_id, changed))
+}
 
 pub const database = saved_state.Database<State>.new()
 
@@ -40,7 +53,7 @@ pub State is saved_state.Stored {
   // This runs after every change, whichever mutation, job or sign-up made it. If a rule is broken,
   // nothing is saved.
   fn rules(before: State, after: State, edit tx: saved_state.Tx) {
-    State { names, ledgers } = after
+    State { names, ledgers, supervisors, zone } = after
     is_admin = tx.role >= Role.admin.rank()
 
     only_own_name = names.all_changes(before.names, (member_id, _, _) => member_id == tx.user_id)
@@ -48,5 +61,9 @@ pub State is saved_state.Stored {
 
     same_allowances = ledgers.all_changes(before.ledgers, (_, _, _) => false)
     tx.guard_rule("only an admin changes an allowance", same_allowances or is_admin)
+
+    same_workplace =
+      zone == before.zone and supervisors.all_changes(before.supervisors, (_, _, _) => false)
+    tx.guard_rule("only an admin changes the workplace", same_workplace or is_admin)
   }
 }

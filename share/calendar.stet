@@ -1,0 +1,43 @@
+// Which days cost leave: those that someone works, apart from holidays.
+import time { Date }
+import ./hours { Hours }
+import ./plan { DayHours, DayOff }
+
+pub type WorkHours = Hours where 0 <= it <= 24, "Enter from 0 to 24."
+
+pub data Week {
+  monday: WorkHours = 8,
+  tuesday: WorkHours = 8,
+  wednesday: WorkHours = 8,
+  thursday: WorkHours = 8,
+  friday: WorkHours = 8,
+  saturday: WorkHours = 0,
+  sunday: WorkHours = 0,
+}
+
+pub fn Week.hours_on(self, date: Date) -> WorkHours {
+  [@monday, @tuesday, @wednesday, @thursday, @friday, @saturday, @sunday][date.weekday() - 1]
+}
+
+// Holidays are included, since one may be added or removed after the leave is booked.
+pub fn Week.working_days(self, first: Date, last: Date, at_most: DayHours = 24) -> List<DayOff> {
+  first.through(last).filter_map(date => {
+    DayOff { date, hours: try DayHours.of(min(@hours_on(date), at_most)) }
+  })
+}
+
+pub type HolidayName = Text
+  where not it.is_blank() and it.char_count() <= 60, "Enter a name of up to 60 characters."
+
+pub data Holiday { date: Date, name: HolidayName }
+
+pub fn charged(days: [DayOff], holidays: [Holiday]) -> List<DayOff> {
+  days.filter(day => not holidays.any(holiday => holiday.date == day.date))
+}
+
+pub fn total(days: [DayOff]) -> Hours { days.sum(day => day.hours) }
+
+// The last day for which leave can be requested.
+pub fn horizon(today: Date) -> Date {
+  today.plus_months(12) else panic("the calendar ends in the year 9999")
+}

@@ -1,0 +1,29 @@
+// One person's leave, as they or their supervisor see it.
+import time { Date }
+import server/backend { Now, User }
+import ../share/plan { Plan }
+import ./access
+import ./account { name_of }
+import ./ledger { Ledger }
+import ./state { State }
+
+pub data Overview { person_id: Text, name: Text, supervisor: Text?, today: Date, plan: Plan }
+
+pub fn overview(db: State, today: Date, person_id: Str, ledger: Ledger) -> Overview {
+  Overview {
+    person_id,
+    name: name_of(db, person_id),
+    supervisor: db.supervisors.get(person_id).map(id => name_of(db, id)),
+    today,
+    plan: ledger.plan(),
+  }
+}
+
+// This is none until an admin has set up the user's leave.
+export query mine(user: User, db: State, now: Now) -> Overview? {
+  overview(db, db.today(now), user.id, try access.find_ledger(db, user, user.id))
+}
+
+export query of_person(user: User, db: State, now: Now, person_id: Text) -> Overview {
+  overview(db, db.today(now), person_id, access.ledger_of(db, user, person_id))
+}

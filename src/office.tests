@@ -1,0 +1,42 @@
+// The people in the scenes. Every scene starts on Monday, March 1, 2027.
+import server/scenarios { TestClient }
+import ../share/allowance { Terms }
+import ../share/calendar { Week }
+import ../share/hours { Hours }
+import ../share/plan { date }
+import ./account { signed_in }
+import ./allowances { Arrangement }
+import ./balances { Overview }
+import ./people { invited }
+import ./roles { Role }
+
+pub data Worker { client: TestClient, id: Text }
+
+// Ten hours a month, and a week of five eight-hour days.
+pub fn usual(supervisor_id: Text?, ceiling: Hours = 100) -> Arrangement {
+  Arrangement { terms: Terms { monthly: 10, ceiling }, week: Week {}, supervisor_id }
+}
+
+pub fn hire(
+  name: Str,
+  role: Role = :employee,
+  boss: Text? = none,
+  opening: Hours = 40,
+  ceiling: Hours = 100,
+) -> Worker {
+  (client, id) = invited(name, role)
+  signed_in("admin").send(Server.allowances.set_up(id, usual(boss, ceiling), opening))
+  Worker { client, id }
+}
+
+// Ann reports to Sam.
+pub fn ann_and_sam() -> (Worker, Worker) {
+  sam = hire("sam", :supervisor)
+  (hire("ann", boss: sam.id), sam)
+}
+
+pub fn Worker.overview(self) -> Overview {
+  @client.send(Server.balances.mine()) else panic("their leave isn't set up")
+}
+
+pub fn Worker.balance_on(self, day: Str) -> Hours { @overview().plan.balance_on(date(day)) }
