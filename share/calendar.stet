@@ -1,4 +1,5 @@
 // Which days cost leave: those that someone works, apart from holidays.
+import json { Json }
 import time { Date }
 import ./hours { Hours }
 import ./plan { DayHours, DayOff }
@@ -30,6 +31,9 @@ pub type HolidayName = Text
   where not it.is_blank() and it.char_count() <= 60, "Enter a name of up to 60 characters."
 
 pub data Holiday { date: Date, name: HolidayName }
+
+// Every employee may see all of a holiday.
+pub Holiday is Json
 
 pub fn charged(days: [DayOff], holidays: [Holiday]) -> List<DayOff> {
   days.filter(day => not holidays.any(holiday => holiday.date == day.date))

@@ -30,3 +30,8 @@ pub fn find_ledger(db: State, user: User, person_id: Str) -> Ledger? {
 pub fn ledger_of(db: State, user: User, person_id: Str) -> Ledger {
   find_ledger(db, user, person_id) else fail calls.not_found("That person isn't on your team.")
 }
+
+pub fn own_ledger(db: State, user: User) -> Ledger {
+  find_ledger(db, user, user.id)
+    else fail calls.forbidden("An admin has to set up your leave first.")
+}

@@ -1,21 +1,30 @@
 // One person's leave, as they or their supervisor see it.
 import time { Date }
 import server/backend { Now, User }
-import ../share/plan { Plan }
+import ../share/outlook { Outlook }
 import ./access
 import ./account { name_of }
 import ./ledger { Ledger }
+import ./requests { ShownRequest }
 import ./state { State }
 
-pub data Overview { person_id: Text, name: Text, supervisor: Text?, today: Date, plan: Plan }
+pub data Overview {
+  person_id: Text,
+  name: Text,
+  supervisor: Text?,
+  outlook: Outlook,
+  requests: List<ShownRequest>,
+}
 
 pub fn overview(db: State, today: Date, person_id: Str, ledger: Ledger) -> Overview {
   Overview {
     person_id,
     name: name_of(db, person_id),
     supervisor: db.supervisors.get(person_id).map(id => name_of(db, id)),
-    today,
-    plan: ledger.plan(),
+    outlook: ledger.outlook(today, db.holidays),
+    requests: ledger.requests
+      .map((id, request) => requests.shown(db, person_id, id, request))
+      .sorted_by(request => request.first),
   }
 }
 

@@ -1,9 +1,49 @@
 // All that's saved about one person's leave. No balance is saved: it's worked out from this each
 // time, so it can't fall behind when leave is canceled.
+import time { Date }
 import ../share/allowance { Allowance }
-import ../share/calendar { Week }
-import ../share/plan { Plan }
+import ../share/calendar { Holiday, Week }
+import ../share/outlook { Outlook }
+import ../share/plan { DayOff, Plan }
 
-pub data Ledger { allowance: Allowance, week: Week }
+pub type Note = Text where it.char_count() <= 300, "Keep the note to 300 characters."
+pub type Status = waiting | accepted | returned | canceled
 
-pub fn Ledger.plan(self) -> Plan { Plan { allowance: @allowance, leave: [] } }
+// `days` has its working days in order, including any that are holidays.
+pub data Request { days: List<DayOff>, note: Note, sent: Date, status: Status = :waiting }
+  where not days.is_empty()
+
+pub fn Request.first(self) -> Date { @days[0].date }
+
+pub fn Request.last(self) -> Date { @days[@days.size - 1].date }
+
+pub data Ledger {
+  allowance: Allowance,
+  week: Week,
+  requests: Map<Int, Request> = Map(),
+
+  // Each person has their own count, so that an id says nothing about other people's requests.
+  next_id: Int = 1,
+}
+
+pub fn Ledger.add(edit self, take request: Request) {
+  if @requests.has(@next_id) { panic("an id is only given once") }
+  @requests[@next_id] = request
+  @next_id += 1
+}
+
+pub fn Ledger.days_that_are(self, status: Status) -> List<DayOff> {
+  @requests.values().filter(request => request.status == status).flat_map(request => request.days)
+}
+
+pub fn Ledger.booked(self) -> List<Date> {
+  (@days_that_are(:accepted) + @days_that_are(:waiting)).map(day => day.date)
+}
+
+pub fn Ledger.plan(self, holidays: [Holiday]) -> Plan {
+  Plan { allowance: @allowance, leave: calendar.charged(@days_that_are(:accepted), holidays) }
+}
+
+pub fn Ledger.outlook(self, today: Date, holidays: [Holiday]) -> Outlook {
+  Outlook { today, plan: @plan(holidays), week: @week, holidays, booked: @booked() }
+}

@@ -17,8 +17,8 @@ import ./people
 import ./routes
 import ./state { database }
 
-// Only access.find_ledger can look inside a saved ledger.
-claim never uses private_rows.read_as except [access.find_ledger]
+// Only access.find_ledger and the rules can look inside a saved ledger.
+claim never uses private_rows.read_as except [access.find_ledger, state.State.rules]
 
 fn main() {
   system.private_file_modes()  // so that this machine's other users can't read what it saves

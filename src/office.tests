@@ -1,13 +1,16 @@
 // The people in the scenes. Every scene starts on Monday, March 1, 2027.
+import calls { ExportCall }
 import server/scenarios { TestClient }
 import ../share/allowance { Terms }
 import ../share/calendar { Week }
 import ../share/hours { Hours }
+import ../share/outlook { Wish }
 import ../share/plan { date }
 import ./account { signed_in }
 import ./allowances { Arrangement }
 import ./balances { Overview }
 import ./people { invited }
+import ./requests { ShownRequest }
 import ./roles { Role }
 
 pub data Worker { client: TestClient, id: Text }
@@ -39,4 +42,17 @@ pub fn Worker.overview(self) -> Overview {
   @client.send(Server.balances.mine()) else panic("their leave isn't set up")
 }
 
-pub fn Worker.balance_on(self, day: Str) -> Hours { @overview().plan.balance_on(date(day)) }
+pub fn Worker.balance_on(self, day: Str) -> Hours { @overview().outlook.plan.balance_on(date(day)) }
+
+pub fn asking(first: Str, last: Str, note: Str = "") -> ExportCall<()> {
+  Server.requests.send(Wish { first: date(first), last: date(last) }, note)
+}
+
+pub fn Worker.newest(self) -> ShownRequest {
+  @overview().requests.max_by(request => request.id) else panic("they have no requests")
+}
+
+pub fn Worker.ask(self, first: Str, last: Str, note: Str = "") -> ShownRequest {
+  @client.send(asking(first, last, note))
+  @newest()
+}

@@ -6,6 +6,7 @@ import ./account_mail
 import ./allowances
 import ./balances
 import ./people
+import ./requests
 import ./reset
 import ./state { database }
 import ./workplace
@@ -22,6 +23,7 @@ pub fn add(edit router: backend.Router) {
   allowances.add_routes(edit router)
   balances.add_routes(edit router)
   people.add_routes(edit router)
+  requests.add_routes(edit router)
   reset.add_routes(edit router)
   workplace.add_routes(edit router)
   backend.add_sign_out(edit router, database)

@@ -6,6 +6,7 @@ import server/members
 import server/private_rows { Private }
 import server/saved_state
 import server/store
+import ../share/calendar { Holiday }
 import ./ledger { Ledger }
 import ./roles { Role }
 
@@ -20,6 +21,7 @@ pub type State {
   // from a user's id to their supervisor's
   pub supervisors: store.Table<Text, Text> = store.Table(),
   pub zone: Text = "UTC",
+  pub holidays: List<Holiday> = [],  // in order
 }
 
 pub State is store.Tables
@@ -53,17 +55,27 @@ pub State is saved_state.Stored {
   // This runs after every change, whichever mutation, job or sign-up made it. If a rule is broken,
   // nothing is saved.
   fn rules(before: State, after: State, edit tx: saved_state.Tx) {
-    State { names, ledgers, supervisors, zone } = after
+    State { names, ledgers, supervisors, zone, holidays } = after
     is_admin = tx.role >= Role.admin.rank()
 
     only_own_name = names.all_changes(before.names, (member_id, _, _) => member_id == tx.user_id)
     tx.guard_rule("only an admin sets someone else's name", only_own_name or is_admin)
 
-    same_allowances = ledgers.all_changes(before.ledgers, (_, _, _) => false)
+    same_allowances = ledgers.all_changes(before.ledgers, (_, was, now) => {
+      opened(was)?.allowance == opened(now)?.allowance and opened(was)?.week == opened(now)?.week
+    })
+
     tx.guard_rule("only an admin changes an allowance", same_allowances or is_admin)
 
-    same_workplace =
-      zone == before.zone and supervisors.all_changes(before.supervisors, (_, _, _) => false)
+    same_workplace = zone == before.zone
+      and holidays == before.holidays
+      and supervisors.all_changes(before.supervisors, (_, _, _) => false)
     tx.guard_rule("only an admin changes the workplace", same_workplace or is_admin)
   }
+}
+
+// Only the rules may call this, as the claim in main.stet says.
+fn opened(stored: Private<Ledger>?) -> Ledger? {
+  row = try stored
+  row.read(private_rows.read_as(row.owner))
 }

@@ -1,0 +1,58 @@
+// Tests a wish for leave. The page does that as the dates are typed, and the server does it again
+// when they're sent.
+import time { Date }
+import ./calendar { Holiday, Week }
+import ./hours { hours_text }
+import ./plan { DayHours, DayOff, Plan }
+import ./room { Shortfall }
+import ./wording { date_text }
+
+// Without `hours_a_day`, it's for whole working days.
+pub data Wish { first: Date, last: Date, hours_a_day: DayHours? = none }
+
+// All that a wish depends on. `booked` has the days of waiting requests as well as accepted ones.
+pub data Outlook {
+  today: Date,
+  plan: Plan,
+  week: Week,
+  holidays: List<Holiday>,
+  booked: List<Date>,
+}
+
+pub type Verdict = fits | falls_short(Shortfall) | bad_dates(Text)
+
+pub fn Outlook.working_days(self, wish: Wish) -> List<DayOff> {
+  @week.working_days(wish.first, wish.last, at_most: wish.hours_a_day else 24)
+}
+
+pub fn Outlook.charged_days(self, wish: Wish) -> List<DayOff> {
+  calendar.charged(@working_days(wish), @holidays)
+}
+
+// A change of time zone can put today before the day on which the allowance was opened.
+pub fn Outlook.earliest(self) -> Date {
+  if @today < @plan.allowance.opened { @plan.allowance.opened } else { @today }
+}
+
+pub fn Outlook.judge(self, wish: Wish) -> Verdict {
+  if @date_problem(wish) is some(problem) { return :bad_dates(problem) }
+  short = room.shortfall(@plan.plus(@charged_days(wish))) else return :fits
+  :falls_short(short)
+}
+
+fn Outlook.date_problem(self, wish: Wish) -> Text? {
+  horizon = calendar.horizon(@today)
+  if wish.first < @earliest() { return "Leave can't begin before {date_text(@earliest())}." }
+  if wish.last < wish.first { return "The last day is before the first." }
+  if wish.last > horizon {
+    return "You can plan up to a year ahead, through {date_text(horizon)}."
+  }
+
+  if @charged_days(wish).is_empty() { return "You already have those days off." }
+  clash = try @working_days(wish).first_where(day => @booked.has(day.date))
+  "You've already asked for {date_text(clash.date)}."
+}
+
+pub fn shortfall_text(short: Shortfall) -> Text {
+  "The balance would go below zero on {date_text(short.date)}, and be {hours_text(-short.lowest)} short at its lowest."
+}

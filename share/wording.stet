@@ -1,0 +1,25 @@
+// Dates as people read them. The server's refusals and the page both use these, so that they match.
+import time { Date }
+import ./months
+
+pub fn month_name(date: Date) -> Str { time.month_names[date.month - 1].first_bytes(3) }
+
+pub fn weekday_name(date: Date) -> Str {
+  ["Mon", "Tue", "Wed", "Thu", "Fri", "Sat", "Sun"][date.weekday() - 1]
+}
+
+pub fn day_text(date: Date) -> Text { "{month_name(date)} {date.day}" }
+
+pub fn date_text(date: Date) -> Text { "{day_text(date)}, {date.year}" }
+
+pub fn month_text(month: Int) -> Text {
+  start = months.first_day(month)
+  "{month_name(start)} {start.year}"
+}
+
+pub fn span_text(first: Date, last: Date) -> Text {
+  if first == last { return date_text(first) }
+  if first.year != last.year { return "{date_text(first)} – {date_text(last)}" }
+  if first.month != last.month { return "{day_text(first)} – {date_text(last)}" }
+  "{day_text(first)}–{last.day}, {last.year}"
+}

@@ -1,0 +1,69 @@
+// What people do about their own leave.
+import calls { Seen }
+import time { Date }
+import server/backend { Tx, User }
+import ../share/calendar
+import ../share/outlook { Wish, shortfall_text }
+import ../share/plan { DayOff }
+import ./access
+import ./ledger { Ledger, Request }
+import ./state { State }
+
+pub type Note = ledger.Note
+pub type Status = ledger.Status
+
+// A request as someone saw it. The page passes this back, so that nobody acts on one that has
+// changed since. `days` has only the days that are charged.
+pub data ShownRequest {
+  key id: Int,
+  person_id: Text,
+  first: Date,
+  last: Date,
+  days: List<DayOff>,
+  note: Text,
+  sent: Date,
+  status: Status,
+}
+
+pub fn shown(db: State, person_id: Str, id: Int, request: Request) -> ShownRequest {
+  ShownRequest {
+    id,
+    person_id,
+    first: request.first(),
+    last: request.last(),
+    days: calendar.charged(request.days, db.holidays),
+    note: request.note,
+    sent: request.sent,
+    status: request.status,
+  }
+}
+
+// Gives the saved request, if it's still as it was seen.
+pub fn as_seen(db: State, person_id: Str, saved: Ledger, seen: Seen<ShownRequest>) -> Request {
+  id = seen.value.id
+  request = saved.requests.get(id) else fail calls.not_found("That request has been withdrawn.")
+  seen.check_unchanged(shown(db, person_id, id, request))
+  request
+}
+
+export mutation send(user: User, edit db: State, edit tx: Tx, wish: Wish, note: Note) {
+  var own = access.own_ledger(db, user)
+  ahead = own.outlook(db.today(tx.now), db.holidays)
+  match ahead.judge(wish) {
+    :bad_dates(problem) => fail calls.invalid(problem)
+    :falls_short(short) => fail calls.invalid(shortfall_text(short))
+    :fits => own.add(Request { days: ahead.working_days(wish), note, sent: ahead.today })
+  }
+
+  db.put_ledger(user.id, own)
+}
+
+export mutation withdraw(user: User, edit db: State, seen: Seen<ShownRequest>) {
+  var own = access.own_ledger(db, user)
+  if as_seen(db, user.id, own, seen).status is not :waiting {
+    fail calls.invalid("That request has already been decided.")
+  }
+
+  _ = own.requests.swap_remove(seen.value.id)
+  db.put_ledger(user.id, own)
+}

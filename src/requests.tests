@@ -1,0 +1,69 @@
+import server/scenarios { kill, start }
+import ../share/plan { day_off }
+import ./account { joined }
+import ./main { play }
+import ./office { ann_and_sam, asking, hire }
+
+with scenarios
+
+test "a request waits, and holds its days but not its hours until it's withdrawn" {
+  play(() => {
+    ann = hire("ann")
+    request = ann.ask("2027-03-05", "2027-03-08")
+    expect request.status is :waiting
+      and request.days == [day_off("2027-03-05"), day_off("2027-03-08")]
+    expect ann.balance_on("2027-03-31") == 40
+    expect ann.ask("2027-03-08", "2027-03-09") fails e
+      and e.message == "You've already asked for Mar 8, 2027."
+    ann.client.send(Server.requests.withdraw(Seen.of(request)))
+    expect ann.ask("2027-03-08", "2027-03-09").id != request.id
+  })
+}
+
+test "leave can be asked for from today through a year from today" {
+  play(() => {
+    ann = hire("ann")
+    _ = (ann.ask("2027-03-01", "2027-03-01"), ann.ask("2028-03-01", "2028-03-01"))
+    for (first, last, refusal) in [
+      ("2027-02-28", "2027-03-02", "Leave can't begin before Mar 1, 2027."),
+      ("2028-03-02", "2028-03-02", "You can plan up to a year ahead, through Mar 1, 2028."),
+      ("2027-04-01", "9999-12-31", "You can plan up to a year ahead, through Mar 1, 2028."),
+      ("2027-04-02", "2027-04-01", "The last day is before the first."),
+      ("2027-03-06", "2027-03-07", "You already have those days off."),
+    ] {
+      expect ann.ask(first, last) fails e and e.message == refusal
+    }
+  })
+}
+
+test "hours that aren't earned yet can be asked for, if they will be by then" {
+  play(() => {
+    ann = hire("ann", opening: 0)
+    expect ann.ask("2027-06-21", "2027-06-25") fails e
+      and e.message
+        == "The balance would go below zero on Jun 24, 2027, and be 10 h short at its lowest."
+    expect ann.ask("2027-06-28", "2027-07-02").status is :waiting
+  })
+}
+
+test "a newcomer can't ask for leave, and nobody can withdraw another's request" {
+  play(() => {
+    (ann, sam) = ann_and_sam()
+    expect joined("mal").send(asking("2027-03-05", "2027-03-05")) fails e and e.kind is :forbidden
+    (anns, sams) = (ann.ask("2027-03-05", "2027-03-05"), sam.ask("2027-03-05", "2027-03-05"))
+    expect sam.client.send(Server.requests.withdraw(Seen.of(anns))) fails _
+    expect ann.overview().requests == [anns] and sam.overview().requests == [sams]
+  })
+}
+
+test "a request is saved once, even if it's sent again after the server is killed" {
+  play(() => {
+    ann = hire("ann")
+    same_call = ann.client.with_header("idempotency-key", "k1")
+    same_call.send(asking("2027-03-05", "2027-03-05"))
+    kill()
+    start([])
+    same_call.send(asking("2027-03-05", "2027-03-05"))
+    expect ann.overview().requests.size == 1
+  })
+}
