@@ -35,3 +35,11 @@ pub fn own_ledger(db: State, user: User) -> Ledger {
   find_ledger(db, user, user.id)
     else fail calls.forbidden("An admin has to set up your leave first.")
 }
+
+pub fn ledger_to_decide(db: State, user: User, person_id: Str) -> Ledger {
+  if person_id == user.id {
+    fail calls.forbidden("Someone else has to decide your own request.")
+  }
+
+  ledger_of(db, user, person_id)
+}

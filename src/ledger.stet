@@ -1,7 +1,7 @@
 // All that's saved about one person's leave. No balance is saved: it's worked out from this each
 // time, so it can't fall behind when leave is canceled.
 import time { Date }
-import ../share/allowance { Allowance }
+import ../share/allowance { Allowance, Reason }
 import ../share/calendar { Holiday, Week }
 import ../share/outlook { Outlook }
 import ../share/plan { DayOff, Plan }
@@ -10,8 +10,14 @@ pub type Note = Text where it.char_count() <= 300, "Keep the note to 300 charact
 pub type Status = waiting | accepted | returned | canceled
 
 // `days` has its working days in order, including any that are holidays.
-pub data Request { days: List<DayOff>, note: Note, sent: Date, status: Status = :waiting }
-  where not days.is_empty()
+pub data Request {
+  days: List<DayOff>,
+  note: Note,
+  sent: Date,
+  status: Status = :waiting,
+  decided_by: Text? = none,  // their name
+  reason: Reason? = none,    // why it was returned
+} where not days.is_empty()
 
 pub fn Request.first(self) -> Date { @days[0].date }
 

@@ -1,5 +1,5 @@
 // The people in the scenes. Every scene starts on Monday, March 1, 2027.
-import calls { ExportCall }
+import calls { ExportCall, Seen }
 import server/scenarios { TestClient }
 import ../share/allowance { Terms }
 import ../share/calendar { Week }
@@ -9,6 +9,7 @@ import ../share/plan { date }
 import ./account { signed_in }
 import ./allowances { Arrangement }
 import ./balances { Overview }
+import ./decisions
 import ./people { invited }
 import ./requests { ShownRequest }
 import ./roles { Role }
@@ -55,4 +56,8 @@ pub fn Worker.newest(self) -> ShownRequest {
 pub fn Worker.ask(self, first: Str, last: Str, note: Str = "") -> ShownRequest {
   @client.send(asking(first, last, note))
   @newest()
+}
+
+pub fn Worker.accept(self, request: ShownRequest) {
+  @client.send(Server.decisions.accept(Seen.of(request)))
 }

@@ -23,6 +23,8 @@ pub data ShownRequest {
   note: Text,
   sent: Date,
   status: Status,
+  decided_by: Text?,
+  reason: Text?,
 }
 
 pub fn shown(db: State, person_id: Str, id: Int, request: Request) -> ShownRequest {
@@ -35,6 +37,8 @@ pub fn shown(db: State, person_id: Str, id: Int, request: Request) -> ShownReque
     note: request.note,
     sent: request.sent,
     status: request.status,
+    decided_by: request.decided_by,
+    reason: request.reason,
   }
 }
 

@@ -1,5 +1,6 @@
 // What the server saves, and the rules that it follows. Rows are held in memory, and each change is
 // synced to a log on disk before the reply is sent.
+import calls
 import time { Date }
 import tzdata
 import server/members
@@ -7,6 +8,8 @@ import server/private_rows { Private }
 import server/saved_state
 import server/store
 import ../share/calendar { Holiday }
+import ../share/outlook { shortfall_text }
+import ../share/room
 import ./ledger { Ledger }
 import ./roles { Role }
 
@@ -30,7 +33,12 @@ pub fn State.today(self, now: Moment) -> Date {
   tzdata.load(@zone)?.to_local(now).date else panic("only a known time zone is saved")
 }
 
+// Every change to a ledger comes through here, and is tested against the whole future balance.
 pub fn State.put_ledger(edit self, person_id: Str, take changed: Ledger) {
+  if room.shortfall(changed.plan(@holidays)) is some(short) {
+    fail calls.invalid(shortfall_text(short))
+  }
+
   @ledgers.put(person_id, Private(person_id, changed))
 }
 
