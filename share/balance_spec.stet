@@ -3,7 +3,7 @@
 import ./allowance { Terms }
 import ./hours { Hours }
 import ./months { month_of }
-import ./plan { Plan }
+import ./plan { DayOff, Plan }
 
 // The balance at the end of one day of a month. Day 31 is the end of any month.
 pub spec fn balance(plan: Plan, month: Int, day: Int) -> Hours {
@@ -40,6 +40,24 @@ pub spec fn never_negative(plan: Plan) -> Bool {
 pub spec fn is_quiet_after(plan: Plan, month: Int) -> Bool {
   (every it in plan.leave { month_of(it.date) <= month })
     and (every it in plan.allowance.corrections { month_of(it.date) <= month })
+}
+
+// Taking days out of a plan never lowers its balance on any day, whatever the ceiling then
+// swallows. So canceling one trip can't endanger another.
+pub proof fn less_leave_never_hurts(
+  plan: Plan,
+  lighter: Plan,
+  canceled: List<DayOff>,
+  month: Int,
+  day: Int,
+) {
+  require identical(lighter.allowance, plan.allowance)
+  require is_permutation(plan.leave, lighter.leave + canceled)
+  claim balance(lighter, month, day) >= balance(plan, month, day)
+
+  if month > plan.allowance.first_month() {
+    less_leave_never_hurts(plan, lighter, canceled, month - 1, 31)
+  }
 }
 
 pub proof fn month_ends_decide(plan: Plan, last: Int) {

@@ -38,6 +38,19 @@ pub fn Ledger.add(edit self, take request: Request) {
   @next_id += 1
 }
 
+// Leave that has begun is split in two, and the part through today stays accepted.
+pub fn Ledger.cancel(edit self, id: Int, today: Date) {
+  request = @requests.get(id) else return
+  (taken, ahead) =
+    (request.days.filter(day => day.date <= today), request.days.filter(day => day.date > today))
+  if taken.is_empty() {
+    @requests[id] = Request { ..request, status: :canceled }
+  } else if not ahead.is_empty() {
+    @requests[id] = Request { ..request, days: taken }
+    @add(Request { ..request, days: ahead, status: :canceled })
+  }
+}
+
 pub fn Ledger.days_that_are(self, status: Status) -> List<DayOff> {
   @requests.values().filter(request => request.status == status).flat_map(request => request.days)
 }

@@ -71,3 +71,12 @@ export mutation withdraw(user: User, edit db: State, seen: Seen<ShownRequest>) {
   _ = own.requests.swap_remove(seen.value.id)
   db.put_ledger(user.id, own)
 }
+
+export mutation cancel(user: User, edit db: State, edit tx: Tx, seen: Seen<ShownRequest>) {
+  var own = access.own_ledger(db, user)
+  (request, today) = (as_seen(db, user.id, own, seen), db.today(tx.now))
+  if request.status is not :accepted { fail calls.invalid("Only accepted leave can be canceled.") }
+  if request.last() <= today { fail calls.invalid("That leave has already been taken.") }
+  own.cancel(seen.value.id, today)
+  db.put_ledger(user.id, own)
+}

@@ -1,4 +1,4 @@
-import server/scenarios { kill, start }
+import server/scenarios { kill, start, wait }
 import ../share/plan { day_off }
 import ./account { joined }
 import ./main { play }
@@ -65,5 +65,34 @@ test "a request is saved once, even if it's sent again after the server is kille
     start([])
     same_call.send(asking("2027-03-05", "2027-03-05"))
     expect ann.overview().requests.size == 1
+  })
+}
+
+test "canceling works out the ceiling's effect again, from that month on" {
+  play(() => {
+    sam = hire("sam", :supervisor)
+    ann = hire("ann", boss: sam.id, opening: 40, ceiling: 45)
+    closings: List<Text> = ["2027-04-30", "2027-05-31", "2027-06-30", "2027-07-31", "2027-08-31"]
+    sam.accept(ann.ask("2027-07-06", "2027-07-06"))
+    sam.accept(ann.ask("2027-05-03", "2027-05-05"))
+    expect closings.map(day => ann.balance_on(day)) == [45, 21, 31, 33, 43]
+    ann.client.send(Server.requests.cancel(Seen.of(ann.newest())))
+    expect closings.map(day => ann.balance_on(day)) == [45, 45, 45, 37, 45]
+    expect ann.client.send(Server.requests.cancel(Seen.of(ann.newest()))) fails e
+      and e.message == "Only accepted leave can be canceled."
+  })
+}
+
+test "canceling leave that has begun gives back only the days after today" {
+  play(() => {
+    (ann, sam) = ann_and_sam()
+    sam.accept(ann.ask("2027-03-01", "2027-03-05"))
+    wait(24h)
+    ann.client.send(Server.requests.cancel(Seen.of(ann.newest())))
+    listed = ann.overview().requests
+    expect listed.map(it => "{it.status.name} {it.days.size}") == ["accepted 2", "canceled 3"]
+    expect ann.balance_on("2027-03-31") == 24
+    expect ann.client.send(Server.requests.cancel(Seen.of(listed[0]))) fails e
+      and e.message == "That leave has already been taken."
   })
 }
