@@ -29,8 +29,23 @@ pub data Allowance {
 
 pub fn Allowance.first_month(self) -> Int { month_of(@opened) }
 
+// A change of time zone can put today before the day of the opening.
+pub fn Allowance.first_open_day(self, today: Date) -> Date {
+  if today < @opened { @opened } else { today }
+}
+
 pub fn Allowance.terms_in(self, month: Int) -> Terms {
   @changes.last_where(change => change.from_month <= month)?.terms else @first_terms
+}
+
+// These apply to every month that hasn't begun.
+pub fn Allowance.latest_terms(self) -> Terms { @changes.last()?.terms else @first_terms }
+
+// This month's hours have been earned already, so new terms begin with the next.
+pub fn Allowance.change_terms(edit self, terms: Terms, today: Date) {
+  from_month = month_of(today) + 1
+  @changes.retain(change => change.from_month < from_month)
+  if terms != @latest_terms() { @changes.push(TermsChange { from_month, terms }) }
 }
 
 pub fn Allowance.corrected_in(self, month: Int) -> Hours {

@@ -29,10 +29,7 @@ pub fn Outlook.charged_days(self, wish: Wish) -> List<DayOff> {
   calendar.charged(@working_days(wish), @holidays)
 }
 
-// A change of time zone can put today before the day on which the allowance was opened.
-pub fn Outlook.earliest(self) -> Date {
-  if @today < @plan.allowance.opened { @plan.allowance.opened } else { @today }
-}
+pub fn Outlook.earliest(self) -> Date { @plan.allowance.first_open_day(@today) }
 
 pub fn Outlook.judge(self, wish: Wish) -> Verdict {
   if @date_problem(wish) is some(problem) { return :bad_dates(problem) }

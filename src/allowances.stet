@@ -1,8 +1,10 @@
 // What admins do to someone's allowance.
-import calls
-import server/backend { Staff, Tx }
-import ../share/allowance { Allowance, Opening, Terms }
+import calls { Edit }
+import server/backend { Staff, Tx, User }
+import ../share/allowance { Allowance, Correction, CorrectionHours, Opening, Reason, Terms }
 import ../share/calendar { Week }
+import ./access
+import ./account { name_of }
 import ./ledger { Ledger }
 import ./roles { Role }
 import ./state { State }
@@ -26,6 +28,55 @@ export mutation set_up(
   given = Allowance { opened: db.today(tx.now), opening, first_terms: arrangement.terms }
   db.put_ledger(person_id, Ledger { allowance: given, week: arrangement.week })
   set_supervisor(edit db, tx, person_id, arrangement.supervisor_id)
+}
+
+// This is none until their leave has been set up.
+export query arrangement_of(staff: Staff, db: State, person_id: Text) -> Arrangement? {
+  arrangement_in(db, person_id, try access.find_ledger(db, User.of_staff(staff), person_id))
+}
+
+export mutation rearrange(
+  staff: Staff,
+  edit db: State,
+  edit tx: Tx,
+  person_id: Text,
+  change: Edit<Arrangement>,
+) -> Arrangement {
+  var theirs = access.ledger_of(db, User.of_staff(staff), person_id)
+  arrangement = change.over(arrangement_in(db, person_id, theirs))
+  theirs.week = arrangement.week
+  theirs.allowance.change_terms(arrangement.terms, db.today(tx.now))
+  db.put_ledger(person_id, theirs)
+  set_supervisor(edit db, tx, person_id, arrangement.supervisor_id)
+  arrangement
+}
+
+export mutation correct(
+  staff: Staff,
+  edit db: State,
+  edit tx: Tx,
+  person_id: Text,
+  hours: CorrectionHours,
+  reason: Reason,
+) {
+  var theirs = access.ledger_of(db, User.of_staff(staff), person_id)
+  date = theirs.allowance.first_open_day(db.today(tx.now))
+  theirs.allowance.corrections.push(Correction {
+    date,
+    hours,
+    reason,
+    made_by: name_of(db, staff.id),
+  })
+
+  db.put_ledger(person_id, theirs)
+}
+
+fn arrangement_in(db: State, person_id: Str, theirs: Ledger) -> Arrangement {
+  Arrangement {
+    terms: theirs.allowance.latest_terms(),
+    week: theirs.week,
+    supervisor_id: db.supervisors.get(person_id),
+  }
 }
 
 fn set_supervisor(edit db: State, tx: Tx, person_id: Str, supervisor_id: Text?) {
