@@ -2,7 +2,7 @@ import server/scenarios
 import ../share/plan { date }
 import ./account { signed_in }
 import ./main { play }
-import ./office { hire }
+import ./office { ann_and_sam, hire }
 
 with scenarios
 
@@ -14,5 +14,39 @@ test "today is the date in the workplace's time zone" {
     expect ann.overview().outlook.today == date("2027-02-28")
     expect admin.send(Server.workplace.set_zone(Edit.of("Pacific/Honolulu", "Mars"))) fails e
       and e.message == "Choose a time zone from the list."
+  })
+}
+
+test "a new holiday gives its day back, and removing it charges that again" {
+  play(() => {
+    (admin, (ann, sam)) = (signed_in("admin"), ann_and_sam())
+    sam.accept(ann.ask("2027-03-08", "2027-03-12"))
+    adding = Server.workplace.add_holiday(date("2027-03-10"), "Founders' Day")
+    admin.send(adding)
+    expect ann.balance_on("2027-03-12") == 8
+    expect admin.send(adding) fails e and e.message == "That day is already a holiday."
+    admin.send(Server.workplace.remove_holiday(date("2027-03-10")))
+    expect ann.balance_on("2027-03-12") == 0
+  })
+}
+
+test "a holiday that someone's leave depends on can't be removed" {
+  play(() => {
+    (admin, (ann, sam)) = (signed_in("admin"), ann_and_sam())
+    admin.send(Server.workplace.add_holiday(date("2027-03-10"), "Founders' Day"))
+    sam.accept(ann.ask("2027-03-08", "2027-03-15"))
+    expect admin.send(Server.workplace.remove_holiday(date("2027-03-10"))) fails e
+      and e.message == "ann has leave then, and too few hours to cover that day as well."
+    expect admin.send(Server.workplace.coming_holidays()).size == 1
+  })
+}
+
+test "holidays can't be changed for today or earlier" {
+  play(() => {
+    today = date("2027-03-01")
+    change =
+      each(Server.workplace.add_holiday(today, "Snow day"), Server.workplace.remove_holiday(today))
+    expect signed_in("admin").send(change) fails e
+      and e.message == "Only days after today can be changed."
   })
 }
