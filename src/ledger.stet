@@ -5,6 +5,7 @@ import ../share/allowance { Allowance, Reason }
 import ../share/calendar { Holiday, Week }
 import ../share/outlook { Outlook }
 import ../share/plan { DayOff, Plan }
+import ./request_changes { decides_nothing }
 
 pub type Note = Text where it.char_count() <= 300, "Keep the note to 300 characters."
 pub type Status = waiting | accepted | returned | canceled
@@ -33,6 +34,8 @@ pub data Ledger {
 }
 
 pub fn Ledger.add(edit self, take request: Request) {
+  claim if request.status is :waiting { decides_nothing(old @requests, @requests) }
+
   if @requests.has(@next_id) { panic("an id is only given once") }
   @requests[@next_id] = request
   @next_id += 1
@@ -40,6 +43,8 @@ pub fn Ledger.add(edit self, take request: Request) {
 
 // Leave that has begun is split in two, and the part through today stays accepted.
 pub fn Ledger.cancel(edit self, id: Int, today: Date) {
+  claim decides_nothing(old @requests, @requests)
+
   request = @requests.get(id) else return
   (taken, ahead) =
     (request.days.filter(day => day.date <= today), request.days.filter(day => day.date > today))

@@ -3,7 +3,7 @@ import calls { Seen }
 import time { Date }
 import server/backend { Tx, User }
 import ../share/calendar
-import ../share/outlook { Wish, shortfall_text }
+import ../share/outlook { Outlook, Wish, shortfall_text }
 import ../share/plan { DayOff }
 import ./access
 import ./ledger { Ledger, Request }
@@ -53,13 +53,16 @@ pub fn as_seen(db: State, person_id: Str, saved: Ledger, seen: Seen<ShownRequest
 export mutation send(user: User, edit db: State, edit tx: Tx, wish: Wish, note: Note) {
   var own = access.own_ledger(db, user)
   ahead = own.outlook(db.today(tx.now), db.holidays)
+  own.add(Request { days: days_to_book(ahead, wish), note, sent: ahead.today })
+  db.put_ledger(user.id, own)
+}
+
+fn days_to_book(ahead: Outlook, wish: Wish) -> List<DayOff> {
   match ahead.judge(wish) {
     :bad_dates(problem) => fail calls.invalid(problem)
     :falls_short(short) => fail calls.invalid(shortfall_text(short))
-    :fits => own.add(Request { days: ahead.working_days(wish), note, sent: ahead.today })
+    :fits => ahead.working_days(wish)
   }
-
-  db.put_ledger(user.id, own)
 }
 
 export mutation withdraw(user: User, edit db: State, seen: Seen<ShownRequest>) {

@@ -1,5 +1,7 @@
-// What the server saves, and the rules that it follows. Rows are held in memory, and each change is
-// synced to a log on disk before the reply is sent.
+// What the server saves. Rows are held in memory, and each change is synced to a log on disk before
+// the reply is sent.
+part rules
+
 import calls
 import time { Date }
 import tzdata
@@ -11,6 +13,9 @@ import ../share/calendar { Holiday }
 import ../share/outlook { shortfall_text }
 import ../share/room
 import ./ledger { Ledger }
+import ./request_changes {
+  Requests, asks_within_a_year, decides_nothing, keeps_taken_leave, only_decides,
+}
 import ./roles { Role }
 
 // A form shows the message that follows each `where`.
@@ -53,37 +58,4 @@ pub const store_options: saved_state.Options = saved_state.Options {
     // the rest.
     top_role: Role.admin.rank(),
   },
-}
-
-pub State is saved_state.Stored {
-  keeps_members = true
-  keeps_jobs = true
-  staff_role = Role.admin.rank()  // The lowest rank for an export that takes `Staff`.
-
-  // This runs after every change, whichever mutation, job or sign-up made it. If a rule is broken,
-  // nothing is saved.
-  fn rules(before: State, after: State, edit tx: saved_state.Tx) {
-    State { names, ledgers, supervisors, zone, holidays } = after
-    is_admin = tx.role >= Role.admin.rank()
-
-    only_own_name = names.all_changes(before.names, (member_id, _, _) => member_id == tx.user_id)
-    tx.guard_rule("only an admin sets someone else's name", only_own_name or is_admin)
-
-    same_allowances = ledgers.all_changes(before.ledgers, (_, was, now) => {
-      opened(was)?.allowance == opened(now)?.allowance and opened(was)?.week == opened(now)?.week
-    })
-
-    tx.guard_rule("only an admin changes an allowance", same_allowances or is_admin)
-
-    same_workplace = zone == before.zone
-      and holidays == before.holidays
-      and supervisors.all_changes(before.supervisors, (_, _, _) => false)
-    tx.guard_rule("only an admin changes the workplace", same_workplace or is_admin)
-  }
-}
-
-// Only the rules may call this, as the claim in main.stet says.
-fn opened(stored: Private<Ledger>?) -> Ledger? {
-  row = try stored
-  row.read(private_rows.read_as(row.owner))
 }

@@ -1,0 +1,50 @@
+// What one change did to one person's requests. The rules in rules.stet are worded with these.
+import time { Date }
+import ../share/calendar
+import ./ledger { Request }
+
+pub type Requests = Map<Int, Request>
+
+// No request has become accepted or returned, and none that was has gained a day.
+pub fn decides_nothing(before: Requests, after: Requests) -> Bool {
+  after.all((id, request) => {
+    request.status is :waiting | :canceled
+      or (before.get(id) is some(was)
+        and was.status == request.status
+        and request.days.all(day => was.days.has(day)))
+  })
+}
+
+// No request has come or gone, and all that has happened to one is that it was decided.
+pub fn only_decides(before: Requests, after: Requests) -> Bool {
+  before.all((id, _) => after.has(id))
+    and after.all(
+      (id, request) => before.get(id) is some(was) and (request == was or is_decision(was, request))
+    )
+}
+
+fn is_decision(was: Request, request: Request) -> Bool {
+  was.status is :waiting
+    and request.status is :accepted | :returned
+    and request.days == was.days
+    and request.note == was.note
+}
+
+pub fn asks_within_a_year(before: Requests, after: Requests, today: Date) -> Bool {
+  after.all((id, request) => {
+    request.status is not :waiting
+      or before.get(id) == request
+      or request.days.all(day => today <= day.date <= calendar.horizon(today))
+  })
+}
+
+pub fn keeps_taken_leave(before: Requests, after: Requests, today: Date) -> Bool {
+  before.all((id, was) => {
+    was.status is not :accepted or was.days.all(day => {
+      day.date > today
+        or (after.get(id) is some(request)
+          and request.status is :accepted
+          and request.days.has(day))
+    })
+  })
+}

@@ -1,0 +1,96 @@
+// The rules that every change has to follow, whichever mutation made it. If one is broken, nothing
+// is saved. A `proved require` says that no mutation can break it in the first place.
+part of state
+
+pub State is saved_state.Stored {
+  keeps_members = true
+  keeps_jobs = true
+  staff_role = Role.admin.rank()  // The lowest rank for an export that takes `Staff`.
+
+  fn rules(before: State, after: State, edit tx: saved_state.Tx) {
+    // A new field won't compile until it's listed here.
+    State { names, ledgers, supervisors, zone, holidays } = after
+    is_admin = tx.role >= Role.admin.rank()
+
+    only_own_name = names.all_changes(before.names, (member_id, _, _) => member_id == tx.user_id)
+    tx.guard_rule("only an admin sets someone else's name", only_own_name or is_admin)
+
+    same_allowances = ledgers.all_changes(before.ledgers, (_, was, now) => {
+      opened(was)?.allowance == opened(now)?.allowance and opened(was)?.week == opened(now)?.week
+    })
+
+    tx.guard_rule("only an admin changes an allowance", same_allowances or is_admin)
+
+    same_workplace = zone == before.zone
+      and holidays == before.holidays
+      and supervisors.all_changes(before.supervisors, (_, _, _) => false)
+    tx.guard_rule("only an admin changes the workplace", same_workplace or is_admin)
+
+    not_own = ledgers.all_changes(before.ledgers, (person_id, was, now) => {
+      person_id != tx.user_id or decides_nothing(requests_in(was), requests_in(now))
+    })
+
+    kept_not_own = tx.keeps_rule("nobody decides their own request", not_own)
+    proved require kept_not_own
+
+    by_supervisor = ledgers.all_changes(before.ledgers, (person_id, was, now) => {
+      is_admin
+        or (tx.role >= Role.supervisor.rank() and before.supervisors.get(person_id) == tx.user_id)
+        or decides_nothing(requests_in(was), requests_in(now))
+    })
+
+    kept_by_supervisor = tx.keeps_rule("only their supervisor or an admin decides", by_supervisor)
+    proved require kept_by_supervisor
+
+    in_own_name = ledgers.all_changes(before.ledgers, (person_id, was, now) => {
+      person_id == tx.user_id or only_decides(requests_in(was), requests_in(now))
+    })
+
+    tx.guard_rule("nobody requests or cancels leave for someone else", in_own_name)
+
+    within_a_year = ledgers.all_changes(before.ledgers, (_, was, now) => {
+      asks_within_a_year(requests_in(was), requests_in(now), before.today(tx.now))
+    })
+
+    tx.guard_rule("leave is requested from today to a year ahead", within_a_year)
+
+    stays_taken = ledgers.all_changes(before.ledgers, (_, was, now) => {
+      keeps_taken_leave(requests_in(was), requests_in(now), before.today(tx.now))
+    })
+
+    tx.guard_rule("leave that has been taken isn't canceled", stays_taken)
+  }
+
+  fn invariants(before: State, after: State, edit checks: saved_state.Checks) {
+    State { ledgers, holidays, .. } = after
+
+    is_covered = ledgers.all_changes(before.ledgers, (_, _, now) => covers_its_leave(now, holidays))
+    kept_covered = checks.keeps_rule("no balance is below zero on any date", is_covered)
+    proved require kept_covered
+
+    // The holidays are part of every balance, so a change to them is tested against each.
+    all_are_covered = holidays == before.holidays
+      or ledgers.all().values().all(row => covers_its_leave(row, holidays))
+    checks.guard_rule("no change of holidays takes a balance below zero", all_are_covered)
+
+    once_a_day = ledgers.all_changes(before.ledgers, (_, _, now) => {
+      booked = opened(now)?.booked() else []
+      Set.of(booked).size == booked.size
+    })
+
+    checks.guard_rule("nobody is charged twice for one day", once_a_day)
+  }
+}
+
+// Only the rules may call this, as the claim in main.stet says.
+fn opened(stored: Private<Ledger>?) -> Ledger? {
+  row = try stored
+  row.read(private_rows.read_as(row.owner))
+}
+
+fn requests_in(stored: Private<Ledger>?) -> Requests { opened(stored)?.requests else Map() }
+
+fn covers_its_leave(stored: Private<Ledger>?, holidays: [Holiday]) -> Bool {
+  saved = opened(stored) else return true
+  saved.plan(holidays).is_covered()
+}
