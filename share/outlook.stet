@@ -1,9 +1,10 @@
-// Tests a wish for leave. The page does that as the dates are typed, and the server does it again
-// when they're sent.
+// Someone's year ahead, and whether a wish for leave fits into it. The page tests that as the dates
+// are typed, and the server does again when they're sent.
 import time { Date }
 import ./calendar { Holiday, Week }
-import ./hours { hours_text }
-import ./plan { DayHours, DayOff, Plan }
+import ./hours { Hours, hours_text }
+import ./months { month_of }
+import ./plan { DayHours, DayOff, Month, Plan }
 import ./room { Shortfall }
 import ./wording { date_text }
 
@@ -30,6 +31,20 @@ pub fn Outlook.charged_days(self, wish: Wish) -> List<DayOff> {
 }
 
 pub fn Outlook.earliest(self) -> Date { @plan.allowance.first_open_day(@today) }
+
+pub fn Outlook.free_today(self) -> Hours { room.most_on(@plan, @earliest()) }
+
+pub fn Outlook.next_leave(self) -> Date? {
+  @plan.leave.map(day => day.date).filter(date => date >= @today).min()
+}
+
+// The months of the coming year in which the ceiling would swallow hours.
+pub fn Outlook.losses(self) -> List<Month> {
+  lines = @plan.statement(month_of(calendar.horizon(@today)))
+  lines.filter(line => line.number > month_of(@today) and line.lost > 0)
+}
+
+pub fn Outlook.at_risk(self) -> Hours { @losses().sum(line => line.lost) }
 
 pub fn Outlook.judge(self, wish: Wish) -> Verdict {
   if @date_problem(wish) is some(problem) { return :bad_dates(problem) }

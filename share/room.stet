@@ -41,6 +41,13 @@ pub proof fn most_is_exact(plan: Plan, date: Date, days: List<DayOff>, fuller: P
   room_proofs.fits_beside_reserve(plan, month_of(date), plan.last_busy_month(), days, fuller)
 }
 
+// The least that the balance is on this day or any later one.
+pub fn lowest_from(plan: Plan, date: Date) -> Hours {
+  lines = plan.statement(max(plan.last_busy_month(), month_of(date)))
+  lines.filter(line => line.number >= month_of(date)).map(line => line.closing).min()
+    else panic("the statement reaches that month")
+}
+
 // `date` is the first day below zero, and `lowest` is the worst that it gets.
 pub data Shortfall { date: Date, lowest: Hours }
 

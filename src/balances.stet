@@ -16,7 +16,7 @@ pub data Overview {
   requests: List<ShownRequest>,
 }
 
-pub fn overview(db: State, today: Date, person_id: Str, ledger: Ledger) -> Overview {
+fn overview(db: State, today: Date, person_id: Str, ledger: Ledger) -> Overview {
   Overview {
     person_id,
     name: name_of(db, person_id),

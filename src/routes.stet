@@ -10,6 +10,7 @@ import ./people
 import ./requests
 import ./reset
 import ./state { database }
+import ./team
 import ./workplace
 
 pub fn config() -> http.Config {
@@ -27,6 +28,7 @@ pub fn add(edit router: backend.Router) {
   people.add_routes(edit router)
   requests.add_routes(edit router)
   reset.add_routes(edit router)
+  team.add_routes(edit router)
   workplace.add_routes(edit router)
   backend.add_sign_out(edit router, database)
   router.background(() => account_mail.send_codes(database))
