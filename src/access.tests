@@ -1,10 +1,14 @@
+import calls { Edit, Seen }
 import server/access_test { Customer }
 import server/scenarios { anonymous }
 import server/two_worlds
 import ./account { joined, signed_in }
+import ./allowances
+import ./decisions
 import ./main { play }
-import ./office { hire }
+import ./office { ann_and_sam, asking, hire, usual }
 import ./people { invited }
+import ./requests
 
 // This fails if a user can see or change what's another's, or use what's only for admins. It finds
 // each export by itself.
@@ -31,6 +35,32 @@ test "only admins can tell what a member's email address is" with scenarios {
   })
 }
 
+test "an employee can't tell what a colleague has, asks for or is given" with scenarios {
+  set_time_limit(5m)
+  two_worlds.run(play, worlds => {
+    (admin, (ann, sam)) = (signed_in("admin"), ann_and_sam())
+    (bo, tia) = (hire("bo", boss: sam.id), hire("tia", :supervisor))
+    _ = worlds.secretly(owner: ann.client, outsiders: [bo.client, tia.client, anonymous()], () => {
+      sam.accept(ann.ask("2027-04-05", "2027-04-09", "Surgery"))
+      admin.send(Server.allowances.correct(ann.id, 8, "Overtime"))
+      ann.client.post_call(asking("2027-05-03", "2027-05-03"))
+    })
+
+    for outsider in [bo, tia] {
+      outsider.client.send(
+        Server.requests.withdraw(Seen.of(outsider.ask("2027-05-03", "2027-05-03")))
+      )
+      admin.send(Server.decisions.accept(Seen.of(outsider.ask("2027-04-05", "2027-04-09"))))
+      outsider.client.send(Server.requests.cancel(Seen.of(outsider.newest())))
+
+      // The refusal mustn't say whether Ann has a request with this id.
+      guess = requests.ShownRequest { ..outsider.newest(), person_id: ann.id }
+      expect outsider.accept(guess) fails _
+      expect outsider.client.send(Server.decisions.send_back(Seen.of(guess), "No")) fails _
+    }
+  })
+}
+
 const only_for_admins: List<Text> = [
   "/_calls/people/*", "/_calls/allowances/*", "/_calls/workplace/*",
 ]
@@ -41,6 +71,18 @@ fn set_up_users(name: Str) -> Customer {
   expect signed_out.post("/_calls/sign_out", "").status() == 204
   (boss, leaver) = (hire("boss-{name}", :supervisor), hire("left-{name}", :admin))
   worker = hire(name, boss: boss.id)
+  _ = admin.send(
+    Server.allowances.rearrange(worker.id, Edit.of(usual(boss.id), usual(boss.id, 90)))
+  )
+  boss.accept(worker.ask("2027-04-05", "2027-04-05", name))
+  worker.client.send(Server.requests.cancel(Seen.of(worker.newest())))
+  boss.client.send(
+    Server.decisions.send_back(Seen.of(worker.ask("2027-04-06", "2027-04-06", name)), name)
+  )
+  worker.client.send(
+    Server.requests.withdraw(Seen.of(worker.ask("2027-04-07", "2027-04-07", name)))
+  )
+  _ = (worker.ask("2027-03-08", "2027-03-08", name), hire("new-{name}"))
   Customer {
     people: [boss.client, worker.client],
     staff: [copy admin],
