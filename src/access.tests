@@ -87,7 +87,7 @@ fn set_up_users(name: Str) -> Customer {
     people: [boss.client, worker.client],
     staff: [copy admin],
     staff_only: only_for_admins,
-    refused: [(signed_out, "/_calls/account/my_name")],
+    refused: [(signed_out, "/_calls/account/me")],
     leavers: [(leaver.client, admin.new_call(Server.people.set_disabled(leaver.id, true)))],
   }
 }

@@ -1,19 +1,14 @@
 // A user's own account.
 import ../../src/account
-import ./layout { Field, Layout }
+import ./layout { Field, Shell }
 
-view AccountScreen() at "/account" in Layout {
-  live is_admin = await Server.account.is_admin()
+view AccountScreen() at "/account" in Shell {
   var is_changed = false
 
   <title>"Your account"</title>
-  <nav class="row">
-    <a href="/">"Back"</a>
-    if @is_admin { <a href="/people">"People"</a> }
-  </nav>
   <h1>"Your account"</h1>
   <form
-    class="card"
+    class="card sign-in"
     on.submit={
       @is_changed = false
       await Server.account.change_password(form)

@@ -1,12 +1,39 @@
 // The first screen, where someone plans their own leave.
+import ../../share/wording { date_text }
 import ../../src/account
-import ./layout { Layout }
+import ../../src/balances { Overview }
+import ./figures { Figures }
+import ./layout { Shell }
 
-view PlannerScreen() at "/" in Layout {
-  live name = await Server.account.my_name()
+view PlannerScreen() at "/" in Shell {
+  live mine = await Server.balances.mine()
+  live me = await Server.account.me()
 
+  <title>"My leave"</title>
+  if @mine is some(overview) {
+    <Planner overview={overview}/>
+  } else {
+    <h1>"Welcome, {@me.name}"</h1>
+    <div class="empty">
+      <p>"Your leave hasn't been set up yet."</p>
+      if @me.is_admin {
+        <p>"Set the time zone under Workplace, and then give each person an allowance."</p>
+        <a class="button primary" href="/people">"Set up people"</a>
+      } else {
+        <p>"Ask an admin to do that, and your balance will appear here."</p>
+      }
+    </div>
+  }
+}
+
+view Planner(overview: Overview) {
   <header>
-    <h1><a href="/account">{@name}</a></h1>
-    <button on.click={Server.sign_out("/")}>"Sign out"</button>
+    <hgroup>
+      <h1>"My leave"</h1>
+      <p>
+        "Today is {date_text(overview.outlook.today)}. Your requests go to {overview.supervisor else "an admin"}."
+      </p>
+    </hgroup>
   </header>
+  <Figures outlook={overview.outlook}/>
 }
