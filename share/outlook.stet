@@ -46,6 +46,19 @@ pub fn Outlook.losses(self) -> List<Month> {
 
 pub fn Outlook.at_risk(self) -> Hours { @losses().sum(line => line.lost) }
 
+// The working days of the longest break that could begin on `first`. It may run on into hours that
+// are earned meanwhile, and stops at a day that's already booked.
+pub fn Outlook.longest_break(self, first: Date) -> List<DayOff> {
+  var days = @working_days(Wish { first, last: calendar.horizon(@today) })
+  days.truncate(days.find_where(day => @booked.has(day.date)) else days.size)
+  open = calendar.charged(days, @holidays)
+
+  // If a break fits, so does each shorter one.
+  open[
+    ..open.partition_point(end => @plan.plus(open.filter(day => day.date <= end.date)).is_covered())
+  ]
+}
+
 pub fn Outlook.judge(self, wish: Wish) -> Verdict {
   if @date_problem(wish) is some(problem) { return :bad_dates(problem) }
   short = room.shortfall(@plan.plus(@charged_days(wish))) else return :fits

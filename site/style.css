@@ -16,6 +16,14 @@
 .brand svg, .welcome svg { color: var(--lost) }
 .account-link { display: flex; align-items: center; gap: .5rem; color: inherit; text-decoration: none }
 
+/* The forecast */
+.readout {
+  display: flex; flex-wrap: wrap; align-items: center; gap: 1rem 1.5rem; padding: .75rem 1rem;
+  border-radius: var(--radius); background: color-mix(in srgb, var(--balance) 8%, transparent);
+}
+.readout output { flex: 1 1 16rem; display: grid; align-content: center; min-height: 4.5rem; color: var(--muted-foreground) }
+.readout strong { font-size: 1.2rem; color: var(--foreground) }
+
 /* Signing in */
 .welcome {
   display: flex; flex-wrap: wrap; align-items: center; align-content: center; justify-content: center;

@@ -44,3 +44,44 @@ test "the figures show the balance, what's held, what's at risk and the next day
     ]
   })
 }
+
+test "the chart steps up each month and down each day off, and marks what the ceiling swallows" {
+  play(() => {
+    sam = hire("sam", :supervisor)
+    ann = hire("ann", boss: sam.id, opening: 20, ceiling: 105)
+    sam.accept(ann.ask("2027-03-05", "2027-03-08"))
+    _ = ann.ask("2027-04-09", "2027-04-09")
+    tab = ann.client.open_tab("/")
+
+    // H is a count of days from March 1, and V is the balance from then on.
+    expect tab.attribute(css(".balance-line"), "d")
+      == "M0 20 H4V12 H7V4 H31V14 H61V24 H92V34 H122V44 H153V54 H184V64 H214V74 H245V84 H275V94 H306V104 H337V105 H397"
+    expect tab.texts(css(".loss")) == ["9", "10"] and tab.is_visible("Ceiling 105 h")
+    expect tab.attribute(css(".loss", text: "9"), "title") == "9 h lost in Feb 2028"
+    expect tab.attribute(css(".band.accepted"), "title") == "Mar 5–8, 2027"
+    expect tab.attribute(css(".band.waiting"), "title") == "Apr 9, 2027"
+  })
+}
+
+test "a chosen date shows the most that could be taken, and why" {
+  play(() => {
+    tab = with_july_trip().0.client.open_tab("/")
+    tab.type("On this date", "2027-04-10")
+    expect tab.texts(css(".readout output > *")) == [
+      "Up to 8 h could be taken",
+      "The balance is 50 h, but later leave needs 42 h of it.",
+      "The longest break from then is 1 working day, through Mon, Apr 12.",
+    ]
+
+    // Two days fit in August, and September's hours pay for a third.
+    tab.type("On this date", "2027-08-30")
+    expect tab.texts(css(".readout output > *")) == [
+      "Up to 18 h could be taken",
+      "That's the whole balance.",
+      "The longest break from then is 3 working days, through Wed, Sep 1.",
+    ]
+
+    tab.type("On this date", each("2027-02-28", "2028-03-02", ""))
+    expect tab.is_visible("Choose a date from Mar 1, 2027 to Mar 1, 2028.")
+  })
+}

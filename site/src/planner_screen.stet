@@ -1,8 +1,10 @@
 // The first screen, where someone plans their own leave.
+import time { Date }
 import ../../share/wording { date_text }
 import ../../src/account
 import ../../src/balances { Overview }
 import ./figures { Figures }
+import ./forecast { Forecast }
 import ./layout { Shell }
 
 view PlannerScreen() at "/" in Shell {
@@ -27,6 +29,8 @@ view PlannerScreen() at "/" in Shell {
 }
 
 view Planner(overview: Overview) {
+  var chosen: Date? = overview.outlook.earliest()
+
   <header>
     <hgroup>
       <h1>"My leave"</h1>
@@ -36,4 +40,5 @@ view Planner(overview: Overview) {
     </hgroup>
   </header>
   <Figures outlook={overview.outlook}/>
+  <Forecast overview={overview} chosen={edit @chosen}/>
 }
