@@ -1,6 +1,9 @@
 // Dates as people read them. The server's refusals and the page both use these, so that they match.
 import time { Date }
+import ./calendar
+import ./hours { hours_text }
 import ./months
+import ./plan { DayOff }
 
 pub fn month_name(date: Date) -> Str { time.month_names[date.month - 1].first_bytes(3) }
 
@@ -22,4 +25,8 @@ pub fn span_text(first: Date, last: Date) -> Text {
   if first.year != last.year { return "{date_text(first)} – {date_text(last)}" }
   if first.month != last.month { return "{day_text(first)} – {date_text(last)}" }
   "{day_text(first)}–{last.day}, {last.year}"
+}
+
+pub fn cost_text(days: [DayOff]) -> Text {
+  "{days.size.with_noun("day", "days")} ({hours_text(calendar.total(days))})"
 }

@@ -16,7 +16,14 @@
 .brand svg, .welcome svg { color: var(--lost) }
 .account-link { display: flex; align-items: center; gap: .5rem; color: inherit; text-decoration: none }
 
+.pair { display: grid; grid-template-columns: repeat(auto-fit, minmax(8.5rem, 1fr)); gap: .75rem }
+.badge.waiting { color: var(--trial); background: color-mix(in srgb, var(--trial) 12%, transparent) }
+
 /* The forecast */
+.planner { display: grid; grid-template-columns: minmax(0, 1fr); gap: 1.25rem }
+@media (width >= 62rem) { .planner { grid-template-columns: minmax(0, 1fr) 21.5rem } }
+.planner > form { align-content: start }
+.verdict { --gap: .5rem }
 .readout {
   display: flex; flex-wrap: wrap; align-items: center; gap: 1rem 1.5rem; padding: .75rem 1rem;
   border-radius: var(--radius); background: color-mix(in srgb, var(--balance) 8%, transparent);

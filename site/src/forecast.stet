@@ -9,7 +9,12 @@ import ../../share/wording { date_text, day_text, weekday_name }
 import ../../src/balances { Overview }
 import ./balance_chart { BalanceChart }
 
-pub view Forecast(overview: Overview, edit chosen: Date?, trial: List<DayOff> = []) {
+pub view Forecast(
+  overview: Overview,
+  edit chosen: Date?,
+  trial: List<DayOff> = [],
+  button: view(Date),
+) {
   live earliest = overview.outlook.earliest()
   live latest = calendar.horizon(overview.outlook.today)
   live in_range: Date? = if @chosen is some(day) and @earliest <= day <= @latest {
@@ -46,6 +51,7 @@ pub view Forecast(overview: Overview, edit chosen: Date?, trial: List<DayOff> = 
           <span>"Choose a date from {date_text(@earliest)} to {date_text(@latest)}."</span>
         }
       </output>
+      if @in_range is some(day) { button(day) }
     </div>
   </div>
 }

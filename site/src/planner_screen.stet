@@ -6,6 +6,8 @@ import ../../src/balances { Overview }
 import ./figures { Figures }
 import ./forecast { Forecast }
 import ./layout { Shell }
+import ./request_form { Entry, RequestForm }
+import ./request_list { RequestList }
 
 view PlannerScreen() at "/" in Shell {
   live mine = await Server.balances.mine()
@@ -30,6 +32,8 @@ view PlannerScreen() at "/" in Shell {
 
 view Planner(overview: Overview) {
   var chosen: Date? = overview.outlook.earliest()
+  var entry = Entry {}
+  live trial = @entry.trial(overview.outlook)
 
   <header>
     <hgroup>
@@ -40,5 +44,13 @@ view Planner(overview: Overview) {
     </hgroup>
   </header>
   <Figures outlook={overview.outlook}/>
-  <Forecast overview={overview} chosen={edit @chosen}/>
+  <div class="planner">
+    <Forecast overview={overview} chosen={edit @chosen} trial={@trial}>
+      view button(day) {
+        <button on.click={@entry = Entry { first: day, last: day }}>"Start from this day"</button>
+      }
+    </Forecast>
+    <RequestForm overview={overview} entry={edit @entry}/>
+  </div>
+  <RequestList overview={overview} is_own={true}/>
 }

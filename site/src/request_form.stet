@@ -1,0 +1,112 @@
+// The form that asks for leave, and says whether it would fit as the dates are typed.
+import time { Date }
+import widgets/toasts
+import ../../share/calendar
+import ../../share/hours { hours_text }
+import ../../share/outlook { Outlook, Wish, shortfall_text }
+import ../../share/plan { DayHours, DayOff }
+import ../../share/room
+import ../../share/wording { cost_text }
+import ../../src/balances { Overview }
+import ../../src/requests
+import ./layout { Field }
+
+// What has been typed so far.
+pub data Entry { first: Date? = none, last: Date? = none, hours_a_day: DayHours? = none }
+
+fn Entry.wish(self) -> Wish? {
+  Wish { first: try @first, last: try @last, hours_a_day: @hours_a_day }
+}
+
+// The days to try on the chart, of which there are none until the dates make sense.
+pub fn Entry.trial(self, outlook: Outlook) -> List<DayOff> {
+  wish = @wish() else return []
+  if outlook.judge(wish) is :bad_dates(_) { [] } else { outlook.charged_days(wish) }
+}
+
+pub fn Entry.begin_on(edit self, day: Date) {
+  @first = day
+  if (@last else day) <= day { @last = day }
+}
+
+pub view RequestForm(overview: Overview, edit entry: Entry) {
+  live earliest = overview.outlook.earliest()
+  live latest = calendar.horizon(overview.outlook.today)
+
+  <form
+    class="card"
+    aria-label="Request time off"
+    on.submit={
+      wish = @entry.wish() else return
+      await Server.requests.send(wish, form)
+      form.reset()
+      @entry = Entry {}
+      toasts.show("Your request has been sent.", kind: :success)
+    }
+  >
+    <h2>"Request time off"</h2>
+    <div class="pair">
+      <Field
+        label="First day"
+        type="date"
+        min="{@earliest}"
+        max="{@latest}"
+        required
+        value={edit @entry.first}
+        on.change={if @entry.first is some(day) { @entry.begin_on(day) }}
+      />
+      <Field
+        label="Last day"
+        type="date"
+        min="{@earliest}"
+        max="{@latest}"
+        required
+        value={edit @entry.last}
+      />
+    </div>
+    <Field
+      label="Hours each day"
+      inputmode="decimal"
+      placeholder="Whole days"
+      value={edit @entry.hours_a_day}
+    />
+    <Field label="Note" name="note" placeholder="Optional" autocomplete="off"/>
+    <div class="verdict stack" role="status">
+      if @entry.wish() is some(wish) {
+        <Preview overview={overview} wish={wish}/>
+      } else {
+        <p class="muted">
+          "Choose your dates, and the chart will show what they'd do to your year."
+        </p>
+      }
+    </div>
+    <button class="primary">"Send request"</button>
+  </form>
+}
+
+view Preview(overview: Overview, wish: Wish) {
+  live outlook = overview.outlook
+  live verdict = @outlook.judge(wish)
+
+  match @verdict {
+    :bad_dates(problem) => <p class="alert warning">{problem}</p>
+    :falls_short(short) => <p class="alert danger">
+      "{cost_text(@outlook.charged_days(wish))} is too much. {shortfall_text(short)}"
+    </p>
+    :fits => <GoodFit overview={overview} days={@outlook.charged_days(wish)} first={wish.first}/>
+  }
+}
+
+view GoodFit(overview: Overview, days: List<DayOff>, first: Date) {
+  live fuller = overview.outlook.plan.plus(days)
+  live saved = overview.outlook.at_risk() - Outlook { ..overview.outlook, plan: @fuller }.at_risk()
+  live waiting = overview.requests.filter(it => it.status is :waiting).flat_map(it => it.days)
+
+  <p class="alert success">
+    "{cost_text(days)} fits. From then on, your lowest balance is {hours_text(room.lowest_from(@fuller, first))}."
+    if @saved > 0 { " It saves {hours_text(@saved)} from the ceiling." }
+  </p>
+  if not @fuller.plus(@waiting).is_covered() {
+    <p class="alert warning">"There isn't enough for both this and all that's still waiting."</p>
+  }
+}

@@ -1,0 +1,94 @@
+// Asking for leave on the page, and taking it back.
+import calls { Seen }
+import test_tabs { BrowserTab, css }
+import server/scenarios { becomes_true, wait }
+import ./decisions
+import ./main { play }
+import ./office { ann_and_sam, hire }
+import ./planner_screen { with_july_trip }
+
+with scenarios, test_tabs
+
+fn type_dates(tab: BrowserTab, first: Str, last: Str) {
+  tab.type("First day", first)
+  tab.type("Last day", last)
+}
+
+test "the form warns that a spring break would undermine the summer, and the server refuses it" {
+  play(() => {
+    (ann, _) = with_july_trip()
+    tab = ann.client.open_tab("/")
+    type_dates(tab, "2027-04-09", "2027-04-12")
+    refusal = "The balance would go below zero on Jul 22, 2027, and be 8 h short at its lowest."
+    expect tab.texts(css(".verdict p")) == ["2 days (16 h) is too much. {refusal}"]
+    expect tab.attribute(css(".trial-line"), "d")?.contains("H143V-8 ") == true
+    tab.click("Send request")
+    expect tab.is_visible(refusal) and tab.value("Last day") == "2027-04-12"
+    expect ann.overview().requests.size == 1
+  })
+}
+
+test "half days are sent once whatever the network does, listed, and withdrawn" {
+  play(() => {
+    tab = with_july_trip().0.client.open_tab("/")
+    type_dates(tab, "2027-04-09", "2027-04-12")
+    tab.type("Hours each day", "3.5")
+    tab.type("Note", "Dentist")
+    expect tab.texts(css(".verdict p")) == [
+      "2 days (7 h) fits. From then on, your lowest balance is 1 h. It saves 3 h from the ceiling.",
+    ]
+
+    tab.set_network(each(:ok, :lost_reply(1)))
+    tab.click("Send request")
+    wait(45s)
+    expect tab.value("First day") == "" and tab.value("Note") == ""
+    expect tab.texts(css(".requests b")) == ["Apr 9–12, 2027", "Jul 12–22, 2027"]
+    expect tab.texts(css(".requests .badge")) == ["Waiting", "Accepted"]
+    expect tab.is_visible("2 days (7 h) · Dentist")
+
+    crowded = "There isn't enough for both this and all that's still waiting."
+    type_dates(tab, "2027-05-03", "2027-05-03")
+    expect tab.is_visible(crowded)
+    tab.click("Withdraw Apr 9–12, 2027")
+    expect tab.texts(css(".requests b")) == ["Jul 12–22, 2027"] and not tab.is_visible(crowded)
+  })
+}
+
+test "canceling first says what the ceiling would swallow, and then redraws the year" {
+  play(() => {
+    tab = with_july_trip().0.client.open_tab("/")
+    tab.click("Cancel Jul 12–22, 2027")
+    expect tab.is_visible(
+      "You'd get back 72 h. The ceiling would then swallow 72 h more in the next year."
+    )
+    tab.click("Keep it")
+    expect tab.texts(css(".loss")) == ["3"]
+    tab.click("Cancel Jul 12–22, 2027")
+    tab.click("Cancel leave")
+    expect tab.texts(css(".loss")) == ["5", "10", "10", "10", "10", "10", "10", "10"]
+    expect tab.is_visible("Nothing is planned yet.") and tab.is_visible("Past and canceled (1)")
+  })
+}
+
+test "leave that has begun offers back only the days after today" {
+  play(() => {
+    (ann, sam) = ann_and_sam()
+    sam.accept(ann.ask("2027-03-01", "2027-03-03"))
+    tab = ann.client.open_tab("/")
+    tab.click("Cancel Mar 1–3, 2027")
+    expect tab.has_text(css("dialog"), "You'd get back 16 h.")
+    tab.click("Cancel leave")
+    expect tab.texts(css(".requests b")) == ["Mar 1, 2027"]
+      and tab.count(css(".requests button")) == 0
+  })
+}
+
+test "an open page shows that a request was returned, and why" {
+  play(() => {
+    (ann, sam) = ann_and_sam()
+    (request, tab) = (ann.ask("2027-04-09", "2027-04-09"), ann.client.open_tab("/"))
+    sam.client.send(Server.decisions.send_back(Seen.of(request), "That's audit week"))
+    expect becomes_true(15s, () => tab.is_visible("sam: “That's audit week”"))
+    expect tab.texts(css(".requests .badge")) == ["Returned"] and tab.count(css(".band")) == 0
+  })
+}
