@@ -1,5 +1,6 @@
 // Works out someone's balance, past and future. The server decides with this, and the page draws
 // with it. Its claims compare it with the definition in balance_spec.stet.
+import fields
 import time { Date }
 import ./allowance { Allowance }
 import ./balance_spec { balance, never_negative }
@@ -22,6 +23,8 @@ pub data Month {
   taken: Hours,
   closing: Hours,
 }
+
+pub Month is fields.Fields
 
 pub fn Plan.plus(self, days: [DayOff]) -> Plan {
   Plan { allowance: @allowance, leave: @leave + days }

@@ -13,16 +13,21 @@
   --short: light-dark(#c93434, #f47c7c);
 }
 
-.brand svg, .welcome svg { color: var(--lost) }
 .account-link { display: flex; align-items: center; gap: .5rem; color: inherit; text-decoration: none }
 
 .pair { display: grid; grid-template-columns: repeat(auto-fit, minmax(8.5rem, 1fr)); gap: .75rem }
 .badge.waiting { color: var(--trial); background: color-mix(in srgb, var(--trial) 12%, transparent) }
 
 /* The forecast */
-.planner { display: grid; grid-template-columns: minmax(0, 1fr); gap: 1.25rem }
+.planner { display: grid; grid-template-columns: minmax(0, 1fr); gap: 1.25rem; margin-block: 1.75rem }
 @media (width >= 62rem) { .planner { grid-template-columns: minmax(0, 1fr) 21.5rem } }
 .planner > form { align-content: start }
+.records { display: grid; grid-template-columns: repeat(auto-fit, minmax(min(27rem, 100%), 1fr)); gap: 2.5rem; align-items: start }
+.records > section { display: grid; grid-template-columns: minmax(0, 1fr); gap: .75rem; margin: 0; padding: 0; border: 0 }
+.records > section > * { margin-block: 0 }
+.statement :is(th, td) { height: auto; padding: .4rem .25rem }
+.statement :is(th, td):first-child { padding-inline-start: .7rem; text-align: start }
+.statement :is(th, td):last-child { padding-inline-end: .7rem }
 .verdict { --gap: .5rem }
 .readout {
   display: flex; flex-wrap: wrap; align-items: center; gap: 1rem 1.5rem; padding: .75rem 1rem;
@@ -38,7 +43,7 @@
   background: linear-gradient(color-mix(in srgb, var(--balance) 14%, transparent), color-mix(in srgb, var(--lost) 12%, transparent));
 }
 .welcome > header { display: grid; gap: 1rem; max-width: 27rem }
-.welcome > header svg { width: 3.5rem; height: 3.5rem }
+.welcome > header svg { width: 3.5rem; height: 3.5rem; color: var(--lost) }
 .welcome h1 { font-size: 2.4rem; line-height: 1.1 }
 .welcome > header p { font-size: 1.1rem }
 .sign-in { width: 100%; max-width: 24rem }

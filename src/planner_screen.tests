@@ -1,7 +1,7 @@
 // An employee's own screen. Each figure here was worked out by hand.
-import test_tabs { BrowserTab, css, open_tab }
-import server/scenarios { becomes_true }
-import ./account { join_by_form }
+import test_tabs { css, open_tab }
+import server/scenarios { wait }
+import ./account { join_by_form, signed_in }
 import ./main { play }
 import ./office { Worker, hire }
 
@@ -70,7 +70,7 @@ test "a chosen date shows the most that could be taken, and why" {
     expect tab.texts(css(".readout output > *")) == [
       "Up to 8 h could be taken",
       "The balance is 50 h, but later leave needs 42 h of it.",
-      "The longest break from then is 1 working day, through Mon, Apr 12.",
+      "Longest break: 1 working day, through Mon, Apr 12.",
     ]
 
     // Two days fit in August, and September's hours pay for a third.
@@ -78,10 +78,25 @@ test "a chosen date shows the most that could be taken, and why" {
     expect tab.texts(css(".readout output > *")) == [
       "Up to 18 h could be taken",
       "That's the whole balance.",
-      "The longest break from then is 3 working days, through Wed, Sep 1.",
+      "Longest break: 3 working days, through Wed, Sep 1.",
     ]
 
     tab.type("On this date", each("2027-02-28", "2028-03-02", ""))
     expect tab.is_visible("Choose a date from Mar 1, 2027 to Mar 1, 2028.")
+  })
+}
+
+test "the statement has each month's hours, and earlier months on request" {
+  play(() => {
+    _ = with_july_trip()
+    wait(24h * 62)
+    tab = signed_in("ann").open_tab("/")
+    cells = tab.texts(css(".statement td")).chunks(5).map(row => row.join(" "))
+    expect cells.size == 13
+      and cells[0] == "May 2027 10 – – 60"
+      and cells[2] == "Jul 2027 10 – 72 8"
+    expect cells[10] == "Mar 2028 7 3 – 85" and cells[12] == "May 2028 – 10 – 85"
+    tab.click("Earlier months")
+    expect tab.texts(css(".statement td"))[..5].join(" ") == "Mar 2027 – – – 40"
   })
 }

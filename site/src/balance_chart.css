@@ -20,14 +20,12 @@ path { fill: none; stroke-width: 2; stroke-linejoin: round; vector-effect: non-s
 .accepted { background: color-mix(in srgb, var(--leave) 28%, transparent) }
 .waiting { background: repeating-linear-gradient(color-mix(in srgb, var(--trial) 35%, transparent) 0 3px, transparent 3px 6px) }
 
-.ceiling { inset-inline: 0; border-top: 1px dashed var(--lost) }
-.ceiling span { position: absolute; left: .25rem; bottom: .1rem }
-.ceiling, .loss { color: color-mix(in srgb, var(--lost) 70%, var(--foreground)); font-weight: 600 }
+.ceiling { inset-inline: 0; height: 0; border-top: 1px dashed var(--lost) }
 .swallowed {
   border: 1px solid var(--lost); border-radius: 2px 2px 0 0;
   background: repeating-linear-gradient(135deg, color-mix(in srgb, var(--lost) 55%, transparent) 0 2px, transparent 2px 5px);
 }
-.loss { scale: .92 1 }
+.loss { scale: .92 1; color: color-mix(in srgb, var(--lost) 70%, var(--foreground)); font-weight: 600 }
 .loss span { position: absolute; bottom: 100%; left: 50%; translate: -50% }
 
 .marker { inset-block: 0; border-left: 1px solid var(--foreground); pointer-events: none }

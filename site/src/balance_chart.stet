@@ -59,9 +59,7 @@ pub view BalanceChart(
         </g>
       </svg>
       for line in @losses key line.number { <Loss frame={@frame} line={line}/> }
-      <div class="ceiling" style.bottom="{@frame.level(@ceiling)}%">
-        <span>"Ceiling {hours_text(@ceiling)}"</span>
-      </div>
+      <div class="ceiling" style.bottom="{@frame.level(@ceiling)}%"></div>
       if chosen is some(day) {
         <div class="marker" style.left="{@frame.left(day) + @frame.width(day, day) / 2.0}%">
           <span>{day_text(day)}</span>
@@ -74,7 +72,8 @@ pub view BalanceChart(
       if not trial.is_empty() { <span><i class="key-trial"></i>"With this request"</span> }
       <span><i class="accepted"></i>"Accepted leave"</span>
       <span><i class="waiting"></i>"Waiting"</span>
-      <span><i class="swallowed"></i>"Swallowed by the ceiling"</span>
+      <span><i class="ceiling"></i>"Ceiling {hours_text(@ceiling)}"</span>
+      <span><i class="swallowed"></i>"Hours it swallows"</span>
     </figcaption>
   </figure>
 }

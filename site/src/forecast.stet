@@ -71,7 +71,7 @@ view Most(outlook: Outlook, day: Date) {
   </span>
   if @longest.last() is some(end) {
     <span>
-      "The longest break from then is {@longest.size.with_noun("working day", "working days")}, through {weekday_name(end.date)}, {day_text(end.date)}."
+      "Longest break: {@longest.size.with_noun("working day", "working days")}, through {weekday_name(end.date)}, {day_text(end.date)}."
     </span>
   }
 }

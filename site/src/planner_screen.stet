@@ -8,6 +8,7 @@ import ./forecast { Forecast }
 import ./layout { Shell }
 import ./request_form { Entry, RequestForm }
 import ./request_list { RequestList }
+import ./statement { Statement }
 
 view PlannerScreen() at "/" in Shell {
   live mine = await Server.balances.mine()
@@ -35,6 +36,12 @@ view Planner(overview: Overview) {
   var entry = Entry {}
   live trial = @entry.trial(overview.outlook)
 
+  task follow_first_day {
+    restart on @entry.first
+
+    if @entry.first is some(day) { @chosen = day }
+  }
+
   <header>
     <hgroup>
       <h1>"My leave"</h1>
@@ -52,5 +59,8 @@ view Planner(overview: Overview) {
     </Forecast>
     <RequestForm overview={overview} entry={edit @entry}/>
   </div>
-  <RequestList overview={overview} is_own={true}/>
+  <div class="records">
+    <RequestList overview={overview} is_own={true}/>
+    <Statement outlook={overview.outlook}/>
+  </div>
 }
