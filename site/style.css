@@ -36,6 +36,15 @@
 .readout output { flex: 1 1 16rem; display: grid; align-content: center; min-height: 4.5rem; color: var(--muted-foreground) }
 .readout strong { font-size: 1.2rem; color: var(--foreground) }
 
+/* Requests to decide */
+.inbox { display: grid; grid-template-columns: minmax(0, 1fr); gap: 1.25rem; align-items: start }
+@media (width >= 56rem) { .inbox { grid-template-columns: 20rem minmax(0, 1fr) } }
+.inbox > ul { display: grid; gap: .25rem; margin: 0; padding: 0; list-style: none }
+.inbox li button { display: flex; align-items: center; gap: .75rem; width: 100%; padding: .6rem .75rem; border-radius: var(--radius) }
+.inbox li button:is(:hover, [aria-pressed=true]) { background: color-mix(in srgb, var(--balance) 10%, transparent) }
+.who { flex: 1; display: grid; min-width: 0; text-align: start }
+.who small { color: var(--muted-foreground) }
+
 /* Signing in */
 .welcome {
   display: flex; flex-wrap: wrap; align-items: center; align-content: center; justify-content: center;

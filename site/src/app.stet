@@ -1,8 +1,9 @@
 // The page. Each screen is a view with an address, in one of the files that's imported here.
 import calls { CallError }
 import site
-import ./layout { Layout }
 import ./account_screen
+import ./inbox_screen
+import ./layout { Layout }
 import ./people_screen
 import ./planner_screen
 import ./reset_screens

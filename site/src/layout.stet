@@ -5,6 +5,7 @@ import router
 import widgets/dialog
 import widgets/toasts
 import ../../src/account
+import ../../src/team
 import ./sign_in { SignInAgain }
 
 // Goes around every screen, including the sign-in form.
@@ -27,6 +28,7 @@ pub view Doorway(children: view()) in Layout { <main class="flow narrow">childre
 // Goes around the screens that need an account.
 pub view Shell(children: view()) in Layout {
   live me = await Server.account.me()
+  live waiting = await Server.team.waiting_count()
 
   task live { await Server.follow_changes() }
 
@@ -35,6 +37,12 @@ pub view Shell(children: view()) in Layout {
       <a class="brand" href="/"><Icon name={icons.sunrise}/>"Leave Not Yet Earned"</a>
       <nav>
         <a href="/" aria-current={current("")}><Icon name={icons.tree_palm}/>"My leave"</a>
+        if @me.is_supervisor {
+          <a href="/requests" aria-current={current("requests")}>
+            <Icon name={icons.inbox}/>"Requests"
+            if @waiting > 0 { <span class="badge primary">"{@waiting}"</span> }
+          </a>
+        }
         if @me.is_admin {
           <a href="/people" aria-current={current("people")}>
             <Icon name={icons.contact}/>"People"

@@ -1,0 +1,77 @@
+// Deciding requests on the page.
+import calls { Seen }
+import test_tabs { css }
+import server/scenarios { wait }
+import ./ledger { Status }
+import ./main { play }
+import ./office { ann_and_sam, hire }
+import ./requests
+
+with scenarios, test_tabs
+
+test "once the summer is accepted, the spring break shows as short, and is returned" {
+  play(() => {
+    (ann, sam) = ann_and_sam()
+    sam.accept(hire("bo", boss: sam.id).ask("2027-07-23", "2027-07-26"))
+    _ = (
+      ann.ask("2027-07-12", "2027-07-23"),
+      ann.ask("2027-04-09", "2027-04-09"),
+      sam.ask("2027-03-05", "2027-03-05"),
+    )
+    tab = sam.client.open_tab("/requests")
+    expect tab.texts(css(".who small")) == ["Apr 9, 2027", "Jul 12–23, 2027"]
+    expect tab.texts(css("nav .badge")) == ["2"] and not tab.is_visible("Also away then: bo.")
+    expect tab.is_visible("It fits. From then on, their lowest balance is 42 h.")
+
+    tab.click(css(".inbox li:last-child button"))
+    expect tab.is_visible("10 days (80 h), requested on Mar 1, 2027")
+      and tab.is_visible("Also away then: bo.")
+    expect tab.attribute(css(".trial-line"), "d")?.contains("H144V0 ") == true
+    tab.click("Accept")
+    expect tab.texts(css(".inbox .badge")) == ["Short"] and tab.is_disabled("Accept")
+
+    tab.click("Return…")
+    tab.type("Why are you returning it?", "July needs those hours")
+    tab.click("Return it")
+    expect tab.is_visible("Nothing is waiting for you.")
+      and ann.newest().reason == "July needs those hours"
+  })
+}
+
+test "a supervisor whose acceptance is overtaken by an admin's is told why it failed" {
+  play(() => {
+    ((ann, sam), admin) = (ann_and_sam(), hire("ada", :admin))
+    (_, summer) = (ann.ask("2027-04-09", "2027-04-09"), ann.ask("2027-07-12", "2027-07-23"))
+    tab = sam.client.open_tab("/requests")
+    tab.set_network(:late_request(2s))
+    tab.click("Accept")
+    admin.accept(summer)
+    wait(10s)
+    expect tab.is_visible(
+      "The balance would go below zero on Jul 23, 2027, and be 8 h short at its lowest."
+    )
+    expect ann.balance_on("2027-07-23") == 0
+  })
+}
+
+test "a double click on Accept doesn't accept the next request too" {
+  play(() => {
+    (ann, sam) = ann_and_sam()
+    _ = (ann.ask("2027-04-09", "2027-04-09"), ann.ask("2027-05-03", "2027-05-03"))
+    sam.client.open_tab("/requests").double_click("Accept")
+    expect ann.overview().requests.map(it => it.status) == [Status.accepted, Status.waiting]
+  })
+}
+
+test "if the open request is withdrawn, the next doesn't slide under the Accept button" {
+  play(() => {
+    (ann, sam) = ann_and_sam()
+    (first, _) = (ann.ask("2027-04-09", "2027-04-09"), ann.ask("2027-05-03", "2027-05-03"))
+    tab = sam.client.open_tab("/requests")
+    expect tab.is_visible("Accept")
+    ann.client.send(Server.requests.withdraw(Seen.of(first)))
+    wait(15s)
+    expect tab.is_visible("That request has been withdrawn or decided. Choose another.")
+    expect not tab.is_visible("Accept")
+  })
+}
