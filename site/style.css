@@ -19,7 +19,8 @@
 .badge.waiting { color: var(--trial); background: color-mix(in srgb, var(--trial) 12%, transparent) }
 
 /* The forecast */
-.planner { display: grid; grid-template-columns: minmax(0, 1fr); gap: 1.25rem; margin-block: 1.75rem }
+.planner { display: grid; grid-template-columns: minmax(0, 1fr); gap: 1.25rem }
+main > :is(.planner, .forecast) { margin-block: 1.75rem }
 @media (width >= 62rem) { .planner { grid-template-columns: minmax(0, 1fr) 21.5rem } }
 .planner > form { align-content: start }
 .records { display: grid; grid-template-columns: repeat(auto-fit, minmax(min(27rem, 100%), 1fr)); gap: 2.5rem; align-items: start }

@@ -5,9 +5,11 @@ import ./account_screen
 import ./inbox_screen
 import ./layout { Layout }
 import ./people_screen
+import ./person_screen
 import ./planner_screen
 import ./reset_screens
 import ./sign_in { Welcome }
+import ./team_screen
 
 // The page's settings, which an ordinary app leaves as they are.
 const config = site.Config {}

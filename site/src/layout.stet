@@ -42,6 +42,7 @@ pub view Shell(children: view()) in Layout {
             <Icon name={icons.inbox}/>"Requests"
             if @waiting > 0 { <span class="badge primary">"{@waiting}"</span> }
           </a>
+          <a href="/team" aria-current={current("team")}><Icon name={icons.users}/>"Team"</a>
         }
         if @me.is_admin {
           <a href="/people" aria-current={current("people")}>
