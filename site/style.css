@@ -13,9 +13,10 @@
   --short: light-dark(#c93434, #f47c7c);
 }
 
-.account-link { display: flex; align-items: center; gap: .5rem; color: inherit; text-decoration: none }
+.person { display: flex; align-items: center; gap: .5rem; color: inherit; text-decoration: none }
 
 .pair { display: grid; grid-template-columns: repeat(auto-fit, minmax(8.5rem, 1fr)); gap: .75rem }
+.week { display: grid; grid-template-columns: repeat(auto-fit, minmax(3.75rem, 1fr)); gap: .5rem; width: 100% }
 .badge.waiting { color: var(--trial); background: color-mix(in srgb, var(--trial) 12%, transparent) }
 
 /* The forecast */

@@ -2,6 +2,7 @@
 import calls { CallError }
 import site
 import ./account_screen
+import ./allowance_screen
 import ./inbox_screen
 import ./layout { Layout }
 import ./people_screen

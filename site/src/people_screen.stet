@@ -1,72 +1,109 @@
-// The staff's list of accounts. For anyone else the query is refused, and they get the error page.
+// The admins' list of accounts. For anyone else the query is refused, and they get the error page.
+import avatar { Avatar }
+import icons { Icon }
+import router
+import extra/data_table
+import widgets/dialog
+import widgets/menus
+import widgets/toasts
 import ../../src/people { Person }
 import ../../src/roles { Role }
 import ./layout { Field, Shell }
 
 view PeopleScreen() at "/people" in Shell {
   live everyone = await Server.people.list()
+  live columns = [
+    data_table.column("name", "Name", also_shows: ["email"]),
+    data_table.column("role", "Role"),
+    data_table.column("supervisor", "Supervisor"),
+    data_table.column("is_set_up", "Leave", searchable: false),
+    data_table.actions_column("Account"),
+  ]
+  live table = data_table.table(@everyone, person => person.id, @columns, default_sort: "name")
+  var is_inviting = false
 
   <title>"People"</title>
-  <h1>"People"</h1>
-  <ul class="list">
-    for person in @everyone { <PersonRow person={person}/> }
-  </ul>
-  <h2>"Invite someone"</h2>
-  <form
-    class="card"
-    on.submit={
-      await Server.people.invite(form)
-      form.reset()
-    }
-  >
-    <Field label="Their name" name="name" required autocomplete="off"/>
-    <Field label="Their email" name="email" type="email" required autocomplete="off"/>
-    <label>
-      "Their role"
-      <select name="role">
-        for role in Role.all key role {
-          <option value={role}>{role.name}</option>
-        }
-      </select>
-    </label>
-    <p class="muted">"An admin can demote or disable any other admin, including you."</p>
-    <button class="primary">"Invite"</button>
-  </form>
+  <header>
+    <h1>"People"</h1>
+    <data_table.Search table={@table}/>
+    <button class="primary" on.click={@is_inviting = true}>"Invite someone"</button>
+  </header>
+  <data_table.Table table={@table} label="People" cell={PersonCell}/>
+  if @everyone.size > 10 { <data_table.Footer table={@table}/> }
+  if @is_inviting { <InviteDialog on.close={@is_inviting = false}/> }
 }
 
-view PersonRow(person: Person) {
-  <li tabindex="-1">
-    <div>
-      "{person.name} ({person.email})"
-      <small>
-        {person.role.name}
-        if person.is_invited { ", invited" }
-      </small>
+view PersonCell(person: Person, field: Text) {
+  match field {
+    "name" => <div class="person">
+      <Avatar name={person.name}/>
+      <span class="who"><b>{person.name}</b><small>{person.email}</small></span>
     </div>
-    if person.may_change {
-      for role in Role.all.filter(it => it != person.role) key role {
-        <button
-          aria-label="Make {person.email} {role.name}"
-          on.click={await Server.people.set_role(person.id, role)}
-        >
-          "Make {role.name}"
-        </button>
-      }
-      verb = if person.is_disabled { "Enable" } else { "Disable" }
-      <button
-        aria-label="{verb} {person.email}"
-        on.click={await Server.people.set_disabled(person.id, not person.is_disabled)}
-      >
-        {verb}
-      </button>
-      if person.is_invited {
-        <button
-          aria-label="Delete {person.email}"
-          on.click={await Server.people.withdraw(person.id)}
-        >
-          "Delete"
-        </button>
-      }
+    "role" => <span class="row">
+      {person.role.name}
+      if person.is_invited { <span class="badge">"Invited"</span> }
+      if person.is_disabled { <span class="badge danger">"Disabled"</span> }
+    </span>
+    "supervisor" => "{person.supervisor else "–"}"
+    "is_set_up" => <AllowanceLink person={person}/>
+    else => if person.may_change { <AccountMenu person={person}/> }
+  }
+}
+
+view AllowanceLink(person: Person) {
+  if person.is_set_up {
+    <a href="/people/{person.id}" aria-label="Allowance for {person.name}">"Allowance"</a>
+  } else {
+    <a class="button small" href="/people/{person.id}" aria-label="Set up leave for {person.name}">
+      "Set up leave"
+    </a>
+  }
+}
+
+view AccountMenu(person: Person) {
+  <menus.Menu class="ghost icon" aria-label="Change {person.email}">
+    view label() { <Icon name={icons.ellipsis}/> }
+    for role in Role.all.filter(it => it != person.role) key role {
+      <menus.MenuItem on.click={await Server.people.set_role(person.id, role)}>
+        "Make {role.name}"
+      </menus.MenuItem>
     }
-  </li>
+    <menus.MenuItem on.click={await Server.people.set_disabled(person.id, not person.is_disabled)}>
+      if person.is_disabled { "Enable" } else { "Disable" }
+    </menus.MenuItem>
+    if person.is_invited {
+      <menus.MenuItem on.click={await Server.people.withdraw(person.id)}>
+        "Withdraw invitation"
+      </menus.MenuItem>
+    }
+  </menus.Menu>
+}
+
+view InviteDialog(on.close) {
+  <dialog.Dialog aria-label="Invitation" on.close={on.close()}>
+    <form
+      on.submit={
+        id = await Server.people.invite(form)
+        toasts.show("Their invitation is on its way. Now set up their leave.")
+        router.push("/people/{id}")
+      }
+    >
+      <h2>"Invite someone"</h2>
+      <Field label="Their name" name="name" required autocomplete="off"/>
+      <Field label="Their email" name="email" type="email" required autocomplete="off"/>
+      <label>
+        "Their role"
+        <select name="role">
+          for role in Role.all key role { <option value={role}>{role.name}</option> }
+        </select>
+      </label>
+      <p class="muted">
+        "An admin sees every balance, and can demote or disable any other admin, including you."
+      </p>
+      <footer>
+        <button type="button" on.click={on.close()}>"Cancel"</button>
+        <button class="primary">"Invite"</button>
+      </footer>
+    </form>
+  </dialog.Dialog>
 }

@@ -37,11 +37,7 @@ view Balances(standings: List<Standing>) {
     <data_table.Table table={@table} label="Balances">
       view cell(person, field) {
         match field {
-          "name" => <a
-            class="row-link account-link"
-            href="/team/{person.id}"
-            aria-label={person.name}
-          >
+          "name" => <a class="row-link person" href="/team/{person.id}" aria-label={person.name}>
             <Avatar name={person.name}/>{person.name}
           </a>
           "balance" => "{hours_text(person.balance)}"
