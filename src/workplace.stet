@@ -12,8 +12,8 @@ export query zone_names(_: Staff) -> List<Text> { tzdata.names() }
 
 export query zone(_: Staff, db: State) -> Text { db.zone }
 
-export mutation set_zone(_: Staff, edit db: State, change: Edit<Text>) -> Text {
-  name = change.over(db.zone)
+export mutation set_zone(_: Staff, edit db: State, change: Edit<Text?>) -> Text? {
+  name = change.over(db.zone) else ""
   if tzdata.load(name) is none { fail calls.invalid("Choose a time zone from the list.") }
   db.zone = name
   name

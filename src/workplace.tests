@@ -1,3 +1,4 @@
+import test_tabs { css }
 import server/scenarios
 import ../share/plan { date }
 import ./account { signed_in }
@@ -10,9 +11,9 @@ test "today is the date in the workplace's time zone" {
   play(() => {
     (admin, ann) = (signed_in("admin"), hire("ann"))
     expect ann.overview().outlook.today == date("2027-03-01")
-    _ = admin.send(Server.workplace.set_zone(Edit.of("UTC", "Pacific/Honolulu")))
+    _ = admin.send(Server.workplace.set_zone(Edit<Text?>.of("UTC", "Pacific/Honolulu")))
     expect ann.overview().outlook.today == date("2027-02-28")
-    expect admin.send(Server.workplace.set_zone(Edit.of("Pacific/Honolulu", "Mars"))) fails e
+    expect admin.send(Server.workplace.set_zone(Edit<Text?>.of("Pacific/Honolulu", "Mars"))) fails e
       and e.message == "Choose a time zone from the list."
   })
 }
@@ -48,5 +49,31 @@ test "holidays can't be changed for today or earlier" {
       each(Server.workplace.add_holiday(today, "Snow day"), Server.workplace.remove_holiday(today))
     expect signed_in("admin").send(change) fails e
       and e.message == "Only days after today can be changed."
+  })
+}
+
+test "an admin sets the time zone and a holiday, which an employee then isn't charged for"
+    with test_tabs {
+  play(() => {
+    (admin, hers) = (signed_in("admin"), hire("ann").client.open_tab("/"))
+    tab = admin.open_tab("/workplace")
+    tab.type(css("[role=combobox]"), "new york")
+    tab.click("America/New York")
+    tab.click("Save")
+    expect admin.send(Server.workplace.zone()) == "America/New_York"
+
+    tab.type("Holiday", "Founders' Day")
+    tab.type("Date", "2027-03-10")
+    tab.click("Add holiday")
+    expect tab.is_visible("Wed, Mar 10, 2027")
+    hers.reload()
+    hers.type("First day", "2027-03-08")
+    hers.type("Last day", "2027-03-12")
+    expect hers.has_text(css(".verdict"), "4 days (32 h) fits.")
+    expect hers.is_visible("Mar 10 is Founders' Day, which costs nothing.")
+
+    tab.click("Remove Founders' Day")
+    tab.click("Remove it")
+    expect tab.is_visible("There are no holidays ahead.")
   })
 }

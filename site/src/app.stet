@@ -11,6 +11,7 @@ import ./planner_screen
 import ./reset_screens
 import ./sign_in { Welcome }
 import ./team_screen
+import ./workplace_screen
 
 // The page's settings, which an ordinary app leaves as they are.
 const config = site.Config {}

@@ -48,6 +48,9 @@ pub view Shell(children: view()) in Layout {
           <a href="/people" aria-current={current("people")}>
             <Icon name={icons.contact}/>"People"
           </a>
+          <a href="/workplace" aria-current={current("workplace")}>
+            <Icon name={icons.building}/>"Workplace"
+          </a>
         }
       </nav>
       <div class="row">

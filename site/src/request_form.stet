@@ -6,7 +6,7 @@ import ../../share/hours { hours_text }
 import ../../share/outlook { Outlook, Wish, shortfall_text }
 import ../../share/plan { DayHours, DayOff }
 import ../../share/room
-import ../../share/wording { cost_text }
+import ../../share/wording { cost_text, day_text }
 import ../../src/balances { Overview }
 import ../../src/requests
 import ./layout { Field }
@@ -94,6 +94,9 @@ view Preview(overview: Overview, wish: Wish) {
       "{cost_text(@outlook.charged_days(wish))} is too much. {shortfall_text(short)}"
     </p>
     :fits => <GoodFit overview={overview} days={@outlook.charged_days(wish)} first={wish.first}/>
+  }
+  for i, holiday in @outlook.holidays if wish.first <= holiday.date <= wish.last key i {
+    <small class="muted">"{day_text(holiday.date)} is {holiday.name}, which costs nothing."</small>
   }
 }
 
