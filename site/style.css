@@ -15,6 +15,11 @@
 
 .person { display: flex; align-items: center; gap: .5rem; color: inherit; text-decoration: none }
 
+@media (width < 62rem) { .person .wide-only { display: none } }
+nav .badge { padding-inline: .4rem; border-radius: 1rem; background: var(--primary); color: var(--primary-foreground) }
+.card > :is(p, header), .welcome > header > * { max-width: none; margin-block: 0 }
+.card p, .list li, .who, h1 { overflow-wrap: anywhere }
+.search { width: 13rem }
 .pair { display: grid; grid-template-columns: repeat(auto-fit, minmax(8.5rem, 1fr)); gap: .75rem }
 .week { display: grid; grid-template-columns: repeat(auto-fit, minmax(3.75rem, 1fr)); gap: .5rem; width: 100% }
 .badge.waiting { color: var(--trial); background: color-mix(in srgb, var(--trial) 12%, transparent) }
@@ -25,8 +30,9 @@ main > :is(.planner, .forecast) { margin-block: 1.75rem }
 @media (width >= 62rem) { .planner { grid-template-columns: minmax(0, 1fr) 21.5rem } }
 .planner > form { align-content: start }
 .records { display: grid; grid-template-columns: repeat(auto-fit, minmax(min(27rem, 100%), 1fr)); gap: 2.5rem; align-items: start }
-.records > section { display: grid; grid-template-columns: minmax(0, 1fr); gap: .75rem; margin: 0; padding: 0; border: 0 }
-.records > section > * { margin-block: 0 }
+.records section { display: grid; grid-template-columns: minmax(0, 1fr); gap: .75rem; margin: 0; padding: 0; border: 0 }
+.records > .stack { --gap: 2rem }
+.records section > * { margin-block: 0 }
 .statement :is(th, td) { height: auto; padding: .4rem .25rem }
 .statement :is(th, td):first-child { padding-inline-start: .7rem; text-align: start }
 .statement :is(th, td):last-child { padding-inline-end: .7rem }

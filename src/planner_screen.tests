@@ -100,3 +100,36 @@ test "the statement has each month's hours, and earlier months on request" {
     expect tab.texts(css(".statement td"))[..5].join(" ") == "Mar 2027 – – – 40"
   })
 }
+
+test "a press on the chart picks that day, and a request can start from it" {
+  play(() => {
+    tab = with_july_trip().0.client.open_tab("/")
+    tab.click(css(".plot"))
+    expect tab.value("On this date") == "2027-09-15" and tab.is_visible("Up to 28 h could be taken")
+    tab.click("Start from this day")
+    expect tab.value("First day") == "2027-09-15" and tab.value("Last day") == "2027-09-15"
+  })
+}
+
+test "every screen fits a phone" {
+  set_time_limit(2m)
+  play(() => {
+    ((ann, _), ada) = (with_july_trip(), hire("ada", :admin))
+    _ = ann.ask("2027-03-09", "2027-03-09", "x".repeat(300))
+    tab = ada.client.open_tab("/")
+    tab.resize(390, 800)
+    paths: List<Text> = [
+      "/",
+      "/requests",
+      "/team",
+      "/team/{ann.id}",
+      "/people",
+      "/people/{ann.id}",
+      "/workplace",
+    ]
+    for path in paths {
+      tab.visit(path)
+      expect not tab.overflows_horizontally(css("html"))
+    }
+  })
+}

@@ -67,6 +67,7 @@ test "an admin sets the time zone and a holiday, which an employee then isn't ch
     tab.click("Add holiday")
     expect tab.is_visible("Wed, Mar 10, 2027")
     hers.reload()
+    expect hers.is_visible("Wed, Mar 10, 2027")
     hers.type("First day", "2027-03-08")
     hers.type("Last day", "2027-03-12")
     expect hers.has_text(css(".verdict"), "4 days (32 h) fits.")

@@ -12,3 +12,12 @@ i { height: 1.9rem; border-radius: 4px; background: color-mix(in srgb, var(--for
 .closed { background: color-mix(in srgb, var(--foreground) 9%, transparent) }
 .off { background: var(--leave) }
 .asked { border: 1px dashed var(--trial); background: color-mix(in srgb, var(--trial) 20%, transparent) }
+
+/* On a phone the whole month still shows, with each name above its days and only Mondays labeled. */
+@media (width < 52rem) {
+  .strip { grid-template-columns: repeat(31, minmax(0, 1fr)); grid-auto-flow: row; gap: 1px }
+  .strip b { grid-column: 1 / -1 }
+  .dates span:not(.monday) { visibility: hidden }
+  .dates .today { background: none; color: var(--foreground) }
+  i { height: 1.25rem; border-radius: 2px }
+}

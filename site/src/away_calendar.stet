@@ -29,7 +29,7 @@ pub view AwayCalendar(away: TeamMonth) {
         <div class="strip dates" aria-hidden="true">
           <b></b>
           for i, day in @days key i {
-            <span class.today={day == away.today}>
+            <span class.today={day == away.today} class.monday={day.weekday() == 1}>
               {weekday_name(day).first_bytes(1)}<br/>"{day.day}"
             </span>
           }

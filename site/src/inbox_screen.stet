@@ -75,7 +75,7 @@ view Review(item: Waiting, children: view()) {
   live request = item.request
   live overview = Server.balances.of_person(@request.person_id)
 
-  <article class="card stack">
+  <div class="card stack">
     <hgroup>
       <h2>
         <a href="/team/{@request.person_id}">{item.name}</a>
@@ -83,7 +83,7 @@ view Review(item: Waiting, children: view()) {
       </h2>
       <p>"{cost_text(@request.days)}, requested on {date_text(@request.sent)}"</p>
     </hgroup>
-    if not @request.note.is_blank() { <blockquote>{@request.note}</blockquote> }
+    if not @request.note.is_blank() { <p>"“{@request.note}”"</p> }
     match item.effect {
       :fits(lowest) => <p class="alert success">
         "It fits. From then on, their lowest balance is {hours_text(lowest)}."
@@ -98,7 +98,7 @@ view Review(item: Waiting, children: view()) {
     if not item.also_away.is_empty() { <p>"Also away then: {locale.list(item.also_away)}."</p> }
     children()
     if @overview is some(theirs) { <BalanceChart overview={theirs} trial={@request.days}/> }
-  </article>
+  </div>
 }
 
 view Decision(item: Waiting, on.decide) {

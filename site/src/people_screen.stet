@@ -25,7 +25,7 @@ view PeopleScreen() at "/people" in Shell {
   <title>"People"</title>
   <header>
     <h1>"People"</h1>
-    <data_table.Search table={@table}/>
+    <div class="search"><data_table.Search table={@table}/></div>
     <button class="primary" on.click={@is_inviting = true}>"Invite someone"</button>
   </header>
   <data_table.Table table={@table} label="People" cell={PersonCell}/>

@@ -1,6 +1,8 @@
 // The first screen, where someone plans their own leave.
 import time { Date }
-import ../../share/wording { date_text }
+import ../../share/calendar
+import ../../share/outlook { Outlook }
+import ../../share/wording { date_text, weekday_name }
 import ../../src/account
 import ../../src/balances { Overview }
 import ./figures { Figures }
@@ -60,7 +62,29 @@ view Planner(overview: Overview) {
     <RequestForm overview={overview} entry={edit @entry}/>
   </div>
   <div class="records">
-    <RequestList overview={overview} is_own={true}/>
+    <div class="stack">
+      <RequestList overview={overview} is_own={true}/>
+      <Holidays outlook={overview.outlook}/>
+    </div>
     <Statement outlook={overview.outlook}/>
   </div>
+}
+
+view Holidays(outlook: Outlook) {
+  live coming =
+    outlook.holidays.filter(it => outlook.today <= it.date <= calendar.horizon(outlook.today))
+
+  if not @coming.is_empty() {
+    <section>
+      <h2>"Holidays ahead"</h2>
+      <ul class="list">
+        for i, holiday in @coming key i {
+          <li>
+            <div>{holiday.name}</div>
+            <span class="muted">"{weekday_name(holiday.date)}, {date_text(holiday.date)}"</span>
+          </li>
+        }
+      </ul>
+    </section>
+  }
 }

@@ -33,6 +33,7 @@ pub view RequestForm(overview: Overview, edit entry: Entry) {
   live earliest = overview.outlook.earliest()
   live latest = calendar.horizon(overview.outlook.today)
 
+  // allow(unchecked-edit): it only adds a request, and shows nothing that it replaces.
   <form
     class="card"
     aria-label="Request time off"

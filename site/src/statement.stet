@@ -13,16 +13,16 @@ pub view Statement(outlook: Outlook) {
   live lines = outlook.plan.statement(month_of(calendar.horizon(outlook.today)))
     .filter(line => @shows_earlier or line.number >= @this_month)
   live columns = [
-    data_table.column("number", "Month", width: 84),
-    data_table.column("earned", "Earned", width: 56),
-    data_table.column("lost", "Lost", width: 48),
-    data_table.column("corrected", "Corrected", width: 72),
-    data_table.column("taken", "Leave", width: 52),
-    data_table.column("closing", "Balance", width: 64),
+    data_table.column("number", "Month"),
+    data_table.column("earned", "Earned"),
+    data_table.column("lost", "Lost"),
+    data_table.column("corrected", "Corrected"),
+    data_table.column("taken", "Leave"),
+    data_table.column("closing", "Balance"),
   ]
     .filter(column => column.field != "corrected" or not @corrections.is_empty())
     .map(column => data_table.Column { ..column, sortable: false })
-  live table = data_table.table(@lines, line => "{line.number}", @columns, is_paged: false)
+  live table = data_table.table(@lines, line => "{line.number}", @columns)
 
   <section class="statement">
     <header>
@@ -45,6 +45,7 @@ pub view Statement(outlook: Outlook) {
         }
       }
     </data_table.Table>
+    if @shows_earlier or @table.page_count > 1 { <data_table.Footer table={@table}/> }
     <small class="muted">
       "Hours arrive on the 1st. Each balance is for the month's end, and counts only accepted leave."
     </small>

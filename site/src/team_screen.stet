@@ -27,13 +27,15 @@ view Balances(standings: List<Standing>) {
     data_table.column("name", "Name"),
     data_table.column("balance", "Balance today"),
     data_table.column("free", "Free to take now"),
-    data_table.column("at_risk", "At risk in the next year"),
+    data_table.column("at_risk", "At risk"),
     data_table.column("next_leave", "Next day off", numeric: true),
   ]
   live table = data_table.table(standings, it => it.id, @columns, default_sort: "name")
 
   <section class="balances">
-    <header><h2>"Balances"</h2><data_table.Search table={@table}/></header>
+    <header>
+      <h2>"Balances"</h2><div class="search"><data_table.Search table={@table}/></div>
+    </header>
     <data_table.Table table={@table} label="Balances">
       view cell(person, field) {
         match field {
