@@ -46,3 +46,4 @@ Who may see and do what:
 - "Today" is the date in the workplace's time zone, which is UTC until an admin sets it.
 - Someone whose account is disabled keeps their records, but is left out of the team's lists.
 - If a supervisor is made an employee or is disabled, their team has no supervisor until an admin names one, and the admins decide for them.
+- A request or a cancellation is mailed to the person's supervisor, or to the other admins if they have none. A decision is mailed to the person. Mail has names and dates, but no balance, note or reason.

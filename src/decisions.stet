@@ -5,6 +5,7 @@ import ../share/allowance { Reason }
 import ./access
 import ./account { name_of }
 import ./ledger { Ledger, Request }
+import ./notices
 import ./requests { ShownRequest }
 import ./state { State }
 
@@ -17,27 +18,28 @@ export mutation accept(user: User, edit db: State, edit tx: Tx, seen: Seen<Shown
     fail calls.invalid("Its first day has passed, so it can only be returned.")
   }
 
-  theirs.requests[seen.value.id] = Request {
-    ..request,
-    status: :accepted,
-    decided_by: name_of(db, user.id),
-  }
+  decided = Request { ..request, status: :accepted, decided_by: name_of(db, user.id) }
 
+  theirs.requests[seen.value.id] = decided
   db.put_ledger(person_id, theirs)
+  notices.decided(edit tx, person_id, decided)
 }
 
-export mutation send_back(user: User, edit db: State, seen: Seen<ShownRequest>, reason: Reason) {
+export mutation send_back(
+  user: User,
+  edit db: State,
+  edit tx: Tx,
+  seen: Seen<ShownRequest>,
+  reason: Reason,
+) {
   person_id = seen.value.person_id
   var theirs = access.ledger_to_decide(db, user, person_id)
   request = still_waiting(db, theirs, seen)
-  theirs.requests[seen.value.id] = Request {
-    ..request,
-    status: :returned,
-    decided_by: name_of(db, user.id),
-    reason,
-  }
+  decided = Request { ..request, status: :returned, decided_by: name_of(db, user.id), reason }
 
+  theirs.requests[seen.value.id] = decided
   db.put_ledger(person_id, theirs)
+  notices.decided(edit tx, person_id, decided)
 }
 
 fn still_waiting(db: State, theirs: Ledger, seen: Seen<ShownRequest>) -> Request {

@@ -7,6 +7,7 @@ import ../share/outlook { Outlook, Wish, shortfall_text }
 import ../share/plan { DayOff }
 import ./access
 import ./ledger { Ledger, Request }
+import ./notices
 import ./state { State }
 
 pub type Note = ledger.Note
@@ -52,16 +53,19 @@ pub fn as_seen(db: State, person_id: Str, saved: Ledger, seen: Seen<ShownRequest
 
 export mutation send(user: User, edit db: State, edit tx: Tx, wish: Wish, note: Note) {
   var own = access.own_ledger(db, user)
-  ahead = own.outlook(db.today(tx.now), db.holidays)
-  own.add(Request { days: days_to_book(ahead, wish), note, sent: ahead.today })
+  request = new_request(own.outlook(db.today(tx.now), db.holidays), wish, note)
+  own.add(request)
   db.put_ledger(user.id, own)
+  notices.requested(db, edit tx, user.id, request)
 }
 
-fn days_to_book(ahead: Outlook, wish: Wish) -> List<DayOff> {
+fn new_request(ahead: Outlook, wish: Wish, note: Note) -> Request {
+  claim if succeeds { result.status is :waiting }
+
   match ahead.judge(wish) {
     :bad_dates(problem) => fail calls.invalid(problem)
     :falls_short(short) => fail calls.invalid(shortfall_text(short))
-    :fits => ahead.working_days(wish)
+    :fits => Request { days: ahead.working_days(wish), note, sent: ahead.today }
   }
 }
 
@@ -82,4 +86,5 @@ export mutation cancel(user: User, edit db: State, edit tx: Tx, seen: Seen<Shown
   if request.last() <= today { fail calls.invalid("That leave has already been taken.") }
   own.cancel(seen.value.id, today)
   db.put_ledger(user.id, own)
+  notices.canceled(db, edit tx, user.id, request)
 }

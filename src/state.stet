@@ -40,6 +40,8 @@ pub fn State.today(self, now: Moment) -> Date {
 
 // Every change to a ledger comes through here, and is tested against the whole future balance.
 pub fn State.put_ledger(edit self, person_id: Str, take changed: Ledger) {
+  claim succeeds == changed.plan(@holidays).is_covered()
+
   if room.shortfall(changed.plan(@holidays)) is some(short) {
     fail calls.invalid(shortfall_text(short))
   }

@@ -1,0 +1,82 @@
+// Mail that tells a supervisor of a request, and an employee of the decision. Each is queued in the
+// change that causes it. None has a balance, a note or a reason in it.
+import error
+import json { Json }
+import smtp
+import server/backend { Tx }
+import server/jobs
+import server/mail
+import ../share/wording { span_text }
+import ./account { name_of }
+import ./ledger { Request }
+import ./mail_settings { Mailer }
+import ./roles { Role }
+import ./state { database, State }
+
+data Notice { reader_id: Text, subject: Text, text: Text }
+
+Notice is Json { is_saved = true }
+
+data Notices {}
+
+Notices is jobs.Queue {
+  name = "notices"
+  Value = Notice
+}
+
+pub fn requested(db: State, edit tx: Tx, person_id: Str, request: Request) {
+  text: Text = "{name_of(db, person_id)} has asked for {dates(request)}."
+  tell_deciders(db, edit tx, person_id, "A request for leave", text)
+}
+
+pub fn canceled(db: State, edit tx: Tx, person_id: Str, request: Request) {
+  part = if request.first() <= db.today(tx.now) { "the rest of " } else { "" }
+  text: Text = "{name_of(db, person_id)} has canceled {part}their leave for {dates(request)}."
+  tell_deciders(db, edit tx, person_id, "Leave has been canceled", text)
+}
+
+pub fn decided(edit tx: Tx, person_id: Str, request: Request) {
+  Notices {}.add(edit tx, person_id, Notice {
+    reader_id: person_id,
+    subject: "Your request was {request.status.name}",
+    text: "Your request for {dates(request)} was {request.status.name}.",
+  })
+}
+
+fn dates(request: Request) -> Text { span_text(request.first(), request.last()) }
+
+fn tell_deciders(db: State, edit tx: Tx, person_id: Str, subject: Str, text: Str) {
+  for reader_id in deciders(db, tx, person_id) {
+    Notices {}.add(edit tx, person_id, Notice { reader_id, subject, text })
+  }
+}
+
+fn deciders(db: State, tx: Tx, person_id: Str) -> List<Text> {
+  if db.supervisors.get(person_id) is some(id) { return [id] }
+  tx.members.list().items
+    .filter(it => it.role >= Role.admin.rank() and it.id != person_id)
+    .map(it => it.id)
+}
+
+// Runs until the server stops. `account_mail.send_links` logs what's wrong with the settings.
+pub fn send_all() {
+  (mailer, site_url) = (mail_settings.mailer(), mail_settings.site_url()) catch _ { return }
+  Notices {}.run_calls(database, :one_peer, job => send(mailer, site_url, job))
+}
+
+// If this fails, it's called again later.
+fn send(mailer: Mailer, site_url: Href, job: jobs.Job<Notice>) {
+  reader = database.members().get(job.value.reader_id) else return
+  if reader.disabled or reader.invited { return }
+  address = smtp.Address.parse_international(reader.name)
+    else fail jobs.give_up(error.other("that isn't an email address"))
+
+  message = smtp.Mail {
+    sender: smtp.Mailbox { name: "Leave Not Yet Earned", address: mailer.sender },
+    to: [smtp.Mailbox { name: "", address }],
+    subject: job.value.subject,
+    text: "{job.value.text}\n\n{site_url}\n",
+  }
+
+  jobs.require_sent(mail.try_send_smtp(mailer.relay, job.idempotency_key, message))
+}
