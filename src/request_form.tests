@@ -92,3 +92,17 @@ test "an open page shows that a request was returned, and why" {
     expect tab.texts(css(".requests .badge")) == ["Returned"] and tab.count(css(".band")) == 0
   })
 }
+
+test "a page that was left open overnight can't ask for yesterday" {
+  play(() => {
+    ann = hire("ann")
+    tab = ann.client.open_tab("/")
+    type_dates(tab, "2027-03-01", "2027-03-02")
+    tab.hide()
+    wait(24h)
+    tab.show()
+    expect becomes_true(15s, () => tab.is_visible("Leave can't begin before Mar 2, 2027."))
+    tab.click("Send request")
+    expect ann.overview().requests.is_empty()
+  })
+}

@@ -110,7 +110,7 @@ export query waiting(user: User, now: Now) -> List<Waiting> {
         request,
         name: member.name,
         effect,
-        also_away: away_on(team, request.days),
+        also_away: away_during(team, request),
       })
     }
   }
@@ -130,9 +130,14 @@ fn effect_of(db: State, member: Member, request: ShownRequest, today: Date) -> E
   :falls_short(short)
 }
 
-fn away_on(team: [Member], days: [DayOff]) -> List<Text> {
-  dates = Set.of(days.map(day => day.date))
-  team
-    .filter(other => other.ledger.days_that_are(:accepted).any(day => dates.has(day.date)))
-    .map(other => other.name)
+fn away_during(team: [Member], request: ShownRequest) -> List<Text> {
+  team.filter_map(other => {
+    is_away = other.ledger.requests.any((_, theirs) => {
+      theirs.status is :accepted
+        and theirs.last() >= request.first
+        and theirs.days.any(day => request.days.any(asked => asked.date == day.date))
+    })
+
+    if is_away { some(copy other.name) } else { none }
+  })
 }

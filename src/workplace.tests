@@ -2,17 +2,24 @@ import test_tabs { css }
 import server/scenarios
 import ../share/plan { date }
 import ./account { signed_in }
+import ./allowances
 import ./main { play }
 import ./office { ann_and_sam, hire }
+import ./team
 
 with scenarios
 
-test "today is the date in the workplace's time zone" {
+test "today is the date in the workplace's time zone" with test_tabs {
   play(() => {
     (admin, ann) = (signed_in("admin"), hire("ann"))
     expect ann.overview().outlook.today == date("2027-03-01")
     _ = admin.send(Server.workplace.set_zone(Edit<Text?>.of("UTC", "Pacific/Honolulu")))
     expect ann.overview().outlook.today == date("2027-02-28")
+
+    // That's a month before her allowance opens, which mustn't lose a correction or break her page.
+    admin.send(Server.allowances.correct(ann.id, 2, "Overtime"))
+    expect ann.client.open_tab("/").is_visible("Up to 42 h could be taken")
+    expect admin.send(Server.team.standings())[0].free == 42
     expect admin.send(Server.workplace.set_zone(Edit<Text?>.of("Pacific/Honolulu", "Mars"))) fails e
       and e.message == "Choose a time zone from the list."
   })
