@@ -2,6 +2,7 @@ import calls { Edit, Seen }
 import server/access_test { Customer }
 import server/scenarios { anonymous }
 import server/two_worlds
+import ../share/plan { date }
 import ./account { joined, signed_in }
 import ./allowances
 import ./decisions
@@ -9,6 +10,7 @@ import ./main { play }
 import ./office { ann_and_sam, asking, hire, usual }
 import ./people { invited }
 import ./requests
+import ./team
 
 // This fails if a user can see or change what's another's, or use what's only for admins. It finds
 // each export by itself.
@@ -71,18 +73,21 @@ fn set_up_users(name: Str) -> Customer {
   expect signed_out.post("/_calls/sign_out", "").status() == 204
   (boss, leaver) = (hire("boss-{name}", :supervisor), hire("left-{name}", :admin))
   worker = hire(name, boss: boss.id)
+  note: Text = "A trip for {name}"
+  boss.accept(worker.ask("2027-04-05", "2027-04-05", note))
+  worker.client.send(Server.requests.cancel(Seen.of(worker.newest())))
+  boss.client.send(
+    Server.decisions.send_back(Seen.of(worker.ask("2027-04-06", "2027-04-06")), note)
+  )
+  worker.client.send(Server.requests.withdraw(Seen.of(worker.ask("2027-04-07", "2027-04-07"))))
+  _ = worker.ask("2027-03-08", "2027-03-08", note)
+  _ = boss.client.send(Server.team.away(date("2027-03-08").year_month()))
+
+  // These only work once, so they come last, for the others to try first.
   _ = admin.send(
     Server.allowances.rearrange(worker.id, Edit.of(usual(boss.id), usual(boss.id, 90)))
   )
-  boss.accept(worker.ask("2027-04-05", "2027-04-05", name))
-  worker.client.send(Server.requests.cancel(Seen.of(worker.newest())))
-  boss.client.send(
-    Server.decisions.send_back(Seen.of(worker.ask("2027-04-06", "2027-04-06", name)), name)
-  )
-  worker.client.send(
-    Server.requests.withdraw(Seen.of(worker.ask("2027-04-07", "2027-04-07", name)))
-  )
-  _ = (worker.ask("2027-03-08", "2027-03-08", name), hire("new-{name}"))
+  _ = hire("new-{name}")
   Customer {
     people: [boss.client, worker.client],
     staff: [copy admin],
