@@ -60,6 +60,20 @@ test "the chart steps up each month and down each day off, and marks what the ce
     expect tab.attribute(css(".loss", text: "9"), "title") == "9 h lost in Feb 2028"
     expect tab.attribute(css(".band.accepted"), "title") == "Mar 5–8, 2027"
     expect tab.attribute(css(".band.waiting"), "title") == "Apr 9, 2027"
+
+    // The chart is 397 days wide and 125 hours high.
+    expect tab.attribute(css(".plot svg"), "viewBox") == "0 -125 397 125"
+    for (mark, place) in [
+      (css(".band.accepted"), "left: 1.00"),
+      (css(".band.accepted"), "width: 1.00"),
+      (css(".plot .ceiling"), "bottom: 84%"),
+      (css(".loss", text: "9"), "left: 84.88"),
+      (css(".loss", text: "9"), "bottom: 84%"),
+      (css(".loss", text: "9"), "height: 7.2%"),
+      (css(".marker i"), "bottom: 16%"),
+    ] {
+      expect (tab.attribute(mark, "style") else "").contains(place)
+    }
   })
 }
 
@@ -131,5 +145,19 @@ test "every screen fits a phone" {
       tab.visit(path)
       expect not tab.overflows_horizontally(css("html"))
     }
+  })
+}
+
+test "once their days have passed, leave shows as taken and a waiting request as missed" {
+  play(() => {
+    (ann, sam) = with_july_trip()
+    sam.accept(ann.ask("2027-03-01", "2027-03-01"))
+    _ = sam.ask("2027-03-01", "2027-03-01")
+    wait(24h)
+    tab = ann.client.open_tab("/")
+    tab.click("Past and canceled (1)")
+    expect tab.texts(css(".records .badge")) == ["Accepted", "Taken"]
+      and tab.is_visible("In 132 days")
+    expect sam.client.open_tab("/").texts(css(".records .badge")) == ["Not decided in time"]
   })
 }

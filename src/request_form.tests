@@ -38,6 +38,7 @@ test "half days are sent once whatever the network does, listed, and withdrawn" 
       "2 days (7 h) fits. From then on, your lowest balance is 1 h. It saves 3 h from the ceiling.",
     ]
 
+    expect tab.count(css(".loss")) == 0
     tab.set_network(each(:ok, :lost_reply(1)))
     tab.click("Send request")
     wait(45s)

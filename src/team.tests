@@ -1,3 +1,4 @@
+import calls { Seen }
 import server/scenarios { wait }
 import ../share/plan { date }
 import ./account { signed_in }
@@ -37,5 +38,18 @@ test "each waiting request says what accepting it would do" {
       :falls_short(Shortfall { date: date("2027-07-21"), lowest: -8 }),
     ]
     expect sam.client.send(Server.team.waiting()).map(it => it.effect) == expected
+  })
+}
+
+test "only accepted leave on the same days counts as also away" {
+  play(() => {
+    (ann, sam) = ann_and_sam()
+    bo = hire("bo", boss: sam.id)
+    _ = ann.ask("2027-04-06", "2027-04-07")
+    sam.accept(bo.ask("2027-04-08", "2027-04-08"))
+    sam.accept(bo.ask("2027-04-05", "2027-04-06"))
+    expect sam.client.send(Server.team.waiting())[0].also_away == ["bo"]
+    bo.client.send(Server.requests.cancel(Seen.of(bo.newest())))
+    expect sam.client.send(Server.team.waiting())[0].also_away.is_empty()
   })
 }
