@@ -1,5 +1,6 @@
 // What one person is given: an opening balance, and hours each month up to a ceiling.
 import time { Date }
+import ./balance_spec { after_changes, terms_of }
 import ./hours { Hours }
 import ./months { month_of }
 
@@ -35,6 +36,9 @@ pub fn Allowance.first_open_day(self, today: Date) -> Date {
 }
 
 pub fn Allowance.terms_in(self, month: Int) -> Terms {
+  claim result == terms_of(self, month)
+
+  proof newest_change_wins(@first_terms, @changes, month)
   @changes.last_where(change => change.from_month <= month)?.terms else @first_terms
 }
 
@@ -43,8 +47,23 @@ pub fn Allowance.latest_terms(self) -> Terms { @changes.last()?.terms else @firs
 
 // This month's hours have been earned already, so new terms begin with the next.
 pub fn Allowance.change_terms(edit self, terms: Terms, today: Date) {
+  claim every month: Int {
+    terms_of(self, month) == if month > month_of(today) { terms } else { terms_of(old self, month) }
+  }
+
+  claim identical(self, Allowance { ..old self, changes: @changes })
+
   from_month = month_of(today) + 1
+  spec before = @changes
   @changes.retain(change => change.from_month < from_month)
+  prove every month: Int {
+    if month < from_month {
+      terms_of(self, month) == after_changes(@first_terms, before, month)
+    }
+  } by {
+    later_changes_wait(@first_terms, before, from_month, month)
+  }
+
   if terms != @latest_terms() { @changes.push(TermsChange { from_month, terms }) }
 }
 
@@ -54,4 +73,23 @@ pub fn Allowance.corrected_in(self, month: Int) -> Hours {
   } else {
     0
   })
+}
+
+proof fn newest_change_wins(first: Terms, changes: [TermsChange], month: Int) {
+  claim after_changes(first, changes, month)
+    == (changes.last_where(change => change.from_month <= month)?.terms else first)
+
+  if changes.size > 0 {
+    newest_change_wins(first, changes[..changes.size - 1], month)
+  }
+}
+
+proof fn later_changes_wait(first: Terms, changes: [TermsChange], from_month: Int, month: Int) {
+  require month < from_month
+  claim after_changes(first, changes.filter(change => change.from_month < from_month), month)
+    == after_changes(first, changes, month)
+
+  if changes.size > 0 {
+    later_changes_wait(first, changes[..changes.size - 1], from_month, month)
+  }
 }

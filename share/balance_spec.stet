@@ -1,6 +1,6 @@
 // What a balance is, written from the brief. None of this runs. plan.stet is proved to agree with
 // it, so the two must stay apart, however alike they look.
-import ./allowance { Terms }
+import ./allowance { Allowance, Terms, TermsChange }
 import ./hours { Hours }
 import ./months { month_of }
 import ./plan { DayOff, Plan }
@@ -12,14 +12,46 @@ pub spec fn balance(plan: Plan, month: Int, day: Int) -> Hours {
   start = if month == given.first_month() {
     given.opening
   } else {
-    after_earning(balance(plan, month - 1, 31), given.terms_in(month))
+    after_earning(balance(plan, month - 1, 31), terms_of(given, month))
   }
 
   start + corrected(plan, month) - taken(plan, month, day)
 }
 
+pub spec fn terms_of(given: Allowance, month: Int) -> Terms {
+  after_changes(given.first_terms, given.changes, month)
+}
+
+// From its month on, a change overrides all that were made before it.
+pub spec fn after_changes(first: Terms, changes: [TermsChange], month: Int) -> Terms {
+  newest = changes.last() else return first
+  if newest.from_month <= month { return newest.terms }
+  after_changes(first, changes[..changes.size - 1], month)
+}
+
 pub spec fn after_earning(before: Hours, terms: Terms) -> Hours {
   if before >= terms.ceiling { before } else { min(before + terms.monthly, terms.ceiling) }
+}
+
+// What the 1st of a month adds to the balance. The opening balance has its own month's hours in it.
+pub spec fn earned(plan: Plan, month: Int) -> Hours {
+  if month <= plan.allowance.first_month() { return 0 }
+  carried = balance(plan, month - 1, 31)
+  after_earning(carried, terms_of(plan.allowance, month)) - carried
+}
+
+// What the ceiling swallows on the 1st: as much of the month's hours as would lie above it.
+pub spec fn swallowed(plan: Plan, month: Int) -> Hours {
+  if month <= plan.allowance.first_month() { return 0 }
+  terms = terms_of(plan.allowance, month)
+  min(terms.monthly, max(0, balance(plan, month - 1, 31) + terms.monthly - terms.ceiling))
+}
+
+pub spec fn swallowed_between(plan: Plan, after: Int, through: Int) -> Hours {
+  decreases max(0, through - after)
+
+  if through <= after { return 0 }
+  swallowed_between(plan, after, through - 1) + swallowed(plan, through)
 }
 
 pub spec fn corrected(plan: Plan, month: Int) -> Hours {
@@ -40,6 +72,18 @@ pub spec fn never_negative(plan: Plan) -> Bool {
 pub spec fn is_quiet_after(plan: Plan, month: Int) -> Bool {
   (every it in plan.leave { month_of(it.date) <= month })
     and (every it in plan.allowance.corrections { month_of(it.date) <= month })
+}
+
+// No hour goes missing unmarked: all of a month's hours reach the balance, apart from those that
+// are said to be swallowed. And none is swallowed while there's room for it.
+pub proof fn every_hour_is_accounted_for(plan: Plan, month: Int) {
+  require month > plan.allowance.first_month()
+
+  spec terms = terms_of(plan.allowance, month)
+  spec on_the_first = balance(plan, month - 1, 31) + terms.monthly - swallowed(plan, month)
+  claim earned(plan, month) + swallowed(plan, month) == terms.monthly
+  claim balance(plan, month, 31) == on_the_first + corrected(plan, month) - taken(plan, month, 31)
+  claim if swallowed(plan, month) > 0 { on_the_first >= terms.ceiling }
 }
 
 // Taking days out of a plan never lowers its balance on any day, whatever the ceiling then

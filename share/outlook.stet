@@ -1,6 +1,7 @@
 // Someone's year ahead, and whether a wish for leave fits into it. The page tests that as the dates
 // are typed, and the server does again when they're sent.
 import time { Date }
+import ./balance_spec { swallowed, swallowed_between }
 import ./calendar { Holiday, Week }
 import ./hours { Hours, hours_text }
 import ./months { month_of }
@@ -40,11 +41,39 @@ pub fn Outlook.next_leave(self) -> Date? {
 
 // The months of the coming year in which the ceiling would swallow hours.
 pub fn Outlook.losses(self) -> List<Month> {
+  spec now = month_of(@today)
+  claim every line in result {
+    now < line.number <= now + 12 and line.lost == swallowed(@plan, line.number) and line.lost > 0
+  }
+
+  // So none is left out.
+  claim result.sum(line => line.lost) == swallowed_between(@plan, now, now + 12)
+
   lines = @plan.statement(month_of(calendar.horizon(@today)))
+  proof losses_add_up(@plan, lines, now, now + 12)
   lines.filter(line => line.number > month_of(@today) and line.lost > 0)
 }
 
-pub fn Outlook.at_risk(self) -> Hours { @losses().sum(line => line.lost) }
+proof fn losses_add_up(given: Plan, lines: [Month], after: Int, through: Int) {
+  require lines.size == max(0, through - given.allowance.first_month() + 1)
+  require every i, line in lines {
+    line.number == given.allowance.first_month() + i and line.lost == swallowed(given, line.number)
+  }
+
+  claim lines.filter(line => line.number > after and line.lost > 0).sum(line => line.lost)
+    == swallowed_between(given, after, through)
+  decreases max(0, through - after)
+
+  if through > after {
+    losses_add_up(given, lines[..max(0, lines.size - 1)], after, through - 1)
+  }
+}
+
+pub fn Outlook.at_risk(self) -> Hours {
+  claim result == swallowed_between(@plan, month_of(@today), month_of(@today) + 12)
+
+  @losses().sum(line => line.lost)
+}
 
 // The working days of the longest break that could begin on `first`. It may run on into hours that
 // are earned meanwhile, and stops at a day that's already booked.

@@ -43,6 +43,9 @@ fn Plan.month(self, number: Int, carried: Hours) -> Month {
   claim result.earned >= 0 and result.lost >= 0
   claim result.earned == 0 or carried + result.earned <= @allowance.terms_in(number).ceiling
   claim result.lost == 0 or carried + result.earned >= @allowance.terms_in(number).ceiling
+  claim if number != @allowance.first_month() {
+    result.earned + result.lost == @allowance.terms_in(number).monthly
+  }
 
   terms = @allowance.terms_in(number)
   due: Hours = if number == @allowance.first_month() { 0 } else { terms.monthly }
@@ -68,6 +71,11 @@ pub fn Plan.statement(self, last_month: Int) -> List<Month> {
   claim every line in result {
     line.taken == balance_spec.taken(self, line.number, 31)
       and line.corrected == balance_spec.corrected(self, line.number)
+  }
+
+  claim every line in result {
+    line.earned == balance_spec.earned(self, line.number)
+      and line.lost == balance_spec.swallowed(self, line.number)
   }
 
   var lines = List<Month>()

@@ -1,5 +1,5 @@
 // The lemmas behind `room.most_is_exact`. None of this runs.
-import ./balance_spec { balance, corrected, is_quiet_after, never_negative, taken }
+import ./balance_spec { balance, corrected, is_quiet_after, never_negative, taken, terms_of }
 import ./hours { Hours }
 import ./months { month_of }
 import ./plan { DayOff, Plan }
@@ -9,7 +9,7 @@ pub spec fn reserve(plan: Plan, month: Int, last: Int) -> Hours {
   claim result >= 0
 
   if month >= last { return 0 }
-  terms = plan.allowance.terms_in(month + 1)
+  terms = terms_of(plan.allowance, month + 1)
   needed = reserve(plan, month + 1, last) + taken(plan, month + 1, 31) - corrected(plan, month + 1)
   if needed <= terms.ceiling { max(0, needed - terms.monthly) } else { needed }
 }
