@@ -22,9 +22,22 @@ pub fn Week.hours_on(self, date: Date) -> WorkHours {
 
 // Holidays are included, since one may be added or removed after the leave is booked.
 pub fn Week.working_days(self, first: Date, last: Date, at_most: DayHours = 24) -> List<DayOff> {
+  claim every day: DayOff {
+    result.has(day) == (first <= day.date <= last and day.hours == min(@hours_on(day.date), at_most))
+  }
+
+  claim are_in_order(result)
+
   first.through(last).filter_map(date => {
     DayOff { date, hours: try DayHours.of(min(@hours_on(date), at_most)) }
   })
+}
+
+// So no date comes twice.
+pub spec fn are_in_order(days: [DayOff]) -> Bool {
+  every later, day in days {
+    every earlier in 0..later { days[earlier].date < day.date }
+  }
 }
 
 pub type HolidayName = Text

@@ -2,9 +2,12 @@
 // time, so it can't fall behind when leave is canceled.
 import time { Date }
 import ../share/allowance { Allowance, Reason }
+import ../share/balance_spec
 import ../share/calendar { Holiday, Week }
 import ../share/outlook { Outlook }
 import ../share/plan { DayOff, Plan }
+import ./ledger_proofs
+import ./ledger_spec { cost, owed }
 import ./request_changes { decides_nothing }
 
 pub type Note = Text where it.char_count() <= 300, "Keep the note to 300 characters."
@@ -65,7 +68,21 @@ pub fn Ledger.booked(self) -> List<Date> {
 }
 
 pub fn Ledger.plan(self, holidays: [Holiday]) -> Plan {
-  Plan { allowance: @allowance, leave: calendar.charged(@days_that_are(:accepted), holidays) }
+  // Each accepted day that isn't a holiday is charged once and in full, and nothing else is.
+  claim every month: Int {
+    every day: Int { balance_spec.taken(result, month, day) == owed(self, holidays, month, day) }
+  }
+
+  claim identical(result.allowance, @allowance)
+
+  accepted = @days_that_are(:accepted)
+  prove every month: Int {
+    every day: Int { cost(accepted, holidays, month, day) == owed(self, holidays, month, day) }
+  } by {
+    ledger_proofs.accepted_days_add_up(@requests.values(), holidays, month, day)
+  }
+
+  Plan { allowance: @allowance, leave: calendar.charged(accepted, holidays) }
 }
 
 pub fn Ledger.outlook(self, today: Date, holidays: [Holiday]) -> Outlook {
