@@ -86,22 +86,51 @@ pub proof fn every_hour_is_accounted_for(plan: Plan, month: Int) {
   claim if swallowed(plan, month) > 0 { on_the_first >= terms.ceiling }
 }
 
-// Taking days out of a plan never lowers its balance on any day, whatever the ceiling then
-// swallows. So canceling one trip can't endanger another.
-pub proof fn less_leave_never_hurts(
-  plan: Plan,
-  lighter: Plan,
-  canceled: List<DayOff>,
-  month: Int,
-  day: Int,
-) {
-  require identical(lighter.allowance, plan.allowance)
-  require is_permutation(plan.leave, lighter.leave + canceled)
-  claim balance(lighter, month, day) >= balance(plan, month, day)
+// Whether `lighter` is `plan` with less leave, or no more, in each month from `since` on.
+pub spec fn has_less_leave(lighter: Plan, plan: Plan, since: Int) -> Bool {
+  identical(lighter.allowance, plan.allowance)
+    and (every month: Int {
+      every day: Int {
+        taken(lighter, month, day) <= taken(plan, month, day)
+          and (month >= since or taken(lighter, month, day) == taken(plan, month, day))
+      }
+    })
+}
 
-  if month > plan.allowance.first_month() {
-    less_leave_never_hurts(plan, lighter, canceled, month - 1, 31)
+// No balance is lower than it was, and those of the months before `since` are the same.
+pub spec fn is_no_worse_off(now: Plan, was: Plan, since: Int) -> Bool {
+  every month: Int {
+    every day: Int {
+      balance(now, month, day) >= balance(was, month, day)
+        and (month >= since or balance(now, month, day) == balance(was, month, day))
+    }
   }
+}
+
+// Less leave never lowers a balance on any day, whatever the ceiling then swallows. So canceling
+// one trip can't endanger another.
+pub proof fn less_leave_never_hurts(plan: Plan, lighter: Plan, since: Int) {
+  require has_less_leave(lighter, plan, since)
+  claim is_no_worse_off(lighter, plan, since)
+
+  prove every month: Int {
+    every day: Int {
+      balance(lighter, month, day) >= balance(plan, month, day)
+        and (month >= since or balance(lighter, month, day) == balance(plan, month, day))
+    }
+  } by {
+    day_is_no_worse(plan, lighter, since, month, day)
+  }
+}
+
+proof fn day_is_no_worse(plan: Plan, lighter: Plan, since: Int, month: Int, day: Int) {
+  require has_less_leave(lighter, plan, since)
+  claim balance(lighter, month, day) >= balance(plan, month, day)
+  claim if month < since { balance(lighter, month, day) == balance(plan, month, day) }
+
+  prove taken(lighter, month, day) <= taken(plan, month, day)
+  prove corrected(lighter, month) == corrected(plan, month)
+  if month > plan.allowance.first_month() { day_is_no_worse(plan, lighter, since, month - 1, 31) }
 }
 
 pub proof fn month_ends_decide(plan: Plan, last: Int) {

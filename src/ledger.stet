@@ -2,12 +2,11 @@
 // time, so it can't fall behind when leave is canceled.
 import time { Date }
 import ../share/allowance { Allowance, Reason }
-import ../share/balance_spec
 import ../share/calendar { Holiday, Week }
 import ../share/outlook { Outlook }
 import ../share/plan { DayOff, Plan }
 import ./ledger_proofs
-import ./ledger_spec { cost, owed }
+import ./ledger_spec { cost, gives_back, is_plan_of, owed }
 import ./request_changes { decides_nothing }
 
 pub type Note = Text where it.char_count() <= 300, "Keep the note to 300 characters."
@@ -47,6 +46,7 @@ pub fn Ledger.add(edit self, take request: Request) {
 // Leave that has begun is split in two, and the part through today stays accepted.
 pub fn Ledger.cancel(edit self, id: Int, today: Date) {
   claim decides_nothing(old @requests, @requests)
+  claim gives_back(old self, self, id, today)
 
   request = @requests.get(id) else return
   (taken, ahead) =
@@ -68,12 +68,7 @@ pub fn Ledger.booked(self) -> List<Date> {
 }
 
 pub fn Ledger.plan(self, holidays: [Holiday]) -> Plan {
-  // Each accepted day that isn't a holiday is charged once and in full, and nothing else is.
-  claim every month: Int {
-    every day: Int { balance_spec.taken(result, month, day) == owed(self, holidays, month, day) }
-  }
-
-  claim identical(result.allowance, @allowance)
+  claim is_plan_of(result, self, holidays)
 
   accepted = @days_that_are(:accepted)
   prove every month: Int {

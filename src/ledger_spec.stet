@@ -1,10 +1,20 @@
 // What someone should be charged, written from NOTES.md. None of this runs. ledger.stet is proved
 // to agree with it, so the two must stay apart, however alike they look.
+import time { Date }
+import ../share/balance_spec { is_no_worse_off, taken }
 import ../share/calendar { Holiday }
 import ../share/hours { Hours }
 import ../share/months { month_of }
-import ../share/plan { DayOff }
+import ../share/plan { DayOff, Plan }
 import ./ledger { Ledger, Request }
+
+// Each accepted day that isn't a holiday is charged, once and in full, and nothing else is.
+pub spec fn is_plan_of(charging: Plan, saved: Ledger, holidays: [Holiday]) -> Bool {
+  identical(charging.allowance, saved.allowance)
+    and (every month: Int {
+      every day: Int { taken(charging, month, day) == owed(saved, holidays, month, day) }
+    })
+}
 
 // What their leave costs from the 1st of a month through one of its days.
 pub spec fn owed(saved: Ledger, holidays: [Holiday], month: Int, day: Int) -> Hours {
@@ -20,4 +30,36 @@ pub spec fn cost(days: [DayOff], holidays: [Holiday], month: Int, day: Int) -> H
     is_free = any holiday in holidays { holiday.date == it.date }
     if month_of(it.date) == month and it.date.day <= day and not is_free { it.hours } else { 0 }
   })
+}
+
+// Whether `after` is charged just as `before` is, apart from one request's days after today.
+pub spec fn gives_back(before: Ledger, after: Ledger, id: Int, today: Date) -> Bool {
+  identical(after.allowance, before.allowance)
+    and (every holidays: List<Holiday> {
+      every month: Int {
+        every day: Int {
+          owed(after, holidays, month, day)
+            == owed(before, holidays, month, day) - cost(still_to_take(before, id, today), holidays, month, day)
+        }
+      }
+    })
+}
+
+pub spec fn still_to_take(saved: Ledger, id: Int, today: Date) -> [DayOff] {
+  request = saved.requests.get(id) else return []
+  if request.status is :accepted { request.days.filter(day => day.date > today) } else { [] }
+}
+
+pub spec fn lowers_no_balance(before: Ledger, after: Ledger, today: Date) -> Bool {
+  opaque
+
+  every holidays: List<Holiday> {
+    every was: Plan {
+      every now: Plan {
+        if is_plan_of(was, before, holidays) and is_plan_of(now, after, holidays) {
+          is_no_worse_off(now, was, month_of(today))
+        }
+      }
+    }
+  }
 }

@@ -7,6 +7,8 @@ import ../share/outlook { Outlook, Wish, shortfall_text }
 import ../share/plan { DayOff }
 import ./access
 import ./ledger { Ledger, Request }
+import ./ledger_proofs
+import ./ledger_spec { gives_back, lowers_no_balance }
 import ./notices
 import ./state { State }
 
@@ -80,11 +82,24 @@ export mutation withdraw(user: User, edit db: State, seen: Seen<ShownRequest>) {
 }
 
 export mutation cancel(user: User, edit db: State, edit tx: Tx, seen: Seen<ShownRequest>) {
+  // What's saved gives back just this request's days after today, and lowers no balance.
+  claim if succeeds {
+    access.find_ledger(old db, user, user.id) is some(was)
+      and access.find_ledger(db, user, user.id) is some(now)
+      and gives_back(was, now, seen.value.id, db.today(old tx.now))
+      and lowers_no_balance(was, now, db.today(old tx.now))
+  }
+
+  claim identical(db.holidays, old db.holidays)
+    and db.ledgers.differs_only_at(old db.ledgers, user.id)
+
   var own = access.own_ledger(db, user)
   (request, today) = (as_seen(db, user.id, own, seen), db.today(tx.now))
   if request.status is not :accepted { fail calls.invalid("Only accepted leave can be canceled.") }
   if request.last() <= today { fail calls.invalid("That leave has already been taken.") }
+  spec before = own
   own.cancel(seen.value.id, today)
+  proof ledger_proofs.giving_back_never_hurts(before, own, seen.value.id, today)
   db.put_ledger(user.id, own)
   notices.canceled(db, edit tx, user.id, request)
 }
