@@ -4,6 +4,7 @@
 The brief doesn't settle these. Each says what the app does today.
 
 - **When are a month's hours earned?** All at once on the 1st, before any leave on that day. So only the balance at the end of a month decides what the ceiling swallows.
+- **What is the most that someone could take on a date?** The hours of the longest break that could begin then: whole working days, and then part of one. It can run into later months, and stops before a day that's already asked for, or a year from today. "Free this month" is another figure, for leave that's all in this month.
 - **May a supervisor see balances?** Only those of the people who report to them, since they need those to decide. Admins see everyone's.
 - **Does a waiting request hold hours?** No. Only accepted leave counts, so of two requests that don't fit together, the first to be accepted wins.
 - **Can a request be accepted late?** Not once its first day has passed, since the person may have come to work. If they did stay away, an admin corrects the balance.

@@ -130,6 +130,7 @@ proof fn day_is_no_worse(plan: Plan, lighter: Plan, since: Int, month: Int, day:
 
   prove taken(lighter, month, day) <= taken(plan, month, day)
   prove corrected(lighter, month) == corrected(plan, month)
+
   if month > plan.allowance.first_month() { day_is_no_worse(plan, lighter, since, month - 1, 31) }
 }
 

@@ -23,7 +23,8 @@ pub fn Week.hours_on(self, date: Date) -> WorkHours {
 // Holidays are included, since one may be added or removed after the leave is booked.
 pub fn Week.working_days(self, first: Date, last: Date, at_most: DayHours = 24) -> List<DayOff> {
   claim every day: DayOff {
-    result.has(day) == (first <= day.date <= last and day.hours == min(@hours_on(day.date), at_most))
+    result.has(day)
+      == (first <= day.date <= last and day.hours == min(@hours_on(day.date), at_most))
   }
 
   claim are_in_order(result)
@@ -49,6 +50,8 @@ pub data Holiday { date: Date, name: HolidayName }
 pub Holiday is Json
 
 pub fn charged(days: [DayOff], holidays: [Holiday]) -> List<DayOff> {
+  claim if are_in_order(days) { are_in_order(result) }
+
   days.filter(day => not holidays.any(holiday => holiday.date == day.date))
 }
 

@@ -1,7 +1,8 @@
 // Someone's year ahead, and whether a wish for leave fits into it. The page tests that as the dates
 // are typed, and the server does again when they're sent.
 import time { Date }
-import ./balance_spec { swallowed, swallowed_between }
+import ./balance_spec { never_negative, swallowed, swallowed_between }
+import ./breaks { Break, is_the_most }
 import ./calendar { Holiday, Week }
 import ./hours { Hours, hours_text }
 import ./months { month_of }
@@ -75,20 +76,40 @@ pub fn Outlook.at_risk(self) -> Hours {
   @losses().sum(line => line.lost)
 }
 
-// The working days of the longest break that could begin on `first`. It may run on into hours that
-// are earned meanwhile, and stops at a day that's already booked.
-pub fn Outlook.longest_break(self, first: Date) -> List<DayOff> {
-  var days = @working_days(Wish { first, last: calendar.horizon(@today) })
-  days.truncate(days.find_where(day => @booked.has(day.date)) else days.size)
-  open = calendar.charged(days, @holidays)
+// The most that could be taken in one break that begins on `first`.
+pub fn Outlook.longest_break(self, first: Date) -> Break {
+  require first >= @earliest()
+  claim if never_negative(@plan) { is_the_most(result.hours(), @plan, @open_days(first)) }
 
-  // If a break fits, so does each shorter one.
-  open[
-    ..open.partition_point(end => @plan.plus(open.filter(day => day.date <= end.date)).is_covered())
-  ]
+  breaks.longest(@plan, @open_days(first))
+}
+
+// The days that a break from `first` could be charged for. It can't pass a day that's booked.
+fn Outlook.open_days(self, first: Date) -> List<DayOff> {
+  claim calendar.are_in_order(result)
+  claim every day: DayOff {
+    result.has(day)
+      == (first <= day.date <= calendar.horizon(@today)
+        and day.hours == @week.hours_on(day.date)
+        and (every holiday in @holidays { holiday.date != day.date })
+        and (every date in @booked {
+          not (first <= date <= day.date) or @week.hours_on(date) == 0
+        }))
+  }
+
+  days = @charged_days(Wish { first, last: calendar.horizon(@today) })
+  prove calendar.are_in_order(days)
+  clash = @booked.filter(date => date >= first and @week.hours_on(date) > 0).min() else return days
+  days.filter(day => day.date < clash)
 }
 
 pub fn Outlook.judge(self, wish: Wish) -> Verdict {
+  claim (result is :fits)
+    == (@earliest() <= wish.first <= wish.last <= calendar.horizon(@today)
+      and not @charged_days(wish).is_empty()
+      and (every day in @working_days(wish) { not @booked.has(day.date) })
+      and never_negative(@plan.plus(@charged_days(wish))))
+
   if @date_problem(wish) is some(problem) { return :bad_dates(problem) }
   short = room.shortfall(@plan.plus(@charged_days(wish))) else return :fits
   :falls_short(short)

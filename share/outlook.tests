@@ -1,4 +1,4 @@
-import ./plan { date, sample_plan }
+import ./plan { DaysIn, Story, date, day_in, sample_plan }
 
 fn march_10(opening: Hours) -> Outlook {
   Outlook {
@@ -11,7 +11,7 @@ fn march_10(opening: Hours) -> Outlook {
 }
 
 fn longest_from(ahead: Outlook, first: Str) -> List<Int> {
-  ahead.longest_break(date(first)).map(day => day.date.day)
+  ahead.longest_break(date(first)).days.map(day => day.date.day)
 }
 
 test "the longest break skips weekends and holidays, and ends when the hours do" {
@@ -28,6 +28,38 @@ test "the longest break stops at a day that's booked, and a year from today" {
   ahead = Outlook { ..march_10(100), booked: [date("2027-03-16")] }
   expect longest_from(ahead, "2027-03-12") == [12, 15]
   expect longest_from(ahead, "2028-03-09") == [9, 10]
+}
+
+test "a request fits just when it costs no more than the most for its first day" (
+  story: Story,
+  start: DaysIn,
+  holiday: DaysIn,
+) {
+  fair = day_in(start + holiday % 7)
+  var ahead = Outlook {
+    ..march_10(0),
+    plan: story.plan(),
+    week: Week { friday: 3.5 },
+    holidays: [Holiday { date: fair, name: "Fair" }],
+  }
+
+  // Only a plan that's covered is ever saved, so this leaves out what doesn't fit.
+  while not ahead.plan.is_covered() {
+    if ahead.plan.leave.pop() is none { _ = ahead.plan.allowance.corrections.pop() }
+  }
+
+  ahead.booked = ahead.plan.leave.map(day => day.date)
+  for first in [day_in(start), day_in(start).with_day(30)] {
+    most = ahead.longest_break(first).hours()
+    for last in first.through(day_in(start + 60)) {
+      cost = calendar.total(ahead.charged_days(Wish { first, last }))
+
+      // A holiday costs nothing, but still can't be in two requests, since it might be removed.
+      shares_holiday = first <= fair <= last and fair.weekday() <= 5 and ahead.booked.has(fair)
+      is_allowed = 0 < cost <= most and last <= date("2028-03-10") and not shares_holiday
+      expect (ahead.judge(Wish { first, last }) is :fits) == is_allowed
+    }
+  }
 }
 
 test "hours that were lost on this month's 1st are no longer at risk" {

@@ -27,7 +27,7 @@ test "an admin sets up a newcomer who works short Fridays" {
     expect hers.is_visible("Today is Mar 1, 2027. Your requests go to sam.")
     hers.type("First day", "2027-04-02")
     hers.type("Last day", "2027-04-05")
-    expect hers.is_visible("Up to 25.83 h could be taken")
+    expect hers.is_visible("Up to 25.83 h could be taken in one break")
     expect hers.has_text(css(".verdict"), "2 days (12 h) fits.")
   })
 }

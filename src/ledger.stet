@@ -72,7 +72,9 @@ pub fn Ledger.plan(self, holidays: [Holiday]) -> Plan {
 
   accepted = @days_that_are(:accepted)
   prove every month: Int {
-    every day: Int { cost(accepted, holidays, month, day) == owed(self, holidays, month, day) }
+    every day: Int {
+      cost(accepted, holidays, month, day) == owed(self, holidays, month, day)
+    }
   } by {
     ledger_proofs.accepted_days_add_up(@requests.values(), holidays, month, day)
   }

@@ -8,10 +8,14 @@ import ./ledger { Ledger, Request }
 import ./ledger_spec { cost, gives_back, is_plan_of, lowers_no_balance, owed_for, still_to_take }
 
 pub proof fn accepted_days_add_up(requests: [Request], holidays: [Holiday], month: Int, day: Int) {
-  spec days = requests.filter(request => request.status == :accepted).flat_map(request => request.days)
-  claim cost(days, holidays, month, day) == requests.sum(request => owed_for(request, holidays, month, day))
+  spec days =
+    requests.filter(request => request.status == :accepted).flat_map(request => request.days)
+  claim cost(days, holidays, month, day)
+    == requests.sum(request => owed_for(request, holidays, month, day))
 
-  if requests.size > 0 { accepted_days_add_up(requests[..requests.size - 1], holidays, month, day) }
+  if requests.size > 0 {
+    accepted_days_add_up(requests[..requests.size - 1], holidays, month, day)
+  }
 }
 
 pub proof fn giving_back_never_hurts(before: Ledger, after: Ledger, id: Int, today: Date) {
@@ -32,7 +36,15 @@ pub proof fn giving_back_never_hurts(before: Ledger, after: Ledger, id: Int, tod
   }
 }
 
-proof fn giving_back_is_less_leave(before: Ledger, after: Ledger, id: Int, today: Date, holidays: List<Holiday>, was: Plan, now: Plan) {
+proof fn giving_back_is_less_leave(
+  before: Ledger,
+  after: Ledger,
+  id: Int,
+  today: Date,
+  holidays: List<Holiday>,
+  was: Plan,
+  now: Plan,
+) {
   require gives_back(before, after, id, today)
   require is_plan_of(was, before, holidays) and is_plan_of(now, after, holidays)
   claim has_less_leave(now, was, month_of(today))
@@ -41,7 +53,8 @@ proof fn giving_back_is_less_leave(before: Ledger, after: Ledger, id: Int, today
   prove every it in freed { month_of(it.date) >= month_of(today) }
   prove every month: Int {
     every day: Int {
-      cost(freed, holidays, month, day) >= 0 and (month >= month_of(today) or cost(freed, holidays, month, day) == 0)
+      cost(freed, holidays, month, day) >= 0
+        and (month >= month_of(today) or cost(freed, holidays, month, day) == 0)
     }
   }
 }

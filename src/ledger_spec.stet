@@ -12,7 +12,9 @@ import ./ledger { Ledger, Request }
 pub spec fn is_plan_of(charging: Plan, saved: Ledger, holidays: [Holiday]) -> Bool {
   identical(charging.allowance, saved.allowance)
     and (every month: Int {
-      every day: Int { taken(charging, month, day) == owed(saved, holidays, month, day) }
+      every day: Int {
+        taken(charging, month, day) == owed(saved, holidays, month, day)
+      }
     })
 }
 
@@ -39,7 +41,8 @@ pub spec fn gives_back(before: Ledger, after: Ledger, id: Int, today: Date) -> B
       every month: Int {
         every day: Int {
           owed(after, holidays, month, day)
-            == owed(before, holidays, month, day) - cost(still_to_take(before, id, today), holidays, month, day)
+            == owed(before, holidays, month, day)
+              - cost(still_to_take(before, id, today), holidays, month, day)
         }
       }
     })

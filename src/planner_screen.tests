@@ -1,9 +1,12 @@
 // An employee's own screen. Each figure here was worked out by hand.
 import test_tabs { css, open_tab }
 import server/scenarios { wait }
+import ../share/allowance { Terms }
 import ./account { join_by_form, signed_in }
+import ./allowances { Arrangement }
 import ./main { play }
-import ./office { Worker, hire }
+import ./office { Worker, hire, usual }
+import ./people { invited }
 
 with scenarios, test_tabs
 
@@ -82,21 +85,51 @@ test "a chosen date shows the most that could be taken, and why" {
     tab = with_july_trip().0.client.open_tab("/")
     tab.type("On this date", "2027-04-10")
     expect tab.texts(css(".readout output > *")) == [
-      "Up to 8 h could be taken",
+      "Up to 8 h could be taken in one break",
+      "That covers 1 working day, through Mon, Apr 12. There's no room on Tue, Apr 13.",
       "The balance is 50 h, but later leave needs 42 h of it.",
-      "Longest break: 1 working day, through Mon, Apr 12.",
     ]
 
     // Two days fit in August, and September's hours pay for a third.
     tab.type("On this date", "2027-08-30")
     expect tab.texts(css(".readout output > *")) == [
-      "Up to 18 h could be taken",
-      "That's the whole balance.",
-      "Longest break: 3 working days, through Wed, Sep 1.",
+      "Up to 28 h could be taken in one break",
+      "That covers 3 working days, through Wed, Sep 1. There's room for just 4 h on Thu, Sep 2.",
+      "The balance is 18 h. More is earned before the break ends.",
+    ]
+
+    tab.type("On this date", "2027-07-12")
+    expect tab.texts(css(".readout output > *")) == [
+      "Up to 0 h could be taken in one break",
+      "The next working day is already asked for, or over a year away.",
+      "The balance is 72 h, but later leave needs 64 h of it.",
     ]
 
     tab.type("On this date", each("2027-02-28", "2028-03-02", ""))
     expect tab.is_visible("Choose a date from Mar 1, 2027 to Mar 1, 2028.")
+  })
+}
+
+test "the most for a date agrees with the form when a break runs into the next month" {
+  play(() => {
+    (sam, (client, id)) = (hire("sam", :supervisor), invited("ann"))
+    arrangement = Arrangement { ..usual(sam.id), terms: Terms { monthly: 16, ceiling: 80 } }
+    signed_in("admin").send(Server.allowances.set_up(id, arrangement, 80))
+    sam.accept(Worker { client, id }.ask("2027-07-12", "2027-07-23"))
+    tab = client.open_tab("/")
+
+    // June and August each have 16 hours to spare. But July has none, and September brings more.
+    for (first, most, last, fitting, day_after) in [
+      ("2027-06-30", "8 h", "2027-06-30", "1 day (8 h) fits.", "2027-07-01"),
+      ("2027-08-30", "32 h", "2027-09-02", "4 days (32 h) fits.", "2027-09-03"),
+    ] {
+      tab.type("First day", first)
+      tab.type("Last day", last)
+      expect tab.is_visible("Up to {most} could be taken in one break")
+      expect tab.has_text(css(".verdict"), fitting)
+      tab.type("Last day", day_after)
+      expect tab.has_text(css(".verdict"), "is too much.")
+    }
   })
 }
 
@@ -119,7 +152,8 @@ test "a press on the chart picks that day, and a request can start from it" {
   play(() => {
     tab = with_july_trip().0.client.open_tab("/")
     tab.click(css(".plot"))
-    expect tab.value("On this date") == "2027-09-15" and tab.is_visible("Up to 28 h could be taken")
+    expect tab.value("On this date") == "2027-09-15"
+      and tab.is_visible("Up to 28 h could be taken in one break")
     tab.click("Start from this day")
     expect tab.value("First day") == "2027-09-15" and tab.value("Last day") == "2027-09-15"
   })

@@ -24,7 +24,8 @@ test "the team's screen shows each person's figures and who is away, and opens t
     expect tab.attribute(css(".asked:nth-of-type(5)"), "title") == "Apr 5: 8 h, waiting"
 
     tab.click("ann")
-    expect tab.is_visible("Up to 8 h could be taken") and tab.is_visible("9 days (72 h) · Portugal")
+    expect tab.is_visible("Up to 8 h could be taken in one break")
+      and tab.is_visible("9 days (72 h) · Portugal")
     expect tab.count(css(".requests button")) == 0
   })
 }

@@ -18,7 +18,7 @@ test "today is the date in the workplace's time zone" with test_tabs {
 
     // That's a month before her allowance opens, which mustn't lose a correction or break her page.
     admin.send(Server.allowances.correct(ann.id, 2, "Overtime"))
-    expect ann.client.open_tab("/").is_visible("Up to 42 h could be taken")
+    expect ann.client.open_tab("/").is_visible("Up to 42 h could be taken in one break")
     expect admin.send(Server.team.standings())[0].free == 42
     expect admin.send(Server.workplace.set_zone(Edit<Text?>.of("Pacific/Honolulu", "Mars"))) fails e
       and e.message == "Choose a time zone from the list."

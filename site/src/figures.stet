@@ -17,7 +17,7 @@ pub view Figures(outlook: Outlook) {
       <dd>"{hours_text(@terms.monthly)} a month, up to {hours_text(@terms.ceiling)}"</dd>
     </div>
     <div>
-      <dt>"Free to take now"</dt>
+      <dt>"Free this month"</dt>
       <dd>{hours_text(@free)}</dd>
       <dd>
         if @free < @balance {

@@ -1,5 +1,6 @@
 // The chart, and the most that could be taken on a date that's picked on it.
 import time { Date }
+import ../../share/breaks { Break }
 import ../../share/calendar
 import ../../share/hours { hours_text }
 import ../../share/outlook { Outlook, Wish }
@@ -57,21 +58,33 @@ pub view Forecast(
 }
 
 view Most(outlook: Outlook, day: Date) {
-  live most = room.most_on(outlook.plan, day)
-  live balance = outlook.plan.balance_on(day)
   live longest = outlook.longest_break(day)
+  live balance = outlook.plan.balance_on(day)
+  live held = @balance - room.most_on(outlook.plan, day)
 
-  <strong>"Up to {hours_text(@most)} could be taken"</strong>
+  <strong>"Up to {hours_text(@longest.hours())} could be taken in one break"</strong>
+  <span>{break_text(@longest)}</span>
   <span>
-    if @most < @balance {
-      "The balance is {hours_text(@balance)}, but later leave needs {hours_text(@balance - @most)} of it."
+    if @held > 0 {
+      "The balance is {hours_text(@balance)}, but later leave needs {hours_text(@held)} of it."
     } else {
-      "That's the whole balance."
+      "The balance is {hours_text(@balance)}."
     }
+    if @longest.hours() > @balance - @held { " More is earned before the break ends." }
   </span>
-  if @longest.last() is some(end) {
-    <span>
-      "Longest break: {@longest.size.with_noun("working day", "working days")}, through {weekday_name(end.date)}, {day_text(end.date)}."
-    </span>
-  }
 }
+
+// Says how far a break goes, and what ends it.
+fn break_text(longest: Break) -> Text {
+  ending: Text = match longest.runs_out {
+    some(date) if longest.part > 0 =>
+      "There's room for just {hours_text(longest.part)} on {named_day(date)}."
+    some(date) => "There's no room on {named_day(date)}."
+    none => "The next working day is already asked for, or over a year away."
+  }
+
+  end = longest.days.last() else return ending
+  "That covers {longest.days.size.with_noun("working day", "working days")}, through {named_day(end.date)}. {ending}"
+}
+
+fn named_day(date: Date) -> Text { "{weekday_name(date)}, {day_text(date)}" }

@@ -26,7 +26,7 @@ view Balances(standings: List<Standing>) {
   live columns = [
     data_table.column("name", "Name"),
     data_table.column("balance", "Balance today"),
-    data_table.column("free", "Free to take now"),
+    data_table.column("free", "Free this month"),
     data_table.column("at_risk", "At risk"),
     data_table.column("next_leave", "Next day off", numeric: true),
   ]
