@@ -33,6 +33,9 @@ Who may see and do what:
 10. Nobody is charged twice for one day.
 11. Leave that has been taken, which includes today's, can't be canceled.
 12. Only an admin changes an allowance, a supervisor, the holidays or the time zone.
+13. The past stays as it was: an opening balance, the terms of this month and earlier ones, each correction, and the holidays through today.
+14. No request is accepted after its first day.
+15. No leave or correction is dated before the person's opening balance.
 
 ## Other rules that a user would notice
 - Hours are counted to a hundredth.

@@ -52,6 +52,8 @@ pub fn Allowance.change_terms(edit self, terms: Terms, today: Date) {
   }
 
   claim identical(self, Allowance { ..old self, changes: @changes })
+  claim @changes.filter(it => it.from_month <= month_of(today))
+    == (old @changes).filter(it => it.from_month <= month_of(today))
 
   from_month = month_of(today) + 1
   spec before = @changes

@@ -1,11 +1,13 @@
 // Accepting and returning other people's requests.
 import calls { Seen }
+import time { Date }
 import server/backend { Tx, User }
 import ../share/allowance { Reason }
 import ./access
 import ./account { name_of }
 import ./ledger { Ledger, Request }
 import ./notices
+import ./request_changes { Requests, heeds_the_date, is_decision, only_decides }
 import ./requests { ShownRequest }
 import ./state { State }
 
@@ -14,13 +16,8 @@ export mutation accept(user: User, edit db: State, edit tx: Tx, seen: Seen<Shown
   person_id = seen.value.person_id
   var theirs = access.ledger_to_decide(db, user, person_id)
   request = still_waiting(db, theirs, seen)
-  if request.first() < db.today(tx.now) {
-    fail calls.invalid("Its first day has passed, so it can only be returned.")
-  }
-
   decided = Request { ..request, status: :accepted, decided_by: name_of(db, user.id) }
-
-  theirs.requests[seen.value.id] = decided
+  record(edit theirs.requests, seen.value.id, decided, db.today(tx.now))
   db.put_ledger(person_id, theirs)
   notices.decided(edit tx, person_id, decided)
 }
@@ -36,13 +33,29 @@ export mutation send_back(
   var theirs = access.ledger_to_decide(db, user, person_id)
   request = still_waiting(db, theirs, seen)
   decided = Request { ..request, status: :returned, decided_by: name_of(db, user.id), reason }
-
-  theirs.requests[seen.value.id] = decided
+  record(edit theirs.requests, seen.value.id, decided, db.today(tx.now))
   db.put_ledger(person_id, theirs)
   notices.decided(edit tx, person_id, decided)
 }
 
+fn record(edit saved: Requests, id: Int, decided: Request, today: Date) {
+  proved require saved.get(id) is some(was) and is_decision(was, decided)
+  claim if succeeds {
+    only_decides(old saved, saved) and heeds_the_date(old saved, saved, today)
+  }
+
+  if decided.status is :accepted and decided.days.any(day => day.date < today) {
+    fail calls.invalid("Its first day has passed, so it can only be returned.")
+  }
+
+  saved[id] = decided
+}
+
 fn still_waiting(db: State, theirs: Ledger, seen: Seen<ShownRequest>) -> Request {
+  claim if succeeds {
+    result.status is :waiting and identical(theirs.requests.get(seen.value.id), some(result))
+  }
+
   request = requests.as_seen(db, seen.value.person_id, theirs, seen)
   if request.status is not :waiting { fail calls.invalid("That request has already been decided.") }
   request

@@ -7,7 +7,7 @@ import ../share/outlook { Outlook }
 import ../share/plan { DayOff, Plan }
 import ./ledger_proofs
 import ./ledger_spec { cost, gives_back, is_plan_of, owed }
-import ./request_changes { decides_nothing }
+import ./request_changes { decides_nothing, heeds_the_date }
 
 pub type Note = Text where it.char_count() <= 300, "Keep the note to 300 characters."
 pub type Status = waiting | accepted | returned | canceled
@@ -46,9 +46,11 @@ pub fn Ledger.add(edit self, take request: Request) {
 // Leave that has begun is split in two, and the part through today stays accepted.
 pub fn Ledger.cancel(edit self, id: Int, today: Date) {
   claim decides_nothing(old @requests, @requests)
+  claim heeds_the_date(old @requests, @requests, today)
   claim gives_back(old self, self, id, today)
 
   request = @requests.get(id) else return
+  if request.status is not :accepted { return }
   (taken, ahead) =
     (request.days.filter(day => day.date <= today), request.days.filter(day => day.date > today))
   if taken.is_empty() {

@@ -1,6 +1,6 @@
 // What one change did to one person's requests. The rules in rules.stet are worded with these.
 import time { Date }
-import ../share/calendar
+import ../share/months { month_of }
 import ./ledger { Request }
 
 pub type Requests = Map<Int, Request>
@@ -23,18 +23,40 @@ pub fn only_decides(before: Requests, after: Requests) -> Bool {
     )
 }
 
-fn is_decision(was: Request, request: Request) -> Bool {
+pub fn is_decision(was: Request, request: Request) -> Bool {
   was.status is :waiting
     and request.status is :accepted | :returned
     and request.days == was.days
     and request.note == was.note
 }
 
+// The three rules about dates, together.
+pub spec fn heeds_the_date(before: Requests, after: Requests, today: Date) -> Bool {
+  asks_within_a_year(before, after, today)
+    and accepts_in_time(before, after, today)
+    and keeps_taken_leave(before, after, today)
+}
+
 pub fn asks_within_a_year(before: Requests, after: Requests, today: Date) -> Bool {
   after.all((id, request) => {
     request.status is not :waiting
       or before.get(id) == request
-      or request.days.all(day => today <= day.date <= calendar.horizon(today))
+      or request.days.all(day => is_in_year_ahead(day.date, today))
+  })
+}
+
+// This doesn't call `calendar.horizon`, or a slip there would be in the rule too.
+pub fn is_in_year_ahead(date: Date, today: Date) -> Bool {
+  months = month_of(date) - month_of(today)
+  today <= date and (months < 12 or (months == 12 and date.day <= today.day))
+}
+
+// A request that has become accepted has no day before today.
+pub fn accepts_in_time(before: Requests, after: Requests, today: Date) -> Bool {
+  after.all((id, request) => {
+    request.status is not :accepted
+      or (before.get(id) is some(was) and was.status is :accepted)
+      or request.days.all(day => day.date >= today)
   })
 }
 

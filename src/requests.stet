@@ -2,7 +2,7 @@
 import calls { Seen }
 import time { Date }
 import server/backend { Tx, User }
-import ../share/calendar
+import ../share/calendar { Holiday }
 import ../share/outlook { Outlook, Wish, shortfall_text }
 import ../share/plan { DayOff }
 import ./access
@@ -10,6 +10,7 @@ import ./ledger { Ledger, Request }
 import ./ledger_proofs
 import ./ledger_spec { gives_back, lowers_no_balance }
 import ./notices
+import ./request_changes { decides_nothing, heeds_the_date, is_in_year_ahead }
 import ./state { State }
 
 pub type Note = ledger.Note
@@ -54,15 +55,37 @@ pub fn as_seen(db: State, person_id: Str, saved: Ledger, seen: Seen<ShownRequest
 }
 
 export mutation send(user: User, edit db: State, edit tx: Tx, wish: Wish, note: Note) {
+  claim if succeeds {
+    changes_only_own_requests(old db, db, user, db.today(old tx.now))
+  }
+
   var own = access.own_ledger(db, user)
-  request = new_request(own.outlook(db.today(tx.now), db.holidays), wish, note)
-  own.add(request)
+  request = add_request(edit own, db.today(tx.now), db.holidays, wish, note)
   db.put_ledger(user.id, own)
   notices.requested(db, edit tx, user.id, request)
 }
 
+fn add_request(
+  edit own: Ledger,
+  today: Date,
+  holidays: [Holiday],
+  wish: Wish,
+  note: Note,
+) -> Request {
+  claim if succeeds { decides_nothing(old own.requests, own.requests) }
+  claim if succeeds { heeds_the_date(old own.requests, own.requests, today) }
+  claim identical(own.allowance, old own.allowance) and identical(own.week, old own.week)
+
+  request = new_request(own.outlook(today, holidays), wish, note)
+  own.add(request)
+  request
+}
+
 fn new_request(ahead: Outlook, wish: Wish, note: Note) -> Request {
   claim if succeeds { result.status is :waiting }
+  claim if succeeds {
+    every day in result.days { is_in_year_ahead(day.date, ahead.today) }
+  }
 
   match ahead.judge(wish) {
     :bad_dates(problem) => fail calls.invalid(problem)
@@ -90,8 +113,9 @@ export mutation cancel(user: User, edit db: State, edit tx: Tx, seen: Seen<Shown
       and lowers_no_balance(was, now, db.today(old tx.now))
   }
 
-  claim identical(db.holidays, old db.holidays)
-    and db.ledgers.differs_only_at(old db.ledgers, user.id)
+  claim if succeeds {
+    changes_only_own_requests(old db, db, user, db.today(old tx.now))
+  }
 
   var own = access.own_ledger(db, user)
   (request, today) = (as_seen(db, user.id, own, seen), db.today(tx.now))
@@ -102,4 +126,17 @@ export mutation cancel(user: User, edit db: State, edit tx: Tx, seen: Seen<Shown
   proof ledger_proofs.giving_back_never_hurts(before, own, seen.value.id, today)
   db.put_ledger(user.id, own)
   notices.canceled(db, edit tx, user.id, request)
+}
+
+// `send` and `cancel` are too long for the proofs in rules.stet to look inside, so they claim this.
+spec fn changes_only_own_requests(before: State, after: State, user: User, today: Date) -> Bool {
+  identical(after, State { ..before, ledgers: after.ledgers })
+    and after.ledgers.differs_only_at(before.ledgers, user.id)
+    and access.find_ledger(before, user, user.id) is some(was)
+    and access.find_ledger(after, user, user.id) is some(now)
+    and identical(now.allowance, was.allowance)
+    and identical(now.week, was.week)
+    and decides_nothing(was.requests, now.requests)
+    and heeds_the_date(was.requests, now.requests, today)
+    and now.plan(after.holidays).is_covered()
 }

@@ -11,6 +11,7 @@ pub State is saved_state.Stored {
     // A new field won't compile until it's listed here.
     State { names, ledgers, supervisors, zone, holidays } = after
     is_admin = tx.role >= Role.admin.rank()
+    today = before.today(tx.now)
 
     only_own_name = names.all_changes(before.names, (member_id, _, _) => member_id == tx.user_id)
     tx.guard_rule("only an admin sets someone else's name", only_own_name or is_admin)
@@ -49,16 +50,49 @@ pub State is saved_state.Stored {
     tx.guard_rule("nobody requests or cancels leave for someone else", in_own_name)
 
     within_a_year = ledgers.all_changes(before.ledgers, (_, was, now) => {
-      asks_within_a_year(requests_in(was), requests_in(now), before.today(tx.now))
+      asks_within_a_year(requests_in(was), requests_in(now), today)
     })
 
     tx.guard_rule("leave is requested from today to a year ahead", within_a_year)
 
     stays_taken = ledgers.all_changes(before.ledgers, (_, was, now) => {
-      keeps_taken_leave(requests_in(was), requests_in(now), before.today(tx.now))
+      keeps_taken_leave(requests_in(was), requests_in(now), today)
     })
 
     tx.guard_rule("leave that has been taken isn't canceled", stays_taken)
+
+    in_time = ledgers.all_changes(before.ledgers, (_, was, now) => {
+      accepts_in_time(requests_in(was), requests_in(now), today)
+    })
+
+    kept_in_time = tx.keeps_rule("no request is accepted after its first day", in_time)
+    proved require kept_in_time
+
+    // A ledger only goes with its account. Otherwise it could be opened again, with another
+    // balance.
+    same_opening = ledgers.all_changes(before.ledgers, (person_id, was, now) => {
+      later = opened(now) else return not names.has(person_id)
+      earlier = opened(was) else return later.allowance.opened == today
+      past.keeps_opening(earlier.allowance, later.allowance)
+    })
+
+    kept_opening = tx.keeps_rule("an opening balance is set once, for that day", same_opening)
+    proved require kept_opening
+
+    same_history = ledgers.all_changes(before.ledgers, (_, was, now) => {
+      earlier = opened(was) else return true
+      later = opened(now) else return true
+      past.keeps_terms(earlier.allowance, later.allowance, today)
+        and past.keeps_corrections(earlier.allowance, later.allowance, today)
+    })
+
+    kept_history = tx.keeps_rule("earlier terms and corrections stay as they were", same_history)
+    proved require kept_history
+
+    same_holidays =
+      holidays == before.holidays or past.keeps_holidays(before.holidays, holidays, today)
+    kept_holidays = tx.keeps_rule("the holidays through today stay as they were", same_holidays)
+    proved require kept_holidays
   }
 
   fn invariants(before: State, after: State, edit checks: saved_state.Checks) {
@@ -79,6 +113,15 @@ pub State is saved_state.Stored {
     })
 
     checks.guard_rule("nobody is charged twice for one day", once_a_day)
+
+    // A balance begins at its opening, so it might leave out anything earlier.
+    after_opening = ledgers.all_changes(before.ledgers, (_, _, now) => {
+      saved = opened(now) else return true
+      saved.booked().all(date => date >= saved.allowance.opened)
+        and saved.allowance.corrections.all(it => it.date >= saved.allowance.opened)
+    })
+
+    checks.guard_rule("no leave or correction is dated before the opening", after_opening)
   }
 }
 

@@ -13,8 +13,9 @@ import ../share/calendar { Holiday }
 import ../share/outlook { shortfall_text }
 import ../share/room
 import ./ledger { Ledger }
+import ./past
 import ./request_changes {
-  Requests, asks_within_a_year, decides_nothing, keeps_taken_leave, only_decides,
+  Requests, accepts_in_time, asks_within_a_year, decides_nothing, keeps_taken_leave, only_decides,
 }
 import ./roles { Role }
 
@@ -41,6 +42,11 @@ pub fn State.today(self, now: Moment) -> Date {
 // Every change to a ledger comes through here, and is tested against the whole future balance.
 pub fn State.put_ledger(edit self, person_id: Str, take changed: Ledger) {
   claim succeeds == changed.plan(@holidays).is_covered()
+  claim identical(self, State { ..old self, ledgers: @ledgers })
+  claim @ledgers.differs_only_at(old @ledgers, person_id)
+  claim if succeeds {
+    identical(@ledgers.row(person_id), some(Private(person_id, changed)))
+  }
 
   if room.shortfall(changed.plan(@holidays)) is some(short) {
     fail calls.invalid(shortfall_text(short))

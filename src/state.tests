@@ -1,6 +1,8 @@
 // These tests break each rule on purpose. The mutations never do, so nothing else would notice if
 // one were weakened or removed.
+import ../share/allowance { Correction, CorrectionHours, Terms, TermsChange }
 import ../share/calendar { Week }
+import ../share/months { month_of }
 import ../share/plan { date, day_off, sample_plan }
 import ./ledger { Request, Status }
 
@@ -44,6 +46,15 @@ fn set_status(edit anns: Ledger, id: Int, status: Status) {
   if edit anns.requests.get(id) is some(request) { request.status = status }
 }
 
+fn correct(edit anns: Ledger, day: Str, hours: CorrectionHours) {
+  anns.allowance.corrections.push(Correction {
+    date: date(day),
+    hours,
+    reason: "A slip",
+    made_by: "Admin",
+  })
+}
+
 test "only an admin sets someone else's name" {
   expect broken_by("ann", :employee, db => db.names.put("ann", "Ann")) is none
   expect broken_by("sam", :supervisor, db => db.names.put("ann", "Ann")) is not none
@@ -53,7 +64,7 @@ test "only an admin sets someone else's name" {
 test "only an admin changes an allowance or the workplace" {
   role = each(Role.supervisor, Role.admin)
   outcomes = [
-    broken_in_ledger("ann", role, anns => { anns.allowance.opening = 99 }),
+    broken_in_ledger("ann", role, anns => correct(edit anns, "2027-03-10", 8)),
     broken_in_ledger("ann", role, anns => { anns.week.friday = 0 }),
     broken_by("ann", role, db => db.supervisors.put("ann", "bo")),
     broken_by("ann", role, db => db.holidays.clear()),
@@ -110,7 +121,7 @@ test "leave that has been taken isn't canceled" {
 }
 
 test "no balance is below zero on any date" {
-  expect broken_in_ledger("admin", :admin, anns => { anns.allowance.opening = 7.99 })
+  expect broken_in_ledger("admin", :admin, anns => correct(edit anns, "2027-03-10", -8.01))
     == "no balance is below zero on any date"
 }
 
@@ -121,4 +132,113 @@ test "no change of holidays takes a balance below zero" {
   before.put_ledger("ann", anns)
   expect broken_from(before, "admin", :admin, db => db.holidays.clear())
     == "no change of holidays takes a balance below zero"
+}
+
+// ## The past
+
+fn add_terms(edit anns: Ledger, from: Str) {
+  terms = Terms { monthly: 12, ceiling: 100 }
+  anns.allowance.changes.push(TermsChange { from_month: month_of(date(from)), terms })
+}
+
+// Ann began in January, and has been given new terms from March and from April. She has waiting
+// requests that begin yesterday (1) and today (2).
+fn older_ledger() -> Ledger {
+  var anns = Ledger { allowance: sample_plan(16, 100, []).allowance, week: Week {} }
+  anns.allowance.opened = date("2027-01-04")
+  add_terms(edit anns, "2027-03-01")
+  add_terms(edit anns, "2027-04-01")
+  correct(edit anns, "2027-02-15", 4)
+  anns.add(Request {
+    ..request_for("2027-03-09", :waiting),
+    days: [day_off("2027-03-09"), day_off("2027-03-11")],
+  })
+
+  anns.add(request_for("2027-03-10", :waiting))
+  anns
+}
+
+fn broken_by_admin(saved: Ledger, make_edit: fn(edit Ledger)) -> Text? {
+  var before = State {}, changed = copy saved
+  before.put_ledger("ann", saved)
+  make_edit(edit changed)
+  broken_from(before, "admin", :admin, db => db.ledgers.put("ann", Private("ann", changed)))
+}
+
+fn broken_in_older(make_edit: fn(edit Ledger)) -> Text? {
+  broken_by_admin(older_ledger(), make_edit)
+}
+
+test "no request is accepted after its first day, though it can be returned" {
+  expect broken_in_older(anns => set_status(edit anns, 1, :accepted))
+    == "no request is accepted after its first day"
+  expect broken_in_older(anns => set_status(edit anns, 1, :returned)) is none
+  expect broken_in_older(anns => set_status(edit anns, 2, :accepted)) is none
+}
+
+test "an opening balance isn't edited, backdated, or removed to be set again" {
+  rule = "an opening balance is set once, for that day"
+  expect broken_in_older(anns => { anns.allowance.opening = 99 }) == rule
+  expect broken_in_older(anns => { anns.allowance.opened = date("2026-12-01") }) == rule
+
+  var fresh = Ledger { allowance: sample_plan(16, 100, []).allowance, week: Week {} }
+  expect broken_by("admin", :admin, db => db.ledgers.put("bo", Private("bo", fresh))) is none
+  fresh.allowance.opened = date("2027-03-09")
+  expect broken_by("admin", :admin, db => db.ledgers.put("bo", Private("bo", fresh))) == rule
+
+  var before = State {}
+  before.names.put("bo", "Bo")
+  before.put_ledger("bo", fresh)
+  expect broken_from(before, "admin", :admin, db => db.ledgers.remove("bo")) == rule
+  expect broken_from(before, "admin", :admin, db => {
+    db.names.remove("bo")
+    db.ledgers.remove("bo")
+  }) is none
+}
+
+test "earlier terms and corrections stay as they were" {
+  outcomes = [
+    broken_in_older(anns => { anns.allowance.first_terms.monthly = 11 }),
+    broken_in_older(anns => { anns.allowance.changes[0].terms.ceiling = 99 }),
+    broken_in_older(anns => anns.allowance.changes.clear()),
+    broken_in_older(anns => add_terms(edit anns, "2027-03-01")),
+    broken_in_older(anns => { anns.allowance.corrections[0].hours = 5 }),
+    broken_in_older(anns => { anns.allowance.corrections[0].made_by = "Sam" }),
+    broken_in_older(anns => anns.allowance.corrections.clear()),
+    broken_in_older(anns => correct(edit anns, "2027-03-09", 8)),
+  ]
+
+  for broken in outcomes {
+    expect broken == "earlier terms and corrections stay as they were"
+  }
+
+  expect broken_in_older(anns => { anns.allowance.changes[1].terms.ceiling = 99 }) is none
+  expect broken_in_older(anns => correct(edit anns, "2027-03-10", 8)) is none
+}
+
+test "the holidays through today stay as they were" {
+  day = each("2027-03-09", "2027-03-10", "2027-03-11")
+  rule: Text? = if day == "2027-03-11" {
+    none
+  } else {
+    "the holidays through today stay as they were"
+  }
+
+  holiday = Holiday { date: date(day), name: "Fair" }
+  expect broken_from(State {}, "admin", :admin, db => db.holidays.push(holiday)) == rule
+  expect broken_from(State { holidays: [holiday] }, "admin", :admin, db => db.holidays.clear())
+    == rule
+}
+
+test "nothing is dated before the opening, even if a new time zone has put today before it" {
+  var anns = Ledger { allowance: sample_plan(16, 100, []).allowance, week: Week {} }
+  anns.allowance.opened = date("2027-03-11")
+  rule = "no leave or correction is dated before the opening"
+  expect broken_by_admin(anns, hers => correct(edit hers, "2027-03-10", 8)) == rule
+
+  var before = State {}
+  before.put_ledger("ann", anns)
+  anns.add(request_for("2027-03-10", :waiting))
+  expect broken_from(before, "ann", :employee, db => db.ledgers.put("ann", Private("ann", anns)))
+    == rule
 }
