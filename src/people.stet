@@ -4,9 +4,10 @@
 // Nothing here sets a password or an address, since whoever can do that can sign in as anyone, and
 // read what's private to them. People choose their own passwords, by a link that's mailed to them.
 import fields
-import server/backend { After, Staff, Tx }
+import server/backend { After, Staff, Tx, User }
 import server/members
 import server/password_reset
+import ./access
 import ./account { UserName }
 import ./account_mail
 import ./roles { Role }
@@ -80,6 +81,10 @@ Invitation is backend.Change {
 // Removes someone who hasn't accepted, which ends their link and frees their address.
 export mutation withdraw(staff: Staff, edit db: State, edit tx: Tx, id: Text) {
   members.withdraw_invitation(edit tx, id, members.as_staff(staff), database)
+  if db.ledgers.has(id) and not access.ledger_of(db, User.of_staff(staff), id).requests.is_empty() {
+    panic("someone who has never signed in has no requests")
+  }
+
   db.names.remove(id)
   db.ledgers.remove(id)
   db.supervisors.remove(id)

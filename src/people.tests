@@ -1,7 +1,10 @@
 import test_tabs { open_tab }
 import server/scenarios { TestClient, anonymous, checkpoint }
 import ./account { mailed_code, signed_in }
+import ./allowances
+import ./balances
 import ./main { play }
+import ./office { hire, usual }
 import ./people
 import ./reset
 import ./roles { Role }
@@ -61,5 +64,20 @@ test "an admin can disable another, even the first, but not themselves" with sce
     ann.send(Server.people.set_disabled(id_of(ann, "admin"), true))
     expect first.send(Server.people.list()) fails e and e.kind is :signed_out
     expect ann.send(Server.people.set_disabled(ann_id, true)) fails e and e.kind is :forbidden
+  })
+}
+
+test "withdrawing an invitation removes its allowance, but someone who has joined keeps theirs"
+    with scenarios {
+  play(() => {
+    admin = signed_in("admin")
+    sam_id = admin.send(Server.people.invite("sam", "sam@example.com", :supervisor))
+    admin.send(Server.allowances.set_up(sam_id, usual(none), 40))
+    ann = hire("ann", boss: sam_id)
+    request = ann.ask("2027-03-05", "2027-03-05")
+    admin.send(Server.people.withdraw(sam_id))
+    expect admin.send(Server.balances.of_person(sam_id)) fails e and e.kind is :not_found
+    expect admin.send(Server.people.withdraw(ann.id)) fails e and e.code == "in_use"
+    expect ann.overview().requests == [request] and ann.overview().supervisor is none
   })
 }

@@ -20,12 +20,16 @@ pub State is saved_state.Stored {
       opened(was)?.allowance == opened(now)?.allowance and opened(was)?.week == opened(now)?.week
     })
 
-    tx.guard_rule("only an admin changes an allowance", same_allowances or is_admin)
+    kept_allowances =
+      tx.keeps_rule("only an admin changes an allowance", same_allowances or is_admin)
+    proved require kept_allowances
 
     same_workplace = zone == before.zone
       and holidays == before.holidays
       and supervisors.all_changes(before.supervisors, (_, _, _) => false)
-    tx.guard_rule("only an admin changes the workplace", same_workplace or is_admin)
+    kept_workplace =
+      tx.keeps_rule("only an admin changes the workplace", same_workplace or is_admin)
+    proved require kept_workplace
 
     not_own = ledgers.all_changes(before.ledgers, (person_id, was, now) => {
       person_id != tx.user_id or decides_nothing(requests_in(was), requests_in(now))
@@ -47,19 +51,24 @@ pub State is saved_state.Stored {
       person_id == tx.user_id or only_decides(requests_in(was), requests_in(now))
     })
 
-    tx.guard_rule("nobody requests or cancels leave for someone else", in_own_name)
+    kept_in_own_name =
+      tx.keeps_rule("nobody requests or cancels leave for someone else", in_own_name)
+    proved require kept_in_own_name
 
     within_a_year = ledgers.all_changes(before.ledgers, (_, was, now) => {
       asks_within_a_year(requests_in(was), requests_in(now), today)
     })
 
-    tx.guard_rule("leave is requested from today to a year ahead", within_a_year)
+    kept_within_a_year =
+      tx.keeps_rule("leave is requested from today to a year ahead", within_a_year)
+    proved require kept_within_a_year
 
     stays_taken = ledgers.all_changes(before.ledgers, (_, was, now) => {
       keeps_taken_leave(requests_in(was), requests_in(now), today)
     })
 
-    tx.guard_rule("leave that has been taken isn't canceled", stays_taken)
+    kept_taken = tx.keeps_rule("leave that has been taken isn't canceled", stays_taken)
+    proved require kept_taken
 
     in_time = ledgers.all_changes(before.ledgers, (_, was, now) => {
       accepts_in_time(requests_in(was), requests_in(now), today)
