@@ -52,7 +52,13 @@ fn tell_deciders(db: State, edit tx: Tx, person_id: Str, subject: Str, text: Str
 }
 
 fn deciders(db: State, tx: Tx, person_id: Str) -> List<Text> {
-  if db.supervisors.get(person_id) is some(id) { return [id] }
+  // The role is tested here too, so that a link that's left behind can't mail an employee.
+  if db.supervisors.get(person_id) is some(id)
+      and tx.members.get(id) is some(member)
+      and member.role >= Role.supervisor.rank() {
+    return [id]
+  }
+
   tx.members.list().items
     .filter(it => it.role >= Role.admin.rank() and it.id != person_id)
     .map(it => it.id)

@@ -1,9 +1,12 @@
 import calls { Seen }
-import server/scenarios { checkpoint, last_as_reply, wait }
+import server/scenarios { anonymous, checkpoint, last_as_reply, wait }
+import ./account { mailed_code, signed_in }
 import ./decisions
 import ./main { play }
-import ./office { ann_and_sam }
+import ./office { ann_and_sam, hire }
+import ./people
 import ./requests
+import ./reset
 
 with scenarios
 
@@ -33,5 +36,36 @@ test "each step is mailed to just the person who needs to know" {
     returning = Server.decisions.send_back(Seen.of(ann.ask("2027-05-03", "2027-05-03")), "No")
     expect mail_after(() => sam.client.send(returning))
       .has("ann: Your request for May 3, 2027 was returned.")
+  })
+}
+
+test "a supervisor who is invited again as an employee isn't told of their old team's requests" {
+  play(() => {
+    admin = signed_in("admin")
+    ann = hire("ann", boss: admin.send(Server.people.invite("sam", "sam@example.com", :supervisor)))
+    wait(20s)
+    since = checkpoint()
+    _ = admin.send(Server.people.invite("sam", "sam@example.com", :employee))
+    anonymous().send(Server.reset.set_password(mailed_code("sam", since), "a-password"))
+    expect mail_after(() => { _ = ann.ask("2027-04-09", "2027-04-12") })
+      == ["admin: ann has asked for Apr 9–12, 2027."]
+    expect ann.overview().supervisor is none
+  })
+}
+
+test "no mail has a note, a reason or a balance" {
+  play(() => {
+    (ann, sam) = ann_and_sam()
+    since = checkpoint()
+    request = ann.ask("2027-04-09", "2027-04-09", "Surgery")
+    sam.client.send(Server.decisions.send_back(Seen.of(request), "Audit"))
+    wait(20s)
+    for (name, text) in [
+      ("sam", "ann has asked for Apr 9, 2027."),
+      ("ann", "Your request for Apr 9, 2027 was returned."),
+    ] {
+      expect last_as_reply(since.outgoing_calls("MAIL {name}@example.com")).body
+        == "{text}\n\nhttps://app.example\n"
+    }
   })
 }
