@@ -8,9 +8,10 @@ import ./allowances
 import ./decisions
 import ./main { play }
 import ./office { ann_and_sam, asking, hire, usual }
-import ./people { invited }
+import ./people
 import ./requests
 import ./team
+import ./workplace
 
 // This fails if a user can see or change what's another's, or use what's only for admins. It finds
 // each export by itself.
@@ -27,13 +28,16 @@ test "each route keeps users apart" with scenarios {
 test "only admins can tell what a member's email address is" with scenarios {
   set_time_limit(5m)
   two_worlds.run(play, worlds => {
-    (admin, (bo, _)) = (signed_in("admin"), invited("bo"))
+    (admin, bo) = (signed_in("admin"), hire("bo").client)
     _ = worlds.secretly_either(
       owner: admin,
       outsiders: [bo, anonymous()],
       () => admin.post_call(Server.people.invite("Ann", "ann@example.com", :employee)),
       () => admin.post_call(Server.people.invite("Ann", "amy@example.com", :employee)),
     )
+
+    bo.send(asking("2027-05-03", "2027-05-03", "ann@example.com"))
+    expect bo.send(Server.workplace.set_zone(Edit<Text?>.of("UTC", "Asia/Tokyo"))) fails _
   })
 }
 
