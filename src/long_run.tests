@@ -1,0 +1,320 @@
+// Plays about a year of drawn events through the real server and through paper_office.tests. They
+// have to allow and refuse the same things, for the same reasons, and then show the same figures.
+import calls { Edit, ExportCall, Seen }
+import random
+import time { Date }
+import server/scenarios { TestClient, kill, start, wait }
+import ../share/allowance { Terms }
+import ../share/calendar { Week }
+import ../share/hours { Hours }
+import ../share/months { month_of }
+import ../share/outlook { Wish }
+import ../share/plan { DayHours, date }
+import ../share/room { Shortfall }
+import ./account { signed_in }
+import ./allowances { Arrangement }
+import ./decisions
+import ./main { play }
+import ./office { Worker, hire }
+import ./paper_office { Card, Office, Refusal, later }
+import ./requests { ShownRequest }
+import ./team { Effect }
+import ./workplace
+
+with scenarios
+
+test "the server agrees with an office on paper" (seed: u32) {
+  set_time_limit(3m)
+  play(() => { _ = run(seed, 250) })
+}
+
+// Without this, a change to the draws could leave the comparison with nothing hard to compare.
+test "a long run lasts for years, and has every event and every refusal" {
+  set_time_limit(5m)
+  play(() => {
+    ended = run(1, 800)
+    expect ended.paper.today.year >= 2030
+    expect Event.all.filter(event => not ended.done.has(event)) == []
+    expect Refusal.all.filter(refusal => not ended.refusals.has(refusal)) == []
+  })
+}
+
+table Event      | weight: Int {
+  ask            | 10
+  accept         | 8
+  send_back      | 1
+  withdraw       | 1
+  cancel         | 3
+  rearrange      | 2
+  correct        | 2
+  add_holiday    | 3
+  remove_holiday | 3
+  pass_time      | 4
+  crash          | 1
+}
+
+// Positions in `Run.people`. Ann reports to Sam, and Ada is an admin.
+const ann = 0
+const sam = 1
+const ada = 2
+
+type Run {
+  dice: random.Rng,
+  people: List<Worker>,
+  paper: Office,
+  done: Set<Event> = Set(),
+  refusals: Set<Refusal> = Set(),
+}
+
+fn run(seed: u32, length: Int) -> Run {
+  boss = hire("sam", :supervisor, opening: 0)
+  people: List<Worker> = [
+    hire("ann", boss: boss.id, ceiling: 45),
+    copy boss,
+    hire("ada", :admin, opening: 90, ceiling: 60),
+  ]
+  cards: List<Card> = [
+    Card { hours: 40, monthly: 10, ceiling: 45 },
+    Card { hours: 0, monthly: 10, ceiling: 100 },
+    Card { hours: 90, monthly: 10, ceiling: 60 },
+  ]
+
+  var state = Run {
+    dice: random.new(seed),
+    people,
+    paper: Office { today: date("2027-03-01"), cards },
+  }
+
+  events = Event.all.flat_map(event => List.filled(event.weight, event))
+  for _ in 0..length {
+    (event, person) = (state.one_of(events), state.one_of([ann, ann, ann, ann, sam, ada]))
+    {
+      if state.play(event, person) { _ = state.done.add(event) }
+    } catch Refusal(refusal) {
+      _ = state.refusals.add(refusal)
+    }
+
+    state.compare(person)
+  }
+
+  for person in [ann, sam, ada] { state.compare(person) }
+  state
+}
+
+// ## Events
+
+// Returns false if there was nothing to act on, and fails if both sides refused.
+fn Run.play(edit self, event: Event, person: Int) -> Bool {
+  match event {
+    :ask => @ask(person)
+    :accept | :send_back => return @decide(person, event is :accept)
+    :withdraw => {
+      (at, seen) = @some_request(person, :waiting) else return false
+      @both(person, Server.requests.withdraw(seen), paper => paper.withdraw(person, at))
+    }
+    :cancel => {
+      (at, seen) = @some_request(person, :accepted) else return false
+      @both(person, Server.requests.cancel(seen), paper => paper.cancel(person, at))
+    }
+    :rearrange => @rearrange(person)
+    :correct => @correct(person)
+    :add_holiday => @add_holiday(person)
+    :remove_holiday => return @remove_holiday(person)
+    :pass_time => @pass_time(person)
+    :crash => {
+      kill()
+      start([])
+    }
+  }
+
+  true
+}
+
+fn Run.both<T: Owned>(
+  edit self,
+  caller: Int,
+  call: ExportCall<T>,
+  on_paper: fn(edit Office) fails Refusal,
+) {
+  var changed = copy @paper
+  on_paper(edit changed) catch refusal {
+    expect @people[caller].client.send(call) fails e and e.message.contains(refusal.words)
+    fail refusal
+  }
+
+  _ = @people[caller].client.send(call)
+  @paper = changed
+}
+
+fn Run.ask(edit self, person: Int) {
+  first = @some_day(person)
+  last = later(first, @one_of([0, 1, 2, 4, 7, 11]))
+  hours_a_day: DayHours? = if @dice.below(4) == 0 { 3.75 } else { none }
+  @both(
+    person,
+    Server.requests.send(Wish { first, last, hours_a_day }, ""),
+    paper => paper.ask(person, first, last, hours_a_day else 24),
+  )
+}
+
+fn Run.decide(edit self, person: Int, accepts: Bool) -> Bool {
+  (at, seen) = @some_request(person, :waiting) else return false
+  if person != ada and seen.value.status is :waiting { @compare_effect(person, at) }
+  decider = @one_of([ann, sam, sam, sam, ada, ada, ada])
+  call = if accepts {
+    Server.decisions.accept(seen)
+  } else {
+    Server.decisions.send_back(seen, "No")
+  }
+
+  @both(decider, call, paper => {
+    if decider == person { fail Refusal.own_request }
+    if decider != ada and (decider, person) != (sam, ann) { fail Refusal.other_team }
+    paper.decide(person, at, if accepts { :accepted } else { :returned })
+  })
+
+  true
+}
+
+fn Run.rearrange(edit self, person: Int) {
+  id = copy @people[person].id
+  was = @people[ada].client.send(Server.allowances.arrangement_of(id)) else panic("they were hired")
+  monthly = @one_of<Hours>([0, 8, 13.33, 16, 24])
+  ceiling = @one_of<Hours>([16, 40, 45.5, 80])
+  (friday, saturday) = (@one_of<Hours>([0, 3.5, 8]), @one_of<Hours>([0, 0, 6]))
+  now = Arrangement {
+    ..was,
+    terms: Terms { monthly, ceiling },
+    week: Week { monday: 7.5, friday, saturday },
+  }
+
+  @both(ada, Server.allowances.rearrange(id, Edit.of(was, now)), paper => {
+    paper.rearrange(person, monthly, ceiling, [7.5, 8, 8, 8, friday, saturday, 0])
+  })
+}
+
+// This often takes away all that's said to be free, or a hundredth of an hour more.
+fn Run.correct(edit self, person: Int) {
+  free = @people[person].overview().outlook.free_today()
+  choices: List<Hours> = [20, -4, -free, -free, -free - 0.01]
+  hours = @one_of(choices.filter(choice => choice != 0))
+  var tried = copy @paper
+  expect (tried.correct(person, hours) succeeds) == (hours >= -free)
+  @correct_by(person, hours)
+}
+
+fn Run.correct_by(edit self, person: Int, hours: Hours) {
+  @both(
+    ada,
+    Server.allowances.correct(@people[person].id, hours, "A slip"),
+    paper => paper.correct(person, hours),
+  )
+}
+
+// This usually falls in someone's next leave.
+fn Run.add_holiday(edit self, person: Int) {
+  any_day = @some_day(person)
+  leave = @people[person].overview().outlook.plan.leave.map(it => it.date)
+  next = leave.filter(it => it > @paper.today).min() else any_day
+  day = @one_of([next, next, any_day])
+  @both(ada, Server.workplace.add_holiday(day, "Fair"), paper => paper.add_holiday(day))
+}
+
+fn Run.remove_holiday(edit self, person: Int) -> Bool {
+  if @paper.holidays.is_empty() { return false }
+  any_holiday = @one_of(copy @paper.holidays)
+  in_leave = @booked(person).filter(it => it > @paper.today and @paper.holidays.has(it))
+  day = @one_of(in_leave + [any_holiday])
+
+  // This uses up the hours that the holiday gave back.
+  free = @people[person].overview().outlook.free_today()
+  if in_leave.has(day) and free > 0 and @dice.below(2) == 0 { @correct_by(person, -free) }
+  @both(ada, Server.workplace.remove_holiday(day), paper => paper.remove_holiday(day))
+  true
+}
+
+// This often stops on someone's next day of leave.
+fn Run.pass_time(edit self, person: Int) {
+  next = @booked(person).filter(day => day > @paper.today).min() else later(@paper.today, 1)
+  day_count = @one_of([1, 9, 45, min(45, time.days_between(@paper.today, next))])
+  wait(24h * day_count, jumps: 2)
+  @paper.pass(day_count)
+  for i, name in ["ann", "sam", "ada"] { @people[i].client = signed_in(name) }
+}
+
+// ## Draws
+
+fn Run.one_of<T: Copy>(edit self, choices: [T]) -> T { choices[@dice.below(choices.size)] }
+
+fn Run.booked(self, person: Int) -> List<Date> {
+  @paper.cards[person].slips
+    .filter(slip => slip.status is :waiting | :accepted)
+    .flat_map(slip => slip.days.map(day => day.date))
+}
+
+// It leans toward the edges: today, a year from today, a month's end, and leave that's booked.
+fn Run.some_day(edit self, person: Int) -> Date {
+  today = @paper.today
+  soon = later(today, @dice.below(120))
+  match @dice.below(8) {
+    0 => later(today, @dice.below(3) - 1)
+    1 => later(today, 362 + @dice.below(6))
+    2 | 3 => soon.with_day(30)
+    4 | 5 => @one_of(@booked(person).filter(day => day >= today) + [soon])
+    else => soon
+  }
+}
+
+// Gives its place on the paper card, and how the server shows it. It usually has that status, and
+// isn't long over.
+fn Run.some_request(edit self, person: Int, status: requests.Status) -> (Int, Seen<ShownRequest>)? {
+  (slips, roll, since) = (copy @paper.cards[person].slips, @dice.below(8), later(@paper.today, -2))
+  fitting = slips.filter(slip => match roll {
+    0 => true
+    1 => slip.status == status
+    else => slip.status == status and slip.days.any(day => day.date >= since)
+  })
+
+  if fitting.is_empty() { return none }
+  id = @one_of(fitting).id
+  shown = @people[person].overview().requests.first_where(it => it.id == id)
+    else panic("the server has lost a request")
+  (try slips.find_where(slip => slip.id == id), Seen.of(shown))
+}
+
+// ## Comparisons
+
+// This covers every month so far, so it also shows that the past hasn't changed.
+fn Run.compare(self, person: Int) {
+  shown = @people[person].overview()
+  var card = copy @paper.cards[person]
+  (today, months_begun) = (@paper.today, card.losses.size)
+  expect shown.outlook.today == today
+  expect shown.requests.sorted_by(it => it.id).map(it => (it.id, it.status, copy it.days))
+    == card.slips.map(slip => (slip.id, slip.status, @paper.charged(slip)))
+
+  evenings = @paper.live_through(edit card, 400)
+  lines = shown.outlook.plan.statement(month_of(today) + 12)
+  expect evenings.all(hours => hours >= 0)
+  expect shown.outlook.plan.balance_on(today) == evenings[0]
+  expect lines.map(line => line.closing) == card.closings[..months_begun + 12]
+  expect lines.map(line => line.lost) == card.losses[..months_begun + 12]
+  expect shown.outlook.at_risk() == card.losses[months_begun..months_begun + 12].sum()
+}
+
+// What the screen for deciding says that accepting a request would do.
+fn Run.compare_effect(self, person: Int, at: Int) {
+  slip = @paper.cards[person].slips[at]
+  evenings = @paper.forecast(person, slip.days)
+  begins = time.days_between(@paper.today, slip.days[0].date)
+  lowest = evenings[max(0, begins)..].min() else panic("the forecast covers all leave")
+  expected: Effect = match evenings.find_where(hours => hours < 0) {
+    _ if begins < 0 => :too_late
+    some(offset) => :falls_short(Shortfall { date: later(@paper.today, offset), lowest })
+    none => :fits(lowest)
+  }
+
+  listed = @people[ada].client.send(Server.team.waiting())
+    .filter(it => it.request.person_id == @people[person].id and it.request.id == slip.id)
+  expect listed.map(it => it.effect) == [expected]
+}

@@ -1,0 +1,167 @@
+// How a clerk would keep leave on paper, written from NOTES.md. It has a running balance for each
+// person, which moves a day at a time, and it never goes back over a month that's closed. It must
+// call none of the app's arithmetic, since long_run.tests compares the two.
+import time { Date }
+import ../share/hours { Hours }
+import ../share/plan { DayOff }
+import ./ledger { Status }
+
+pub data Slip { id: Int, days: List<DayOff>, status: Status }
+
+pub data Card {
+  hours: Hours,  // this morning's balance
+  monthly: Hours,
+  ceiling: Hours,
+  week: List<Hours> = [8, 8, 8, 8, 8, 0, 0],
+  slips: List<Slip> = [],
+  slip_count: Int = 0,
+  closings: List<Hours> = [],  // for each month that has ended
+  losses: List<Hours> = [0],  // for each month that has begun
+}
+
+pub data Office { today: Date, cards: List<Card>, holidays: List<Date> = [] }
+
+// `words` are in the server's message.
+pub table Refusal | words: Str {
+  short | "below zero"
+  in_the_past | "Leave can't begin before"
+  too_far | "up to a year ahead"
+  no_work | "You already have those days off"
+  clash | "You've already asked for"
+  own_request | "Someone else has to decide"
+  other_team | "isn't on your team"
+  decided | "has already been decided"
+  too_late | "Its first day has passed"
+  not_accepted | "Only accepted leave"
+  taken | "has already been taken"
+  past_holiday | "Only days after today"
+  same_holiday | "is already a holiday"
+  needed_holiday | "too few hours to cover that day"
+}
+
+pub fn later(date: Date, days: Int) -> Date { date.plus_days(days) else panic("it's near") }
+
+// ## Time
+
+pub fn Office.charged(self, slip: Slip) -> List<DayOff> {
+  slip.days.filter(day => not @holidays.has(day.date))
+}
+
+// Moves a card on from today, and gives its balance at the end of each day.
+pub fn Office.live_through(self, edit card: Card, day_count: Int) -> List<Hours> {
+  var costs = Map<Date, Hours>(), evenings = List<Hours>()
+  for slip in card.slips {
+    if slip.status is not :accepted { continue }
+    for day in @charged(slip) { costs.get_or_insert(day.date, 0) += day.hours }
+  }
+
+  for offset in 0..day_count {
+    card.hours -= costs.get(later(@today, offset)) else 0
+    evenings.push(card.hours)
+    if later(@today, offset + 1).day == 1 { card.begin_month() }
+  }
+
+  evenings
+}
+
+fn Card.begin_month(edit self) {
+  @closings.push(@hours)
+  unlimited = @hours + @monthly
+  if unlimited <= @ceiling { @hours = unlimited } else if @hours < @ceiling { @hours = @ceiling }
+  @losses.push(unlimited - @hours)
+}
+
+pub fn Office.pass(edit self, day_count: Int) {
+  for person in 0..@cards.size {
+    var card = @cards[person]
+    _ = @live_through(edit card, day_count)
+    @cards[person] = card
+  }
+
+  @today = later(@today, day_count)
+}
+
+// Each evening's balance if these days were accepted too, until all leave is over.
+pub fn Office.forecast(self, person: Int, extra: [DayOff] = []) -> List<Hours> {
+  var card = copy @cards[person]
+  card.slips.push(Slip { id: 0, days: extra, status: :accepted })
+  @live_through(edit card, 370)
+}
+
+fn Office.check_hours(self, person: Int, extra: [DayOff] = []) {
+  if @forecast(person, extra).any(hours => hours < 0) { fail Refusal.short }
+}
+
+// ## What people do. A refusal may leave the office half changed, so try these on a copy.
+
+fn Card.file(edit self, days: [DayOff], status: Status) {
+  @slip_count += 1
+  @slips.push(Slip { id: @slip_count, days, status })
+}
+
+pub fn Office.ask(edit self, person: Int, first: Date, last: Date, at_most: Hours) {
+  if first < @today { fail Refusal.in_the_past }
+  if (last.year - 1, last.month, last.day) > (Int(@today.year), @today.month, @today.day) { fail Refusal.too_far }
+  var days = List<DayOff>()
+  for date in first.through(last) {
+    hours = min(@cards[person].week[date.weekday() - 1], at_most)
+    if hours > 0 { days.push(DayOff { date, hours }) }
+  }
+
+  if days.all(day => @holidays.has(day.date)) { fail Refusal.no_work }
+  for slip in @cards[person].slips {
+    overlaps = slip.days.any(held => days.any(day => day.date == held.date))
+    if overlaps and slip.status is :waiting | :accepted { fail Refusal.clash }
+  }
+
+  @check_hours(person, days)
+  @cards[person].file(days, :waiting)
+}
+
+pub fn Office.decide(edit self, person: Int, at: Int, status: Status) {
+  edit slip = @cards[person].slips[at]
+  if slip.status is not :waiting { fail Refusal.decided }
+  if status is :accepted and slip.days[0].date < @today { fail Refusal.too_late }
+  slip.status = status
+  @check_hours(person)
+}
+
+pub fn Office.withdraw(edit self, person: Int, at: Int) {
+  if @cards[person].slips.remove(at).status is not :waiting { fail Refusal.decided }
+}
+
+pub fn Office.cancel(edit self, person: Int, at: Int) {
+  (slip, today) = (copy @cards[person].slips[at], @today)
+  if slip.status is not :accepted { fail Refusal.not_accepted }
+  used = slip.days.count(day => day.date <= today)
+  if used == slip.days.size { fail Refusal.taken }
+  edit card = @cards[person]
+  if used == 0 {
+    card.slips[at].status = :canceled
+  } else {
+    card.slips[at].days.truncate(used)
+    card.file(slip.days[used..], :canceled)
+  }
+}
+
+pub fn Office.rearrange(edit self, person: Int, monthly: Hours, ceiling: Hours, week: [Hours]) {
+  @cards[person] = Card { ..@cards[person], monthly, ceiling, week }
+  @check_hours(person)
+}
+
+pub fn Office.correct(edit self, person: Int, hours: Hours) {
+  @cards[person].hours += hours
+  @check_hours(person)
+}
+
+pub fn Office.add_holiday(edit self, date: Date) {
+  if date <= @today { fail Refusal.past_holiday }
+  if @holidays.has(date) { fail Refusal.same_holiday }
+  @holidays.push(date)
+}
+
+pub fn Office.remove_holiday(edit self, date: Date) {
+  if date <= @today { fail Refusal.past_holiday }
+  @holidays.retain(other => other != date)
+  for person in 0..@cards.size { @check_hours(person) catch _ { fail Refusal.needed_holiday } }
+}
