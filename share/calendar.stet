@@ -50,6 +50,10 @@ pub data Holiday { date: Date, name: HolidayName }
 pub Holiday is Json
 
 pub fn charged(days: [DayOff], holidays: [Holiday]) -> List<DayOff> {
+  claim every day: DayOff {
+    result.has(day) == (days.has(day) and every holiday in holidays { holiday.date != day.date })
+  }
+
   claim if are_in_order(days) { are_in_order(result) }
 
   days.filter(day => not holidays.any(holiday => holiday.date == day.date))

@@ -27,6 +27,8 @@ pub data Month {
 pub Month is fields.Fields
 
 pub fn Plan.plus(self, days: [DayOff]) -> Plan {
+  claim identical(result.allowance, @allowance) and identical(result.leave, @leave + days)
+
   Plan { allowance: @allowance, leave: @leave + days }
 }
 

@@ -48,6 +48,7 @@ pub fn Ledger.cancel(edit self, id: Int, today: Date) {
   claim decides_nothing(old @requests, @requests)
   claim heeds_the_date(old @requests, @requests, today)
   claim gives_back(old self, self, id, today)
+  claim identical(@allowance, old @allowance) and identical(@week, old @week)
 
   request = @requests.get(id) else return
   if request.status is not :accepted { return }

@@ -1,9 +1,9 @@
-// The lemmas behind the claims in ledger.stet. None of this runs.
+// The lemmas behind the claims in ledger.stet and requests.stet. None of this runs.
 import time { Date }
-import ../share/balance_spec { has_less_leave, is_no_worse_off }
+import ../share/balance_spec { has_less_leave, is_no_worse_off, taken }
 import ../share/calendar { Holiday }
 import ../share/months { month_of }
-import ../share/plan { Plan }
+import ../share/plan { DayOff, Plan }
 import ./ledger { Ledger, Request }
 import ./ledger_spec { cost, gives_back, is_plan_of, lowers_no_balance, owed_for, still_to_take }
 
@@ -50,11 +50,25 @@ proof fn giving_back_is_less_leave(
   claim has_less_leave(now, was, month_of(today))
 
   freed = still_to_take(before, id, today)
-  prove every it in freed { month_of(it.date) >= month_of(today) }
   prove every month: Int {
     every day: Int {
-      cost(freed, holidays, month, day) >= 0
-        and (month >= month_of(today) or cost(freed, holidays, month, day) == 0)
+      taken(now, month, day) <= taken(was, month, day)
+        and (month >= month_of(today) or taken(now, month, day) == taken(was, month, day))
     }
+  } by {
+    prove taken(now, month, day) == taken(was, month, day) - cost(freed, holidays, month, day)
+    later_days_cost_later(freed, today, holidays, month, day)
   }
+}
+
+proof fn later_days_cost_later(
+  days: [DayOff],
+  today: Date,
+  holidays: [Holiday],
+  month: Int,
+  day: Int,
+) {
+  require every it in days { it.date > today }
+  claim cost(days, holidays, month, day) >= 0
+  claim if month < month_of(today) { cost(days, holidays, month, day) == 0 }
 }

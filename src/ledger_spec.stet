@@ -36,6 +36,8 @@ pub spec fn cost(days: [DayOff], holidays: [Holiday], month: Int, day: Int) -> H
 
 // Whether `after` is charged just as `before` is, apart from one request's days after today.
 pub spec fn gives_back(before: Ledger, after: Ledger, id: Int, today: Date) -> Bool {
+  opaque
+
   identical(after.allowance, before.allowance)
     and (every holidays: List<Holiday> {
       every month: Int {

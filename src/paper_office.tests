@@ -16,27 +16,27 @@ pub data Card {
   slips: List<Slip> = [],
   slip_count: Int = 0,
   closings: List<Hours> = [],  // for each month that has ended
-  losses: List<Hours> = [0],  // for each month that has begun
+  losses: List<Hours> = [0],   // for each month that has begun
 }
 
 pub data Office { today: Date, cards: List<Card>, holidays: List<Date> = [] }
 
 // `words` are in the server's message.
 pub table Refusal | words: Str {
-  short | "below zero"
-  in_the_past | "Leave can't begin before"
-  too_far | "up to a year ahead"
-  no_work | "You already have those days off"
-  clash | "You've already asked for"
-  own_request | "Someone else has to decide"
-  other_team | "isn't on your team"
-  decided | "has already been decided"
-  too_late | "Its first day has passed"
-  not_accepted | "Only accepted leave"
-  taken | "has already been taken"
-  past_holiday | "Only days after today"
-  same_holiday | "is already a holiday"
-  needed_holiday | "too few hours to cover that day"
+  short           | "below zero"
+  in_the_past     | "Leave can't begin before"
+  too_far         | "up to a year ahead"
+  no_work         | "You already have those days off"
+  clash           | "You've already asked for"
+  own_request     | "Someone else has to decide"
+  other_team      | "isn't on your team"
+  decided         | "has already been decided"
+  too_late        | "Its first day has passed"
+  not_accepted    | "Only accepted leave"
+  taken           | "has already been taken"
+  past_holiday    | "Only days after today"
+  same_holiday    | "is already a holiday"
+  needed_holiday  | "too few hours to cover that day"
 }
 
 pub fn later(date: Date, days: Int) -> Date { date.plus_days(days) else panic("it's near") }
@@ -101,7 +101,10 @@ fn Card.file(edit self, days: [DayOff], status: Status) {
 
 pub fn Office.ask(edit self, person: Int, first: Date, last: Date, at_most: Hours) {
   if first < @today { fail Refusal.in_the_past }
-  if (last.year - 1, last.month, last.day) > (Int(@today.year), @today.month, @today.day) { fail Refusal.too_far }
+  if (last.year - 1, last.month, last.day) > (Int(@today.year), @today.month, @today.day) {
+    fail Refusal.too_far
+  }
+
   var days = List<DayOff>()
   for date in first.through(last) {
     hours = min(@cards[person].week[date.weekday() - 1], at_most)
@@ -163,5 +166,7 @@ pub fn Office.add_holiday(edit self, date: Date) {
 pub fn Office.remove_holiday(edit self, date: Date) {
   if date <= @today { fail Refusal.past_holiday }
   @holidays.retain(other => other != date)
-  for person in 0..@cards.size { @check_hours(person) catch _ { fail Refusal.needed_holiday } }
+  for person in 0..@cards.size {
+    @check_hours(person) catch _ { fail Refusal.needed_holiday }
+  }
 }

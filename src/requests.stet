@@ -123,8 +123,13 @@ export mutation cancel(user: User, edit db: State, edit tx: Tx, seen: Seen<Shown
   if request.last() <= today { fail calls.invalid("That leave has already been taken.") }
   spec before = own
   own.cancel(seen.value.id, today)
-  proof ledger_proofs.giving_back_never_hurts(before, own, seen.value.id, today)
+  spec after = own
   db.put_ledger(user.id, own)
+
+  // The first two steps only shorten the search.
+  prove identical(access.find_ledger(old db, user, user.id), some(before))
+  prove identical(access.find_ledger(db, user, user.id), some(after))
+  proof ledger_proofs.giving_back_never_hurts(before, after, seen.value.id, today)
   notices.canceled(db, edit tx, user.id, request)
 }
 
