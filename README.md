@@ -18,24 +18,36 @@ Open http://127.0.0.1:8081 and sign in. Set the time zone under Workplace, and t
 To check a change, run `stet prove --thorough` and `stet test --thorough --scripts`. If it alters a saved type, run `stet accept` too.
 
 ## What's proved, and what's tested
-Proved for every input, against the definition of a balance in share/balance_spec.stet:
-- No mutation saves a person's leave with a balance that's below zero on any date, and that test never refuses leave that fits.
-- The balance that's worked out for a date is the one that the definition gives. Earning never lifts it above the ceiling, and the ceiling never lowers it.
-- The most for a date is exact: more leave in that date's month fits if, and only if, it comes to no more than that.
-- Taking days out of someone's leave never lowers their balance on any date. That Cancel takes out the right days is only tested.
+**The arithmetic is proved** for every input, against the definitions in share/balance_spec.stet and src/ledger_spec.stet:
+- Each accepted day that isn't a holiday is charged, once and in full, and nothing else is.
+- The balance for a date, each month's earned and swallowed hours, and the hours at risk are those that the definition gives. Earning never lifts a balance above the ceiling, the ceiling never lowers one, and every hour that isn't earned counts as swallowed.
+- New terms apply to every month from the next on, and to no earlier one.
+- A request is said to fit just when its dates are allowed and it leaves no balance below zero.
+- The most for a date is exact, across months too: a break from that date fits if, and only if, it comes to no more than that. A break is whole working days and then part of one, so this says nothing of a run of half days.
+- What's free in a month is exact in the same way, for any leave that's all in that month.
+- Cancel gives back just that request's days after today. It lowers no balance on any date, and leaves earlier months alone.
 
-Those start from a list of charged days and each month's terms. Choosing them, from accepted requests, working weeks, holidays and changes of terms, is only tested.
+Reading a weekday's hours from the working week is only tested, and so is finding today's date in the time zone.
 
-Also proved:
-- No mutation lets anyone accept or return their own request, or lets anyone but their supervisor or an admin do so.
-- The only function through which a query can read someone's leave gives it to just that person, their supervisor and admins. That no reply gives it away by other means is tested.
+**These are proved of every mutation.** src/rules.stet also checks them at each change, and a test breaks each one.
+- None saves a person's leave with a balance that's below zero on any date, and that test never refuses leave that fits.
+- Nobody decides their own request, and only their supervisor or an admin does. Nobody asks, withdraws or cancels for someone else.
+- Leave is requested from today to a year ahead, isn't accepted after its first day, and isn't canceled once it's taken.
+- An opening balance, earlier terms, corrections and the holidays through today stay as they were. A person's records only go with their account, when an invitation is withdrawn.
+- Only admins change allowances, supervisors, holidays and the time zone.
 
-Checked on every change, in src/rules.stet, and tested by breaking each: a change of holidays takes nobody below zero, no day is booked twice, requests run from today to a year ahead, taken leave isn't canceled, nobody asks or cancels for someone else, and only admins change allowances and the workplace.
+A server that refused everything would keep those too. That it allows what it should, and saves what was asked for, is tested.
 
-Only tested: all that the page shows, the longest break, the hours at risk, the dates in a refusal, the time zone and the mail. The tests include stale screens, people acting at once, lost replies and crashes.
+**Privacy is partly proved.** The only function through which a query can read someone's leave gives it to just that person, their supervisor and admins. For anyone else, that leave makes no difference to a reply or a refusal from the two queries in src/balances.stet. The same is only tested of the team's lists, the mutations and the mail.
+
+**Checked at each change, but not proved:** a change of holidays takes nobody below zero, no day is booked twice, nothing is dated before the opening balance, and only an admin sets another person's name.
+
+**Only tested:** all that the page shows, including the preview of a cancellation, and the dates and lowest balances in a refusal or a preview. src/long_run.tests plays years of drawn events through the server, beside a plain model. Other tests have stale screens, people acting at once, lost replies and crashes.
+
+The proofs take Stet's store and libraries on trust, and say nothing of a call that panics, which saves nothing.
 
 ## Finding your way
-- share/ has the arithmetic, which the server and the page both use. Start at plan.stet and room.stet.
+- share/ has the arithmetic, which the server and the page both use. Start at plan.stet, room.stet and breaks.stet.
 - src/ is the server. ledger.stet and state.stet have what's saved, and access.stet says who may see it. The tests of the screens are here too, since they run the real server.
 - site/ is the page, which starts in src/app.stet.
 
