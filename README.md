@@ -33,7 +33,7 @@ Reading a weekday's hours from the working week is only tested, and so is findin
 - None saves a person's leave with a balance that's below zero on any date, and that test never refuses leave that fits.
 - Nobody decides their own request, and only their supervisor or an admin does. Nobody asks, withdraws or cancels for someone else.
 - Leave is requested from today to a year ahead, isn't accepted after its first day, and isn't canceled once it's taken.
-- An opening balance, earlier terms, corrections and the holidays through today stay as they were. A person's records only go with their account, when an invitation is withdrawn.
+- An opening balance, earlier terms, corrections and the holidays through today stay as they were. A person's records are only removed along with their name, as when an invitation is withdrawn.
 - Only admins change allowances, supervisors, holidays and the time zone.
 
 A server that refused everything would keep those too. That it allows what it should, and saves what was asked for, is tested.
