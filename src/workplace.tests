@@ -1,10 +1,12 @@
+import calls { Seen }
 import test_tabs { css }
-import server/scenarios
+import server/scenarios { wait }
 import ../share/plan { date }
 import ./account { signed_in }
 import ./allowances
 import ./main { play }
 import ./office { ann_and_sam, hire }
+import ./requests
 import ./team
 
 with scenarios
@@ -22,6 +24,17 @@ test "today is the date in the workplace's time zone" with test_tabs {
     expect admin.send(Server.team.standings())[0].free == 42
     expect admin.send(Server.workplace.set_zone(Edit<Text?>.of("Pacific/Honolulu", "Mars"))) fails e
       and e.message == "Choose a time zone from the list."
+  })
+}
+
+test "an admin can't get back a day that they've taken by moving to a zone where it's yesterday" {
+  play(() => {
+    (ada, bea) = (hire("ada", :admin), hire("bea", :admin))
+    bea.accept(ada.ask("2027-03-02", "2027-03-02"))
+    wait(24h)
+    _ = ada.client.post_call(Server.workplace.set_zone(Edit<Text?>.of("UTC", "Pacific/Honolulu")))
+    _ = ada.client.post_call(Server.requests.cancel(Seen.of(ada.newest())))
+    expect ada.balance_on("2027-03-31") == 32
   })
 }
 
