@@ -102,6 +102,12 @@ pub State is saved_state.Stored {
       holidays == before.holidays or past.keeps_holidays(before.holidays, holidays, today)
     kept_holidays = tx.keeps_rule("the holidays through today stay as they were", same_holidays)
     proved require kept_holidays
+
+    // The rules above go by today's date, so turning that back would open the past to them all.
+    // Until someone has a balance, there's no past to keep.
+    moves_on = after.today(tx.now) >= today or ledgers.size() == 0
+    kept_moving_on = tx.keeps_rule("today is never turned back", moves_on)
+    proved require kept_moving_on
   }
 
   fn invariants(before: State, after: State, edit checks: saved_state.Checks) {

@@ -230,6 +230,13 @@ test "the holidays through today stay as they were" {
     == rule
 }
 
+test "today is never turned back, once anyone has a balance" {
+  expect broken_by("admin", :admin, db => { db.zone = "America/Lima" })
+    == "today is never turned back"
+  expect broken_by("admin", :admin, db => { db.zone = "Asia/Tokyo" }) is none
+  expect broken_from(State {}, "admin", :admin, db => { db.zone = "America/Lima" }) is none
+}
+
 test "nothing is dated before the opening, even if a new time zone has put today before it" {
   var anns = Ledger { allowance: sample_plan(16, 100, []).allowance, week: Week {} }
   anns.allowance.opened = date("2027-03-11")
