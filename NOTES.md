@@ -9,7 +9,6 @@ The brief doesn't settle these. Each says what the app does today.
 - **Does a waiting request hold hours?** No. Only accepted leave counts, so of two requests that don't fit together, the first to be accepted wins.
 - **Can a request be accepted late?** Not once its first day has passed, since the person may have come to work. If they did stay away, an admin corrects the balance.
 - **May an admin set their own allowance?** Yes, or a workplace with one admin couldn't start. Each correction shows who made it.
-- **May a new time zone turn today back?** Yes. If an admin picks one where it's still yesterday, the day that had begun is ahead again, so its leave can be canceled and its holiday changed.
 
 ## Rules that always hold
 Who may see and do what:
@@ -37,6 +36,7 @@ Who may see and do what:
 13. The past stays as it was: an opening balance, the terms of this month and earlier ones, each correction, and the holidays through today.
 14. No request is accepted after its first day.
 15. No leave or correction is dated before the person's opening balance.
+16. Once anyone has a balance, no change turns today back.
 
 ## Other rules that a user would notice
 - Hours are counted to a hundredth.
@@ -48,7 +48,7 @@ Who may see and do what:
 - Returning a request needs a reason. A withdrawn request is deleted, and returned and canceled ones stay on record.
 - Canceling leave that has begun gives back the days after today.
 - Holidays can be added or removed only for days after today. Adding one gives that day back to everyone who had booked it, and removing it charges them again.
-- "Today" is the date in the workplace's time zone, which is UTC until an admin sets it.
+- "Today" is the date in the workplace's time zone, which is UTC until an admin sets it. Once anyone has a balance, a zone where it's still yesterday is refused until today begins there, so a move of 24 hours or more to the west takes two steps.
 - Someone whose account is disabled keeps their records, but is left out of the team's lists.
 - If a supervisor is made an employee, even by a second invitation, or is disabled, their team has no supervisor until an admin names one, and the admins decide for them.
 - A request or a cancellation is mailed to the person's supervisor, or to the other admins if they have none. A decision is mailed to the person. Mail has names and dates, but no balance, note or reason.

@@ -34,6 +34,7 @@ Reading a weekday's hours from the working week is only tested, and so is findin
 - Nobody decides their own request, and only their supervisor or an admin does. Nobody asks, withdraws or cancels for someone else.
 - Leave is requested from today to a year ahead, isn't accepted after its first day, and isn't canceled once it's taken.
 - An opening balance, earlier terms, corrections and the holidays through today stay as they were. A person's records are only removed along with their name, as when an invitation is withdrawn.
+- Once anyone has a balance, none turns today back, as a new time zone might.
 - Only admins change allowances, supervisors, holidays and the time zone.
 
 A server that refused everything would keep those too. That it allows what it should, and saves what was asked for, is tested.
@@ -44,7 +45,7 @@ A server that refused everything would keep those too. That it allows what it sh
 
 **Only tested:** all that the page shows, including the preview of a cancellation, and the dates and lowest balances in a refusal or a preview. src/long_run.tests plays years of drawn events through the server, beside a plain model. Other tests have stale screens, people acting at once, lost replies and crashes.
 
-The proofs take Stet's store and libraries on trust, and say nothing of a call that panics, which saves nothing.
+The proofs take Stet's store, its libraries and the server's clock on trust, and say nothing of a call that panics, which saves nothing.
 
 ## Finding your way
 - share/ has the arithmetic, which the server and the page both use. Start at plan.stet, room.stet and breaks.stet.

@@ -30,7 +30,7 @@ pub data Allowance {
 
 pub fn Allowance.first_month(self) -> Int { month_of(@opened) }
 
-// A change of time zone can put today before the day of the opening.
+// A clock that's set back can put today before the day of the opening.
 pub fn Allowance.first_open_day(self, today: Date) -> Date {
   if today < @opened { @opened } else { today }
 }

@@ -237,7 +237,7 @@ test "today is never turned back, once anyone has a balance" {
   expect broken_from(State {}, "admin", :admin, db => { db.zone = "America/Lima" }) is none
 }
 
-test "nothing is dated before the opening, even if a new time zone has put today before it" {
+test "nothing is dated before the opening, even if the clock has put today before it" {
   var anns = Ledger { allowance: sample_plan(16, 100, []).allowance, week: Week {} }
   anns.allowance.opened = date("2027-03-11")
   rule = "no leave or correction is dated before the opening"

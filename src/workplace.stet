@@ -12,10 +12,17 @@ export query zone_names(_: Staff) -> List<Text> { tzdata.names() }
 
 export query zone(_: Staff, db: State) -> Text { db.zone }
 
-export mutation set_zone(_: Staff, edit db: State, change: Edit<Text?>) -> Text? {
+export mutation set_zone(_: Staff, edit db: State, edit tx: Tx, change: Edit<Text?>) -> Text? {
   name = change.over(db.zone) else ""
   if tzdata.load(name) is none { fail calls.invalid("Choose a time zone from the list.") }
+  today = db.today(tx.now)
   db.zone = name
+  if db.today(tx.now) < today and db.ledgers.size() > 0 {
+    fail calls.invalid(
+      "That would turn today back. Change it at an hour when both zones have the same date."
+    )
+  }
+
   name
 }
 

@@ -11,19 +11,39 @@ import ./team
 
 with scenarios
 
-test "today is the date in the workplace's time zone" with test_tabs {
+test "today is the date in the workplace's time zone" {
+  play(() => {
+    admin = signed_in("admin")
+    _ = admin.send(Server.workplace.set_zone(Edit<Text?>.of("UTC", "Pacific/Honolulu")))
+    ann = hire("ann")
+    expect ann.overview().outlook.today == date("2027-02-28")
+    _ = admin.send(Server.workplace.set_zone(Edit<Text?>.of("Pacific/Honolulu", "UTC")))
+    expect ann.overview().outlook.today == date("2027-03-01")
+    expect admin.send(Server.workplace.set_zone(Edit<Text?>.of("UTC", "Mars"))) fails e
+      and e.message == "Choose a time zone from the list."
+  })
+}
+
+test "a zone where it's still yesterday can be chosen once today has begun there" {
+  play(() => {
+    (admin, _) = (signed_in("admin"), hire("ann"))
+    moving = Server.workplace.set_zone(Edit<Text?>.of("UTC", "Pacific/Honolulu"))
+    expect admin.send(moving) fails e and e.message.starts_with("That would turn today back.")
+    expect admin.send(Server.workplace.zone()) == "UTC"
+    wait(1h)
+    expect admin.send(moving) == "Pacific/Honolulu"
+  })
+}
+
+test "a clock that's set back to before an opening loses no correction and breaks no page"
+    with test_tabs {
   play(() => {
     (admin, ann) = (signed_in("admin"), hire("ann"))
-    expect ann.overview().outlook.today == date("2027-03-01")
-    _ = admin.send(Server.workplace.set_zone(Edit<Text?>.of("UTC", "Pacific/Honolulu")))
+    scenarios.move_clock(-10h)
     expect ann.overview().outlook.today == date("2027-02-28")
-
-    // That's a month before her allowance opens, which mustn't lose a correction or break her page.
     admin.send(Server.allowances.correct(ann.id, 2, "Overtime"))
     expect ann.client.open_tab("/").is_visible("Up to 42 h could be taken in one break")
     expect admin.send(Server.team.standings())[0].free == 42
-    expect admin.send(Server.workplace.set_zone(Edit<Text?>.of("Pacific/Honolulu", "Mars"))) fails e
-      and e.message == "Choose a time zone from the list."
   })
 }
 
