@@ -1,5 +1,5 @@
 import calls { Seen }
-import server/scenarios { anonymous, checkpoint, last_as_reply, wait }
+import server/scenarios { anonymous, checkpoint, last_as_reply, set_peer, wait }
 import ./account { mailed_code, signed_in }
 import ./decisions
 import ./main { play }
@@ -50,6 +50,16 @@ test "a supervisor who is invited again as an employee isn't told of their old t
     expect mail_after(() => { _ = ann.ask("2027-04-09", "2027-04-12") })
       == ["admin: ann has asked for Apr 9–12, 2027."]
     expect ann.overview().supervisor is none
+  })
+}
+
+test "mail that was held up doesn't reach a supervisor who has since been made an employee" {
+  play(() => {
+    (ann, sam) = ann_and_sam()
+    set_peer("smtp", :down)
+    _ = ann.ask("2027-04-09", "2027-04-12")
+    signed_in("admin").send(Server.people.set_role(sam.id, :employee))
+    expect mail_after(() => set_peer("smtp", :ok)) == []
   })
 }
 
