@@ -1,9 +1,11 @@
-import calls { Seen }
+import calls { Edit, Seen }
 import server/scenarios { anonymous, checkpoint, last_as_reply, set_peer, wait }
 import ./account { mailed_code, signed_in }
+import ./allowances
+import ./balances
 import ./decisions
 import ./main { play }
-import ./office { ann_and_sam, hire }
+import ./office { Worker, ann_and_sam, hire, usual }
 import ./people
 import ./requests
 import ./reset
@@ -15,7 +17,7 @@ fn mail_after(act: fn()) -> List<Text> {
   since = checkpoint()
   act()
   wait(20s)
-  ["admin", "ann", "sam"].filter_map(name => {
+  ["admin", "ada", "ann", "sam"].filter_map(name => {
     sent = since.outgoing_calls("MAIL {name}@example.com")
     if sent.is_empty() { none } else { some("{name}: {last_as_reply(sent).body.lines()[0]}") }
   })
@@ -76,6 +78,48 @@ test "no mail has a note, a reason or a balance" {
     ] {
       expect last_as_reply(since.outgoing_calls("MAIL {name}@example.com")).body
         == "{text}\n\nhttps://app.example\n"
+    }
+  })
+}
+
+// ## Whatever an admin does to the people around Ann
+
+type Reshuffle = make_employee | make_supervisor | make_admin | disable | give_ann | take_ann
+
+fn reshuffle(step: Reshuffle, colleague_id: Str, ann: Worker) {
+  admin = signed_in("admin")
+  match step {
+    :make_employee => admin.send(Server.people.set_role(colleague_id, :employee))
+    :make_supervisor => admin.send(Server.people.set_role(colleague_id, :supervisor))
+    :make_admin => admin.send(Server.people.set_role(colleague_id, :admin))
+    :disable => admin.send(Server.people.set_disabled(colleague_id, true))
+    :give_ann | :take_ann => {
+      was = admin.send(Server.allowances.arrangement_of(ann.id)) else panic("she was hired")
+      now = if step is :give_ann { usual(colleague_id) } else { usual(none) }
+      _ = admin.send(Server.allowances.rearrange(ann.id, Edit.of(was, now)))
+    }
+  }
+}
+
+fn readers_after(act: fn()) -> List<Text> { mail_after(act).map(mail => Text(mail.cut(':').0)) }
+
+test "nobody is mailed about leave that they couldn't look up when the mail is sent" {
+  set_time_limit(2m)
+  play(() => {
+    ((ann, sam), ada) = (ann_and_sam(), hire("ada", :admin))
+    set_peer("smtp", :down)
+    sam.accept(ann.ask("2027-04-09", "2027-04-12"))
+
+    // This has mail waiting for the admins too.
+    reshuffle(:take_ann, sam.id, ann)
+    ann.client.send(Server.requests.cancel(Seen.of(ann.newest())))
+    reshuffle(:give_ann, sam.id, ann)
+
+    reshuffle(each(Reshuffle.all), each(sam.id, ada.id), ann)
+    readers = readers_after(() => set_peer("smtp", :ok))
+    expect readers.has("ann") and readers.has("admin")
+    for name in readers {
+      expect signed_in(name).send(Server.balances.of_person(ann.id)) succeeds
     }
   })
 }
