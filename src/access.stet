@@ -2,6 +2,7 @@
 // test the user themselves.
 import calls
 import server/backend { User }
+import server/members { Member }
 import server/private_rows
 import ./ledger { Ledger }
 import ./roles { Role }
@@ -9,9 +10,17 @@ import ./state { State }
 
 // Whether the user decides this person's requests.
 pub fn oversees(db: State, user: User, person_id: Str) -> Bool {
-  if person_id == user.id { return false }
-  user.role >= Role.admin.rank()
-    or (user.role >= Role.supervisor.rank() and db.supervisors.get(person_id) == user.id)
+  person_id != user.id and may_see(db, user.id, user.role, person_id)
+}
+
+pub fn may_be_mailed(db: State, reader: Member, person_id: Str) -> Bool {
+  not reader.disabled and not reader.invited and may_see(db, reader.id, reader.role, person_id)
+}
+
+fn may_see(db: State, id: Str, role: Int, person_id: Str) -> Bool {
+  id == person_id
+    or role >= Role.admin.rank()
+    or (role >= Role.supervisor.rank() and db.supervisors.get(person_id) == id)
 }
 
 // This is an export's only way into a saved ledger. It gives none if the user may not see it.
@@ -21,7 +30,7 @@ pub fn find_ledger(db: State, user: User, person_id: Str) -> Ledger? {
       or (user.role > Role.employee.rank() and db.supervisors.row(person_id) == user.id)
   }
 
-  if person_id != user.id and not oversees(db, user, person_id) { return none }
+  if not may_see(db, user.id, user.role, person_id) { return none }
   stored = try db.ledgers.get(person_id)
   stored.read(private_rows.read_as(person_id))
 }

@@ -7,13 +7,15 @@ import server/backend { Tx }
 import server/jobs
 import server/mail
 import ../share/wording { span_text }
+import ./access
 import ./account { name_of }
 import ./ledger { Request }
 import ./mail_settings { Mailer }
 import ./roles { Role }
 import ./state { database, State }
 
-data Notice { reader_id: Text, subject: Text, text: Text }
+// `person_id` says whose leave it's about. A notice that was saved without it only reaches admins.
+data Notice { reader_id: Text, person_id: Text = "", subject: Text, text: Text }
 
 Notice is Json { is_saved = true }
 
@@ -38,6 +40,7 @@ pub fn canceled(db: State, edit tx: Tx, person_id: Str, request: Request) {
 pub fn decided(edit tx: Tx, person_id: Str, request: Request) {
   Notices {}.add(edit tx, person_id, Notice {
     reader_id: person_id,
+    person_id,
     subject: "Your request was {request.status.name}",
     text: "Your request for {dates(request)} was {request.status.name}.",
   })
@@ -47,7 +50,7 @@ fn dates(request: Request) -> Text { span_text(request.first(), request.last()) 
 
 fn tell_deciders(db: State, edit tx: Tx, person_id: Str, subject: Str, text: Str) {
   for reader_id in deciders(db, tx, person_id) {
-    Notices {}.add(edit tx, person_id, Notice { reader_id, subject, text })
+    Notices {}.add(edit tx, person_id, Notice { reader_id, person_id, subject, text })
   }
 }
 
@@ -70,10 +73,11 @@ pub fn send_all() {
   Notices {}.run_calls(database, :one_peer, job => send(mailer, site_url, job))
 }
 
-// If this fails, it's called again later.
+// If this fails, it's called again later, by when the reader may have lost their role or their
+// team.
 fn send(mailer: Mailer, site_url: Href, job: jobs.Job<Notice>) {
   reader = database.members().get(job.value.reader_id) else return
-  if reader.disabled or reader.invited { return }
+  if not access.may_be_mailed(database.state(), reader, job.value.person_id) { return }
   address = smtp.Address.parse_international(reader.name)
     else fail jobs.give_up(error.other("that isn't an email address"))
 
