@@ -55,6 +55,16 @@ test "a supervisor who is invited again as an employee isn't told of their old t
   })
 }
 
+test "the admins are told of a request if its supervisor hasn't accepted their invitation" {
+  play(() => {
+    admin = signed_in("admin")
+    ann = hire("ann", boss: admin.send(Server.people.invite("sam", "sam@example.com", :supervisor)))
+    wait(20s)
+    expect mail_after(() => { _ = ann.ask("2027-04-09", "2027-04-12") })
+      == ["admin: ann has asked for Apr 9–12, 2027."]
+  })
+}
+
 test "mail that was held up doesn't reach a supervisor who has since been made an employee" {
   play(() => {
     (ann, sam) = ann_and_sam()
