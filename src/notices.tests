@@ -133,3 +133,21 @@ test "nobody is mailed about leave that they couldn't look up when the mail is s
     }
   })
 }
+
+test "a request is always mailed to someone who can accept it" {
+  set_time_limit(2m)
+  play(() => {
+    boss_id = if each(true, false) {
+      hire("sam", :supervisor).id
+    } else {
+      signed_in("admin").send(Server.people.invite("sam", "sam@example.com", :supervisor))
+    }
+
+    ann = hire("ann", boss: boss_id)
+    wait(20s)
+    reshuffle(each(Reshuffle.all), boss_id, ann)
+    readers = readers_after(() => { _ = ann.ask("2027-04-09", "2027-04-12") })
+    expect not readers.is_empty()
+    expect signed_in(readers[0]).send(Server.decisions.accept(Seen.of(ann.newest()))) succeeds
+  })
+}
