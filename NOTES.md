@@ -51,4 +51,4 @@ Who may see and do what:
 - "Today" is the date in the workplace's time zone, which is UTC until an admin sets it. Once anyone has a balance, a zone where it's still yesterday is refused until today begins there, so a move of 24 hours or more to the west takes two steps.
 - Someone whose account is disabled keeps their records, but is left out of the team's lists.
 - If a supervisor is made an employee, even by a second invitation, or is disabled, their team has no supervisor until an admin names one, and the admins decide for them.
-- A request or a cancellation is mailed to the person's supervisor, or to the other admins if they have none. A decision is mailed to the person. Mail has names and dates, but no balance, note or reason. If it's held up, and its reader can no longer see that person's leave, it's dropped.
+- A request or a cancellation is mailed to the person's supervisor, or to the other admins if they have none who has joined. A decision is mailed to the person. Mail has names and dates, but no balance, note or reason. If it's held up, and its reader can no longer see that person's leave, it's dropped.

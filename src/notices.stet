@@ -55,10 +55,9 @@ fn tell_deciders(db: State, edit tx: Tx, person_id: Str, subject: Str, text: Str
 }
 
 fn deciders(db: State, tx: Tx, person_id: Str) -> List<Text> {
-  // The role is tested here too, so that a link that's left behind can't mail an employee.
   if db.supervisors.get(person_id) is some(id)
       and tx.members.get(id) is some(member)
-      and member.role >= Role.supervisor.rank() {
+      and access.may_be_mailed(db, member, person_id) {
     return [id]
   }
 
