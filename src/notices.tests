@@ -75,6 +75,20 @@ test "mail that was held up doesn't reach a supervisor who has since been made a
   })
 }
 
+test "asking and withdrawing over and over doesn't flood a supervisor" {
+  set_time_limit(2m)
+  play(() => {
+    ((ann, _), since) = (ann_and_sam(), checkpoint())
+    for _ in 0..120 {
+      request = ann.ask("2027-04-09", "2027-04-09") catch _ { continue }
+      ann.client.send(Server.requests.withdraw(Seen.of(request)))
+    }
+
+    wait(1m)
+    expect since.outgoing_calls("MAIL sam@example.com").size == 100
+  })
+}
+
 test "no mail has a note, a reason or a balance" {
   play(() => {
     (ann, sam) = ann_and_sam()
