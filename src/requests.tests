@@ -1,6 +1,7 @@
 import server/scenarios { kill, start, wait }
-import ../share/plan { day_off }
+import ../share/plan { date, day_off }
 import ./account { joined }
+import ./decisions
 import ./main { play }
 import ./office { ann_and_sam, asking, hire }
 
@@ -94,5 +95,36 @@ test "canceling leave that has begun gives back only the days after today" {
     expect ann.balance_on("2027-03-31") == 24
     expect ann.client.send(Server.requests.cancel(Seen.of(listed[0]))) fails e
       and e.message == "That leave has already been taken."
+  })
+}
+
+test "someone can send 100 requests a day, whatever becomes of them" {
+  set_time_limit(3m)
+  play(() => {
+    sam = hire("sam", :supervisor)
+    ann = hire("ann", boss: sam.id)
+    for i in 0..100 {
+      // This is every Tuesday and Wednesday for 50 weeks.
+      day = date("2027-03-02").plus_days(i / 2 * 7 + i % 2) else panic("it's near")
+      request = ann.ask("{day}", "{day}")
+      match i % 4 {
+        0 => ann.client.send(Server.requests.withdraw(Seen.of(request)))
+        1 => sam.client.send(Server.decisions.send_back(Seen.of(request), "No"))
+        2 => {
+          sam.accept(request)
+          ann.client.send(Server.requests.cancel(Seen.of(ann.newest())))
+        }
+        else => {}
+      }
+    }
+
+    kill()
+    start([])
+    one_more = asking("2027-03-05", "2027-03-05")
+    expect ann.client.send(one_more) fails e
+      and e.message == "You've sent 100 requests today. You can send more tomorrow."
+    expect sam.client.send(one_more) succeeds
+    wait(15h)
+    expect ann.client.send(one_more) succeeds
   })
 }
