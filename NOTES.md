@@ -9,6 +9,7 @@ The brief doesn't settle these. Each says what the app does today.
 - **Does a waiting request hold hours?** No. Only accepted leave counts, so of two requests that don't fit together, the first to be accepted wins.
 - **Can a request be accepted late?** Not once its first day has passed, since the person may have come to work. If they did stay away, an admin corrects the balance.
 - **May an admin set their own allowance?** Yes, or a workplace with one admin couldn't start. Each correction shows who made it.
+- **How many requests may someone send in a day?** 100, including any that they withdraw. Each is mailed, so there has to be some limit.
 
 ## Rules that always hold
 Who may see and do what:

@@ -26,6 +26,9 @@ pub fn Request.first(self) -> Date { @days[0].date }
 
 pub fn Request.last(self) -> Date { @days[@days.size - 1].date }
 
+// How many requests someone sent on one day, including any that they then withdrew.
+pub data Tally { date: Date, count: Int }
+
 pub data Ledger {
   allowance: Allowance,
   week: Week,
@@ -33,6 +36,7 @@ pub data Ledger {
 
   // Each person has their own count, so that an id says nothing about other people's requests.
   next_id: Int = 1,
+  last_sent: Tally? = none,
 }
 
 pub fn Ledger.add(edit self, take request: Request) {

@@ -6,12 +6,15 @@ import ../share/calendar { Holiday }
 import ../share/outlook { Outlook, Wish, shortfall_text }
 import ../share/plan { DayOff }
 import ./access
-import ./ledger { Ledger, Request }
+import ./ledger { Ledger, Request, Tally }
 import ./ledger_proofs
 import ./ledger_spec { gives_back, lowers_no_balance }
 import ./notices
 import ./request_changes { decides_nothing, heeds_the_date, is_in_year_ahead }
 import ./state { State }
+
+// Each request is mailed, so without this, asking and withdrawing could send any amount of mail.
+const max_requests_a_day = 100
 
 pub type Note = ledger.Note
 pub type Status = ledger.Status
@@ -76,8 +79,14 @@ fn add_request(
   claim if succeeds { heeds_the_date(old own.requests, own.requests, today) }
   claim identical(own.allowance, old own.allowance) and identical(own.week, old own.week)
 
+  sent_today = if own.last_sent is some(tally) and tally.date == today { tally.count } else { 0 }
+  if sent_today >= max_requests_a_day {
+    fail calls.invalid("You've sent {sent_today} requests today. You can send more tomorrow.")
+  }
+
   request = new_request(own.outlook(today, holidays), wish, note)
   own.add(request)
+  own.last_sent = Tally { date: today, count: sent_today + 1 }
   request
 }
 
