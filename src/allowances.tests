@@ -1,6 +1,6 @@
 import server/scenarios { wait }
 import ../share/plan { date }
-import ./account { signed_in }
+import ./account { UserName, signed_in }
 import ./balances
 import ./main { play }
 import ./office { ann_and_sam, hire, usual }
@@ -69,5 +69,17 @@ test "a supervisor can't change their team's terms or balances" {
     expect sam.client.send(raising) fails e and e.kind is :forbidden
     expect sam.client.send(Server.allowances.correct(ann.id, 8, "A gift")) fails e
       and e.kind is :forbidden
+  })
+}
+
+test "an admin can't sign a correction or a decision with a name that they've borrowed" {
+  play(() => {
+    (ada, ann, _) = (hire("ada", :admin), hire("ann"), hire("bea", :admin))
+    _ = ada.client.send(Server.account.rename(Edit<UserName>.of("ada", "bea")))
+    ada.client.send(Server.allowances.correct(ada.id, 80, "Overtime"))
+    ada.accept(ann.ask("2027-03-05", "2027-03-05"))
+    _ = ada.client.send(Server.account.rename(Edit<UserName>.of("bea", "ada")))
+    expect ada.overview().outlook.plan.allowance.corrections[0].made_by == "ada"
+    expect ann.newest().decided_by == "ada"
   })
 }
