@@ -18,7 +18,14 @@ pub type Reason = Text
 
 pub data Terms { monthly: Monthly, ceiling: Ceiling }
 pub data TermsChange { from_month: Int, terms: Terms }
-pub data Correction { date: Date, hours: CorrectionHours, reason: Reason, made_by: Text }
+
+pub data Correction {
+  date: Date,
+  hours: CorrectionHours,
+  reason: Reason,
+  made_by: Text,  // their name
+  maker_id: Text? = none,  // Older corrections have only the name.
+}
 
 pub data Allowance {
   opened: Date,

@@ -19,6 +19,7 @@ pub data Request {
   sent: Date,
   status: Status = :waiting,
   decided_by: Text? = none,  // their name
+  decider_id: Text? = none,  // Older decisions have only the name.
   reason: Reason? = none,    // why it was returned
 } where not days.is_empty()
 

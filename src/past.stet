@@ -2,7 +2,7 @@
 // behind us would quietly rewrite every balance since. The rules in rules.stet are worded with
 // these.
 import time { Date }
-import ../share/allowance { Allowance }
+import ../share/allowance { Allowance, Correction }
 import ../share/calendar { Holiday }
 import ../share/months { month_of }
 
@@ -23,6 +23,11 @@ pub fn keeps_corrections(before: Allowance, after: Allowance, today: Date) -> Bo
   after.corrections.size >= count
     and after.corrections[..count] == before.corrections
     and after.corrections[count..].all(correction => correction.date >= today)
+}
+
+// Each correction that has been added says that this user made it.
+pub fn signs_corrections(before: [Correction], after: [Correction], user_id: Str) -> Bool {
+  after.size <= before.size or after[before.size..].all(correction => correction.maker_id == user_id)
 }
 
 pub fn keeps_holidays(before: [Holiday], after: [Holiday], today: Date) -> Bool {

@@ -30,6 +30,15 @@ pub fn is_decision(was: Request, request: Request) -> Bool {
     and request.note == was.note
 }
 
+// Each request that has become accepted or returned says that this user decided it.
+pub fn signs_decisions(before: Requests, after: Requests, user_id: Str) -> Bool {
+  after.all((id, request) => {
+    request.status is :waiting | :canceled
+      or (before.get(id) is some(was) and was.status == request.status)
+      or request.decider_id == user_id
+  })
+}
+
 // The three rules about dates, together.
 pub spec fn heeds_the_date(before: Requests, after: Requests, today: Date) -> Bool {
   asks_within_a_year(before, after, today)

@@ -55,6 +55,15 @@ pub State is saved_state.Stored {
       tx.keeps_rule("nobody requests or cancels leave for someone else", in_own_name)
     proved require kept_in_own_name
 
+    // A name wouldn't do, since anyone can change theirs.
+    is_signed = ledgers.all_changes(before.ledgers, (_, was, now) => {
+      signs_decisions(requests_in(was), requests_in(now), tx.user_id)
+        and past.signs_corrections(corrections_in(was), corrections_in(now), tx.user_id)
+    })
+
+    kept_signed = tx.keeps_rule("a decision or a correction says whose account made it", is_signed)
+    proved require kept_signed
+
     within_a_year = ledgers.all_changes(before.ledgers, (_, was, now) => {
       asks_within_a_year(requests_in(was), requests_in(now), today)
     })
@@ -147,6 +156,10 @@ fn opened(stored: Private<Ledger>?) -> Ledger? {
 }
 
 fn requests_in(stored: Private<Ledger>?) -> Requests { opened(stored)?.requests else Map() }
+
+fn corrections_in(stored: Private<Ledger>?) -> List<Correction> {
+  opened(stored)?.allowance.corrections else []
+}
 
 fn covers_its_leave(stored: Private<Ledger>?, holidays: [Holiday]) -> Bool {
   saved = opened(stored) else return true

@@ -9,6 +9,7 @@ import server/members
 import server/private_rows { Private }
 import server/saved_state
 import server/store
+import ../share/allowance { Correction }
 import ../share/calendar { Holiday }
 import ../share/outlook { shortfall_text }
 import ../share/room
@@ -16,6 +17,7 @@ import ./ledger { Ledger }
 import ./past
 import ./request_changes {
   Requests, accepts_in_time, asks_within_a_year, decides_nothing, keeps_taken_leave, only_decides,
+  signs_decisions,
 }
 import ./roles { Role }
 

@@ -1,6 +1,6 @@
 // These tests break each rule on purpose. The mutations never do, so nothing else would notice if
 // one were weakened or removed.
-import ../share/allowance { Correction, CorrectionHours, Terms, TermsChange }
+import ../share/allowance { CorrectionHours, Terms, TermsChange }
 import ../share/calendar { Week }
 import ../share/months { month_of }
 import ../share/plan { date, day_off, sample_plan }
@@ -42,16 +42,20 @@ fn broken_in_ledger(user_id: Str, role: Role, make_edit: fn(edit Ledger)) -> Tex
   broken_by(user_id, role, db => db.ledgers.put("ann", Private("ann", anns)))
 }
 
-fn set_status(edit anns: Ledger, id: Int, status: Status) {
-  if edit anns.requests.get(id) is some(request) { request.status = status }
+fn set_status(edit anns: Ledger, id: Int, status: Status, by_id: Str = "admin") {
+  if edit anns.requests.get(id) is some(request) {
+    request.status = status
+    request.decider_id = by_id
+  }
 }
 
-fn correct(edit anns: Ledger, day: Str, hours: CorrectionHours) {
+fn correct(edit anns: Ledger, day: Str, hours: CorrectionHours, by_id: Str = "admin") {
   anns.allowance.corrections.push(Correction {
     date: date(day),
     hours,
     reason: "A slip",
     made_by: "Admin",
+    maker_id: by_id,
   })
 }
 
@@ -64,7 +68,7 @@ test "only an admin sets someone else's name" {
 test "only an admin changes an allowance or the workplace" {
   role = each(Role.supervisor, Role.admin)
   outcomes = [
-    broken_in_ledger("ann", role, anns => correct(edit anns, "2027-03-10", 8)),
+    broken_in_ledger("ann", role, anns => correct(edit anns, "2027-03-10", 8, by_id: "ann")),
     broken_in_ledger("ann", role, anns => { anns.week.friday = 0 }),
     broken_by("ann", role, db => db.supervisors.put("ann", "bo")),
     broken_by("ann", role, db => db.holidays.clear()),
@@ -85,12 +89,24 @@ test "only their supervisor or an admin decides a request, and never its owner" 
   ]
 
   for (user_id, role, rule) in deciders {
-    expect broken_in_ledger(user_id, role, anns => set_status(edit anns, 2, status)) == rule
+    expect broken_in_ledger(user_id, role, anns => set_status(edit anns, 2, status, by_id: user_id))
+      == rule
   }
 
   expect broken_in_ledger("ann", :admin, anns => {
     anns.requests[3] = request_for("2027-04-01", :accepted)
   }) == "nobody decides their own request"
+}
+
+test "a decision or a correction says whose account made it" {
+  by_id = each("admin", "sam")
+  outcomes = [
+    broken_in_ledger("admin", :admin, anns => set_status(edit anns, 2, :accepted, by_id)),
+    broken_in_ledger("admin", :admin, anns => set_status(edit anns, 2, :returned, by_id)),
+    broken_in_ledger("admin", :admin, anns => correct(edit anns, "2027-03-10", 8, by_id)),
+  ]
+
+  for broken in outcomes { expect (broken is none) == (by_id == "admin") }
 }
 
 test "nobody requests, withdraws or cancels leave for someone else" {
