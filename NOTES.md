@@ -38,6 +38,7 @@ Who may see and do what:
 14. No request is accepted after its first day.
 15. No leave or correction is dated before the person's opening balance.
 16. Once anyone has a balance, no change turns today back.
+17. A decision or a correction says whose account made it.
 
 ## Other rules that a user would notice
 - Hours are counted to a hundredth.
@@ -46,6 +47,7 @@ Who may see and do what:
 - A correction needs a reason, counts from the start of the month in which it's made, and isn't limited by the ceiling. It's undone by another correction.
 - A request costs the hours of each working day in it, apart from holidays. It may ask for only part of each day. It keeps its cost if the person's working week changes later.
 - A request that doesn't fit beside accepted leave can't be sent. Nor can one that shares a working day with another that's waiting or accepted.
+- A decision or a correction shows the name that its account has today. One that was saved without its account shows the name from then.
 - Returning a request needs a reason. A withdrawn request is deleted, and returned and canceled ones stay on record.
 - Canceling leave that has begun gives back the days after today.
 - Holidays can be added or removed only for days after today. Adding one gives that day back to everyone who had booked it, and removing it charges them again.

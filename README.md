@@ -32,6 +32,7 @@ Reading a weekday's hours from the working week is only tested, and so is findin
 **These are proved of every mutation.** src/rules.stet also checks them at each change, and a test breaks each one.
 - None saves a person's leave with a balance that's below zero on any date, and that test never refuses leave that fits.
 - Nobody decides their own request, and only their supervisor or an admin does. Nobody asks, withdraws or cancels for someone else.
+- A new decision or correction is saved with the id of the account that made it. Showing that account's name is only tested.
 - Leave is requested from today to a year ahead, isn't accepted after its first day, and isn't canceled once it's taken.
 - An opening balance, earlier terms, corrections and the holidays through today stay as they were. A person's records are only removed along with their name, as when an invitation is withdrawn.
 - Once anyone has a balance, none turns today back, as a new time zone might.

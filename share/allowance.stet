@@ -23,7 +23,7 @@ pub data Correction {
   date: Date,
   hours: CorrectionHours,
   reason: Reason,
-  made_by: Text,  // their name
+  made_by: Text,           // their name at the time
   maker_id: Text? = none,  // Older corrections have only the name.
 }
 

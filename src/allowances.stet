@@ -66,6 +66,7 @@ export mutation correct(
     hours,
     reason,
     made_by: name_of(db, staff.id),
+    maker_id: tx.user_id,
   })
 
   db.put_ledger(person_id, theirs)

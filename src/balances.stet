@@ -17,11 +17,17 @@ pub data Overview {
 }
 
 fn overview(db: State, today: Date, person_id: Str, ledger: Ledger) -> Overview {
+  // This shows each account's name as it is today, so that a borrowed one doesn't stick.
+  var ahead = ledger.outlook(today, db.holidays)
+  for edit correction in ahead.plan.allowance.corrections {
+    if correction.maker_id is some(id) { correction.made_by = name_of(db, id) }
+  }
+
   Overview {
     person_id,
     name: name_of(db, person_id),
     supervisor: db.supervisors.get(person_id).map(id => name_of(db, id)),
-    outlook: ledger.outlook(today, db.holidays),
+    outlook: ahead,
     requests: ledger.requests
       .map((id, request) => requests.shown(db, person_id, id, request))
       .sorted_by(request => request.first),

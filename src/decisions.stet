@@ -7,7 +7,7 @@ import ./access
 import ./account { name_of }
 import ./ledger { Ledger, Request }
 import ./notices
-import ./request_changes { Requests, heeds_the_date, is_decision, only_decides }
+import ./request_changes { Requests, heeds_the_date, is_decision, only_decides, signs_decisions }
 import ./requests { ShownRequest }
 import ./state { State }
 
@@ -16,7 +16,13 @@ export mutation accept(user: User, edit db: State, edit tx: Tx, seen: Seen<Shown
   person_id = seen.value.person_id
   var theirs = access.ledger_to_decide(db, user, person_id)
   request = still_waiting(db, theirs, seen)
-  decided = Request { ..request, status: :accepted, decided_by: name_of(db, user.id) }
+  decided = Request {
+    ..request,
+    status: :accepted,
+    decided_by: name_of(db, user.id),
+    decider_id: tx.user_id,
+  }
+
   record(edit theirs.requests, seen.value.id, decided, db.today(tx.now))
   db.put_ledger(person_id, theirs)
   notices.decided(edit tx, person_id, decided)
@@ -32,7 +38,14 @@ export mutation send_back(
   person_id = seen.value.person_id
   var theirs = access.ledger_to_decide(db, user, person_id)
   request = still_waiting(db, theirs, seen)
-  decided = Request { ..request, status: :returned, decided_by: name_of(db, user.id), reason }
+  decided = Request {
+    ..request,
+    status: :returned,
+    decided_by: name_of(db, user.id),
+    decider_id: tx.user_id,
+    reason,
+  }
+
   record(edit theirs.requests, seen.value.id, decided, db.today(tx.now))
   db.put_ledger(person_id, theirs)
   notices.decided(edit tx, person_id, decided)
@@ -43,6 +56,8 @@ fn record(edit saved: Requests, id: Int, decided: Request, today: Date) {
   claim if succeeds {
     only_decides(old saved, saved) and heeds_the_date(old saved, saved, today)
   }
+
+  claim if decided.decider_id is some(decider) { signs_decisions(old saved, saved, decider) }
 
   if decided.status is :accepted and decided.days.any(day => day.date < today) {
     fail calls.invalid("Its first day has passed, so it can only be returned.")

@@ -18,7 +18,7 @@ pub data Request {
   note: Note,
   sent: Date,
   status: Status = :waiting,
-  decided_by: Text? = none,  // their name
+  decided_by: Text? = none,  // their name at the time
   decider_id: Text? = none,  // Older decisions have only the name.
   reason: Reason? = none,    // why it was returned
 } where not days.is_empty()

@@ -27,7 +27,8 @@ pub fn keeps_corrections(before: Allowance, after: Allowance, today: Date) -> Bo
 
 // Each correction that has been added says that this user made it.
 pub fn signs_corrections(before: [Correction], after: [Correction], user_id: Str) -> Bool {
-  after.size <= before.size or after[before.size..].all(correction => correction.maker_id == user_id)
+  after.size <= before.size
+    or after[before.size..].all(correction => correction.maker_id == user_id)
 }
 
 pub fn keeps_holidays(before: [Holiday], after: [Holiday], today: Date) -> Bool {

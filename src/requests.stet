@@ -6,6 +6,7 @@ import ../share/calendar { Holiday }
 import ../share/outlook { Outlook, Wish, shortfall_text }
 import ../share/plan { DayOff }
 import ./access
+import ./account { name_of }
 import ./ledger { Ledger, Request, Tally }
 import ./ledger_proofs
 import ./ledger_spec { gives_back, lowers_no_balance }
@@ -44,7 +45,11 @@ pub fn shown(db: State, person_id: Str, id: Int, request: Request) -> ShownReque
     note: request.note,
     sent: request.sent,
     status: request.status,
-    decided_by: request.decided_by,
+    decided_by: if request.decider_id is some(decider) {
+      name_of(db, decider)
+    } else {
+      request.decided_by
+    },
     reason: request.reason,
   }
 }
