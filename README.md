@@ -27,7 +27,7 @@ To check a change, run `stet prove --thorough` and `stet test --thorough --scrip
 - What's free in a month is exact in the same way, for any leave that's all in that month.
 - Cancel gives back just that request's days after today. It lowers no balance on any date, and leaves earlier months alone.
 
-Reading a weekday's hours from the working week is only tested, and so is finding today's date in the time zone.
+Those rest on a few things that are only tested: reading a weekday's hours from the working week, listing the days that are already asked for, and finding today's date and the first and last days that can be requested.
 
 **These are proved of every mutation.** src/rules.stet also checks them at each change, and a test breaks each one.
 - None saves a person's leave with a balance that's below zero on any date, and that test never refuses leave that fits.

@@ -29,12 +29,24 @@ pub fn Outlook.working_days(self, wish: Wish) -> List<DayOff> {
 }
 
 pub fn Outlook.charged_days(self, wish: Wish) -> List<DayOff> {
+  claim calendar.are_in_order(result)
+  claim every day: DayOff {
+    result.has(day)
+      == (wish.first <= day.date <= wish.last
+        and day.hours == min(@week.hours_on(day.date), wish.hours_a_day else 24)
+        and (every holiday in @holidays { holiday.date != day.date }))
+  }
+
   calendar.charged(@working_days(wish), @holidays)
 }
 
 pub fn Outlook.earliest(self) -> Date { @plan.allowance.first_open_day(@today) }
 
-pub fn Outlook.free_today(self) -> Hours { room.most_on(@plan, @earliest()) }
+pub fn Outlook.free_today(self) -> Hours {
+  claim if @today >= @plan.allowance.opened { result == room.most_on(@plan, @today) }
+
+  room.most_on(@plan, @earliest())
+}
 
 pub fn Outlook.next_leave(self) -> Date? {
   @plan.leave.map(day => day.date).filter(date => date >= @today).min()

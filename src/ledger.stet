@@ -41,6 +41,7 @@ pub data Ledger {
 }
 
 pub fn Ledger.add(edit self, take request: Request) {
+  claim @requests.get(old @next_id) == request
   claim if request.status is :waiting { decides_nothing(old @requests, @requests) }
 
   if @requests.has(@next_id) { panic("an id is only given once") }
@@ -91,5 +92,8 @@ pub fn Ledger.plan(self, holidays: [Holiday]) -> Plan {
 }
 
 pub fn Ledger.outlook(self, today: Date, holidays: [Holiday]) -> Outlook {
+  claim is_plan_of(result.plan, self, holidays)
+  claim result.today == today and result.week == @week and result.holidays == holidays
+
   Outlook { today, plan: @plan(holidays), week: @week, holidays, booked: @booked() }
 }
