@@ -1,3 +1,4 @@
+import tasks
 import test_tabs { open_tab }
 import server/scenarios { TestClient, anonymous, checkpoint }
 import ./account { mailed_code, signed_in }
@@ -64,6 +65,20 @@ test "an admin can disable another, even the first, but not themselves" with sce
     ann.send(Server.people.set_disabled(id_of(ann, "admin"), true))
     expect first.send(Server.people.list()) fails e and e.kind is :signed_out
     expect ann.send(Server.people.set_disabled(ann_id, true)) fails e and e.kind is :forbidden
+  })
+}
+
+test "if two admins demote each other at the same moment, one is left" with scenarios {
+  play(() => {
+    both = [hire("ada", :admin), hire("bea", :admin)]
+    _ = simulate(only: [], () => {
+      tasks.map_index(
+        2,
+        i => both[i].client.post_call(Server.people.set_role(both[1 - i].id, :employee)),
+      )
+    })
+
+    expect both.count(it => it.client.send(Server.account.me()).is_admin) == 1
   })
 }
 
