@@ -8,8 +8,13 @@ The brief doesn't settle these. Each says what the app does today.
 - **May a supervisor see balances?** Only those of the people who report to them, since they need those to decide. Admins see everyone's.
 - **Does a waiting request hold hours?** No. Only accepted leave counts, so of two requests that don't fit together, the first to be accepted wins.
 - **Can a request be accepted late?** Not once its first day has passed, since the person may have come to work. If they did stay away, an admin corrects the balance.
-- **May an admin set their own allowance?** Yes, or a workplace with one admin couldn't start. Each correction shows who made it.
+- **May an admin set their own allowance?** Yes, or a workplace with one admin couldn't start. Each correction shows who made it, but an opening balance, a rate or a ceiling doesn't, and nobody is told. An admin could also invite a second address of their own, and accept their requests from that. The alternative is to need another admin whenever there is one.
 - **How many requests may someone send in a day?** 100, including any that they withdraw. Each is mailed, so there has to be some limit.
+- **Should a new working week change leave that's already booked?** It doesn't. Someone who stops working Fridays is still charged for a booked Friday, and a new working day inside a trip costs nothing, until they cancel and ask again. The alternative is to work out the days ahead again, as a new holiday does.
+- **Is a holiday at either end of a request part of it?** Yes, though a weekend isn't. A request that begins on a holiday is too late the morning after, and the most for that holiday's date is 0 h. The alternative is to count only the days that are charged.
+- **May two requests share a day?** No, not even two half days, so the most for a date that's half booked is 0 h. The person has to cancel and ask again.
+- **What happens to the leave of someone who has left?** It stays booked, and they go on earning. So it can stop a holiday from being removed, until an admin adds to their balance. The alternative is to cancel it when they're disabled.
+- **May people choose any name?** Yes, even a colleague's, or one with a link or line breaks, which then begins their supervisor's mail. Only admins see the addresses that tell two people apart. The alternative is that only admins set names.
 
 ## Rules that always hold
 Who may see and do what:
