@@ -3,17 +3,8 @@
 ## Open questions
 The brief doesn't settle these. Each says what the app does today.
 
-- **When are a month's hours earned?** All at once on the 1st, before any leave on that day. So only the balance at the end of a month decides what the ceiling swallows.
-- **What is the most that someone could take on a date?** The hours of the longest break that could begin then: whole working days, and then part of one. It can run into later months, and stops before a day that's already asked for, or a year from today. "Free this month" is another figure, for leave that's all in this month.
-- **May a supervisor see balances?** Only those of the people who report to them, since they need those to decide. Admins see everyone's.
-- **Does a waiting request hold hours?** No. Only accepted leave counts, so of two requests that don't fit together, the first to be accepted wins.
-- **Can a request be accepted late?** Not once its first day has passed, since the person may have come to work. If they did stay away, an admin corrects the balance.
-- **May an admin set their own allowance?** Yes, or a workplace with one admin couldn't start. Each correction shows who made it, but an opening balance, a rate or a ceiling doesn't, and nobody is told. An admin could also invite a second address of their own, and accept their requests from that. The alternative is to need another admin whenever there is one.
-- **How many requests may someone send in a day?** 100, including any that they withdraw. Each is mailed, so there has to be some limit.
 - **Should a new working week change leave that's already booked?** It doesn't. Someone who stops working Fridays is still charged for a booked Friday, and a new working day inside a trip costs nothing, until they cancel and ask again. The alternative is to work out the days ahead again, as a new holiday does.
 - **Is a holiday at either end of a request part of it?** Yes, though a weekend isn't. A request that begins on a holiday is too late the morning after, and the most for that holiday's date is 0 h. The alternative is to count only the days that are charged.
-- **May two requests share a day?** No, not even two half days, so the most for a date that's half booked is 0 h. The person has to cancel and ask again.
-- **What happens to the leave of someone who has left?** It stays booked, and they go on earning. So it can stop a holiday from being removed, until an admin adds to their balance. The alternative is to cancel it when they're disabled.
 - **May people choose any name?** Yes, even a colleague's, or one with a link or line breaks, which then begins their supervisor's mail. Only admins see the addresses that tell two people apart. The alternative is that only admins set names.
 
 ## Rules that always hold
@@ -47,16 +38,22 @@ Who may see and do what:
 
 ## Other rules that a user would notice
 - Hours are counted to a hundredth.
+- A month's hours arrive all at once on the 1st, before any leave on that day. So only the balance at the end of a month decides what the ceiling swallows.
+- The most for a date is the hours of the longest break that could begin then: whole working days, and then part of one. It can run into later months, and stops before a day that's already asked for, or a year from today. "Free this month" is another figure, for leave that's all in this month.
+- Admins are trusted with their own allowance. Each correction shows who made it, but an opening balance, a rate, a ceiling or a week doesn't, and nobody is told.
 - An opening balance includes the hours of the month in which it's set, so earning starts on the next 1st. It may be above the ceiling.
 - A new monthly rate or ceiling applies from the next 1st, and earlier months keep theirs.
 - A correction needs a reason, counts from the start of the month in which it's made, and isn't limited by the ceiling. It's undone by another correction.
 - A request costs the hours of each working day in it, apart from holidays. It may ask for only part of each day. It keeps its cost if the person's working week changes later.
-- A request that doesn't fit beside accepted leave can't be sent. Nor can one that shares a working day with another that's waiting or accepted.
+- A request that doesn't fit beside accepted leave can't be sent. A waiting request holds no hours, so of two that don't fit together, the first to be accepted wins.
+- Two requests that are waiting or accepted can't share a working day, not even as two half days. So the most for a date that's half booked is 0 h.
+- A person can send 100 requests a day, including any that they withdraw.
+- There's no late acceptance. If someone stayed away on a request that wasn't decided in time, an admin corrects the balance.
 - A decision or a correction shows the name that its account has today. One that was saved without its account shows the name from then.
 - Returning a request needs a reason. A withdrawn request is deleted, and returned and canceled ones stay on record.
 - Canceling leave that has begun gives back the days after today.
 - Holidays can be added or removed only for days after today. Adding one gives that day back to everyone who had booked it, and removing it charges them again.
 - "Today" is the date in the workplace's time zone, which is UTC until an admin sets it. Once anyone has a balance, a zone where it's still yesterday is refused until today begins there, so a move of 24 hours or more to the west takes two steps.
-- Someone whose account is disabled keeps their records, but is left out of the team's lists.
+- Someone whose account is disabled keeps their records, but is left out of the team's lists. Their leave stays booked and they go on earning, so it can stop a holiday from being removed, until an admin adds to their balance.
 - If a supervisor is made an employee, even by a second invitation, or is disabled, their team has no supervisor until an admin names one, and the admins decide for them.
 - A request or a cancellation is mailed to the person's supervisor, or to the other admins if they have none who has joined. A decision is mailed to the person. Mail has names and dates, but no balance, note or reason. If it's held up, and its reader can no longer see that person's leave, it's dropped.
