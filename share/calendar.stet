@@ -61,6 +61,18 @@ pub fn charged(days: [DayOff], holidays: [Holiday]) -> List<DayOff> {
 
 pub fn total(days: [DayOff]) -> Hours { days.sum(day => day.hours) }
 
+pub fn first_date(days: [DayOff]) -> Date {
+  require not days.is_empty()
+
+  days.map(day => day.date).min() else panic("there's a day")
+}
+
+pub fn last_date(days: [DayOff]) -> Date {
+  require not days.is_empty()
+
+  days.map(day => day.date).max() else panic("there's a day")
+}
+
 // The last day for which leave can be requested.
 pub fn horizon(today: Date) -> Date {
   today.plus_months(12) else panic("the calendar ends in the year 9999")

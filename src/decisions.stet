@@ -59,7 +59,7 @@ fn record(edit saved: Requests, id: Int, decided: Request, today: Date) {
 
   claim if decided.decider_id is some(decider) { signs_decisions(old saved, saved, decider) }
 
-  if decided.status is :accepted and decided.days.any(day => day.date < today) {
+  if decided.status is :accepted and decided.first < today {
     fail calls.invalid("Its first day has passed, so it can only be returned.")
   }
 

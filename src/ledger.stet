@@ -1,10 +1,11 @@
 // All that's saved about one person's leave. No balance is saved: it's worked out from this each
 // time, so it can't fall behind when leave is canceled.
 import time { Date }
+import server/store
 import ../share/allowance { Allowance, Reason }
-import ../share/calendar { Holiday, Week }
+import ../share/calendar { Holiday, Week, first_date, last_date }
 import ../share/outlook { Outlook }
-import ../share/plan { DayOff, Plan }
+import ../share/plan { DayHours, DayOff, Plan }
 import ./ledger_proofs
 import ./ledger_spec { cost, gives_back, is_plan_of, owed }
 import ./request_changes { decides_nothing, heeds_the_date }
@@ -14,6 +15,9 @@ pub type Status = waiting | accepted | returned | canceled
 
 // `days` has its working days in order, including any that are holidays.
 pub data Request {
+  first: Date,
+  last: Date,
+  hours_a_day: DayHours?,  // none for whole days
   days: List<DayOff>,
   note: Note,
   sent: Date,
@@ -21,11 +25,40 @@ pub data Request {
   decided_by: Text? = none,  // their name at the time
   decider_id: Text? = none,  // Older decisions have only the name.
   reason: Reason? = none,    // why it was returned
+} where first <= last and days.all(day => first <= day.date <= last)
+
+pub Request is store.Row {
+  version = 2
+
+  // It doesn't say whether it was for whole days, so its longest day stands for its hours a day.
+  fn upgrade(take old: RequestV1) -> Request {
+    Request {
+      first: first_date(old.days),
+      last: last_date(old.days),
+      hours_a_day: old.days.map(day => day.hours).max(),
+      days: old.days,
+      note: old.note,
+      sent: old.sent,
+      status: old.status,
+      decided_by: old.decided_by,
+      decider_id: old.decider_id,
+      reason: old.reason,
+    }
+  }
+}
+
+// A request as earlier releases saved it.
+data RequestV1 {
+  days: List<DayOff>,
+  note: Note,
+  sent: Date,
+  status: Status = :waiting,
+  decided_by: Text? = none,
+  decider_id: Text? = none,
+  reason: Reason? = none,
 } where not days.is_empty()
 
-pub fn Request.first(self) -> Date { @days[0].date }
-
-pub fn Request.last(self) -> Date { @days[@days.size - 1].date }
+pub RequestV1 is store.Row
 
 // How many requests someone sent on one day, including any that they then withdrew.
 pub data Tally { date: Date, count: Int }
@@ -63,8 +96,8 @@ pub fn Ledger.cancel(edit self, id: Int, today: Date) {
   if taken.is_empty() {
     @requests[id] = Request { ..request, status: :canceled }
   } else if not ahead.is_empty() {
-    @requests[id] = Request { ..request, days: taken }
-    @add(Request { ..request, days: ahead, status: :canceled })
+    @requests[id] = Request { ..request, last: last_date(taken), days: taken }
+    @add(Request { ..request, first: first_date(ahead), days: ahead, status: :canceled })
   }
 }
 

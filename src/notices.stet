@@ -32,7 +32,7 @@ pub fn requested(db: State, edit tx: Tx, person_id: Str, request: Request) {
 }
 
 pub fn canceled(db: State, edit tx: Tx, person_id: Str, request: Request) {
-  part = if request.first() <= db.today(tx.now) { "the rest of " } else { "" }
+  part = if request.first <= db.today(tx.now) { "the rest of " } else { "" }
   text: Text = "{name_of(db, person_id)} has canceled {part}their leave for {dates(request)}."
   tell_deciders(db, edit tx, person_id, "Leave has been canceled", text)
 }
@@ -46,7 +46,7 @@ pub fn decided(edit tx: Tx, person_id: Str, request: Request) {
   })
 }
 
-fn dates(request: Request) -> Text { span_text(request.first(), request.last()) }
+fn dates(request: Request) -> Text { span_text(request.first, request.last) }
 
 fn tell_deciders(db: State, edit tx: Tx, person_id: Str, subject: Str, text: Str) {
   for reader_id in deciders(db, tx, person_id) {

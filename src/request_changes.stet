@@ -5,12 +5,15 @@ import ./ledger { Request }
 
 pub type Requests = Map<Int, Request>
 
-// No request has become accepted or returned, and none that was has gained a day.
+// No request has become accepted or returned, and none that was has grown.
 pub fn decides_nothing(before: Requests, after: Requests) -> Bool {
   after.all((id, request) => {
     request.status is :waiting | :canceled
       or (before.get(id) is some(was)
         and was.status == request.status
+        and was.first <= request.first
+        and request.last <= was.last
+        and request.hours_a_day == was.hours_a_day
         and request.days.all(day => was.days.has(day)))
   })
 }
@@ -26,8 +29,14 @@ pub fn only_decides(before: Requests, after: Requests) -> Bool {
 pub fn is_decision(was: Request, request: Request) -> Bool {
   was.status is :waiting
     and request.status is :accepted | :returned
+    and has_same_dates(was, request)
+    and request.hours_a_day == was.hours_a_day
     and request.days == was.days
     and request.note == was.note
+}
+
+fn has_same_dates(was: Request, request: Request) -> Bool {
+  request.first == was.first and request.last == was.last
 }
 
 // Each request that has become accepted or returned says that this user decided it.
@@ -50,7 +59,7 @@ pub fn asks_within_a_year(before: Requests, after: Requests, today: Date) -> Boo
   after.all((id, request) => {
     request.status is not :waiting
       or before.get(id) == request
-      or request.days.all(day => is_in_year_ahead(day.date, today))
+      or (is_in_year_ahead(request.first, today) and is_in_year_ahead(request.last, today))
   })
 }
 
@@ -60,12 +69,12 @@ pub fn is_in_year_ahead(date: Date, today: Date) -> Bool {
   today <= date and (months < 12 or (months == 12 and date.day <= today.day))
 }
 
-// A request that has become accepted has no day before today.
+// A request that has become accepted doesn't begin before today.
 pub fn accepts_in_time(before: Requests, after: Requests, today: Date) -> Bool {
   after.all((id, request) => {
     request.status is not :accepted
       or (before.get(id) is some(was) and was.status is :accepted)
-      or request.days.all(day => day.date >= today)
+      or request.first >= today
   })
 }
 

@@ -39,8 +39,8 @@ pub fn shown(db: State, person_id: Str, id: Int, request: Request) -> ShownReque
   ShownRequest {
     id,
     person_id,
-    first: request.first(),
-    last: request.last(),
+    first: request.first,
+    last: request.last,
     days: calendar.charged(request.days, db.holidays),
     note: request.note,
     sent: request.sent,
@@ -98,13 +98,17 @@ fn add_request(
 fn new_request(ahead: Outlook, wish: Wish, note: Note) -> Request {
   claim if succeeds { result.status is :waiting }
   claim if succeeds {
-    every day in result.days { is_in_year_ahead(day.date, ahead.today) }
+    is_in_year_ahead(result.first, ahead.today) and is_in_year_ahead(result.last, ahead.today)
   }
 
   match ahead.judge(wish) {
     :bad_dates(problem) => fail calls.invalid(problem)
     :falls_short(short) => fail calls.invalid(shortfall_text(short))
-    :fits => Request { days: ahead.working_days(wish), note, sent: ahead.today }
+    :fits => {
+      days = ahead.working_days(wish)
+      (first, last) = (calendar.first_date(days), calendar.last_date(days))
+      Request { first, last, hours_a_day: wish.hours_a_day, days, note, sent: ahead.today }
+    }
   }
 }
 
@@ -134,7 +138,7 @@ export mutation cancel(user: User, edit db: State, edit tx: Tx, seen: Seen<Shown
   var own = access.own_ledger(db, user)
   (request, today) = (as_seen(db, user.id, own, seen), db.today(tx.now))
   if request.status is not :accepted { fail calls.invalid("Only accepted leave can be canceled.") }
-  if request.last() <= today { fail calls.invalid("That leave has already been taken.") }
+  if request.last <= today { fail calls.invalid("That leave has already been taken.") }
   spec before = own
   own.cancel(seen.value.id, today)
   spec after = own

@@ -7,7 +7,15 @@ import ../share/plan { date, day_off, sample_plan }
 import ./ledger { Request, Status }
 
 fn request_for(day: Str, status: Status) -> Request {
-  Request { days: [day_off(day)], note: "", sent: date("2027-03-10"), status }
+  Request {
+    first: date(day),
+    last: date(day),
+    hours_a_day: none,
+    days: [day_off(day)],
+    note: "",
+    sent: date("2027-03-10"),
+    status,
+  }
 }
 
 // It's March 10. Ann reports to Sam, and her 16 hours cover today's leave (1) and a waiting request
@@ -98,6 +106,24 @@ test "only their supervisor or an admin decides a request, and never its owner" 
   }) == "nobody decides their own request"
 }
 
+fn alter(edit anns: Ledger, id: Int) {
+  was = copy anns.requests[id]
+  anns.requests[id] = each(
+    Request { ..was, first: date("2027-03-10") },
+    Request { ..was, last: date("2027-03-14") },
+    Request { ..was, hours_a_day: 8 },
+  )
+}
+
+test "a request's dates and hours a day aren't altered by its decider, or once it's accepted" {
+  expect broken_in_ledger("ann", :employee, anns => alter(edit anns, 3))
+    == "nobody decides their own request"
+  expect broken_in_ledger("admin", :admin, anns => {
+    set_status(edit anns, 2, :accepted)
+    alter(edit anns, 2)
+  }) == "nobody requests or cancels leave for someone else"
+}
+
 test "a decision or a correction says whose account made it" {
   by_id = each("admin", "sam")
   outcomes = [
@@ -167,6 +193,7 @@ fn older_ledger() -> Ledger {
   correct(edit anns, "2027-02-15", 4)
   anns.add(Request {
     ..request_for("2027-03-09", :waiting),
+    last: date("2027-03-11"),
     days: [day_off("2027-03-09"), day_off("2027-03-11")],
   })
 

@@ -134,7 +134,7 @@ fn away_during(team: [Member], request: ShownRequest) -> List<Text> {
   team.filter_map(other => {
     is_away = other.ledger.requests.any((_, theirs) => {
       theirs.status is :accepted
-        and theirs.last() >= request.first
+        and theirs.last >= request.first
         and theirs.days.any(day => request.days.any(asked => asked.date == day.date))
     })
 
