@@ -1,5 +1,5 @@
 // The people in the scenes. Every scene starts on Monday, March 1, 2027.
-import calls { ExportCall, Seen }
+import calls { Edit, ExportCall, Seen }
 import server/scenarios { TestClient }
 import ../share/allowance { Terms }
 import ../share/calendar { Week }
@@ -60,4 +60,10 @@ pub fn Worker.ask(self, first: Str, last: Str, note: Str = "") -> ShownRequest {
 
 pub fn Worker.accept(self, request: ShownRequest) {
   @client.send(Server.decisions.accept(Seen.of(request)))
+}
+
+pub fn Worker.set_week(self, week: Week) {
+  admin = signed_in("admin")
+  was = admin.send(Server.allowances.arrangement_of(@id)) else panic("their leave isn't set up")
+  _ = admin.send(Server.allowances.rearrange(@id, Edit.of(was, Arrangement { ..was, week })))
 }
