@@ -11,6 +11,7 @@ import ../share/months { month_of }
 import ../share/outlook { Wish }
 import ../share/plan { DayHours, date }
 import ../share/room { Shortfall }
+import ../share/wording { date_text }
 import ./account { signed_in }
 import ./allowances { Arrangement }
 import ./decisions
@@ -32,7 +33,7 @@ test "the server agrees with an office on paper" (seed: u32) {
 test "a long run lasts for years, and has every event and every refusal" {
   set_time_limit(5m)
   play(() => {
-    ended = run(1, 800)
+    ended = run(1, 1000)
     expect ended.paper.today.year >= 2030
     expect Event.all.filter(event => not ended.done.has(event)) == []
     expect Refusal.all.filter(refusal => not ended.refusals.has(refusal)) == []
@@ -41,11 +42,12 @@ test "a long run lasts for years, and has every event and every refusal" {
 
 table Event      | weight: Int {
   ask            | 10
+  ask_on_friday  | 3
   accept         | 8
   send_back      | 1
   withdraw       | 1
   cancel         | 3
-  rearrange      | 2
+  rearrange      | 4
   correct        | 2
   add_holiday    | 3
   remove_holiday | 3
@@ -106,7 +108,8 @@ fn run(seed: u32, length: Int) -> Run {
 // Returns false if there was nothing to act on, and fails if both sides refused.
 fn Run.play(edit self, event: Event, person: Int) -> Bool {
   match event {
-    :ask => @ask(person)
+    :ask => @ask(person, @some_day(person), @one_of([0, 1, 2, 4, 7, 11]))
+    :ask_on_friday => @ask_on_friday(person)
     :accept | :send_back => return @decide(person, event is :accept)
     :withdraw => {
       (at, seen) = @some_request(person, :waiting) else return false
@@ -146,9 +149,20 @@ fn Run.both<T: Owned>(
   @paper = changed
 }
 
-fn Run.ask(edit self, person: Int) {
-  first = @some_day(person)
-  last = later(first, @one_of([0, 1, 2, 4, 7, 11]))
+// Fridays come and go with the week. So this asks for one alone, or for the days around a request
+// that has been left with no working day.
+fn Run.ask_on_friday(edit self, person: Int) {
+  emptied = @paper.cards[person].slips.first_where(
+    slip => slip.status is :waiting | :accepted
+      and slip.days.is_empty()
+      and slip.first > @paper.today
+  )?.first
+  if emptied is some(day) { return @ask(person, later(day, -1), 4) }
+  @ask(person, later(@paper.today.monday(), 11 + 7 * @dice.below(50)), 0)
+}
+
+fn Run.ask(edit self, person: Int, first: Date, more_days: Int) {
+  last = later(first, more_days)
   hours_a_day: DayHours? = if @dice.below(4) == 0 { 3.75 } else { none }
   @both(
     person,
@@ -188,9 +202,15 @@ fn Run.rearrange(edit self, person: Int) {
     week: Week { monday: 7.5, friday, saturday },
   }
 
-  @both(ada, Server.allowances.rearrange(id, Edit.of(was, now)), paper => {
-    paper.rearrange(person, monthly, ceiling, [7.5, 8, 8, 8, friday, saturday, 0])
-  })
+  call = Server.allowances.rearrange(id, Edit.of(was, now))
+  week: List<Hours> = [7.5, 8, 8, 8, friday, saturday, 0]
+  var tried = copy @paper
+  tried.rearrange(person, monthly, ceiling, week) catch _ {
+    (day, _) = tried.first_trouble(person) else panic("it was refused")
+    expect @people[ada].client.send(call) fails e and e.message.contains(date_text(day))
+  }
+
+  @both(ada, call, paper => paper.rearrange(person, monthly, ceiling, week))
 }
 
 // This often takes away all that's said to be free, or a hundredth of an hour more.
@@ -216,7 +236,7 @@ fn Run.add_holiday(edit self, person: Int) {
   any_day = @some_day(person)
   leave = @people[person].overview().outlook.plan.leave.map(it => it.date)
   next = leave.filter(it => it > @paper.today).min() else any_day
-  day = @one_of([next, next, any_day])
+  day = @one_of([next, next, next, any_day, @paper.holidays.last() else any_day])
   @both(ada, Server.workplace.add_holiday(day, "Fair"), paper => paper.add_holiday(day))
 }
 
@@ -272,7 +292,7 @@ fn Run.some_request(edit self, person: Int, status: requests.Status) -> (Int, Se
   fitting = slips.filter(slip => match roll {
     0 => true
     1 => slip.status == status
-    else => slip.status == status and slip.days.any(day => day.date >= since)
+    else => slip.status == status and slip.last >= since
   })
 
   if fitting.is_empty() { return none }
@@ -290,8 +310,10 @@ fn Run.compare(self, person: Int) {
   var card = copy @paper.cards[person]
   (today, months_begun) = (@paper.today, card.losses.size)
   expect shown.outlook.today == today
-  expect shown.requests.sorted_by(it => it.id).map(it => (it.id, it.status, copy it.days))
-    == card.slips.map(slip => (slip.id, slip.status, @paper.charged(slip)))
+  expect shown.requests
+      .sorted_by(it => it.id)
+      .map(it => (it.id, it.status, it.first, it.last, copy it.days))
+    == card.slips.map(slip => (slip.id, slip.status, slip.first, slip.last, @paper.charged(slip)))
 
   evenings = @paper.live_through(edit card, 400)
   lines = shown.outlook.plan.statement(month_of(today) + 12)
@@ -306,7 +328,7 @@ fn Run.compare(self, person: Int) {
 fn Run.compare_effect(self, person: Int, at: Int) {
   slip = @paper.cards[person].slips[at]
   evenings = @paper.forecast(person, slip.days)
-  begins = time.days_between(@paper.today, slip.days[0].date)
+  begins = time.days_between(@paper.today, slip.first)
   lowest = evenings[max(0, begins)..].min() else panic("the forecast covers all leave")
   expected: Effect = match evenings.find_where(hours => hours < 0) {
     _ if begins < 0 => :too_late

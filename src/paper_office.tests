@@ -6,7 +6,14 @@ import ../share/hours { Hours }
 import ../share/plan { DayOff }
 import ./ledger { Status }
 
-pub data Slip { id: Int, days: List<DayOff>, status: Status }
+pub data Slip {
+  id: Int = 0,
+  first: Date,
+  last: Date,
+  at_most: Hours = 24,
+  days: List<DayOff>,
+  status: Status,
+}
 
 pub data Card {
   hours: Hours,  // this morning's balance
@@ -28,6 +35,7 @@ pub table Refusal | words: Str {
   too_far         | "up to a year ahead"
   no_work         | "You already have those days off"
   clash           | "You've already asked for"
+  shared_day      | "would be in two requests"
   own_request     | "Someone else has to decide"
   other_team      | "isn't on your team"
   decided         | "has already been decided"
@@ -84,7 +92,7 @@ pub fn Office.pass(edit self, day_count: Int) {
 // Each evening's balance if these days were accepted too, until all leave is over.
 pub fn Office.forecast(self, person: Int, extra: [DayOff] = []) -> List<Hours> {
   var card = copy @cards[person]
-  card.slips.push(Slip { id: 0, days: extra, status: :accepted })
+  card.slips.push(Slip { first: @today, last: later(@today, 370), days: extra, status: :accepted })
   @live_through(edit card, 370)
 }
 
@@ -92,11 +100,35 @@ fn Office.check_hours(self, person: Int, extra: [DayOff] = []) {
   if @forecast(person, extra).any(hours => hours < 0) { fail Refusal.short }
 }
 
+// The first day that's on two slips, or that ends below zero.
+pub fn Office.first_trouble(self, person: Int) -> (Date, Refusal)? {
+  held = @cards[person].slips
+    .filter(slip => slip.status is :waiting | :accepted)
+    .flat_map(slip => slip.days)
+  for offset, hours in @forecast(person) {
+    date = later(@today, offset)
+    if held.count(day => day.date == date) > 1 { return (date, :shared_day) }
+    if hours < 0 { return (date, :short) }
+  }
+
+  none
+}
+
 // ## What people do. A refusal may leave the office half changed, so try these on a copy.
 
-fn Card.file(edit self, days: [DayOff], status: Status) {
+fn Card.file(edit self, slip: Slip) {
   @slip_count += 1
-  @slips.push(Slip { id: @slip_count, days, status })
+  @slips.push(Slip { ..slip, id: @slip_count })
+}
+
+fn Card.work_between(self, first: Date, last: Date, at_most: Hours) -> List<DayOff> {
+  var days = List<DayOff>()
+  for date in first.through(last) {
+    hours = min(@week[date.weekday() - 1], at_most)
+    if hours > 0 { days.push(DayOff { date, hours }) }
+  }
+
+  days
 }
 
 pub fn Office.ask(edit self, person: Int, first: Date, last: Date, at_most: Hours) {
@@ -105,12 +137,7 @@ pub fn Office.ask(edit self, person: Int, first: Date, last: Date, at_most: Hour
     fail Refusal.too_far
   }
 
-  var days = List<DayOff>()
-  for date in first.through(last) {
-    hours = min(@cards[person].week[date.weekday() - 1], at_most)
-    if hours > 0 { days.push(DayOff { date, hours }) }
-  }
-
+  days = @cards[person].work_between(first, last, at_most)
   if days.all(day => @holidays.has(day.date)) { fail Refusal.no_work }
   for slip in @cards[person].slips {
     overlaps = slip.days.any(held => days.any(day => day.date == held.date))
@@ -118,13 +145,19 @@ pub fn Office.ask(edit self, person: Int, first: Date, last: Date, at_most: Hour
   }
 
   @check_hours(person, days)
-  @cards[person].file(days, :waiting)
+  @cards[person].file(Slip {
+    first: days[0].date,
+    last: days[days.size - 1].date,
+    at_most,
+    days,
+    status: :waiting,
+  })
 }
 
 pub fn Office.decide(edit self, person: Int, at: Int, status: Status) {
   edit slip = @cards[person].slips[at]
   if slip.status is not :waiting { fail Refusal.decided }
-  if status is :accepted and slip.days[0].date < @today { fail Refusal.too_late }
+  if status is :accepted and slip.first < @today { fail Refusal.too_late }
   slip.status = status
   @check_hours(person)
 }
@@ -137,19 +170,30 @@ pub fn Office.cancel(edit self, person: Int, at: Int) {
   (slip, today) = (copy @cards[person].slips[at], @today)
   if slip.status is not :accepted { fail Refusal.not_accepted }
   used = slip.days.count(day => day.date <= today)
-  if used == slip.days.size { fail Refusal.taken }
+  if slip.last <= today { fail Refusal.taken }
   edit card = @cards[person]
   if used == 0 {
     card.slips[at].status = :canceled
   } else {
     card.slips[at].days.truncate(used)
-    card.file(slip.days[used..], :canceled)
+    card.slips[at].last = slip.days[used - 1].date
+    first = slip.days.get(used)?.date else later(today, 1)
+    card.file(Slip { ..slip, first, days: slip.days[used..], status: :canceled })
   }
 }
 
 pub fn Office.rearrange(edit self, person: Int, monthly: Hours, ceiling: Hours, week: [Hours]) {
-  @cards[person] = Card { ..@cards[person], monthly, ceiling, week }
-  @check_hours(person)
+  (card, today) = (Card { ..@cards[person], monthly, ceiling, week }, @today)
+  is_new_week = card.week != @cards[person].week
+  @cards[person] = card
+  for edit slip in @cards[person].slips {
+    if not is_new_week or slip.status is :returned | :canceled { continue }
+    slip.days.retain(day => day.date <= today)
+    start = if slip.first > today { slip.first } else { later(today, 1) }
+    slip.days.append(card.work_between(start, slip.last, slip.at_most))
+  }
+
+  if @first_trouble(person) is some((_, refusal)) { fail refusal }
 }
 
 pub fn Office.correct(edit self, person: Int, hours: Hours) {

@@ -1,5 +1,6 @@
 // What one change did to one person's requests. The rules in rules.stet are worded with these.
 import time { Date }
+import ../share/calendar { Week }
 import ../share/months { month_of }
 import ./ledger { Request }
 
@@ -46,6 +47,30 @@ pub fn signs_decisions(before: Requests, after: Requests, user_id: Str) -> Bool 
       or (before.get(id) is some(was) and was.status == request.status)
       or request.decider_id == user_id
   })
+}
+
+// No request has come or gone, and all that has happened is that those that are waiting or accepted
+// follow this week after today.
+pub fn only_follows(before: Requests, after: Requests, week: Week, today: Date) -> Bool {
+  before.all((id, _) => after.has(id)) and after.all((id, request) => {
+    was = before.get(id) else return false
+    if was.status is :returned | :canceled { return request == was }
+    differs_only_after(was, request, today) and costs_the_hours_worked(request, week, today)
+  })
+}
+
+pub fn differs_only_after(was: Request, request: Request, today: Date) -> Bool {
+  Request { ..request, days: [] } == Request { ..was, days: [] }
+    and request.days.filter(day => day.date <= today) == was.days.filter(day => day.date <= today)
+}
+
+// After today it has each working day between its dates and no other, up to its hours a day.
+pub fn costs_the_hours_worked(request: Request, week: Week, today: Date) -> Bool {
+  at_most = request.hours_a_day else 24
+  request.days.all(day => day.date <= today or day.hours == min(week.hours_on(day.date), at_most))
+    and request.first.through(request.last).all(date => {
+      date <= today or week.hours_on(date) == 0 or request.days.any(day => day.date == date)
+    })
 }
 
 // The three rules about dates, together.

@@ -31,6 +31,14 @@ pub State is saved_state.Stored {
       tx.keeps_rule("only an admin changes the workplace", same_workplace or is_admin)
     proved require kept_workplace
 
+    follows_week = ledgers.all_changes(before.ledgers, (_, was, now) => {
+      week = new_week(was, now) else return true
+      only_follows(requests_in(was), requests_in(now), week, today)
+    })
+
+    kept_following = tx.keeps_rule("leave that's ahead follows a new week", follows_week)
+    proved require kept_following
+
     not_own = ledgers.all_changes(before.ledgers, (person_id, was, now) => {
       person_id != tx.user_id or decides_nothing(requests_in(was), requests_in(now))
     })
@@ -156,6 +164,12 @@ fn opened(stored: Private<Ledger>?) -> Ledger? {
 }
 
 fn requests_in(stored: Private<Ledger>?) -> Requests { opened(stored)?.requests else Map() }
+
+// This is none unless the change gave them another working week.
+fn new_week(was: Private<Ledger>?, now: Private<Ledger>?) -> Week? {
+  (earlier, later) = (try opened(was), try opened(now))
+  if later.week == earlier.week { none } else { later.week }
+}
 
 fn corrections_in(stored: Private<Ledger>?) -> List<Correction> {
   opened(stored)?.allowance.corrections else []

@@ -10,14 +10,14 @@ import server/private_rows { Private }
 import server/saved_state
 import server/store
 import ../share/allowance { Correction }
-import ../share/calendar { Holiday }
+import ../share/calendar { Holiday, Week }
 import ../share/outlook { shortfall_text }
 import ../share/room
 import ./ledger { Ledger }
 import ./past
 import ./request_changes {
   Requests, accepts_in_time, asks_within_a_year, decides_nothing, keeps_taken_leave, only_decides,
-  signs_decisions,
+  only_follows, signs_decisions,
 }
 import ./roles { Role }
 
