@@ -3,7 +3,6 @@
 ## Open questions
 The brief doesn't settle these. Each says what the app does today.
 
-- **Should a new working week change leave that's already booked?** It doesn't. Someone who stops working Fridays is still charged for a booked Friday, and a new working day inside a trip costs nothing, until they cancel and ask again. The alternative is to work out the days ahead again, as a new holiday does.
 - **Is a holiday at either end of a request part of it?** Yes, though a weekend isn't. A request that begins on a holiday is too late the morning after, and the most for that holiday's date is 0 h. The alternative is to count only the days that are charged.
 - **May people choose any name?** Yes, even a colleague's, or one with a link or line breaks, which then begins their supervisor's mail. Only admins see the addresses that tell two people apart. The alternative is that only admins set names.
 
@@ -18,14 +17,14 @@ Who may see and do what:
 | A supervisor | Also the balances and requests of those who report to them | Accepts or returns those requests |
 | An admin | Everyone's balances, requests and accounts | Decides for anyone else. Sets allowances, supervisors, roles, holidays and the time zone |
 
-1. Nobody's balance is below zero on any date, however far ahead. Whatever would cause that is refused: accepting a request, a lower allowance, a correction, or removing a holiday.
+1. Nobody's balance is below zero on any date, however far ahead. Whatever would cause that is refused: accepting a request, a lower allowance, a new working week, a correction, or removing a holiday.
 2. Earning never lifts a balance above the ceiling, and the ceiling never takes hours that someone already has.
 3. The most that someone is told they could take is exact: that much fits, and any more doesn't.
 4. Canceling leave never lowers a balance. The ceiling's effect is worked out again from that month on, so not every hour may come back for good.
 5. An employee learns nothing about anyone else's balance or requests.
 6. Nobody accepts or returns their own request, not even an admin.
 7. Only a person's own supervisor, or an admin, decides their requests.
-8. Nobody requests, withdraws or cancels leave in someone else's name.
+8. Nobody requests, withdraws or cancels leave in someone else's name. Apart from a new working week, accepted leave gains no day, and nobody alters someone else's request except to decide it.
 9. Leave is requested for today or later, and ends at most a year from today.
 10. Nobody is charged twice for one day.
 11. Leave that has been taken, which includes today's, can't be canceled.
@@ -35,6 +34,8 @@ Who may see and do what:
 15. No leave or correction is dated before the person's opening balance.
 16. Once anyone has a balance, no change turns today back.
 17. A decision or a correction says whose account made it.
+18. After a change of week, leave that's still ahead costs just the hours that the person would have worked between its dates, up to its hours a day.
+19. A new working week changes no balance through today, takes none below zero, and charges no day twice.
 
 ## Other rules that a user would notice
 - Hours are counted to a hundredth.
@@ -44,14 +45,16 @@ Who may see and do what:
 - An opening balance includes the hours of the month in which it's set, so earning starts on the next 1st. It may be above the ceiling.
 - A new monthly rate or ceiling applies from the next 1st, and earlier months keep theirs.
 - A correction needs a reason, counts from the start of the month in which it's made, and isn't limited by the ceiling. It's undone by another correction.
-- A request costs the hours of each working day in it, apart from holidays. It may ask for only part of each day. It keeps its cost if the person's working week changes later.
+- A request costs the hours of each working day in it, apart from holidays. It may ask for only part of each day.
+- When an admin changes someone's week, the days after today in their waiting and accepted requests follow it, and nothing is mailed. Each keeps its dates, its status, who decided it and its hours a day. One that's left with no working day costs 0 h and stays listed. Its first date is still the last on which it can be accepted, even if that's no longer worked.
+- A new week is refused whole if a balance would go below zero or a working day would be in two requests, and the admin is told the first such date. That day may be a holiday, since a holiday can be removed. Saving the same week again changes no request.
 - A request that doesn't fit beside accepted leave can't be sent. A waiting request holds no hours, so of two that don't fit together, the first to be accepted wins.
 - Two requests that are waiting or accepted can't share a working day, not even as two half days. So the most for a date that's half booked is 0 h.
 - A person can send 100 requests a day, including any that they withdraw.
 - There's no late acceptance. If someone stayed away on a request that wasn't decided in time, an admin corrects the balance.
 - A decision or a correction shows the name that its account has today. One that was saved without its account shows the name from then.
 - Returning a request needs a reason. A withdrawn request is deleted, and returned and canceled ones stay on record.
-- Canceling leave that has begun gives back the days after today.
+- Canceling leave that has begun gives back the days after today. What stays ends on the last day taken, so no later week adds to it.
 - Holidays can be added or removed only for days after today. Adding one gives that day back to everyone who had booked it, and removing it charges them again.
 - "Today" is the date in the workplace's time zone, which is UTC until an admin sets it. Once anyone has a balance, a zone where it's still yesterday is refused until today begins there, so a move of 24 hours or more to the west takes two steps.
 - Someone whose account is disabled keeps their records, but is left out of the team's lists. Their leave stays booked and they go on earning, so it can stop a holiday from being removed, until an admin adds to their balance.

@@ -17,6 +17,11 @@ Open http://127.0.0.1:8081 and sign in. Set the time zone under Workplace, and t
 
 To check a change, run `stet prove --thorough` and `stet test --thorough --scripts`. If it alters a saved type, run `stet accept` too.
 
+## Data from an earlier release
+It opens as it is, but an earlier release won't start on it afterwards, so back it up first.
+
+A request that was saved before booked leave followed the working week doesn't say whether it was for whole days. Its longest day is taken as its hours a day. So whole days that were booked at 8 h still cost at most 8 h if the person goes on to work 10. To be charged in full, they cancel it and ask again.
+
 ## What's proved, and what's tested
 **The arithmetic is proved** for every input, against the definitions in share/balance_spec.stet and src/ledger_spec.stet:
 - Each accepted day that isn't a holiday is charged, once and in full, and nothing else is.

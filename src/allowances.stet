@@ -2,7 +2,10 @@
 import calls { Edit }
 import server/backend { Staff, Tx, User }
 import ../share/allowance { Allowance, Correction, CorrectionHours, Opening, Reason, Terms }
-import ../share/calendar { Week }
+import ../share/calendar { Holiday, Week }
+import ../share/outlook { shortfall_text }
+import ../share/room
+import ../share/wording { date_text }
 import ./access
 import ./account { name_of }
 import ./ledger { Ledger }
@@ -44,11 +47,22 @@ export mutation rearrange(
 ) -> Arrangement {
   var theirs = access.ledger_of(db, User.of_staff(staff), person_id)
   arrangement = change.over(arrangement_in(db, person_id, theirs))
-  theirs.week = arrangement.week
+  theirs.change_week(arrangement.week, db.today(tx.now))
   theirs.allowance.change_terms(arrangement.terms, db.today(tx.now))
+  check_shares_no_day(theirs, db.holidays)
   db.put_ledger(person_id, theirs)
   set_supervisor(edit db, tx, person_id, arrangement.supervisor_id)
   arrangement
+}
+
+// If the balance would run out before that day, the admin is told of that instead.
+fn check_shares_no_day(theirs: Ledger, holidays: [Holiday]) {
+  date = theirs.first_shared_day() else return
+  if room.shortfall(theirs.plan(holidays)) is some(short) and short.date < date {
+    fail calls.invalid(shortfall_text(short))
+  }
+
+  fail calls.invalid("With that week, {date_text(date)} would be in two requests.")
 }
 
 export mutation correct(

@@ -8,12 +8,15 @@ import ../share/outlook { Outlook }
 import ../share/plan { DayHours, DayOff, Plan }
 import ./ledger_proofs
 import ./ledger_spec { cost, gives_back, is_plan_of, owed }
-import ./request_changes { decides_nothing, heeds_the_date }
+import ./request_changes {
+  costs_the_hours_worked, decides_nothing, differs_only_after, heeds_the_date, only_follows,
+}
 
 pub type Note = Text where it.char_count() <= 300, "Keep the note to 300 characters."
 pub type Status = waiting | accepted | returned | canceled
 
-// `days` has its working days in order, including any that are holidays.
+// `days` has its working days in order, including any that are holidays. A new week changes those
+// but not its dates, and may leave it with none.
 pub data Request {
   first: Date,
   last: Date,
@@ -26,6 +29,14 @@ pub data Request {
   decider_id: Text? = none,  // Older decisions have only the name.
   reason: Reason? = none,    // why it was returned
 } where first <= last and days.all(day => first <= day.date <= last)
+
+fn Request.following(self, week: Week, today: Date) -> Request {
+  claim differs_only_after(self, result, today) and costs_the_hours_worked(result, week, today)
+
+  worked = week.working_days(@first, @last, at_most: @hours_a_day else 24)
+  days = @days.filter(day => day.date <= today) + worked.filter(day => day.date > today)
+  Request { ..self, days }
+}
 
 pub Request is store.Row {
   version = 2
@@ -95,9 +106,26 @@ pub fn Ledger.cancel(edit self, id: Int, today: Date) {
     (request.days.filter(day => day.date <= today), request.days.filter(day => day.date > today))
   if taken.is_empty() {
     @requests[id] = Request { ..request, status: :canceled }
-  } else if not ahead.is_empty() {
+  } else if request.last > today {
+    tomorrow = today.plus_days(1) else panic("its last day is later")
+    first = if ahead.is_empty() { tomorrow } else { first_date(ahead) }
     @requests[id] = Request { ..request, last: last_date(taken), days: taken }
-    @add(Request { ..request, first: first_date(ahead), days: ahead, status: :canceled })
+    @add(Request { ..request, first, days: ahead, status: :canceled })
+  }
+}
+
+pub fn Ledger.change_week(edit self, week: Week, today: Date) {
+  claim @week == week and identical(@allowance, old @allowance)
+  claim if week == old @week {
+    identical(self, old self)
+  } else {
+    only_follows(old @requests, @requests, week, today)
+  }
+
+  if week == @week { return }
+  @week = week
+  for _, edit request in @requests {
+    if request.status is :waiting | :accepted { request = request.following(week, today) }
   }
 }
 
@@ -107,6 +135,16 @@ pub fn Ledger.days_that_are(self, status: Status) -> List<DayOff> {
 
 pub fn Ledger.booked(self) -> List<Date> {
   (@days_that_are(:accepted) + @days_that_are(:waiting)).map(day => day.date)
+}
+
+// The first day that's in two requests.
+pub fn Ledger.first_shared_day(self) -> Date? {
+  dates = @booked().sorted()
+  for i in 1..dates.size {
+    if dates[i] == dates[i - 1] { return dates[i] }
+  }
+
+  none
 }
 
 pub fn Ledger.plan(self, holidays: [Holiday]) -> Plan {

@@ -1,4 +1,4 @@
-import ../share/plan { date, day_off }
+import ../share/plan { date, day_off, sample_plan }
 
 test "a request from an earlier release keeps its dates, and its longest day is its hours a day" {
   (days, sent) = (
@@ -27,4 +27,21 @@ test "a request from an earlier release keeps its dates, and its longest day is 
     decider_id: "s",
     reason: "Audit",
   }
+}
+
+test "a request from an earlier release follows each new week up to the longest day that it had" {
+  today = date("2027-03-10")
+  var anns = Ledger { allowance: sample_plan(40, 100, []).allowance, week: Week {} }
+  halves = anns.week.working_days(date("2027-04-05"), date("2027-04-09"), at_most: 4)
+  whole = anns.week.working_days(date("2027-04-12"), date("2027-04-16"))
+  for days in [halves, whole] {
+    anns.add(Request.upgrade(RequestV1 { days, note: "", sent: today }))
+  }
+
+  if each(false, true) {
+    anns.change_week(Week { monday: 1, tuesday: 0, wednesday: 0, thursday: 0, friday: 0 }, today)
+  }
+
+  anns.change_week(Week { monday: 10, tuesday: 10, wednesday: 10, thursday: 3, friday: 0 }, today)
+  expect anns.requests.values().map(it => calendar.total(it.days)) == [15, 27]
 }

@@ -83,7 +83,7 @@ pub spec fn heeds_the_date(before: Requests, after: Requests, today: Date) -> Bo
 pub fn asks_within_a_year(before: Requests, after: Requests, today: Date) -> Bool {
   after.all((id, request) => {
     request.status is not :waiting
-      or before.get(id) == request
+      or (before.get(id) is some(was) and was.status is :waiting and has_same_dates(was, request))
       or (is_in_year_ahead(request.first, today) and is_in_year_ahead(request.last, today))
   })
 }

@@ -31,6 +31,7 @@ pub State is saved_state.Stored {
       tx.keeps_rule("only an admin changes the workplace", same_workplace or is_admin)
     proved require kept_workplace
 
+    // This says all that a new week may do to requests, so two of the rules below let that off.
     follows_week = ledgers.all_changes(before.ledgers, (_, was, now) => {
       week = new_week(was, now) else return true
       only_follows(requests_in(was), requests_in(now), week, today)
@@ -40,7 +41,9 @@ pub State is saved_state.Stored {
     proved require kept_following
 
     not_own = ledgers.all_changes(before.ledgers, (person_id, was, now) => {
-      person_id != tx.user_id or decides_nothing(requests_in(was), requests_in(now))
+      person_id != tx.user_id
+        or new_week(was, now) is not none
+        or decides_nothing(requests_in(was), requests_in(now))
     })
 
     kept_not_own = tx.keeps_rule("nobody decides their own request", not_own)
@@ -56,7 +59,9 @@ pub State is saved_state.Stored {
     proved require kept_by_supervisor
 
     in_own_name = ledgers.all_changes(before.ledgers, (person_id, was, now) => {
-      person_id == tx.user_id or only_decides(requests_in(was), requests_in(now))
+      person_id == tx.user_id
+        or new_week(was, now) is not none
+        or only_decides(requests_in(was), requests_in(now))
     })
 
     kept_in_own_name =

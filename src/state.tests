@@ -77,7 +77,7 @@ test "only an admin changes an allowance or the workplace" {
   role = each(Role.supervisor, Role.admin)
   outcomes = [
     broken_in_ledger("ann", role, anns => correct(edit anns, "2027-03-10", 8, by_id: "ann")),
-    broken_in_ledger("ann", role, anns => { anns.week.friday = 0 }),
+    broken_in_ledger("ann", role, anns => anns.change_week(Week { friday: 0 }, date("2027-03-10"))),
     broken_by("ann", role, db => db.supervisors.put("ann", "bo")),
     broken_by("ann", role, db => db.holidays.clear()),
     broken_by("ann", role, db => { db.zone = "Asia/Tokyo" }),
@@ -174,6 +174,33 @@ test "no change of holidays takes a balance below zero" {
   before.put_ledger("ann", anns)
   expect broken_from(before, "admin", :admin, db => db.holidays.clear())
     == "no change of holidays takes a balance below zero"
+}
+
+// ## A new week
+
+fn broken_with_new_week(user_id: Str, make_edit: fn(edit Ledger)) -> Text? {
+  broken_in_ledger(user_id, :admin, anns => {
+    anns.change_week(Week { wednesday: 5, thursday: 6, friday: 7 }, date("2027-03-10"))
+    make_edit(edit anns)
+  })
+}
+
+test "leave that's ahead follows a new week, and nothing else about a request changes with it" {
+  user_id = each("ann", "admin")
+  outcomes = [
+    broken_with_new_week(user_id, anns => { anns.week.thursday = 8 }),
+    broken_with_new_week(user_id, anns => { anns.week.friday = 0 }),
+    broken_with_new_week(user_id, anns => anns.requests[3].days.clear()),
+    broken_with_new_week(user_id, anns => { anns.requests[1].days[0].hours = 5 }),
+    broken_with_new_week(user_id, anns => set_status(edit anns, 2, :accepted, by_id: user_id)),
+    broken_with_new_week(user_id, anns => set_status(edit anns, 3, :canceled)),
+    broken_with_new_week(user_id, anns => alter(edit anns, 3)),
+    broken_with_new_week(user_id, anns => anns.add(request_for("2027-03-15", :waiting))),
+    broken_with_new_week(user_id, anns => { _ = anns.requests.swap_remove(2) }),
+  ]
+
+  for broken in outcomes { expect broken == "leave that's ahead follows a new week" }
+  expect broken_with_new_week(user_id, _ => {}) is none
 }
 
 // ## The past

@@ -72,7 +72,7 @@ view RearrangeForm(id: Text, saved: Arrangement, supervisors: List<Person>) {
   >
     <h2>"Terms"</h2>
     <p class="muted">
-      "A new rate or ceiling applies from the next 1st, and a new week to later requests."
+      "A new rate or ceiling applies from the next 1st. A new week changes the cost of waiting and accepted leave after today."
     </p>
     <ArrangementFields draft={edit @draft} supervisors={supervisors}/>
     <button class="primary">"Save"</button>
