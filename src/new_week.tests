@@ -1,5 +1,7 @@
 // What a new working week does to leave that's booked. Each figure here was worked out by hand.
 import calls { Edit, Seen }
+import tasks
+import test_tabs { css }
 import server/scenarios { kill, start, wait }
 import ../share/calendar { Week }
 import ../share/hours { hours_text }
@@ -8,9 +10,13 @@ import ../share/plan { date }
 import ../share/wording { span_text }
 import ./account { signed_in }
 import ./allowances { Arrangement }
+import ./decisions
 import ./main { play }
-import ./office { Worker, ann_and_sam, usual }
+import ./notices { mail_after }
+import ./office { Worker, ann_and_sam, hire, usual }
 import ./requests
+import ./team
+import ./workplace
 
 with scenarios
 
@@ -123,5 +129,129 @@ test "part days keep their hours a day, and whole days stay whole" {
     _ = ann.ask("2027-04-12", "2027-04-16")
     ann.set_week(Week { monday: 10, tuesday: 10, wednesday: 10, thursday: 3, friday: 0 })
     expect listed(ann) == ["Apr 5–9, 2027: waiting, 15 h", "Apr 12–16, 2027: waiting, 33 h"]
+  })
+}
+
+// ## Where it meets the other rules
+
+test "the admin is told of a shared day or a shortfall, whichever comes first" {
+  play(() => {
+    (ann, sam) = ann_and_sam()
+    (tuesday, wednesday, thursday, named) = each(
+      ("2027-03-02", "2027-03-03", "2027-03-04", "Mar 3, 2027 would be in two requests"),
+      ("2027-07-13", "2027-07-14", "2027-07-15", "below zero on Mar 15, 2027"),
+    )
+
+    _ = ann.ask(wednesday, wednesday)
+    ann.set_week(Week { wednesday: 0 })
+    _ = ann.ask(tuesday, thursday)
+    sam.accept(ann.ask("2027-03-08", "2027-03-15"))
+    expect ann.set_week(Week {}) fails e and e.message.contains(named)
+  })
+}
+
+test "a new week mails nobody, charges no holiday and leaves a returned request alone" {
+  play(() => {
+    (admin, (ann, sam)) = (signed_in("admin"), ann_and_sam())
+    admin.send(Server.workplace.add_holiday(date("2027-07-15"), "Fair"))
+    ann.set_week(three_days)
+    sam.client.send(Server.decisions.send_back(Seen.of(ann.ask("2027-05-05", "2027-05-10")), "No"))
+    sam.accept(ann.ask("2027-07-14", "2027-07-19"))
+    wait(20s)
+    expect mail_after(() => ann.set_week(Week {})) == []
+    expect listed(ann) == ["May 5–10, 2027: returned, 16 h", "Jul 14–19, 2027: accepted, 24 h"]
+    admin.send(Server.workplace.remove_holiday(date("2027-07-15")))
+    expect listed(ann)[1] == "Jul 14–19, 2027: accepted, 32 h"
+  })
+}
+
+test "leave that's canceled with no working day left isn't charged again by a later week" {
+  play(() => {
+    (ann, sam) = ann_and_sam()
+    sam.accept(ann.ask("2027-03-01", "2027-03-05"))
+    ann.set_week(three_days)
+    wait(48h)
+    cancel(ann, ann.newest())
+    ann.set_week(Week {})
+    expect listed(ann) == ["Mar 1–3, 2027: accepted, 24 h", "Mar 4–5, 2027: canceled, 0 h"]
+  })
+}
+
+test "leave that has cost nothing so far is canceled whole, and mailed as that" {
+  play(() => {
+    (ann, sam) = ann_and_sam()
+    sam.accept(ann.ask("2027-03-02", "2027-03-03"))
+    ann.set_week(Week { tuesday: 0 })
+    wait(24h)
+    expect mail_after(() => cancel(ann, ann.newest()))
+      == ["sam: ann has canceled their leave for Mar 2–3, 2027."]
+    expect listed(ann) == ["Mar 2–3, 2027: canceled, 8 h"]
+  })
+}
+
+test "a request is too late after its first date, even if that's no longer worked" {
+  play(() => {
+    (ann, sam) = ann_and_sam()
+    _ = ann.ask("2027-03-02", "2027-03-04")
+    ann.set_week(Week { tuesday: 0 })
+    wait(48h)
+    expect sam.client.send(Server.team.waiting())[0].effect is :too_late
+    expect sam.accept(ann.newest()) fails e and e.message.starts_with("Its first day has passed")
+    ann.set_week(Week { thursday: 5 })
+    expect listed(ann) == ["Mar 2–4, 2027: waiting, 13 h"]
+  })
+}
+
+test "an admin's own leave follows the week that they give themselves" {
+  play(() => {
+    (ada, bea) = (hire("ada", :admin), hire("bea", :admin))
+    bea.accept(ada.ask("2027-07-16", "2027-07-19"))
+    change = Edit.of(usual(none), Arrangement { ..usual(none), week: Week { saturday: 4 } })
+    _ = ada.client.send(Server.allowances.rearrange(ada.id, change))
+    expect listed(ada) == ["Jul 16–19, 2027: accepted, 20 h"] and ada.newest().decided_by == "bea"
+  })
+}
+
+test "of an acceptance and a week that don't fit together, only one is saved, even at one moment" {
+  play(() => {
+    (admin, (ann, sam)) = (signed_in("admin"), ann_and_sam())
+    ann.set_week(three_days)
+    seen = Seen.of(ann.ask("2027-03-08", "2027-03-16"))
+    change = Edit.of(Arrangement { ..usual(sam.id), week: three_days }, usual(sam.id))
+    replies = simulate(only: [], () => {
+      tasks.map_index(2, i => if i == 0 {
+        sam.client.post_call(Server.decisions.accept(seen))
+      } else {
+        admin.post_call(Server.allowances.rearrange(ann.id, change))
+      })
+    })
+
+    expect replies.count(reply => reply.status() < 300) == 1
+    outcome = if replies[0].status() < 300 { "accepted, 40 h" } else { "waiting, 56 h" }
+    expect listed(ann) == ["Mar 8–16, 2027: {outcome}"]
+  })
+}
+
+test "the page lists a request at 0 h, and tells the admin which day stops a week" with test_tabs {
+  play(() => {
+    (ann, sam) = ann_and_sam()
+    sam.accept(ann.ask("2027-07-14", "2027-07-14"))
+    tab = signed_in("admin").open_tab("/people/{ann.id}")
+    tab.type("Wed", "0")
+    tab.click("Save")
+    _ = ann.ask("2027-07-13", "2027-07-15")
+    hers = ann.client.open_tab("/")
+    expect hers.texts(css(".requests b")) == ["Jul 13–15, 2027", "Jul 14, 2027"]
+    expect hers.texts(css(".requests small"))
+      == ["2 days (16 h)", "0 days (0 h)", "Accepted by sam"]
+
+    tab.type("Wed", "8")
+    tab.click("Save")
+    expect tab.is_visible("With that week, Jul 14, 2027 would be in two requests.")
+    hers.click("Cancel Jul 14, 2027")
+    hers.click("Cancel leave")
+    tab.click("Save")
+    hers.reload()
+    expect hers.texts(css(".requests small")) == ["3 days (24 h)"]
   })
 }

@@ -13,7 +13,7 @@ import ./reset
 with scenarios
 
 // Says who was mailed because of `act`, and how each mail begins.
-fn mail_after(act: fn()) -> List<Text> {
+pub fn mail_after(act: fn()) -> List<Text> {
   since = checkpoint()
   act()
   wait(20s)
