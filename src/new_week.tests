@@ -26,7 +26,7 @@ fn cancel(worker: Worker, request: requests.ShownRequest) {
   worker.client.send(Server.requests.cancel(Seen.of(request)))
 }
 
-fn listed(worker: Worker) -> List<Text> {
+pub fn listed(worker: Worker) -> List<Text> {
   worker.overview().requests.map(it => {
     "{span_text(it.first, it.last)}: {it.status.name}, {hours_text(calendar.total(it.days))}"
   })

@@ -5,6 +5,8 @@ import ../share/plan { date }
 import ./account { signed_in }
 import ./allowances
 import ./main { play }
+import ./new_week { listed }
+import ./notices { mail_after }
 import ./office { ann_and_sam, hire }
 import ./requests
 import ./team
@@ -79,6 +81,47 @@ test "a holiday that someone's leave depends on can't be removed" {
     expect admin.send(Server.workplace.remove_holiday(date("2027-03-10"))) fails e
       and e.message == "ann has leave then, and too few hours to cover that day as well."
     expect admin.send(Server.workplace.coming_holidays()).size == 1
+  })
+}
+
+test "a request that's sent from a holiday begins on its first charged day" {
+  play(() => {
+    (ann, sam) = ann_and_sam()
+    signed_in("admin").send(Server.workplace.add_holiday(date("2027-03-08"), "Fair"))
+    expect mail_after(() => { _ = ann.ask("2027-03-08", "2027-03-12") })
+      == ["sam: ann has asked for Mar 9–12, 2027."]
+    expect listed(ann) == ["Mar 9–12, 2027: waiting, 32 h"]
+    wait(24h * 8)
+    if each(true, false) {
+      expect sam.accept(ann.newest()) succeeds
+    } else {
+      wait(24h)
+      expect sam.accept(ann.newest()) fails e and e.message.starts_with("Its first day has passed")
+    }
+  })
+}
+
+test "two requests can meet at a holiday, and neither gains it if it's removed" {
+  play(() => {
+    (admin, (ann, sam)) = (signed_in("admin"), ann_and_sam())
+    admin.send(Server.workplace.add_holiday(date("2027-03-10"), "Fair"))
+    sam.accept(ann.ask("2027-03-09", "2027-03-10"))
+    sam.accept(ann.ask("2027-03-10", "2027-03-11"))
+    both: List<Text> = ["Mar 9, 2027: accepted, 8 h", "Mar 11, 2027: accepted, 8 h"]
+    expect listed(ann) == both and ann.balance_on("2027-03-31") == 24
+    admin.send(Server.workplace.remove_holiday(date("2027-03-10")))
+    expect listed(ann) == both and ann.balance_on("2027-03-31") == 24
+  })
+}
+
+test "a holiday that's added later doesn't move a request's dates, or block the day after" {
+  play(() => {
+    ann = hire("ann")
+    _ = ann.ask("2027-03-09", "2027-03-10")
+    signed_in("admin").send(Server.workplace.add_holiday(date("2027-03-10"), "Fair"))
+    expect ann.overview().outlook.longest_break(date("2027-03-10")).hours() == 40
+    _ = ann.ask("2027-03-10", "2027-03-11")
+    expect listed(ann) == ["Mar 9–10, 2027: waiting, 8 h", "Mar 11, 2027: waiting, 8 h"]
   })
 }
 
