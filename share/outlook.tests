@@ -34,6 +34,7 @@ test "a request fits just when it costs no more than the most for its first day"
   story: Story,
   start: DaysIn,
   holiday: DaysIn,
+  is_holiday_booked: Bool,
 ) {
   fair = day_in(start + holiday % 7)
   var ahead = Outlook {
@@ -49,14 +50,12 @@ test "a request fits just when it costs no more than the most for its first day"
   }
 
   ahead.booked = ahead.plan.leave.map(day => day.date)
-  for first in [day_in(start), day_in(start).with_day(30)] {
+  if is_holiday_booked { ahead.booked.push(fair) }
+  for first in [fair, day_in(start), day_in(start).with_day(30)] {
     most = ahead.longest_break(first).hours()
     for last in first.through(day_in(start + 60)) {
       cost = calendar.total(ahead.charged_days(Wish { first, last }))
-
-      // A holiday costs nothing, but still can't be in two requests, since it might be removed.
-      shares_holiday = first <= fair <= last and fair.weekday() <= 5 and ahead.booked.has(fair)
-      is_allowed = 0 < cost <= most and last <= date("2028-03-10") and not shares_holiday
+      is_allowed = 0 < cost <= most and last <= date("2028-03-10")
       expect (ahead.judge(Wish { first, last }) is :fits) == is_allowed
     }
   }

@@ -137,8 +137,10 @@ pub fn Office.ask(edit self, person: Int, first: Date, last: Date, at_most: Hour
     fail Refusal.too_far
   }
 
-  days = @cards[person].work_between(first, last, at_most)
+  var days = @cards[person].work_between(first, last, at_most)
   if days.all(day => @holidays.has(day.date)) { fail Refusal.no_work }
+  while @holidays.has(days[0].date) { _ = days.remove(0) }
+  while @holidays.has(days[days.size - 1].date) { _ = days.pop() }
   for slip in @cards[person].slips {
     overlaps = slip.days.any(held => days.any(day => day.date == held.date))
     if overlaps and slip.status is :waiting | :accepted { fail Refusal.clash }

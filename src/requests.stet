@@ -101,6 +101,14 @@ fn new_request(ahead: Outlook, wish: Wish, note: Note) -> Request {
     is_in_year_ahead(result.first, ahead.today) and is_in_year_ahead(result.last, ahead.today)
   }
 
+  // It runs from the first day that the wish would be charged for to the last.
+  spec charged = ahead.charged_days(wish)
+  claim if succeeds {
+    (every day in charged { result.days.has(day) })
+      and (any day in charged { day.date == result.first })
+      and (any day in charged { day.date == result.last })
+  }
+
   match ahead.judge(wish) {
     :bad_dates(problem) => fail calls.invalid(problem)
     :falls_short(short) => fail calls.invalid(shortfall_text(short))
