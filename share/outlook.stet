@@ -3,7 +3,7 @@
 import time { Date }
 import ./balance_spec { never_negative, swallowed, swallowed_between }
 import ./breaks { Break, is_the_most }
-import ./calendar { Holiday, Week }
+import ./calendar { Holiday, Week, first_date, last_date }
 import ./hours { Hours, hours_text }
 import ./months { month_of }
 import ./plan { DayHours, DayOff, Month, Plan }
@@ -24,10 +24,6 @@ pub data Outlook {
 
 pub type Verdict = fits | falls_short(Shortfall) | bad_dates(Text)
 
-pub fn Outlook.working_days(self, wish: Wish) -> List<DayOff> {
-  @week.working_days(wish.first, wish.last, at_most: wish.hours_a_day else 24)
-}
-
 pub fn Outlook.charged_days(self, wish: Wish) -> List<DayOff> {
   claim calendar.are_in_order(result)
   claim every day: DayOff {
@@ -37,7 +33,21 @@ pub fn Outlook.charged_days(self, wish: Wish) -> List<DayOff> {
         and (every holiday in @holidays { holiday.date != day.date }))
   }
 
-  calendar.charged(@working_days(wish), @holidays)
+  days = @week.working_days(wish.first, wish.last, at_most: wish.hours_a_day else 24)
+  calendar.charged(days, @holidays)
+}
+
+// The days that its request would hold, from the first that's charged to the last. That includes
+// the holidays between them, since one may be removed.
+pub fn Outlook.held_days(self, wish: Wish) -> List<DayOff> {
+  charged = @charged_days(wish)
+  if charged.is_empty() { return [] }
+  @week.working_days(first_date(charged), last_date(charged), at_most: wish.hours_a_day else 24)
+}
+
+// The first of those that's already asked for.
+fn Outlook.clash(self, wish: Wish) -> Date? {
+  @held_days(wish).first_where(day => @booked.has(day.date))?.date
 }
 
 pub fn Outlook.earliest(self) -> Date { @plan.allowance.first_open_day(@today) }
@@ -96,8 +106,12 @@ pub fn Outlook.longest_break(self, first: Date) -> Break {
   breaks.longest(@plan, @open_days(first))
 }
 
-// The days that a break from `first` could be charged for. It can't pass a day that's booked.
+fn Outlook.all_from(self, first: Date) -> Wish { Wish { first, last: calendar.horizon(@today) } }
+
+// The days that a break from `first` could be charged for. From the first of those on, it can't
+// pass a working day that's booked.
 fn Outlook.open_days(self, first: Date) -> List<DayOff> {
+  spec charged = @charged_days(Wish { first, last: calendar.horizon(@today) })
   claim calendar.are_in_order(result)
   claim every day: DayOff {
     result.has(day)
@@ -105,13 +119,13 @@ fn Outlook.open_days(self, first: Date) -> List<DayOff> {
         and day.hours == @week.hours_on(day.date)
         and (every holiday in @holidays { holiday.date != day.date })
         and (every date in @booked {
-          not (first <= date <= day.date) or @week.hours_on(date) == 0
+          date > day.date or @week.hours_on(date) == 0 or (every it in charged { date < it.date })
         }))
   }
 
-  days = @charged_days(Wish { first, last: calendar.horizon(@today) })
+  days = @charged_days(@all_from(first))
   prove calendar.are_in_order(days)
-  clash = @booked.filter(date => date >= first and @week.hours_on(date) > 0).min() else return days
+  clash = @clash(@all_from(first)) else return days
   days.filter(day => day.date < clash)
 }
 
@@ -119,7 +133,7 @@ pub fn Outlook.judge(self, wish: Wish) -> Verdict {
   claim (result is :fits)
     == (@earliest() <= wish.first <= wish.last <= calendar.horizon(@today)
       and not @charged_days(wish).is_empty()
-      and (every day in @working_days(wish) { not @booked.has(day.date) })
+      and (every day in @held_days(wish) { not @booked.has(day.date) })
       and never_negative(@plan.plus(@charged_days(wish))))
 
   if @date_problem(wish) is some(problem) { return :bad_dates(problem) }
@@ -136,8 +150,8 @@ fn Outlook.date_problem(self, wish: Wish) -> Text? {
   }
 
   if @charged_days(wish).is_empty() { return "You already have those days off." }
-  clash = try @working_days(wish).first_where(day => @booked.has(day.date))
-  "You've already asked for {date_text(clash.date)}."
+  clash = try @clash(wish)
+  "You've already asked for {date_text(clash)}."
 }
 
 pub fn shortfall_text(short: Shortfall) -> Text {

@@ -113,7 +113,7 @@ fn new_request(ahead: Outlook, wish: Wish, note: Note) -> Request {
     :bad_dates(problem) => fail calls.invalid(problem)
     :falls_short(short) => fail calls.invalid(shortfall_text(short))
     :fits => {
-      days = ahead.working_days(wish)
+      days = ahead.held_days(wish)
       (first, last) = (calendar.first_date(days), calendar.last_date(days))
       Request { first, last, hours_a_day: wish.hours_a_day, days, note, sent: ahead.today }
     }
