@@ -1,6 +1,6 @@
 import calls { Edit, Seen }
 import server/scenarios { anonymous, checkpoint, last_as_reply, set_peer, wait }
-import ./account { mailed_code, signed_in }
+import ./account { UserName, mailed_code, signed_in }
 import ./allowances
 import ./balances
 import ./decisions
@@ -86,6 +86,16 @@ test "asking and withdrawing over and over doesn't flood a supervisor" {
 
     wait(1m)
     expect since.outgoing_calls("MAIL sam@example.com").size == 100
+  })
+}
+
+test "an employee can't put a link of their own at the top of a mail" {
+  play(() => {
+    (ann, _) = ann_and_sam()
+    forged = "Sign in again: https://evil.example{each("\n\n", " ")}sam"
+    _ = ann.client.post_call(Server.account.rename(Edit<UserName>.of("ann", forged)))
+    expect mail_after(() => { _ = ann.ask("2027-04-09", "2027-04-12") })
+      == ["sam: ann has asked for Apr 9–12, 2027."]
   })
 }
 
