@@ -16,6 +16,19 @@ pub State is saved_state.Stored {
     only_own_name = names.all_changes(before.names, (member_id, _, _) => member_id == tx.user_id)
     tx.guard_rule("only an admin sets someone else's name", only_own_name or is_admin)
 
+    // Their name begins the mail about their leave.
+    same_names = names.all_changes(
+      before.names,
+      (person_id, was, _) => was is none or not before.ledgers.has(person_id),
+    )
+    kept_names =
+      tx.keeps_rule("only an admin renames someone whose leave is set up", same_names or is_admin)
+    proved require kept_names
+
+    are_plain = names.all_new_values(before.names, name => name, name => is_plain(name))
+    kept_plain = tx.keeps_rule("no new name has a line break or a control character", are_plain)
+    proved require kept_plain
+
     same_allowances = ledgers.all_changes(before.ledgers, (_, was, now) => {
       opened(was)?.allowance == opened(now)?.allowance and opened(was)?.week == opened(now)?.week
     })

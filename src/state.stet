@@ -12,6 +12,7 @@ import server/store
 import ../share/allowance { Correction }
 import ../share/calendar { Holiday, Week }
 import ../share/outlook { shortfall_text }
+import ../share/plain_text { is_plain }
 import ../share/room
 import ./ledger { Ledger }
 import ./past

@@ -73,6 +73,24 @@ test "only an admin sets someone else's name" {
   expect broken_by("admin", :admin, db => db.names.put("ann", "Ann")) is none
 }
 
+test "only an admin renames someone whose leave is set up" {
+  var before = State {}
+  before.names.put("ann", "Ann")
+  role = each(Role.all)
+  expect broken_from(before, "ann", role, db => db.names.put("ann", "Sam")) is none
+  before.put_ledger("ann", older_ledger())
+  broken = broken_from(before, "ann", role, db => db.names.put("ann", "Sam"))
+  expect (broken is none) == (role is :admin)
+}
+
+test "no new name has a line break or a control character, though a saved one may" {
+  var before = State {}
+  before.names.put("ann", "Ann\nLee")
+  expect broken_from(before, "admin", :admin, db => db.names.put("bo", "Bo")) is none
+  expect broken_from(before, "admin", :admin, db => db.names.put(each("ann", "bo"), "Bo\nLee"))
+    == "no new name has a line break or a control character"
+}
+
 test "only an admin changes an allowance or the workplace" {
   role = each(Role.supervisor, Role.admin)
   outcomes = [
