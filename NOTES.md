@@ -1,9 +1,7 @@
 # Notes
 
 ## Open questions
-The brief doesn't settle these. Each says what the app does today.
-
-- **May people choose any name?** Yes, even a colleague's, or one with a link or line breaks, which then begins their supervisor's mail. Only admins see the addresses that tell two people apart. The alternative is that only admins set names.
+There are none.
 
 ## Rules that always hold
 Who may see and do what:
@@ -11,10 +9,10 @@ Who may see and do what:
 | Who | Sees | Does |
 |-|-|-|
 | A visitor | Nothing | Joins or signs in |
-| A newcomer | Their own name | Waits for an admin to set up their leave |
+| A newcomer | Their own name | Changes their name, and waits for an admin to set up their leave |
 | An employee | Their own balance and requests, and the holidays | Requests, withdraws and cancels their own leave |
 | A supervisor | Also the balances and requests of those who report to them | Accepts or returns those requests |
-| An admin | Everyone's balances, requests and accounts | Decides for anyone else. Sets allowances, supervisors, roles, holidays and the time zone |
+| An admin | Everyone's balances, requests and accounts | Decides for anyone else. Sets names, allowances, supervisors, roles, holidays and the time zone |
 
 1. Nobody's balance is below zero on any date, however far ahead. Whatever would cause that is refused: accepting a request, a lower allowance, a new working week, a correction, or removing a holiday.
 2. Earning never lifts a balance above the ceiling, and the ceiling never takes hours that someone already has.
@@ -35,6 +33,7 @@ Who may see and do what:
 17. A decision or a correction says whose account made it.
 18. After a change of week, leave that's still ahead costs just the hours that the person would have worked between its dates, up to its hours a day.
 19. A new working week changes no balance through today, takes none below zero, and charges no day twice.
+20. Nobody but an admin changes the name of someone whose leave is set up.
 
 ## Other rules that a user would notice
 - Hours are counted to a hundredth.
@@ -52,6 +51,7 @@ Who may see and do what:
 - Two requests that are waiting or accepted can't share a working day, not even as two half days. So the most for a date that's half booked is 0 h.
 - A person can send 100 requests a day, including any that they withdraw.
 - There's no late acceptance. If someone stayed away on a request that wasn't decided in time, an admin corrects the balance.
+- An admin can change anyone's name under People, including their own. Two people may share a name.
 - A decision or a correction shows the name that its account has today. One that was saved without its account shows the name from then.
 - Returning a request needs a reason. A withdrawn request is deleted, and returned and canceled ones stay on record.
 - Canceling leave that has begun gives back the days after today. What stays ends on the last day taken, so no later week adds to it.

@@ -53,6 +53,10 @@ pub fn ledger_to_decide(db: State, user: User, person_id: Str) -> Ledger {
   ledger_of(db, user, person_id)
 }
 
+pub fn may_rename_self(db: State, user: User) -> Bool {
+  user.role >= Role.admin.rank() or not db.ledgers.has(user.id)
+}
+
 pub fn check_supervises(user: User) {
   if user.role < Role.supervisor.rank() { fail calls.forbidden("That's only for supervisors.") }
 }

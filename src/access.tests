@@ -3,7 +3,7 @@ import server/access_test { Customer }
 import server/scenarios { anonymous }
 import server/two_worlds
 import ../share/plan { date }
-import ./account { joined, signed_in }
+import ./account { UserName, joined, signed_in }
 import ./allowances
 import ./decisions
 import ./main { play }
@@ -37,6 +37,7 @@ test "only admins can tell what a member's email address is" with scenarios {
     )
 
     bo.send(asking("2027-05-03", "2027-05-03", "ann@example.com"))
+    expect bo.send(Server.account.rename(Edit<UserName>.of("bo", "ann@example.com"))) fails _
     expect bo.send(Server.workplace.set_zone(Edit<Text?>.of("UTC", "Asia/Tokyo"))) fails _
   })
 }
@@ -76,7 +77,7 @@ fn set_up_users(name: Str) -> Customer {
   (signed_out, admin) = (joined("old-{name}"), signed_in("admin"))
   expect signed_out.post("/_calls/sign_out", "").status() == 204
   (boss, leaver) = (hire("boss-{name}", :supervisor), hire("left-{name}", :admin))
-  worker = hire(name, boss: boss.id)
+  (worker, newcomer) = (hire(name, boss: boss.id), joined("came-{name}"))
   note: Text = "A trip for {name}"
   boss.accept(worker.ask("2027-04-05", "2027-04-05", note))
   worker.client.send(Server.requests.cancel(Seen.of(worker.newest())))
@@ -92,8 +93,9 @@ fn set_up_users(name: Str) -> Customer {
     Server.allowances.rearrange(worker.id, Edit.of(usual(boss.id), usual(boss.id, 90)))
   )
   _ = hire("new-{name}")
+  _ = newcomer.send(Server.account.rename(Edit<UserName>.of("came-{name}", "Came {name}")))
   Customer {
-    people: [boss.client, worker.client],
+    people: [boss.client, worker.client, newcomer],
     staff: [copy admin],
     staff_only: only_for_admins,
     refused: [(signed_out, "/_calls/account/me")],

@@ -2,6 +2,7 @@
 import calls { Edit }
 import server/backend { Password, Session, User }
 import ../share/joining { anyone_may_join }
+import ./access
 import ./account_mail
 import ./roles { Role }
 import ./state { database, State }
@@ -10,24 +11,31 @@ pub type UserName = state.UserName
 
 pub fn name_of(db: State, user_id: Str) -> Text { db.names.get(user_id) else "" }
 
-pub data Me { name: UserName, is_supervisor: Bool, is_admin: Bool }
+pub data Me { name: UserName, is_supervisor: Bool, is_admin: Bool, may_rename: Bool }
 
 export query me(user: User, db: State) -> Me {
   Me {
-    name: own_name(db, user),
+    name: db.names.get(user.id) else panic("an account is saved with its name"),
     is_supervisor: user.role >= Role.supervisor.rank(),
     is_admin: user.role >= Role.admin.rank(),
+    may_rename: access.may_rename_self(db, user),
   }
 }
 
 export mutation rename(user: User, edit db: State, change: Edit<UserName>) -> UserName {
-  name = change.over(own_name(db, user))
-  db.names.put(user.id, name)
-  name
+  if not access.may_rename_self(db, user) {
+    fail calls.forbidden("Your leave is set up, so only an admin can change your name.")
+  }
+
+  change_name(edit db, user.id, change)
 }
 
-fn own_name(db: State, user: User) -> UserName {
-  db.names.get(user.id) else panic("an account is saved with its name")
+pub fn change_name(edit db: State, person_id: Str, change: Edit<UserName>) -> UserName {
+  saved =
+    db.names.get(person_id) else fail calls.not_found("That person's account has been deleted.")
+  name = change.over(saved)
+  db.names.put(person_id, name)
+  name
 }
 
 // The page calls this twice: the first call mails a code, and the second brings it. Without that, a

@@ -1,8 +1,9 @@
-// What admins do to other people's accounts, including each other's. Nobody can change their own,
-// so an admin is always left.
+// What admins do to other people's accounts, including each other's. Nobody can demote or disable
+// their own, so an admin is always left.
 //
 // Nothing here sets a password or an address, since whoever can do that can sign in as anyone, and
 // read what's private to them. People choose their own passwords, by a link that's mailed to them.
+import calls { Edit }
 import fields
 import server/backend { After, Staff, Tx, User }
 import server/members
@@ -89,6 +90,10 @@ export mutation withdraw(staff: Staff, edit db: State, edit tx: Tx, id: Text) {
   db.ledgers.remove(id)
   db.supervisors.remove(id)
   release_team(edit db, id)
+}
+
+export mutation rename(_: Staff, edit db: State, id: Text, change: Edit<UserName>) -> UserName {
+  account.change_name(edit db, id, change)
 }
 
 export mutation set_role(staff: Staff, edit db: State, edit tx: Tx, id: Text, role: Role) {

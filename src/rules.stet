@@ -81,7 +81,7 @@ pub State is saved_state.Stored {
       tx.keeps_rule("nobody requests or cancels leave for someone else", in_own_name)
     proved require kept_in_own_name
 
-    // A name wouldn't do, since anyone can change theirs.
+    // A name wouldn't do, since an admin can change theirs.
     is_signed = ledgers.all_changes(before.ledgers, (_, was, now) => {
       signs_decisions(requests_in(was), requests_in(now), tx.user_id)
         and past.signs_corrections(corrections_in(was), corrections_in(now), tx.user_id)

@@ -9,15 +9,22 @@ view AccountScreen() at "/account" in Shell {
 
   <title>"Your account"</title>
   <h1>"Your account"</h1>
-  <form
-    class="card sign-in"
-    edits={edit @draft}
-    key={1}
-    on.submit={await Server.account.rename(form)}
-  >
-    <Field label="Your name" value={edit @draft} required autocomplete="name"/>
-    <button>"Change name"</button>
-  </form>
+  if @me.may_rename {
+    <form
+      class="card sign-in"
+      edits={edit @draft}
+      key={1}
+      on.submit={await Server.account.rename(form)}
+    >
+      <Field label="Your name" value={edit @draft} required autocomplete="name"/>
+      <button>"Change name"</button>
+    </form>
+  } else {
+    <div class="card stack sign-in">
+      <b>{@me.name}</b>
+      <p class="muted">"Your leave is set up, so only an admin can change your name."</p>
+    </div>
+  }
   <PasswordForm/>
 }
 

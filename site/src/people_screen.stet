@@ -1,11 +1,13 @@
 // The admins' list of accounts. For anyone else the query is refused, and they get the error page.
 import avatar { Avatar }
+import editing { Draft }
 import icons { Icon }
 import router
 import extra/data_table
 import widgets/dialog
 import widgets/menus
 import widgets/toasts
+import ../../src/account
 import ../../src/people { Person }
 import ../../src/roles { Role }
 import ./layout { Field, Shell }
@@ -21,6 +23,7 @@ view PeopleScreen() at "/people" in Shell {
   ]
   live table = data_table.table(@everyone, person => person.id, @columns, default_sort: "name")
   var is_inviting = false
+  var renaming_id: Text? = none
 
   <title>"People"</title>
   <header>
@@ -28,12 +31,19 @@ view PeopleScreen() at "/people" in Shell {
     <div class="search"><data_table.Search table={@table}/></div>
     <button class="primary" on.click={@is_inviting = true}>"Invite someone"</button>
   </header>
-  <data_table.Table table={@table} label="People" cell={PersonCell}/>
+  <data_table.Table table={@table} label="People">
+    view cell(person, field) {
+      <PersonCell person={person} field={field} on.rename={@renaming_id = person.id}/>
+    }
+  </data_table.Table>
   if @everyone.size > 10 { <data_table.Footer table={@table}/> }
   if @is_inviting { <InviteDialog on.close={@is_inviting = false}/> }
+  if @everyone.first_where(it => it.id == @renaming_id) is some(person) {
+    <RenameDialog person={person} key={person.id} on.close={@renaming_id = none}/>
+  }
 }
 
-view PersonCell(person: Person, field: Text) {
+view PersonCell(person: Person, field: Text, on.rename) {
   match field {
     "name" => <div class="person">
       <Avatar name={person.name}/>
@@ -46,7 +56,11 @@ view PersonCell(person: Person, field: Text) {
     </span>
     "supervisor" => "{person.supervisor else "–"}"
     "is_set_up" => <AllowanceLink person={person}/>
-    else => if person.may_change { <AccountMenu person={person}/> }
+    else => <menus.Menu class="ghost icon" aria-label="Change {person.email}">
+      view label() { <Icon name={icons.ellipsis}/> }
+      <menus.MenuItem on.click={on.rename()}>"Rename…"</menus.MenuItem>
+      if person.may_change { <AccessItems person={person}/> }
+    </menus.Menu>
   }
 }
 
@@ -60,23 +74,42 @@ view AllowanceLink(person: Person) {
   }
 }
 
-view AccountMenu(person: Person) {
-  <menus.Menu class="ghost icon" aria-label="Change {person.email}">
-    view label() { <Icon name={icons.ellipsis}/> }
-    for role in Role.all.filter(it => it != person.role) key role {
-      <menus.MenuItem on.click={await Server.people.set_role(person.id, role)}>
-        "Make {role.name}"
-      </menus.MenuItem>
-    }
-    <menus.MenuItem on.click={await Server.people.set_disabled(person.id, not person.is_disabled)}>
-      if person.is_disabled { "Enable" } else { "Disable" }
+view AccessItems(person: Person) {
+  for role in Role.all.filter(it => it != person.role) key role {
+    <menus.MenuItem on.click={await Server.people.set_role(person.id, role)}>
+      "Make {role.name}"
     </menus.MenuItem>
-    if person.is_invited {
-      <menus.MenuItem on.click={await Server.people.withdraw(person.id)}>
-        "Withdraw invitation"
-      </menus.MenuItem>
-    }
-  </menus.Menu>
+  }
+  <menus.MenuItem on.click={await Server.people.set_disabled(person.id, not person.is_disabled)}>
+    if person.is_disabled { "Enable" } else { "Disable" }
+  </menus.MenuItem>
+  if person.is_invited {
+    <menus.MenuItem on.click={await Server.people.withdraw(person.id)}>
+      "Withdraw invitation"
+    </menus.MenuItem>
+  }
+}
+
+view RenameDialog(person: Person, on.close) {
+  var draft = Draft<account.UserName>.of(person.name)
+
+  <dialog.Dialog aria-label="Rename" on.close={on.close()}>
+    <form
+      edits={edit @draft}
+      key={person.id}
+      on.submit={
+        await Server.people.rename(person.id, form)
+        await on.close()
+      }
+    >
+      <hgroup><h2>"Change a name"</h2><p>{person.email}</p></hgroup>
+      <Field label="Their name" value={edit @draft} required autocomplete="off"/>
+      <footer>
+        <button type="button" on.click={on.close()}>"Cancel"</button>
+        <button class="primary">"Change name"</button>
+      </footer>
+    </form>
+  </dialog.Dialog>
 }
 
 view InviteDialog(on.close) {

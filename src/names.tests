@@ -1,0 +1,59 @@
+// Who may change a name, and to what.
+import calls { Edit }
+import test_tabs { css }
+import server/scenarios
+import ./account { UserName, joined, signed_in }
+import ./main { play }
+import ./notices { mail_after }
+import ./office { ann_and_sam, hire }
+import ./people
+
+with scenarios
+
+fn renaming(was: UserName, now: UserName) -> Edit<UserName> { Edit.of(was, now) }
+
+test "once their leave is set up, only an admin renames someone, and mail has the new name" {
+  play(() => {
+    (admin, (ann, sam), change) = (signed_in("admin"), ann_and_sam(), renaming("ann", "Ann Lee"))
+    expect ann.client.send(Server.account.rename(change)) fails e and e.kind is :forbidden
+    for other in [ann.client, sam.client] {
+      expect other.send(Server.people.rename(ann.id, change)) fails e and e.kind is :forbidden
+    }
+
+    expect admin.send(Server.people.rename(ann.id, change)) == "Ann Lee"
+    expect mail_after(() => { _ = ann.ask("2027-04-09", "2027-04-12") })
+      == ["sam: Ann Lee has asked for Apr 9–12, 2027."]
+    expect admin.send(Server.people.rename(ann.id, renaming("ann", "Anne"))) fails e
+      and e.code == "changed_elsewhere"
+    expect admin.send(Server.people.rename("nobody", change)) fails e and e.kind is :not_found
+  })
+}
+
+test "a newcomer and an admin can rename themselves, even to a colleague's name" {
+  play(() => {
+    (bo, ada) = (joined("bo"), hire("ada", :admin))
+    expect bo.send(Server.account.rename(renaming("bo", "ada"))) == "ada"
+    expect ada.client.send(Server.account.rename(renaming("ada", "Admin"))) == "Admin"
+  })
+}
+
+test "the account's page says who changes a name, and an admin changes anyone's under People"
+    with test_tabs {
+  play(() => {
+    (ann, ada) = (hire("ann"), hire("ada", :admin))
+    tab = ada.client.open_tab("/people")
+    for (address, name) in [("ann", "Ann Lee"), ("ada", "Ada Okafor")] {
+      tab.click("Change {address}@example.com")
+      expect tab.is_visible("Disable") == (address == "ann")
+      tab.click("Rename…")
+      expect tab.value("Their name") == address
+      tab.type("Their name", name)
+      tab.click("Change name")
+    }
+
+    expect tab.texts(css(".who b")) == ["Ada Okafor", "Admin", "Ann Lee"]
+    hers = ann.client.open_tab("/account")
+    expect hers.is_visible("Your leave is set up, so only an admin can change your name.")
+    expect hers.texts(css(".card b")) == ["Ann Lee"] and not hers.is_visible("Change name")
+  })
+}
