@@ -2,12 +2,17 @@
 import calls { Edit }
 import server/backend { Password, Session, User }
 import ../share/joining { anyone_may_join }
+import ../share/plain_text { is_plain }
 import ./access
 import ./account_mail
 import ./roles { Role }
 import ./state { database, State }
 
 pub type UserName = state.UserName
+
+// A name as it's entered. One that an earlier release saved may not be plain.
+pub type NewName = UserName
+  where is_plain(it), "A name can't have a line break or another control character."
 
 pub fn name_of(db: State, user_id: Str) -> Text { db.names.get(user_id) else "" }
 
@@ -30,10 +35,12 @@ export mutation rename(user: User, edit db: State, change: Edit<UserName>) -> Us
   change_name(edit db, user.id, change)
 }
 
+// The Edit has the saved name in it too, so it can't be of a NewName.
 pub fn change_name(edit db: State, person_id: Str, change: Edit<UserName>) -> UserName {
   saved =
     db.names.get(person_id) else fail calls.not_found("That person's account has been deleted.")
-  name = change.over(saved)
+  name = NewName.of(change.over(saved))
+    else fail calls.invalid("A name can't have a line break or another control character.")
   db.names.put(person_id, name)
   name
 }
@@ -44,7 +51,7 @@ pub fn change_name(edit db: State, person_id: Str, change: Edit<UserName>) -> Us
 // save rows.
 export mutation join(
   edit session: Session,
-  name: UserName,
+  name: NewName,
   email: Text,
   password: Password,
   code: Text?,

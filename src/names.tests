@@ -1,7 +1,7 @@
 // Who may change a name, and to what.
 import calls { Edit }
 import test_tabs { css }
-import server/scenarios
+import server/scenarios { anonymous }
 import ./account { UserName, joined, signed_in }
 import ./main { play }
 import ./notices { mail_after }
@@ -55,5 +55,47 @@ test "the account's page says who changes a name, and an admin changes anyone's 
     hers = ann.client.open_tab("/account")
     expect hers.is_visible("Your leave is set up, so only an admin can change your name.")
     expect hers.texts(css(".card b")) == ["Ann Lee"] and not hers.is_visible("Change name")
+  })
+}
+
+// These are sent as JSON, since a call's types wouldn't hold such a name.
+test "a name with a line break or a control character is refused wherever it's entered" {
+  play(() => {
+    (admin, ann, bo) = (signed_in("admin"), hire("ann"), joined("bo"))
+    for code in ["000a", "000d", "0009", "0000", "007f", "0085", "2028", "2029", "202e", "0020"] {
+      name: Text = "\"Cy\\u{code}Lee\""
+      newcomer: Text = "\"name\":{name},\"email\":\"cy@example.com\""
+      replies = [
+        anonymous()
+          .post("/_calls/account/join", "\{{newcomer},\"password\":\"a-password\",\"code\":null\}"),
+        admin.post("/_calls/people/invite", "\{{newcomer},\"role\":\"employee\"\}"),
+        bo.post("/_calls/account/rename", "\{\"change\":\{\"was\":\"bo\",\"now\":{name}\}\}"),
+        admin.post(
+          "/_calls/people/rename",
+          "\{\"id\":\"{ann.id}\",\"change\":\{\"was\":\"ann\",\"now\":{name}\}\}",
+        ),
+      ]
+
+      for reply in replies {
+        expect reply.status() == if code == "0020" { 200 } else { 400 }
+      }
+    }
+  })
+}
+
+test "the form says what's wrong with such a name, and takes one in any script" with test_tabs {
+  play(() => {
+    tab = signed_in("admin").open_tab("/people")
+    tab.click("Invite someone")
+    tab.type("Their name", "Cy\u{2028}Lee")
+    tab.type("Their email", "cy@example.com")
+    tab.click("Invite")
+    expect tab.is_visible("A name can't have a line break or another control character.")
+
+    // Persian is spelled with this invisible non-joiner.
+    name = "Zoë 李 علی\u{200c}رضا"
+    tab.type("Their name", name)
+    tab.click("Invite")
+    expect tab.is_visible("{name}'s allowance")
   })
 }

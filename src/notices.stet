@@ -6,6 +6,7 @@ import smtp
 import server/backend { Tx }
 import server/jobs
 import server/mail
+import ../share/plain_text { made_plain }
 import ../share/wording { span_text }
 import ./access
 import ./account { name_of }
@@ -18,6 +19,9 @@ import ./state { database, State }
 data Notice { reader_id: Text, person_id: Text = "", subject: Text, text: Text }
 
 Notice is Json { is_saved = true }
+
+// An earlier release may have saved a name with a line break, or queued a notice with one.
+fn Notice.body(self, site_url: Href) -> Text { "{made_plain(@text)}\n\n{site_url}\n" }
 
 data Notices {}
 
@@ -85,7 +89,7 @@ fn send(mailer: Mailer, site_url: Href, job: jobs.Job<Notice>) {
     sender: smtp.Mailbox { name: "Leave Not Yet Earned", address: mailer.sender },
     to: [smtp.Mailbox { name: "", address }],
     subject: job.value.subject,
-    text: "{job.value.text}\n\n{site_url}\n",
+    text: job.value.body(site_url),
   }
 
   jobs.require_sent(mail.try_send_smtp(mailer.relay, job.idempotency_key, message))

@@ -99,6 +99,12 @@ test "an employee can't put a link of their own at the top of a mail" {
   })
 }
 
+test "a line break that an earlier release saved in a name is mailed as a space" {
+  notice = Notice { reader_id: "sam", subject: "", text: "Ann\nLee has asked for Apr 9, 2027." }
+  expect notice.body("https://app.example")
+    == "Ann Lee has asked for Apr 9, 2027.\n\nhttps://app.example\n"
+}
+
 test "no mail has a note, a reason or a balance" {
   play(() => {
     (ann, sam) = ann_and_sam()

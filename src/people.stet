@@ -9,7 +9,7 @@ import server/backend { After, Staff, Tx, User }
 import server/members
 import server/password_reset
 import ./access
-import ./account { UserName }
+import ./account { NewName, UserName }
 import ./account_mail
 import ./roles { Role }
 import ./state { database, State }
@@ -60,7 +60,7 @@ export query list(staff: Staff) -> List<Person> {
 // and Invitation's `save` is the transaction, which gives the new account's id.
 export mutation invite(
   _: Staff,
-  name: UserName,
+  name: NewName,
   email: Text,
   role: Role,
 ) -> After<Invitation, Text> {
@@ -68,7 +68,7 @@ export mutation invite(
   After(Invitation { name, email, role })
 }
 
-data Invitation { name: UserName, email: Text, role: Role }
+data Invitation { name: NewName, email: Text, role: Role }
 
 Invitation is backend.Change {
   fn save(self, staff: Staff, edit db: State, edit tx: Tx) -> Text {
