@@ -2,11 +2,14 @@
 import test_tabs { css, open_tab }
 import server/scenarios { wait }
 import ../share/allowance { Terms }
+import ../share/outlook { Wish }
+import ../share/plan { date }
 import ./account { join_by_form, signed_in }
 import ./allowances { Arrangement }
 import ./main { play }
-import ./office { Worker, hire, usual }
+import ./office { Worker, ann_and_sam, hire, usual }
 import ./people { invited }
+import ./requests
 
 with scenarios, test_tabs
 
@@ -107,6 +110,33 @@ test "a chosen date shows the most that could be taken, and why" {
 
     tab.type("On this date", each("2027-02-28", "2028-03-02", ""))
     expect tab.is_visible("Choose a date from Mar 1, 2027 to Mar 1, 2028.")
+  })
+}
+
+test "the most for a date names the day that's asked for, or the last that can be planned" {
+  play(() => {
+    (ann, sam) = ann_and_sam()
+    half_day = Wish { first: date("2027-03-09"), last: date("2027-03-09"), hours_a_day: 4 }
+    ann.client.send(Server.requests.send(half_day, ""))
+    sam.accept(ann.newest())
+    tab = ann.client.open_tab("/")
+    for (day, most, why) in [
+      ("2027-03-09", "0 h", "Tue, Mar 9 is already asked for."),
+      (
+        "2027-03-08",
+        "8 h",
+        "That covers 1 working day, through Mon, Mar 8. Tue, Mar 9 is already asked for.",
+      ),
+      (
+        "2028-02-29",
+        "16 h",
+        "That covers 2 working days, through Wed, Mar 1. Leave can be planned through Mar 1, 2028.",
+      ),
+    ] {
+      tab.type("On this date", day)
+      lines = tab.texts(css(".readout output > *"))
+      expect lines[0] == "Up to {most} could be taken in one break" and lines[1] == why
+    }
   })
 }
 
