@@ -4,12 +4,14 @@ import server/scenarios { wait }
 import ../share/allowance { Terms }
 import ../share/outlook { Wish }
 import ../share/plan { date }
+import ../share/wording { date_text, day_text }
 import ./account { join_by_form, signed_in }
 import ./allowances { Arrangement }
 import ./main { play }
 import ./office { Worker, ann_and_sam, hire, usual }
 import ./people { invited }
 import ./requests
+import ./workplace
 
 with scenarios, test_tabs
 
@@ -136,6 +138,30 @@ test "the most for a date names the day that's asked for, or the last that can b
       tab.type("On this date", day)
       lines = tab.texts(css(".readout output > *"))
       expect lines[0] == "Up to {most} could be taken in one break" and lines[1] == why
+    }
+  })
+}
+
+test "with hours to spare, what's said to stop a break is what stops a longer request" {
+  play(() => {
+    (admin, sam) = (signed_in("admin"), hire("sam", :supervisor))
+    ann = hire("ann", boss: sam.id, opening: 5_000)
+    sam.accept(ann.ask("2027-03-04", "2027-03-08"))
+    _ = (ann.ask("2027-03-11", "2027-03-11"), ann.ask("2027-03-16", "2027-03-17"))
+    for day in ["2027-03-02", "2027-03-11", "2027-03-17"] {
+      admin.send(Server.workplace.add_holiday(date(day), "Fair"))
+    }
+
+    (tab, ahead) = (ann.client.open_tab("/"), ann.overview().outlook)
+    for first in date("2027-03-01").through(date("2027-03-21")) {
+      tab.type("On this date", "{first}")
+      why = copy tab.texts(css(".readout output > *"))[1]
+      if ahead.judge(Wish { first, last: date("2028-03-01") }) is :bad_dates(problem) {
+        named = first.through(date("2027-03-31")).filter(day => problem.contains(date_text(day)))
+        expect why.ends_with(", {day_text(named[0])} is already asked for.")
+      } else {
+        expect why.ends_with("Leave can be planned through Mar 1, 2028.")
+      }
     }
   })
 }
