@@ -106,7 +106,10 @@ pub fn Outlook.longest_break(self, first: Date) -> Break {
   breaks.longest(@plan, @open_days(first))
 }
 
-fn Outlook.all_from(self, first: Date) -> Wish { Wish { first, last: calendar.horizon(@today) } }
+// The day that stops a break from `first`, by being asked for already.
+pub fn Outlook.next_booked(self, first: Date) -> Date? {
+  @clash(Wish { first, last: calendar.horizon(@today) })
+}
 
 // The days that a break from `first` could be charged for. From the first of those on, it can't
 // pass a working day that's booked.
@@ -123,9 +126,9 @@ fn Outlook.open_days(self, first: Date) -> List<DayOff> {
         }))
   }
 
-  days = @charged_days(@all_from(first))
+  days = @charged_days(Wish { first, last: calendar.horizon(@today) })
   prove calendar.are_in_order(days)
-  clash = @clash(@all_from(first)) else return days
+  clash = @next_booked(first) else return days
   days.filter(day => day.date < clash)
 }
 

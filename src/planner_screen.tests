@@ -106,7 +106,7 @@ test "a chosen date shows the most that could be taken, and why" {
     tab.type("On this date", "2027-07-12")
     expect tab.texts(css(".readout output > *")) == [
       "Up to 0 h could be taken in one break",
-      "The next working day is already asked for, or over a year away.",
+      "Mon, Jul 12 is already asked for.",
       "The balance is 72 h, but later leave needs 64 h of it.",
     ]
 

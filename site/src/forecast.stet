@@ -63,7 +63,7 @@ view Most(outlook: Outlook, day: Date) {
   live held = @balance - room.most_on(outlook.plan, day)
 
   <strong>"Up to {hours_text(@longest.hours())} could be taken in one break"</strong>
-  <span>{break_text(@longest)}</span>
+  <span>{break_text(outlook, day, @longest)}</span>
   <span>
     if @held > 0 {
       "The balance is {hours_text(@balance)}, but later leave needs {hours_text(@held)} of it."
@@ -75,12 +75,15 @@ view Most(outlook: Outlook, day: Date) {
 }
 
 // Says how far a break goes, and what ends it.
-fn break_text(longest: Break) -> Text {
+fn break_text(outlook: Outlook, first: Date, longest: Break) -> Text {
   ending: Text = match longest.runs_out {
     some(date) if longest.part > 0 =>
       "There's room for just {hours_text(longest.part)} on {named_day(date)}."
     some(date) => "There's no room on {named_day(date)}."
-    none => "The next working day is already asked for, or over a year away."
+    none => match outlook.next_booked(first) {
+      some(date) => "{named_day(date)} is already asked for."
+      none => "Leave can be planned through {date_text(calendar.horizon(outlook.today))}."
+    }
   }
 
   end = longest.days.last() else return ending
