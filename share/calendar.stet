@@ -63,12 +63,14 @@ pub fn total(days: [DayOff]) -> Hours { days.sum(day => day.hours) }
 
 pub fn first_date(days: [DayOff]) -> Date {
   require not days.is_empty()
+  claim (any day in days { day.date == result }) and (every day in days { result <= day.date })
 
   days.map(day => day.date).min() else panic("there's a day")
 }
 
 pub fn last_date(days: [DayOff]) -> Date {
   require not days.is_empty()
+  claim (any day in days { day.date == result }) and (every day in days { day.date <= result })
 
   days.map(day => day.date).max() else panic("there's a day")
 }

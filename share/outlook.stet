@@ -40,6 +40,13 @@ pub fn Outlook.charged_days(self, wish: Wish) -> List<DayOff> {
 // The days that its request would hold, from the first that's charged to the last. That includes
 // the holidays between them, since one may be removed.
 pub fn Outlook.held_days(self, wish: Wish) -> List<DayOff> {
+  claim calendar.are_in_order(result)
+  claim every day: DayOff {
+    result.has(day)
+      == (is_within(day.date, @charged_days(wish))
+        and day.hours == min(@week.hours_on(day.date), wish.hours_a_day else 24))
+  }
+
   charged = @charged_days(wish)
   if charged.is_empty() { return [] }
   @week.working_days(first_date(charged), last_date(charged), at_most: wish.hours_a_day else 24)
@@ -47,7 +54,19 @@ pub fn Outlook.held_days(self, wish: Wish) -> List<DayOff> {
 
 // The first of those that's already asked for.
 fn Outlook.clash(self, wish: Wish) -> Date? {
+  claim if result is some(date) {
+    @booked.has(date) and (any day in @held_days(wish) { day.date == date })
+  }
+
+  claim every day in @held_days(wish) {
+    if @booked.has(day.date) { result is some(date) and date <= day.date }
+  }
+
   @held_days(wish).first_where(day => @booked.has(day.date))?.date
+}
+
+spec fn is_within(date: Date, days: [DayOff]) -> Bool {
+  (any day in days { day.date <= date }) and (any day in days { date <= day.date })
 }
 
 pub fn Outlook.earliest(self) -> Date { @plan.allowance.first_open_day(@today) }
@@ -108,7 +127,25 @@ pub fn Outlook.longest_break(self, first: Date) -> Break {
 
 // The day that stops a break from `first`, by being asked for already.
 pub fn Outlook.next_booked(self, first: Date) -> Date? {
-  @clash(Wish { first, last: calendar.horizon(@today) })
+  spec charged = @charged_days(Wish { first, last: calendar.horizon(@today) })
+  claim if result is some(date) {
+    @booked.has(date) and @week.hours_on(date) > 0 and is_within(date, charged)
+  }
+
+  claim every date in @booked {
+    if @week.hours_on(date) > 0 and is_within(date, charged) {
+      result is some(found) and found <= date
+    }
+  }
+
+  wish = Wish { first, last: calendar.horizon(@today) }
+  prove every date in @booked {
+    if @week.hours_on(date) > 0 and is_within(date, charged) {
+      @held_days(wish).has(DayOff { date, hours: @week.hours_on(date) })
+    }
+  }
+
+  @clash(wish)
 }
 
 // The days that a break from `first` could be charged for. From the first of those on, it can't
@@ -122,7 +159,7 @@ fn Outlook.open_days(self, first: Date) -> List<DayOff> {
         and day.hours == @week.hours_on(day.date)
         and (every holiday in @holidays { holiday.date != day.date })
         and (every date in @booked {
-          date > day.date or @week.hours_on(date) == 0 or (every it in charged { date < it.date })
+          date > day.date or @week.hours_on(date) == 0 or not is_within(date, charged)
         }))
   }
 

@@ -1,5 +1,6 @@
 // What admins do to someone's allowance.
 import calls { Edit }
+import time { Date }
 import server/backend { Staff, Tx, User }
 import ../share/allowance { Allowance, Correction, CorrectionHours, Opening, Reason, Terms }
 import ../share/calendar { Holiday, Week }
@@ -9,6 +10,8 @@ import ../share/wording { date_text }
 import ./access
 import ./account { name_of }
 import ./ledger { Ledger }
+import ./past
+import ./request_changes { decides_nothing, heeds_the_date, only_decides, only_follows }
 import ./roles { Role }
 import ./state { State }
 
@@ -45,6 +48,10 @@ export mutation rearrange(
   person_id: Text,
   change: Edit<Arrangement>,
 ) -> Arrangement {
+  claim if succeeds {
+    only_rearranges(old db, db, User.of_staff(staff), person_id, db.today(old tx.now))
+  }
+
   var theirs = access.ledger_of(db, User.of_staff(staff), person_id)
   arrangement = change.over(arrangement_in(db, person_id, theirs))
   theirs.change_week(arrangement.week, db.today(tx.now))
@@ -53,6 +60,30 @@ export mutation rearrange(
   db.put_ledger(person_id, theirs)
   set_supervisor(edit db, tx, person_id, arrangement.supervisor_id)
   arrangement
+}
+
+// `rearrange` is too long for the proofs in rules.stet to look inside, so it claims this.
+spec fn only_rearranges(
+  before: State,
+  after: State,
+  admin: User,
+  person_id: Str,
+  today: Date,
+) -> Bool {
+  identical(after, State { ..before, ledgers: after.ledgers, supervisors: after.supervisors })
+    and after.ledgers.differs_only_at(before.ledgers, person_id)
+    and access.find_ledger(before, admin, person_id) is some(was)
+    and access.find_ledger(State { ..before, ledgers: after.ledgers }, admin, person_id)
+      is some(now)
+    and identical(now.allowance, Allowance { ..was.allowance, changes: now.allowance.changes })
+    and past.keeps_terms(was.allowance, now.allowance, today)
+    and (if now.week == was.week {
+      identical(now.requests, was.requests)
+    } else {
+      only_follows(was.requests, now.requests, now.week, today)
+    })
+    and heeds_the_date(was.requests, now.requests, today)
+    and now.plan(after.holidays).is_covered()
 }
 
 // If the balance would run out before that day, the admin is told of that instead.
@@ -83,6 +114,10 @@ export mutation correct(
     maker_id: tx.user_id,
   })
 
+  // These steps only shorten the search for the proofs in rules.stet.
+  prove decides_nothing(theirs.requests, theirs.requests)
+  prove only_decides(theirs.requests, theirs.requests)
+  prove heeds_the_date(theirs.requests, theirs.requests, db.today(tx.now))
   db.put_ledger(person_id, theirs)
 }
 

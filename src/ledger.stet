@@ -7,9 +7,10 @@ import ../share/calendar { Holiday, Week, first_date, last_date }
 import ../share/outlook { Outlook }
 import ../share/plan { DayHours, DayOff, Plan }
 import ./ledger_proofs
-import ./ledger_spec { cost, gives_back, is_plan_of, owed }
+import ./ledger_spec { charges_the_same, cost, gives_back, is_plan_of, owed, still_to_take }
 import ./request_changes {
-  costs_the_hours_worked, decides_nothing, differs_only_after, heeds_the_date, only_follows,
+  costs_the_hours_worked, decides_nothing, differs_only_after, follows, heeds_the_date,
+  only_follows,
 }
 
 pub type Note = Text where it.char_count() <= 300, "Keep the note to 300 characters."
@@ -29,6 +30,31 @@ pub data Request {
   decider_id: Text? = none,  // Older decisions have only the name.
   reason: Reason? = none,    // why it was returned
 } where first <= last and days.all(day => first <= day.date <= last)
+
+pub fn Request.has_begun(self, today: Date) -> Bool { @days.any(day => day.date <= today) }
+
+// This ends on the last day that was taken, so that no later week can add to it.
+fn Request.through(self, today: Date) -> Request {
+  require @has_begun(today)
+  claim identical(result.days, @days.filter(day => day.date <= today))
+  claim result.first == @first
+    and result.last <= @last
+    and result.status == @status
+    and result.hours_a_day == @hours_a_day
+
+  days = @days.filter(day => day.date <= today)
+  Request { ..self, last: last_date(days), days }
+}
+
+fn Request.canceled_after(self, today: Date) -> Request {
+  require @last > today
+  claim result.status is :canceled
+
+  days = @days.filter(day => day.date > today)
+  tomorrow = today.plus_days(1) else panic("its last day is later")
+  first = if days.is_empty() { tomorrow } else { first_date(days) }
+  Request { ..self, first, days, status: :canceled }
+}
 
 fn Request.following(self, week: Week, today: Date) -> Request {
   claim differs_only_after(self, result, today) and costs_the_hours_worked(result, week, today)
@@ -86,11 +112,26 @@ pub data Ledger {
 
 pub fn Ledger.add(edit self, take request: Request) {
   claim @requests.get(old @next_id) == request
+  claim every id: Int {
+    identical(@requests.get(id), (old @requests).get(id))
+      or (id == old @next_id and not (old @requests).has(id))
+  }
+
   claim if request.status is :waiting { decides_nothing(old @requests, @requests) }
+  claim if request.status is not :accepted { charges_the_same(old self, self) }
 
   if @requests.has(@next_id) { panic("an id is only given once") }
   @requests[@next_id] = request
   @next_id += 1
+}
+
+pub fn Ledger.withdraw(edit self, id: Int) {
+  proved require @requests.get(id)?.status == :waiting
+  claim not @requests.has(id) and decides_nothing(old @requests, @requests)
+  claim every today: Date { heeds_the_date(old @requests, @requests, today) }
+  claim identical(@allowance, old @allowance) and identical(@week, old @week)
+
+  _ = @requests.swap_remove(id)
 }
 
 // Leave that has begun is split in two, and the part through today stays accepted.
@@ -102,15 +143,45 @@ pub fn Ledger.cancel(edit self, id: Int, today: Date) {
 
   request = @requests.get(id) else return
   if request.status is not :accepted { return }
-  (taken, ahead) =
-    (request.days.filter(day => day.date <= today), request.days.filter(day => day.date > today))
-  if taken.is_empty() {
-    @requests[id] = Request { ..request, status: :canceled }
+  if not request.has_begun(today) {
+    @cut_back(id, Request { ..request, status: :canceled }, today)
   } else if request.last > today {
-    tomorrow = today.plus_days(1) else panic("its last day is later")
-    first = if ahead.is_empty() { tomorrow } else { first_date(ahead) }
-    @requests[id] = Request { ..request, last: last_date(taken), days: taken }
-    @add(Request { ..request, first, days: ahead, status: :canceled })
+    @cut_back(id, request.through(today), today)
+    @add(request.canceled_after(today))
+  }
+}
+
+// Saves what's left of an accepted request once its days after today are given back.
+fn Ledger.cut_back(edit self, id: Int, take left: Request, today: Date) {
+  proved require @requests.get(id) is some(was)
+    and was.status is :accepted
+    and (if was.has_begun(today) {
+      left.status is :accepted
+        and left.first == was.first
+        and left.last <= was.last
+        and left.hours_a_day == was.hours_a_day
+        and identical(left.days, was.days.filter(day => day.date <= today))
+    } else {
+      left.status is :canceled
+    })
+
+  claim decides_nothing(old @requests, @requests)
+  claim heeds_the_date(old @requests, @requests, today)
+  claim gives_back(old self, self, id, today)
+  claim identical(@allowance, old @allowance) and identical(@week, old @week)
+
+  spec days = @requests[id].days
+  @requests[id] = left
+  prove every holidays: List<Holiday> {
+    every month: Int {
+      every day: Int {
+        owed(self, holidays, month, day)
+          == owed(old self, holidays, month, day)
+            - cost(still_to_take(old self, id, today), holidays, month, day)
+      }
+    }
+  } by {
+    ledger_proofs.cost_splits(days, today, holidays, month, day)
   }
 }
 
@@ -122,9 +193,20 @@ pub fn Ledger.change_week(edit self, week: Week, today: Date) {
     only_follows(old @requests, @requests, week, today)
   }
 
+  claim heeds_the_date(old @requests, @requests, today)
+
   if week == @week { return }
   @week = week
   for _, edit request in @requests {
+    invariant every other: Int { @requests.has(other) == (old @requests).has(other) }
+    invariant every other, now in @requests {
+      if _rest.has(other) {
+        identical(now, (old @requests)[other])
+      } else {
+        follows((old @requests)[other], now, week, today)
+      }
+    }
+
     if request.status is :waiting | :accepted { request = request.following(week, today) }
   }
 }

@@ -18,6 +18,12 @@ pub proof fn accepted_days_add_up(requests: [Request], holidays: [Holiday], mont
   }
 }
 
+pub proof fn cost_splits(days: [DayOff], today: Date, holidays: [Holiday], month: Int, day: Int) {
+  claim cost(days, holidays, month, day)
+    == cost(days.filter(it => it.date <= today), holidays, month, day)
+      + cost(days.filter(it => it.date > today), holidays, month, day)
+}
+
 pub proof fn giving_back_never_hurts(before: Ledger, after: Ledger, id: Int, today: Date) {
   require gives_back(before, after, id, today)
   claim lowers_no_balance(before, after, today)

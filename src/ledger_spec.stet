@@ -34,6 +34,16 @@ pub spec fn cost(days: [DayOff], holidays: [Holiday], month: Int, day: Int) -> H
   })
 }
 
+pub spec fn charges_the_same(before: Ledger, after: Ledger) -> Bool {
+  every holidays: List<Holiday> {
+    every month: Int {
+      every day: Int {
+        owed(after, holidays, month, day) == owed(before, holidays, month, day)
+      }
+    }
+  }
+}
+
 // Whether `after` is charged just as `before` is, apart from one request's days after today.
 pub spec fn gives_back(before: Ledger, after: Ledger, id: Int, today: Date) -> Bool {
   opaque

@@ -36,8 +36,7 @@ pub fn requested(db: State, edit tx: Tx, person_id: Str, request: Request) {
 }
 
 pub fn canceled(db: State, edit tx: Tx, person_id: Str, request: Request) {
-  today = db.today(tx.now)
-  part = if request.days.any(day => day.date <= today) { "the rest of " } else { "" }
+  part = if request.has_begun(db.today(tx.now)) { "the rest of " } else { "" }
   text: Text = "{name_of(db, person_id)} has canceled {part}their leave for {dates(request)}."
   tell_deciders(db, edit tx, person_id, "Leave has been canceled", text)
 }

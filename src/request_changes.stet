@@ -52,11 +52,15 @@ pub fn signs_decisions(before: Requests, after: Requests, user_id: Str) -> Bool 
 // No request has come or gone, and all that has happened is that those that are waiting or accepted
 // follow this week after today.
 pub fn only_follows(before: Requests, after: Requests, week: Week, today: Date) -> Bool {
-  before.all((id, _) => after.has(id)) and after.all((id, request) => {
-    was = before.get(id) else return false
-    if was.status is :returned | :canceled { return request == was }
-    differs_only_after(was, request, today) and costs_the_hours_worked(request, week, today)
-  })
+  before.all((id, _) => after.has(id))
+    and after.all(
+      (id, request) => before.get(id) is some(was) and follows(was, request, week, today)
+    )
+}
+
+pub fn follows(was: Request, request: Request, week: Week, today: Date) -> Bool {
+  if was.status is :returned | :canceled { return request == was }
+  differs_only_after(was, request, today) and costs_the_hours_worked(request, week, today)
 }
 
 pub fn differs_only_after(was: Request, request: Request, today: Date) -> Bool {

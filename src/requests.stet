@@ -121,12 +121,16 @@ fn new_request(ahead: Outlook, wish: Wish, note: Note) -> Request {
 }
 
 export mutation withdraw(user: User, edit db: State, seen: Seen<ShownRequest>) {
+  claim if succeeds {
+    every today: Date { changes_only_own_requests(old db, db, user, today) }
+  }
+
   var own = access.own_ledger(db, user)
   if as_seen(db, user.id, own, seen).status is not :waiting {
     fail calls.invalid("That request has already been decided.")
   }
 
-  _ = own.requests.swap_remove(seen.value.id)
+  own.withdraw(seen.value.id)
   db.put_ledger(user.id, own)
 }
 
