@@ -1,5 +1,6 @@
 // What a balance is, written from the brief. None of this runs. plan.stet is proved to agree with
 // it, so the two must stay apart, however alike they look.
+import time { Date }
 import ./allowance { Allowance, Terms, TermsChange }
 import ./hours { Hours }
 import ./months { month_of }
@@ -132,6 +133,34 @@ proof fn day_is_no_worse(plan: Plan, lighter: Plan, since: Int, month: Int, day:
   prove corrected(lighter, month) == corrected(plan, month)
 
   if month > plan.allowance.first_month() { day_is_no_worse(plan, lighter, since, month - 1, 31) }
+}
+
+pub spec fn is_through(today: Date, month: Int, day: Int) -> Bool {
+  month < month_of(today) or (month == month_of(today) and day <= today.day)
+}
+
+// A balance depends on no later leave or terms.
+pub proof fn only_the_past_counts(now: Plan, was: Plan, today: Date, month: Int, day: Int) {
+  require identical(now.allowance, Allowance { ..was.allowance, changes: now.allowance.changes })
+  require every earlier: Int {
+    every date: Int {
+      if is_through(today, earlier, date) { taken(now, earlier, date) == taken(was, earlier, date) }
+    }
+  }
+
+  require every earlier: Int {
+    if earlier <= month_of(today) {
+      terms_of(now.allowance, earlier) == terms_of(was.allowance, earlier)
+    }
+  }
+
+  require is_through(today, month, day)
+  claim balance(now, month, day) == balance(was, month, day)
+
+  prove taken(now, month, day) == taken(was, month, day)
+  prove corrected(now, month) == corrected(was, month)
+
+  if month > was.allowance.first_month() { only_the_past_counts(now, was, today, month - 1, 31) }
 }
 
 pub proof fn month_ends_decide(plan: Plan, last: Int) {

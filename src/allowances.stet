@@ -10,8 +10,8 @@ import ../share/wording { date_text }
 import ./access
 import ./account { name_of }
 import ./ledger { Ledger }
-import ./past
-import ./request_changes { decides_nothing, heeds_the_date, only_decides, only_follows }
+import ./ledger_spec { books_no_day_twice, is_rearranged }
+import ./request_changes { decides_nothing, heeds_the_date, only_decides }
 import ./roles { Role }
 import ./state { State }
 
@@ -54,8 +54,7 @@ export mutation rearrange(
 
   var theirs = access.ledger_of(db, User.of_staff(staff), person_id)
   arrangement = change.over(arrangement_in(db, person_id, theirs))
-  theirs.change_week(arrangement.week, db.today(tx.now))
-  theirs.allowance.change_terms(arrangement.terms, db.today(tx.now))
+  theirs.rearrange(arrangement.week, arrangement.terms, db.today(tx.now))
   check_shares_no_day(theirs, db.holidays)
   db.put_ledger(person_id, theirs)
   set_supervisor(edit db, tx, person_id, arrangement.supervisor_id)
@@ -75,19 +74,15 @@ spec fn only_rearranges(
     and access.find_ledger(before, admin, person_id) is some(was)
     and access.find_ledger(State { ..before, ledgers: after.ledgers }, admin, person_id)
       is some(now)
-    and identical(now.allowance, Allowance { ..was.allowance, changes: now.allowance.changes })
-    and past.keeps_terms(was.allowance, now.allowance, today)
-    and (if now.week == was.week {
-      identical(now.requests, was.requests)
-    } else {
-      only_follows(was.requests, now.requests, now.week, today)
-    })
-    and heeds_the_date(was.requests, now.requests, today)
+    and is_rearranged(was, now, today)
+    and books_no_day_twice(now)
     and now.plan(after.holidays).is_covered()
 }
 
 // If the balance would run out before that day, the admin is told of that instead.
 fn check_shares_no_day(theirs: Ledger, holidays: [Holiday]) {
+  claim succeeds == books_no_day_twice(theirs)
+
   date = theirs.first_shared_day() else return
   if room.shortfall(theirs.plan(holidays)) is some(short) and short.date < date {
     fail calls.invalid(shortfall_text(short))

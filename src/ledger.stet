@@ -2,15 +2,19 @@
 // time, so it can't fall behind when leave is canceled.
 import time { Date }
 import server/store
-import ../share/allowance { Allowance, Reason }
+import ../share/allowance { Allowance, Reason, Terms }
+import ../share/balance_spec { is_through }
 import ../share/calendar { Holiday, Week, first_date, last_date }
 import ../share/outlook { Outlook }
 import ../share/plan { DayHours, DayOff, Plan }
 import ./ledger_proofs
-import ./ledger_spec { charges_the_same, cost, gives_back, is_plan_of, owed, still_to_take }
+import ./ledger_spec {
+  charges_the_same, cost, gives_back, is_plan_of, is_rearranged, keeps_charges_through, owed,
+  still_to_take,
+}
 import ./request_changes {
   costs_the_hours_worked, decides_nothing, differs_only_after, follows, heeds_the_date,
-  only_follows,
+  only_follows, signs_decisions,
 }
 
 pub type Note = Text where it.char_count() <= 300, "Keep the note to 300 characters."
@@ -58,6 +62,17 @@ fn Request.canceled_after(self, today: Date) -> Request {
 
 fn Request.following(self, week: Week, today: Date) -> Request {
   claim differs_only_after(self, result, today) and costs_the_hours_worked(result, week, today)
+  claim every holidays: List<Holiday> {
+    every month: Int {
+      every day: Int {
+        if is_through(today, month, day) {
+          cost(result.days, holidays, month, day) == cost(@days, holidays, month, day)
+        }
+      }
+    }
+  } by {
+    ledger_proofs.same_past_costs_the_same(@days, result.days, today, holidays, month, day)
+  }
 
   worked = week.working_days(@first, @last, at_most: @hours_a_day else 24)
   days = @days.filter(day => day.date <= today) + worked.filter(day => day.date > today)
@@ -185,6 +200,14 @@ fn Ledger.cut_back(edit self, id: Int, take left: Request, today: Date) {
   }
 }
 
+pub fn Ledger.rearrange(edit self, week: Week, terms: Terms, today: Date) {
+  claim @week == week and is_rearranged(old self, self, today)
+
+  @change_week(week, today)
+  @allowance.change_terms(terms, today)
+  proof ledger_proofs.same_past_keeps_balances(old self, self, today)
+}
+
 pub fn Ledger.change_week(edit self, week: Week, today: Date) {
   claim @week == week and identical(@allowance, old @allowance)
   claim if week == old @week {
@@ -194,10 +217,13 @@ pub fn Ledger.change_week(edit self, week: Week, today: Date) {
   }
 
   claim heeds_the_date(old @requests, @requests, today)
+  claim every user_id: Str { signs_decisions(old @requests, @requests, user_id) }
+  claim keeps_charges_through(today, old self, self)
 
   if week == @week { return }
   @week = week
   for _, edit request in @requests {
+    invariant keeps_charges_through(today, old self, self)
     invariant every other: Int { @requests.has(other) == (old @requests).has(other) }
     invariant every other, now in @requests {
       if _rest.has(other) {
@@ -221,6 +247,11 @@ pub fn Ledger.booked(self) -> List<Date> {
 
 // The first day that's in two requests.
 pub fn Ledger.first_shared_day(self) -> Date? {
+  claim if result is some(first) { @booked().count(it => it == first) > 1 }
+  claim every date in @booked() {
+    if @booked().count(it => it == date) > 1 { result is some(first) and first <= date }
+  }
+
   dates = @booked().sorted()
   for i in 1..dates.size {
     if dates[i] == dates[i - 1] { return dates[i] }

@@ -1,12 +1,15 @@
 // What someone should be charged, written from NOTES.md. None of this runs. ledger.stet is proved
 // to agree with it, so the two must stay apart, however alike they look.
 import time { Date }
-import ../share/balance_spec { is_no_worse_off, taken }
+import ../share/allowance { Allowance }
+import ../share/balance_spec { balance, is_no_worse_off, is_through, taken }
 import ../share/calendar { Holiday }
 import ../share/hours { Hours }
 import ../share/months { month_of }
 import ../share/plan { DayOff, Plan }
 import ./ledger { Ledger, Request }
+import ./past
+import ./request_changes { heeds_the_date, only_follows, signs_decisions }
 
 // Each accepted day that isn't a holiday is charged, once and in full, and nothing else is.
 pub spec fn is_plan_of(charging: Plan, saved: Ledger, holidays: [Holiday]) -> Bool {
@@ -75,6 +78,61 @@ pub spec fn lowers_no_balance(before: Ledger, after: Ledger, today: Date) -> Boo
           is_no_worse_off(now, was, month_of(today))
         }
       }
+    }
+  }
+}
+
+// ## A new week, or new terms
+
+pub spec fn is_rearranged(was: Ledger, now: Ledger, today: Date) -> Bool {
+  identical(now.allowance, Allowance { ..was.allowance, changes: now.allowance.changes })
+    and past.keeps_terms(was.allowance, now.allowance, today)
+    and (if now.week == was.week {
+      identical(now.requests, was.requests)
+    } else {
+      only_follows(was.requests, now.requests, now.week, today)
+    })
+    and (every user_id: Str { signs_decisions(was.requests, now.requests, user_id) })
+    and heeds_the_date(was.requests, now.requests, today)
+    and keeps_balances_through(today, was, now)
+}
+
+pub spec fn books_no_day_twice(saved: Ledger) -> Bool {
+  opaque
+
+  every date in saved.booked() { saved.booked().count(it => it == date) <= 1 }
+}
+
+pub spec fn keeps_charges_through(today: Date, before: Ledger, after: Ledger) -> Bool {
+  every holidays: List<Holiday> {
+    every month: Int {
+      every day: Int {
+        if is_through(today, month, day) {
+          owed(after, holidays, month, day) == owed(before, holidays, month, day)
+        }
+      }
+    }
+  }
+}
+
+pub spec fn keeps_balances_through(today: Date, before: Ledger, after: Ledger) -> Bool {
+  opaque
+
+  every holidays: List<Holiday> {
+    every was: Plan {
+      every now: Plan {
+        if is_plan_of(was, before, holidays) and is_plan_of(now, after, holidays) {
+          agree_through(today, was, now)
+        }
+      }
+    }
+  }
+}
+
+pub spec fn agree_through(today: Date, was: Plan, now: Plan) -> Bool {
+  every month: Int {
+    every day: Int {
+      if is_through(today, month, day) { balance(now, month, day) == balance(was, month, day) }
     }
   }
 }
