@@ -51,7 +51,7 @@ Who may see and do what:
 - Two requests that are waiting or accepted can't share a working day, not even as two half days. So the most for a date that's half booked is 0 h.
 - A person can send 100 requests a day, including any that they withdraw.
 - There's no late acceptance. If someone stayed away on a request that wasn't decided in time, an admin corrects the balance.
-- An admin can change anyone's name under People, including their own. Two people may share a name.
+- An admin can change anyone's name under People, including their own. Two people may share a name. A newcomer's may have a link in it, which would begin their mail, so an admin should read it when setting up their leave.
 - A person's name can't be entered with a line break or another control character, which includes the marks that change the direction of text. One that's already saved still opens, and mail shows a space for each.
 - A decision or a correction shows the name that its account has today. One that was saved without its account shows the name from then.
 - Returning a request needs a reason. A withdrawn request is deleted, and returned and canceled ones stay on record.

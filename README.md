@@ -4,9 +4,9 @@ A vacation planner for one workplace. It tests each request against the whole fu
 
 - **Employees** see their balance drawn a year ahead, the hours that the ceiling would swallow, and the most that they could take on any date. A request is tried on the chart as it's typed.
 - **Supervisors** accept or return their team's requests, and see what each would do and who else is away.
-- **Admins** set each person's allowance, working week and supervisor, and the holidays. They can demote or disable each other.
+- **Admins** set each person's name, allowance, working week and supervisor, and the holidays. They can demote or disable each other.
 
-NOTES.md has the rules, and the questions that the brief left open.
+NOTES.md has the rules.
 
 ## Starting it
 It's written in Stet, and needs Node 22.15 or later to run like this.
@@ -22,34 +22,40 @@ It opens as it is, but an earlier release won't start on it afterwards, so back 
 
 A request that was saved before booked leave followed the working week doesn't say whether it was for whole days. Its longest day is taken as its hours a day. So whole days that were booked at 8 h still cost at most 8 h if the person goes on to work 10. To be charged in full, they cancel it and ask again.
 
+Upgrading changes no cost and no name. Leave that was booked under an older week follows the person's week when an admin next changes it. A name that someone had already chosen stays until an admin changes it, so look through People for any with a link.
+
 ## What's proved, and what's tested
 **The arithmetic is proved** for every input, against the definitions in share/balance_spec.stet and src/ledger_spec.stet:
 - Each accepted day that isn't a holiday is charged, once and in full, and nothing else is.
 - The balance for a date, each month's earned and swallowed hours, and the hours at risk are those that the definition gives. Earning never lifts a balance above the ceiling, the ceiling never lowers one, and every hour that isn't earned counts as swallowed.
 - New terms apply to every month from the next on, and to no earlier one.
 - A request is said to fit just when its dates are allowed and it leaves no balance below zero.
+- A new request runs from its first charged day to its last.
 - The most for a date is exact, across months too: a break from that date fits if, and only if, it comes to no more than that. A break is whole working days and then part of one, so this says nothing of a run of half days.
 - What's free in a month is exact in the same way, for any leave that's all in that month.
 - Cancel gives back just that request's days after today. It lowers no balance on any date, and leaves earlier months alone.
+- A new week or new terms change no balance through today, and aren't saved if a day would be in two requests.
 
 Those rest on a few things that are only tested: reading a weekday's hours from the working week, listing the days that are already asked for, and finding today's date and the first and last days that can be requested.
 
 **These are proved of every mutation.** src/rules.stet also checks them at each change, and a test breaks each one.
 - None saves a person's leave with a balance that's below zero on any date, and that test never refuses leave that fits.
-- Nobody decides their own request, and only their supervisor or an admin does. Nobody asks, withdraws or cancels for someone else.
+- After a change of week, each waiting or accepted request has just that week's working days after today, between its dates and up to its hours a day. Nothing else about any request changes with the week. That a request is saved with the hours a day that were asked for is only tested.
+- Nobody decides their own request, and only their supervisor or an admin does. Nobody asks, withdraws or cancels for someone else. Apart from a new week, accepted leave gains no day.
 - A new decision or correction is saved with the id of the account that made it. Showing that account's name is only tested.
 - Leave is requested from today to a year ahead, isn't accepted after its first day, and isn't canceled once it's taken.
 - An opening balance, earlier terms, corrections and the holidays through today stay as they were. A person's records are only removed along with their name, as when an invitation is withdrawn.
 - Once anyone has a balance, none turns today back, as a new time zone might.
-- Only admins change allowances, supervisors, holidays and the time zone.
+- Only admins change allowances, weeks, supervisors, holidays and the time zone.
+- Only an admin renames someone whose leave is set up, and no new name has a line break or a control character.
 
 A server that refused everything would keep those too. That it allows what it should, and saves what was asked for, is tested.
 
 **Privacy is partly proved.** The only function through which a query can read someone's leave gives it to just that person, their supervisor and admins. For anyone else, that leave makes no difference to a reply or a refusal from the two queries in src/balances.stet. The same is only tested of the team's lists, the mutations and the mail.
 
-**Checked at each change, but not proved:** a change of holidays takes nobody below zero, no day is booked twice, nothing is dated before the opening balance, and only an admin sets another person's name.
+**Checked at each change, but not proved:** a change of holidays takes nobody below zero, no new request books a day twice, nothing is dated before the opening balance, and only an admin sets a newcomer's name for them.
 
-**Only tested:** all that the page shows, including the preview of a cancellation, and the dates and lowest balances in a refusal or a preview. src/long_run.tests plays years of drawn events through the server, beside a plain model. Other tests have stale screens, people acting at once, lost replies and crashes.
+**Only tested:** all that the page shows, including the preview of a cancellation, and the dates and lowest balances in a refusal or a preview. So are reading an earlier release's requests, and the spaces in a mailed name. src/long_run.tests plays years of drawn events through the server, beside a plain model. Other tests have stale screens, people acting at once, lost replies and crashes.
 
 The proofs take Stet's store, its libraries and the server's clock on trust, and say nothing of a call that panics, which saves nothing.
 

@@ -35,6 +35,7 @@ pub data Request {
   reason: Reason? = none,    // why it was returned
 } where first <= last and days.all(day => first <= day.date <= last)
 
+// Whether any of it has been taken. After a new week, its first date may not be a working day.
 pub fn Request.has_begun(self, today: Date) -> Bool { @days.any(day => day.date <= today) }
 
 // This ends on the last day that was taken, so that no later week can add to it.
