@@ -18,7 +18,12 @@ path { fill: none; stroke-width: 2; stroke-linejoin: round; vector-effect: non-s
 
 .band { inset-block: 0; min-width: 3px }
 .accepted { background: color-mix(in srgb, var(--leave) 28%, transparent) }
-.waiting { background: repeating-linear-gradient(color-mix(in srgb, var(--trial) 35%, transparent) 0 3px, transparent 3px 6px) }
+/* Its edges tell it from accepted leave without color, and where a change overlaps its leave. */
+.waiting {
+  background: color-mix(in srgb, var(--trial) 22%, transparent);
+  box-shadow: inset 0 0 0 1px color-mix(in srgb, var(--trial) 45%, transparent);
+}
+.band.waiting { min-width: 6px }
 
 .ceiling { inset-inline: 0; height: 0; border-top: 1px dashed var(--lost) }
 .swallowed {
