@@ -182,6 +182,12 @@ pub fn Outlook.judge(self, wish: Wish) -> Verdict {
 }
 
 fn Outlook.date_problem(self, wish: Wish) -> Text? {
+  if @span_problem(wish) is some(problem) { return problem }
+  if @charged_days(wish).is_empty() { return all_days_off }
+  clash_text(try @clash(wish))
+}
+
+pub fn Outlook.span_problem(self, wish: Wish) -> Text? {
   horizon = calendar.horizon(@today)
   if wish.first < @earliest() { return "Leave can't begin before {date_text(@earliest())}." }
   if wish.last < wish.first { return "The last day is before the first." }
@@ -189,10 +195,12 @@ fn Outlook.date_problem(self, wish: Wish) -> Text? {
     return "You can plan up to a year ahead, through {date_text(horizon)}."
   }
 
-  if @charged_days(wish).is_empty() { return "You already have those days off." }
-  clash = try @clash(wish)
-  "You've already asked for {date_text(clash)}."
+  none
 }
+
+pub const all_days_off = "You already have those days off."
+
+pub fn clash_text(date: Date) -> Text { "You've already asked for {date_text(date)}." }
 
 pub fn shortfall_text(short: Shortfall) -> Text {
   "The balance would go below zero on {date_text(short.date)}, and be {hours_text(-short.lowest)} short at its lowest."

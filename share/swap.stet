@@ -1,0 +1,101 @@
+// A change to accepted leave, which is tried in that leave's place. The page works it out as the
+// dates are typed, and the server does again when they're sent.
+import time { Date }
+import ./calendar { first_date, last_date }
+import ./outlook { Outlook, Wish }
+import ./plan { DayHours, DayOff }
+
+// `days` has its working days, including any that are holidays.
+pub data Leave { first: Date, last: Date, hours_a_day: DayHours?, days: List<DayOff> }
+
+pub data BadChange { problem: Text }
+
+const nothing_new = "The leave already has those dates and hours a day."
+
+// A change that's within its leave only gives time back, and needs no decision.
+pub fn Leave.is_within(self, accepted: Leave) -> Bool {
+  has_no_longer_days = match accepted.hours_a_day {
+    some(limit) => @hours_a_day is some(hours) and hours <= limit
+    none => true
+  }
+
+  accepted.first <= @first and @last <= accepted.last and has_no_longer_days
+}
+
+pub fn Leave.wish(self) -> Wish {
+  Wish { first: @first, last: @last, hours_a_day: @hours_a_day }
+}
+
+// What `was` would become. Whether the balance covers that is left to the caller.
+pub fn changed(ahead: Outlook, was: Leave, wish: Wish) -> Leave {
+  if wish == was.wish() { fail BadChange { problem: nothing_new } }
+  var now = if was.first <= ahead.today {
+    with_new_end(ahead, was, wish)
+  } else {
+    moved(ahead, wish)
+  }
+
+  if now.wish() == was.wish() { fail BadChange { problem: nothing_new } }
+
+  // An earlier release may have charged the leave by another week. Going by this one could then add
+  // hours that nobody has accepted.
+  if now.is_within(was) { now.days = days_kept(was, now, ahead.today) }
+  clashes = now.days.filter(day => {
+    ahead.booked.has(day.date) and not was.days.any(own => own.date == day.date)
+  })
+
+  if not clashes.is_empty() {
+    fail BadChange { problem: outlook.clash_text(first_date(clashes)) }
+  }
+
+  now
+}
+
+fn moved(ahead: Outlook, wish: Wish) -> Leave {
+  if ahead.span_problem(wish) is some(problem) { fail BadChange { problem } }
+  days = ahead.held_days(wish)
+  if days.is_empty() { fail BadChange { problem: outlook.all_days_off } }
+  Leave { first: first_date(days), last: last_date(days), hours_a_day: wish.hours_a_day, days }
+}
+
+fn with_new_end(ahead: Outlook, was: Leave, wish: Wish) -> Leave {
+  today = ahead.today
+  if wish.first != was.first or wish.hours_a_day != was.hours_a_day or wish.last < today {
+    fail BadChange {
+      problem: "That leave has begun, so only its last day can change, to today or later.",
+    }
+  }
+
+  if ahead.span_problem(Wish { ..wish, first: today }) is some(problem) {
+    fail BadChange { problem }
+  }
+
+  worked = ahead.week.working_days(today, wish.last, at_most: was.hours_a_day else 24)
+  days = was.days.filter(day => day.date <= today) + worked.filter(day => day.date > today)
+  charged = calendar.charged(days, ahead.holidays)
+  if charged.is_empty() { fail BadChange { problem: outlook.all_days_off } }
+  last = last_date(charged)
+  Leave { ..was, last, days: days.filter(day => day.date <= last) }
+}
+
+fn days_kept(was: Leave, now: Leave, today: Date) -> List<DayOff> {
+  at_most = now.hours_a_day else 24
+  was.days
+    .filter(day => now.first <= day.date <= now.last)
+    .map(day => if day.date > today and day.hours > at_most {
+      DayOff { ..day, hours: at_most }
+    } else {
+      day
+    })
+}
+
+// Both lists have just the days that are charged. Today's hours count as taken, so they can still
+// be added to, but not given back.
+pub fn is_too_late(was: [DayOff], now: [DayOff], today: Date) -> Bool {
+  now.any(day => day.date < today and not has_as_much(was, day))
+    or was.any(day => day.date <= today and not has_as_much(now, day))
+}
+
+fn has_as_much(days: [DayOff], day: DayOff) -> Bool {
+  days.any(other => other.date == day.date and other.hours >= day.hours)
+}
