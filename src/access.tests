@@ -28,17 +28,20 @@ test "each route keeps users apart" with scenarios {
 test "only admins can tell what a member's email address is" with scenarios {
   set_time_limit(5m)
   two_worlds.run(play, worlds => {
-    (admin, bo) = (signed_in("admin"), hire("bo").client)
+    (admin, bo) = (signed_in("admin"), hire("bo"))
     _ = worlds.secretly_either(
       owner: admin,
-      outsiders: [bo, anonymous()],
+      outsiders: [bo.client, anonymous()],
       () => admin.post_call(Server.people.invite("Ann", "ann@example.com", :employee)),
       () => admin.post_call(Server.people.invite("Ann", "amy@example.com", :employee)),
     )
 
-    bo.send(asking("2027-05-03", "2027-05-03", "ann@example.com"))
-    expect bo.send(Server.account.rename(Edit<UserName>.of("bo", "ann@example.com"))) fails _
-    expect bo.send(Server.workplace.set_zone(Edit<Text?>.of("UTC", "Asia/Tokyo"))) fails _
+    admin.send(
+      Server.decisions.accept(Seen.of(bo.ask("2027-05-03", "2027-05-04", "ann@example.com")))
+    )
+    _ = bo.change(bo.newest(), "2027-05-03", "2027-05-03")
+    expect bo.client.send(Server.account.rename(Edit<UserName>.of("bo", "ann@example.com"))) fails _
+    expect bo.client.send(Server.workplace.set_zone(Edit<Text?>.of("UTC", "Asia/Tokyo"))) fails _
   })
 }
 
@@ -58,6 +61,7 @@ test "an employee can't tell what a colleague has, asks for or is given" with sc
         Server.requests.withdraw(Seen.of(outsider.ask("2027-05-03", "2027-05-03")))
       )
       admin.send(Server.decisions.accept(Seen.of(outsider.ask("2027-04-05", "2027-04-09"))))
+      _ = outsider.change(outsider.newest(), "2027-04-05", "2027-04-08")
       outsider.client.send(Server.requests.cancel(Seen.of(outsider.newest())))
 
       // The refusal mustn't say whether Ann has a request with this id.
@@ -80,6 +84,7 @@ fn set_up_users(name: Str) -> Customer {
   (worker, newcomer) = (hire(name, boss: boss.id), joined("came-{name}"))
   note: Text = "A trip for {name}"
   boss.accept(worker.ask("2027-04-05", "2027-04-05", note))
+  _ = worker.change(worker.newest(), "2027-04-05", "2027-04-05", 4)
   worker.client.send(Server.requests.cancel(Seen.of(worker.newest())))
   boss.client.send(
     Server.decisions.send_back(Seen.of(worker.ask("2027-04-06", "2027-04-06")), note)

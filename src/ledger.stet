@@ -7,6 +7,7 @@ import ../share/balance_spec { is_through }
 import ../share/calendar { Holiday, Week, first_date, last_date }
 import ../share/outlook { Outlook }
 import ../share/plan { DayHours, DayOff, Plan }
+import ../share/swap { Leave }
 import ./ledger_proofs
 import ./ledger_spec {
   charges_the_same, cost, gives_back, is_plan_of, is_rearranged, keeps_charges_through, owed,
@@ -18,7 +19,7 @@ import ./request_changes {
 }
 
 pub type Note = Text where it.char_count() <= 300, "Keep the note to 300 characters."
-pub type Status = waiting | accepted | returned | canceled
+pub type Status = waiting | accepted | returned | canceled | changed
 
 // `days` has its working days in order, including any that are holidays. A new week changes those
 // but not its dates, and may leave it with none.
@@ -33,7 +34,12 @@ pub data Request {
   decided_by: Text? = none,  // their name at the time
   decider_id: Text? = none,  // Older decisions have only the name.
   reason: Reason? = none,    // why it was returned
+  replaces: Int? = none,     // If it was sent as a change, this is the id of that leave.
 } where first <= last and days.all(day => first <= day.date <= last)
+
+pub fn Request.leave(self) -> Leave {
+  Leave { first: @first, last: @last, hours_a_day: @hours_a_day, days: @days }
+}
 
 // Whether any of it has been taken. After a new week, its first date may not be a working day.
 pub fn Request.has_begun(self, today: Date) -> Bool { @days.any(day => day.date <= today) }
@@ -148,6 +154,12 @@ pub fn Ledger.withdraw(edit self, id: Int) {
   claim identical(@allowance, old @allowance) and identical(@week, old @week)
 
   _ = @requests.swap_remove(id)
+}
+
+// Accepted leave gives way to a smaller part of itself, and stays on record.
+pub fn Ledger.shrink(edit self, id: Int, take smaller: Request) {
+  @requests[id].status = :changed
+  @add(smaller)
 }
 
 // Leave that has begun is split in two, and the part through today stays accepted.

@@ -35,6 +35,12 @@ pub fn requested(db: State, edit tx: Tx, person_id: Str, request: Request) {
   tell_deciders(db, edit tx, person_id, "A request for leave", text)
 }
 
+pub fn changed(db: State, edit tx: Tx, person_id: Str, was: Request, change: Request) {
+  (name, both) = (name_of(db, person_id), old_and_new(was, change))
+  text: Text = "{name} has changed their leave {both}. It has taken effect, with nothing to decide."
+  tell_deciders(db, edit tx, person_id, "Leave has been changed", text)
+}
+
 pub fn canceled(db: State, edit tx: Tx, person_id: Str, request: Request) {
   part = if request.has_begun(db.today(tx.now)) { "the rest of " } else { "" }
   text: Text = "{name_of(db, person_id)} has canceled {part}their leave for {dates(request)}."
@@ -51,6 +57,11 @@ pub fn decided(edit tx: Tx, person_id: Str, request: Request) {
 }
 
 fn dates(request: Request) -> Text { span_text(request.first, request.last) }
+
+fn old_and_new(was: Request, change: Request) -> Text {
+  hours = if change.hours_a_day == was.hours_a_day { "" } else { " (with other hours a day)" }
+  "from {dates(was)} to {dates(change)}{hours}"
+}
 
 fn tell_deciders(db: State, edit tx: Tx, person_id: Str, subject: Str, text: Str) {
   for reader_id in deciders(db, tx, person_id) {

@@ -5,7 +5,7 @@ import ../share/allowance { Terms }
 import ../share/calendar { Week }
 import ../share/hours { Hours }
 import ../share/outlook { Wish }
-import ../share/plan { date }
+import ../share/plan { DayHours, date }
 import ./account { signed_in }
 import ./allowances { Arrangement }
 import ./balances { Overview }
@@ -55,6 +55,33 @@ pub fn Worker.newest(self) -> ShownRequest {
 
 pub fn Worker.ask(self, first: Str, last: Str, note: Str = "") -> ShownRequest {
   @client.send(asking(first, last, note))
+  @newest()
+}
+
+pub fn changing(
+  leave: ShownRequest,
+  first: Str,
+  last: Str,
+  hours_a_day: DayHours? = none,
+) -> ExportCall<()> {
+  wish = Wish { first: date(first), last: date(last), hours_a_day }
+  Server.requests.change(Seen.of(leave), wish, leave.note)
+}
+
+pub fn Worker.change(
+  self,
+  leave: ShownRequest,
+  first: Str,
+  last: Str,
+  hours_a_day: DayHours? = none,
+) -> ShownRequest {
+  @client.send(changing(leave, first, last, hours_a_day))
+  @newest()
+}
+
+// Gives the leave, once it has been asked for and accepted.
+pub fn Worker.book(self, boss: Worker, first: Str, last: Str, note: Str = "") -> ShownRequest {
+  boss.accept(@ask(first, last, note))
   @newest()
 }
 

@@ -1,15 +1,17 @@
 // What one change did to one person's requests. The rules in rules.stet are worded with these.
 import time { Date }
-import ../share/calendar { Week }
+import ../share/calendar { Holiday, Week }
 import ../share/months { month_of }
+import ../share/plan { DayOff }
 import ./ledger { Request }
 
 pub type Requests = Map<Int, Request>
 
-// No request has become accepted or returned, and none that was has grown.
+// No request has become accepted or returned, except to give time back, and none that was has grown.
 pub fn decides_nothing(before: Requests, after: Requests) -> Bool {
   after.all((id, request) => {
-    request.status is :waiting | :canceled
+    request.status is :waiting | :canceled | :changed
+      or gives_time_back(before, id, request)
       or (before.get(id) is some(was)
         and was.status == request.status
         and was.first <= request.first
@@ -43,7 +45,8 @@ fn has_same_dates(was: Request, request: Request) -> Bool {
 // Each request that has become accepted or returned says that this user decided it.
 pub fn signs_decisions(before: Requests, after: Requests, user_id: Str) -> Bool {
   after.all((id, request) => {
-    request.status is :waiting | :canceled
+    request.status is :waiting | :canceled | :changed
+      or gives_time_back(before, id, request)
       or (before.get(id) is some(was) and was.status == request.status)
       or request.decider_id == user_id
   })
@@ -59,7 +62,7 @@ pub fn only_follows(before: Requests, after: Requests, week: Week, today: Date) 
 }
 
 pub fn follows(was: Request, request: Request, week: Week, today: Date) -> Bool {
-  if was.status is :returned | :canceled { return request == was }
+  if was.status is :returned | :canceled | :changed { return request == was }
   differs_only_after(was, request, today) and costs_the_hours_worked(request, week, today)
 }
 
@@ -98,22 +101,88 @@ pub fn is_in_year_ahead(date: Date, today: Date) -> Bool {
   today <= date and (months < 12 or (months == 12 and date.day <= today.day))
 }
 
-// A request that has become accepted doesn't begin before today.
+// A request that has become accepted doesn't begin before today. Changes have `swaps_in_time`.
 pub fn accepts_in_time(before: Requests, after: Requests, today: Date) -> Bool {
   after.all((id, request) => {
     request.status is not :accepted
       or (before.get(id) is some(was) and was.status is :accepted)
       or request.first >= today
+      or request.replaces is not none
   })
 }
 
+// If leave has been changed, `swaps_in_time` looks for its days in what has replaced it.
 pub fn keeps_taken_leave(before: Requests, after: Requests, today: Date) -> Bool {
   before.all((id, was) => {
-    was.status is not :accepted or was.days.all(day => {
+    was.status is not :accepted or after.get(id)?.status == :changed or was.days.all(day => {
       day.date > today
         or (after.get(id) is some(request)
           and request.status is :accepted
           and request.days.has(day))
     })
   })
+}
+
+// ## Changes to accepted leave
+// These call nothing in share/swap.stet, or a slip there would be in the rules too.
+
+// It's new, and has no date or hour that the leave it replaces didn't have, and the same decider.
+pub fn gives_time_back(before: Requests, id: Int, request: Request) -> Bool {
+  leave_id = request.replaces else return false
+  was = before.get(leave_id) else return false
+  not before.has(id)
+    and request.status is :accepted
+    and was.status is :accepted
+    and was.first <= request.first
+    and request.last <= was.last
+    and (was.hours_a_day is not some(most) or (request.hours_a_day is some(hours) and hours <= most))
+    and request.days.all(day => covers(was, day))
+    and request.decided_by == was.decided_by
+    and request.decider_id == was.decider_id
+}
+
+fn covers(request: Request, day: DayOff) -> Bool {
+  request.days.any(own => own.date == day.date and own.hours >= day.hours)
+}
+
+// If this request is a change that has just taken effect, this is the id of its leave.
+fn swapped_for(before: Requests, id: Int, request: Request) -> Int? {
+  is_new = request.status is :accepted and before.get(id)?.status != :accepted
+  if is_new { request.replaces } else { none }
+}
+
+// A change takes effect just when its leave is marked as changed, one for one.
+pub fn swaps_whole(before: Requests, after: Requests) -> Bool {
+  never_both = after.all((id, request) => {
+    leave_id = swapped_for(before, id, request) else return true
+    before.get(leave_id) is some(was)
+      and was.status is :accepted
+      and after.get(leave_id) == Request { ..was, status: :changed }
+      and after.all((other_id, other) => {
+        other_id == id or swapped_for(before, other_id, other) != leave_id
+      })
+  })
+
+  never_neither = after.all((leave_id, leave) => {
+    leave.status is not :changed
+      or before.get(leave_id)?.status == :changed
+      or after.any((id, request) => swapped_for(before, id, request) == leave_id)
+  })
+
+  never_both and never_neither
+}
+
+// A change that takes effect adds no hour before today, and takes none through today. A holiday
+// that has come is free for good, so it has no hours to add or take.
+pub fn swaps_in_time(before: Requests, after: Requests, holidays: [Holiday], today: Date) -> Bool {
+  after.all((id, request) => {
+    leave_id = swapped_for(before, id, request) else return true
+    was = before.get(leave_id) else return false
+    request.days.all(day => day.date >= today or is_holiday(day, holidays) or covers(was, day))
+      and was.days.all(day => day.date > today or is_holiday(day, holidays) or covers(request, day))
+  })
+}
+
+fn is_holiday(day: DayOff, holidays: [Holiday]) -> Bool {
+  holidays.any(holiday => holiday.date == day.date)
 }

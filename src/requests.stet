@@ -5,6 +5,7 @@ import server/backend { Tx, User }
 import ../share/calendar { Holiday }
 import ../share/outlook { Outlook, Wish, shortfall_text }
 import ../share/plan { DayOff }
+import ../share/swap
 import ./access
 import ./account { name_of }
 import ./ledger { Ledger, Request, Tally }
@@ -84,15 +85,19 @@ fn add_request(
   claim if succeeds { heeds_the_date(old own.requests, own.requests, today) }
   claim identical(own.allowance, old own.allowance) and identical(own.week, old own.week)
 
-  sent_today = if own.last_sent is some(tally) and tally.date == today { tally.count } else { 0 }
+  own.last_sent = one_more(own.last_sent, today)
+  request = new_request(own.outlook(today, holidays), wish, note)
+  own.add(request)
+  request
+}
+
+fn one_more(last_sent: Tally?, today: Date) -> Tally {
+  sent_today = if last_sent is some(tally) and tally.date == today { tally.count } else { 0 }
   if sent_today >= max_requests_a_day {
     fail calls.invalid("You've sent {sent_today} requests today. You can send more tomorrow.")
   }
 
-  request = new_request(own.outlook(today, holidays), wish, note)
-  own.add(request)
-  own.last_sent = Tally { date: today, count: sent_today + 1 }
-  request
+  Tally { date: today, count: sent_today + 1 }
 }
 
 fn new_request(ahead: Outlook, wish: Wish, note: Note) -> Request {
@@ -117,6 +122,56 @@ fn new_request(ahead: Outlook, wish: Wish, note: Note) -> Request {
       (first, last) = (calendar.first_date(days), calendar.last_date(days))
       Request { first, last, hours_a_day: wish.hours_a_day, days, note, sent: ahead.today }
     }
+  }
+}
+
+export mutation change(
+  user: User,
+  edit db: State,
+  edit tx: Tx,
+  seen: Seen<ShownRequest>,
+  wish: Wish,
+  note: Note,
+) {
+  var own = access.own_ledger(db, user)
+  was = as_seen(db, user.id, own, seen)
+  request = add_change(edit own, seen.value.id, db.today(tx.now), db.holidays, wish, note)
+  db.put_ledger(user.id, own)
+  notices.changed(db, edit tx, user.id, was, request)
+}
+
+fn add_change(
+  edit own: Ledger,
+  id: Int,
+  today: Date,
+  holidays: [Holiday],
+  wish: Wish,
+  note: Note,
+) -> Request {
+  was = copy own.requests[id]
+  if was.status is not :accepted { fail calls.invalid("Only accepted leave can be changed.") }
+  if was.last < today { fail calls.invalid("That leave has already been taken.") }
+  own.last_sent = one_more(own.last_sent, today)
+  request = new_change(own.outlook(today, holidays), id, was, wish, note)
+  own.shrink(id, request)
+  request
+}
+
+// One that only gives time back is accepted already, by whoever accepted the leave.
+fn new_change(ahead: Outlook, id: Int, was: Request, wish: Wish, note: Note) -> Request {
+  now = swap.changed(ahead, was.leave(), wish) catch bad { fail calls.invalid(bad.problem) }
+  if not now.is_within(was.leave()) { fail calls.invalid("A change can only give time back.") }
+  Request {
+    first: now.first,
+    last: now.last,
+    hours_a_day: now.hours_a_day,
+    days: now.days,
+    note,
+    sent: ahead.today,
+    status: :accepted,
+    decided_by: was.decided_by,
+    decider_id: was.decider_id,
+    replaces: id,
   }
 }
 

@@ -112,6 +112,20 @@ pub State is saved_state.Stored {
     kept_in_time = tx.keeps_rule("no request is accepted after its first day", in_time)
     proved require kept_in_time
 
+    are_whole = ledgers.all_changes(before.ledgers, (_, was, now) => {
+      swaps_whole(requests_in(was), requests_in(now))
+    })
+
+    kept_whole = tx.keeps_rule("either the old leave or the new is charged", are_whole)
+    proved require kept_whole
+
+    are_timely = ledgers.all_changes(before.ledgers, (_, was, now) => {
+      swaps_in_time(requests_in(was), requests_in(now), before.holidays, today)
+    })
+
+    kept_timely = tx.keeps_rule("no change to leave takes effect too late", are_timely)
+    proved require kept_timely
+
     // A ledger only goes with its account. Otherwise it could be opened again, with another
     // balance.
     same_opening = ledgers.all_changes(before.ledgers, (person_id, was, now) => {

@@ -3,7 +3,7 @@
 import ../share/allowance { CorrectionHours, Terms, TermsChange }
 import ../share/calendar { Week }
 import ../share/months { month_of }
-import ../share/plan { date, day_off, sample_plan }
+import ../share/plan { DayHours, date, day_off, sample_plan }
 import ./ledger { Request, Status }
 
 fn request_for(day: Str, status: Status) -> Request {
@@ -219,6 +219,74 @@ test "leave that's ahead follows a new week, and nothing else about a request ch
 
   for broken in outcomes { expect broken == "leave that's ahead follows a new week" }
   expect broken_with_new_week(user_id, _ => {}) is none
+}
+
+// ## Changes to accepted leave
+
+// Ann's leave (1) is half of yesterday, today and tomorrow. Sam accepted it.
+fn begun_ledger() -> Ledger {
+  var anns = Ledger { allowance: sample_plan(40, 100, []).allowance, week: Week {} }
+  anns.allowance.opened = date("2027-03-01")
+  anns.add(Request {
+    ..half_days("2027-03-09", "2027-03-11"),
+    status: :accepted,
+    decider_id: "sam",
+  })
+
+  anns
+}
+
+fn half_days(first: Str, last: Str) -> Request {
+  days = Week {}.working_days(date(first), date(last), at_most: 4)
+  Request { ..request_for(first, :waiting), last: date(last), hours_a_day: 4, days }
+}
+
+// Ann gives back tomorrow, in a request of its own (2), and then makes the edit.
+fn broken_giving_back(make_edit: fn(edit Ledger), user_id: Str = "ann") -> Text? {
+  var before = State {}, anns = begun_ledger()
+  before.put_ledger("ann", anns)
+  smaller = half_days("2027-03-09", "2027-03-10")
+  anns.shrink(1, Request { ..smaller, status: :accepted, decider_id: "sam", replaces: 1 })
+  make_edit(edit anns)
+  broken_from(before, user_id, :admin, db => db.ledgers.put("ann", Private("ann", anns)))
+}
+
+test "giving time back adds no date or hour, keeps its decider, and is only done by its owner" {
+  outcomes = [
+    broken_giving_back(anns => { anns.requests[2].days[1].hours = 4.01 }),
+    broken_giving_back(anns => { anns.requests[2].first = date("2027-03-08") }),
+    broken_giving_back(anns => { anns.requests[2].last = date("2027-03-12") }),
+    broken_giving_back(anns => { anns.requests[2].hours_a_day = each<DayHours?>(4.01, none) }),
+    broken_giving_back(anns => { anns.requests[2].decider_id = "ann" }),
+    broken_giving_back(anns => { anns.requests[2].decided_by = "Tia" }),
+    broken_giving_back(anns => { anns.requests[2].replaces = none }),
+  ]
+
+  for broken in outcomes { expect broken == "nobody decides their own request" }
+  expect broken_giving_back(_ => {}) is none
+  expect broken_giving_back(_ => {}, "admin") == "nobody requests or cancels leave for someone else"
+}
+
+test "either the old leave or the new is charged, never both and never neither" {
+  outcomes = [
+    broken_giving_back(anns => { anns.requests[1].status = :accepted }),
+    broken_giving_back(anns => anns.add(copy anns.requests[2])),
+    broken_giving_back(anns => { _ = anns.requests.swap_remove(2) }),
+    broken_giving_back(anns => { anns.requests[1].note = "Not what it was" }),
+  ]
+
+  for broken in outcomes {
+    expect broken == "either the old leave or the new is charged"
+  }
+}
+
+test "a change gives back no leave that has been taken" {
+  outcomes = [
+    broken_giving_back(anns => { _ = anns.requests[2].days.remove(each(0, 1)) }),
+    broken_giving_back(anns => { anns.requests[2].days[1].hours = 3.99 }),
+  ]
+
+  for broken in outcomes { expect broken == "no change to leave takes effect too late" }
 }
 
 // ## The past

@@ -36,7 +36,7 @@ pub view RequestList(overview: Overview, is_own: Bool) {
 }
 
 fn is_coming(request: ShownRequest, today: Date) -> Bool {
-  request.status is :waiting or (request.status is not :canceled and request.last >= today)
+  request.status is :waiting or (request.status is not :canceled | :changed and request.last >= today)
 }
 
 view RequestRow(request: ShownRequest, outlook: Outlook, is_own: Bool) {
@@ -50,7 +50,7 @@ view RequestRow(request: ShownRequest, outlook: Outlook, is_own: Bool) {
         {cost_text(request.days)}
         if not request.note.is_blank() { " · {request.note}" }
       </small>
-      if request.decided_by is some(name) and request.status is not :canceled {
+      if request.decided_by is some(name) and request.status is not :canceled | :changed {
         <small>
           if request.reason is some(reason) { "{name}: “{reason}”" } else { "Accepted by {name}" }
         </small>
@@ -101,6 +101,7 @@ table badge(status: Status, has_begun: Bool, is_over: Bool) -> (Literal, Literal
   :accepted | _     | true  => ("Taken", "")
   :returned | _     | _     => ("Returned", "danger")
   :canceled | _     | _     => ("Canceled", "")
+  :changed  | _     | _     => ("Changed", "")
 }
 
 fn effect_of_canceling(outlook: Outlook, request: ShownRequest) -> Text {
