@@ -32,6 +32,11 @@ pub fn Plan.plus(self, days: [DayOff]) -> Plan {
   Plan { allowance: @allowance, leave: @leave + days }
 }
 
+// No day is charged twice, so this takes out only the leave that `old_days` is from.
+pub fn Plan.swapping(self, old_days: [DayOff], new_days: [DayOff]) -> Plan {
+  Plan { allowance: @allowance, leave: @leave.filter(day => not old_days.has(day)) + new_days }
+}
+
 fn Plan.taken_in(self, month: Int, through_day: Int = 31) -> Hours {
   @leave.sum(day => if month_of(day.date) == month and day.date.day <= through_day {
     day.hours

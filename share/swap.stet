@@ -11,6 +11,7 @@ pub data Leave { first: Date, last: Date, hours_a_day: DayHours?, days: List<Day
 pub data BadChange { problem: Text }
 
 const nothing_new = "The leave already has those dates and hours a day."
+pub const too_late = "It's too late for this change, so it can only be returned."
 
 // A change that's within its leave only gives time back, and needs no decision.
 pub fn Leave.is_within(self, accepted: Leave) -> Bool {

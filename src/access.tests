@@ -39,7 +39,11 @@ test "only admins can tell what a member's email address is" with scenarios {
     admin.send(
       Server.decisions.accept(Seen.of(bo.ask("2027-05-03", "2027-05-04", "ann@example.com")))
     )
-    _ = bo.change(bo.newest(), "2027-05-03", "2027-05-03")
+    shorter = bo.change(bo.newest(), "2027-05-03", "2027-05-03")
+    bo.client.send(
+      Server.requests.withdraw(Seen.of(bo.change(shorter, "2027-05-05", "2027-05-05")))
+    )
+    bo.client.send(Server.requests.cancel(Seen.of(shorter)))
     expect bo.client.send(Server.account.rename(Edit<UserName>.of("bo", "ann@example.com"))) fails _
     expect bo.client.send(Server.workplace.set_zone(Edit<Text?>.of("UTC", "Asia/Tokyo"))) fails _
   })
@@ -51,7 +55,11 @@ test "an employee can't tell what a colleague has, asks for or is given" with sc
     (admin, (ann, sam)) = (signed_in("admin"), ann_and_sam())
     (bo, tia) = (hire("bo", boss: sam.id), hire("tia", :supervisor))
     _ = worlds.secretly(owner: ann.client, outsiders: [bo.client, tia.client, anonymous()], () => {
-      sam.accept(ann.ask("2027-04-05", "2027-04-09", "Surgery"))
+      _ = ann.change(
+        ann.book(sam, "2027-04-05", "2027-04-09", "Surgery"),
+        "2027-04-06",
+        "2027-04-12",
+      )
       admin.send(Server.allowances.correct(ann.id, 8, "Overtime"))
       ann.client.post_call(asking("2027-05-03", "2027-05-03"))
     })

@@ -41,6 +41,8 @@ pub fn Request.leave(self) -> Leave {
   Leave { first: @first, last: @last, hours_a_day: @hours_a_day, days: @days }
 }
 
+pub fn Request.waits_to_replace(self, id: Int) -> Bool { @status is :waiting and @replaces == id }
+
 // Whether any of it has been taken. After a new week, its first date may not be a working day.
 pub fn Request.has_begun(self, today: Date) -> Bool { @days.any(day => day.date <= today) }
 
@@ -162,7 +164,8 @@ pub fn Ledger.shrink(edit self, id: Int, take smaller: Request) {
   @add(smaller)
 }
 
-// Leave that has begun is split in two, and the part through today stays accepted.
+// Leave that has begun is split in two, and the part through today stays accepted. A change that
+// was waiting to replace it is withdrawn.
 pub fn Ledger.cancel(edit self, id: Int, today: Date) {
   claim decides_nothing(old @requests, @requests)
   claim heeds_the_date(old @requests, @requests, today)
@@ -171,6 +174,7 @@ pub fn Ledger.cancel(edit self, id: Int, today: Date) {
 
   request = @requests.get(id) else return
   if request.status is not :accepted { return }
+  @requests.retain((_, other) => not other.waits_to_replace(id))
   if not request.has_begun(today) {
     @cut_back(id, Request { ..request, status: :canceled }, today)
   } else if request.last > today {
@@ -254,8 +258,19 @@ pub fn Ledger.days_that_are(self, status: Status) -> List<DayOff> {
   @requests.values().filter(request => request.status == status).flat_map(request => request.days)
 }
 
+// The days of waiting requests, apart from those that a change shares with its own leave.
+pub fn Ledger.days_awaited(self) -> List<DayOff> {
+  @requests.values().filter(request => request.status is :waiting).flat_map(request => {
+    own = @replaced_by(request)?.days else []
+    request.days.filter(day => not own.any(shared => shared.date == day.date))
+  })
+}
+
+// If the request is a change, this is the leave that it's a change to.
+pub fn Ledger.replaced_by(self, request: Request) -> read Request? { @requests.get(try request.replaces) }
+
 pub fn Ledger.booked(self) -> List<Date> {
-  (@days_that_are(:accepted) + @days_that_are(:waiting)).map(day => day.date)
+  (@days_that_are(:accepted) + @days_awaited()).map(day => day.date)
 }
 
 // The first day that's in two requests.

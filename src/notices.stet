@@ -10,7 +10,7 @@ import ../share/plain_text { made_plain }
 import ../share/wording { span_text }
 import ./access
 import ./account { name_of }
-import ./ledger { Request }
+import ./ledger { Ledger, Request }
 import ./mail_settings { Mailer }
 import ./roles { Role }
 import ./state { database, State }
@@ -37,8 +37,14 @@ pub fn requested(db: State, edit tx: Tx, person_id: Str, request: Request) {
 
 pub fn changed(db: State, edit tx: Tx, person_id: Str, was: Request, change: Request) {
   (name, both) = (name_of(db, person_id), old_and_new(was, change))
-  text: Text = "{name} has changed their leave {both}. It has taken effect, with nothing to decide."
-  tell_deciders(db, edit tx, person_id, "Leave has been changed", text)
+  if change.status is :waiting {
+    text: Text = "{name} has asked to change their leave {both}."
+    tell_deciders(db, edit tx, person_id, "A request to change leave", text)
+  } else {
+    text: Text =
+      "{name} has changed their leave {both}. It has taken effect, with nothing to decide."
+    tell_deciders(db, edit tx, person_id, "Leave has been changed", text)
+  }
 }
 
 pub fn canceled(db: State, edit tx: Tx, person_id: Str, request: Request) {
@@ -47,12 +53,17 @@ pub fn canceled(db: State, edit tx: Tx, person_id: Str, request: Request) {
   tell_deciders(db, edit tx, person_id, "Leave has been canceled", text)
 }
 
-pub fn decided(edit tx: Tx, person_id: Str, request: Request) {
+pub fn decided(edit tx: Tx, person_id: Str, theirs: Ledger, request: Request) {
+  (kind, which): (Str, Text) = match theirs.replaced_by(request) {
+    some(was) => ("change", old_and_new(was, request))
+    none => ("request", "for {dates(request)}")
+  }
+
   Notices {}.add(edit tx, person_id, Notice {
     reader_id: person_id,
     person_id,
-    subject: "Your request was {request.status.name}",
-    text: "Your request for {dates(request)} was {request.status.name}.",
+    subject: "Your {kind} was {request.status.name}",
+    text: "Your {kind} {which} was {request.status.name}.",
   })
 }
 

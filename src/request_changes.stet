@@ -21,12 +21,14 @@ pub fn decides_nothing(before: Requests, after: Requests) -> Bool {
   })
 }
 
-// No request has come or gone, and all that has happened to one is that it was decided.
+// No request has come or gone, and all that has happened to one is that it was decided, or that
+// it gave way to a change.
 pub fn only_decides(before: Requests, after: Requests) -> Bool {
   before.all((id, _) => after.has(id))
-    and after.all(
-      (id, request) => before.get(id) is some(was) and (request == was or is_decision(was, request))
-    )
+    and after.all((id, request) => {
+      before.get(id) is some(was)
+        and (request == was or is_decision(was, request) or is_swapped_out(was, request))
+    })
 }
 
 pub fn is_decision(was: Request, request: Request) -> Bool {
@@ -36,6 +38,11 @@ pub fn is_decision(was: Request, request: Request) -> Bool {
     and request.hours_a_day == was.hours_a_day
     and request.days == was.days
     and request.note == was.note
+    and request.replaces == was.replaces
+}
+
+fn is_swapped_out(was: Request, request: Request) -> Bool {
+  was.status is :accepted and request == Request { ..was, status: :changed }
 }
 
 fn has_same_dates(was: Request, request: Request) -> Bool {
@@ -91,8 +98,14 @@ pub fn asks_within_a_year(before: Requests, after: Requests, today: Date) -> Boo
   after.all((id, request) => {
     request.status is not :waiting
       or (before.get(id) is some(was) and was.status is :waiting and has_same_dates(was, request))
-      or (is_in_year_ahead(request.first, today) and is_in_year_ahead(request.last, today))
+      or ((is_in_year_ahead(request.first, today) or keeps_first_date(before, request))
+        and is_in_year_ahead(request.last, today))
   })
+}
+
+// A change to leave that has begun starts in the past, as that leave does.
+fn keeps_first_date(before: Requests, request: Request) -> Bool {
+  request.replaces is some(leave_id) and before.get(leave_id)?.first == request.first
 }
 
 // This doesn't call `calendar.horizon`, or a slip there would be in the rule too.
@@ -145,6 +158,27 @@ fn covers(request: Request, day: DayOff) -> Bool {
   request.days.any(own => own.date == day.date and own.hours >= day.hours)
 }
 
+// Accepted leave is just as it was if a change to it is waiting, or has just been returned.
+pub fn leaves_leave_alone(before: Requests, after: Requests) -> Bool {
+  after.all((id, request) => {
+    leave_id = request.replaces else return true
+    was = before.get(leave_id) else return true
+    is_held = request.status is :waiting
+      or (request.status is :returned and before.get(id)?.status != :returned)
+    not is_held or was.status is not :accepted or after.get(leave_id) == was
+  })
+}
+
+// Each waiting change has accepted leave to itself.
+pub fn changes_wait_alone(requests: Requests) -> Bool {
+  requests.all((_, request) => {
+    leave_id = request.replaces else return true
+    request.status is not :waiting
+      or (requests.get(leave_id)?.status == :accepted
+        and requests.count((_, other) => other.waits_to_replace(leave_id)) == 1)
+  })
+}
+
 // If this request is a change that has just taken effect, this is the id of its leave.
 fn swapped_for(before: Requests, id: Int, request: Request) -> Int? {
   is_new = request.status is :accepted and before.get(id)?.status != :accepted
@@ -156,8 +190,8 @@ pub fn swaps_whole(before: Requests, after: Requests) -> Bool {
   never_both = after.all((id, request) => {
     leave_id = swapped_for(before, id, request) else return true
     before.get(leave_id) is some(was)
-      and was.status is :accepted
-      and after.get(leave_id) == Request { ..was, status: :changed }
+      and after.get(leave_id) is some(leave)
+      and is_swapped_out(was, leave)
       and after.all((other_id, other) => {
         other_id == id or swapped_for(before, other_id, other) != leave_id
       })

@@ -5,6 +5,7 @@ import server/backend { Tx, User }
 import ../share/calendar { Holiday }
 import ../share/outlook { Outlook, Wish, shortfall_text }
 import ../share/plan { DayOff }
+import ../share/room
 import ../share/swap
 import ./access
 import ./account { name_of }
@@ -151,28 +152,33 @@ fn add_change(
   was = copy own.requests[id]
   if was.status is not :accepted { fail calls.invalid("Only accepted leave can be changed.") }
   if was.last < today { fail calls.invalid("That leave has already been taken.") }
+  if own.requests.any((_, other) => other.waits_to_replace(id)) {
+    fail calls.invalid("A change to that leave is already waiting.")
+  }
+
   own.last_sent = one_more(own.last_sent, today)
   request = new_change(own.outlook(today, holidays), id, was, wish, note)
-  own.shrink(id, request)
+  if request.status is :accepted { own.shrink(id, request) } else { own.add(request) }
   request
 }
 
 // One that only gives time back is accepted already, by whoever accepted the leave.
 fn new_change(ahead: Outlook, id: Int, was: Request, wish: Wish, note: Note) -> Request {
   now = swap.changed(ahead, was.leave(), wish) catch bad { fail calls.invalid(bad.problem) }
-  if not now.is_within(was.leave()) { fail calls.invalid("A change can only give time back.") }
-  Request {
+  swapped = ahead.plan.swapping(was.days, calendar.charged(now.days, ahead.holidays))
+  if room.shortfall(swapped) is some(short) { fail calls.invalid(shortfall_text(short)) }
+  request = Request {
     first: now.first,
     last: now.last,
     hours_a_day: now.hours_a_day,
     days: now.days,
     note,
     sent: ahead.today,
-    status: :accepted,
-    decided_by: was.decided_by,
-    decider_id: was.decider_id,
     replaces: id,
   }
+
+  if not now.is_within(was.leave()) { return request }
+  Request { ..request, status: :accepted, decided_by: was.decided_by, decider_id: was.decider_id }
 }
 
 export mutation withdraw(user: User, edit db: State, seen: Seen<ShownRequest>) {

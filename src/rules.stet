@@ -44,7 +44,7 @@ pub State is saved_state.Stored {
       tx.keeps_rule("only an admin changes the workplace", same_workplace or is_admin)
     proved require kept_workplace
 
-    // This says all that a new week may do to requests, so two of the rules below let that off.
+    // This says all that a new week may do to requests, so three of the rules below let that off.
     follows_week = ledgers.all_changes(before.ledgers, (_, was, now) => {
       week = new_week(was, now) else return true
       only_follows(requests_in(was), requests_in(now), week, today)
@@ -112,6 +112,13 @@ pub State is saved_state.Stored {
     kept_in_time = tx.keeps_rule("no request is accepted after its first day", in_time)
     proved require kept_in_time
 
+    is_left_alone = ledgers.all_changes(before.ledgers, (_, was, now) => {
+      new_week(was, now) is not none or leaves_leave_alone(requests_in(was), requests_in(now))
+    })
+
+    kept_alone = tx.keeps_rule("accepted leave stays as it is while a change waits", is_left_alone)
+    proved require kept_alone
+
     are_whole = ledgers.all_changes(before.ledgers, (_, was, now) => {
       swaps_whole(requests_in(was), requests_in(now))
     })
@@ -177,6 +184,10 @@ pub State is saved_state.Stored {
     })
 
     checks.guard_rule("nobody is charged twice for one day", once_a_day)
+
+    wait_alone =
+      ledgers.all_changes(before.ledgers, (_, _, now) => changes_wait_alone(requests_in(now)))
+    checks.guard_rule("a waiting change has accepted leave to itself", wait_alone)
 
     // A balance begins at its opening, so it might leave out anything earlier.
     after_opening = ledgers.all_changes(before.ledgers, (_, _, now) => {

@@ -18,7 +18,7 @@ import ./ledger { Ledger }
 import ./past
 import ./request_changes {
   Requests, accepts_in_time, asks_within_a_year, decides_nothing, keeps_taken_leave, only_decides,
-  only_follows, signs_decisions, swaps_in_time, swaps_whole,
+  changes_wait_alone, leaves_leave_alone, only_follows, signs_decisions, swaps_in_time, swaps_whole,
 }
 import ./roles { Role }
 

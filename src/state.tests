@@ -289,6 +289,57 @@ test "a change gives back no leave that has been taken" {
   for broken in outcomes { expect broken == "no change to leave takes effect too late" }
 }
 
+// Ann has asked to stay through Friday (2).
+fn broken_while_waiting(user_id: Str, make_edit: fn(edit Ledger)) -> Text? {
+  var before = State {}, anns = begun_ledger()
+  anns.add(Request { ..half_days("2027-03-09", "2027-03-12"), replaces: 1 })
+  before.put_ledger("ann", anns)
+  make_edit(edit anns)
+  broken_from(before, user_id, :admin, db => db.ledgers.put("ann", Private("ann", anns)))
+}
+
+fn accept_change(edit anns: Ledger, by_id: Str = "admin") {
+  anns.requests[1].status = :changed
+  set_status(edit anns, 2, :accepted, by_id)
+}
+
+test "accepted leave stays as it is while a change waits, and has only one" {
+  expect broken_while_waiting("ann", anns => { _ = anns.requests[1].days.pop() })
+    == "accepted leave stays as it is while a change waits"
+  expect broken_while_waiting("admin", anns => {
+    anns.requests[1].status = :changed
+    set_status(edit anns, 2, :returned)
+  }) == "accepted leave stays as it is while a change waits"
+
+  expect broken_while_waiting("ann", anns => {
+    anns.add(Request { ..half_days("2027-03-15", "2027-03-15"), replaces: each(1, 2, 9) })
+  }) == "a waiting change has accepted leave to itself"
+}
+
+test "a change is accepted by someone else, in one step with its leave" {
+  expect broken_while_waiting("admin", anns => accept_change(edit anns)) is none
+  expect broken_while_waiting("ann", anns => accept_change(edit anns, by_id: "ann"))
+    == "nobody decides their own request"
+  expect broken_while_waiting("admin", anns => set_status(edit anns, 2, :accepted))
+    == "either the old leave or the new is charged"
+  expect broken_while_waiting("admin", anns => {
+    set_status(edit anns, 2, :accepted)
+    anns.requests[2].replaces = none
+  }) == "nobody requests or cancels leave for someone else"
+}
+
+test "a change only starts in the past if its leave does, and adds no hour before today" {
+  expect broken_while_waiting("ann", anns => { anns.requests[2].first = date("2027-03-08") })
+    == "leave is requested from today to a year ahead"
+
+  var anns = begun_ledger()
+  var longer = Request { ..half_days("2027-03-09", "2027-03-11"), replaces: 1 }
+  (at, rule) = each<(Int, Text?)>((0, "no change to leave takes effect too late"), (1, none))
+  longer.days[at].hours = 8
+  anns.add(longer)
+  expect broken_by_admin(anns, hers => accept_change(edit hers)) == rule
+}
+
 // ## The past
 
 fn add_terms(edit anns: Ledger, from: Str) {
