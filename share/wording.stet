@@ -3,7 +3,7 @@ import time { Date }
 import ./calendar
 import ./hours { hours_text }
 import ./months
-import ./plan { DayOff }
+import ./plan { DayHours, DayOff }
 
 pub fn month_name(date: Date) -> Str { time.month_names[date.month - 1].first_bytes(3) }
 
@@ -29,4 +29,8 @@ pub fn span_text(first: Date, last: Date) -> Text {
 
 pub fn cost_text(days: [DayOff]) -> Text {
   "{days.size.with_noun("day", "days")} ({hours_text(calendar.total(days))})"
+}
+
+pub fn hours_a_day_text(hours_a_day: DayHours?) -> Text {
+  if hours_a_day is some(hours) { "up to {hours_text(hours)} a day" } else { "whole days" }
 }

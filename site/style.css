@@ -51,6 +51,8 @@ main > :is(.planner, .forecast) { margin-block: 1.75rem }
 .inbox li button { display: flex; align-items: center; gap: .75rem; width: 100%; padding: .6rem .75rem; border-radius: var(--radius) }
 .inbox li button:is(:hover, [aria-pressed=true]) { background: color-mix(in srgb, var(--balance) 10%, transparent) }
 .who { flex: 1; display: grid; min-width: 0; text-align: start }
+.old-and-new { display: grid; grid-template-columns: auto minmax(0, 1fr); gap: .25rem 1rem; margin: 0 }
+.old-and-new > * { margin: 0 }
 .who small { color: var(--muted-foreground) }
 
 /* Signing in */

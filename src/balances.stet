@@ -29,7 +29,7 @@ fn overview(db: State, today: Date, person_id: Str, ledger: Ledger) -> Overview 
     supervisor: db.supervisors.get(person_id).map(id => name_of(db, id)),
     outlook: ahead,
     requests: ledger.requests
-      .map((id, request) => requests.shown(db, person_id, id, request))
+      .map((id, request) => requests.shown(db, person_id, ledger, id, request))
       .sorted_by(request => request.first),
   }
 }

@@ -5,6 +5,7 @@ import server/scenarios { kill, start, wait }
 import ../share/calendar { Week }
 import ../share/hours { Hours }
 import ../share/plan { date }
+import ../share/room { Shortfall }
 import ./account { signed_in }
 import ./balances
 import ./decisions
@@ -249,6 +250,8 @@ test "a waiting change holds no hours, and frees none" {
     (ann, sam) = ann_and_sam()
     longer = ann.change(ann.book(sam, "2027-07-12", "2027-07-16"), "2027-07-12", "2027-07-23")
     _ = ann.book(sam, "2027-04-09", "2027-04-09")
+    expect sam.client.send(Server.team.waiting())[0].effect
+      == :falls_short(Shortfall { date: date("2027-07-23"), lowest: -8 })
     expect sam.accept(longer) fails e
       and e.message
         == "The balance would go below zero on Jul 23, 2027, and be 8 h short at its lowest."
@@ -283,6 +286,15 @@ test "a change follows a new week and holidays, and goes if its leave is cancele
       expect sam.client.send(Server.team.waiting_count()) == 0
         and ann.balance_on("2027-07-31") == 80
     }
+  })
+}
+
+test "a screen that's behind can't accept a change whose old leave has come to cost less" {
+  play(() => {
+    (ann, sam) = ann_and_sam()
+    as_sent = ann.change(ann.book(sam, "2027-07-12", "2027-07-16"), "2027-07-19", "2027-07-23")
+    signed_in("admin").send(Server.workplace.add_holiday(date("2027-07-12"), "Fair"))
+    expect sam.accept(as_sent) fails e and e.code == "changed_elsewhere"
   })
 }
 

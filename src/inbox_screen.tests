@@ -75,3 +75,45 @@ test "if the open request is withdrawn, the next doesn't slide under the Accept 
     expect not tab.is_visible("Accept")
   })
 }
+
+test "a change is marked as one, and its fit, lowest balance and chart are those of the swap" {
+  play(() => {
+    (ann, sam) = ann_and_sam()
+    _ = ann.change(ann.book(sam, "2027-07-12", "2027-07-23"), "2027-07-19", "2027-07-29")
+    _ = hire("bo", boss: sam.id).ask("2027-07-15", "2027-07-15")
+    tab = sam.client.open_tab("/requests")
+    expect tab.texts(css(".who small"))
+      == ["Jul 19–29, 2027", "Change from Jul 12–23, 2027", "Jul 15, 2027"]
+    expect tab.is_visible("A change to accepted leave, requested on Mar 1, 2027")
+    expect tab.texts(css(".old-and-new dd")) == [
+      "Jul 12–23, 2027 · 10 days (80 h) · whole days",
+      "Jul 19–29, 2027 · 9 days (72 h) · whole days",
+    ]
+
+    // She isn't "also away" for the days that it shares with her own leave.
+    expect tab.texts(css(".card > p")) == ["It fits. From then on, their lowest balance is 8 h."]
+    expect tab.attribute(css(".trial-line"), "d")?.contains("H122V80 H140V72 ") == true
+    expect tab.is_visible("With this change")
+    tab.click("Accept")
+    expect ann.balance_on("2027-07-16") == 80 and ann.balance_on("2027-07-31") == 8
+  })
+}
+
+test "a change shows as short once other leave has its hours, and then as too late" {
+  play(() => {
+    (ann, sam) = ann_and_sam()
+    _ = ann.change(ann.book(sam, "2027-03-08", "2027-03-10"), "2027-03-09", "2027-03-15")
+    _ = ann.book(sam, "2027-03-05", "2027-03-05")
+    wait(24h * 6)
+    tab = sam.client.open_tab("/requests")
+    expect tab.is_disabled("Accept")
+      and tab.is_visible(
+        "It can't be accepted. The balance would go below zero on Mar 15, 2027, and be 8 h short at its lowest."
+      )
+
+    wait(24h)
+    tab.reload()
+    expect tab.is_disabled("Accept") and tab.texts(css(".inbox .badge")) == ["Too late"]
+    expect tab.is_visible("It's too late for this change, so it can only be returned.")
+  })
+}

@@ -107,3 +107,16 @@ test "a page that was left open overnight can't ask for yesterday" {
     expect ann.overview().requests.is_empty()
   })
 }
+
+test "a waiting change crowds a new request by just what the swap would add" {
+  play(() => {
+    (ann, sam) = ann_and_sam()
+    _ = ann.change(ann.book(sam, "2027-07-12", "2027-07-16"), "2027-07-12", "2027-07-22")
+    tab = ann.client.open_tab("/")
+    crowded = "There isn't enough for both this and all that's still waiting."
+    type_dates(tab, "2027-04-09", "2027-04-09")
+    expect not tab.is_visible(crowded)
+    tab.type("Last day", "2027-04-12")
+    expect tab.is_visible(crowded)
+  })
+}

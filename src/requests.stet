@@ -4,7 +4,7 @@ import time { Date }
 import server/backend { Tx, User }
 import ../share/calendar { Holiday }
 import ../share/outlook { Outlook, Wish, shortfall_text }
-import ../share/plan { DayOff }
+import ../share/plan { DayHours, DayOff }
 import ../share/room
 import ../share/swap
 import ./access
@@ -23,27 +23,35 @@ pub type Note = ledger.Note
 pub type Status = ledger.Status
 
 // A request as someone saw it. The page passes this back, so that nobody acts on one that has
-// changed since. `days` has only the days that are charged.
+// changed since. `days` has only the days that are charged, and `holidays` has the rest.
 pub data ShownRequest {
   key id: Int,
   person_id: Text,
   first: Date,
   last: Date,
+  hours_a_day: DayHours?,
   days: List<DayOff>,
+  holidays: List<DayOff>,
   note: Text,
   sent: Date,
   status: Status,
   decided_by: Text?,
   reason: Text?,
+  replaces: OldLeave?,  // only for a change that's waiting or was returned
 }
 
-pub fn shown(db: State, person_id: Str, id: Int, request: Request) -> ShownRequest {
+// `days` has only the days that are charged.
+pub data OldLeave { id: Int, first: Date, last: Date, hours_a_day: DayHours?, days: List<DayOff> }
+
+pub fn shown(db: State, person_id: Str, saved: Ledger, id: Int, request: Request) -> ShownRequest {
   ShownRequest {
     id,
     person_id,
     first: request.first,
     last: request.last,
+    hours_a_day: request.hours_a_day,
     days: calendar.charged(request.days, db.holidays),
+    holidays: request.days.filter(day => db.holidays.any(holiday => holiday.date == day.date)),
     note: request.note,
     sent: request.sent,
     status: request.status,
@@ -53,6 +61,19 @@ pub fn shown(db: State, person_id: Str, id: Int, request: Request) -> ShownReque
       request.decided_by
     },
     reason: request.reason,
+    replaces: old_leave(saved, request, db.holidays),
+  }
+}
+
+fn old_leave(saved: Ledger, change: Request, holidays: [Holiday]) -> OldLeave? {
+  if change.status is not :waiting | :returned { return none }
+  was = try saved.replaced_by(change)
+  OldLeave {
+    id: try change.replaces,
+    first: was.first,
+    last: was.last,
+    hours_a_day: was.hours_a_day,
+    days: calendar.charged(was.days, holidays),
   }
 }
 
@@ -60,7 +81,7 @@ pub fn shown(db: State, person_id: Str, id: Int, request: Request) -> ShownReque
 pub fn as_seen(db: State, person_id: Str, saved: Ledger, seen: Seen<ShownRequest>) -> Request {
   id = seen.value.id
   request = saved.requests.get(id) else fail calls.not_found("That request has been withdrawn.")
-  seen.check_unchanged(shown(db, person_id, id, request))
+  seen.check_unchanged(shown(db, person_id, saved, id, request))
   request
 }
 

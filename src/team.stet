@@ -7,6 +7,7 @@ import ../share/calendar { Holiday }
 import ../share/hours { Hours }
 import ../share/plan { DayOff }
 import ../share/room { Shortfall }
+import ../share/swap
 import ./access
 import ./account { name_of }
 import ./ledger { Ledger }
@@ -74,7 +75,7 @@ export query away(user: User, now: Now, chosen: YearMonth?) -> TeamMonth {
     id: member.id,
     name: member.name,
     accepted: charged_in(db, month, member.ledger.days_that_are(:accepted)),
-    waiting: charged_in(db, month, member.ledger.days_that_are(:waiting)),
+    waiting: charged_in(db, month, member.ledger.days_awaited()),
   })
 
   TeamMonth {
@@ -96,7 +97,8 @@ pub type Effect = fits(lowest: Hours) | falls_short(Shortfall) | too_late
 
 pub data Waiting { request: ShownRequest, name: Text, effect: Effect, also_away: List<Text> }
 
-// The one that begins soonest comes first.
+// The one that begins soonest comes first. A change counts from its old first day, if that's
+// sooner.
 export query waiting(user: User, now: Now) -> List<Waiting> {
   db = database.state()
   (team, today) = (members(db, user), db.today(now))
@@ -104,7 +106,7 @@ export query waiting(user: User, now: Now) -> List<Waiting> {
   for member in team {
     for id, saved in member.ledger.requests {
       if saved.status is not :waiting { continue }
-      request = requests.shown(db, member.id, id, saved)
+      request = requests.shown(db, member.id, member.ledger, id, saved)
       effect = effect_of(db, member, request, today)
       found.push(Waiting {
         request,
@@ -115,7 +117,7 @@ export query waiting(user: User, now: Now) -> List<Waiting> {
     }
   }
 
-  found.sorted_by(it => it.request.first)
+  found.sorted_by(it => min(it.request.first, it.request.replaces?.first else it.request.first))
 }
 
 export query waiting_count(user: User) -> Int {
@@ -124,14 +126,20 @@ export query waiting_count(user: User) -> Int {
 }
 
 fn effect_of(db: State, member: Member, request: ShownRequest, today: Date) -> Effect {
-  if request.first < today { return :too_late }
-  fuller = member.ledger.plan(db.holidays).plus(request.days)
+  is_too_late = match request.replaces {
+    some(was) => swap.is_too_late(was.days, request.days, today)
+    none => request.first < today
+  }
+
+  if is_too_late { return :too_late }
+  fuller = member.ledger.plan(db.holidays).swapping(request.replaces?.days else [], request.days)
   short = room.shortfall(fuller) else return :fits(room.lowest_from(fuller, request.first))
   :falls_short(short)
 }
 
 fn away_during(team: [Member], request: ShownRequest) -> List<Text> {
   team.filter_map(other => {
+    if other.id == request.person_id { return none }
     is_away = other.ledger.requests.any((_, theirs) => {
       theirs.status is :accepted
         and theirs.last >= request.first

@@ -2,7 +2,7 @@
 import test_tabs { css }
 import server/scenarios
 import ./main { play }
-import ./office { hire }
+import ./office { ann_and_sam, hire }
 import ./planner_screen { with_july_trip }
 
 with scenarios, test_tabs
@@ -35,5 +35,16 @@ test "an employee who types in a supervisor's address is told why it's closed" {
     (ann, sam) = with_july_trip()
     expect ann.client.open_tab("/team").is_visible("That's only for supervisors.")
     expect ann.client.open_tab("/team/{sam.id}").is_visible("That person isn't on your team.")
+  })
+}
+
+test "the calendar has a change's old days as accepted, and just its added days as waiting" {
+  play(() => {
+    (ann, sam) = ann_and_sam()
+    _ = ann.change(ann.book(sam, "2027-03-08", "2027-03-10"), "2027-03-09", "2027-03-11")
+    tab = sam.client.open_tab("/team")
+    expect tab.count(css(".off")) == 3
+      and tab.attribute(css(".off:nth-of-type(8)"), "title") == "Mar 8: 8 h"
+    expect tab.attribute(css(".asked"), "title") == "Mar 11: 8 h, waiting"
   })
 }

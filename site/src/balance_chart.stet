@@ -3,22 +3,31 @@ import time { Date }
 import ../../share/hours { Hours, hours_number, hours_text }
 import ../../share/months
 import ../../share/outlook { Outlook }
-import ../../share/plan { DayOff, Month }
+import ../../share/plan { DayOff, Month, Plan }
 import ../../share/wording { day_text, month_name, month_text, span_text }
 import ../../src/balances { Overview }
 import ../../src/requests { ShownRequest }
 import ./chart_shapes { Frame }
 
-// `trial` is leave that's being considered. It gets a line of its own, and the hours that are
-// marked as swallowed are then those that it would leave.
+// Leave that's being considered. If it's a change, `in_place_of` has the old leave's days.
+pub data Trial { days: List<DayOff> = [], in_place_of: List<DayOff>? = none }
+
+pub fn Trial.of(request: ShownRequest) -> Trial {
+  Trial { days: request.days, in_place_of: request.replaces?.days }
+}
+
+pub fn Trial.over(self, plan: Plan) -> Plan { plan.swapping(@in_place_of else [], @days) }
+
+// A trial gets a line of its own, and the hours that are marked as swallowed are then those that it
+// would leave.
 pub view BalanceChart(
   overview: Overview,
-  trial: List<DayOff> = [],
+  trial: Trial = Trial {},
   chosen: Date? = none,
   on.choose: Date,
 ) {
   live plan = overview.outlook.plan
-  live tried = Outlook { ..overview.outlook, plan: @plan.plus(trial) }
+  live tried = Outlook { ..overview.outlook, plan: trial.over(@plan) }
   live frame = Frame.around(overview.outlook.today, [@plan, @tried.plan])
   live steps = @frame.steps(@plan)
   live trial_steps = @frame.steps(@tried.plan)
@@ -55,7 +64,7 @@ pub view BalanceChart(
         <g transform="scale(1 -1)">
           <path class="balance-area" d="{@steps} V0 H0 Z"/>
           <path class="balance-line" d={@steps}/>
-          if not trial.is_empty() { <path class="trial-line" d={@trial_steps}/> }
+          if trial != Trial {} { <path class="trial-line" d={@trial_steps}/> }
         </g>
       </svg>
       for line in @losses key line.number { <Loss frame={@frame} line={line}/> }
@@ -69,7 +78,10 @@ pub view BalanceChart(
     </div>
     <figcaption>
       <span><i class="key-balance"></i>"Balance"</span>
-      if not trial.is_empty() { <span><i class="key-trial"></i>"With this request"</span> }
+      if trial != Trial {} {
+        kind = if trial.in_place_of is none { "request" } else { "change" }
+        <span><i class="key-trial"></i>"With this {kind}"</span>
+      }
       <span><i class="accepted"></i>"Accepted leave"</span>
       <span><i class="waiting"></i>"Waiting"</span>
       <span><i class="ceiling"></i>"Ceiling {hours_text(@ceiling)}"</span>

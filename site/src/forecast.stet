@@ -4,16 +4,15 @@ import ../../share/breaks { Break }
 import ../../share/calendar
 import ../../share/hours { hours_text }
 import ../../share/outlook { Outlook, Wish }
-import ../../share/plan { DayOff }
 import ../../share/room
 import ../../share/wording { date_text, day_text, weekday_name }
 import ../../src/balances { Overview }
-import ./balance_chart { BalanceChart }
+import ./balance_chart { BalanceChart, Trial }
 
 pub view Forecast(
   overview: Overview,
   edit chosen: Date?,
-  trial: List<DayOff> = [],
+  trial: Trial = Trial {},
   button: view(Date),
 ) {
   live earliest = overview.outlook.earliest()

@@ -5,11 +5,12 @@ import locale
 import widgets/toasts
 import ../../share/hours { hours_text }
 import ../../share/outlook { shortfall_text }
-import ../../share/wording { cost_text, date_text, span_text }
+import ../../share/swap
+import ../../share/wording { cost_text, date_text, hours_a_day_text, span_text }
 import ../../src/balances
 import ../../src/decisions
 import ../../src/team { Waiting }
-import ./balance_chart { BalanceChart }
+import ./balance_chart { BalanceChart, Trial }
 import ./layout { Field, Shell }
 
 view InboxScreen() at "/requests" in Shell {
@@ -62,6 +63,9 @@ view InboxButton(item: Waiting, ...button) {
     <Avatar name={item.name}/>
     <span class="who">
       <b>{item.name}</b><small>{span_text(item.request.first, item.request.last)}</small>
+      if item.request.replaces is some(was) {
+        <small>"Change from {span_text(was.first, was.last)}"</small>
+      }
     </span>
     match item.effect {
       :fits(_) => <span class="badge success">"Fits"</span>
@@ -81,8 +85,19 @@ view Review(item: Waiting, children: view()) {
         <a href="/team/{@request.person_id}">{item.name}</a>
         ", {span_text(@request.first, @request.last)}"
       </h2>
-      <p>"{cost_text(@request.days)}, requested on {date_text(@request.sent)}"</p>
+      <p>
+        if @request.replaces is none { {cost_text(@request.days)} } else { "A change to accepted leave" }
+        ", requested on {date_text(@request.sent)}"
+      </p>
     </hgroup>
+    if @request.replaces is some(was) {
+      <dl class="old-and-new">
+        <dt>"Old"</dt>
+        <dd>"{span_text(was.first, was.last)} · {cost_text(was.days)} · {hours_a_day_text(was.hours_a_day)}"</dd>
+        <dt>"New"</dt>
+        <dd>"{span_text(@request.first, @request.last)} · {cost_text(@request.days)} · {hours_a_day_text(@request.hours_a_day)}"</dd>
+      </dl>
+    }
     if not @request.note.is_blank() { <p>"“{@request.note}”"</p> }
     match item.effect {
       :fits(lowest) => <p class="alert success">
@@ -92,12 +107,16 @@ view Review(item: Waiting, children: view()) {
         "It can't be accepted. {shortfall_text(short)}"
       </p>
       :too_late => <p class="alert warning">
-        "Its first day has passed, so it can only be returned."
+        if @request.replaces is none {
+          "Its first day has passed, so it can only be returned."
+        } else {
+          {swap.too_late}
+        }
       </p>
     }
     if not item.also_away.is_empty() { <p>"Also away then: {locale.list(item.also_away)}."</p> }
     children()
-    if @overview is some(theirs) { <BalanceChart overview={theirs} trial={@request.days}/> }
+    if @overview is some(theirs) { <BalanceChart overview={theirs} trial={Trial.of(@request)}/> }
   </div>
 }
 

@@ -4,11 +4,12 @@ import widgets/toasts
 import ../../share/calendar
 import ../../share/hours { hours_text }
 import ../../share/outlook { Outlook, Wish, shortfall_text }
-import ../../share/plan { DayHours, DayOff }
+import ../../share/plan { DayHours, DayOff, Plan }
 import ../../share/room
 import ../../share/wording { cost_text, day_text }
 import ../../src/balances { Overview }
 import ../../src/requests
+import ./balance_chart { Trial }
 import ./layout { Field }
 
 // What has been typed so far.
@@ -19,9 +20,10 @@ fn Entry.wish(self) -> Wish? {
 }
 
 // The days to try on the chart, of which there are none until the dates make sense.
-pub fn Entry.trial(self, outlook: Outlook) -> List<DayOff> {
-  wish = @wish() else return []
-  if outlook.judge(wish) is :bad_dates(_) { [] } else { outlook.charged_days(wish) }
+pub fn Entry.trial(self, outlook: Outlook) -> Trial {
+  wish = @wish() else return Trial {}
+  if outlook.judge(wish) is :bad_dates(_) { return Trial {} }
+  Trial { days: outlook.charged_days(wish) }
 }
 
 pub fn Entry.begin_on(edit self, day: Date) {
@@ -104,13 +106,19 @@ view Preview(overview: Overview, wish: Wish) {
 view GoodFit(overview: Overview, days: List<DayOff>, first: Date) {
   live fuller = overview.outlook.plan.plus(days)
   live saved = overview.outlook.at_risk() - Outlook { ..overview.outlook, plan: @fuller }.at_risk()
-  live waiting = overview.requests.filter(it => it.status is :waiting).flat_map(it => it.days)
 
   <p class="alert success">
     "{cost_text(days)} fits. From then on, your lowest balance is {hours_text(room.lowest_from(@fuller, first))}."
     if @saved > 0 { " It saves {hours_text(@saved)} from the ceiling." }
   </p>
-  if not @fuller.plus(@waiting).is_covered() {
+  <Crowding overview={overview} tried={@fuller}/>
+}
+
+view Crowding(overview: Overview, tried: Plan) {
+  live waiting = overview.requests.filter(it => it.status is :waiting)
+  live replaced = @waiting.flat_map(it => it.replaces?.days else [])
+
+  if not tried.swapping(@replaced, @waiting.flat_map(it => it.days)).is_covered() {
     <p class="alert warning">"There isn't enough for both this and all that's still waiting."</p>
   }
 }
