@@ -33,6 +33,7 @@ main > :is(.planner, .forecast) { margin-block: 1.75rem }
 .records section { display: grid; grid-template-columns: minmax(0, 1fr); gap: .75rem; margin: 0; padding: 0; border: 0 }
 .records > .stack { --gap: 2rem }
 .records section > * { margin-block: 0 }
+.list > .under-leave { padding-inline-start: 2rem; border-top-style: dashed }
 .statement :is(th, td) { height: auto; padding: .4rem .25rem }
 .statement :is(th, td):first-child { padding-inline-start: .7rem; text-align: start }
 .statement :is(th, td):last-child { padding-inline-end: .7rem }

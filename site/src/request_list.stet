@@ -4,22 +4,26 @@ import time { Date }
 import widgets/dialog
 import ../../share/calendar
 import ../../share/hours { hours_text }
-import ../../share/outlook { Outlook }
+import ../../share/swap
 import ../../share/wording { cost_text, span_text }
 import ../../src/balances { Overview }
 import ../../src/requests { ShownRequest, Status }
 
 pub view RequestList(overview: Overview, is_own: Bool) {
-  live coming = overview.requests.filter(it => is_coming(it, overview.outlook.today))
-  live earlier =
-    overview.requests.filter(it => not is_coming(it, overview.outlook.today)).reversed()
+  // A waiting change is listed under its leave.
+  live listed = overview.requests.filter(it => it.status is not :waiting or it.replaces is none)
+  live coming = @listed.filter(it => is_coming(overview, it))
+  live earlier = @listed.filter(it => not is_coming(overview, it)).reversed()
 
   <section>
     <h2>"Requests"</h2>
     if @coming.is_empty() { <p class="empty">"Nothing is planned yet."</p> }
     <ul class="list requests" tabindex="-1">
       for request in @coming {
-        <RequestRow request={request} outlook={overview.outlook} is_own={is_own}/>
+        <RequestRow request={request} overview={overview} is_own={is_own}/>
+        if waiting_change(overview, request) is some(change) {
+          <RequestRow request={change} overview={overview} is_own={is_own} key={change.id}/>
+        }
       }
     </ul>
     if not @earlier.is_empty() {
@@ -27,7 +31,7 @@ pub view RequestList(overview: Overview, is_own: Bool) {
         <summary>"Past and canceled ({@earlier.size})"</summary>
         <ul class="list">
           for request in @earlier {
-            <RequestRow request={request} outlook={overview.outlook} is_own={is_own}/>
+            <RequestRow request={request} overview={overview} is_own={is_own}/>
           }
         </ul>
       </details>
@@ -35,17 +39,29 @@ pub view RequestList(overview: Overview, is_own: Bool) {
   </section>
 }
 
-fn is_coming(request: ShownRequest, today: Date) -> Bool {
-  request.status is :waiting or (request.status is not :canceled | :changed and request.last >= today)
+fn waiting_change(overview: Overview, leave: ShownRequest) -> ShownRequest? {
+  overview.requests.first_where(it => it.status is :waiting and it.replaces?.id == leave.id)
 }
 
-view RequestRow(request: ShownRequest, outlook: Outlook, is_own: Bool) {
+fn is_coming(overview: Overview, request: ShownRequest) -> Bool {
+  request.status is :waiting
+    or waiting_change(overview, request) is not none
+    or (request.status is not :canceled | :changed and request.last >= overview.outlook.today)
+}
+
+view RequestRow(request: ShownRequest, overview: Overview, is_own: Bool) {
+  live today = overview.outlook.today
   live span = span_text(request.first, request.last)
   live decision = calls.deciding_on(request)
 
-  <li tabindex="-1">
+  <li tabindex="-1" class.under-leave={request.status is :waiting and request.replaces is not none}>
     <div>
-      <b>{@span}</b>
+      if request.replaces is some(was) {
+        <b>"Change to {@span}"</b>
+        <small>"In place of {span_text(was.first, was.last)}"</small>
+      } else {
+        <b>{@span}</b>
+      }
       <small>
         {cost_text(request.days)}
         if not request.note.is_blank() { " · {request.note}" }
@@ -59,18 +75,18 @@ view RequestRow(request: ShownRequest, outlook: Outlook, is_own: Bool) {
     if is_own and request.status is :waiting {
       <button
         class="ghost small"
-        aria-label="Withdraw {@span}"
+        aria-label="Withdraw {if request.replaces is none { "" } else { "the change to " }}{@span}"
         on.click={await Server.requests.withdraw(@decision.seen)}
       >
         "Withdraw"
       </button>
     }
-    if is_own and request.status is :accepted and request.last > outlook.today {
+    if is_own and request.status is :accepted and request.last > @today {
       <button
         class="ghost small"
         aria-label="Cancel {@span}"
         on.click={
-          detail = effect_of_canceling(outlook, request)
+          detail = effect_of_canceling(overview, request)
           if await dialog.confirm(
             "Cancel {@span}?",
             detail,
@@ -87,14 +103,19 @@ view RequestRow(request: ShownRequest, outlook: Outlook, is_own: Bool) {
     }
     (label, tone) = badge(
       request.status,
-      has_begun: request.first < outlook.today,
-      is_over: request.last < outlook.today,
+      is_late: is_late(request, @today),
+      is_over: request.last < @today,
     )
     <span class="badge {tone}">{label}</span>
   </li>
 }
 
-table badge(status: Status, has_begun: Bool, is_over: Bool) -> (Literal, Literal) {
+fn is_late(request: ShownRequest, today: Date) -> Bool {
+  was = request.replaces else return request.first < today
+  swap.is_too_late(was.days, request.days, today)
+}
+
+table badge(status: Status, is_late: Bool, is_over: Bool) -> (Literal, Literal) {
   :waiting  | false | _     => ("Waiting", "waiting")
   :waiting  | true  | _     => ("Not decided in time", "warning")
   :accepted | _     | false => ("Accepted", "success")
@@ -104,7 +125,8 @@ table badge(status: Status, has_begun: Bool, is_over: Bool) -> (Literal, Literal
   :changed  | _     | _     => ("Changed", "")
 }
 
-fn effect_of_canceling(outlook: Outlook, request: ShownRequest) -> Text {
+fn effect_of_canceling(overview: Overview, request: ShownRequest) -> Text {
+  outlook = overview.outlook
   freed = request.days.filter(day => day.date > outlook.today)
   var lighter = copy outlook
   lighter.plan.leave.retain(day => not freed.has(day))
@@ -116,5 +138,9 @@ fn effect_of_canceling(outlook: Outlook, request: ShownRequest) -> Text {
   }
 
   if freed.size < request.days.size { text += " The days through today stay taken." }
+  if waiting_change(overview, request) is some(change) {
+    text += " Your change to {span_text(change.first, change.last)} is withdrawn too."
+  }
+
   text
 }
