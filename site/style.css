@@ -33,7 +33,8 @@ main > :is(.planner, .forecast) { margin-block: 1.75rem }
 .records section { display: grid; grid-template-columns: minmax(0, 1fr); gap: .75rem; margin: 0; padding: 0; border: 0 }
 .records > .stack { --gap: 2rem }
 .records section > * { margin-block: 0 }
-.list > .under-leave { padding-inline-start: 2rem; border-top-style: dashed }
+.list > .under-leave { padding-block-start: 0; padding-inline-start: 1.25rem; border-top: 0 }
+.list > :has(+ .under-leave) { border-bottom: 0 }
 .statement :is(th, td) { height: auto; padding: .4rem .25rem }
 .statement :is(th, td):first-child { padding-inline-start: .7rem; text-align: start }
 .statement :is(th, td):last-child { padding-inline-end: .7rem }
@@ -52,7 +53,7 @@ main > :is(.planner, .forecast) { margin-block: 1.75rem }
 .inbox li button { display: flex; align-items: center; gap: .75rem; width: 100%; padding: .6rem .75rem; border-radius: var(--radius) }
 .inbox li button:is(:hover, [aria-pressed=true]) { background: color-mix(in srgb, var(--balance) 10%, transparent) }
 .who { flex: 1; display: grid; min-width: 0; text-align: start }
-.old-and-new { display: grid; grid-template-columns: auto minmax(0, 1fr); gap: .25rem 1rem; margin: 0 }
+.old-and-new { display: grid; grid-template-columns: auto minmax(0, 1fr); gap: .25rem 1rem; align-items: baseline; margin: 0 }
 .old-and-new > * { margin: 0 }
 .who small { color: var(--muted-foreground) }
 

@@ -12,7 +12,7 @@ import ./decisions
 import ./main { play }
 import ./new_week { listed }
 import ./notices { mail_after }
-import ./office { Worker, ann_and_sam, asking, changing, hire }
+import ./office { Worker, ann_and_sam, changing, hire }
 import ./requests
 import ./team
 import ./workplace
@@ -100,12 +100,10 @@ test "each change counts toward the 100 requests a day" {
       leave = ann.change(leave, "2027-03-09", "2027-03-09", Hours.units(800 - i))
     }
 
-    for call in [
-      changing(leave, "2027-03-09", "2027-03-09", 1),
-      asking("2027-03-10", "2027-03-10"),
-    ] {
-      expect ann.client.send(call) fails e and e.message.starts_with("You've sent 100 requests")
-    }
+    too_many = "You've sent 100 requests today. You can send more tomorrow."
+    expect ann.change(leave, "2027-03-09", each("2027-03-09", "2027-03-10"), 1) fails e
+      and e.message == too_many
+    expect ann.ask("2027-03-10", "2027-03-10") fails e and e.message == too_many
   })
 }
 

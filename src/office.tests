@@ -63,7 +63,7 @@ pub fn changing(
   first: Str,
   last: Str,
   hours_a_day: DayHours? = none,
-) -> ExportCall<()> {
+) -> ExportCall<requests.Status> {
   wish = Wish { first: date(first), last: date(last), hours_a_day }
   Server.requests.change(Seen.of(leave), wish, leave.note)
 }
@@ -75,7 +75,7 @@ pub fn Worker.change(
   last: Str,
   hours_a_day: DayHours? = none,
 ) -> ShownRequest {
-  @client.send(changing(leave, first, last, hours_a_day))
+  _ = @client.send(changing(leave, first, last, hours_a_day))
   @newest()
 }
 

@@ -9,7 +9,7 @@ import ./planner_screen { with_july_trip }
 
 with scenarios, test_tabs
 
-fn type_dates(tab: BrowserTab, first: Str, last: Str) {
+pub fn type_dates(tab: BrowserTab, first: Str, last: Str) {
   tab.type("First day", first)
   tab.type("Last day", last)
 }
@@ -80,7 +80,7 @@ test "leave that has begun offers back only the days after today" {
     expect tab.has_text(css("dialog"), "You'd get back 16 h.")
     tab.click("Cancel leave")
     expect tab.texts(css(".requests b")) == ["Mar 1, 2027"]
-      and tab.count(css(".requests button")) == 0
+      and tab.texts(css(".requests button")) == ["Change"]
   })
 }
 

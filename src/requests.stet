@@ -147,6 +147,7 @@ fn new_request(ahead: Outlook, wish: Wish, note: Note) -> Request {
   }
 }
 
+// The result says whether the change is waiting, or has taken effect.
 export mutation change(
   user: User,
   edit db: State,
@@ -154,12 +155,13 @@ export mutation change(
   seen: Seen<ShownRequest>,
   wish: Wish,
   note: Note,
-) {
+) -> Status {
   var own = access.own_ledger(db, user)
   was = as_seen(db, user.id, own, seen)
   request = add_change(edit own, seen.value.id, db.today(tx.now), db.holidays, wish, note)
   db.put_ledger(user.id, own)
   notices.changed(db, edit tx, user.id, was, request)
+  request.status
 }
 
 fn add_change(

@@ -5,6 +5,8 @@ import ../../share/outlook { Outlook }
 import ../../share/wording { date_text, weekday_name }
 import ../../src/account
 import ../../src/balances { Overview }
+import ../../src/requests { ShownRequest }
+import ./change_form { ChangeForm }
 import ./figures { Figures }
 import ./forecast { Forecast }
 import ./layout { Shell }
@@ -36,7 +38,24 @@ view PlannerScreen() at "/" in Shell {
 view Planner(overview: Overview) {
   var chosen: Date? = overview.outlook.earliest()
   var entry = Entry {}
-  live trial = @entry.trial(overview.outlook)
+  var changing_id: Int? = none
+  var change = Entry {}
+  live changing = overview.requests.first_where(it => it.id == @changing_id)
+  live trial = match @changing {
+    some(leave) => change_form.trial(overview, leave, @change)
+    none => @entry.trial(overview.outlook)
+  }
+
+  fn begin_change(leave: ShownRequest) {
+    @changing_id = leave.id
+    @change = Entry { first: leave.first, last: leave.last, hours_a_day: leave.hours_a_day }
+    Window.focus(if leave.first <= overview.outlook.today { "last-day" } else { "first-day" })
+  }
+
+  fn start_from(day: Date) {
+    @changing_id = none
+    @entry = Entry { first: day, last: day }
+  }
 
   task follow_first_day {
     restart on @entry.first
@@ -56,14 +75,18 @@ view Planner(overview: Overview) {
   <div class="planner">
     <Forecast overview={overview} chosen={edit @chosen} trial={@trial}>
       view button(day) {
-        <button on.click={@entry = Entry { first: day, last: day }}>"Start from this day"</button>
+        <button on.click={start_from(day)}>"Start from this day"</button>
       }
     </Forecast>
-    <RequestForm overview={overview} entry={edit @entry}/>
+    if @changing is some(leave) {
+      <ChangeForm overview={overview} leave={leave} entry={edit @change} key={leave.id} on.close={@changing_id = none}/>
+    } else {
+      <RequestForm overview={overview} entry={edit @entry}/>
+    }
   </div>
   <div class="records">
     <div class="stack">
-      <RequestList overview={overview} is_own={true}/>
+      <RequestList overview={overview} is_own={true} on.begin_change={begin_change(value)}/>
       <Holidays outlook={overview.outlook}/>
     </div>
     <Statement outlook={overview.outlook}/>

@@ -15,7 +15,7 @@ import ./layout { Field }
 // What has been typed so far.
 pub data Entry { first: Date? = none, last: Date? = none, hours_a_day: DayHours? = none }
 
-fn Entry.wish(self) -> Wish? {
+pub fn Entry.wish(self) -> Wish? {
   Wish { first: try @first, last: try @last, hours_a_day: @hours_a_day }
 }
 
@@ -32,9 +32,6 @@ pub fn Entry.begin_on(edit self, day: Date) {
 }
 
 pub view RequestForm(overview: Overview, edit entry: Entry) {
-  live earliest = overview.outlook.earliest()
-  live latest = calendar.horizon(overview.outlook.today)
-
   // allow(unchecked-edit): it only adds a request, and shows nothing that it replaces.
   <form
     class="card"
@@ -48,32 +45,7 @@ pub view RequestForm(overview: Overview, edit entry: Entry) {
     }
   >
     <h2>"Request time off"</h2>
-    <div class="pair">
-      <Field
-        label="First day"
-        type="date"
-        min="{@earliest}"
-        max="{@latest}"
-        required
-        value={edit @entry.first}
-        on.change={if @entry.first is some(day) { @entry.begin_on(day) }}
-      />
-      <Field
-        label="Last day"
-        type="date"
-        min="{@earliest}"
-        max="{@latest}"
-        required
-        value={edit @entry.last}
-      />
-    </div>
-    <Field
-      label="Hours each day"
-      inputmode="decimal"
-      placeholder="Whole days"
-      value={edit @entry.hours_a_day}
-    />
-    <Field label="Note" name="note" placeholder="Optional" autocomplete="off"/>
+    <WishFields outlook={overview.outlook} entry={edit @entry}/>
     <div class="verdict stack" role="status">
       if @entry.wish() is some(wish) {
         <Preview overview={overview} wish={wish}/>
@@ -87,6 +59,42 @@ pub view RequestForm(overview: Overview, edit entry: Entry) {
   </form>
 }
 
+pub view WishFields(outlook: Outlook, edit entry: Entry, note: Str = "", only_last_day: Bool = false) {
+  live earliest = outlook.earliest()
+  live latest = calendar.horizon(outlook.today)
+
+  <div class="pair">
+    <Field
+      label="First day"
+      id="first-day"
+      type="date"
+      min="{@earliest}"
+      max="{@latest}"
+      required
+      disabled={only_last_day}
+      value={edit @entry.first}
+      on.change={if @entry.first is some(day) { @entry.begin_on(day) }}
+    />
+    <Field
+      label="Last day"
+      id="last-day"
+      type="date"
+      min="{@earliest}"
+      max="{@latest}"
+      required
+      value={edit @entry.last}
+    />
+  </div>
+  <Field
+    label="Hours each day"
+    inputmode="decimal"
+    placeholder="Whole days"
+    disabled={only_last_day}
+    value={edit @entry.hours_a_day}
+  />
+  <Field label="Note" name="note" value={note} placeholder="Optional" autocomplete="off"/>
+}
+
 view Preview(overview: Overview, wish: Wish) {
   live outlook = overview.outlook
   live verdict = @outlook.judge(wish)
@@ -98,7 +106,11 @@ view Preview(overview: Overview, wish: Wish) {
     </p>
     :fits => <GoodFit overview={overview} days={@outlook.charged_days(wish)} first={wish.first}/>
   }
-  for i, holiday in @outlook.holidays if wish.first <= holiday.date <= wish.last key i {
+  <FreeHolidays outlook={@outlook} wish={wish}/>
+}
+
+pub view FreeHolidays(outlook: Outlook, wish: Wish) {
+  for i, holiday in outlook.holidays if wish.first <= holiday.date <= wish.last key i {
     <small class="muted">"{day_text(holiday.date)} is {holiday.name}, which costs nothing."</small>
   }
 }
@@ -114,7 +126,7 @@ view GoodFit(overview: Overview, days: List<DayOff>, first: Date) {
   <Crowding overview={overview} tried={@fuller}/>
 }
 
-view Crowding(overview: Overview, tried: Plan) {
+pub view Crowding(overview: Overview, tried: Plan) {
   live waiting = overview.requests.filter(it => it.status is :waiting)
   live replaced = @waiting.flat_map(it => it.replaces?.days else [])
 

@@ -9,7 +9,7 @@ import ../../share/wording { cost_text, span_text }
 import ../../src/balances { Overview }
 import ../../src/requests { ShownRequest, Status }
 
-pub view RequestList(overview: Overview, is_own: Bool) {
+pub view RequestList(overview: Overview, is_own: Bool, on.begin_change: ShownRequest) {
   // A waiting change is listed under its leave.
   live listed = overview.requests.filter(it => it.status is not :waiting or it.replaces is none)
   live coming = @listed.filter(it => is_coming(overview, it))
@@ -20,7 +20,7 @@ pub view RequestList(overview: Overview, is_own: Bool) {
     if @coming.is_empty() { <p class="empty">"Nothing is planned yet."</p> }
     <ul class="list requests" tabindex="-1">
       for request in @coming {
-        <RequestRow request={request} overview={overview} is_own={is_own}/>
+        <RequestRow request={request} overview={overview} is_own={is_own} on.begin_change={on.begin_change(request)}/>
         if waiting_change(overview, request) is some(change) {
           <RequestRow request={change} overview={overview} is_own={is_own} key={change.id}/>
         }
@@ -43,13 +43,19 @@ fn waiting_change(overview: Overview, leave: ShownRequest) -> ShownRequest? {
   overview.requests.first_where(it => it.status is :waiting and it.replaces?.id == leave.id)
 }
 
+pub fn can_change(overview: Overview, leave: ShownRequest) -> Bool {
+  leave.status is :accepted
+    and leave.last >= overview.outlook.today
+    and waiting_change(overview, leave) is none
+}
+
 fn is_coming(overview: Overview, request: ShownRequest) -> Bool {
   request.status is :waiting
     or waiting_change(overview, request) is not none
     or (request.status is not :canceled | :changed and request.last >= overview.outlook.today)
 }
 
-view RequestRow(request: ShownRequest, overview: Overview, is_own: Bool) {
+view RequestRow(request: ShownRequest, overview: Overview, is_own: Bool, on.begin_change) {
   live today = overview.outlook.today
   live span = span_text(request.first, request.last)
   live decision = calls.deciding_on(request)
@@ -80,6 +86,9 @@ view RequestRow(request: ShownRequest, overview: Overview, is_own: Bool) {
       >
         "Withdraw"
       </button>
+    }
+    if is_own and can_change(overview, request) {
+      <button class="ghost small" aria-label="Change {@span}" on.click={on.begin_change()}>"Change"</button>
     }
     if is_own and request.status is :accepted and request.last > @today {
       <button
