@@ -17,7 +17,7 @@ import ./allowances { Arrangement }
 import ./decisions
 import ./main { play }
 import ./office { Worker, hire }
-import ./paper_office { Card, Office, Refusal, later }
+import ./paper_office { Card, Office, Refusal, later, whole_days }
 import ./requests { ShownRequest }
 import ./team { Effect }
 import ./workplace
@@ -43,7 +43,8 @@ test "a long run lasts for years, and has every event and every refusal" {
 table Event      | weight: Int {
   ask            | 10
   ask_on_friday  | 3
-  accept         | 8
+  change         | 10
+  accept         | 11
   send_back      | 1
   withdraw       | 1
   cancel         | 3
@@ -110,6 +111,7 @@ fn Run.play(edit self, event: Event, person: Int) -> Bool {
   match event {
     :ask => @ask(person, @some_day(person), @one_of([0, 1, 2, 4, 7, 11]))
     :ask_on_friday => @ask_on_friday(person)
+    :change => return @change(person)
     :accept | :send_back => return @decide(person, event is :accept)
     :withdraw => {
       (at, seen) = @some_request(person, :waiting) else return false
@@ -167,8 +169,31 @@ fn Run.ask(edit self, person: Int, first: Date, more_days: Int) {
   @both(
     person,
     Server.requests.send(Wish { first, last, hours_a_day }, ""),
-    paper => paper.ask(person, first, last, hours_a_day else 24),
+    paper => paper.ask(person, first, last, hours_a_day else whole_days),
   )
+}
+
+// This mostly moves either end by a few days, and sometimes moves all of it.
+fn Run.change(edit self, person: Int) -> Bool {
+  (at, seen) = @some_request(person, :accepted) else return false
+  leave = seen.value
+  start = if @dice.below(6) == 0 { @some_day(person) } else { leave.first }
+  first = later(start, @one_of([0, 0, 0, 0, 1, 3, -1, -3]))
+  length = time.days_between(leave.first, leave.last)
+  last = max(first, later(start, length + @one_of([0, 0, -1, -2, 1, 4])))
+  hours_a_day = if @dice.below(4) == 0 {
+    @one_of<DayHours?>([none, 2, 3.75, 24])
+  } else {
+    leave.hours_a_day
+  }
+
+  @both(
+    person,
+    Server.requests.change(seen, Wish { first, last, hours_a_day }, ""),
+    paper => paper.change(person, at, first, last, hours_a_day else whole_days),
+  )
+
+  true
 }
 
 fn Run.decide(edit self, person: Int, accepts: Bool) -> Bool {
@@ -327,11 +352,18 @@ fn Run.compare(self, person: Int) {
 // What the screen for deciding says that accepting a request would do.
 fn Run.compare_effect(self, person: Int, at: Int) {
   slip = @paper.cards[person].slips[at]
-  evenings = @paper.forecast(person, slip.days)
+  var accepted = copy @paper
+  accepted.stamp(person, at, :accepted)
+  evenings = accepted.forecast(person)
   begins = time.days_between(@paper.today, slip.first)
-  lowest = evenings[max(0, begins)..].min() else panic("the forecast covers all leave")
+
+  // A change to leave that has begun may reach back into months that have closed.
+  closings = @paper.cards[person].closings
+  closed = closings[closings.size - max(0, month_of(@paper.today) - month_of(slip.first))..]
+  lowest = (closed + evenings[max(0, begins)..]).min() else panic("the forecast covers all leave")
+  is_late = @paper.check_in_time(person, slip) fails _
   expected: Effect = match evenings.find_where(hours => hours < 0) {
-    _ if begins < 0 => :too_late
+    _ if is_late => :too_late
     some(offset) => :falls_short(Shortfall { date: later(@paper.today, offset), lowest })
     none => :fits(lowest)
   }

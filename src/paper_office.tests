@@ -10,10 +10,14 @@ pub data Slip {
   id: Int = 0,
   first: Date,
   last: Date,
-  at_most: Hours = 24,
+  at_most: Hours = whole_days,
   days: List<DayOff>,
   status: Status,
+  clipped_to: Int? = none,  // the id of the leave that it would change, for as long as it waits
 }
+
+// This is more than any number of hours a day.
+pub const whole_days: Hours = 25
 
 pub data Card {
   hours: Hours,  // this morning's balance
@@ -42,6 +46,10 @@ pub table Refusal | words: Str {
   too_late        | "Its first day has passed"
   not_accepted    | "Only accepted leave"
   taken           | "has already been taken"
+  same_dates      | "already has those dates"
+  begun           | "only its last day can change"
+  second_change   | "is already waiting"
+  late_change     | "too late for this change"
   past_holiday    | "Only days after today"
   same_holiday    | "is already a holiday"
   needed_holiday  | "too few hours to cover that day"
@@ -100,14 +108,14 @@ fn Office.check_hours(self, person: Int, extra: [DayOff] = []) {
   if @forecast(person, extra).any(hours => hours < 0) { fail Refusal.short }
 }
 
-// The first day that's on two slips, or that ends below zero.
+// The first day that's on two slips that aren't clipped together, or that ends below zero.
 pub fn Office.first_trouble(self, person: Int) -> (Date, Refusal)? {
   held = @cards[person].slips
     .filter(slip => slip.status is :waiting | :accepted)
-    .flat_map(slip => slip.days)
+    .flat_map(slip => slip.days.map(day => (day.date, slip.clipped_to else slip.id)))
   for offset, hours in @forecast(person) {
     date = later(@today, offset)
-    if held.count(day => day.date == date) > 1 { return (date, :shared_day) }
+    if Set.of(held.filter(it => it.0 == date)).size > 1 { return (date, :shared_day) }
     if hours < 0 { return (date, :short) }
   }
 
@@ -131,12 +139,15 @@ fn Card.work_between(self, first: Date, last: Date, at_most: Hours) -> List<DayO
   days
 }
 
-pub fn Office.ask(edit self, person: Int, first: Date, last: Date, at_most: Hours) {
-  if first < @today { fail Refusal.in_the_past }
+fn Office.check_horizon(self, last: Date) {
   if (last.year - 1, last.month, last.day) > (Int(@today.year), @today.month, @today.day) {
     fail Refusal.too_far
   }
+}
 
+pub fn Office.ask(edit self, person: Int, first: Date, last: Date, at_most: Hours) {
+  if first < @today { fail Refusal.in_the_past }
+  @check_horizon(last)
   var days = @cards[person].work_between(first, last, at_most)
   if days.all(day => @holidays.has(day.date)) { fail Refusal.no_work }
   while @holidays.has(days[0].date) { _ = days.remove(0) }
@@ -156,11 +167,75 @@ pub fn Office.ask(edit self, person: Int, first: Date, last: Date, at_most: Hour
   })
 }
 
+pub fn Office.change(edit self, person: Int, at: Int, first: Date, last: Date, at_most: Hours) {
+  (card, leave) = (copy @cards[person], copy @cards[person].slips[at])
+  if leave.status is not :accepted { fail Refusal.not_accepted }
+  if leave.last < @today { fail Refusal.taken }
+  if card.slips.any(slip => slip.clipped_to == leave.id) { fail Refusal.second_change }
+  as_it_is = (leave.first, leave.last, leave.at_most)
+  if (first, last, at_most) == as_it_is { fail Refusal.same_dates }
+  has_come = leave.first <= @today
+  if has_come and ((first, at_most) != (leave.first, leave.at_most) or last < @today) {
+    fail Refusal.begun
+  }
+
+  if not has_come and first < @today { fail Refusal.in_the_past }
+  @check_horizon(last)
+  var days = leave.days.filter(day => day.date <= @today)
+  days.append(card.work_between(if has_come { later(@today, 1) } else { first }, last, at_most))
+  if days.all(day => @holidays.has(day.date)) { fail Refusal.no_work }
+  while not has_come and @holidays.has(days[0].date) { _ = days.remove(0) }
+  while @holidays.has(days[days.size - 1].date) { _ = days.pop() }
+  (begins, ends) = (if has_come { first } else { days[0].date }, days[days.size - 1].date)
+  if (begins, ends, at_most) == as_it_is { fail Refusal.same_dates }
+  for slip in card.slips {
+    overlaps = slip.days.any(held => days.any(day => day.date == held.date))
+    if overlaps and slip.id != leave.id and slip.status is :waiting | :accepted { fail Refusal.clash }
+  }
+
+  slip = Slip { first: begins, last: ends, at_most, days, status: :accepted }
+  @cards[person].slips[at].status = :changed
+  @cards[person].file(slip)
+  @check_hours(person)
+
+  // It fits. Unless it only gives time back, that was just a trial.
+  if begins < leave.first or ends > leave.last or at_most > leave.at_most {
+    @cards[person] = card
+    @cards[person].file(Slip { ..slip, status: :waiting, clipped_to: leave.id })
+  }
+}
+
+fn Office.cost_on(self, slip: Slip, date: Date) -> Hours {
+  @charged(slip).filter(day => day.date == date).sum(day => day.hours)
+}
+
+pub fn Office.check_in_time(self, person: Int, slip: Slip) {
+  leave = @cards[person].slips.first_where(it => it.id == slip.clipped_to) else {
+    if slip.first < @today { fail Refusal.too_late }
+    return
+  }
+
+  for date in min(leave.first, slip.first).through(@today) {
+    added = @cost_on(slip, date) - @cost_on(leave, date)
+    if added < 0 or (added > 0 and date != @today) { fail Refusal.late_change }
+  }
+}
+
+// This tests nothing.
+pub fn Office.stamp(edit self, person: Int, at: Int, status: Status) {
+  edit slips = @cards[person].slips
+  leave_id = slips[at].clipped_to.take()
+  slips[at].status = status
+  for edit slip in slips {
+    if slip.id == leave_id and status is :accepted { slip.status = :changed }
+  }
+}
+
 pub fn Office.decide(edit self, person: Int, at: Int, status: Status) {
-  edit slip = @cards[person].slips[at]
+  slip = copy @cards[person].slips[at]
   if slip.status is not :waiting { fail Refusal.decided }
-  if status is :accepted and slip.first < @today { fail Refusal.too_late }
-  slip.status = status
+  if status is :accepted { @check_in_time(person, slip) }
+  @stamp(person, at, status)
   @check_hours(person)
 }
 
@@ -182,6 +257,8 @@ pub fn Office.cancel(edit self, person: Int, at: Int) {
     first = slip.days.get(used)?.date else later(today, 1)
     card.file(Slip { ..slip, first, days: slip.days[used..], status: :canceled })
   }
+
+  card.slips.retain(other => other.clipped_to != slip.id)
 }
 
 pub fn Office.rearrange(edit self, person: Int, monthly: Hours, ceiling: Hours, week: [Hours]) {
@@ -189,7 +266,7 @@ pub fn Office.rearrange(edit self, person: Int, monthly: Hours, ceiling: Hours, 
   is_new_week = card.week != @cards[person].week
   @cards[person] = card
   for edit slip in @cards[person].slips {
-    if not is_new_week or slip.status is :returned | :canceled { continue }
+    if not is_new_week or slip.status is :returned | :canceled | :changed { continue }
     slip.days.retain(day => day.date <= today)
     start = if slip.first > today { slip.first } else { later(today, 1) }
     slip.days.append(card.work_between(start, slip.last, slip.at_most))
