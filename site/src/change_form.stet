@@ -41,7 +41,11 @@ pub view ChangeForm(overview: Overview, leave: ShownRequest, edit entry: Entry, 
       wish = @entry.wish() else return
       status = await Server.requests.change(@decision.seen, wish, form)
       toasts.show(
-        if status is :waiting { "Your change has been sent." } else { "Your leave has been changed." },
+        if status is :waiting {
+          "Your change has been sent."
+        } else {
+          "Your leave has been changed."
+        },
         kind: :success,
       )
       await on.close()
@@ -52,9 +56,11 @@ pub view ChangeForm(overview: Overview, leave: ShownRequest, edit entry: Entry, 
       outlook={overview.outlook}
       entry={edit @entry}
       note={leave.note}
-      only_last_day={leave.first <= overview.outlook.today
-        and @entry.first == leave.first
-        and @entry.hours_a_day == leave.hours_a_day}
+      only_last_day={
+        leave.first <= overview.outlook.today
+          and @entry.first == leave.first
+          and @entry.hours_a_day == leave.hours_a_day
+      }
     />
     <div class="verdict stack" role="status">
       if not can_change(overview, leave) {
@@ -64,7 +70,9 @@ pub view ChangeForm(overview: Overview, leave: ShownRequest, edit entry: Entry, 
       } else if leave.first <= overview.outlook.today {
         <p class="muted">"It has begun, so only its last day can change."</p>
       } else {
-        <p class="muted">"Choose your new dates, and the chart will show them in place of the old."</p>
+        <p class="muted">
+          "Choose your new dates, and the chart will show them in place of the old."
+        </p>
       }
     </div>
     <div class="row">
@@ -91,9 +99,12 @@ view Preview(overview: Overview, leave: ShownRequest, wish: Wish) {
 view Swap(overview: Overview, leave: ShownRequest, now: Leave) {
   live days = calendar.charged(now.days, overview.outlook.holidays)
   live swapped = overview.outlook.plan.swapping(leave.days, @days)
-  live swallowed = Outlook { ..overview.outlook, plan: @swapped }.at_risk() - overview.outlook.at_risk()
+  live swallowed =
+    Outlook { ..overview.outlook, plan: @swapped }.at_risk() - overview.outlook.at_risk()
 
-  <p>"It would cost {cost_text(@days)} in place of {cost_text(leave.days)}. {ceiling_text(@swallowed)}"</p>
+  <p>
+    "It would cost {cost_text(@days)} in place of {cost_text(leave.days)}. {ceiling_text(@swallowed)}"
+  </p>
   if room.shortfall(@swapped) is some(short) {
     <p class="alert danger">"It doesn't fit. {shortfall_text(short)}"</p>
   } else {

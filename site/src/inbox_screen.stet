@@ -86,16 +86,24 @@ view Review(item: Waiting, children: view()) {
         ", {span_text(@request.first, @request.last)}"
       </h2>
       <p>
-        if @request.replaces is none { {cost_text(@request.days)} } else { "A change to accepted leave" }
+        if @request.replaces is none {
+          {cost_text(@request.days)}
+        } else {
+          "A change to accepted leave"
+        }
         ", requested on {date_text(@request.sent)}"
       </p>
     </hgroup>
     if @request.replaces is some(was) {
       <dl class="old-and-new">
         <dt>"Old"</dt>
-        <dd>"{span_text(was.first, was.last)} · {cost_text(was.days)} · {hours_a_day_text(was.hours_a_day)}"</dd>
+        <dd>
+          "{span_text(was.first, was.last)} · {cost_text(was.days)} · {hours_a_day_text(was.hours_a_day)}"
+        </dd>
         <dt>"New"</dt>
-        <dd>"{span_text(@request.first, @request.last)} · {cost_text(@request.days)} · {hours_a_day_text(@request.hours_a_day)}"</dd>
+        <dd>
+          "{span_text(@request.first, @request.last)} · {cost_text(@request.days)} · {hours_a_day_text(@request.hours_a_day)}"
+        </dd>
       </dl>
     }
     if not @request.note.is_blank() { <p>"“{@request.note}”"</p> }
@@ -116,7 +124,9 @@ view Review(item: Waiting, children: view()) {
     }
     if not item.also_away.is_empty() { <p>"Also away then: {locale.list(item.also_away)}."</p> }
     children()
-    if @overview is some(theirs) { <BalanceChart overview={theirs} trial={Trial.of(@request)}/> }
+    if @overview is some(theirs) {
+      <BalanceChart overview={theirs} trial={Trial.of(@request)}/>
+    }
   </div>
 }
 

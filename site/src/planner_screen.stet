@@ -79,7 +79,13 @@ view Planner(overview: Overview) {
       }
     </Forecast>
     if @changing is some(leave) {
-      <ChangeForm overview={overview} leave={leave} entry={edit @change} key={leave.id} on.close={@changing_id = none}/>
+      <ChangeForm
+        overview={overview}
+        leave={leave}
+        entry={edit @change}
+        key={leave.id}
+        on.close={@changing_id = none}
+      />
     } else {
       <RequestForm overview={overview} entry={edit @entry}/>
     }

@@ -59,7 +59,12 @@ pub view RequestForm(overview: Overview, edit entry: Entry) {
   </form>
 }
 
-pub view WishFields(outlook: Outlook, edit entry: Entry, note: Str = "", only_last_day: Bool = false) {
+pub view WishFields(
+  outlook: Outlook,
+  edit entry: Entry,
+  note: Str = "",
+  only_last_day: Bool = false,
+) {
   live earliest = outlook.earliest()
   live latest = calendar.horizon(outlook.today)
 

@@ -20,7 +20,12 @@ pub view RequestList(overview: Overview, is_own: Bool, on.begin_change: ShownReq
     if @coming.is_empty() { <p class="empty">"Nothing is planned yet."</p> }
     <ul class="list requests" tabindex="-1">
       for request in @coming {
-        <RequestRow request={request} overview={overview} is_own={is_own} on.begin_change={on.begin_change(request)}/>
+        <RequestRow
+          request={request}
+          overview={overview}
+          is_own={is_own}
+          on.begin_change={on.begin_change(request)}
+        />
         if waiting_change(overview, request) is some(change) {
           <RequestRow request={change} overview={overview} is_own={is_own} key={change.id}/>
         }
@@ -88,7 +93,9 @@ view RequestRow(request: ShownRequest, overview: Overview, is_own: Bool, on.begi
       </button>
     }
     if is_own and can_change(overview, request) {
-      <button class="ghost small" aria-label="Change {@span}" on.click={on.begin_change()}>"Change"</button>
+      <button class="ghost small" aria-label="Change {@span}" on.click={on.begin_change()}>
+        "Change"
+      </button>
     }
     if is_own and request.status is :accepted and request.last > @today {
       <button
@@ -110,11 +117,8 @@ view RequestRow(request: ShownRequest, overview: Overview, is_own: Bool, on.begi
         "Cancel"
       </button>
     }
-    (label, tone) = badge(
-      request.status,
-      is_late: is_late(request, @today),
-      is_over: request.last < @today,
-    )
+    (label, tone) =
+      badge(request.status, is_late: is_late(request, @today), is_over: request.last < @today)
     <span class="badge {tone}">{label}</span>
   </li>
 }
