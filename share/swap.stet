@@ -7,6 +7,7 @@ import ./plan { DayHours, DayOff }
 
 // `days` has its working days, including any that are holidays.
 pub data Leave { first: Date, last: Date, hours_a_day: DayHours?, days: List<DayOff> }
+  where first <= last and days.all(day => first <= day.date <= last)
 
 pub data BadChange { problem: Text }
 
@@ -29,6 +30,22 @@ pub fn Leave.wish(self) -> Wish {
 
 // What `was` would become. Whether the balance covers that is left to the caller.
 pub fn changed(ahead: Outlook, was: Leave, wish: Wish) -> Leave {
+  claim if succeeds {
+    result.hours_a_day == wish.hours_a_day and result.wish() != was.wish()
+  }
+
+  claim if succeeds { is_timely(ahead, was, result) }
+  claim if succeeds and result.is_within(was) {
+    every day in result.days { has_as_much(was.days, day) }
+  }
+
+  // It shares days with its leave, and with no other request.
+  claim if succeeds {
+    every day in result.days {
+      not ahead.booked.has(day.date) or (any own in was.days { own.date == day.date })
+    }
+  }
+
   if wish == was.wish() { fail BadChange { problem: nothing_new } }
   var now = if was.first <= ahead.today {
     with_new_end(ahead, was, wish)
@@ -52,7 +69,29 @@ pub fn changed(ahead: Outlook, was: Leave, wish: Wish) -> Leave {
   now
 }
 
+// Leave that has begun keeps its first date, its hours a day and what's charged through today.
+pub spec fn is_timely(ahead: Outlook, was: Leave, now: Leave) -> Bool {
+  now.last <= calendar.horizon(ahead.today)
+    and (if was.first <= ahead.today {
+      now.first == was.first
+        and now.hours_a_day == was.hours_a_day
+        and (every day in now.days { day.date > ahead.today or was.days.has(day) })
+        and (every day in was.days {
+          day.date > ahead.today
+            or now.days.has(day)
+            or (any holiday in ahead.holidays { holiday.date == day.date })
+        })
+    } else {
+      now.first >= ahead.today
+    })
+}
+
 fn moved(ahead: Outlook, wish: Wish) -> Leave {
+  claim if succeeds { result.hours_a_day == wish.hours_a_day }
+  claim if succeeds {
+    ahead.today <= result.first and result.last <= calendar.horizon(ahead.today)
+  }
+
   if ahead.span_problem(wish) is some(problem) { fail BadChange { problem } }
   days = ahead.held_days(wish)
   if days.is_empty() { fail BadChange { problem: outlook.all_days_off } }
@@ -60,6 +99,11 @@ fn moved(ahead: Outlook, wish: Wish) -> Leave {
 }
 
 fn with_new_end(ahead: Outlook, was: Leave, wish: Wish) -> Leave {
+  require was.first <= ahead.today
+  claim if succeeds {
+    result.hours_a_day == wish.hours_a_day and is_timely(ahead, was, result)
+  }
+
   today = ahead.today
   if wish.first != was.first or wish.hours_a_day != was.hours_a_day or wish.last < today {
     fail BadChange {
@@ -80,6 +124,16 @@ fn with_new_end(ahead: Outlook, was: Leave, wish: Wish) -> Leave {
 }
 
 fn days_kept(was: Leave, now: Leave, today: Date) -> List<DayOff> {
+  claim every day in result {
+    now.first <= day.date <= now.last and has_as_much(was.days, day)
+  }
+
+  claim every day: DayOff {
+    if day.date <= today {
+      result.has(day) == (was.days.has(day) and now.first <= day.date <= now.last)
+    }
+  }
+
   at_most = now.hours_a_day else 24
   was.days
     .filter(day => now.first <= day.date <= now.last)

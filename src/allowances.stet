@@ -11,9 +11,13 @@ import ./access
 import ./account { name_of }
 import ./ledger { Ledger }
 import ./ledger_spec { books_no_day_twice, is_rearranged }
-import ./request_changes { decides_nothing, heeds_the_date, only_decides }
+import ./past
+import ./request_changes {
+  heeds_the_date, is_untouched, signs_decisions, swaps_in_time, swaps_whole,
+}
 import ./roles { Role }
 import ./state { State }
+import ./swap_proofs
 
 // With no supervisor, a person's requests go to the admins alone.
 pub data Arrangement { terms: Terms, week: Week, supervisor_id: Text? }
@@ -49,12 +53,22 @@ export mutation rearrange(
   change: Edit<Arrangement>,
 ) -> Arrangement {
   claim if succeeds {
-    only_rearranges(old db, db, User.of_staff(staff), person_id, db.today(old tx.now))
+    only_rearranges(
+      old db,
+      db,
+      User.of_staff(staff),
+      old tx.user_id,
+      person_id,
+      db.today(old tx.now),
+    )
   }
 
   var theirs = access.ledger_of(db, User.of_staff(staff), person_id)
   arrangement = change.over(arrangement_in(db, person_id, theirs))
+  spec before = theirs.requests
   theirs.rearrange(arrangement.week, arrangement.terms, db.today(tx.now))
+  proof swap_proofs.no_swap_is_whole(before, theirs.requests)
+  proof swap_proofs.same_is_untouched(before)
   check_shares_no_day(theirs, db.holidays)
   db.put_ledger(person_id, theirs)
   set_supervisor(edit db, tx, person_id, arrangement.supervisor_id)
@@ -66,6 +80,7 @@ spec fn only_rearranges(
   before: State,
   after: State,
   admin: User,
+  signed_by: Str,
   person_id: Str,
   today: Date,
 ) -> Bool {
@@ -75,6 +90,11 @@ spec fn only_rearranges(
     and access.find_ledger(State { ..before, ledgers: after.ledgers }, admin, person_id)
       is some(now)
     and is_rearranged(was, now, today)
+    and (now.week != was.week or is_untouched(was.requests, now.requests))
+    and signs_decisions(was.requests, now.requests, signed_by)
+    and past.signs_corrections(was.allowance.corrections, now.allowance.corrections, signed_by)
+    and swaps_whole(was.requests, now.requests)
+    and swaps_in_time(was.requests, now.requests, before.holidays, today)
     and books_no_day_twice(now)
     and now.plan(after.holidays).is_covered()
 }
@@ -110,9 +130,9 @@ export mutation correct(
   })
 
   // These steps only shorten the search for the proofs in rules.stet.
-  prove decides_nothing(theirs.requests, theirs.requests)
-  prove only_decides(theirs.requests, theirs.requests)
+  proof swap_proofs.same_is_untouched(theirs.requests)
   prove heeds_the_date(theirs.requests, theirs.requests, db.today(tx.now))
+  proof swap_proofs.no_swap_is_whole(theirs.requests, theirs.requests)
   db.put_ledger(person_id, theirs)
 }
 

@@ -9,12 +9,19 @@ import ./access
 import ./account { name_of }
 import ./ledger { Ledger, Request }
 import ./notices
-import ./request_changes { Requests, heeds_the_date, is_decision, only_decides, signs_decisions }
+import ./request_changes {
+  Requests, heeds_changes, heeds_the_date, is_decision, is_in_time, only_decides, signs_decisions,
+}
 import ./requests { ShownRequest }
 import ./state { State }
+import ./swap_proofs
 
 // `put_ledger` refuses this if the balance would go below zero, then or on any later date.
 export mutation accept(user: User, edit db: State, edit tx: Tx, seen: Seen<ShownRequest>) {
+  claim if succeeds {
+    makes_one_decision(old db, db, user, old tx.user_id, seen.value.person_id, db.today(old tx.now))
+  }
+
   person_id = seen.value.person_id
   var theirs = access.ledger_to_decide(db, user, person_id)
   request = still_waiting(db, theirs, seen)
@@ -37,6 +44,10 @@ export mutation send_back(
   seen: Seen<ShownRequest>,
   reason: Reason,
 ) {
+  claim if succeeds {
+    makes_one_decision(old db, db, user, old tx.user_id, seen.value.person_id, db.today(old tx.now))
+  }
+
   person_id = seen.value.person_id
   var theirs = access.ledger_to_decide(db, user, person_id)
   request = still_waiting(db, theirs, seen)
@@ -53,12 +64,36 @@ export mutation send_back(
   notices.decided(edit tx, person_id, theirs, decided)
 }
 
+// These mutations are too long for the proofs in rules.stet to look inside, so they claim this.
+spec fn makes_one_decision(
+  before: State,
+  after: State,
+  decider: User,
+  signed_by: Str,
+  person_id: Str,
+  today: Date,
+) -> Bool {
+  identical(after, State { ..before, ledgers: after.ledgers })
+    and after.ledgers.differs_only_at(before.ledgers, person_id)
+    and person_id != decider.id
+    and access.find_ledger(before, decider, person_id) is some(was)
+    and access.find_ledger(after, decider, person_id) is some(now)
+    and identical(now.allowance, was.allowance)
+    and identical(now.week, was.week)
+    and only_decides(was.requests, now.requests)
+    and signs_decisions(was.requests, now.requests, signed_by)
+    and heeds_the_date(was.requests, now.requests, today)
+    and heeds_changes(was.requests, now.requests, before.holidays, today)
+    and now.plan(after.holidays).is_covered()
+}
+
 fn record(edit saved: Requests, id: Int, decided: Request, holidays: [Holiday], today: Date) {
   proved require saved.get(id) is some(was) and is_decision(was, decided)
   claim if succeeds {
     only_decides(old saved, saved) and heeds_the_date(old saved, saved, today)
   }
 
+  claim if succeeds { heeds_changes(old saved, saved, holidays, today) }
   claim if decided.decider_id is some(decider) { signs_decisions(old saved, saved, decider) }
 
   if decided.status is :accepted {
@@ -82,22 +117,33 @@ fn swap_in(
   holidays: [Holiday],
   today: Date,
 ) {
+  proved require saved.get(id) is some(sent) and is_decision(sent, change)
+  proved require change.status is :accepted and change.replaces == leave_id
+  claim if succeeds {
+    swap_proofs.is_one_swap(old saved, saved, leave_id, id, change)
+  }
+
+  claim if succeeds { heeds_changes(old saved, saved, holidays, today) }
+  claim if fails { identical(saved, old saved) }
+
   was = copy saved[leave_id]
   has_rival = saved.any((other_id, other) => other_id != id and other.waits_to_replace(leave_id))
   if was.status is not :accepted or has_rival {
     panic("a change waits alone, beside accepted leave")
   }
 
-  if swap.is_too_late(
-    calendar.charged(was.days, holidays),
-    calendar.charged(change.days, holidays),
-    today,
-  ) {
-    fail calls.invalid(swap.too_late)
-  }
-
+  check_in_time(was, change, holidays, today)
   saved[leave_id] = Request { ..was, status: :changed }
   saved[id] = change
+  proof swap_proofs.one_swap_heeds_changes(old saved, saved, leave_id, id, change, holidays, today)
+}
+
+fn check_in_time(was: Request, change: Request, holidays: [Holiday], today: Date) {
+  claim succeeds == is_in_time(was, change, holidays, today)
+
+  (old_days, new_days) =
+    (calendar.charged(was.days, holidays), calendar.charged(change.days, holidays))
+  if swap.is_too_late(old_days, new_days, today) { fail calls.invalid(swap.too_late) }
 }
 
 fn still_waiting(db: State, theirs: Ledger, seen: Seen<ShownRequest>) -> Request {

@@ -15,8 +15,9 @@ import ./ledger_spec {
 }
 import ./request_changes {
   costs_the_hours_worked, decides_nothing, differs_only_after, follows, heeds_the_date,
-  only_follows, signs_decisions,
+  leaves_leave_alone, only_follows, signs_decisions, swaps_nothing,
 }
+import ./swap_proofs
 
 pub type Note = Text where it.char_count() <= 300, "Keep the note to 300 characters."
 pub type Status = waiting | accepted | returned | canceled | changed
@@ -152,7 +153,12 @@ pub fn Ledger.add(edit self, take request: Request) {
 pub fn Ledger.withdraw(edit self, id: Int) {
   proved require @requests.get(id)?.status == :waiting
   claim not @requests.has(id) and decides_nothing(old @requests, @requests)
+  claim every other: Int {
+    other == id or identical(@requests.get(other), (old @requests).get(other))
+  }
+
   claim every today: Date { heeds_the_date(old @requests, @requests, today) }
+  claim swaps_nothing(old @requests, @requests) and leaves_leave_alone(old @requests, @requests)
   claim identical(@allowance, old @allowance) and identical(@week, old @week)
 
   _ = @requests.swap_remove(id)
@@ -160,27 +166,53 @@ pub fn Ledger.withdraw(edit self, id: Int) {
 
 // Accepted leave gives way to a smaller part of itself, and stays on record.
 pub fn Ledger.shrink(edit self, id: Int, take smaller: Request) {
+  proved require @requests.get(id)?.status == :accepted
+  claim not (old @requests).has(old @next_id)
+  claim swap_proofs.is_one_swap(old @requests, @requests, id, old @next_id, smaller)
+  claim identical(@allowance, old @allowance) and identical(@week, old @week)
+
   @requests[id].status = :changed
   @add(smaller)
 }
 
-// Leave that has begun is split in two, and the part through today stays accepted. A change that
-// was waiting to replace it is withdrawn.
+// A change that was waiting to replace the leave is withdrawn.
 pub fn Ledger.cancel(edit self, id: Int, today: Date) {
   claim decides_nothing(old @requests, @requests)
   claim heeds_the_date(old @requests, @requests, today)
+  claim swaps_nothing(old @requests, @requests) and leaves_leave_alone(old @requests, @requests)
+  claim gives_back(old self, self, id, today)
+  claim identical(@allowance, old @allowance) and identical(@week, old @week)
+
+  @give_up(id, today)
+  spec given_up = @requests
+  @withdraw_change_to(id)
+  proof swap_proofs.withdrawing_breaks_no_rule(old @requests, given_up, @requests, id, today)
+}
+
+// Leave that has begun is split in two, and the part through today stays accepted.
+fn Ledger.give_up(edit self, id: Int, today: Date) {
+  claim decides_nothing(old @requests, @requests)
+  claim heeds_the_date(old @requests, @requests, today)
+  claim swap_proofs.alters_only(old @requests, @requests, id)
   claim gives_back(old self, self, id, today)
   claim identical(@allowance, old @allowance) and identical(@week, old @week)
 
   request = @requests.get(id) else return
   if request.status is not :accepted { return }
-  @requests.retain((_, other) => not other.waits_to_replace(id))
   if not request.has_begun(today) {
     @cut_back(id, Request { ..request, status: :canceled }, today)
   } else if request.last > today {
     @cut_back(id, request.through(today), today)
     @add(request.canceled_after(today))
   }
+}
+
+fn Ledger.withdraw_change_to(edit self, leave_id: Int) {
+  claim swap_proofs.withdraws_change(old @requests, @requests, leave_id)
+  claim identical(self, Ledger { ..old self, requests: @requests })
+    and charges_the_same(old self, self)
+
+  @requests.retain((_, request) => not request.waits_to_replace(leave_id))
 }
 
 // Saves what's left of an accepted request once its days after today are given back.
@@ -199,6 +231,7 @@ fn Ledger.cut_back(edit self, id: Int, take left: Request, today: Date) {
 
   claim decides_nothing(old @requests, @requests)
   claim heeds_the_date(old @requests, @requests, today)
+  claim swap_proofs.alters_only(old @requests, @requests, id)
   claim gives_back(old self, self, id, today)
   claim identical(@allowance, old @allowance) and identical(@week, old @week)
 
@@ -235,6 +268,7 @@ pub fn Ledger.change_week(edit self, week: Week, today: Date) {
 
   claim heeds_the_date(old @requests, @requests, today)
   claim every user_id: Str { signs_decisions(old @requests, @requests, user_id) }
+  claim swaps_nothing(old @requests, @requests)
   claim keeps_charges_through(today, old self, self)
 
   if week == @week { return }
@@ -267,7 +301,9 @@ pub fn Ledger.days_awaited(self) -> List<DayOff> {
 }
 
 // If the request is a change, this is the leave that it's a change to.
-pub fn Ledger.replaced_by(self, request: Request) -> read Request? { @requests.get(try request.replaces) }
+pub fn Ledger.replaced_by(self, request: Request) -> read Request? {
+  @requests.get(try request.replaces)
+}
 
 pub fn Ledger.booked(self) -> List<Date> {
   (@days_that_are(:accepted) + @days_awaited()).map(day => day.date)

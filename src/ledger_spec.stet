@@ -9,7 +9,7 @@ import ../share/months { month_of }
 import ../share/plan { DayOff, Plan }
 import ./ledger { Ledger, Request }
 import ./past
-import ./request_changes { heeds_the_date, only_follows, signs_decisions }
+import ./request_changes { heeds_the_date, only_follows, signs_decisions, swaps_nothing }
 
 // Each accepted day that isn't a holiday is charged, once and in full, and nothing else is.
 pub spec fn is_plan_of(charging: Plan, saved: Ledger, holidays: [Holiday]) -> Bool {
@@ -94,6 +94,7 @@ pub spec fn is_rearranged(was: Ledger, now: Ledger, today: Date) -> Bool {
     })
     and (every user_id: Str { signs_decisions(was.requests, now.requests, user_id) })
     and heeds_the_date(was.requests, now.requests, today)
+    and swaps_nothing(was.requests, now.requests)
     and keeps_balances_through(today, was, now)
 }
 

@@ -190,7 +190,9 @@ pub fn Office.change(edit self, person: Int, at: Int, first: Date, last: Date, a
   if (begins, ends, at_most) == as_it_is { fail Refusal.same_dates }
   for slip in card.slips {
     overlaps = slip.days.any(held => days.any(day => day.date == held.date))
-    if overlaps and slip.id != leave.id and slip.status is :waiting | :accepted { fail Refusal.clash }
+    if overlaps and slip.id != leave.id and slip.status is :waiting | :accepted {
+      fail Refusal.clash
+    }
   }
 
   slip = Slip { first: begins, last: ends, at_most, days, status: :accepted }

@@ -7,7 +7,8 @@ import ./ledger { Request }
 
 pub type Requests = Map<Int, Request>
 
-// No request has become accepted or returned, except to give time back, and none that was has grown.
+// No request has become accepted or returned, except to give time back, and none that was has
+// grown.
 pub fn decides_nothing(before: Requests, after: Requests) -> Bool {
   after.all((id, request) => {
     request.status is :waiting | :canceled | :changed
@@ -24,11 +25,10 @@ pub fn decides_nothing(before: Requests, after: Requests) -> Bool {
 // No request has come or gone, and all that has happened to one is that it was decided, or that
 // it gave way to a change.
 pub fn only_decides(before: Requests, after: Requests) -> Bool {
-  before.all((id, _) => after.has(id))
-    and after.all((id, request) => {
-      before.get(id) is some(was)
-        and (request == was or is_decision(was, request) or is_swapped_out(was, request))
-    })
+  before.all((id, _) => after.has(id)) and after.all((id, request) => {
+    before.get(id) is some(was)
+      and (request == was or is_decision(was, request) or is_swapped_out(was, request))
+  })
 }
 
 pub fn is_decision(was: Request, request: Request) -> Bool {
@@ -139,16 +139,48 @@ pub fn keeps_taken_leave(before: Requests, after: Requests, today: Date) -> Bool
 // ## Changes to accepted leave
 // These call nothing in share/swap.stet, or a slip there would be in the rules too.
 
-// It's new, and has no date or hour that the leave it replaces didn't have, and the same decider.
-pub fn gives_time_back(before: Requests, id: Int, request: Request) -> Bool {
+// The three rules about changes, together.
+pub spec fn heeds_changes(
+  before: Requests,
+  after: Requests,
+  holidays: [Holiday],
+  today: Date,
+) -> Bool {
+  leaves_leave_alone(before, after)
+    and swaps_whole(before, after)
+    and swaps_in_time(before, after, holidays, today)
+}
+
+// What the rules ask of someone who neither owns nor decides the requests.
+pub spec fn is_untouched(before: Requests, after: Requests) -> Bool {
+  decides_nothing(before, after)
+    and only_decides(before, after)
+    and leaves_leave_alone(before, after)
+}
+
+// No change has taken effect, and no leave has given way to one.
+pub spec fn swaps_nothing(before: Requests, after: Requests) -> Bool {
+  every id, request in after {
+    request.status is not :accepted | :changed or before.get(id)?.status == request.status
+  }
+}
+
+// It's new and accepted, and is part of the accepted leave that it replaces.
+fn gives_time_back(before: Requests, id: Int, request: Request) -> Bool {
   leave_id = request.replaces else return false
   was = before.get(leave_id) else return false
   not before.has(id)
     and request.status is :accepted
     and was.status is :accepted
-    and was.first <= request.first
+    and is_part_of(was, request)
+}
+
+// It has no date or hour that `was` doesn't, and the same decider.
+pub fn is_part_of(was: Request, request: Request) -> Bool {
+  was.first <= request.first
     and request.last <= was.last
-    and (was.hours_a_day is not some(most) or (request.hours_a_day is some(hours) and hours <= most))
+    and (was.hours_a_day is not some(most)
+      or (request.hours_a_day is some(hours) and hours <= most))
     and request.days.all(day => covers(was, day))
     and request.decided_by == was.decided_by
     and request.decider_id == was.decider_id
@@ -206,15 +238,18 @@ pub fn swaps_whole(before: Requests, after: Requests) -> Bool {
   never_both and never_neither
 }
 
-// A change that takes effect adds no hour before today, and takes none through today. A holiday
-// that has come is free for good, so it has no hours to add or take.
 pub fn swaps_in_time(before: Requests, after: Requests, holidays: [Holiday], today: Date) -> Bool {
   after.all((id, request) => {
     leave_id = swapped_for(before, id, request) else return true
-    was = before.get(leave_id) else return false
-    request.days.all(day => day.date >= today or is_holiday(day, holidays) or covers(was, day))
-      and was.days.all(day => day.date > today or is_holiday(day, holidays) or covers(request, day))
+    before.get(leave_id) is some(was) and is_in_time(was, request, holidays, today)
   })
+}
+
+// It adds no hour before today, and takes none through today. A holiday that has come is free for
+// good, so it has no hours to add or take.
+pub fn is_in_time(was: Request, change: Request, holidays: [Holiday], today: Date) -> Bool {
+  change.days.all(day => day.date >= today or is_holiday(day, holidays) or covers(was, day))
+    and was.days.all(day => day.date > today or is_holiday(day, holidays) or covers(change, day))
 }
 
 fn is_holiday(day: DayOff, holidays: [Holiday]) -> Bool {

@@ -13,8 +13,11 @@ import ./ledger { Ledger, Request, Tally }
 import ./ledger_proofs
 import ./ledger_spec { gives_back, lowers_no_balance }
 import ./notices
-import ./request_changes { decides_nothing, heeds_the_date, is_in_year_ahead }
+import ./request_changes {
+  decides_nothing, heeds_changes, heeds_the_date, is_in_year_ahead, is_part_of,
+}
 import ./state { State }
+import ./swap_proofs
 
 // Each request is mailed, so without this, asking and withdrawing could send any amount of mail.
 const max_requests_a_day = 100
@@ -105,6 +108,10 @@ fn add_request(
 ) -> Request {
   claim if succeeds { decides_nothing(old own.requests, own.requests) }
   claim if succeeds { heeds_the_date(old own.requests, own.requests, today) }
+  claim if succeeds {
+    heeds_changes(old own.requests, own.requests, holidays, today)
+  }
+
   claim identical(own.allowance, old own.allowance) and identical(own.week, old own.week)
 
   own.last_sent = one_more(own.last_sent, today)
@@ -123,7 +130,7 @@ fn one_more(last_sent: Tally?, today: Date) -> Tally {
 }
 
 fn new_request(ahead: Outlook, wish: Wish, note: Note) -> Request {
-  claim if succeeds { result.status is :waiting }
+  claim if succeeds { result.status is :waiting and result.replaces is none }
   claim if succeeds {
     is_in_year_ahead(result.first, ahead.today) and is_in_year_ahead(result.last, ahead.today)
   }
@@ -156,6 +163,10 @@ export mutation change(
   wish: Wish,
   note: Note,
 ) -> Status {
+  claim if succeeds {
+    changes_only_own_requests(old db, db, user, db.today(old tx.now))
+  }
+
   var own = access.own_ledger(db, user)
   was = as_seen(db, user.id, own, seen)
   request = add_change(edit own, seen.value.id, db.today(tx.now), db.holidays, wish, note)
@@ -172,6 +183,14 @@ fn add_change(
   wish: Wish,
   note: Note,
 ) -> Request {
+  claim if succeeds { decides_nothing(old own.requests, own.requests) }
+  claim if succeeds { heeds_the_date(old own.requests, own.requests, today) }
+  claim if succeeds {
+    heeds_changes(old own.requests, own.requests, holidays, today)
+  }
+
+  claim identical(own.allowance, old own.allowance) and identical(own.week, old own.week)
+
   was = copy own.requests[id]
   if was.status is not :accepted { fail calls.invalid("Only accepted leave can be changed.") }
   if was.last < today { fail calls.invalid("That leave has already been taken.") }
@@ -181,12 +200,49 @@ fn add_change(
 
   own.last_sent = one_more(own.last_sent, today)
   request = new_change(own.outlook(today, holidays), id, was, wish, note)
-  if request.status is :accepted { own.shrink(id, request) } else { own.add(request) }
+  if request.status is :waiting {
+    own.add(request)
+    proof swap_proofs.asking_breaks_no_rule(
+      old own.requests,
+      own.requests,
+      old own.next_id,
+      request,
+      holidays,
+      today,
+    )
+  } else {
+    own.shrink(id, request)
+    proof swap_proofs.giving_back_breaks_no_rule(
+      old own.requests,
+      own.requests,
+      id,
+      old own.next_id,
+      request,
+      holidays,
+      today,
+    )
+  }
+
   request
 }
 
 // One that only gives time back is accepted already, by whoever accepted the leave.
 fn new_change(ahead: Outlook, id: Int, was: Request, wish: Wish, note: Note) -> Request {
+  require was.last >= ahead.today
+  claim if succeeds {
+    result.replaces == id and swap.is_timely(ahead, was.leave(), result.leave())
+  }
+
+  claim if succeeds {
+    if result.leave().is_within(was.leave()) {
+      result.status is :accepted and is_part_of(was, result)
+    } else {
+      result.status is :waiting
+        and is_in_year_ahead(result.last, ahead.today)
+        and (result.first == was.first or is_in_year_ahead(result.first, ahead.today))
+    }
+  }
+
   now = swap.changed(ahead, was.leave(), wish) catch bad { fail calls.invalid(bad.problem) }
   swapped = ahead.plan.swapping(was.days, calendar.charged(now.days, ahead.holidays))
   if room.shortfall(swapped) is some(short) { fail calls.invalid(shortfall_text(short)) }
@@ -214,7 +270,9 @@ export mutation withdraw(user: User, edit db: State, seen: Seen<ShownRequest>) {
     fail calls.invalid("That request has already been decided.")
   }
 
+  spec before = own.requests
   own.withdraw(seen.value.id)
+  proof swap_proofs.no_swap_is_whole(before, own.requests)
   db.put_ledger(user.id, own)
 }
 
@@ -238,6 +296,7 @@ export mutation cancel(user: User, edit db: State, edit tx: Tx, seen: Seen<Shown
   spec before = own
   own.cancel(seen.value.id, today)
   spec after = own
+  proof swap_proofs.no_swap_is_whole(before.requests, after.requests)
   db.put_ledger(user.id, own)
 
   // The first two steps only shorten the search.
@@ -247,7 +306,7 @@ export mutation cancel(user: User, edit db: State, edit tx: Tx, seen: Seen<Shown
   notices.canceled(db, edit tx, user.id, request)
 }
 
-// `send` and `cancel` are too long for the proofs in rules.stet to look inside, so they claim this.
+// These mutations are too long for the proofs in rules.stet to look inside, so they claim this.
 spec fn changes_only_own_requests(before: State, after: State, user: User, today: Date) -> Bool {
   identical(after, State { ..before, ledgers: after.ledgers })
     and after.ledgers.differs_only_at(before.ledgers, user.id)
@@ -257,5 +316,6 @@ spec fn changes_only_own_requests(before: State, after: State, user: User, today
     and identical(now.week, was.week)
     and decides_nothing(was.requests, now.requests)
     and heeds_the_date(was.requests, now.requests, today)
+    and heeds_changes(was.requests, now.requests, before.holidays, today)
     and now.plan(after.holidays).is_covered()
 }
