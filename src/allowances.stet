@@ -65,12 +65,20 @@ export mutation rearrange(
 
   var theirs = access.ledger_of(db, User.of_staff(staff), person_id)
   arrangement = change.over(arrangement_in(db, person_id, theirs))
-  spec before = theirs.requests
+  spec before = theirs
   theirs.rearrange(arrangement.week, arrangement.terms, db.today(tx.now))
-  proof swap_proofs.no_swap_is_whole(before, theirs.requests)
-  proof swap_proofs.same_is_untouched(before)
+  spec after = theirs
   check_shares_no_day(theirs, db.holidays)
   db.put_ledger(person_id, theirs)
+
+  // The first two steps only shorten the search.
+  prove identical(access.find_ledger(old db, User.of_staff(staff), person_id), some(before))
+  prove identical(
+    access.find_ledger(State { ..old db, ledgers: db.ledgers }, User.of_staff(staff), person_id),
+    some(after),
+  )
+  proof swap_proofs.no_swap_is_whole(before.requests, after.requests)
+  proof swap_proofs.same_is_untouched(before.requests)
   set_supervisor(edit db, tx, person_id, arrangement.supervisor_id)
   arrangement
 }
