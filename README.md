@@ -2,8 +2,8 @@
 
 A vacation planner for one workplace. It tests each request against the whole future balance, so a short break in spring can't undermine a trip that's accepted for summer.
 
-- **Employees** see their balance drawn a year ahead, the hours that the ceiling would swallow, and the most that they could take on any date. A request is tried on the chart as it's typed.
-- **Supervisors** accept or return their team's requests, and see what each would do and who else is away.
+- **Employees** see their balance drawn a year ahead, the hours that the ceiling would swallow, and the most that they could take on any date. A request is tried on the chart as it's typed. They can change accepted leave without giving it up.
+- **Supervisors** accept or return their team's requests and changes, and see what each would do and who else is away.
 - **Admins** set each person's name, allowance, working week and supervisor, and the holidays. They can demote or disable each other.
 
 NOTES.md has the rules.
@@ -20,7 +20,7 @@ To check a change, run `stet prove --thorough` and `stet test --thorough --scrip
 ## Data from an earlier release
 It opens as it is, but an earlier release won't start on it afterwards, so back it up first.
 
-A request that was saved before booked leave followed the working week doesn't say whether it was for whole days. Its longest day is taken as its hours a day. So whole days that were booked at 8 h still cost at most 8 h if the person goes on to work 10. To be charged in full, they cancel it and ask again.
+A request that was saved before booked leave followed the working week doesn't say whether it was for whole days. Its longest day is taken as its hours a day. So whole days that were booked at 8 h still cost at most 8 h if the person goes on to work 10. To be charged in full, they change it to whole days.
 
 Upgrading changes no cost and no name. Leave that was booked under an older week follows the person's week when an admin next changes it. A name that someone had already chosen stays until an admin changes it, so look through People for any with a link.
 
@@ -29,21 +29,27 @@ Upgrading changes no cost and no name. Leave that was booked under an older week
 - Each accepted day that isn't a holiday is charged, once and in full, and nothing else is.
 - The balance for a date, each month's earned and swallowed hours, and the hours at risk are those that the definition gives. Earning never lifts a balance above the ceiling, the ceiling never lowers one, and every hour that isn't earned counts as swallowed.
 - New terms apply to every month from the next on, and to no earlier one.
-- A request is said to fit just when its dates are allowed and it leaves no balance below zero.
+- A new request is said to fit just when its dates are allowed and it leaves no balance below zero.
 - A new request runs from its first charged day to its last.
+- A change shares days with its own leave and no other request. Once the leave's first date has come, a change keeps that date, its hours a day and what's charged through today.
+- Accepting a change is refused as too late just when it would add an hour before today, or take one through today.
 - The most for a date is exact, across months too: a break from that date fits if, and only if, it comes to no more than that. A break is whole working days and then part of one, so this says nothing of a run of half days.
 - What's free in a month is exact in the same way, for any leave that's all in that month.
 - Cancel gives back just that request's days after today. It lowers no balance on any date, and leaves earlier months alone.
-- A new week or new terms change no balance through today, and aren't saved if a day would be in two requests.
+- A new week or new terms change no balance through today, and aren't saved if a day would be in two requests, other than a change and its own leave.
 
 Those rest on a few things that are only tested: reading a weekday's hours from the working week, listing the days that are already asked for, and finding today's date and the first and last days that can be requested.
 
 **These are proved of every mutation.** src/rules.stet also checks them at each change, and a test breaks each one.
 - None saves a person's leave with a balance that's below zero on any date, and that test never refuses leave that fits.
 - After a change of week, each waiting or accepted request has just that week's working days after today, between its dates and up to its hours a day. Nothing else about any request changes with the week. That a request is saved with the hours a day that were asked for is only tested.
-- Nobody decides their own request, and only their supervisor or an admin does. Nobody asks, withdraws or cancels for someone else. Apart from a new week, accepted leave gains no day.
+- Nobody decides their own request, and only their supervisor or an admin does. Nobody asks, changes, withdraws or cancels for someone else. Apart from a new week or a change that's accepted, accepted leave gains no day.
+- While a change waits, and when it's returned, its leave stays just as it was, apart from following a new week.
+- A change takes effect just when its leave is marked as changed, one for one. So either the old leave or the new is charged, never both and never neither.
+- A change that takes effect without someone else's decision has no date, and no hour on any day, that its leave didn't have. It keeps who accepted the leave.
+- No change takes effect if it adds an hour before today, or gives back one through today.
 - A new decision or correction is saved with the id of the account that made it. Showing that account's name is only tested.
-- Leave is requested from today to a year ahead, isn't accepted after its first day, and isn't canceled once it's taken.
+- Leave is requested from today to a year ahead, isn't accepted after its first day, and isn't canceled once it's taken. A change may keep its leave's first date, and has its own test of being too late, above.
 - An opening balance, earlier terms, corrections and the holidays through today stay as they were. A person's records are only removed along with their name, as when an invitation is withdrawn.
 - Once anyone has a balance, none turns today back, as a new time zone might.
 - Only admins change allowances, weeks, supervisors, holidays and the time zone.
@@ -53,15 +59,15 @@ A server that refused everything would keep those too. That it allows what it sh
 
 **Privacy is partly proved.** The only function through which a query can read someone's leave gives it to just that person, their supervisor and admins. For anyone else, that leave makes no difference to a reply or a refusal from the two queries in src/balances.stet. The same is only tested of the team's lists, the mutations and the mail.
 
-**Checked at each change, but not proved:** a change of holidays takes nobody below zero, no new request books a day twice, nothing is dated before the opening balance, and only an admin sets a newcomer's name for them.
+**Checked at each change, but not proved:** a change of holidays takes nobody below zero, no request or change books a day twice, a waiting change has accepted leave to itself, nothing is dated before the opening balance, and only an admin sets a newcomer's name for them.
 
-**Only tested:** all that the page shows, including the preview of a cancellation, and the dates and lowest balances in a refusal or a preview. So are reading an earlier release's requests, and the spaces in a mailed name. src/long_run.tests plays years of drawn events through the server, beside a plain model. Other tests have stale screens, people acting at once, lost replies and crashes.
+**Only tested:** all that the page shows, including the preview of a cancellation or a change, and the dates and lowest balances in a refusal or a preview. So are a change's dates, whether it fits when it's sent, reading an earlier release's requests, and the spaces in a mailed name. src/long_run.tests plays years of drawn events through the server, beside a plain model. Other tests have stale screens, people acting at once, lost replies and crashes.
 
 The proofs take Stet's store, its libraries and the server's clock on trust, and say nothing of a call that panics, which saves nothing.
 
 ## Finding your way
-- share/ has the arithmetic, which the server and the page both use. Start at plan.stet, room.stet and breaks.stet.
-- src/ is the server. ledger.stet and state.stet have what's saved, and access.stet says who may see it. The tests of the screens are here too, since they run the real server.
+- share/ has the arithmetic, which the server and the page both use. Start at plan.stet, room.stet and breaks.stet. swap.stet works out a change to accepted leave.
+- src/ is the server. ledger.stet and state.stet have what's saved, and access.stet says who may see it. A change is saved as a request that `replaces` another. The tests of the screens are here too, since they run the real server.
 - site/ is the page, which starts in src/app.stet.
 
 The page uses Stet's tables, dialogs, toasts, menus, combobox, avatars and icons. The chart is drawn by hand, since there's no part for one. So is the team's calendar, which is a picture of a month, with nothing for extra/data_table to sort or search. Their marks have plain titles in place of widgets/tooltips, since a popup would cover the days beside them.
