@@ -43,6 +43,8 @@ test "only admins can tell what a member's email address is" with scenarios {
     bo.client.send(
       Server.requests.withdraw(Seen.of(bo.change(shorter, "2027-05-05", "2027-05-05")))
     )
+    expect bo.accept(shorter) fails _
+    expect bo.client.send(Server.decisions.send_back(Seen.of(shorter), "ann@example.com")) fails _
     bo.client.send(Server.requests.cancel(Seen.of(shorter)))
     expect bo.client.send(Server.account.rename(Edit<UserName>.of("bo", "ann@example.com"))) fails _
     expect bo.client.send(Server.workplace.set_zone(Edit<Text?>.of("UTC", "Asia/Tokyo"))) fails _
