@@ -1,8 +1,8 @@
 # Notes
 
 ## Open questions
-- Should a change be refused if it's sent with its leave's own dates and hours a day, when a later holiday or week has made one end a day off? Leaving that day out would give it other dates. For now it's refused, so that an untouched form gives nothing up.
-- Should a holiday make a change too late? For now it doesn't, since no hours are added to it or taken from it. So a change that has come to differ from its leave only in days off is never too late.
+- What should a deputy be told of their own requests, if they report to the supervisor whom they stand in for? The ticket has the whole team's go to "Sam or Tess", but nobody decides their own. For now Tess's page says that hers go to Sam, and she isn't mailed about them.
+- Should a deputy be mailed while the supervisor hasn't yet accepted their invitation, and so gets no mail to copy? For now they are, since they can decide, and the admins are mailed too, as before.
 
 ## Rules that always hold
 Who may see and do what:
@@ -13,7 +13,8 @@ Who may see and do what:
 | A newcomer | Their own name | Changes their name, and waits for an admin to set up their leave |
 | An employee | Their own balance and requests, and the holidays | Requests, changes, withdraws and cancels their own leave |
 | A supervisor | Also the balances and requests of those who report to them | Accepts or returns those requests and changes |
-| An admin | Everyone's balances, requests and accounts | Decides for anyone else. Sets names, allowances, supervisors, roles, holidays and the time zone |
+| A supervisor's deputy | Also those of everyone who reports to that supervisor | Accepts or returns those too |
+| An admin | Everyone's balances, requests and accounts | Decides for anyone else. Sets names, allowances, supervisors, deputies, roles, holidays and the time zone |
 
 1. Nobody's balance is below zero on any date, however far ahead. Whatever would cause that is refused: accepting a request or a change, a lower allowance, a new working week, a correction, or removing a holiday.
 2. Earning never lifts a balance above the ceiling, and the ceiling never takes hours that someone already has.
@@ -21,7 +22,7 @@ Who may see and do what:
 4. Canceling leave never lowers a balance. The ceiling's effect is worked out again from that month on, so not every hour may come back for good.
 5. An employee learns nothing about anyone else's balance or requests.
 6. Nobody accepts or returns their own request, not even an admin.
-7. Only a person's own supervisor, or an admin, decides their requests.
+7. Only a person's own supervisor, that supervisor's current deputy, or an admin decides their requests.
 8. Nobody requests, changes, withdraws or cancels leave in someone else's name. Apart from a new working week or an accepted change, accepted leave gains no day, and nobody alters someone else's request except to decide it.
 9. Leave is requested for today or later, and ends at most a year from today. A change to leave that has begun keeps its first date.
 10. Nobody is charged twice for one day.
@@ -38,6 +39,8 @@ Who may see and do what:
 21. Accepted leave keeps its days and hours while a change waits, apart from following a new week. Afterwards either the old leave or the new is charged, never both and never neither.
 22. A change adds no hour to any day unless someone else, who may decide it, accepts it.
 23. Leave has one waiting change at most.
+24. Being a deputy shows nothing of anyone outside that team, and nothing once it has ended.
+25. Only an admin names, replaces or removes a deputy.
 
 ## Other rules that a user would notice
 - Hours are counted to a hundredth.
@@ -60,7 +63,8 @@ Who may see and do what:
 - A decision or a correction shows the name that its account has today. One that was saved without its account shows the name from then.
 - Returning a request needs a reason. A withdrawn request is deleted, and returned, canceled and changed ones stay on record.
 - Canceling leave that has begun gives back the days after today. What stays ends on the last day taken, so no later week adds to it.
-- Accepted leave can be changed through its last date. A change is tested like a request, in place of that leave, and is refused if it has the same dates and hours a day, whatever its note.
+- Accepted leave can be changed through its last date. A change is tested like a request, in place of that leave, and is refused if it has the same dates and hours a day, whatever its note. That's so even if one end has since become a day off.
+- A holiday doesn't make a change too late, since no hours are added to it or taken from it.
 - Once the leave's first date has come, only its last day can change, to today or later, and the days through today keep their cost. If today is a day off, it can end on the last day that was taken.
 - A change that stays within the accepted dates and hours a day takes effect at once, and keeps who accepted the leave. Whole days count as more than any number of hours. It keeps the leave's own days between its dates, even if an earlier release charged those by an older week.
 - Any other change waits, even if it costs less. It holds its days but no hours, and follows holidays and a new week as a request does. Days that it shares with its leave don't stop a new week. Canceling the leave withdraws it.
@@ -71,4 +75,9 @@ Who may see and do what:
 - "Today" is the date in the workplace's time zone, which is UTC until an admin sets it. Once anyone has a balance, a zone where it's still yesterday is refused until today begins there, so a move of 24 hours or more to the west takes two steps.
 - Someone whose account is disabled keeps their records, but is left out of the team's lists. Their leave stays booked and they go on earning, so it can stop a holiday from being removed, until an admin adds to their balance.
 - If a supervisor is made an employee, even by a second invitation, or is disabled, their team has no supervisor until an admin names one, and the admins decide for them.
-- A request, a change or a cancellation is mailed to the person's supervisor, or to the other admins if they have none who has joined. A decision is mailed to the person. Mail about a change has the old and new dates, and says whether it waits or has taken effect. Mail has names and dates, but no balance, note or reason. If it's held up, and its reader can no longer see that person's leave, it's dropped.
+- A supervisor or an admin who isn't disabled can have one deputy, who is any other such person. Either may be only invited so far, or have no leave set up. One person can be the deputy of several, and two can be each other's.
+- A deputy has whoever reports to that supervisor now, including requests that were already waiting, and the first decision stands. They don't get the supervisor's own leave, a team that the supervisor only has as a deputy, or an admin's other powers.
+- Being a deputy ends when either of the two is disabled or made an employee, or has their invitation withdrawn, and doesn't come back by itself. Earlier decisions stand.
+- A person's page names their supervisor and the deputy, as in "Sam or Tess".
+- A request's note is shown in full, on a phone too.
+- A request, a change or a cancellation is mailed to the person's supervisor, or to the other admins if they have none who has joined. It also goes to that supervisor's deputy, and nobody gets it twice. A decision is mailed to the person. Mail about a change has the old and new dates, and says whether it waits or has taken effect. Mail has names and dates, but no balance, note or reason. If it's held up, and its reader can no longer see that person's leave, it's dropped.
