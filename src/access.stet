@@ -1,7 +1,7 @@
 // Who may see and do what. Queries and mutations get their ledgers from these functions, and don't
 // test the user themselves.
 import calls
-import server/backend { User }
+import server/backend { Tx, User }
 import server/members { Member }
 import server/private_rows
 import ./ledger { Ledger }
@@ -55,6 +55,13 @@ pub fn ledger_to_decide(db: State, user: User, person_id: Str) -> Ledger {
 
 pub fn may_rename_self(db: State, user: User) -> Bool {
   user.role >= Role.admin.rank() or not db.ledgers.has(user.id)
+}
+
+// Whether this account may be given a team, have a deputy or be one.
+pub fn can_supervise(tx: Tx, id: Str) -> Bool {
+  tx.members.get(id) is some(member)
+    and member.role >= Role.supervisor.rank()
+    and not member.disabled
 }
 
 pub fn check_supervises(user: User) {

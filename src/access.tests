@@ -92,6 +92,7 @@ fn set_up_users(name: Str) -> Customer {
   expect signed_out.post("/_calls/sign_out", "").status() == 204
   (boss, leaver) = (hire("boss-{name}", :supervisor), hire("left-{name}", :admin))
   (worker, newcomer) = (hire(name, boss: boss.id), joined("came-{name}"))
+  deputy = hire("deputy-{name}", :supervisor)
   note: Text = "A trip for {name}"
   boss.accept(worker.ask("2027-04-05", "2027-04-05", note))
   _ = worker.change(worker.newest(), "2027-04-05", "2027-04-05", 4)
@@ -104,13 +105,14 @@ fn set_up_users(name: Str) -> Customer {
   _ = boss.client.send(Server.team.away(date("2027-03-08").year_month()))
 
   // These only work once, so they come last, for the others to try first.
+  _ = admin.send(Server.people.set_deputy(boss.id, Edit<Text?>.of(none, deputy.id)))
   _ = admin.send(
     Server.allowances.rearrange(worker.id, Edit.of(usual(boss.id), usual(boss.id, 90)))
   )
   _ = hire("new-{name}")
   _ = newcomer.send(Server.account.rename(Edit<UserName>.of("came-{name}", "Came {name}")))
   Customer {
-    people: [boss.client, worker.client, newcomer],
+    people: [boss.client, deputy.client, worker.client, newcomer],
     staff: [copy admin],
     staff_only: only_for_admins,
     refused: [(signed_out, "/_calls/account/me")],

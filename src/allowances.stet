@@ -15,7 +15,6 @@ import ./past
 import ./request_changes {
   heeds_the_date, is_untouched, signs_decisions, swaps_in_time, swaps_whole,
 }
-import ./roles { Role }
 import ./state { State }
 import ./swap_proofs
 
@@ -155,10 +154,6 @@ fn arrangement_in(db: State, person_id: Str, theirs: Ledger) -> Arrangement {
 fn set_supervisor(edit db: State, tx: Tx, person_id: Str, supervisor_id: Text?) {
   id = supervisor_id else return db.supervisors.remove(person_id)
   if id == person_id { fail calls.invalid("Nobody can be their own supervisor.") }
-  can_supervise = tx.members.get(id) is some(member)
-    and member.role >= Role.supervisor.rank()
-    and not member.disabled
-
-  if not can_supervise { fail calls.invalid("That person isn't a supervisor.") }
+  if not access.can_supervise(tx, id) { fail calls.invalid("That person isn't a supervisor.") }
   db.supervisors.put(person_id, id)
 }

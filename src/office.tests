@@ -94,3 +94,11 @@ pub fn Worker.set_week(self, week: Week) {
   was = admin.send(Server.allowances.arrangement_of(@id)) else panic("their leave isn't set up")
   _ = admin.send(Server.allowances.rearrange(@id, Edit.of(was, Arrangement { ..was, week })))
 }
+
+pub fn Worker.deputy_id(self) -> Text? {
+  signed_in("admin").send(Server.people.list()).first_where(it => it.id == @id)?.deputy_id
+}
+
+pub fn Worker.set_deputy(self, deputy_id: Text?) {
+  _ = signed_in("admin").send(Server.people.set_deputy(@id, Edit.of(@deputy_id(), deputy_id)))
+}

@@ -36,6 +36,8 @@ pub data Person {
   may_change: Bool,
   is_set_up: Bool,
   supervisor: Text?,
+  deputy: Text?,
+  deputy_id: Text?,
 }
 
 pub Person is fields.Fields
@@ -52,6 +54,8 @@ export query list(staff: Staff) -> List<Person> {
     may_change: member.id != staff.id,
     is_set_up: db.ledgers.has(member.id),
     supervisor: db.supervisors.get(member.id).map(id => account.name_of(db, id)),
+    deputy: db.deputies.get(member.id).map(id => account.name_of(db, id)),
+    deputy_id: db.deputies.get(member.id),
   })
 }
 
@@ -89,7 +93,7 @@ export mutation withdraw(staff: Staff, edit db: State, edit tx: Tx, id: Text) {
   db.names.remove(id)
   db.ledgers.remove(id)
   db.supervisors.remove(id)
-  release_team(edit db, id)
+  step_down(edit db, id)
 }
 
 export mutation rename(_: Staff, edit db: State, id: Text, change: Edit<UserName>) -> UserName {
@@ -102,7 +106,7 @@ export mutation set_role(staff: Staff, edit db: State, edit tx: Tx, id: Text, ro
 
 fn give_role(staff: Staff, edit db: State, edit tx: Tx, id: Str, role: Role) {
   members.set_role(edit tx, id, role.rank(), members.as_staff(staff), database)
-  if role is :employee { release_team(edit db, id) }
+  if role is :employee { step_down(edit db, id) }
 }
 
 // For someone who has left. They're signed out and can't sign in, and their rows stay.
@@ -115,9 +119,44 @@ export mutation set_disabled(
 ) {
   if is_disabled {
     members.disable(edit tx, id, members.as_staff(staff), database)
-    release_team(edit db, id)
+    step_down(edit db, id)
   } else {
     members.enable(edit tx, id, members.as_staff(staff), database)
+  }
+}
+
+// Names or replaces this supervisor's deputy, or with none, removes them.
+export mutation set_deputy(
+  _: Staff,
+  edit db: State,
+  edit tx: Tx,
+  id: Text,
+  change: Edit<Text?>,
+) -> Text? {
+  deputy_id = change.over(db.deputies.get(id)) else {
+    db.deputies.remove(id)
+    return none
+  }
+
+  if deputy_id == id { fail calls.invalid("Nobody can be their own deputy.") }
+  if not access.can_supervise(tx, id) {
+    fail calls.invalid("Only a supervisor or an admin who isn't disabled can have a deputy.")
+  }
+
+  if not access.can_supervise(tx, deputy_id) {
+    fail calls.invalid("A deputy has to be a supervisor or an admin who isn't disabled.")
+  }
+
+  db.deputies.put(id, deputy_id)
+  deputy_id
+}
+
+// For someone who can no longer supervise. Nothing of this comes back if they can again.
+fn step_down(edit db: State, id: Str) {
+  release_team(edit db, id)
+  db.deputies.remove(id)
+  for supervisor_id in db.deputies.all().keys() {
+    if db.deputies.get(supervisor_id) == id { db.deputies.remove(supervisor_id) }
   }
 }
 

@@ -9,7 +9,7 @@ pub State is saved_state.Stored {
 
   fn rules(before: State, after: State, edit tx: saved_state.Tx) {
     // A new field won't compile until it's listed here.
-    State { names, ledgers, supervisors, zone, holidays } = after
+    State { names, ledgers, supervisors, deputies, zone, holidays } = after
     is_admin = tx.role >= Role.admin.rank()
     today = before.today(tx.now)
 
@@ -43,6 +43,11 @@ pub State is saved_state.Stored {
     kept_workplace =
       tx.keeps_rule("only an admin changes the workplace", same_workplace or is_admin)
     proved require kept_workplace
+
+    same_deputies = deputies.all_changes(before.deputies, (_, _, _) => false)
+    kept_deputies =
+      tx.keeps_rule("only an admin names, replaces or removes a deputy", same_deputies or is_admin)
+    proved require kept_deputies
 
     // This says all that a new week may do to requests, so three of the rules below let that off.
     follows_week = ledgers.all_changes(before.ledgers, (_, was, now) => {

@@ -32,6 +32,8 @@ pub type State {
   pub ledgers: store.Table<Text, Private<Ledger>> = store.Table(),  // by user id
   // from a user's id to their supervisor's
   pub supervisors: store.Table<Text, Text> = store.Table(),
+  // from a supervisor's id to their deputy's
+  pub deputies: store.Table<Text, Text> = store.Table(),
   pub zone: Text = "UTC",
   pub holidays: List<Holiday> = [],  // in order
 }

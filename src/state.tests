@@ -33,6 +33,7 @@ fn broken_by(user_id: Str, role: Role, make_edit: fn(edit State)) -> Text? {
   var before = State { holidays: [Holiday { date: date("2027-03-12"), name: "Founders' Day" }] }
   before.ledgers.put("ann", Private("ann", anns_ledger()))
   before.supervisors.put("ann", "sam")
+  before.deputies.put("sam", "tess")
   broken_from(before, user_id, role, make_edit)
 }
 
@@ -99,6 +100,17 @@ test "only an admin changes an allowance or the workplace" {
     broken_by("ann", role, db => db.supervisors.put("ann", "bo")),
     broken_by("ann", role, db => db.holidays.clear()),
     broken_by("ann", role, db => { db.zone = "Asia/Tokyo" }),
+  ]
+
+  for broken in outcomes { expect (broken is none) == (role is :admin) }
+}
+
+test "only an admin names, replaces or removes a deputy" {
+  (user_id, role) = (each("sam", "tess"), each(Role.all))
+  outcomes = [
+    broken_by(user_id, role, db => db.deputies.put("uma", user_id)),
+    broken_by(user_id, role, db => db.deputies.put("sam", "uma")),
+    broken_by(user_id, role, db => db.deputies.remove("sam")),
   ]
 
   for broken in outcomes { expect (broken is none) == (role is :admin) }
