@@ -20,14 +20,22 @@ pub fn may_be_mailed(db: State, reader: Member, person_id: Str) -> Bool {
 fn may_see(db: State, id: Str, role: Int, person_id: Str) -> Bool {
   id == person_id
     or role >= Role.admin.rank()
-    or (role >= Role.supervisor.rank() and db.supervisors.get(person_id) == id)
+    or (role >= Role.supervisor.rank() and is_on_team_of(db, id, person_id))
+}
+
+// Their own team, or one whose supervisor has them as a deputy.
+fn is_on_team_of(db: State, id: Str, person_id: Str) -> Bool {
+  supervisor_id = db.supervisors.get(person_id) else return false
+  supervisor_id == id or db.deputies.get(supervisor_id) == id
 }
 
 // This is an export's only way into a saved ledger. It gives none if the user may not see it.
 pub fn find_ledger(db: State, user: User, person_id: Str) -> Ledger? {
   claim if result is not none and person_id != user.id {
     user.role >= Role.admin.rank()
-      or (user.role > Role.employee.rank() and db.supervisors.row(person_id) == user.id)
+      or (user.role > Role.employee.rank()
+        and db.supervisors.row(person_id) is some(supervisor_id)
+        and (supervisor_id == user.id or db.deputies.row(supervisor_id) == user.id))
   }
 
   if not may_see(db, user.id, user.role, person_id) { return none }

@@ -6,6 +6,7 @@ import ../share/plan { date }
 import ./account { UserName, joined, signed_in }
 import ./allowances
 import ./decisions
+import ./deputies { Staffing, with_deputy }
 import ./main { play }
 import ./office { ann_and_sam, asking, hire, usual }
 import ./people
@@ -78,6 +79,29 @@ test "an employee can't tell what a colleague has, asks for or is given" with sc
       guess = requests.ShownRequest { ..outsider.newest(), person_id: ann.id }
       expect outsider.accept(guess) fails _
       expect outsider.client.send(Server.decisions.send_back(Seen.of(guess), "No")) fails _
+    }
+  })
+}
+
+test "a deputy who has been replaced can't tell what the team does, and nor can a deputy's deputy"
+    with scenarios {
+  set_time_limit(5m)
+  two_worlds.run(play, worlds => {
+    Staffing { ann, sam, tess, uma, .. } = with_deputy()
+    (admin, vi) = (signed_in("admin"), hire("vi", :supervisor))
+
+    // Tess is now a former deputy, Uma is the present one, and Vi is hers.
+    _ = ann.book(tess, "2027-06-07", "2027-06-07")
+    sam.set_deputy(uma.id)
+    uma.set_deputy(vi.id)
+    _ = worlds.secretly(owner: admin, outsiders: [tess.client, vi.client], () => {
+      _ = ann.book(uma, "2027-03-08", "2027-03-10", "Surgery")
+      ann.client.post_call(asking("2027-05-03", "2027-05-03"))
+    })
+
+    for outsider in [tess, vi] {
+      moving = Server.workplace.set_zone(Edit<Text?>.of("UTC", "Asia/Tokyo"))
+      expect outsider.client.send(moving) fails _
     }
   })
 }

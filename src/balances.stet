@@ -1,4 +1,4 @@
-// One person's leave, as they or their supervisor see it.
+// One person's leave, as they or whoever decides for them see it.
 import time { Date }
 import server/backend { Now, User }
 import ../share/outlook { Outlook }

@@ -1,11 +1,17 @@
 // A supervisor's deputy.
-import calls { Edit }
+import calls { Edit, Seen }
 import tasks
-import server/scenarios
+import test_tabs { css }
+import server/scenarios { kill, start, wait }
 import ./account { signed_in }
+import ./balances
+import ./decisions
 import ./main { play }
+import ./notices { mail_after }
 import ./office { Worker, ann_and_sam, hire }
 import ./people
+import ./requests { ShownRequest }
+import ./team
 
 with scenarios
 
@@ -75,11 +81,166 @@ test "a deputy and their supervisor are two supervisors or admins who aren't dis
   })
 }
 
+// ## Seeing and deciding
+
+fn team_of(boss: Worker) -> List<Text> {
+  boss.client.send(Server.team.standings()).map(it => it.name)
+}
+
+fn expect_hidden(request: ShownRequest, outsider: Worker) {
+  (client, id) = (copy outsider.client, copy request.person_id)
+  expect client.send(Server.balances.of_person(id)) fails e and e.kind is :not_found
+  expect client.send(Server.team.standings()).all(it => it.id != id)
+  expect client.send(Server.team.waiting()).all(it => it.request.person_id != id)
+  expect client.send(Server.team.away(request.first.year_month())).people.all(it => it.id != id)
+  expect outsider.accept(request) fails e and e.kind is :not_found
+  expect client.send(Server.decisions.send_back(Seen.of(request), "No")) fails e
+    and e.kind is :not_found
+}
+
+test "a new deputy accepts a request that was already waiting, after a restart" with test_tabs {
+  play(() => {
+    Staffing { ann, sam, tess, .. } = without_deputy()
+    expect_hidden(ann.ask("2027-07-12", "2027-07-23"), tess)
+    sam.set_deputy(tess.id)
+    wait(20s)
+    kill()
+    start([])
+    tab = tess.client.open_tab("/requests")
+    expect tab.texts(css("nav .badge")) == ["1"]
+      and tab.texts(css(".who small")) == ["Jul 12–23, 2027"]
+    expect tab.is_visible("It fits. From then on, their lowest balance is 0 h.")
+    expect mail_after(() => tab.click("Accept"))
+      == ["ann: Your request for Jul 12–23, 2027 was accepted."]
+    expect ann.client.open_tab("/").is_visible("Accepted by tess")
+    expect sam.client.open_tab("/requests").is_visible("Nothing is waiting for you.")
+  })
+}
+
+test "a deputy returns a request or a change, as the supervisor would" {
+  play(() => {
+    Staffing { ann, sam, tess, .. } = with_deputy()
+    request = if each(true, false) {
+      ann.ask("2027-04-06", "2027-04-08")
+    } else {
+      ann.change(ann.book(sam, "2027-04-05", "2027-04-07"), "2027-04-06", "2027-04-08")
+    }
+
+    tess.client.send(Server.decisions.send_back(Seen.of(request), "Audit"))
+    expect ann.newest().status is :returned and ann.newest().decided_by == "tess"
+  })
+}
+
+test "once the supervisor has returned a request, the deputy's acceptance is refused" {
+  play(() => {
+    Staffing { ann, sam, tess, .. } = with_deputy()
+    request = ann.ask("2027-04-05", "2027-04-07")
+    sam.client.send(Server.decisions.send_back(Seen.of(request), "Audit"))
+    expect tess.accept(request) fails e and e.code == "changed_elsewhere"
+    expect tess.accept(ann.newest()) fails e
+      and e.message == "That request has already been decided."
+    expect ann.balance_on("2027-04-07") == 50 and ann.newest().decided_by == "sam"
+  })
+}
+
+test "if both decide at the same moment, one decision stands, and shows who made it" {
+  play(() => {
+    Staffing { ann, sam, tess, .. } = with_deputy()
+    seen = Seen.of(ann.ask("2027-04-05", "2027-04-07"))
+    replies = simulate(only: [], () => {
+      tasks.map_index(2, i => if i == 0 {
+        sam.client.post_call(Server.decisions.send_back(seen, "Audit"))
+      } else {
+        tess.client.post_call(Server.decisions.accept(seen))
+      })
+    })
+
+    expect replies.count(reply => reply.status() < 300) == 1
+    if replies[0].status() < 300 {
+      expect ann.newest().decided_by == "sam" and ann.balance_on("2027-04-07") == 50
+    } else {
+      expect ann.newest().decided_by == "tess" and ann.balance_on("2027-04-07") == 26
+    }
+  })
+}
+
+test "a deputy has both teams, and the supervisor is told nothing of the deputy's" with test_tabs {
+  play(() => {
+    Staffing { ann, bob, sam, tess, .. } = with_deputy()
+    _ = (bob.book(tess, "2027-04-06", "2027-04-06"), ann.ask("2027-04-05", "2027-04-07"))
+    (hers, his) = (tess.client.open_tab("/team"), sam.client.open_tab("/team"))
+    for tab in [hers, his] { tab.click("Next month") }
+    expect team_of(tess) == ["ann", "bob"] and hers.count(css(".balances tbody tr")) == 2
+    expect hers.count(css(".asked")) == 3 and hers.attribute(css(".off"), "title") == "Apr 6: 8 h"
+    expect team_of(sam) == ["ann"] and his.count(css(".asked")) == 3
+    expect his.count(css(".off")) == 0 and not his.screen().contains("bob")
+
+    for tab in [hers, his] { tab.visit("/requests") }
+    expect hers.is_visible("Also away then: bob.")
+    expect his.is_visible("Accept") and not his.screen().contains("bob")
+  })
+}
+
+test "it isn't passed on to the deputy's deputy, and doesn't cover the supervisor's own leave" {
+  play(() => {
+    Staffing { ann, bob, sam, tess, uma } = with_deputy()
+    tess.set_deputy(uma.id)
+    expect bob.book(uma, "2027-04-05", "2027-04-07").decided_by == "uma"
+    expect_hidden(ann.ask("2027-04-05", "2027-04-07"), uma)
+    expect_hidden(sam.ask("2027-04-05", "2027-04-07"), tess)
+  })
+}
+
+test "an admin's deputy has just those who report to that admin" {
+  play(() => {
+    Staffing { ann, uma, .. } = with_deputy()
+    ada = hire("ada", :admin)
+    (_, dee) = (hire("cy", boss: ada.id), hire("dee"))
+    ada.set_deputy(uma.id)
+    expect team_of(uma) == ["cy"]
+    for other in [ann, dee, ada] { expect_hidden(other.ask("2027-04-05", "2027-04-07"), uma) }
+    expect uma.client.send(Server.people.list()) fails e and e.kind is :forbidden
+  })
+}
+
+test "a deputy who is on the team doesn't decide their own request" {
+  play(() => {
+    (_, sam) = ann_and_sam()
+    tess = hire("tess", :supervisor, boss: sam.id)
+    sam.set_deputy(tess.id)
+    own = tess.ask("2027-04-05", "2027-04-07")
+    expect team_of(tess) == ["ann"] and tess.client.send(Server.team.waiting_count()) == 0
+    expect tess.accept(own) fails e and e.message == "Someone else has to decide your own request."
+    expect sam.accept(own) succeeds
+  })
+}
+
 // ## How it ends
+
+test "a deputy who is replaced loses the team at once, and their decisions stand" with test_tabs {
+  play(() => {
+    Staffing { ann, sam, tess, uma, .. } = with_deputy()
+    (april, may) = (ann.book(tess, "2027-04-05", "2027-04-07"), ann.ask("2027-05-03", "2027-05-03"))
+    (inbox, forecast) = (tess.client.open_tab("/requests"), tess.client.open_tab("/team/{ann.id}"))
+    expect forecast.is_visible("Accepted by tess")
+    inbox.set_network(:late_request(2s))
+    inbox.click("Accept")
+    sam.set_deputy(uma.id)
+    wait(15s)
+    expect inbox.is_visible("That person isn't on your team.")
+    expect forecast.is_visible("That person isn't on your team.")
+    expect not forecast.screen().contains("40 h")
+    expect_hidden(may, tess)
+
+    uma.accept(may)
+    expect april.decided_by == "tess" and ann.overview().requests[0] == april
+    expect ann.newest().status is :accepted and ann.newest().decided_by == "uma"
+  })
+}
 
 test "it ends for good when either of the two is disabled or made an employee" {
   play(() => {
-    Staffing { sam, tess, uma, .. } = with_deputy()
+    Staffing { ann, sam, tess, uma, .. } = with_deputy()
     (admin, ada) = (signed_in("admin"), hire("ada", :admin))
     ada.set_deputy(uma.id)
     id = each(sam.id, tess.id)
@@ -92,6 +253,7 @@ test "it ends for good when either of the two is disabled or made an employee" {
     }
 
     expect sam.deputy_id() is none and ada.deputy_id() == uma.id
+    expect_hidden(ann.ask("2027-05-03", "2027-05-03"), Worker { ..tess, client: signed_in("tess") })
   })
 }
 

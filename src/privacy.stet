@@ -36,7 +36,9 @@ pub fn hidden_leave_changes_no_answer(
   // This doesn't call `access.oversees`, or a slip there would be in the rule too.
   may_see = user.id == person_id
     or user.role >= Role.admin.rank()
-    or (user.role >= Role.supervisor.rank() and db.supervisors.get(person_id) == user.id)
+    or (user.role >= Role.supervisor.rank()
+      and db.supervisors.get(person_id) is some(supervisor_id)
+      and (supervisor_id == user.id or db.deputies.get(supervisor_id) == user.id))
   if may_see { return proof_only(true) }
 
   before = outcome(() => answer(user, db, now, question))

@@ -69,11 +69,14 @@ pub State is saved_state.Stored {
 
     by_supervisor = ledgers.all_changes(before.ledgers, (person_id, was, now) => {
       is_admin
-        or (tx.role >= Role.supervisor.rank() and before.supervisors.get(person_id) == tx.user_id)
+        or (tx.role >= Role.supervisor.rank()
+          and before.supervisors.get(person_id) is some(supervisor_id)
+          and (supervisor_id == tx.user_id or before.deputies.get(supervisor_id) == tx.user_id))
         or decides_nothing(requests_in(was), requests_in(now))
     })
 
-    kept_by_supervisor = tx.keeps_rule("only their supervisor or an admin decides", by_supervisor)
+    kept_by_supervisor =
+      tx.keeps_rule("only their supervisor, the deputy or an admin decides", by_supervisor)
     proved require kept_by_supervisor
 
     in_own_name = ledgers.all_changes(before.ledgers, (person_id, was, now) => {

@@ -28,12 +28,14 @@ fn anns_ledger() -> Ledger {
   anns
 }
 
-// Gives the name of the rule that refuses this edit, or none if it's allowed.
+// Gives the name of the rule that refuses this edit, or none if it's allowed. Tess is Sam's deputy,
+// and Tia is Tess's.
 fn broken_by(user_id: Str, role: Role, make_edit: fn(edit State)) -> Text? {
   var before = State { holidays: [Holiday { date: date("2027-03-12"), name: "Founders' Day" }] }
   before.ledgers.put("ann", Private("ann", anns_ledger()))
   before.supervisors.put("ann", "sam")
   before.deputies.put("sam", "tess")
+  before.deputies.put("tess", "tia")
   broken_from(before, user_id, role, make_edit)
 }
 
@@ -116,14 +118,17 @@ test "only an admin names, replaces or removes a deputy" {
   for broken in outcomes { expect (broken is none) == (role is :admin) }
 }
 
-test "only their supervisor or an admin decides a request, and never its owner" {
+test "only their supervisor, the deputy or an admin decides a request, and never its owner" {
   status = each(Status.accepted, Status.returned)
+  not_theirs = "only their supervisor, the deputy or an admin decides"
   deciders: List<(Text, Role, Text?)> = [
     ("sam", :supervisor, none),
+    ("tess", :supervisor, none),
     ("admin", :admin, none),
     ("ann", :admin, "nobody decides their own request"),
-    ("tia", :supervisor, "only their supervisor or an admin decides"),
-    ("sam", :employee, "only their supervisor or an admin decides"),
+    ("tia", :supervisor, not_theirs),
+    ("sam", :employee, not_theirs),
+    ("tess", :employee, not_theirs),
   ]
 
   for (user_id, role, rule) in deciders {
