@@ -34,3 +34,8 @@ pub fn cost_text(days: [DayOff]) -> Text {
 pub fn hours_a_day_text(hours_a_day: DayHours?) -> Text {
   if hours_a_day is some(hours) { "up to {hours_text(hours)} a day" } else { "whole days" }
 }
+
+pub fn deciders_text(supervisor: Text?, deputy: Text?) -> Text {
+  name = supervisor else return "an admin"
+  if deputy is some(other) { "{name} or {other}" } else { name }
+}

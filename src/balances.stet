@@ -12,6 +12,7 @@ pub data Overview {
   person_id: Text,
   name: Text,
   supervisor: Text?,
+  deputy: Text?,
   outlook: Outlook,
   requests: List<ShownRequest>,
 }
@@ -27,6 +28,7 @@ fn overview(db: State, today: Date, person_id: Str, ledger: Ledger) -> Overview 
     person_id,
     name: name_of(db, person_id),
     supervisor: db.supervisors.get(person_id).map(id => name_of(db, id)),
+    deputy: access.deputy_for(db, person_id).map(id => name_of(db, id)),
     outlook: ahead,
     requests: ledger.requests
       .map((id, request) => requests.shown(db, person_id, ledger, id, request))

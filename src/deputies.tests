@@ -2,12 +2,11 @@
 import calls { Edit, Seen }
 import tasks
 import test_tabs { css }
-import server/scenarios { kill, start, wait }
+import server/scenarios { checkpoint, kill, last_as_reply, set_peer, start, wait }
 import ./account { signed_in }
 import ./balances
 import ./decisions
 import ./main { play }
-import ./notices { mail_after }
 import ./office { Worker, ann_and_sam, hire }
 import ./people
 import ./requests { ShownRequest }
@@ -28,6 +27,19 @@ pub fn with_deputy() -> Staffing {
   staffing = without_deputy()
   staffing.sam.set_deputy(staffing.tess.id)
   staffing
+}
+
+// Each of these people gets this mail once because of `act`, and nobody gets any other.
+fn expect_mail(readers: List<Text>, text: Str, act: fn()) {
+  wait(20s)
+  since = checkpoint()
+  act()
+  wait(20s)
+  for name in ["admin", "ada", "ann", "bob", "sam", "tess", "uma"] {
+    sent = since.outgoing_calls("MAIL {name}@example.com")
+    expect (name, sent.size) == (name, if readers.has(name) { 1 } else { 0 })
+    if not sent.is_empty() { expect last_as_reply(sent).body.lines()[0] == text }
+  }
 }
 
 // ## Naming one
@@ -110,8 +122,11 @@ test "a new deputy accepts a request that was already waiting, after a restart" 
     expect tab.texts(css("nav .badge")) == ["1"]
       and tab.texts(css(".who small")) == ["Jul 12–23, 2027"]
     expect tab.is_visible("It fits. From then on, their lowest balance is 0 h.")
-    expect mail_after(() => tab.click("Accept"))
-      == ["ann: Your request for Jul 12–23, 2027 was accepted."]
+    expect_mail(
+      ["ann"],
+      "Your request for Jul 12–23, 2027 was accepted.",
+      () => tab.click("Accept"),
+    )
     expect ann.client.open_tab("/").is_visible("Accepted by tess")
     expect sam.client.open_tab("/requests").is_visible("Nothing is waiting for you.")
   })
@@ -212,6 +227,121 @@ test "a deputy who is on the team doesn't decide their own request" {
     expect team_of(tess) == ["ann"] and tess.client.send(Server.team.waiting_count()) == 0
     expect tess.accept(own) fails e and e.message == "Someone else has to decide your own request."
     expect sam.accept(own) succeeds
+  })
+}
+
+// ## Who is told
+
+test "the team's pages name both, and the deputy's and the supervisor's own don't" with test_tabs {
+  play(() => {
+    Staffing { ann, bob, sam, uma, .. } = with_deputy()
+    cy = hire("cy", :supervisor, boss: uma.id)
+    uma.set_deputy(cy.id)
+    expected: List<(Worker, Text)> = [
+      (copy ann, "sam or tess"),
+      (bob, "tess"),
+      (copy sam, "an admin"),
+      (cy, "uma"),
+    ]
+    for (worker, names) in expected {
+      tab = worker.client.open_tab("/")
+      expect tab.is_visible("Today is Mar 1, 2027. Your requests go to {names}.")
+    }
+
+    tab = sam.client.open_tab("/team/{ann.id}")
+    expect tab.is_visible("Their requests go to sam or tess.")
+    sam.set_deputy(none)
+    wait(15s)
+    expect tab.is_visible("Their requests go to sam.")
+  })
+}
+
+test "each mail about the team goes once to the supervisor and once to the deputy" {
+  play(() => {
+    Staffing { ann, bob, sam, tess, uma } = with_deputy()
+    both: List<Text> = ["sam", "tess"]
+    expect_mail(both, "ann has asked for Apr 5–7, 2027.", () => {
+      _ = ann.ask("2027-04-05", "2027-04-07")
+    })
+
+    sam.accept(ann.newest())
+    expect_mail(
+      both,
+      "ann has asked to change their leave from Apr 5–7, 2027 to Apr 6–8, 2027.",
+      () => { _ = ann.change(ann.newest(), "2027-04-06", "2027-04-08") },
+    )
+
+    expect_mail(["ann"], "Your change from Apr 5–7, 2027 to Apr 6–8, 2027 was accepted.", () => {
+      tess.accept(ann.newest())
+    })
+
+    expect ann.newest().decided_by == "tess"
+    expect_mail(both, "ann has canceled their leave for Apr 6–8, 2027.", () => {
+      ann.client.send(Server.requests.cancel(Seen.of(ann.newest())))
+    })
+
+    expect_mail(["tess"], "bob has asked for Apr 6, 2027.", () => {
+      _ = bob.ask("2027-04-06", "2027-04-06")
+    })
+
+    expect_hidden(bob.newest(), sam)
+
+    // Nor does the deputy's own deputy hear of it.
+    tess.set_deputy(uma.id)
+    leave = ann.book(sam, "2027-05-03", "2027-05-04")
+    text = "ann has changed their leave from May 3–4, 2027 to May 3, 2027. It has taken effect, with nothing to decide."
+    expect_mail(both, text, () => { _ = ann.change(leave, "2027-05-03", "2027-05-03") })
+  })
+}
+
+test "a deputy isn't mailed about the supervisor's leave, or about their own" {
+  play(() => {
+    sam = hire("sam", each(:supervisor, :admin))
+    tess = hire("tess", :supervisor, boss: sam.id)
+    sam.set_deputy(tess.id)
+    expect_mail(["admin"], "sam has asked for Apr 6, 2027.", () => {
+      _ = sam.ask("2027-04-06", "2027-04-06")
+    })
+
+    expect_mail(["sam"], "tess has asked for Apr 6, 2027.", () => {
+      _ = tess.ask("2027-04-06", "2027-04-06")
+    })
+  })
+}
+
+test "until the supervisor has joined, the admins and the deputy are each mailed once" {
+  play(() => {
+    sam_id = signed_in("admin").send(Server.people.invite("sam", "sam@example.com", :supervisor))
+    (ann, tess) = (hire("ann", boss: sam_id), hire("tess", each(:supervisor, :admin)))
+    _ = signed_in("admin").send(Server.people.set_deputy(sam_id, Edit<Text?>.of(none, tess.id)))
+    expect_mail(["admin", "tess"], "ann has asked for Apr 6, 2027.", () => {
+      _ = ann.ask("2027-04-06", "2027-04-06")
+    })
+  })
+}
+
+test "a deputy who hasn't joined isn't mailed" {
+  play(() => {
+    (ann, sam) = ann_and_sam()
+    sam.set_deputy(
+      signed_in("admin").send(Server.people.invite("tess", "tess@example.com", :supervisor))
+    )
+    expect_mail(["sam"], "ann has asked for Apr 6, 2027.", () => {
+      _ = ann.ask("2027-04-06", "2027-04-06")
+    })
+  })
+}
+
+test "mail that was held up doesn't reach a deputy who has since been replaced" {
+  play(() => {
+    Staffing { ann, sam, uma, .. } = with_deputy()
+    set_peer("smtp", :down)
+    _ = ann.ask("2027-04-06", "2027-04-06")
+    sam.set_deputy(uma.id)
+    expect_mail(["sam"], "ann has asked for Apr 6, 2027.", () => {
+      set_peer("smtp", :ok)
+      wait(5m)
+    })
   })
 }
 

@@ -1,5 +1,5 @@
-// Mail that tells a supervisor of a request, and an employee of the decision. Each is queued in the
-// change that causes it. None has a balance, a note or a reason in it.
+// Mail that tells a supervisor and their deputy of a request, and an employee of the decision. Each
+// is queued in the change that causes it. None has a balance, a note or a reason in it.
 import error
 import json { Json }
 import smtp
@@ -81,6 +81,12 @@ fn tell_deciders(db: State, edit tx: Tx, person_id: Str, subject: Str, text: Str
 }
 
 fn deciders(db: State, tx: Tx, person_id: Str) -> List<Text> {
+  var ids = supervisor_or_admins(db, tx, person_id)
+  if access.deputy_for(db, person_id) is some(id) and not ids.has(id) { ids.push(id) }
+  ids
+}
+
+fn supervisor_or_admins(db: State, tx: Tx, person_id: Str) -> List<Text> {
   if db.supervisors.get(person_id) is some(id)
       and tx.members.get(id) is some(member)
       and access.may_be_mailed(db, member, person_id) {

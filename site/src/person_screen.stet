@@ -1,5 +1,6 @@
-// Someone else's leave, as their supervisor or an admin sees it.
+// Someone else's leave, as their supervisor, the deputy or an admin sees it.
 import time { Date }
+import ../../share/wording { deciders_text }
 import ../../src/balances
 import ./figures { Figures }
 import ./forecast { Forecast }
@@ -15,7 +16,7 @@ view PersonScreen(id: Text) at "/team/{id}" in Shell {
   <header>
     <hgroup>
       <h1>{@overview.name}</h1>
-      <p>"Their requests go to {@overview.supervisor else "an admin"}."</p>
+      <p>"Their requests go to {deciders_text(@overview.supervisor, @overview.deputy)}."</p>
     </hgroup>
   </header>
   <Figures outlook={@overview.outlook}/>

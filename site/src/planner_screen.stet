@@ -2,7 +2,7 @@
 import time { Date }
 import ../../share/calendar
 import ../../share/outlook { Outlook }
-import ../../share/wording { date_text, weekday_name }
+import ../../share/wording { date_text, deciders_text, weekday_name }
 import ../../src/account
 import ../../src/balances { Overview }
 import ../../src/requests { ShownRequest }
@@ -67,7 +67,7 @@ view Planner(overview: Overview) {
     <hgroup>
       <h1>"My leave"</h1>
       <p>
-        "Today is {date_text(overview.outlook.today)}. Your requests go to {overview.supervisor else "an admin"}."
+        "Today is {date_text(overview.outlook.today)}. Your requests go to {deciders_text(overview.supervisor, overview.deputy)}."
       </p>
     </hgroup>
   </header>
