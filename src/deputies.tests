@@ -57,6 +57,38 @@ test "an admin names, replaces and removes a deputy, but not from a screen that'
   })
 }
 
+test "People shows the deputy, and offers just those who can be one" with test_tabs {
+  play(() => {
+    Staffing { sam, tess, uma, .. } = without_deputy()
+    admin = signed_in("admin")
+    admin.send(Server.people.set_disabled(hire("vi", :supervisor).id, true))
+    tab = admin.open_tab("/people")
+    for name in ["admin", "ann", "vi"] {
+      tab.click("Change {name}@example.com")
+      expect tab.is_visible("Deputy…") == (name == "admin")
+      tab.press("escape")
+    }
+
+    choices: List<(Text, Text?, Text)> = [
+      ("tess", tess.id, "tess"),
+      ("uma", uma.id, "uma"),
+      ("Nobody", none, "–"),
+    ]
+    for (choice, id, cell) in choices {
+      tab.click("Change sam@example.com")
+      tab.click("Deputy…")
+      expect tab.texts(css("dialog option")) == ["Nobody", "Admin", "tess", "uma"]
+      expect tab.value("Their deputy") == (sam.deputy_id() else "")
+      tab.type("Their deputy", choice)
+      tab.click("Save")
+      expect sam.deputy_id() == id and not tab.is_visible("sam's deputy")
+
+      // The rows are Admin, Ann, Bob, Sam, Tess, Uma and Vi.
+      expect tab.texts(css("tbody tr > :nth-child(4)")) == ["–", "–", "–", cell, "–", "–", "–"]
+    }
+  })
+}
+
 test "neither a supervisor nor their deputy can name or remove one" {
   play(() => {
     Staffing { sam, tess, uma, .. } = with_deputy()

@@ -9,12 +9,12 @@ import ../../src/allowances { Arrangement }
 import ../../src/balances
 import ../../src/people { Person }
 import ./layout { Field, Shell }
+import ./people_screen { can_supervise }
 
 view AllowanceScreen(id: Text) at "/people/{id}" in Shell {
   live everyone = await Server.people.list()
   live arrangement = await Server.allowances.arrangement_of(id)
-  live supervisors =
-    @everyone.filter(it => it.role is not :employee and not it.is_disabled and it.id != id)
+  live supervisors = @everyone.filter(it => can_supervise(it) and it.id != id)
 
   if @everyone.first_where(it => it.id == id) is some(person) {
     <title>"{person.name}'s allowance"</title>

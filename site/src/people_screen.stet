@@ -18,12 +18,14 @@ view PeopleScreen() at "/people" in Shell {
     data_table.column("name", "Name", also_shows: ["email"]),
     data_table.column("role", "Role"),
     data_table.column("supervisor", "Supervisor"),
+    data_table.column("deputy", "Deputy"),
     data_table.column("is_set_up", "Leave", searchable: false),
     data_table.actions_column("Account"),
   ]
   live table = data_table.table(@everyone, person => person.id, @columns, default_sort: "name")
   var is_inviting = false
   var renaming_id: Text? = none
+  var deputy_for_id: Text? = none
 
   <title>"People"</title>
   <header>
@@ -33,7 +35,7 @@ view PeopleScreen() at "/people" in Shell {
   </header>
   <data_table.Table table={@table} label="People">
     view cell(person, field) {
-      <PersonCell person={person} field={field} on.rename={@renaming_id = person.id}/>
+      <PersonCell person={person} field={field} on.rename={@renaming_id = person.id} on.choose_deputy={@deputy_for_id = person.id}/>
     }
   </data_table.Table>
   if @everyone.size > 10 { <data_table.Footer table={@table}/> }
@@ -41,9 +43,21 @@ view PeopleScreen() at "/people" in Shell {
   if @everyone.first_where(it => it.id == @renaming_id) is some(person) {
     <RenameDialog person={person} key={person.id} on.close={@renaming_id = none}/>
   }
+  if @everyone.first_where(it => it.id == @deputy_for_id) is some(person) {
+    <DeputyDialog
+      person={person}
+      choices={@everyone.filter(it => can_supervise(it) and it.id != person.id)}
+      key={person.id}
+      on.close={@deputy_for_id = none}
+    />
+  }
 }
 
-view PersonCell(person: Person, field: Text, on.rename) {
+pub fn can_supervise(person: Person) -> Bool {
+  person.role is not :employee and not person.is_disabled
+}
+
+view PersonCell(person: Person, field: Text, on.rename, on.choose_deputy) {
   match field {
     "name" => <div class="person">
       <Avatar name={person.name}/>
@@ -55,10 +69,14 @@ view PersonCell(person: Person, field: Text, on.rename) {
       if person.is_disabled { <span class="badge danger">"Disabled"</span> }
     </span>
     "supervisor" => "{person.supervisor else "–"}"
+    "deputy" => "{person.deputy else "–"}"
     "is_set_up" => <AllowanceLink person={person}/>
     else => <menus.Menu class="ghost icon" aria-label="Change {person.email}">
       view label() { <Icon name={icons.ellipsis}/> }
       <menus.MenuItem on.click={on.rename()}>"Rename…"</menus.MenuItem>
+      if can_supervise(person) {
+        <menus.MenuItem on.click={on.choose_deputy()}>"Deputy…"</menus.MenuItem>
+      }
       if person.may_change { <AccessItems person={person}/> }
     </menus.Menu>
   }
@@ -107,6 +125,37 @@ view RenameDialog(person: Person, on.close) {
       <footer>
         <button type="button" on.click={on.close()}>"Cancel"</button>
         <button class="primary">"Change name"</button>
+      </footer>
+    </form>
+  </dialog.Dialog>
+}
+
+view DeputyDialog(person: Person, choices: List<Person>, on.close) {
+  var draft = Draft.of(person.deputy_id)
+
+  <dialog.Dialog aria-label="Choose a deputy" on.close={on.close()}>
+    <form
+      edits={edit @draft}
+      key={person.id}
+      on.submit={
+        await Server.people.set_deputy(person.id, form)
+        await on.close()
+      }
+    >
+      <hgroup><h2>"{person.name}'s deputy"</h2><p>{person.email}</p></hgroup>
+      <label>
+        "Their deputy"
+        <select value={edit @draft}>
+          <option value="">"Nobody"</option>
+          for other in choices { <option value={other.id}>{other.name}</option> }
+        </select>
+      </label>
+      <p class="muted">
+        "A deputy also sees the leave of everyone who reports to {person.name}, is mailed about it, and can decide their requests."
+      </p>
+      <footer>
+        <button type="button" on.click={on.close()}>"Cancel"</button>
+        <button class="primary">"Save"</button>
       </footer>
     </form>
   </dialog.Dialog>
