@@ -35,6 +35,12 @@ main > :is(.planner, .forecast) { margin-block: 1.75rem }
 .records section > * { margin-block: 0 }
 .list > .under-leave { padding-block-start: 0; padding-inline-start: 1.25rem; border-top: 0 }
 .list > :has(+ .under-leave) { border-bottom: 0 }
+.request small { white-space: normal }
+@media (width < 36rem) {
+  /* The buttons go below, so that the note has the whole width. */
+  .request:has(> button) { flex-wrap: wrap; justify-content: end; row-gap: .25rem }
+  .request:has(> button) > div { flex-basis: 100% }
+}
 .statement :is(th, td) { height: auto; padding: .4rem .25rem }
 .statement :is(th, td):first-child { padding-inline-start: .7rem; text-align: start }
 .statement :is(th, td):last-child { padding-inline-end: .7rem }

@@ -200,3 +200,24 @@ test "a change fits a phone, as it's typed, listed and decided" {
     }
   })
 }
+
+test "on a phone, all of a note can be read, and Change and Cancel can still be pressed" {
+  set_time_limit(2m)
+  play(() => {
+    (ann, sam) = ann_and_sam()
+    note = each<Text>("Portugal with the family, back late on the Sunday", "W".repeat(300))
+    _ = ann.book(sam, "2027-07-12", "2027-07-23", note)
+    tab = ann.client.open_tab("/")
+    tab.resize(390, 800)
+    line = css(".requests small", text: "10 days (80 h) · {note}")
+    expect not tab.overflows_horizontally(line) and not tab.overflows_horizontally(css("html"))
+    expect tab.bounding_box(line).width > 300
+
+    tab.click("Change Jul 12–23, 2027")
+    expect tab.value("Last day") == "2027-07-23"
+    tab.click("Cancel Jul 12–23, 2027")
+    tab.click("Cancel leave")
+    tab.click("Past and canceled (1)")
+    expect not tab.overflows_horizontally(css("details small"))
+  })
+}
