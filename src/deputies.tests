@@ -30,7 +30,7 @@ pub fn with_deputy() -> Staffing {
 }
 
 // Each of these people gets this mail once because of `act`, and nobody gets any other.
-fn expect_mail(readers: List<Text>, text: Str, act: fn()) {
+pub fn expect_mail(readers: List<Text>, text: Str, act: fn()) {
   wait(20s)
   since = checkpoint()
   act()

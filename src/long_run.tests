@@ -33,7 +33,7 @@ test "the server agrees with an office on paper" (seed: u32) {
 test "a long run lasts for years, and has every event and every refusal" {
   set_time_limit(5m)
   play(() => {
-    ended = run(1, 1000)
+    ended = run(3, 1000)
     expect ended.paper.today.year >= 2030
     expect Event.all.filter(event => not ended.done.has(event)) == []
     expect Refusal.all.filter(refusal => not ended.refusals.has(refusal)) == []
@@ -50,21 +50,25 @@ table Event      | weight: Int {
   cancel         | 3
   rearrange      | 4
   correct        | 2
+  set_deputy     | 1
   add_holiday    | 3
   remove_holiday | 3
   pass_time      | 4
   crash          | 1
 }
 
-// Positions in `Run.people`. Ann reports to Sam, and Ada is an admin.
+// Positions in `Run.people`. Ann reports to Sam, and Ada is an admin. Tess takes no leave, and is
+// sometimes Sam's deputy.
 const ann = 0
 const sam = 1
 const ada = 2
+const tess = 3
 
 type Run {
   dice: random.Rng,
   people: List<Worker>,
   paper: Office,
+  sams_deputy: Int? = none,
   done: Set<Event> = Set(),
   refusals: Set<Refusal> = Set(),
 }
@@ -75,6 +79,7 @@ fn run(seed: u32, length: Int) -> Run {
     hire("ann", boss: boss.id, ceiling: 45),
     copy boss,
     hire("ada", :admin, opening: 90, ceiling: 60),
+    hire("tess", :supervisor),
   ]
   cards: List<Card> = [
     Card { hours: 40, monthly: 10, ceiling: 45 },
@@ -123,6 +128,10 @@ fn Run.play(edit self, event: Event, person: Int) -> Bool {
     }
     :rearrange => @rearrange(person)
     :correct => @correct(person)
+    :set_deputy => {
+      @sams_deputy = @one_of<Int?>([tess, tess, ada, none])
+      @people[sam].set_deputy(@sams_deputy.map(deputy => copy @people[deputy].id))
+    }
     :add_holiday => @add_holiday(person)
     :remove_holiday => return @remove_holiday(person)
     :pass_time => @pass_time(person)
@@ -199,7 +208,8 @@ fn Run.change(edit self, person: Int) -> Bool {
 fn Run.decide(edit self, person: Int, accepts: Bool) -> Bool {
   (at, seen) = @some_request(person, :waiting) else return false
   if person != ada and seen.value.status is :waiting { @compare_effect(person, at) }
-  decider = @one_of([ann, sam, sam, sam, ada, ada, ada])
+  decider = @one_of([ann, sam, sam, tess, tess, ada, ada, ada])
+  is_theirs = decider == ada or (person == ann and (decider == sam or @sams_deputy == decider))
   call = if accepts {
     Server.decisions.accept(seen)
   } else {
@@ -208,7 +218,7 @@ fn Run.decide(edit self, person: Int, accepts: Bool) -> Bool {
 
   @both(decider, call, paper => {
     if decider == person { fail Refusal.own_request }
-    if decider != ada and (decider, person) != (sam, ann) { fail Refusal.other_team }
+    if not is_theirs { fail Refusal.other_team }
     paper.decide(person, at, if accepts { :accepted } else { :returned })
   })
 
@@ -284,7 +294,7 @@ fn Run.pass_time(edit self, person: Int) {
   day_count = @one_of([1, 9, 45, min(45, time.days_between(@paper.today, next))])
   wait(24h * day_count, jumps: 2)
   @paper.pass(day_count)
-  for i, name in ["ann", "sam", "ada"] { @people[i].client = signed_in(name) }
+  for i, name in ["ann", "sam", "ada", "tess"] { @people[i].client = signed_in(name) }
 }
 
 // ## Draws
