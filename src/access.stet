@@ -13,7 +13,8 @@ pub fn oversees(db: State, user: User, person_id: Str) -> Bool {
   person_id != user.id and may_see(db, user.id, user.role, person_id)
 }
 
-// The deputy who decides this person's requests. A deputy who's on the team doesn't decide their own.
+// The deputy who decides this person's requests. A deputy who's on the team doesn't decide their
+// own.
 pub fn deputy_for(db: State, person_id: Str) -> Text? {
   deputy_id = try db.deputies.get(try db.supervisors.get(person_id))
   if deputy_id == person_id { none } else { deputy_id }

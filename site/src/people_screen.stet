@@ -35,7 +35,12 @@ view PeopleScreen() at "/people" in Shell {
   </header>
   <data_table.Table table={@table} label="People">
     view cell(person, field) {
-      <PersonCell person={person} field={field} on.rename={@renaming_id = person.id} on.choose_deputy={@deputy_for_id = person.id}/>
+      <PersonCell
+        person={person}
+        field={field}
+        on.rename={@renaming_id = person.id}
+        on.choose_deputy={@deputy_for_id = person.id}
+      />
     }
   </data_table.Table>
   if @everyone.size > 10 { <data_table.Footer table={@table}/> }

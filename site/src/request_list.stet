@@ -65,7 +65,11 @@ view RequestRow(request: ShownRequest, overview: Overview, is_own: Bool, on.begi
   live span = span_text(request.first, request.last)
   live decision = calls.deciding_on(request)
 
-  <li class="request" tabindex="-1" class.under-leave={request.status is :waiting and request.replaces is not none}>
+  <li
+    class="request"
+    tabindex="-1"
+    class.under-leave={request.status is :waiting and request.replaces is not none}
+  >
     <div>
       if request.replaces is some(was) {
         <b>"Change to {@span}"</b>
