@@ -76,6 +76,8 @@ data Invitation { name: NewName, email: Text, role: Role }
 
 Invitation is backend.Change {
   fn save(self, staff: Staff, edit db: State, edit tx: Tx) -> Text {
+    claim if succeeds and @role is :employee { is_in_no_pair(db, result) }
+
     member = password_reset.invite(edit tx, @email, members.as_staff(staff), database)
     give_role(staff, edit db, edit tx, member.id, @role)
     db.names.put(member.id, @name)
@@ -85,6 +87,8 @@ Invitation is backend.Change {
 
 // Removes someone who hasn't accepted, which ends their link and frees their address.
 export mutation withdraw(staff: Staff, edit db: State, edit tx: Tx, id: Text) {
+  claim if succeeds { is_in_no_pair(db, id) }
+
   members.withdraw_invitation(edit tx, id, members.as_staff(staff), database)
   if db.ledgers.has(id) and not access.ledger_of(db, User.of_staff(staff), id).requests.is_empty() {
     panic("someone who has never signed in has no requests")
@@ -101,6 +105,8 @@ export mutation rename(_: Staff, edit db: State, id: Text, change: Edit<UserName
 }
 
 export mutation set_role(staff: Staff, edit db: State, edit tx: Tx, id: Text, role: Role) {
+  claim if succeeds and role is :employee { is_in_no_pair(db, id) }
+
   give_role(staff, edit db, edit tx, id, role)
 }
 
@@ -117,6 +123,8 @@ export mutation set_disabled(
   id: Text,
   is_disabled: Bool,
 ) {
+  claim if succeeds and is_disabled { is_in_no_pair(db, id) }
+
   if is_disabled {
     members.disable(edit tx, id, members.as_staff(staff), database)
     step_down(edit db, id)
@@ -153,11 +161,18 @@ export mutation set_deputy(
 
 // For someone who can no longer supervise. Nothing of this comes back if they can again.
 fn step_down(edit db: State, id: Str) {
+  claim is_in_no_pair(db, id)
+
   release_team(edit db, id)
   db.deputies.remove(id)
   for supervisor_id in db.deputies.all().keys() {
     if db.deputies.get(supervisor_id) == id { db.deputies.remove(supervisor_id) }
   }
+}
+
+// They have no deputy, and are nobody's.
+spec fn is_in_no_pair(db: State, id: Str) -> Bool {
+  db.deputies.row(id) is none and every other: Text { db.deputies.row(other) != id }
 }
 
 // Their team's requests then go to the admins, and don't wait for someone who can't decide them.
