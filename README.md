@@ -3,8 +3,8 @@
 A vacation planner for one workplace. It tests each request against the whole future balance, so a short break in spring can't undermine a trip that's accepted for summer.
 
 - **Employees** see their balance drawn a year ahead, the hours that the ceiling would swallow, and the most that they could take on any date. A request is tried on the chart as it's typed. They can change accepted leave without giving it up.
-- **Supervisors** accept or return their team's requests and changes, and see what each would do and who else is away.
-- **Admins** set each person's name, allowance, working week and supervisor, and the holidays. They can demote or disable each other.
+- **Supervisors** accept or return their team's requests and changes, and see what each would do and who else is away. A supervisor's deputy does the same for that team, beside their own.
+- **Admins** set each person's name, allowance, working week and supervisor, each supervisor's deputy, and the holidays. They can demote or disable each other.
 
 NOTES.md has the rules.
 
@@ -22,7 +22,7 @@ It opens as it is, but an earlier release won't start on it afterwards, so back 
 
 A request that was saved before booked leave followed the working week doesn't say whether it was for whole days. Its longest day is taken as its hours a day. So whole days that were booked at 8 h still cost at most 8 h if the person goes on to work 10. To be charged in full, they change it to whole days.
 
-Upgrading changes no cost and no name. Leave that was booked under an older week follows the person's week when an admin next changes it. A name that someone had already chosen stays until an admin changes it, so look through People for any with a link.
+Upgrading changes no cost and no name, and gives nobody a deputy. Leave that was booked under an older week follows the person's week when an admin next changes it. A name that someone had already chosen stays until an admin changes it, so look through People for any with a link.
 
 ## What's proved, and what's tested
 **The arithmetic is proved** for every input, against the definitions in share/balance_spec.stet and src/ledger_spec.stet:
@@ -43,7 +43,7 @@ Those rest on a few things that are only tested: reading a weekday's hours from 
 **These are proved of every mutation.** src/rules.stet also checks them at each change, and a test breaks each one.
 - None saves a person's leave with a balance that's below zero on any date, and that test never refuses leave that fits.
 - After a change of week, each waiting or accepted request has just that week's working days after today, between its dates and up to its hours a day. Nothing else about any request changes with the week. That a request is saved with the hours a day that were asked for is only tested.
-- Nobody decides their own request, and only their supervisor or an admin does. Nobody asks, changes, withdraws or cancels for someone else. Apart from a new week or a change that's accepted, accepted leave gains no day.
+- Nobody decides their own request, and only their supervisor, that supervisor's current deputy or an admin does. Nobody asks, changes, withdraws or cancels for someone else. Apart from a new week or a change that's accepted, accepted leave gains no day.
 - While a change waits, and when it's returned, its leave stays just as it was, apart from following a new week.
 - A change takes effect just when its leave is marked as changed, one for one. So either the old leave or the new is charged, never both and never neither.
 - A change that takes effect without someone else's decision has no date, and no hour on any day, that its leave didn't have. It keeps who accepted the leave.
@@ -52,16 +52,18 @@ Those rest on a few things that are only tested: reading a weekday's hours from 
 - Leave is requested from today to a year ahead, isn't accepted after its first day, and isn't canceled once it's taken. A change may keep its leave's first date, and has its own test of being too late, above.
 - An opening balance, earlier terms, corrections and the holidays through today stay as they were. A person's records are only removed along with their name, as when an invitation is withdrawn.
 - Once anyone has a balance, none turns today back, as a new time zone might.
-- Only admins change allowances, weeks, supervisors, holidays and the time zone.
+- Only admins change allowances, weeks, supervisors, deputies, holidays and the time zone.
 - Only an admin renames someone whose leave is set up, and no new name has a line break or a control character.
 
 A server that refused everything would keep those too. That it allows what it should, and saves what was asked for, is tested.
 
-**Privacy is partly proved.** The only function through which a query can read someone's leave gives it to just that person, their supervisor and admins. For anyone else, that leave makes no difference to a reply or a refusal from the two queries in src/balances.stet. The same is only tested of the team's lists, the mutations and the mail.
+**Privacy is partly proved.** The only function through which a query can read someone's leave gives it to just that person, their supervisor, that supervisor's current deputy and admins. For anyone else, that leave makes no difference to a reply or a refusal from the two queries in src/balances.stet. The same is only tested of the team's lists, the mutations and the mail.
+
+**That being a deputy ends is proved** of making someone an employee, disabling them and withdrawing their invitation. Afterwards they have no deputy, and are nobody's. That it doesn't come back by itself, and who can be named, are only tested.
 
 **Checked at each change, but not proved:** a change of holidays takes nobody below zero, no request or change books a day twice, a waiting change has accepted leave to itself, nothing is dated before the opening balance, and only an admin sets a newcomer's name for them.
 
-**Only tested:** all that the page shows, including the preview of a cancellation or a change, and the dates and lowest balances in a refusal or a preview. So are a change's dates, whether it fits when it's sent, reading an earlier release's requests, and the spaces in a mailed name. src/long_run.tests plays years of drawn events through the server, beside a plain model. Other tests have stale screens, people acting at once, lost replies and crashes.
+**Only tested:** all that the page shows, including the preview of a cancellation or a change, and the dates and lowest balances in a refusal or a preview. So are a change's dates, whether it fits when it's sent, reading an earlier release's requests, and the spaces in a mailed name. src/long_run.tests plays years of drawn events through the server, beside a plain model, and src/wall_chart.tests does the same for roles, teams and deputies, including who is mailed. Other tests have stale screens, people acting at once, lost replies and crashes.
 
 The proofs take Stet's store, its libraries and the server's clock on trust, and say nothing of a call that panics, which saves nothing.
 
