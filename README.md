@@ -25,47 +25,59 @@ A request that was saved before booked leave followed the working week doesn't s
 Upgrading changes no cost and no name, and gives nobody a deputy. Leave that was booked under an older week follows the person's week when an admin next changes it. A name that someone had already chosen stays until an admin changes it, so look through People for any with a link.
 
 ## What's proved, and what's tested
-**The arithmetic is proved** for every input, against the definitions in share/balance_spec.stet and src/ledger_spec.stet:
-- Each accepted day that isn't a holiday is charged, once and in full, and nothing else is.
-- The balance for a date, each month's earned and swallowed hours, and the hours at risk are those that the definition gives. Earning never lifts a balance above the ceiling, the ceiling never lowers one, and every hour that isn't earned counts as swallowed.
-- New terms apply to every month from the next on, and to no earlier one.
-- A new request is said to fit just when its dates are allowed and it leaves no balance below zero.
+**The arithmetic is proved** for every input, against the definitions in share/balance_spec.stet and src/ledger_spec.stet. Only accepted leave counts toward a balance.
+- Each day of accepted leave is charged in full, unless it's a holiday. Nothing else is charged.
+- The balance on any date is right, and so are each month's earned and swallowed hours, and the hours at risk in the next year.
+- Earning never lifts a balance above the ceiling, and the ceiling never lowers one. Every hour that isn't earned counts as swallowed.
+- A new monthly rate or ceiling applies from next month on, and to no earlier month.
+- A new request is said to fit if, and only if, its dates are allowed and it takes no balance below zero.
 - A new request runs from its first charged day to its last.
-- A change shares days with its own leave and no other request. Once the leave's first date has come, a change keeps that date, its hours a day and what's charged through today.
-- Accepting a change is refused as too late just when it would add an hour before today, or take one through today.
-- The most for a date is exact, across months too: a break from that date fits if, and only if, it comes to no more than that. A break is whole working days and then part of one, so this says nothing of a run of half days.
-- What's free in a month is exact in the same way, for any leave that's all in that month.
-- Cancel gives back just that request's days after today. It lowers no balance on any date, and leaves earlier months alone.
-- A new week or new terms change no balance through today, and aren't saved if a day would be in two requests, other than a change and its own leave.
+- The most for a date is exact: a break of that many hours fits, and a longer one doesn't. A break is whole working days and then part of one. It stops before a day that's already asked for, or a year from today. A run of half days may fit more.
+- "Free this month" is exact too, for any leave that's all in this month.
+- Canceling gives back just that request's days after today. It lowers no balance, and leaves earlier months alone.
+- A new working week, rate or ceiling changes no balance through today.
+- A new working week is refused if it would put a day in two requests. A change to accepted leave may share days with that leave, but is refused if it shares one with any other request.
+- Once leave's first date has come, a change keeps that date, its hours a day and what's charged through today.
+- A change is too late to accept if, and only if, it would add an hour before today, or give back one from today or earlier.
 
-Those rest on a few things that are only tested: reading a weekday's hours from the working week, listing the days that are already asked for, and finding today's date and the first and last days that can be requested.
+**These are proved of everything that the server saves.** src/rules.stet also checks them at each save, and a test breaks each one.
+- A person's leave is never saved with a balance below zero on any date, and that test passes all leave that fits. Removing a holiday is only checked, as below.
+- Only a person's supervisor, that supervisor's current deputy or an admin decides their requests. Nobody decides their own.
+- Nobody requests, changes, withdraws or cancels leave for someone else.
+- Leave is requested from today to a year ahead, isn't accepted after its first day, and isn't canceled once it's taken. A change may keep its leave's first date, and takes effect only if it isn't too late, as above.
+- Accepted leave gains a day only by a new working week, or by a change that's accepted.
+- While a change waits, and when it's returned, its leave keeps its days, apart from following a new working week.
+- When a change takes effect, it replaces its leave in one step. Either the old leave or the new is charged, never both and never neither.
+- A change that takes effect without a decision adds no date, and no hour to any day. It keeps who accepted the leave.
+- After a new working week, each waiting or accepted request has just that week's working days after today, between its dates and up to its hours a day. Nothing else about it changes.
+- Each new decision or correction is saved with the account that made it.
+- An opening balance, earlier rates and ceilings, corrections and the holidays through today are never altered. A person's balance is removed only along with their name, as when an invitation is withdrawn.
+- Once anyone has a balance, today is never turned back, as by a new time zone.
+- Only admins change allowances, working weeks, supervisors, deputies, holidays and the time zone.
+- Only an admin renames someone whose leave is set up. No new name has a line break or a control character.
 
-**These are proved of every mutation.** src/rules.stet also checks them at each change, and a test breaks each one.
-- None saves a person's leave with a balance that's below zero on any date, and that test never refuses leave that fits.
-- After a change of week, each waiting or accepted request has just that week's working days after today, between its dates and up to its hours a day. Nothing else about any request changes with the week. That a request is saved with the hours a day that were asked for is only tested.
-- Nobody decides their own request, and only their supervisor, that supervisor's current deputy or an admin does. Nobody asks, changes, withdraws or cancels for someone else. Apart from a new week or a change that's accepted, accepted leave gains no day.
-- While a change waits, and when it's returned, its leave stays just as it was, apart from following a new week.
-- A change takes effect just when its leave is marked as changed, one for one. So either the old leave or the new is charged, never both and never neither.
-- A change that takes effect without someone else's decision has no date, and no hour on any day, that its leave didn't have. It keeps who accepted the leave.
-- No change takes effect if it adds an hour before today, or gives back one through today.
-- A new decision or correction is saved with the id of the account that made it. Showing that account's name is only tested.
-- Leave is requested from today to a year ahead, isn't accepted after its first day, and isn't canceled once it's taken. A change may keep its leave's first date, and has its own test of being too late, above.
-- An opening balance, earlier terms, corrections and the holidays through today stay as they were. A person's records are only removed along with their name, as when an invitation is withdrawn.
-- Once anyone has a balance, none turns today back, as a new time zone might.
-- Only admins change allowances, weeks, supervisors, deputies, holidays and the time zone.
-- Only an admin renames someone whose leave is set up, and no new name has a line break or a control character.
+**Privacy is partly proved.** The server reads a person's leave only for them, their supervisor, that supervisor's current deputy and admins. For anyone else, that leave makes no difference to what the server answers about a person's balance and requests (src/balances.stet). That nothing leaks through the team's lists, a refused save or the mail is only tested.
 
-A server that refused everything would keep those too. That it allows what it should, and saves what was asked for, is tested.
+**It's proved that being a deputy ends.** Someone who is made an employee, is disabled or has their invitation withdrawn then has no deputy, and is nobody's. Who can be named, and that it doesn't come back by itself, are only tested.
 
-**Privacy is partly proved.** The only function through which a query can read someone's leave gives it to just that person, their supervisor, that supervisor's current deputy and admins. For anyone else, that leave makes no difference to a reply or a refusal from the two queries in src/balances.stet. The same is only tested of the team's lists, the mutations and the mail.
+**Checked at each save, but not proved:**
+- Removing a holiday takes nobody below zero.
+- No save of any kind books a day twice. Above, that's proved just of a new request's dates, a change's dates and a new working week.
+- Leave has one waiting change at most, and stays accepted while that waits.
+- Nothing is dated before the opening balance.
+- Only an admin sets a newcomer's name for them.
 
-**That being a deputy ends is proved** of making someone an employee, disabling them and withdrawing their invitation. Afterwards they have no deputy, and are nobody's. That it doesn't come back by itself, and who can be named, are only tested.
+**Only tested:**
+- What the proofs above start from: today's date, the first and last days that can be requested, each weekday's hours in a working week, and the list of days that are already asked for.
+- Who has which role. The proofs go by the role that an account has, and don't cover signing in, or that only admins invite people, give roles and disable accounts.
+- That the server allows what it should, and saves what was asked for, such as the dates, the hours a day or a new rate. A server that refused everything would keep the rules about what's saved.
+- All that the page shows, including its chart, its previews and who made a decision. The dates and lowest balances in a refusal are only tested too.
+- Whether a change fits when it's sent. That it fits when it takes effect is proved.
+- Who is mailed and what the mail says, and reading an earlier release's data.
 
-**Checked at each change, but not proved:** a change of holidays takes nobody below zero, no request or change books a day twice, a waiting change has accepted leave to itself, nothing is dated before the opening balance, and only an admin sets a newcomer's name for them.
+src/long_run.tests plays years of random events through the server, beside a plain model. src/wall_chart.tests does the same for roles, teams, deputies and who is mailed. Other tests have stale screens, people acting at once, lost replies and crashes.
 
-**Only tested:** all that the page shows, including the preview of a cancellation or a change, and the dates and lowest balances in a refusal or a preview. So are a change's dates, whether it fits when it's sent, reading an earlier release's requests, and the spaces in a mailed name. src/long_run.tests plays years of drawn events through the server, beside a plain model, and src/wall_chart.tests does the same for roles, teams and deputies, including who is mailed. Other tests have stale screens, people acting at once, lost replies and crashes.
-
-The proofs take Stet's store, its libraries and the server's clock on trust, and say nothing of a call that panics, which saves nothing.
+The proofs take Stet's store, its libraries and the server's clock on trust. They say nothing of a call that panics, which saves nothing.
 
 ## Finding your way
 - share/ has the arithmetic, which the server and the page both use. Start at plan.stet, room.stet and breaks.stet. swap.stet works out a change to accepted leave.
