@@ -38,3 +38,37 @@ I saw each of these. None breaks a written rule, and most are named in README.md
 7. **Leave from the first release can become free days off.** Ann worked Monday to Wednesday, had Apr 5–14 accepted, and went to five days before the upgrade. She then changes it to Thursday and Friday, Apr 8–9, at 8 h a day. That takes effect at once, as accepted leave that costs 0 h.
 8. **An only admin's requests go to nobody** if they have no supervisor. Their page says "Your requests go to an admin", but nobody is mailed, and nobody can decide them.
 9. **An admin's Requests stops working in a very large workplace.** Each person had about four accepted requests and one waiting. The list took 0.3 s and 3.6 MB for 1,000 people, and 3 s and 31 MB for 3,000. For 5,000 it failed after 7 s, at a request's memory limit. Other calls weren't held up. No largest size is stated. Is one needed?
+
+## 2027-01-08, a second review, at 0cd5aff
+I looked where the review above didn't, and don't repeat what it lists. I too found no wrong balance, no leave shown to or decided by the wrong person, and no saved data lost. There are two small bugs, and more gaps for the owner to decide.
+
+**What I tried**
+- The built server with a mail relay that defers one reader or says that their mailbox is full, calls from another site, and what an employee's open page hears when a colleague saves.
+- In Chromium: dates and hours typed key by key, double clicks on Accept and Withdraw, a reason typed for one request and then another opened, a shared browser after a sign-out, a password changed or reset, an account disabled with its page open, an invitation to a taken address, a year-long request for a weekend worker, 320 pixels wide, and README.md's first steps with `stet run`.
+- In scenes: a relay that's down for 2 minutes to 80 hours, a clock that jumps ahead and back, a leap day, five years of statements, a ceiling lowered below the balance, and that every offered time zone loads.
+- Not tried: `stet deploy docker` and out/backup, since the toolchain that I had lacks the tool for them.
+
+Ann and Sam are as above. Cases start on Mar 1, 2027, apart from the two bugs, which I saw on the built server on Jan 8.
+
+### Bugs, worst first
+1. **Held-up mail arrives out of order, so the last word on accepted leave is "returned".**
+   - Input: the relay defers Ann's mail for two minutes. Meanwhile Sam returns her Apr 5–7, and she asks for the same dates again. The relay recovers, and Sam accepts.
+   - Right: her last mail says that it was accepted, or she can tell which decision came last, since the leave is booked and will be charged.
+   - Seen: "Your request for Apr 5–7, 2027 was accepted.", and three minutes later, "Your request for Apr 5–7, 2027 was returned." Neither says when it was decided. Her page is right. In scenes, a relay that was down for 2, 10 or 25 minutes gave the same order.
+2. **Typing a new first day overwrites the last day with a date that nobody chose.**
+   - Input: in Chromium, with the month first, the request form has Sep 27 to Oct 8. Ann goes to "First day" and types 10 and 04.
+   - Right: Oct 4–8, since her new first day is still before the last.
+   - Seen: "Last day" becomes Oct 27, and the preview says "18 days (144 h) is too much". The change form does it too. Typing May 3 over one day off on Apr 26 gives May 3–26, and typing Dec 30, 2027 over Jan 3–7, 2028 makes it end on Dec 30, 2028. The wrong date does show before she sends it.
+
+### For the owner to decide
+I saw each of these. None breaks a written rule, but each could hurt someone.
+1. **An admin can take leave for nothing, and leave no record of why.** Ada has Mar 8–12 accepted, sets her own week to 0 h a day, and sets it back on Mar 13. The leave stays accepted at 0 h, nobody is mailed, and nothing says who changed the week. NOTES.md trusts admins with this. Should another admin be told?
+2. **Someone who has left can't be closed out.** Ann has Jul 12–23 accepted and is disabled. Paying out her 40 h by a correction is refused, and so is a rate of 0 h, since July would fall short. Only she can cancel July, and she can't sign in. Someone who is disabled also goes on earning: 40 h had become 100 h when they were enabled in September.
+3. **Removing a holiday tells nobody.** Mar 10 and Mar 19 are holidays, and Ann has asked for Mar 9–11 and Mar 18–19, which Sam accepts. Once both are removed she's charged 8 h more for the first, and has no leave on Mar 19, though she asked for it. Neither she nor Sam is mailed.
+4. **One slip in People's menu clears a team for good.** "Disable" asks nothing. After "Enable", Ann has no supervisor and Sam has no deputy, and each has to be set again.
+5. **A new supervisor isn't mailed about a request that's waiting.** Ann asks for Mar 3–4, and is then moved from Sam to Ada. Ada gets no mail. If Sam's was held up, it's dropped, and then nobody gets one.
+6. **Mail is given up after three days.** With the relay down for 80 hours, as over a long weekend, Sam was never mailed about Ann's request. After 60 hours he was. Neither README.md nor NOTES.md gives this limit.
+7. **Correcting for an undecided absence can cost more than the leave.** Ann is at her ceiling of 100 h, and stays away on Mar 30–31 on a request that isn't decided in time. After −16 h on Apr 1, as NOTES.md advises, she has 84 h. Had it been accepted, she'd have 94 h.
+8. **A time zone that's picked by mistake can't be undone that day.** At 14:00 UTC an admin picks Sydney, where it's Mar 2. Going back is refused, and Ann can no longer cancel her Mar 2, which "has already been taken". Should it warn when today would move on?
+9. **The team's calendar draws an hour off just like a whole day.** Bob takes 1 h a day, and looks away all month. Only a mark's title has the hours, which a phone doesn't show.
+10. **A request that's too late still counts against new ones.** Ann's Mar 2–8 is "Not decided in time" on Mar 3. She's told that she could take 0 h that day, and that there isn't enough for both Mar 15 and "all that's still waiting". Nothing tells her to withdraw it.
