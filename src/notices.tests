@@ -1,5 +1,5 @@
 import calls { Edit, Seen }
-import server/scenarios { anonymous, checkpoint, last_as_reply, set_peer, wait }
+import server/scenarios { Checkpoint, anonymous, checkpoint, last_as_reply, set_peer, wait }
 import ./account { UserName, mailed_code, signed_in }
 import ./allowances
 import ./balances
@@ -21,6 +21,11 @@ pub fn mail_after(act: fn()) -> List<Text> {
     sent = since.outgoing_calls("MAIL {name}@example.com")
     if sent.is_empty() { none } else { some("{name}: {last_as_reply(sent).body.lines()[0]}") }
   })
+}
+
+// How each mail to them begins, in the order that they went out.
+pub fn mail_to(name: Str, since: Checkpoint) -> List<Text> {
+  since.outgoing_calls("MAIL {name}@example.com").map(sent => copy sent.body.lines()[0])
 }
 
 test "each step is mailed to just the person who needs to know" {
