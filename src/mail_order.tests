@@ -1,11 +1,16 @@
 // The order of mail that has been held up.
 import calls { Seen }
-import server/scenarios { Behavior, checkpoint, kill, set_peer, set_peer_behavior, start, wait }
+import random
+import server/scenarios {
+  Behavior, Checkpoint, checkpoint, kill, set_peer, set_peer_behavior, start, wait,
+}
+import ../share/plan { date }
+import ../share/wording { span_text }
 import ./decisions
 import ./deputies { Staffing, with_deputy }
 import ./main { play }
 import ./notices { mail_to }
-import ./office { ann_and_sam }
+import ./office { Worker, ann_and_sam }
 import ./requests
 
 with scenarios
@@ -57,5 +62,87 @@ test "one reader's deferred mail holds up nobody else's, and a cancellation does
     ann.client.send(Server.requests.cancel(Seen.of(leave)))
     wait(15m)
     expect mail_to("sam", since) == [asked, "ann has canceled their leave for Apr 5–7, 2027."]
+  })
+}
+
+// ## Whatever happens, and whatever the relay does
+
+// What each reader should be told about one person, in the order that it happened.
+data Story { name: Text, worker: Worker, deciders: List<Text>, told: List<(Text, Text)> = [] }
+
+// Each request is for another day, so no two mails are alike.
+fn Story.go_on(edit self, boss: Worker, edit dice: random.Rng) {
+  latest = @worker.overview().requests.max_by(it => it.id)
+  if latest is not some(request) or request.status is :returned | :canceled {
+    day = date("2027-04-05").plus_days(7 * (latest?.id else 0)) else panic("it's within a year")
+    _ = @worker.ask("{day}", "{day}")
+    return @tell_deciders("{@name} has asked for {span_text(day, day)}.")
+  }
+
+  dates = span_text(request.first, request.last)
+  if request.status is :accepted {
+    @worker.client.send(Server.requests.cancel(Seen.of(request)))
+    @tell_deciders("{@name} has canceled their leave for {dates}.")
+  } else if dice.below(2) == 0 {
+    boss.accept(request)
+    @told.push((copy @name, "Your request for {dates} was accepted."))
+  } else {
+    boss.client.send(Server.decisions.send_back(Seen.of(request), "Audit"))
+    @told.push((copy @name, "Your request for {dates} was returned."))
+  }
+}
+
+fn Story.tell_deciders(edit self, text: Str) {
+  for reader in copy @deciders { @told.push((reader, text)) }
+}
+
+fn Story.owed_to(self, reader: Str) -> List<Text> {
+  @told.filter(it => it.0 == reader).map(it => copy it.1)
+}
+
+fn Story.mailed_to(self, reader: Str, since: Checkpoint) -> List<Text> {
+  mail_to(reader, since).filter(text => reader == @name or text.starts_with(@name))
+}
+
+const readers: List<Text> = ["ann", "bob", "sam", "tess"]
+
+test "each reader gets all their mail about a person once, in the order that things happened" (
+  seed: u32,
+) {
+  set_time_limit(3m)
+  play(() => {
+    (Staffing { ann, bob, tess, .. }, since) = (with_deputy(), checkpoint())
+    var stories = [
+      Story { name: "ann", worker: ann, deciders: ["sam", "tess"] },
+      Story { name: "bob", worker: bob, deciders: ["tess"] },
+    ]
+
+    var dice = random.new(seed)
+    for _ in 0..40 {
+      match dice.below(10) {
+        0 => set_peer("smtp", :ok, optional: true)
+        1 => set_peer("smtp", :down, optional: true)
+        2 => defer_mail_to(readers[dice.below(readers.size)])
+        3 => wait(20s * dice.below(20))
+        else => stories[dice.below(2)].go_on(tess, edit dice)
+      }
+
+      // This lets a try end, since a mail that the relay cuts off may rightly come twice.
+      wait(1s)
+    }
+
+    // The last reader to recover holds up nobody else.
+    last = readers[dice.below(readers.size)]
+    defer_mail_to(last)
+    wait(15m)
+    for story in stories {
+      for reader in readers.filter(it => it != last) {
+        expect story.mailed_to(reader, since) == story.owed_to(reader)
+      }
+    }
+
+    set_peer("smtp", :ok, optional: true)
+    wait(15m)
+    for story in stories { expect story.mailed_to(last, since) == story.owed_to(last) }
   })
 }
