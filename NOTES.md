@@ -41,6 +41,7 @@ Who may see and do what:
 23. Leave has one waiting change at most.
 24. Being a deputy shows nothing of anyone outside that team, and nothing once it has ended.
 25. Only an admin names, replaces or removes a deputy.
+26. No mail about someone's leave goes out after a later one about that person to the same reader.
 
 ## Other rules that a user would notice
 - Hours are counted to a hundredth.
@@ -81,3 +82,4 @@ Who may see and do what:
 - A person's page names their supervisor and the deputy, as in "Sam or Tess".
 - A request's note, and the reason that it was returned, are shown in full, on a phone too.
 - A request, a change or a cancellation is mailed to the person's supervisor, or to the other admins if they have none who has joined. It also goes to that supervisor's deputy, and nobody gets it twice. A decision is mailed to the person. Mail about a change has the old and new dates, and says whether it waits or has taken effect. Mail has names and dates, but no balance, note or reason. If it's held up, and its reader can no longer see that person's leave, it's dropped.
+- Mail that's held up delays only that reader's later mail about the same person. Each mail's three days count from when it was queued, even while it waits behind another or the server is stopped. One that the relay refuses outright is given up at once.

@@ -22,6 +22,8 @@ It opens as it is, but an earlier release won't start on it afterwards, so back 
 
 A request that was saved before booked leave followed the working week doesn't say whether it was for whole days. Its longest day is taken as its hours a day. So whole days that were booked at 8 h still cost at most 8 h if the person goes on to work 10. To be charged in full, they change it to whole days.
 
+Mail that's still held up goes out in order, ahead of any new mail.
+
 Upgrading changes no cost and no name, and gives nobody a deputy. Leave that was booked under an older week follows the person's week when an admin next changes it. A name that someone had already chosen stays until an admin changes it, so look through People for any with a link.
 
 ## What's proved, and what's tested
@@ -73,7 +75,7 @@ Upgrading changes no cost and no name, and gives nobody a deputy. Leave that was
 - That the server allows what it should, and saves what was asked for, such as the dates, the hours a day or a new rate. A server that refused everything would keep the rules about what's saved.
 - All that the page shows, including its chart, its previews and who made a decision. The dates and lowest balances in a refusal are only tested too.
 - Whether a change fits when it's sent. That it fits when it takes effect is proved.
-- Who is mailed and what the mail says, and reading an earlier release's data.
+- Who is mailed, what the mail says and its order, and reading an earlier release's data.
 
 src/long_run.tests plays years of random events through the server, beside a plain model. src/wall_chart.tests does the same for roles, teams, deputies and who is mailed. Other tests have stale screens, people acting at once, lost replies and crashes.
 
@@ -81,7 +83,7 @@ The proofs take Stet's store, its libraries and the server's clock on trust. The
 
 ## Finding your way
 - share/ has the arithmetic, which the server and the page both use. Start at plan.stet, room.stet and breaks.stet. swap.stet works out a change to accepted leave.
-- src/ is the server. ledger.stet and state.stet have what's saved, and access.stet says who may see it. A change is saved as a request that `replaces` another. The tests of the screens are here too, since they run the real server.
+- src/ is the server. ledger.stet and state.stet have what's saved, and access.stet says who may see it. A change is saved as a request that `replaces` another. notices.stet writes the mail about leave, and outbox.stet sends it. The tests of the screens are here too, since they run the real server.
 - site/ is the page, which starts in src/app.stet.
 
 The page uses Stet's tables, dialogs, toasts, menus, combobox, avatars and icons. The chart is drawn by hand, since there's no part for one. So is the team's calendar, which is a picture of a month, with nothing for extra/data_table to sort or search. Their marks have plain titles in place of widgets/tooltips, since a popup would cover the days beside them.
@@ -94,4 +96,4 @@ For a hosting service, run `stet release --verify --target x86_64-linux-gnu` and
 - STET_BEHIND_PROXY=https says that a proxy in front of it handles TLS. With no proxy, as on a local network, set it to `none`. Passwords and cookies then travel unencrypted.
 - DATA is the folder that it saves in, which has to be on a disk that lasts. After the first start, set DATA_THERE=1, so that it won't start empty if that disk is missing. Back it up with `out/backup --from FOLDER --to NEW_FOLDER`, and never with cp.
 - ADMIN_EMAIL and ADMIN_PASSWORD add an admin. Use an address that's yours, since its mail can reset the password. If no admin can sign in, a new address adds another.
-- SMTP is the mail relay's HOST:PORT, and SMTP_LOGIN is user:password@HOST if it needs a login. MAIL_FROM is the sender's address, and SITE_URL is where a mail's links lead.
+- SMTP is the mail relay's HOST:PORT, and SMTP_LOGIN is user:password@HOST if it needs a login. MAIL_FROM is the sender's address, and SITE_URL is where a mail's links lead. Mail about leave that the relay hasn't taken within three days is given up, which is logged. A reader's later mail about the same person waits behind it until then.

@@ -34,7 +34,7 @@ export mutation accept(user: User, edit db: State, edit tx: Tx, seen: Seen<Shown
 
   record(edit theirs.requests, seen.value.id, decided, db.holidays, db.today(tx.now))
   db.put_ledger(person_id, theirs)
-  notices.decided(edit tx, person_id, theirs, decided)
+  notices.decided(edit db, edit tx, person_id, theirs, decided)
 }
 
 export mutation send_back(
@@ -61,7 +61,7 @@ export mutation send_back(
 
   record(edit theirs.requests, seen.value.id, decided, db.holidays, db.today(tx.now))
   db.put_ledger(person_id, theirs)
-  notices.decided(edit tx, person_id, theirs, decided)
+  notices.decided(edit db, edit tx, person_id, theirs, decided)
 }
 
 // These mutations are too long for the proofs in rules.stet to look inside, so they claim this.
@@ -73,7 +73,7 @@ spec fn makes_one_decision(
   person_id: Str,
   today: Date,
 ) -> Bool {
-  identical(after, State { ..before, ledgers: after.ledgers })
+  identical(after, State { ..before, ledgers: after.ledgers, outbox: after.outbox })
     and after.ledgers.differs_only_at(before.ledgers, person_id)
     and person_id != decider.id
     and access.find_ledger(before, decider, person_id) is some(was)

@@ -1,5 +1,8 @@
 import calls { Edit, Seen }
+import server/saved_state
 import server/scenarios { Checkpoint, anonymous, checkpoint, last_as_reply, set_peer, wait }
+import ../share/calendar { Week }
+import ../share/plan { date, sample_plan }
 import ./account { UserName, mailed_code, signed_in }
 import ./allowances
 import ./balances
@@ -104,10 +107,20 @@ test "an employee can't put a link of their own at the top of a mail" {
   })
 }
 
-test "a line break that an earlier release saved in a name is mailed as a space" {
-  notice = Notice { reader_id: "sam", subject: "", text: "Ann\nLee has asked for Apr 9, 2027." }
-  expect notice.body("https://app.example")
-    == "Ann Lee has asked for Apr 9, 2027.\n\nhttps://app.example\n"
+test "mail that an earlier release had queued joins its line, in order" {
+  var db = State {}
+  db.put_ledger("ann", Ledger { allowance: sample_plan(16, 100, []).allowance, week: Week {} })
+  var tx = saved_state.fake_tx("", date("2027-03-01").start_of_day())
+  notice = Notice { reader_id: "sam", person_id: "ann", subject: "Leave", text: "Asked" }
+  Notices {}.add(edit tx, "ann", notice)
+  Notices {}.add(edit tx, "ann", Notice { ..notice, reader_id: "ann", text: "Accepted" })
+  Notices {}.add(edit tx, "ann", Notice { ..notice, text: "Canceled" })
+  move_to_outbox(edit db, edit tx)
+  expect Notices {}.count_for(tx, "ann") == 0
+  for (reader_id, texts) in [("ann", "Accepted"), ("sam", "Asked, Canceled")] {
+    letters = db.outbox.all().under((reader_id, "ann")).values()
+    expect letters.map(it => it.text).join(", ") == texts and letters.all(it => it.queued == tx.now)
+  }
 }
 
 test "no mail has a note, a reason or a balance" {

@@ -96,7 +96,7 @@ export mutation send(user: User, edit db: State, edit tx: Tx, wish: Wish, note: 
   var own = access.own_ledger(db, user)
   request = add_request(edit own, db.today(tx.now), db.holidays, wish, note)
   db.put_ledger(user.id, own)
-  notices.requested(db, edit tx, user.id, request)
+  notices.requested(edit db, edit tx, user.id, request)
 }
 
 fn add_request(
@@ -171,7 +171,7 @@ export mutation change(
   was = as_seen(db, user.id, own, seen)
   request = add_change(edit own, seen.value.id, db.today(tx.now), db.holidays, wish, note)
   db.put_ledger(user.id, own)
-  notices.changed(db, edit tx, user.id, was, request)
+  notices.changed(edit db, edit tx, user.id, was, request)
   request.status
 }
 
@@ -303,12 +303,12 @@ export mutation cancel(user: User, edit db: State, edit tx: Tx, seen: Seen<Shown
   prove identical(access.find_ledger(old db, user, user.id), some(before))
   prove identical(access.find_ledger(db, user, user.id), some(after))
   proof ledger_proofs.giving_back_never_hurts(before, after, seen.value.id, today)
-  notices.canceled(db, edit tx, user.id, request)
+  notices.canceled(edit db, edit tx, user.id, request)
 }
 
 // These mutations are too long for the proofs in rules.stet to look inside, so they claim this.
 spec fn changes_only_own_requests(before: State, after: State, user: User, today: Date) -> Bool {
-  identical(after, State { ..before, ledgers: after.ledgers })
+  identical(after, State { ..before, ledgers: after.ledgers, outbox: after.outbox })
     and after.ledgers.differs_only_at(before.ledgers, user.id)
     and access.find_ledger(before, user, user.id) is some(was)
     and access.find_ledger(after, user, user.id) is some(now)

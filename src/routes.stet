@@ -6,7 +6,7 @@ import ./account_mail
 import ./allowances
 import ./balances
 import ./decisions
-import ./notices
+import ./outbox
 import ./people
 import ./requests
 import ./reset
@@ -34,7 +34,7 @@ pub fn add(edit router: backend.Router) {
   backend.add_sign_out(edit router, database)
   router.background(() => account_mail.send_codes(database))
   router.background(() => account_mail.send_links(database))
-  router.background(() => notices.send_all())
+  router.background(() => outbox.send_all())
 }
 
 // Says who sent each request.

@@ -9,7 +9,7 @@ pub State is saved_state.Stored {
 
   fn rules(before: State, after: State, edit tx: saved_state.Tx) {
     // A new field won't compile until it's listed here.
-    State { names, ledgers, supervisors, deputies, zone, holidays } = after
+    State { names, ledgers, supervisors, deputies, outbox: _, zone, holidays } = after
     is_admin = tx.role >= Role.admin.rank()
     today = before.today(tx.now)
 

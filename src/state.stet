@@ -15,6 +15,7 @@ import ../share/outlook { shortfall_text }
 import ../share/plain_text { is_plain }
 import ../share/room
 import ./ledger { Ledger }
+import ./outbox { Letter }
 import ./past
 import ./request_changes {
   Requests, accepts_in_time, asks_within_a_year, decides_nothing, keeps_taken_leave, only_decides,
@@ -34,6 +35,8 @@ pub type State {
   pub supervisors: store.Table<Text, Text> = store.Table(),
   // from a supervisor's id to their deputy's
   pub deputies: store.Table<Text, Text> = store.Table(),
+  // by the reader's id, the id of the person whom it's about, and then its own, which is in order
+  pub outbox: store.Table<(Text, Text, Text), Letter> = store.Table(),
   pub zone: Text = "UTC",
   pub holidays: List<Holiday> = [],  // in order
 }

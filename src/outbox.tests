@@ -1,4 +1,3 @@
-// The order of mail that has been held up.
 import calls { Seen }
 import random
 import server/scenarios {
@@ -17,8 +16,20 @@ with scenarios
 
 // The relay puts off this reader's mail, and takes everyone else's.
 fn defer_mail_to(name: Str) {
+  set_peer("smtp", :ok, optional: true)
   deferring = Behavior { response: :status(451), path: "{name}@example.com" }
   set_peer_behavior("smtp", deferring, optional: true)
+}
+
+test "a line break that an earlier release saved in a name is mailed as a space" {
+  letter = Letter {
+    subject: "",
+    text: "Ann\nLee has asked for Apr 9, 2027.",
+    queued: Moment.epoch(),
+  }
+
+  expect letter.body("https://app.example")
+    == "Ann Lee has asked for Apr 9, 2027.\n\nhttps://app.example\n"
 }
 
 test "a return that was held up goes out before the acceptance that followed it" {
@@ -62,6 +73,69 @@ test "one reader's deferred mail holds up nobody else's, and a cancellation does
     ann.client.send(Server.requests.cancel(Seen.of(leave)))
     wait(15m)
     expect mail_to("sam", since) == [asked, "ann has canceled their leave for Apr 5–7, 2027."]
+  })
+}
+
+test "each mail is given up three days after it was queued, and then holds up nothing" {
+  play(() => {
+    ((ann, _), since) = (ann_and_sam(), checkpoint())
+    if each(true, false) { set_peer("smtp", :down) } else { defer_mail_to("sam") }
+    _ = (ann.ask("2027-04-05", "2027-04-05"), ann.ask("2027-04-06", "2027-04-06"))
+    wait(24h)
+    _ = ann.ask("2027-04-07", "2027-04-07")
+    is_too_long = each(false, true)
+    wait(if is_too_long { 49h } else { 47h })
+    set_peer("smtp", :ok)
+    _ = ann.ask("2027-04-08", "2027-04-08")
+    wait(15m)
+    days: List<Int> = if is_too_long { [7, 8] } else { [5, 6, 7, 8] }
+    expect mail_to("sam", since) == days.map(day => "ann has asked for Apr {day}, 2027.")
+  })
+}
+
+test "mail that the relay refuses holds up nothing, and doesn't come later" {
+  play(() => {
+    ((ann, _), since) = (ann_and_sam(), checkpoint())
+    for day, status in [451, 550, 250] {
+      set_peer("smtp", if status == 250 { :ok } else { :status(status) })
+      _ = ann.ask("2027-04-0{day + 5}", "2027-04-0{day + 5}")
+      wait(20s)
+    }
+
+    expect mail_to("sam", since) == ["ann has asked for Apr 7, 2027."]
+    wait(15m)
+    expect mail_to("sam", since).size == 1
+  })
+}
+
+test "mail that's queued while the relay is slowly taking an earlier one doesn't repeat that" {
+  play(() => {
+    ((ann, _), since) = (ann_and_sam(), checkpoint())
+    defer_mail_to("sam")
+    for day in 5..=9 {
+      _ = ann.ask("2027-04-0{day}", "2027-04-0{day}")
+      wait(2s)
+      set_peer("smtp", :slow(10s), optional: true)
+    }
+
+    wait(15m)
+    expect mail_to("sam", since) == [5, 6, 7, 8, 9].map(day => "ann has asked for Apr {day}, 2027.")
+  })
+}
+
+test "a crash while held-up mail is going out may repeat a mail, but never after a later one" {
+  set_time_limit(3m)
+  play(() => {
+    ((ann, _), since) = (ann_and_sam(), checkpoint())
+    defer_mail_to("sam")
+    _ = (ann.ask("2027-04-05", "2027-04-05"), ann.ask("2027-04-06", "2027-04-06"))
+    wait(20s)
+    set_peer("smtp", :ok)
+    _ = ann.ask("2027-04-07", "2027-04-07")
+    simulate(() => wait(1s))
+    wait(15m)
+    sent = mail_to("sam", since)
+    expect sent == sent.sorted() and Set.of(sent).size == 3
   })
 }
 
