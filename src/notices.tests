@@ -31,6 +31,16 @@ pub fn mail_to(name: Str, since: Checkpoint) -> List<Text> {
   since.outgoing_calls("MAIL {name}@example.com").map(sent => copy sent.body.lines()[0])
 }
 
+// Every mail that `act` causes, by reader.
+pub fn all_mail_after(act: fn()) -> List<Text> {
+  wait(20s)
+  since = checkpoint()
+  act()
+  wait(20s)
+  ["admin", "ada", "ann", "bob", "sam", "tess", "uma"]
+    .flat_map(name => mail_to(name, since).map(text => "{name}: {text}"))
+}
+
 test "each step is mailed to just the person who needs to know" {
   play(() => {
     (ann, sam) = ann_and_sam()

@@ -95,6 +95,13 @@ pub fn Worker.set_week(self, week: Week) {
   _ = admin.send(Server.allowances.rearrange(@id, Edit.of(was, Arrangement { ..was, week })))
 }
 
+pub fn Worker.set_supervisor(self, supervisor_id: Text?) {
+  admin = signed_in("admin")
+  was = admin.send(Server.allowances.arrangement_of(@id)) else panic("their leave isn't set up")
+  now = Arrangement { ..was, supervisor_id }
+  _ = admin.send(Server.allowances.rearrange(@id, Edit.of(was, now)))
+}
+
 pub fn Worker.deputy_id(self) -> Text? {
   signed_in("admin").send(Server.people.list()).first_where(it => it.id == @id)?.deputy_id
 }

@@ -1,0 +1,99 @@
+// Mail about requests that change hands while they wait.
+import calls { Edit, Seen }
+import tasks
+import server/scenarios { checkpoint, set_peer, wait }
+import ./account { signed_in }
+import ./allowances
+import ./decisions
+import ./deputies { Staffing, expect_mail, with_deputy }
+import ./main { play }
+import ./notices { all_mail_after, mail_to }
+import ./office { hire, usual }
+import ./people
+import ./requests
+
+with scenarios
+
+test "the admin is told of a waiting request whose supervisor steps down, and can accept it" {
+  play(() => {
+    (Staffing { ann, sam, .. }, admin) = (with_deputy(), signed_in("admin"))
+    text = "ann has asked for Mar 3–4, 2027."
+    expect_mail(["sam", "tess"], text, () => { _ = ann.ask("2027-03-03", "2027-03-04") })
+    stepping_down =
+      each(Server.people.set_disabled(sam.id, true), Server.people.set_role(sam.id, :employee))
+    expect_mail(["admin"], text, () => admin.send(stepping_down))
+    expect admin.send(Server.decisions.accept(Seen.of(ann.newest()))) succeeds
+  })
+}
+
+test "a new supervisor is told of each waiting request and change, and a deputy of both isn't" {
+  play(() => {
+    Staffing { ann, sam, tess, uma, .. } = with_deputy()
+    uma.set_deputy(tess.id)
+    _ = ann.change(ann.book(sam, "2027-06-07", "2027-06-08"), "2027-06-08", "2027-06-09")
+    _ = ann.ask("2027-03-03", "2027-03-04")
+    expect all_mail_after(() => ann.set_supervisor(uma.id)) == [
+      "uma: ann has asked to change their leave from Jun 7–8, 2027 to Jun 8–9, 2027.",
+      "uma: ann has asked for Mar 3–4, 2027.",
+    ]
+
+    raising = Server.allowances.rearrange(ann.id, Edit.of(usual(uma.id), usual(uma.id, 120)))
+    expect all_mail_after(() => { _ = signed_in("admin").send(raising) }) == []
+  })
+}
+
+test "a new deputy is told of a waiting request, unless its sender is disabled" {
+  play(() => {
+    Staffing { ann, sam, uma, .. } = with_deputy()
+    _ = ann.ask("2027-04-05", "2027-04-07")
+    is_disabled = each(false, true)
+    if is_disabled {
+      signed_in("admin").send(Server.people.set_disabled(ann.id, true))
+    }
+
+    readers: List<Text> = if is_disabled { [] } else { ["uma"] }
+    expect_mail(readers, "ann has asked for Apr 5–7, 2027.", () => sam.set_deputy(uma.id))
+    expect all_mail_after(() => sam.set_deputy(none)) == []
+  })
+}
+
+test "the admins are told in place of a supervisor who hasn't joined, and only once" {
+  play(() => {
+    (Staffing { ann, .. }, admin) = (with_deputy(), signed_in("admin"))
+    ada_id = admin.send(Server.people.invite("ada", "ada@example.com", :supervisor))
+    _ = ann.ask("2027-04-05", "2027-04-07")
+    expect_mail(["admin"], "ann has asked for Apr 5–7, 2027.", () => ann.set_supervisor(ada_id))
+    expect all_mail_after(() => admin.send(Server.people.withdraw(ada_id))) == []
+  })
+}
+
+test "if a request changes hands twice while mail is held up, only its last holder is told" {
+  play(() => {
+    (Staffing { ann, uma, .. }, ada) = (with_deputy(), hire("ada", :supervisor))
+    set_peer("smtp", :down)
+    _ = ann.ask("2027-04-05", "2027-04-07")
+    ann.set_supervisor(uma.id)
+    ann.set_supervisor(ada.id)
+    expect_mail(["ada"], "ann has asked for Apr 5–7, 2027.", () => {
+      set_peer("smtp", :ok)
+      wait(5m)
+    })
+  })
+}
+
+test "a request that's sent just as its sender is moved reaches the new supervisor once" {
+  play(() => {
+    (Staffing { ann, sam, uma, .. }, admin) = (with_deputy(), signed_in("admin"))
+    since = checkpoint()
+    _ = simulate(only: [], () => {
+      tasks.map_index(2, i => if i == 0 {
+        ann.client.post_call(office.asking("2027-04-05", "2027-04-07"))
+      } else {
+        admin.post_call(Server.allowances.rearrange(ann.id, Edit.of(usual(sam.id), usual(uma.id))))
+      })
+    })
+
+    wait(20s)
+    expect mail_to("uma", since) == ["ann has asked for Apr 5–7, 2027."]
+  })
+}
