@@ -9,6 +9,7 @@ import ./balances
 import ./decisions
 import ./deputies { expect_mail }
 import ./main { play }
+import ./notices { all_mail_after }
 import ./office { Worker, hire, usual }
 import ./people
 import ./requests
@@ -22,8 +23,13 @@ test "the server agrees with a wall chart on who sees, decides and is mailed" (s
   play(() => {
     var chart = Chart { pins: names.map(name => Pin { worker: hire(name, :supervisor) }) }
     var dice = random.new(seed)
+
+    // These wait through every shuffle.
+    for pin in chart.pins { _ = pin.worker.ask("2027-05-03", "2027-05-03") }
     for _ in 0..60 {
-      chart.shuffle(edit dice)
+      before = copy chart
+      mailed = all_mail_after(() => chart.shuffle(edit dice))
+      expect mailed.sorted() == chart.handed_over_since(before).sorted()
       chart.compare_lists()
       chart.compare_request(dice.below(names.size), dice.below(names.size))
     }
@@ -56,6 +62,33 @@ fn Chart.leads_of(self, person: Int) -> List<Int> {
 
 fn Chart.decides(self, decider: Int, person: Int) -> Bool {
   decider != person and (@pins[decider].role is :admin or @leads_of(person).has(decider))
+}
+
+// Those who are mailed when this person sends a request.
+fn Chart.readers_of(self, person: Int) -> List<Text> {
+  var readers = @leads_of(person).map(lead => copy names[lead])
+  if readers.is_empty() {
+    readers.push("admin")
+    for other, pin in @pins {
+      if @decides(other, person) and not pin.is_disabled { readers.push(names[other]) }
+    }
+  }
+
+  readers
+}
+
+// The mail that's due about the requests that were waiting.
+fn Chart.handed_over_since(self, before: Chart) -> List<Text> {
+  var due = List<Text>()
+  for person, pin in @pins {
+    if pin.is_disabled or @leads_of(person) == before.leads_of(person) { continue }
+    for reader in @readers_of(person) {
+      if before.readers_of(person).has(reader) { continue }
+      due.push("{reader}: {names[person]} has asked for May 3, 2027.")
+    }
+  }
+
+  due
 }
 
 fn Chart.id_of(self, person: Int?) -> Text? { person.map(it => copy @pins[it].worker.id) }
@@ -111,16 +144,9 @@ fn Chart.compare_lists(self) {
 fn Chart.compare_request(self, person: Int, decider: Int) {
   if @pins[person].is_disabled or @pins[decider].is_disabled { return }
   (asker, client) = (copy @pins[person].worker, copy @pins[decider].worker.client)
-  var readers = @leads_of(person).map(lead => copy names[lead])
-  expect [asker.overview().supervisor, asker.overview().deputy].filter_map(it => copy it) == readers
-  if readers.is_empty() {
-    readers.push("admin")
-    for other, pin in @pins {
-      if @decides(other, person) and not pin.is_disabled { readers.push(names[other]) }
-    }
-  }
-
-  expect_mail(readers, "{names[person]} has asked for Apr 6, 2027.", () => {
+  leads = @leads_of(person).map(lead => copy names[lead])
+  expect [asker.overview().supervisor, asker.overview().deputy].filter_map(it => copy it) == leads
+  expect_mail(@readers_of(person), "{names[person]} has asked for Apr 6, 2027.", () => {
     _ = asker.ask("2027-04-06", "2027-04-06")
   })
 
