@@ -1,8 +1,7 @@
 # Notes
 
 ## Open questions
-- What should a deputy be told of their own requests, if they report to the supervisor whom they stand in for? The ticket has the whole team's go to "Sam or Tess", but nobody decides their own. For now Tess's page says that hers go to Sam, and she isn't mailed about them.
-- Should a deputy be mailed while the supervisor hasn't yet accepted their invitation, and so gets no mail to copy? For now they are, since they can decide, and the admins are mailed too, as before.
+- Should waiting requests also be mailed when their sender is enabled again, or when a supervisor, a deputy or an admin joins, or someone becomes an admin? The ticket names only a change of supervisor or deputy, so for now they aren't. So a request that changed hands while its sender was disabled is found only under Requests.
 
 ## Rules that always hold
 Who may see and do what:
@@ -42,6 +41,7 @@ Who may see and do what:
 24. Being a deputy shows nothing of anyone outside that team, and nothing once it has ended.
 25. Only an admin names, replaces or removes a deputy.
 26. No mail about someone's leave goes out after a later one about that person to the same reader.
+27. When a waiting request changes hands, those whom it now goes to are told, unless its sender is disabled. Nobody is mailed about leave that they can't see.
 
 ## Other rules that a user would notice
 - Hours are counted to a hundredth.
@@ -79,7 +79,8 @@ Who may see and do what:
 - A supervisor or an admin who isn't disabled can have one deputy, who is any other such person. Either may be only invited so far, or have no leave set up. One person can be the deputy of several, and two can be each other's.
 - A deputy has whoever reports to that supervisor now, including requests that were already waiting, and the first decision stands. They don't get the supervisor's own leave, a team that the supervisor only has as a deputy, or an admin's other powers.
 - Being a deputy ends when either of the two is disabled or made an employee, or has their invitation withdrawn, and doesn't come back by itself. Earlier decisions stand.
-- A person's page names their supervisor and the deputy, as in "Sam or Tess".
+- A person's page names their supervisor and the deputy, as in "Sam or Tess". A deputy who's on the team is told that their own requests go to the supervisor alone, and isn't mailed about them.
 - A request's note, and the reason that it was returned, are shown in full, on a phone too.
-- A request, a change or a cancellation is mailed to the person's supervisor, or to the other admins if they have none who has joined. It also goes to that supervisor's deputy, and nobody gets it twice. A decision is mailed to the person. Mail about a change has the old and new dates, and says whether it waits or has taken effect. Mail has names and dates, but no balance, note or reason. If it's held up, and its reader can no longer see that person's leave, it's dropped.
+- A request, a change or a cancellation is mailed to the person's supervisor, or to the other admins if they have none who has joined. It also goes to that supervisor's deputy, even if the supervisor hasn't joined, and nobody gets it twice. A decision is mailed to the person. Mail about a change has the old and new dates, and says whether it waits or has taken effect. Mail has names and dates, but no balance, note or reason. If it's held up, and its reader can no longer see that person's leave, it's dropped.
+- When a person gets another supervisor or loses theirs, or their supervisor gets a new deputy, each of their waiting requests and changes is mailed to whoever a new one would now go to, and wouldn't have before. These read as new ones do, and go oldest first, including any that it's too late to accept. Nothing is mailed about someone who is disabled at that moment.
 - Mail that's held up delays only that reader's later mail about the same person. Each mail's three days count from when it was queued, even while it waits behind another or the server is stopped. One that the relay refuses outright is given up at once.

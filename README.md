@@ -77,7 +77,7 @@ Upgrading changes no cost and no name, and gives nobody a deputy. Leave that was
 - Whether a change fits when it's sent. That it fits when it takes effect is proved.
 - Who is mailed, what the mail says and its order, and reading an earlier release's data.
 
-src/long_run.tests plays years of random events through the server, beside a plain model. src/wall_chart.tests does the same for roles, teams, deputies and who is mailed. Other tests have stale screens, people acting at once, lost replies and crashes.
+src/long_run.tests plays years of random events through the server, beside a plain model. src/wall_chart.tests does the same for roles, teams, deputies and who is mailed, with requests waiting. src/outbox.tests draws events among the relay's outages. Other tests have stale screens, people acting at once, lost replies and crashes.
 
 The proofs take Stet's store, its libraries and the server's clock on trust. They say nothing of a call that panics, which saves nothing.
 

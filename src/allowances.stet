@@ -11,6 +11,7 @@ import ./access
 import ./account { name_of }
 import ./ledger { Ledger }
 import ./ledger_spec { books_no_day_twice, is_rearranged }
+import ./notices
 import ./past
 import ./request_changes {
   heeds_the_date, is_untouched, signs_decisions, swaps_in_time, swaps_whole,
@@ -78,7 +79,9 @@ export mutation rearrange(
   )
   proof swap_proofs.no_swap_is_whole(before.requests, after.requests)
   proof swap_proofs.same_is_untouched(before.requests)
+  routings = notices.routings(db, tx, [person_id])
   set_supervisor(edit db, tx, person_id, arrangement.supervisor_id)
+  notices.handed_over(edit db, edit tx, User.of_staff(staff), routings)
   arrangement
 }
 
@@ -91,7 +94,12 @@ spec fn only_rearranges(
   person_id: Str,
   today: Date,
 ) -> Bool {
-  identical(after, State { ..before, ledgers: after.ledgers, supervisors: after.supervisors })
+  identical(after, State {
+    ..before,
+    ledgers: after.ledgers,
+    supervisors: after.supervisors,
+    outbox: after.outbox,
+  })
     and after.ledgers.differs_only_at(before.ledgers, person_id)
     and access.find_ledger(before, admin, person_id) is some(was)
     and access.find_ledger(State { ..before, ledgers: after.ledgers }, admin, person_id)

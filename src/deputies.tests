@@ -370,7 +370,7 @@ test "mail that was held up doesn't reach a deputy who has since been replaced" 
     set_peer("smtp", :down)
     _ = ann.ask("2027-04-06", "2027-04-06")
     sam.set_deputy(uma.id)
-    expect_mail(["sam"], "ann has asked for Apr 6, 2027.", () => {
+    expect_mail(["sam", "uma"], "ann has asked for Apr 6, 2027.", () => {
       set_peer("smtp", :ok)
       wait(5m)
     })

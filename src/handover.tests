@@ -10,7 +10,6 @@ import ./main { play }
 import ./notices { all_mail_after, mail_to }
 import ./office { hire, usual }
 import ./people
-import ./requests
 
 with scenarios
 

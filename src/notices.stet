@@ -1,7 +1,7 @@
 // Mail that tells a supervisor and their deputy of a request, and an employee of the decision. Each
 // is queued in the change that causes it. None has a balance, a note or a reason in it.
 import json { Json }
-import server/backend { Tx }
+import server/backend { Tx, User }
 import server/jobs
 import server/rules
 import ../share/wording { span_text }
@@ -13,26 +13,18 @@ import ./roles { Role }
 import ./state { database, State }
 
 pub fn requested(edit db: State, edit tx: Tx, person_id: Str, request: Request) {
-  text: Text = "{name_of(db, person_id)} has asked for {dates(request)}."
-  tell_deciders(edit db, edit tx, person_id, "A request for leave", text)
+  tell_deciders(edit db, edit tx, person_id, request_letter(db, tx, person_id, request))
 }
 
 pub fn changed(edit db: State, edit tx: Tx, person_id: Str, was: Request, change: Request) {
-  (name, both) = (name_of(db, person_id), old_and_new(was, change))
-  if change.status is :waiting {
-    text: Text = "{name} has asked to change their leave {both}."
-    tell_deciders(edit db, edit tx, person_id, "A request to change leave", text)
-  } else {
-    text: Text =
-      "{name} has changed their leave {both}. It has taken effect, with nothing to decide."
-    tell_deciders(edit db, edit tx, person_id, "Leave has been changed", text)
-  }
+  tell_deciders(edit db, edit tx, person_id, change_letter(db, tx, person_id, was, change))
 }
 
 pub fn canceled(edit db: State, edit tx: Tx, person_id: Str, request: Request) {
   part = if request.has_begun(db.today(tx.now)) { "the rest of " } else { "" }
   text: Text = "{name_of(db, person_id)} has canceled {part}their leave for {dates(request)}."
-  tell_deciders(edit db, edit tx, person_id, "Leave has been canceled", text)
+  letter = Letter { subject: "Leave has been canceled", text, queued: tx.now }
+  tell_deciders(edit db, edit tx, person_id, letter)
 }
 
 pub fn decided(edit db: State, edit tx: Tx, person_id: Str, theirs: Ledger, request: Request) {
@@ -53,6 +45,23 @@ pub fn decided(edit db: State, edit tx: Tx, person_id: Str, theirs: Ledger, requ
   )
 }
 
+fn request_letter(db: State, tx: Tx, person_id: Str, request: Request) -> Letter {
+  text: Text = "{name_of(db, person_id)} has asked for {dates(request)}."
+  Letter { subject: "A request for leave", text, queued: tx.now }
+}
+
+fn change_letter(db: State, tx: Tx, person_id: Str, was: Request, change: Request) -> Letter {
+  (name, both) = (name_of(db, person_id), old_and_new(was, change))
+  if change.status is :waiting {
+    text: Text = "{name} has asked to change their leave {both}."
+    Letter { subject: "A request to change leave", text, queued: tx.now }
+  } else {
+    text: Text =
+      "{name} has changed their leave {both}. It has taken effect, with nothing to decide."
+    Letter { subject: "Leave has been changed", text, queued: tx.now }
+  }
+}
+
 fn dates(request: Request) -> Text { span_text(request.first, request.last) }
 
 fn old_and_new(was: Request, change: Request) -> Text {
@@ -60,14 +69,11 @@ fn old_and_new(was: Request, change: Request) -> Text {
   "from {dates(was)} to {dates(change)}{hours}"
 }
 
-fn tell_deciders(edit db: State, edit tx: Tx, person_id: Str, subject: Str, text: Str) {
+fn tell_deciders(edit db: State, edit tx: Tx, person_id: Str, letter: Letter) {
+  claim identical(db, State { ..old db, outbox: db.outbox })
+
   for reader_id in deciders(db, tx, person_id) {
-    outbox.add(
-      edit db,
-      edit tx,
-      Line { reader_id, person_id },
-      Letter { subject, text, queued: tx.now },
-    )
+    outbox.add(edit db, edit tx, Line { reader_id, person_id }, letter)
   }
 }
 
@@ -87,6 +93,43 @@ fn supervisor_or_admins(db: State, tx: Tx, person_id: Str) -> List<Text> {
   tx.members.list().items
     .filter(it => it.role >= Role.admin.rank() and it.id != person_id)
     .map(it => it.id)
+}
+
+// ## Requests that change hands
+
+// Whom one person's requests go to.
+pub type Routing { person_id: Text, reader_ids: List<Text> }
+
+// Call this before a change that may give these people's requests to someone else, and pass its
+// result to `handed_over` afterwards.
+pub fn routings(db: State, tx: Tx, person_ids: [Text]) -> List<Routing> {
+  person_ids.map(id => Routing { person_id: id, reader_ids: deciders(db, tx, id) })
+}
+
+// Mails each waiting request and change to those whom a new one would go to now, and didn't before.
+pub fn handed_over(edit db: State, edit tx: Tx, admin: User, before: [Routing]) {
+  claim identical(db, State { ..old db, outbox: db.outbox })
+
+  for was in before {
+    person_id = was.person_id
+    if tx.members.get(person_id)?.disabled != false { continue }
+    for reader_id in deciders(db, tx, person_id).filter(id => not was.reader_ids.has(id)) {
+      for letter in waiting_letters(db, tx, admin, person_id) {
+        outbox.add(edit db, edit tx, Line { reader_id, person_id }, letter)
+      }
+    }
+  }
+}
+
+// These are in the order that the requests were sent.
+fn waiting_letters(db: State, tx: Tx, admin: User, person_id: Str) -> List<Letter> {
+  theirs = access.ledger_of(db, admin, person_id)
+  theirs.requests.keys().sorted().filter_map(id => {
+    request = theirs.requests[id]
+    if request.status is not :waiting { return none }
+    was = theirs.replaced_by(request) else return request_letter(db, tx, person_id, request)
+    change_letter(db, tx, person_id, was, request)
+  })
 }
 
 // ## Mail that an earlier release had queued

@@ -37,8 +37,9 @@ pub fn all_mail_after(act: fn()) -> List<Text> {
   since = checkpoint()
   act()
   wait(20s)
-  ["admin", "ada", "ann", "bob", "sam", "tess", "uma"]
-    .flat_map(name => mail_to(name, since).map(text => "{name}: {text}"))
+  ["admin", "ada", "ann", "bob", "sam", "tess", "uma"].flat_map(
+    name => mail_to(name, since).map(text => "{name}: {text}")
+  )
 }
 
 test "each step is mailed to just the person who needs to know" {
@@ -89,7 +90,7 @@ test "mail that was held up doesn't reach a supervisor who has since been made a
     set_peer("smtp", :down)
     _ = ann.ask("2027-04-09", "2027-04-12")
     signed_in("admin").send(Server.people.set_role(sam.id, :employee))
-    expect mail_after(() => set_peer("smtp", :ok)) == []
+    expect mail_after(() => set_peer("smtp", :ok)) == ["admin: ann has asked for Apr 9–12, 2027."]
   })
 }
 

@@ -11,6 +11,7 @@ import server/password_reset
 import ./access
 import ./account { NewName, UserName }
 import ./account_mail
+import ./notices
 import ./roles { Role }
 import ./state { database, State }
 
@@ -111,8 +112,10 @@ export mutation set_role(staff: Staff, edit db: State, edit tx: Tx, id: Text, ro
 }
 
 fn give_role(staff: Staff, edit db: State, edit tx: Tx, id: Str, role: Role) {
+  before = notices.routings(db, tx, team_of(db, id))
   members.set_role(edit tx, id, role.rank(), members.as_staff(staff), database)
   if role is :employee { step_down(edit db, id) }
+  notices.handed_over(edit db, edit tx, User.of_staff(staff), before)
 }
 
 // For someone who has left. They're signed out and can't sign in, and their rows stay.
@@ -126,8 +129,10 @@ export mutation set_disabled(
   claim if succeeds and is_disabled { is_in_no_pair(db, id) }
 
   if is_disabled {
+    before = notices.routings(db, tx, team_of(db, id))
     members.disable(edit tx, id, members.as_staff(staff), database)
     step_down(edit db, id)
+    notices.handed_over(edit db, edit tx, User.of_staff(staff), before)
   } else {
     members.enable(edit tx, id, members.as_staff(staff), database)
   }
@@ -135,7 +140,7 @@ export mutation set_disabled(
 
 // Names or replaces this supervisor's deputy, or with none, removes them.
 export mutation set_deputy(
-  _: Staff,
+  staff: Staff,
   edit db: State,
   edit tx: Tx,
   id: Text,
@@ -155,7 +160,9 @@ export mutation set_deputy(
     fail calls.invalid("A deputy has to be a supervisor or an admin who isn't disabled.")
   }
 
+  before = notices.routings(db, tx, team_of(db, id))
   db.deputies.put(id, deputy_id)
+  notices.handed_over(edit db, edit tx, User.of_staff(staff), before)
   deputy_id
 }
 
@@ -177,7 +184,9 @@ spec fn is_in_no_pair(db: State, id: Str) -> Bool {
 
 // Their team's requests then go to the admins, and don't wait for someone who can't decide them.
 fn release_team(edit db: State, supervisor_id: Str) {
-  for person_id in db.supervisors.all().keys() {
-    if db.supervisors.get(person_id) == supervisor_id { db.supervisors.remove(person_id) }
-  }
+  for person_id in team_of(db, supervisor_id) { db.supervisors.remove(person_id) }
+}
+
+fn team_of(db: State, supervisor_id: Str) -> List<Text> {
+  db.supervisors.all().keys().filter(id => db.supervisors.get(id) == supervisor_id)
 }
