@@ -1,9 +1,11 @@
+import calls { Edit, Seen }
 import tasks
 import test_tabs { open_tab }
-import server/scenarios { TestClient, anonymous, checkpoint }
+import server/scenarios { TestClient, anonymous, checkpoint, wait }
 import ./account { mailed_code, signed_in }
 import ./allowances
 import ./balances
+import ./decisions
 import ./main { play }
 import ./office { hire, usual }
 import ./people
@@ -94,5 +96,34 @@ test "withdrawing an invitation removes its allowance, but someone who has joine
     expect admin.send(Server.balances.of_person(sam_id)) fails e and e.kind is :not_found
     expect admin.send(Server.people.withdraw(ann.id)) fails e and e.code == "in_use"
     expect ann.overview().requests == [request] and ann.overview().supervisor is none
+  })
+}
+
+// ## Inviting someone again
+
+test "a supervisor who is invited again keeps his name, team and deputy, and joins by the new link"
+    with scenarios, test_tabs {
+  play(() => {
+    admin = signed_in("admin")
+    sam_id = admin.send(Server.people.invite("Sam", "sam@example.com", :supervisor))
+    (ann, tess) = (hire("ann", boss: sam_id), hire("tess", :supervisor))
+    _ = admin.send(Server.people.set_deputy(sam_id, Edit<Text?>.of(none, tess.id)))
+    wait(24h * 8)
+
+    (tab, since) = (admin.open_tab("/people"), checkpoint())
+    tab.click("Invite someone")
+    tab.type("Their name", "Samuel")
+    tab.type("Their email", "sam@example.com")
+    tab.click("Invite")
+    expect ann.overview().supervisor == "Sam" and ann.overview().deputy == "tess"
+    expect tab.is_visible(
+      "They were already invited, and are still a supervisor. A new link is on its way."
+    )
+
+    anonymous().send(Server.reset.set_password(mailed_code("sam", since), "a-password"))
+    accepting = Server.decisions.accept(Seen.of(ann.ask("2027-04-05", "2027-04-07")))
+    expect signed_in("sam").send(accepting) succeeds
+    expect admin.send(Server.people.invite("Samuel", "sam@example.com", :employee)) fails e
+      and e.code == "taken"
   })
 }
