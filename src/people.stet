@@ -79,6 +79,9 @@ Invitation is backend.Change {
   fn save(self, staff: Staff, edit db: State, edit tx: Tx) -> Text {
     claim if succeeds and @role is :employee { is_in_no_pair(db, result) }
 
+    // Someone who has been invited before is left as they were.
+    claim if succeeds and (old db).names.has(result) { identical(db, old db) }
+
     member = password_reset.invite(edit tx, @email, members.as_staff(staff), database)
     give_role(staff, edit db, edit tx, member.id, @role)
     db.names.put(member.id, @name)

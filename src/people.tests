@@ -7,7 +7,7 @@ import ./allowances
 import ./balances
 import ./decisions
 import ./main { play }
-import ./office { hire, usual }
+import ./office { ann_and_sam, hire, usual }
 import ./people
 import ./reset
 import ./roles { Role }
@@ -125,5 +125,32 @@ test "a supervisor who is invited again keeps his name, team and deputy, and joi
     expect signed_in("sam").send(accepting) succeeds
     expect admin.send(Server.people.invite("Samuel", "sam@example.com", :employee)) fails e
       and e.code == "taken"
+  })
+}
+
+test "whatever a second invitation says, it changes nothing but the link" with scenarios {
+  set_time_limit(2m)
+  play(() => {
+    (admin, (ann, sam), since) = (signed_in("admin"), ann_and_sam(), checkpoint())
+    role = each(Role.all)
+    id = admin.send(Server.people.invite("cy", "cy@example.com", role))
+    admin.send(Server.allowances.set_up(id, usual(sam.id), 40))
+    if role is not :employee {
+      ann.set_supervisor(id)
+      sam.set_deputy(id)
+      _ = admin.send(Server.people.set_deputy(id, Edit<Text?>.of(none, sam.id)))
+    }
+
+    first_code = mailed_code("cy", since)
+    (everyone, theirs) =
+      (admin.send(Server.people.list()), admin.send(Server.balances.of_person(id)))
+    later = checkpoint()
+    address = each("cy@example.com", "Cy@Example.com")
+    _ = admin.send(Server.people.invite("Cyril", address, each(Role.all)))
+    expect admin.send(Server.people.list()) == everyone
+    expect admin.send(Server.balances.of_person(id)) == theirs
+    expect anonymous().send(Server.reset.set_password(first_code, "a-password")) fails _
+    expect anonymous()
+      .send(Server.reset.set_password(mailed_code("cy", later), "a-password")) succeeds
   })
 }
