@@ -42,6 +42,7 @@ Who may see and do what:
 25. Only an admin names, replaces or removes a deputy.
 26. No mail about someone's leave goes out after a later one about that person to the same reader.
 27. When a waiting request changes hands, those whom it now goes to are told, unless its sender is disabled. Nobody is mailed about leave that they can't see.
+28. Sending an invitation again changes nobody's name, role, supervisor, deputy or leave.
 
 ## Other rules that a user would notice
 - Hours are counted to a hundredth.
@@ -75,7 +76,8 @@ Who may see and do what:
 - Holidays can be added or removed only for days after today. Adding one gives that day back to everyone who had booked it, and removing it charges them again.
 - "Today" is the date in the workplace's time zone, which is UTC until an admin sets it. Once anyone has a balance, a zone where it's still yesterday is refused until today begins there, so a move of 24 hours or more to the west takes two steps.
 - Someone whose account is disabled keeps their records, but is left out of the team's lists. Their leave stays booked and they go on earning, so it can stop a holiday from being removed, until an admin adds to their balance.
-- If a supervisor is made an employee, even by a second invitation, or is disabled, their team has no supervisor until an admin names one, and the admins decide for them.
+- Inviting someone who is invited and hasn't joined ends their old link and sends a new one, whatever name and role the form has. The admin is told that they were already invited, and which role they keep. Their menu under People changes their name and role.
+- If a supervisor is made an employee or is disabled, their team has no supervisor until an admin names one, and the admins decide for them.
 - A supervisor or an admin who isn't disabled can have one deputy, who is any other such person. Either may be only invited so far, or have no leave set up. One person can be the deputy of several, and two can be each other's.
 - A deputy has whoever reports to that supervisor now, including requests that were already waiting, and the first decision stands. They don't get the supervisor's own leave, a team that the supervisor only has as a deputy, or an admin's other powers.
 - Being a deputy ends when either of the two is disabled or made an employee, or has their invitation withdrawn, and doesn't come back by itself. Earlier decisions stand.

@@ -62,6 +62,8 @@ Upgrading changes no cost and no name, and gives nobody a deputy. Leave that was
 
 **It's proved that being a deputy ends.** Someone who is made an employee, is disabled or has their invitation withdrawn then has no deputy, and is nobody's. Who can be named, and that it doesn't come back by itself, are only tested.
 
+**It's proved that a second invitation changes no name, supervisor, deputy or leave.** That it keeps the role and sends a new link is only tested, and so is that an address leads to the same account each time.
+
 **Checked at each save, but not proved:**
 - Removing a holiday takes nobody below zero.
 - No save of any kind books a day twice. Above, that's proved just of a new request's dates, a change's dates and a new working week.

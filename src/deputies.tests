@@ -343,7 +343,7 @@ test "a deputy isn't mailed about the supervisor's leave, or about their own" {
 
 test "until the supervisor has joined, the admins and the deputy are each mailed once" {
   play(() => {
-    sam_id = signed_in("admin").send(Server.people.invite("sam", "sam@example.com", :supervisor))
+    sam_id = signed_in("admin").send(Server.people.invite("sam", "sam@example.com", :supervisor)).id
     (ann, tess) = (hire("ann", boss: sam_id), hire("tess", each(:supervisor, :admin)))
     _ = signed_in("admin").send(Server.people.set_deputy(sam_id, Edit<Text?>.of(none, tess.id)))
     expect_mail(["admin", "tess"], "ann has asked for Apr 6, 2027.", () => {
@@ -356,7 +356,7 @@ test "a deputy who hasn't joined isn't mailed" {
   play(() => {
     (ann, sam) = ann_and_sam()
     sam.set_deputy(
-      signed_in("admin").send(Server.people.invite("tess", "tess@example.com", :supervisor))
+      signed_in("admin").send(Server.people.invite("tess", "tess@example.com", :supervisor)).id
     )
     expect_mail(["sam"], "ann has asked for Apr 6, 2027.", () => {
       _ = ann.ask("2027-04-06", "2027-04-06")
@@ -429,15 +429,15 @@ test "it lasts when either is made an admin, and then a supervisor again" {
   })
 }
 
-test "it ends when the deputy's invitation is withdrawn, or sent again for an employee" {
+test "it ends when the deputy's invitation is withdrawn, or they're made an employee before joining" {
   play(() => {
     (admin, sam) = (signed_in("admin"), hire("sam", :supervisor))
-    tess_id = admin.send(Server.people.invite("tess", "tess@example.com", :supervisor))
+    tess_id = admin.send(Server.people.invite("tess", "tess@example.com", :supervisor)).id
     sam.set_deputy(tess_id)
     if each(true, false) {
       admin.send(Server.people.withdraw(tess_id))
     } else {
-      _ = admin.send(Server.people.invite("tess", "tess@example.com", :employee))
+      admin.send(Server.people.set_role(tess_id, :employee))
     }
 
     expect sam.deputy_id() is none

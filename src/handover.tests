@@ -59,7 +59,7 @@ test "a new deputy is told of a waiting request, unless its sender is disabled" 
 test "the admins are told in place of a supervisor who hasn't joined, and only once" {
   play(() => {
     (Staffing { ann, .. }, admin) = (with_deputy(), signed_in("admin"))
-    ada_id = admin.send(Server.people.invite("ada", "ada@example.com", :supervisor))
+    ada_id = admin.send(Server.people.invite("ada", "ada@example.com", :supervisor)).id
     _ = ann.ask("2027-04-05", "2027-04-07")
     expect_mail(["admin"], "ann has asked for Apr 5–7, 2027.", () => ann.set_supervisor(ada_id))
     expect all_mail_after(() => admin.send(Server.people.withdraw(ada_id))) == []

@@ -60,13 +60,12 @@ test "each step is mailed to just the person who needs to know" {
   })
 }
 
-test "a supervisor who is invited again as an employee isn't told of their old team's requests" {
+test "a supervisor who is made an employee before joining isn't told of their old team's requests" {
   play(() => {
-    admin = signed_in("admin")
-    ann = hire("ann", boss: admin.send(Server.people.invite("sam", "sam@example.com", :supervisor)))
-    wait(20s)
-    since = checkpoint()
-    _ = admin.send(Server.people.invite("sam", "sam@example.com", :employee))
+    (admin, since) = (signed_in("admin"), checkpoint())
+    sam_id = admin.send(Server.people.invite("sam", "sam@example.com", :supervisor)).id
+    ann = hire("ann", boss: sam_id)
+    admin.send(Server.people.set_role(sam_id, :employee))
     anonymous().send(Server.reset.set_password(mailed_code("sam", since), "a-password"))
     expect mail_after(() => { _ = ann.ask("2027-04-09", "2027-04-12") })
       == ["admin: ann has asked for Apr 9–12, 2027."]
@@ -77,7 +76,7 @@ test "a supervisor who is invited again as an employee isn't told of their old t
 test "the admins are told of a request if its supervisor hasn't accepted their invitation" {
   play(() => {
     admin = signed_in("admin")
-    ann = hire("ann", boss: admin.send(Server.people.invite("sam", "sam@example.com", :supervisor)))
+    ann = hire("ann", boss: admin.send(Server.people.invite("sam", "sam@example.com", :supervisor)).id)
     wait(20s)
     expect mail_after(() => { _ = ann.ask("2027-04-09", "2027-04-12") })
       == ["admin: ann has asked for Apr 9–12, 2027."]
@@ -199,7 +198,7 @@ test "a request is always mailed to someone who can accept it" {
     boss_id = if each(true, false) {
       hire("sam", :supervisor).id
     } else {
-      signed_in("admin").send(Server.people.invite("sam", "sam@example.com", :supervisor))
+      signed_in("admin").send(Server.people.invite("sam", "sam@example.com", :supervisor)).id
     }
 
     ann = hire("ann", boss: boss_id)

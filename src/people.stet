@@ -60,15 +60,18 @@ export query list(staff: Staff) -> List<Person> {
   })
 }
 
-// Adds a member, and mails them a link. Until they've used it, inviting them again sends a new one.
-// Checking the mail settings needs a port, which a transaction can't use. So this returns `After`,
-// and Invitation's `save` is the transaction, which gives the new account's id.
+// `kept_role` is none unless they had already been invited.
+pub data Invitee { id: Text, kept_role: Role? }
+
+// Adds a member, and mails them a link. Until they've used it, inviting them again only sends a new
+// one. Checking the mail settings needs a port, which a transaction can't use. So this returns
+// `After`, and Invitation's `save` is the transaction.
 export mutation invite(
   _: Staff,
   name: NewName,
   email: Text,
   role: Role,
-) -> After<Invitation, Text> {
+) -> After<Invitation, Invitee> {
   account_mail.check_can_send()
   After(Invitation { name, email, role })
 }
@@ -76,16 +79,22 @@ export mutation invite(
 data Invitation { name: NewName, email: Text, role: Role }
 
 Invitation is backend.Change {
-  fn save(self, staff: Staff, edit db: State, edit tx: Tx) -> Text {
-    claim if succeeds and @role is :employee { is_in_no_pair(db, result) }
+  fn save(self, staff: Staff, edit db: State, edit tx: Tx) -> Invitee {
+    claim if succeeds and @role is :employee and result.kept_role is none {
+      is_in_no_pair(db, result.id)
+    }
 
     // Someone who has been invited before is left as they were.
-    claim if succeeds and (old db).names.has(result) { identical(db, old db) }
+    claim if succeeds and (old db).names.has(result.id) { identical(db, old db) }
 
     member = password_reset.invite(edit tx, @email, members.as_staff(staff), database)
+    if db.names.has(member.id) {
+      return Invitee { id: member.id, kept_role: roles.with_rank(member.role) }
+    }
+
     give_role(staff, edit db, edit tx, member.id, @role)
     db.names.put(member.id, @name)
-    member.id
+    Invitee { id: member.id, kept_role: none }
   }
 }
 

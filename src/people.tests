@@ -15,7 +15,7 @@ import ./roles { Role }
 // Returns someone whom the admin has invited, and their account's id.
 pub fn invited(name: Str, role: Role = :employee) -> (TestClient, Text) {
   (admin, since) = (signed_in("admin"), checkpoint())
-  id = admin.send(Server.people.invite(name, "{name}@example.com", role))
+  id = admin.send(Server.people.invite(name, "{name}@example.com", role)).id
   anonymous().send(Server.reset.set_password(mailed_code(name, since), "a-password"))
   (signed_in(name), id)
 }
@@ -34,6 +34,7 @@ test "an admin invites another admin, demotes them, and disables them" with scen
     office.type("Their email", "ann@example.com")
     office.type("Their role", "admin")
     office.click("Invite")
+    expect office.is_visible("Their invitation is on its way. Now set up their leave.")
     anonymous().send(Server.reset.set_password(mailed_code("ann", since), "a-password"))
 
     ann = signed_in("ann")
@@ -88,7 +89,7 @@ test "withdrawing an invitation removes its allowance, but someone who has joine
     with scenarios {
   play(() => {
     admin = signed_in("admin")
-    sam_id = admin.send(Server.people.invite("sam", "sam@example.com", :supervisor))
+    sam_id = admin.send(Server.people.invite("sam", "sam@example.com", :supervisor)).id
     admin.send(Server.allowances.set_up(sam_id, usual(none), 40))
     ann = hire("ann", boss: sam_id)
     request = ann.ask("2027-03-05", "2027-03-05")
@@ -105,7 +106,7 @@ test "a supervisor who is invited again keeps his name, team and deputy, and joi
     with scenarios, test_tabs {
   play(() => {
     admin = signed_in("admin")
-    sam_id = admin.send(Server.people.invite("Sam", "sam@example.com", :supervisor))
+    sam_id = admin.send(Server.people.invite("Sam", "sam@example.com", :supervisor)).id
     (ann, tess) = (hire("ann", boss: sam_id), hire("tess", :supervisor))
     _ = admin.send(Server.people.set_deputy(sam_id, Edit<Text?>.of(none, tess.id)))
     wait(24h * 8)
@@ -133,7 +134,7 @@ test "whatever a second invitation says, it changes nothing but the link" with s
   play(() => {
     (admin, (ann, sam), since) = (signed_in("admin"), ann_and_sam(), checkpoint())
     role = each(Role.all)
-    id = admin.send(Server.people.invite("cy", "cy@example.com", role))
+    id = admin.send(Server.people.invite("cy", "cy@example.com", role)).id
     admin.send(Server.allowances.set_up(id, usual(sam.id), 40))
     if role is not :employee {
       ann.set_supervisor(id)
@@ -146,7 +147,7 @@ test "whatever a second invitation says, it changes nothing but the link" with s
       (admin.send(Server.people.list()), admin.send(Server.balances.of_person(id)))
     later = checkpoint()
     address = each("cy@example.com", "Cy@Example.com")
-    _ = admin.send(Server.people.invite("Cyril", address, each(Role.all)))
+    expect admin.send(Server.people.invite("Cyril", address, each(Role.all))).kept_role == role
     expect admin.send(Server.people.list()) == everyone
     expect admin.send(Server.balances.of_person(id)) == theirs
     expect anonymous().send(Server.reset.set_password(first_code, "a-password")) fails _

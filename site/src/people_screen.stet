@@ -166,13 +166,19 @@ view DeputyDialog(person: Person, choices: List<Person>, on.close) {
   </dialog.Dialog>
 }
 
+fn invited_text(kept_role: Role?) -> Text {
+  role = kept_role else return "Their invitation is on its way. Now set up their leave."
+  article = if role is :supervisor { "a" } else { "an" }
+  "They were already invited, and are still {article} {role.name}. A new link is on its way."
+}
+
 view InviteDialog(on.close) {
   <dialog.Dialog aria-label="Invitation" on.close={on.close()}>
     <form
       on.submit={
-        id = await Server.people.invite(form)
-        toasts.show("Their invitation is on its way. Now set up their leave.")
-        router.push("/people/{id}")
+        invitee = await Server.people.invite(form)
+        toasts.show(invited_text(invitee.kept_role))
+        router.push("/people/{invitee.id}")
       }
     >
       <h2>"Invite someone"</h2>
