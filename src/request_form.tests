@@ -120,3 +120,42 @@ test "a waiting change crowds a new request by just what the swap would add" {
     expect tab.is_visible(crowded)
   })
 }
+
+// ## Typing a first day
+
+// Types over the first day key by key, with the month first, and then leaves the field.
+fn key_in_first_day(tab: BrowserTab, digits: Str) {
+  tab.focus("First day")
+  for digit in digits.chars { tab.press("{digit}") }
+  tab.focus("Note")
+}
+
+fn dates_in(tab: BrowserTab) -> (Text, Text) { (tab.value("First day"), tab.value("Last day")) }
+
+test "the days that a first day passes through as it's typed don't move the last day" {
+  play(() => {
+    tab = hire("ann").client.open_tab("/")
+    key_in_first_day(tab, "09062027")
+    expect dates_in(tab) == ("2027-09-06", "2027-09-06")
+
+    type_dates(tab, "2027-09-27", "2027-10-08")
+    key_in_first_day(tab, "1004")
+    expect dates_in(tab) == ("2027-10-04", "2027-10-08")
+    expect tab.has_text(css(".verdict"), "5 days (40 h) fits")
+
+    type_dates(tab, "2028-01-03", "2028-01-07")
+    key_in_first_day(tab, "12302027")
+    expect dates_in(tab) == ("2027-12-30", "2028-01-07")
+  })
+}
+
+test "a day off that's changed to a later day, key by key, is still one day" {
+  play(() => {
+    (ann, sam) = ann_and_sam()
+    _ = ann.book(sam, "2027-04-26", "2027-04-26")
+    tab = ann.client.open_tab("/")
+    tab.click("Change Apr 26, 2027")
+    key_in_first_day(tab, "0503")
+    expect dates_in(tab) == ("2027-05-03", "2027-05-03")
+  })
+}
