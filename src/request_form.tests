@@ -1,7 +1,9 @@
 // Asking for leave on the page, and taking it back.
 import calls { Seen }
+import random
 import test_tabs { BrowserTab, css }
 import server/scenarios { becomes_true, wait }
+import ../share/plan { date }
 import ./decisions
 import ./main { play }
 import ./office { ann_and_sam, hire }
@@ -157,5 +159,40 @@ test "a day off that's changed to a later day, key by key, is still one day" {
     tab.click("Change Apr 26, 2027")
     key_in_first_day(tab, "0503")
     expect dates_in(tab) == ("2027-05-03", "2027-05-03")
+  })
+}
+
+test "whatever first day is typed over whatever dates, the last day is the later of the two" {
+  set_time_limit(3m)
+  play(() => {
+    tab = hire("ann").client.open_tab("/")
+    for (old_first, old_last) in [("2027-03-31", "2027-03-31"), ("2027-09-27", "2028-01-07")] {
+      type_dates(tab, old_first, old_last)
+      var last = date(old_last)
+      var dice = random.new(u32(last.day))
+
+      // Each is typed over what the one before it left, and they tend to get later.
+      for round in 1..=10 {
+        first = date("2027-03-01").plus_days(dice.below(36 * round)) else panic("it's in range")
+        key_in_first_day(tab, "{first.month.zero_pad(2)}{first.day.zero_pad(2)}{first.year}")
+        last = max(last, first)
+        expect dates_in(tab) == ("{first}", "{last}")
+      }
+    }
+  })
+}
+
+test "Enter in the first day sends the dates that she ended up with, and the next form starts afresh" {
+  play(() => {
+    ann = hire("ann")
+    tab = ann.client.open_tab("/")
+    type_dates(tab, "2027-09-27", "2027-10-08")
+    tab.focus("First day")
+    for key in ["1", "0", "0", "4", "enter"] { tab.press(key) }
+    expect (ann.newest().first, ann.newest().last) == (date("2027-10-04"), date("2027-10-08"))
+
+    tab.type("First day", "2027-09-06")
+    tab.press("enter")
+    expect (ann.newest().first, ann.newest().last) == (date("2027-09-06"), date("2027-09-06"))
   })
 }
