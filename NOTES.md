@@ -53,6 +53,7 @@ Who may see and do what:
 - A new monthly rate or ceiling applies from the next 1st, and earlier months keep theirs.
 - A correction needs a reason, counts from the start of the month in which it's made, and isn't limited by the ceiling. It's undone by another correction.
 - A request costs the hours of each working day in it, apart from holidays. It may ask for only part of each day.
+- In the forms for a request and a change, only the first day that someone ends up with counts. If the last day was blank or is before that day, it becomes that day, and otherwise it stays.
 - A request is sent without the weekends and holidays at either end, so it runs from its first charged day to its last. A holiday that's added or removed later doesn't move its dates. One that's inside it can't be inside another request too, and a break from a date can't pass it.
 - When an admin changes someone's week, the days after today in their waiting and accepted requests follow it, and nothing is mailed. Each keeps its dates, its status, who decided it and its hours a day. One that's left with no working day costs 0 h and stays listed. Its first date is still the last on which it can be accepted, even if that's no longer worked.
 - A new week is refused whole if a balance would go below zero or a working day would be in two requests, and the admin is told the first such date. That day may be a holiday, since a holiday can be removed. Saving the same week again changes no request.

@@ -196,3 +196,14 @@ test "Enter in the first day sends the dates that she ended up with, and the nex
     expect (ann.newest().first, ann.newest().last) == (date("2027-09-06"), date("2027-09-06"))
   })
 }
+
+test "a first day that's corrected before she leaves the field leaves no trace in a blank last day" {
+  play(() => {
+    tab = hire("ann").client.open_tab("/")
+    tab.type("First day", "2027-09-26")
+    day = each("2027-09-06", "")
+    tab.type("First day", day)
+    tab.focus("Note")
+    expect dates_in(tab) == (day, day)
+  })
+}

@@ -13,7 +13,14 @@ import ./balance_chart { Trial }
 import ./layout { Field }
 
 // What has been typed so far.
-pub data Entry { first: Date? = none, last: Date? = none, hours_a_day: DayHours? = none }
+pub data Entry {
+  first: Date? = none,
+  last: Date? = none,
+  hours_a_day: DayHours? = none,
+
+  // What the last day was, even if blank, when they began this edit of the first day.
+  last_before_edit: Date?? = none,
+}
 
 pub fn Entry.wish(self) -> Wish? {
   Wish { first: try @first, last: try @last, hours_a_day: @hours_a_day }
@@ -26,9 +33,11 @@ pub fn Entry.trial(self, outlook: Outlook) -> Trial {
   Trial { days: outlook.charged_days(wish) }
 }
 
-pub fn Entry.begin_on(edit self, day: Date) {
-  @first = day
-  if (@last else day) <= day { @last = day }
+// A date field passes through other dates as it's typed in, so each starts from the same last day.
+fn Entry.follow_first_day(edit self) {
+  was = @last_before_edit else @last
+  @last_before_edit = some(was)
+  @last = if @first is some(day) { max(was else day, day) } else { was }
 }
 
 pub view RequestForm(overview: Overview, edit entry: Entry) {
@@ -78,7 +87,8 @@ pub view WishFields(
       required
       disabled={only_last_day}
       value={edit @entry.first}
-      on.change={if @entry.first is some(day) { @entry.begin_on(day) }}
+      on.focus={@entry.last_before_edit = none}
+      on.change={@entry.follow_first_day()}
     />
     <Field
       label="Last day"
