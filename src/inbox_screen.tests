@@ -2,6 +2,7 @@
 import calls { Seen }
 import test_tabs { css }
 import server/scenarios { wait }
+import ./deputies { Staffing, with_deputy }
 import ./ledger { Status }
 import ./main { play }
 import ./office { ann_and_sam, hire }
@@ -73,6 +74,22 @@ test "if the open request is withdrawn, the next doesn't slide under the Accept 
     wait(15s)
     expect tab.is_visible("That request has been withdrawn or decided. Choose another.")
     expect not tab.is_visible("Accept")
+  })
+}
+
+const no_longer_waiting = "That request is no longer waiting for you. Choose another."
+
+test "a deputy who is replaced isn't told that the open request was withdrawn or decided" {
+  play(() => {
+    Staffing { ann, bob, sam, tess, uma } = with_deputy()
+    _ = (ann.ask("2027-03-03", "2027-03-04"), bob.ask("2027-04-05", "2027-04-05"))
+    tab = tess.client.open_tab("/requests")
+    expect tab.texts(css(".card h2")) == ["ann, Mar 3–4, 2027"]
+    sam.set_deputy(uma.id)
+    wait(15s)
+    expect tab.texts(css(".empty")) == [no_longer_waiting] and not tab.is_visible("Accept")
+    tab.click(css(".inbox li button"))
+    expect tab.texts(css(".card h2")) == ["bob, Apr 5, 2027"]
   })
 }
 
