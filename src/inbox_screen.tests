@@ -2,10 +2,13 @@
 import calls { Seen }
 import test_tabs { css }
 import server/scenarios { wait }
+import ./account { signed_in }
+import ./decisions
 import ./deputies { Staffing, with_deputy }
 import ./ledger { Status }
 import ./main { play }
 import ./office { ann_and_sam, hire }
+import ./people
 import ./requests
 
 with scenarios, test_tabs
@@ -90,6 +93,39 @@ test "a deputy who is replaced isn't told that the open request was withdrawn or
     expect tab.texts(css(".empty")) == [no_longer_waiting] and not tab.is_visible("Accept")
     tab.click(css(".inbox li button"))
     expect tab.texts(css(".card h2")) == ["bob, Apr 5, 2027"]
+  })
+}
+
+type Fate =
+  | accepted
+  | returned
+  | withdrawn
+  | new_deputy
+  | no_deputy
+  | moved
+  | sender_disabled
+  | supervisor_disabled
+
+test "whatever becomes of the open request, the screen ends in the same words, and doesn't name it" {
+  set_time_limit(2m)
+  play(() => {
+    (Staffing { ann, bob, sam, tess, uma }, admin) = (with_deputy(), signed_in("admin"))
+    (request, _) = (ann.ask("2027-03-03", "2027-03-04"), bob.ask("2027-04-05", "2027-04-05"))
+    tab = tess.client.open_tab("/requests")
+    match each(Fate.all) {
+      :accepted => sam.accept(request)
+      :returned => sam.client.send(Server.decisions.send_back(Seen.of(request), "Audit"))
+      :withdrawn => ann.client.send(Server.requests.withdraw(Seen.of(request)))
+      :new_deputy => sam.set_deputy(uma.id)
+      :no_deputy => sam.set_deputy(none)
+      :moved => ann.set_supervisor(uma.id)
+      :sender_disabled => admin.send(Server.people.set_disabled(ann.id, true))
+      :supervisor_disabled => admin.send(Server.people.set_disabled(sam.id, true))
+    }
+
+    wait(15s)
+    expect tab.screen().lines().last() == no_longer_waiting
+    expect not tab.screen().contains("ann") and tab.texts(css(".who b")) == ["bob"]
   })
 }
 
