@@ -83,6 +83,7 @@ Who may see and do what:
 - A deputy has whoever reports to that supervisor now, including requests that were already waiting, and the first decision stands. They don't get the supervisor's own leave, a team that the supervisor only has as a deputy, or an admin's other powers.
 - Being a deputy ends when either of the two is disabled or made an employee, or has their invitation withdrawn, and doesn't come back by itself. Earlier decisions stand.
 - A person's page names their supervisor and the deputy, as in "Sam or Tess". A deputy who's on the team is told that their own requests go to the supervisor alone, and isn't mailed about them.
+- If the request that's open under Requests leaves the list, for whatever reason, the page says "That request is no longer waiting for you. Choose another.", and opens no other by itself. If it was the last, the page says only that nothing is waiting.
 - A request's note, and the reason that it was returned, are shown in full, on a phone too.
 - A request, a change or a cancellation is mailed to the person's supervisor, or to the other admins if they have none who has joined. It also goes to that supervisor's deputy, even if the supervisor hasn't joined, and nobody gets it twice. A decision is mailed to the person. Mail about a change has the old and new dates, and says whether it waits or has taken effect. Mail has names and dates, but no balance, note or reason. If it's held up, and its reader can no longer see that person's leave, it's dropped.
 - When a person gets another supervisor or loses theirs, or their supervisor gets a new deputy, each of their waiting requests and changes is mailed to whoever a new one would now go to, and wouldn't have before. These read as new ones do, and go oldest first, including any that it's too late to accept. Nothing is mailed about someone who is disabled at that moment.

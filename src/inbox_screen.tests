@@ -75,7 +75,7 @@ test "if the open request is withdrawn, the next doesn't slide under the Accept 
     expect tab.is_visible("Accept")
     ann.client.send(Server.requests.withdraw(Seen.of(first)))
     wait(15s)
-    expect tab.is_visible("That request has been withdrawn or decided. Choose another.")
+    expect tab.is_visible(no_longer_waiting)
     expect not tab.is_visible("Accept")
   })
 }

@@ -48,7 +48,7 @@ view InboxScreen() at "/requests" in Shell {
           <Decision item={open} on.decide={@picked = none}/>
         </Review>
       } else {
-        <p class="empty">"That request has been withdrawn or decided. Choose another."</p>
+        <p class="empty">"That request is no longer waiting for you. Choose another."</p>
       }
     </div>
   } else {
