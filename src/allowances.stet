@@ -36,8 +36,8 @@ export mutation set_up(
 
   if db.ledgers.has(person_id) { fail calls.invalid("Their leave has already been set up.") }
   given = Allowance { opened: db.today(tx.now), opening, first_terms: arrangement.terms }
-  db.put_ledger(person_id, Ledger { allowance: given, week: arrangement.week })
   set_supervisor(edit db, tx, person_id, arrangement.supervisor_id)
+  db.put_ledger(person_id, Ledger { allowance: given, week: arrangement.week })
 }
 
 // This is none until their leave has been set up.

@@ -24,6 +24,7 @@ export mutation accept(user: User, edit db: State, edit tx: Tx, seen: Seen<Shown
 
   person_id = seen.value.person_id
   var theirs = access.ledger_to_decide(db, user, person_id)
+  spec before = theirs
   request = still_waiting(db, theirs, seen)
   decided = Request {
     ..request,
@@ -35,6 +36,10 @@ export mutation accept(user: User, edit db: State, edit tx: Tx, seen: Seen<Shown
   record(edit theirs.requests, seen.value.id, decided, db.holidays, db.today(tx.now))
   db.put_ledger(person_id, theirs)
   notices.decided(edit db, edit tx, person_id, theirs, decided)
+
+  // These steps only shorten the search.
+  prove identical(access.find_ledger(old db, user, person_id), some(before))
+  prove identical(access.find_ledger(db, user, person_id), some(theirs))
 }
 
 export mutation send_back(

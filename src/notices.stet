@@ -28,6 +28,8 @@ pub fn canceled(edit db: State, edit tx: Tx, person_id: Str, request: Request) {
 }
 
 pub fn decided(edit db: State, edit tx: Tx, person_id: Str, theirs: Ledger, request: Request) {
+  claim identical(db, State { ..old db, outbox: db.outbox })
+
   (kind, which): (Str, Text) = match theirs.replaced_by(request) {
     some(was) => ("change", old_and_new(was, request))
     none => ("request", "for {dates(request)}")
