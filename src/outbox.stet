@@ -100,6 +100,14 @@ fn send(mailer: Mailer, site_url: Href, line: Line, id: Str, letter: Letter) {
   }
 
   verdict = mail.try_send_smtp(mailer.relay, id, message)
-  if verdict is :give_up(refusal, _) { return logging.error("gave up on mail {id}: {refusal}") }
-  jobs.require_sent(verdict)
+  match verdict {
+    :give_up(refusal, _) => logging.error("gave up on mail {id}: {refusal}")
+
+    // The queue would take a failure for the relay's, and slow down for every reader.
+    :retry(deferral) if deferral.wait() > 0s => {
+      logging.warn("mail {id} will be tried again: {deferral}")
+      fail jobs.again_in(deferral.wait())
+    }
+    else => jobs.require_sent(verdict)
+  }
 }

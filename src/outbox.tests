@@ -9,7 +9,7 @@ import ./decisions
 import ./deputies { Staffing, with_deputy }
 import ./main { play }
 import ./notices { mail_to }
-import ./office { Worker, ann_and_sam }
+import ./office { Worker, ann_and_sam, hire }
 import ./requests
 
 with scenarios
@@ -73,6 +73,24 @@ test "one reader's deferred mail holds up nobody else's, and a cancellation does
     ann.client.send(Server.requests.cancel(Seen.of(leave)))
     wait(15m)
     expect mail_to("sam", since) == [asked, "ann has canceled their leave for Apr 5–7, 2027."]
+  })
+}
+
+test "a reader whose mail about a whole team is deferred doesn't slow another reader's" {
+  set_time_limit(2m)
+  play(() => {
+    Staffing { bob, sam, .. } = with_deputy()
+    sam.set_deputy(none)
+    team = List.filled_by(20, i => hire("p{i}", boss: sam.id))
+    defer_mail_to("sam")
+    for worker in team { _ = worker.ask("2027-04-05", "2027-04-05") }
+    for day in 5..=9 {
+      since = checkpoint()
+      _ = bob.ask("2027-04-0{day}", "2027-04-0{day}")
+      wait(200ms)
+      expect mail_to("tess", since) == ["bob has asked for Apr {day}, 2027."]
+      wait(150s)
+    }
   })
 }
 
