@@ -10,6 +10,7 @@ import ./main { play }
 import ./notices { all_mail_after, mail_to }
 import ./office { hire, usual }
 import ./people
+import ./requests
 
 with scenarios
 
@@ -38,6 +39,17 @@ test "a new supervisor is told of each waiting request and change, and a deputy 
 
     raising = Server.allowances.rearrange(ann.id, Edit.of(usual(uma.id), usual(uma.id, 120)))
     expect all_mail_after(() => { _ = signed_in("admin").send(raising) }) == []
+  })
+}
+
+test "only the requests that still wait are handed over, oldest first" {
+  play(() => {
+    Staffing { ann, sam, uma, .. } = with_deputy()
+    asked = [5, 6, 7, 8].map(day => ann.ask("2027-04-0{day}", "2027-04-0{day}"))
+    ann.client.send(Server.requests.withdraw(Seen.of(asked[0])))
+    sam.client.send(Server.decisions.send_back(Seen.of(asked[1]), "Audit"))
+    expect all_mail_after(() => sam.set_deputy(uma.id))
+      == ["uma: ann has asked for Apr 7, 2027.", "uma: ann has asked for Apr 8, 2027."]
   })
 }
 

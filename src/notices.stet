@@ -114,9 +114,10 @@ pub fn handed_over(edit db: State, edit tx: Tx, admin: User, before: [Routing]) 
 
   for was in before {
     person_id = was.person_id
-    if tx.members.get(person_id)?.disabled != false { continue }
+    letters = waiting_letters(db, tx, admin, person_id)
+    if letters.is_empty() or tx.members.get(person_id)?.disabled != false { continue }
     for reader_id in deciders(db, tx, person_id).filter(id => not was.reader_ids.has(id)) {
-      for letter in waiting_letters(db, tx, admin, person_id) {
+      for letter in letters {
         outbox.add(edit db, edit tx, Line { reader_id, person_id }, letter)
       }
     }

@@ -76,7 +76,10 @@ test "a supervisor who is made an employee before joining isn't told of their ol
 test "the admins are told of a request if its supervisor hasn't accepted their invitation" {
   play(() => {
     admin = signed_in("admin")
-    ann = hire("ann", boss: admin.send(Server.people.invite("sam", "sam@example.com", :supervisor)).id)
+    ann = hire(
+      "ann",
+      boss: admin.send(Server.people.invite("sam", "sam@example.com", :supervisor)).id,
+    )
     wait(20s)
     expect mail_after(() => { _ = ann.ask("2027-04-09", "2027-04-12") })
       == ["admin: ann has asked for Apr 9–12, 2027."]
