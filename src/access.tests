@@ -6,9 +6,8 @@ import ../share/plan { date }
 import ./account { UserName, joined, signed_in }
 import ./allowances
 import ./decisions
-import ./deputies { Staffing, with_deputy }
 import ./main { play }
-import ./office { ann_and_sam, asking, hire, usual }
+import ./office { Staffing, ann_and_sam, asking, hire, usual, with_deputy }
 import ./people
 import ./requests
 import ./team

@@ -3,8 +3,7 @@ import test_tabs { css }
 import server/scenarios
 import ./account { joined, signed_in }
 import ./main { play }
-import ./office { hire }
-import ./planner_screen { with_july_trip }
+import ./office { hire, type_dates, with_july_trip }
 
 with scenarios, test_tabs
 
@@ -25,8 +24,7 @@ test "an admin sets up a newcomer who works short Fridays" {
 
     hers = ann.open_tab("/")
     expect hers.is_visible("Today is Mar 1, 2027. Your requests go to sam.")
-    hers.type("First day", "2027-04-02")
-    hers.type("Last day", "2027-04-05")
+    type_dates(hers, "2027-04-02", "2027-04-05")
     expect hers.is_visible("Up to 25.83 h could be taken in one break")
     expect hers.has_text(css(".verdict"), "2 days (12 h) fits.")
   })

@@ -6,9 +6,7 @@ import ../share/plan { date }
 import ./account { signed_in }
 import ./decisions
 import ./main { play }
-import ./new_week { listed }
-import ./office { ann_and_sam, hire }
-import ./request_form { type_dates }
+import ./office { ann_and_sam, hire, listed, type_dates }
 import ./requests
 import ./workplace
 

@@ -10,9 +10,8 @@ import ./account { signed_in }
 import ./balances
 import ./decisions
 import ./main { play }
-import ./new_week { listed }
 import ./notices { mail_after }
-import ./office { Worker, ann_and_sam, changing, hire }
+import ./office { Worker, ann_and_sam, changing, hire, listed }
 import ./requests
 import ./team
 import ./workplace

@@ -7,27 +7,12 @@ import ./account { signed_in }
 import ./balances
 import ./decisions
 import ./main { play }
-import ./office { Worker, ann_and_sam, hire }
+import ./office { Staffing, Worker, ann_and_sam, hire, with_deputy, without_deputy }
 import ./people
 import ./requests { ShownRequest }
 import ./team
 
 with scenarios
-
-pub data Staffing { ann: Worker, bob: Worker, sam: Worker, tess: Worker, uma: Worker }
-
-// Ann reports to Sam, and Bob to Tess. Uma is a supervisor too.
-pub fn without_deputy() -> Staffing {
-  ((ann, sam), tess) = (ann_and_sam(), hire("tess", :supervisor))
-  Staffing { ann, bob: hire("bob", boss: tess.id), sam, tess, uma: hire("uma", :supervisor) }
-}
-
-// Tess is Sam's deputy.
-pub fn with_deputy() -> Staffing {
-  staffing = without_deputy()
-  staffing.sam.set_deputy(staffing.tess.id)
-  staffing
-}
 
 // Each of these people gets this mail once because of `act`, and nobody gets any other.
 pub fn expect_mail(readers: List<Text>, text: Str, act: fn()) {

@@ -5,10 +5,10 @@ import server/scenarios { checkpoint, set_peer, wait }
 import ./account { signed_in }
 import ./allowances
 import ./decisions
-import ./deputies { Staffing, expect_mail, with_deputy }
+import ./deputies { expect_mail }
 import ./main { play }
 import ./notices { all_mail_after, mail_to }
-import ./office { hire, usual }
+import ./office { Staffing, hire, usual, with_deputy }
 import ./people
 import ./requests
 

@@ -4,10 +4,9 @@ import test_tabs { css }
 import server/scenarios { wait }
 import ./account { signed_in }
 import ./decisions
-import ./deputies { Staffing, with_deputy }
 import ./ledger { Status }
 import ./main { play }
-import ./office { ann_and_sam, hire }
+import ./office { Staffing, ann_and_sam, hire, with_deputy }
 import ./people
 import ./requests
 

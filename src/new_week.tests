@@ -4,16 +4,14 @@ import tasks
 import test_tabs { css }
 import server/scenarios { kill, start, wait }
 import ../share/calendar { Week }
-import ../share/hours { hours_text }
 import ../share/outlook { Wish }
 import ../share/plan { date }
-import ../share/wording { span_text }
 import ./account { signed_in }
 import ./allowances { Arrangement }
 import ./decisions
 import ./main { play }
 import ./notices { mail_after }
-import ./office { Worker, ann_and_sam, hire, usual }
+import ./office { Worker, ann_and_sam, hire, listed, usual }
 import ./requests
 import ./team
 import ./workplace
@@ -24,12 +22,6 @@ const three_days = Week { thursday: 0, friday: 0 }
 
 fn cancel(worker: Worker, request: requests.ShownRequest) {
   worker.client.send(Server.requests.cancel(Seen.of(request)))
-}
-
-pub fn listed(worker: Worker) -> List<Text> {
-  worker.overview().requests.map(it => {
-    "{span_text(it.first, it.last)}: {it.status.name}, {hours_text(calendar.total(it.days))}"
-  })
 }
 
 test "a shorter week makes booked leave cheaper, and the old week brings its cost back" {

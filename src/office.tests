@@ -1,9 +1,12 @@
-// The people in the scenes. Every scene starts on Monday, March 1, 2027.
+// The helpers that the scenes share. Every scene starts on Monday, March 1, 2027. Those for getting
+// an account are where Stet's guide has them, in account.tests and people.tests.
 import calls { Edit, ExportCall, Seen }
+import test_tabs { BrowserTab }
 import server/scenarios { TestClient }
+import ../share/wording { span_text }
 import ../share/allowance { Terms }
 import ../share/calendar { Week }
-import ../share/hours { Hours }
+import ../share/hours { Hours, hours_text }
 import ../share/outlook { Wish }
 import ../share/plan { DayHours, date }
 import ./account { signed_in }
@@ -13,6 +16,8 @@ import ./decisions
 import ./people { invited }
 import ./requests { ShownRequest }
 import ./roles { Role }
+
+// ## The people
 
 pub data Worker { client: TestClient, id: Text }
 
@@ -39,18 +44,51 @@ pub fn ann_and_sam() -> (Worker, Worker) {
   (hire("ann", boss: sam.id), sam)
 }
 
+// Ann has 40 hours, and 80 by July, when a trip takes 72. She's back at her ceiling of 85 in March.
+pub fn with_july_trip() -> (Worker, Worker) {
+  sam = hire("sam", :supervisor)
+  ann = hire("ann", boss: sam.id, ceiling: 85)
+  sam.accept(ann.ask("2027-07-12", "2027-07-22", "Portugal"))
+  (ann, sam)
+}
+
+pub data Staffing { ann: Worker, bob: Worker, sam: Worker, tess: Worker, uma: Worker }
+
+// Ann reports to Sam, and Bob to Tess. Uma is a supervisor too.
+pub fn without_deputy() -> Staffing {
+  ((ann, sam), tess) = (ann_and_sam(), hire("tess", :supervisor))
+  Staffing { ann, bob: hire("bob", boss: tess.id), sam, tess, uma: hire("uma", :supervisor) }
+}
+
+// Tess is Sam's deputy.
+pub fn with_deputy() -> Staffing {
+  staffing = without_deputy()
+  staffing.sam.set_deputy(staffing.tess.id)
+  staffing
+}
+
+// ## Looking at someone's leave
+
 pub fn Worker.overview(self) -> Overview {
   @client.send(Server.balances.mine()) else panic("their leave isn't set up")
 }
 
 pub fn Worker.balance_on(self, day: Str) -> Hours { @overview().outlook.plan.balance_on(date(day)) }
 
-pub fn asking(first: Str, last: Str, note: Str = "") -> ExportCall<()> {
-  Server.requests.send(Wish { first: date(first), last: date(last) }, note)
-}
-
 pub fn Worker.newest(self) -> ShownRequest {
   @overview().requests.max_by(request => request.id) else panic("they have no requests")
+}
+
+pub fn listed(worker: Worker) -> List<Text> {
+  worker.overview().requests.map(it => {
+    "{span_text(it.first, it.last)}: {it.status.name}, {hours_text(calendar.total(it.days))}"
+  })
+}
+
+// ## Asking and deciding
+
+pub fn asking(first: Str, last: Str, note: Str = "") -> ExportCall<()> {
+  Server.requests.send(Wish { first: date(first), last: date(last) }, note)
 }
 
 pub fn Worker.ask(self, first: Str, last: Str, note: Str = "") -> ShownRequest {
@@ -89,6 +127,8 @@ pub fn Worker.accept(self, request: ShownRequest) {
   @client.send(Server.decisions.accept(Seen.of(request)))
 }
 
+// ## What an admin does to someone
+
 pub fn Worker.set_week(self, week: Week) {
   admin = signed_in("admin")
   was = admin.send(Server.allowances.arrangement_of(@id)) else panic("their leave isn't set up")
@@ -108,4 +148,11 @@ pub fn Worker.deputy_id(self) -> Text? {
 
 pub fn Worker.set_deputy(self, deputy_id: Text?) {
   _ = signed_in("admin").send(Server.people.set_deputy(@id, Edit.of(@deputy_id(), deputy_id)))
+}
+
+// ## On the page
+
+pub fn type_dates(tab: BrowserTab, first: Str, last: Str) {
+  tab.type("First day", first)
+  tab.type("Last day", last)
 }

@@ -6,10 +6,9 @@ import server/scenarios {
 import ../share/plan { date }
 import ../share/wording { span_text }
 import ./decisions
-import ./deputies { Staffing, with_deputy }
 import ./main { play }
 import ./notices { mail_to }
-import ./office { Worker, ann_and_sam, hire }
+import ./office { Staffing, Worker, ann_and_sam, hire, with_deputy }
 import ./requests
 
 with scenarios

@@ -8,20 +8,12 @@ import ../share/wording { date_text, day_text }
 import ./account { join_by_form, signed_in }
 import ./allowances { Arrangement }
 import ./main { play }
-import ./office { Worker, ann_and_sam, hire, usual }
+import ./office { Worker, ann_and_sam, hire, type_dates, usual, with_july_trip }
 import ./people { invited }
 import ./requests
 import ./workplace
 
 with scenarios, test_tabs
-
-// Ann has 40 hours, and 80 by July, when a trip takes 72. She's back at her ceiling of 85 in March.
-pub fn with_july_trip() -> (Worker, Worker) {
-  sam = hire("sam", :supervisor)
-  ann = hire("ann", boss: sam.id, ceiling: 85)
-  sam.accept(ann.ask("2027-07-12", "2027-07-22", "Portugal"))
-  (ann, sam)
-}
 
 test "a newcomer is told to wait, and a sign-out clears every tab" {
   play(() => {
@@ -179,8 +171,7 @@ test "the most for a date agrees with the form when a break runs into the next m
       ("2027-06-30", "8 h", "2027-06-30", "1 day (8 h) fits.", "2027-07-01"),
       ("2027-08-30", "32 h", "2027-09-02", "4 days (32 h) fits.", "2027-09-03"),
     ] {
-      tab.type("First day", first)
-      tab.type("Last day", last)
+      type_dates(tab, first, last)
       expect tab.is_visible("Up to {most} could be taken in one break")
       expect tab.has_text(css(".verdict"), fitting)
       tab.type("Last day", day_after)

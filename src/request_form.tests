@@ -6,15 +6,9 @@ import server/scenarios { becomes_true, wait }
 import ../share/plan { date }
 import ./decisions
 import ./main { play }
-import ./office { ann_and_sam, hire }
-import ./planner_screen { with_july_trip }
+import ./office { ann_and_sam, hire, type_dates, with_july_trip }
 
 with scenarios, test_tabs
-
-pub fn type_dates(tab: BrowserTab, first: Str, last: Str) {
-  tab.type("First day", first)
-  tab.type("Last day", last)
-}
 
 test "the form warns that a spring break would undermine the summer, and the server refuses it" {
   play(() => {

@@ -2,8 +2,7 @@
 import test_tabs { css }
 import server/scenarios
 import ./main { play }
-import ./office { ann_and_sam, hire }
-import ./planner_screen { with_july_trip }
+import ./office { ann_and_sam, hire, with_july_trip }
 
 with scenarios, test_tabs
 

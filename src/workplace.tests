@@ -5,9 +5,8 @@ import ../share/plan { date }
 import ./account { signed_in }
 import ./allowances
 import ./main { play }
-import ./new_week { listed }
 import ./notices { mail_after }
-import ./office { ann_and_sam, hire }
+import ./office { ann_and_sam, hire, listed, type_dates }
 import ./requests
 import ./team
 
@@ -151,8 +150,7 @@ test "an admin sets the time zone and a holiday, which an employee then isn't ch
     expect tab.is_visible("Wed, Mar 10, 2027")
     hers.reload()
     expect hers.is_visible("Wed, Mar 10, 2027")
-    hers.type("First day", "2027-03-08")
-    hers.type("Last day", "2027-03-12")
+    type_dates(hers, "2027-03-08", "2027-03-12")
     expect hers.has_text(css(".verdict"), "4 days (32 h) fits.")
     expect hers.is_visible("Mar 10 is Founders' Day, which costs nothing.")
 
