@@ -1,4 +1,4 @@
-import ./plan { date, day_off }
+import ./samples { date, day_off }
 
 test "a span costs each working day's own hours, or the part that's asked for" {
   (week, thursday, monday) = (Week { friday: 3.5 }, date("2027-03-04"), date("2027-03-08"))

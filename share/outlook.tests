@@ -1,4 +1,4 @@
-import ./plan { DaysIn, Story, date, day_in, sample_plan }
+import ./samples { DaysIn, Story, date, day_in, sample_plan }
 
 fn march_10(opening: Hours) -> Outlook {
   Outlook {

@@ -1,14 +1,4 @@
-import ./allowance { Correction, Terms, TermsChange }
-
-pub fn date(text: Str) -> Date { Date.parse(text) else panic("that isn't a date") }
-
-pub fn day_off(day: Str, hours: DayHours = 8) -> DayOff { DayOff { date: date(day), hours } }
-
-// It's opened on March 10, 2027, and earns 10 hours a month.
-pub fn sample_plan(opening: Hours, ceiling: Hours, leave: [DayOff]) -> Plan {
-  first_terms = Terms { monthly: 10, ceiling }
-  Plan { allowance: Allowance { opened: date("2027-03-10"), opening, first_terms }, leave }
-}
+import ./samples { Story, date, day_off, sample_plan }
 
 fn through_july(plan: Plan) -> List<Month> { plan.statement(month_of(date("2027-07-01"))) }
 
@@ -37,42 +27,6 @@ test "a day in spring can't be covered by hours that a summer trip needs" {
 }
 
 // ## Against a model that goes a day at a time
-
-type Few = Int where 1 <= it <= 24
-pub type DaysIn = Int where 0 <= it <= 420
-
-pub data Story {
-  opening: Few,
-  terms: (Few, Few),
-  change: (DaysIn, Few, Few)?,
-  corrections: List<(DaysIn, Few, Bool)>,
-  leave: List<(DaysIn, Few)>,
-}
-
-pub fn day_in(days: Int) -> Date { date("2027-03-10").plus_days(days) else panic("it's near") }
-
-fn terms_from(monthly: Int, ceiling: Int) -> Terms {
-  Terms { monthly: Hours(monthly), ceiling: Hours(ceiling * 3) }
-}
-
-pub fn Story.plan(self) -> Plan {
-  leave = @leave.map(((days, hours)) => DayOff { date: day_in(days), hours: Hours(hours) })
-  var plan = sample_plan(Hours(@opening * 4 - 4), 1, leave)
-  plan.allowance.first_terms = terms_from(@terms.0, @terms.1)
-  if @change is some((days, monthly, ceiling)) {
-    terms = terms_from(monthly, ceiling)
-    plan.allowance.changes.push(TermsChange { from_month: month_of(day_in(days)), terms })
-  }
-
-  plan.allowance.corrections = @corrections.map(((days, size, is_added)) => Correction {
-    date: day_in(days),
-    hours: Hours(if is_added { size } else { -size }),
-    reason: "A slip",
-    made_by: "Admin",
-  })
-
-  plan
-}
 
 test "each day's balance, and the hours lost, match the model" (story: Story) {
   plan = story.plan()

@@ -1,4 +1,4 @@
-import ./plan { DaysIn, Story, date, day_in, day_off, sample_plan }
+import ./samples { DaysIn, Story, date, day_in, day_off, sample_plan }
 
 fn july_trip() -> List<DayOff> { [day_off("2027-07-05", 24), day_off("2027-07-06", 24)] }
 

@@ -1,6 +1,6 @@
+import ./samples { date, day_off, sample_plan }
 import ./calendar { Holiday, Week }
 import ./hours { hours_text }
-import ./plan { date, day_off, sample_plan }
 import ./wording { span_text }
 
 fn wish_for(first: Str, last: Str, hours_a_day: DayHours? = none) -> Wish {

@@ -1,4 +1,4 @@
-import ./plan { date }
+import ./samples { date }
 
 test "a span says its month and its year only as often as it has to" {
   start = date("2027-11-29")

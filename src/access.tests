@@ -2,7 +2,7 @@ import calls { Edit, Seen }
 import server/access_test { Customer }
 import server/scenarios { anonymous }
 import server/two_worlds
-import ../share/plan { date }
+import ../share/samples { date }
 import ./account { UserName, joined, signed_in }
 import ./allowances
 import ./decisions

@@ -1,5 +1,5 @@
 import server/scenarios { wait }
-import ../share/plan { date }
+import ../share/samples { date }
 import ./account { UserName, signed_in }
 import ./balances
 import ./main { play }

@@ -2,7 +2,7 @@
 import calls { Seen }
 import test_tabs { css }
 import server/scenarios { wait }
-import ../share/plan { date }
+import ../share/samples { date }
 import ./account { signed_in }
 import ./decisions
 import ./main { play }

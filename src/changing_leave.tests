@@ -2,9 +2,9 @@
 import calls { Seen }
 import tasks
 import server/scenarios { kill, start, wait }
+import ../share/samples { date }
 import ../share/calendar { Week }
 import ../share/hours { Hours }
-import ../share/plan { date }
 import ../share/room { Shortfall }
 import ./account { signed_in }
 import ./balances

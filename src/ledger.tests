@@ -1,4 +1,4 @@
-import ../share/plan { date, day_off, sample_plan }
+import ../share/samples { date, day_off, sample_plan }
 
 test "a request from an earlier release keeps its dates, and its longest day is its hours a day" {
   (days, sent) = (

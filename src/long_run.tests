@@ -4,12 +4,13 @@ import calls { Edit, ExportCall, Seen }
 import random
 import time { Date }
 import server/scenarios { TestClient, kill, start, wait }
+import ../share/samples { date }
 import ../share/allowance { Terms }
 import ../share/calendar { Week }
 import ../share/hours { Hours }
 import ../share/months { month_of }
 import ../share/outlook { Wish }
-import ../share/plan { DayHours, date }
+import ../share/plan { DayHours }
 import ../share/room { Shortfall }
 import ../share/wording { date_text }
 import ./account { signed_in }

@@ -3,9 +3,9 @@ import calls { Edit, Seen }
 import tasks
 import test_tabs { css }
 import server/scenarios { kill, start, wait }
+import ../share/samples { date }
 import ../share/calendar { Week }
 import ../share/outlook { Wish }
-import ../share/plan { date }
 import ./account { signed_in }
 import ./allowances { Arrangement }
 import ./decisions

@@ -3,12 +3,13 @@
 import calls { Edit, ExportCall, Seen }
 import test_tabs { BrowserTab }
 import server/scenarios { TestClient }
+import ../share/samples { date }
 import ../share/wording { span_text }
 import ../share/allowance { Terms }
 import ../share/calendar { Week }
 import ../share/hours { Hours, hours_text }
 import ../share/outlook { Wish }
-import ../share/plan { DayHours, date }
+import ../share/plan { DayHours }
 import ./account { signed_in }
 import ./allowances { Arrangement }
 import ./balances { Overview }

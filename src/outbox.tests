@@ -1,9 +1,9 @@
 import calls { Seen }
 import random
+import ../share/samples { date }
 import server/scenarios {
   Behavior, Checkpoint, checkpoint, kill, set_peer, set_peer_behavior, start, wait,
 }
-import ../share/plan { date }
 import ../share/wording { span_text }
 import ./decisions
 import ./main { play }

@@ -3,7 +3,7 @@ import calls { Seen }
 import random
 import test_tabs { BrowserTab, css }
 import server/scenarios { becomes_true, wait }
-import ../share/plan { date }
+import ../share/samples { date }
 import ./decisions
 import ./main { play }
 import ./office { ann_and_sam, hire, type_dates, with_july_trip }

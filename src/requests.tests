@@ -1,5 +1,5 @@
 import server/scenarios { kill, start, wait }
-import ../share/plan { date, day_off }
+import ../share/samples { date, day_off }
 import ./account { joined }
 import ./decisions
 import ./main { play }

@@ -1,9 +1,10 @@
 // These tests break each rule on purpose. The mutations never do, so nothing else would notice if
 // one were weakened or removed.
+import ../share/samples { date, day_off, sample_plan }
 import ../share/allowance { CorrectionHours, Terms, TermsChange }
 import ../share/calendar { Week }
 import ../share/months { month_of }
-import ../share/plan { DayHours, date, day_off, sample_plan }
+import ../share/plan { DayHours }
 import ./ledger { Request, Status }
 
 fn request_for(day: Str, status: Status) -> Request {

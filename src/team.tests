@@ -1,6 +1,6 @@
 import calls { Seen }
 import server/scenarios { wait }
-import ../share/plan { date }
+import ../share/samples { date }
 import ./account { signed_in }
 import ./main { play }
 import ./office { ann_and_sam, hire }

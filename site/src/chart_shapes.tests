@@ -1,4 +1,4 @@
-import ../../share/plan { date, day_off, sample_plan }
+import ../../share/samples { date, day_off, sample_plan }
 
 test "a frame has room for what's swallowed and what's short, and places days and hours" {
   plans = [sample_plan(0, 90, []), sample_plan(0, 90, [day_off("2027-03-15", 20)])]
