@@ -10,8 +10,7 @@ import ./account { signed_in }
 import ./balances
 import ./decisions
 import ./main { play }
-import ./notices { mail_after }
-import ./office { Worker, ann_and_sam, changing, hire, listed }
+import ./office { Worker, ann_and_sam, changing, hire, listed, mail_after }
 import ./requests
 import ./team
 import ./workplace
@@ -33,7 +32,6 @@ test "giving time back takes effect at once, and keeps who accepted the leave" {
   play(() => {
     (ann, sam) = ann_and_sam()
     trip = ann.book(sam, "2027-07-12", "2027-07-23")
-    wait(20s)
     expect mail_after(() => { _ = ann.change(trip, "2027-07-14", "2027-07-21") }) == [
       "sam: ann has changed their leave from Jul 12–23, 2027 to Jul 14–21, 2027. It has taken effect, with nothing to decide.",
     ]
@@ -116,7 +114,6 @@ test "a change waits beside its leave, until it's accepted, returned or withdraw
       and e.message
         == "The balance would go below zero on Jun 24, 2027, and be 10 h short at its lowest."
 
-    wait(20s)
     both = "from Jul 12–23, 2027 to Jul 19–30, 2027"
     expect mail_after(() => { _ = ann.change(trip, "2027-07-19", "2027-07-30") })
       == ["sam: ann has asked to change their leave {both}."]
@@ -189,7 +186,6 @@ test "more hours a day wait for someone else, even for an admin, and no colleagu
     sam = hire("sam", :supervisor)
     (ann, bo) = (hire("ann", each(:employee, :admin), boss: sam.id), hire("bo", boss: sam.id))
     half = ann.change(ann.book(sam, "2027-03-09", "2027-03-09"), "2027-03-09", "2027-03-09", 4)
-    wait(20s)
     expect mail_after(() => { _ = ann.change(half, "2027-03-09", "2027-03-09") }) == [
       "sam: ann has asked to change their leave from Mar 9, 2027 to Mar 9, 2027 (with other hours a day).",
     ]

@@ -7,25 +7,12 @@ import ./account { signed_in }
 import ./balances
 import ./decisions
 import ./main { play }
-import ./office { Staffing, Worker, ann_and_sam, hire, with_deputy, without_deputy }
+import ./office { Staffing, Worker, ann_and_sam, expect_mail, hire, with_deputy, without_deputy }
 import ./people
 import ./requests { ShownRequest }
 import ./team
 
 with scenarios
-
-// Each of these people gets this mail once because of `act`, and nobody gets any other.
-pub fn expect_mail(readers: List<Text>, text: Str, act: fn()) {
-  wait(20s)
-  since = checkpoint()
-  act()
-  wait(20s)
-  for name in ["admin", "ada", "ann", "bob", "sam", "tess", "uma"] {
-    sent = since.outgoing_calls("MAIL {name}@example.com")
-    expect (name, sent.size) == (name, if readers.has(name) { 1 } else { 0 })
-    if not sent.is_empty() { expect last_as_reply(sent).body.lines()[0] == text }
-  }
-}
 
 // ## Naming one
 

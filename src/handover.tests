@@ -5,10 +5,8 @@ import server/scenarios { checkpoint, set_peer, wait }
 import ./account { signed_in }
 import ./allowances
 import ./decisions
-import ./deputies { expect_mail }
 import ./main { play }
-import ./notices { all_mail_after, mail_to }
-import ./office { Staffing, hire, usual, with_deputy }
+import ./office { Staffing, expect_mail, hire, mail_after, mail_to, usual, with_deputy }
 import ./people
 import ./requests
 
@@ -32,13 +30,13 @@ test "a new supervisor is told of each waiting request and change, and a deputy 
     uma.set_deputy(tess.id)
     _ = ann.change(ann.book(sam, "2027-06-07", "2027-06-08"), "2027-06-08", "2027-06-09")
     _ = ann.ask("2027-03-03", "2027-03-04")
-    expect all_mail_after(() => ann.set_supervisor(uma.id)) == [
+    expect mail_after(() => ann.set_supervisor(uma.id)) == [
       "uma: ann has asked to change their leave from Jun 7–8, 2027 to Jun 8–9, 2027.",
       "uma: ann has asked for Mar 3–4, 2027.",
     ]
 
     raising = Server.allowances.rearrange(ann.id, Edit.of(usual(uma.id), usual(uma.id, 120)))
-    expect all_mail_after(() => { _ = signed_in("admin").send(raising) }) == []
+    expect mail_after(() => { _ = signed_in("admin").send(raising) }) == []
   })
 }
 
@@ -48,7 +46,7 @@ test "only the requests that still wait are handed over, oldest first" {
     asked = [5, 6, 7, 8].map(day => ann.ask("2027-04-0{day}", "2027-04-0{day}"))
     ann.client.send(Server.requests.withdraw(Seen.of(asked[0])))
     sam.client.send(Server.decisions.send_back(Seen.of(asked[1]), "Audit"))
-    expect all_mail_after(() => sam.set_deputy(uma.id))
+    expect mail_after(() => sam.set_deputy(uma.id))
       == ["uma: ann has asked for Apr 7, 2027.", "uma: ann has asked for Apr 8, 2027."]
   })
 }
@@ -64,7 +62,7 @@ test "a new deputy is told of a waiting request, unless its sender is disabled" 
 
     readers: List<Text> = if is_disabled { [] } else { ["uma"] }
     expect_mail(readers, "ann has asked for Apr 5–7, 2027.", () => sam.set_deputy(uma.id))
-    expect all_mail_after(() => sam.set_deputy(none)) == []
+    expect mail_after(() => sam.set_deputy(none)) == []
   })
 }
 
@@ -74,7 +72,7 @@ test "the admins are told in place of a supervisor who hasn't joined, and only o
     ada_id = admin.send(Server.people.invite("ada", "ada@example.com", :supervisor)).id
     _ = ann.ask("2027-04-05", "2027-04-07")
     expect_mail(["admin"], "ann has asked for Apr 5–7, 2027.", () => ann.set_supervisor(ada_id))
-    expect all_mail_after(() => admin.send(Server.people.withdraw(ada_id))) == []
+    expect mail_after(() => admin.send(Server.people.withdraw(ada_id))) == []
   })
 }
 

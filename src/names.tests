@@ -4,8 +4,7 @@ import test_tabs { css }
 import server/scenarios { anonymous }
 import ./account { UserName, joined, signed_in }
 import ./main { play }
-import ./notices { mail_after }
-import ./office { ann_and_sam, hire }
+import ./office { ann_and_sam, hire, mail_after }
 import ./people
 
 with scenarios

@@ -10,8 +10,7 @@ import ./account { signed_in }
 import ./allowances { Arrangement }
 import ./decisions
 import ./main { play }
-import ./notices { mail_after }
-import ./office { Worker, ann_and_sam, hire, listed, usual }
+import ./office { Worker, ann_and_sam, hire, listed, mail_after, usual }
 import ./requests
 import ./team
 import ./workplace
@@ -149,7 +148,6 @@ test "a new week mails nobody, charges no holiday and leaves a returned request 
     ann.set_week(three_days)
     sam.client.send(Server.decisions.send_back(Seen.of(ann.ask("2027-05-05", "2027-05-10")), "No"))
     sam.accept(ann.ask("2027-07-14", "2027-07-19"))
-    wait(20s)
     expect mail_after(() => ann.set_week(Week {})) == []
     expect listed(ann) == ["May 5–10, 2027: returned, 16 h", "Jul 14–19, 2027: accepted, 24 h"]
     admin.send(Server.workplace.remove_holiday(date("2027-07-15")))

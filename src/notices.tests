@@ -8,39 +8,12 @@ import ./allowances
 import ./balances
 import ./decisions
 import ./main { play }
-import ./office { Worker, ann_and_sam, hire, usual }
+import ./office { Worker, ann_and_sam, hire, mail_after, mail_since, mail_to, usual }
 import ./people
 import ./requests
 import ./reset
 
 with scenarios
-
-// Says who was mailed because of `act`, and how each mail begins.
-pub fn mail_after(act: fn()) -> List<Text> {
-  since = checkpoint()
-  act()
-  wait(20s)
-  ["admin", "ada", "ann", "sam"].filter_map(name => {
-    sent = since.outgoing_calls("MAIL {name}@example.com")
-    if sent.is_empty() { none } else { some("{name}: {last_as_reply(sent).body.lines()[0]}") }
-  })
-}
-
-// How each mail to them begins, in the order that they went out.
-pub fn mail_to(name: Str, since: Checkpoint) -> List<Text> {
-  since.outgoing_calls("MAIL {name}@example.com").map(sent => copy sent.body.lines()[0])
-}
-
-// Every mail that `act` causes, by reader.
-pub fn all_mail_after(act: fn()) -> List<Text> {
-  wait(20s)
-  since = checkpoint()
-  act()
-  wait(20s)
-  ["admin", "ada", "ann", "bob", "sam", "tess", "uma"].flat_map(
-    name => mail_to(name, since).map(text => "{name}: {text}")
-  )
-}
 
 test "each step is mailed to just the person who needs to know" {
   play(() => {
@@ -56,7 +29,7 @@ test "each step is mailed to just the person who needs to know" {
 
     returning = Server.decisions.send_back(Seen.of(ann.ask("2027-05-03", "2027-05-03")), "No")
     expect mail_after(() => sam.client.send(returning))
-      .has("ann: Your request for May 3, 2027 was returned.")
+      == ["ann: Your request for May 3, 2027 was returned."]
   })
 }
 
@@ -80,7 +53,6 @@ test "the admins are told of a request if its supervisor hasn't accepted their i
       "ann",
       boss: admin.send(Server.people.invite("sam", "sam@example.com", :supervisor)).id,
     )
-    wait(20s)
     expect mail_after(() => { _ = ann.ask("2027-04-09", "2027-04-12") })
       == ["admin: ann has asked for Apr 9–12, 2027."]
   })
@@ -106,7 +78,7 @@ test "asking and withdrawing over and over doesn't flood a supervisor" {
     }
 
     wait(1m)
-    expect since.outgoing_calls("MAIL sam@example.com").size == 100
+    expect mail_to("sam", since).size == 100
   })
 }
 
@@ -143,13 +115,10 @@ test "no mail has a note, a reason or a balance" {
     request = ann.ask("2027-04-09", "2027-04-09", "Surgery")
     sam.client.send(Server.decisions.send_back(Seen.of(request), "Audit"))
     wait(20s)
-    for (name, text) in [
-      ("sam", "ann has asked for Apr 9, 2027."),
-      ("ann", "Your request for Apr 9, 2027 was returned."),
-    ] {
-      expect last_as_reply(since.outgoing_calls("MAIL {name}@example.com")).body
-        == "{text}\n\nhttps://app.example\n"
-    }
+    expect mail_since(since).map(it => "{it.reader}: {it.body}") == [
+      "ann: Your request for Apr 9, 2027 was returned.\n\nhttps://app.example\n",
+      "sam: ann has asked for Apr 9, 2027.\n\nhttps://app.example\n",
+    ]
   })
 }
 

@@ -2,7 +2,7 @@
 // an account are where Stet's guide has them, in account.tests and people.tests.
 import calls { Edit, ExportCall, Seen }
 import test_tabs { BrowserTab }
-import server/scenarios { TestClient }
+import server/scenarios { Checkpoint, TestClient, checkpoint, wait }
 import ../share/samples { date }
 import ../share/wording { span_text }
 import ../share/allowance { Terms }
@@ -149,6 +149,44 @@ pub fn Worker.deputy_id(self) -> Text? {
 
 pub fn Worker.set_deputy(self, deputy_id: Text?) {
   _ = signed_in("admin").send(Server.people.set_deputy(@id, Edit.of(@deputy_id(), deputy_id)))
+}
+
+// ## Reading the mail
+
+// `reader` is the part of the address before "@example.com".
+pub data Mail { reader: Text, sender: Text, subject: Text, body: Text }
+
+fn Mail.first_line(self) -> Text { copy @body.lines()[0] }
+
+// Every mail to any address, by reader, and then in the order that it went out. A call's text
+// begins "MAIL ann@example.com".
+pub fn mail_since(since: Checkpoint) -> List<Mail> {
+  mails = since.outgoing_calls("MAIL").map(sent => Mail {
+    reader: sent.text.words().list()[1].replace("@example.com", ""),
+    sender: sent.header("from"),
+    subject: sent.header("subject"),
+    body: sent.body,
+  })
+
+  mails.sorted_by(it => it.reader)
+}
+
+pub fn mail_to(name: Str, since: Checkpoint) -> List<Text> {
+  mail_since(since).filter(it => it.reader == name).map(it => it.first_line())
+}
+
+// Every mail that `act` causes, as in "sam: ann has asked for Apr 9, 2027."
+pub fn mail_after(act: fn()) -> List<Text> {
+  wait(20s)  // for earlier mail to go out
+  since = checkpoint()
+  act()
+  wait(20s)
+  mail_since(since).map(it => "{it.reader}: {it.first_line()}")
+}
+
+// Each of these people gets this mail once because of `act`, and nobody gets any other.
+pub fn expect_mail(readers: List<Text>, text: Str, act: fn()) {
+  expect mail_after(act) == readers.sorted().map(name => "{name}: {text}")
 }
 
 // ## On the page

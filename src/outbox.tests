@@ -7,8 +7,7 @@ import server/scenarios {
 import ../share/wording { span_text }
 import ./decisions
 import ./main { play }
-import ./notices { mail_to }
-import ./office { Staffing, Worker, ann_and_sam, hire, with_deputy }
+import ./office { Staffing, Worker, ann_and_sam, hire, mail_to, with_deputy }
 import ./requests
 
 with scenarios

@@ -7,10 +7,8 @@ import ./account { signed_in }
 import ./allowances
 import ./balances
 import ./decisions
-import ./deputies { expect_mail }
 import ./main { play }
-import ./notices { all_mail_after }
-import ./office { Worker, hire, usual }
+import ./office { Worker, expect_mail, hire, mail_after, usual }
 import ./people
 import ./requests
 import ./roles { Role }
@@ -28,7 +26,7 @@ test "the server agrees with a wall chart on who sees, decides and is mailed" (s
     for pin in chart.pins { _ = pin.worker.ask("2027-05-03", "2027-05-03") }
     for _ in 0..60 {
       before = copy chart
-      mailed = all_mail_after(() => chart.shuffle(edit dice))
+      mailed = mail_after(() => chart.shuffle(edit dice))
       expect mailed.sorted() == chart.handed_over_since(before).sorted()
       chart.compare_lists()
       chart.compare_request(dice.below(names.size), dice.below(names.size))

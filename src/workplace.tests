@@ -5,8 +5,7 @@ import ../share/samples { date }
 import ./account { signed_in }
 import ./allowances
 import ./main { play }
-import ./notices { mail_after }
-import ./office { ann_and_sam, hire, listed, type_dates }
+import ./office { ann_and_sam, hire, listed, mail_after, type_dates }
 import ./requests
 import ./team
 
