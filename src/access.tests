@@ -5,9 +5,8 @@ import server/two_worlds
 import ../share/samples { date }
 import ./account { UserName, joined, signed_in }
 import ./allowances
-import ./decisions
 import ./main { play }
-import ./office { Staffing, ann_and_sam, asking, hire, usual, with_deputy }
+import ./office { Staffing, accepting, ann_and_sam, asking, hire, usual, with_deputy }
 import ./people
 import ./requests
 import ./team
@@ -36,16 +35,12 @@ test "only admins can tell what a member's email address is" with scenarios {
       () => admin.post_call(Server.people.invite("Ann", "amy@example.com", :employee)),
     )
 
-    admin.send(
-      Server.decisions.accept(Seen.of(bo.ask("2027-05-03", "2027-05-04", "ann@example.com")))
-    )
+    admin.send(accepting(bo.ask("2027-05-03", "2027-05-04", "ann@example.com")))
     shorter = bo.change(bo.newest(), "2027-05-03", "2027-05-03")
-    bo.client.send(
-      Server.requests.withdraw(Seen.of(bo.change(shorter, "2027-05-05", "2027-05-05")))
-    )
+    bo.withdraw(bo.change(shorter, "2027-05-05", "2027-05-05"))
     expect bo.accept(shorter) fails _
-    expect bo.client.send(Server.decisions.send_back(Seen.of(shorter), "ann@example.com")) fails _
-    bo.client.send(Server.requests.cancel(Seen.of(shorter)))
+    expect bo.send_back(shorter, "ann@example.com") fails _
+    bo.cancel(shorter)
     expect bo.client.send(Server.account.rename(Edit<UserName>.of("bo", "ann@example.com"))) fails _
     expect bo.client.send(Server.workplace.set_zone(Edit<Text?>.of("UTC", "Asia/Tokyo"))) fails _
   })
@@ -67,17 +62,15 @@ test "an employee can't tell what a colleague has, asks for or is given" with sc
     })
 
     for outsider in [bo, tia] {
-      outsider.client.send(
-        Server.requests.withdraw(Seen.of(outsider.ask("2027-05-03", "2027-05-03")))
-      )
-      admin.send(Server.decisions.accept(Seen.of(outsider.ask("2027-04-05", "2027-04-09"))))
+      outsider.withdraw(outsider.ask("2027-05-03", "2027-05-03"))
+      admin.send(accepting(outsider.ask("2027-04-05", "2027-04-09")))
       _ = outsider.change(outsider.newest(), "2027-04-05", "2027-04-08")
-      outsider.client.send(Server.requests.cancel(Seen.of(outsider.newest())))
+      outsider.cancel(outsider.newest())
 
       // The refusal mustn't say whether Ann has a request with this id.
       guess = requests.ShownRequest { ..outsider.newest(), person_id: ann.id }
       expect outsider.accept(guess) fails _
-      expect outsider.client.send(Server.decisions.send_back(Seen.of(guess), "No")) fails _
+      expect outsider.send_back(guess, "No") fails _
     }
   })
 }
@@ -119,11 +112,9 @@ fn set_up_users(name: Str) -> Customer {
   note: Text = "A trip for {name}"
   boss.accept(worker.ask("2027-04-05", "2027-04-05", note))
   _ = worker.change(worker.newest(), "2027-04-05", "2027-04-05", 4)
-  worker.client.send(Server.requests.cancel(Seen.of(worker.newest())))
-  boss.client.send(
-    Server.decisions.send_back(Seen.of(worker.ask("2027-04-06", "2027-04-06")), note)
-  )
-  worker.client.send(Server.requests.withdraw(Seen.of(worker.ask("2027-04-07", "2027-04-07"))))
+  worker.cancel(worker.newest())
+  boss.send_back(worker.ask("2027-04-06", "2027-04-06"), note)
+  worker.withdraw(worker.ask("2027-04-07", "2027-04-07"))
   _ = worker.ask("2027-03-08", "2027-03-08", note)
   _ = boss.client.send(Server.team.away(date("2027-03-08").year_month()))
 

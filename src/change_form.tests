@@ -4,10 +4,8 @@ import test_tabs { css }
 import server/scenarios { wait }
 import ../share/samples { date }
 import ./account { signed_in }
-import ./decisions
 import ./main { play }
 import ./office { ann_and_sam, hire, listed, type_dates }
-import ./requests
 import ./workplace
 
 with scenarios, test_tabs
@@ -40,7 +38,7 @@ test "a returned change stays on record, and so do the old dates of one that's a
     (ann, sam) = ann_and_sam()
     trip = ann.book(sam, "2027-07-12", "2027-07-16")
     refused = ann.change(trip, "2027-09-13", "2027-09-14")
-    sam.client.send(Server.decisions.send_back(Seen.of(refused), "Audit"))
+    sam.send_back(refused, "Audit")
     sam.accept(ann.change(trip, "2027-07-19", "2027-07-23"))
     tab = ann.client.open_tab("/")
     expect tab.texts(css(".requests b")) == ["Jul 19–23, 2027", "Change to Sep 13–14, 2027"]
@@ -168,7 +166,7 @@ test "a change that's left unsent never becomes a new request" {
       0 => tab.click("Keep it as it is")
       1 => tab.reload()
       else => {
-        ann.client.send(Server.requests.cancel(Seen.of(trip)))
+        ann.cancel(trip)
         wait(15s)
         expect tab.texts(css(".verdict p")) == ["That leave can't be changed now."]
         tab.click("Send change")

@@ -8,10 +8,8 @@ import ../share/hours { Hours }
 import ../share/room { Shortfall }
 import ./account { signed_in }
 import ./balances
-import ./decisions
 import ./main { play }
-import ./office { Worker, ann_and_sam, changing, hire, listed, mail_after }
-import ./requests
+import ./office { Worker, accepting, ann_and_sam, canceling, changing, hire, listed, mail_after }
 import ./team
 import ./workplace
 
@@ -134,14 +132,13 @@ test "a change waits beside its leave, until it's accepted, returned or withdraw
         return
       }
       :send_back => {
-        returning = Server.decisions.send_back(Seen.of(change), "Audit")
-        expect mail_after(() => sam.client.send(returning))
+        expect mail_after(() => sam.send_back(change, "Audit"))
           == ["ann: Your change {both} was returned."]
         expect listed(ann)[1] == "Jul 19–30, 2027: returned, 80 h"
           and ann.newest().reason == "Audit"
       }
       :withdraw => {
-        ann.client.send(Server.requests.withdraw(Seen.of(change)))
+        ann.withdraw(change)
         expect listed(ann).size == 1
       }
     }
@@ -176,7 +173,7 @@ test "a cheaper change still waits if it adds a date, and then shows who accepte
     ada.accept(halves)
     last = ann.change(ann.newest(), "2027-07-14", "2027-07-14", 4)
     expect last.decided_by == "ada" and ann.balance_on("2027-07-31") == 76
-    ann.client.send(Server.requests.cancel(Seen.of(last)))
+    ann.cancel(last)
     expect ann.balance_on("2027-07-31") == 80
   })
 }
@@ -213,7 +210,7 @@ test "leave that has begun can be made longer, through the first day that's adde
       wait(24h)
       expect sam.accept(longer) fails e and e.message.starts_with("It's too late")
       expect ann.balance_on("2027-04-12") == 28
-      sam.client.send(Server.decisions.send_back(Seen.of(longer), "Sorry"))
+      sam.send_back(longer, "Sorry")
     }
   })
 }
@@ -274,7 +271,7 @@ test "a change follows a new week and holidays, and goes if its leave is cancele
       ann.set_week(Week {})
       expect listed(ann) == ["Jul 12–16, 2027: changed, 24 h", "Jul 14–20, 2027: accepted, 40 h"]
     } else {
-      ann.client.send(Server.requests.cancel(Seen.of(ann.overview().requests[0])))
+      ann.cancel(ann.overview().requests[0])
       expect listed(ann) == ["Jul 12–16, 2027: canceled, 24 h"]
       expect sam.client.send(Server.team.waiting_count()) == 0
         and ann.balance_on("2027-07-31") == 80
@@ -309,9 +306,9 @@ test "of accepting a change and canceling its leave, only one is saved, even at 
     change = ann.change(trip, "2027-07-19", "2027-07-30")
     replies = simulate(only: [], () => {
       tasks.map_index(2, i => if i == 0 {
-        sam.client.post_call(Server.decisions.accept(Seen.of(change)))
+        sam.client.post_call(accepting(change))
       } else {
-        ann.client.post_call(Server.requests.cancel(Seen.of(trip)))
+        ann.client.post_call(canceling(trip))
       })
     })
 
@@ -328,12 +325,11 @@ test "the old leave or the new is charged, even if the server crashes or its dis
   play(() => {
     (ann, sam) = ann_and_sam()
     change = ann.change(ann.book(sam, "2027-03-08", "2027-03-09"), "2027-03-09", "2027-03-11")
-    accepting = Server.decisions.accept(Seen.of(change))
     same_call = sam.client.with_header("idempotency-key", "k1")
-    _ = simulate(() => same_call.post_call(accepting))
+    _ = simulate(() => same_call.post_call(accepting(change)))
     expect (ann.balance_on("2027-03-08"), ann.balance_on("2027-03-31"))
       == if ann.newest().status is :waiting { (32, 24) } else { (40, 16) }
-    same_call.send(accepting)
+    same_call.send(accepting(change))
     expect ann.balance_on("2027-03-31") == 16
   })
 }

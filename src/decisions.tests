@@ -2,16 +2,14 @@ import tasks
 import server/scenarios { kill, start, wait }
 import ./account { signed_in }
 import ./main { play }
-import ./office { ann_and_sam, hire }
+import ./office { accepting, ann_and_sam, hire }
 
 with scenarios
 
 test "accepting charges the hours, and returning frees the days" {
   play(() => {
     (ann, sam) = ann_and_sam()
-    sam.client.send(
-      Server.decisions.send_back(Seen.of(ann.ask("2027-03-05", "2027-03-08")), "Audit")
-    )
+    sam.send_back(ann.ask("2027-03-05", "2027-03-08"), "Audit")
     expect ann.newest().status is :returned and ann.newest().reason == "Audit"
     expect sam.accept(ann.newest()) fails e
       and e.message == "That request has already been decided."
@@ -42,7 +40,7 @@ test "of two requests that don't fit together, only one is accepted, even at the
     both = [ann.ask("2027-04-09", "2027-04-09"), ann.ask("2027-07-12", "2027-07-23")]
     deciders = [sam.client, signed_in("admin")]
     replies = simulate(only: [], () => {
-      tasks.map_index(2, i => deciders[i].post_call(Server.decisions.accept(Seen.of(both[i]))))
+      tasks.map_index(2, i => deciders[i].post_call(accepting(both[i])))
     })
 
     expect replies.count(reply => reply.contains("below zero")) == 1
@@ -53,10 +51,10 @@ test "of two requests that don't fit together, only one is accepted, even at the
 test "an acceptance is charged once, even if the server crashes or its disk fails" {
   play(() => {
     (ann, sam) = ann_and_sam()
-    accepting = Server.decisions.accept(Seen.of(ann.ask("2027-03-05", "2027-03-05")))
+    request = ann.ask("2027-03-05", "2027-03-05")
     same_call = sam.client.with_header("idempotency-key", "k1")
-    _ = simulate(() => same_call.post_call(accepting))
-    same_call.send(accepting)
+    _ = simulate(() => same_call.post_call(accepting(request)))
+    same_call.send(accepting(request))
     expect ann.balance_on("2027-03-05") == 32
   })
 }
@@ -66,8 +64,7 @@ test "nobody decides their own request, whatever their role" {
     sam = hire("sam", each(:employee, :supervisor, :admin))
     own = sam.ask("2027-03-05", "2027-03-05")
     expect sam.accept(own) fails e and e.message == "Someone else has to decide your own request."
-    expect sam.client.send(Server.decisions.send_back(Seen.of(own), "No")) fails e
-      and e.kind is :forbidden
+    expect sam.send_back(own, "No") fails e and e.kind is :forbidden
   })
 }
 
@@ -77,8 +74,7 @@ test "a colleague or another team's supervisor can't decide a request" {
     (request, other) =
       (ann.ask("2027-03-05", "2027-03-05"), hire("bo", each(:employee, :supervisor), boss: sam.id))
     expect other.accept(request) fails e and e.kind is :not_found
-    expect other.client.send(Server.decisions.send_back(Seen.of(request), "No")) fails e
-      and e.kind is :not_found
+    expect other.send_back(request, "No") fails e and e.kind is :not_found
   })
 }
 
@@ -86,12 +82,11 @@ test "a screen that's behind can't accept what's withdrawn, or withdraw what's a
   play(() => {
     (ann, sam) = ann_and_sam()
     (first, second) = (ann.ask("2027-03-05", "2027-03-05"), ann.ask("2027-03-08", "2027-03-08"))
-    ann.client.send(Server.requests.withdraw(Seen.of(first)))
+    ann.withdraw(first)
     expect sam.accept(first) fails e and e.message == "That request has been withdrawn."
     sam.accept(second)
-    expect ann.client.send(Server.requests.withdraw(Seen.of(second))) fails e
-      and e.code == "changed_elsewhere"
-    expect ann.client.send(Server.requests.withdraw(Seen.of(ann.newest()))) fails e
+    expect ann.withdraw(second) fails e and e.code == "changed_elsewhere"
+    expect ann.withdraw(ann.newest()) fails e
       and e.message == "That request has already been decided."
   })
 }

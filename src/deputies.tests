@@ -5,9 +5,11 @@ import test_tabs { css }
 import server/scenarios { checkpoint, kill, last_as_reply, set_peer, start, wait }
 import ./account { signed_in }
 import ./balances
-import ./decisions
 import ./main { play }
-import ./office { Staffing, Worker, ann_and_sam, expect_mail, hire, with_deputy, without_deputy }
+import ./office {
+  Staffing, Worker, accepting, ann_and_sam, expect_mail, hire, returning, with_deputy,
+  without_deputy,
+}
 import ./people
 import ./requests { ShownRequest }
 import ./team
@@ -110,8 +112,7 @@ fn expect_hidden(request: ShownRequest, outsider: Worker) {
   expect client.send(Server.team.waiting()).all(it => it.request.person_id != id)
   expect client.send(Server.team.away(request.first.year_month())).people.all(it => it.id != id)
   expect outsider.accept(request) fails e and e.kind is :not_found
-  expect client.send(Server.decisions.send_back(Seen.of(request), "No")) fails e
-    and e.kind is :not_found
+  expect outsider.send_back(request, "No") fails e and e.kind is :not_found
 }
 
 test "a new deputy accepts a request that was already waiting, after a restart" with test_tabs {
@@ -145,7 +146,7 @@ test "a deputy returns a request or a change, as the supervisor would" {
       ann.change(ann.book(sam, "2027-04-05", "2027-04-07"), "2027-04-06", "2027-04-08")
     }
 
-    tess.client.send(Server.decisions.send_back(Seen.of(request), "Audit"))
+    tess.send_back(request, "Audit")
     expect ann.newest().status is :returned and ann.newest().decided_by == "tess"
   })
 }
@@ -154,7 +155,7 @@ test "once the supervisor has returned a request, the deputy's acceptance is ref
   play(() => {
     Staffing { ann, sam, tess, .. } = with_deputy()
     request = ann.ask("2027-04-05", "2027-04-07")
-    sam.client.send(Server.decisions.send_back(Seen.of(request), "Audit"))
+    sam.send_back(request, "Audit")
     expect tess.accept(request) fails e and e.code == "changed_elsewhere"
     expect tess.accept(ann.newest()) fails e
       and e.message == "That request has already been decided."
@@ -165,12 +166,12 @@ test "once the supervisor has returned a request, the deputy's acceptance is ref
 test "if both decide at the same moment, one decision stands, and shows who made it" {
   play(() => {
     Staffing { ann, sam, tess, .. } = with_deputy()
-    seen = Seen.of(ann.ask("2027-04-05", "2027-04-07"))
+    request = ann.ask("2027-04-05", "2027-04-07")
     replies = simulate(only: [], () => {
       tasks.map_index(2, i => if i == 0 {
-        sam.client.post_call(Server.decisions.send_back(seen, "Audit"))
+        sam.client.post_call(returning(request, "Audit"))
       } else {
-        tess.client.post_call(Server.decisions.accept(seen))
+        tess.client.post_call(accepting(request))
       })
     })
 
@@ -281,7 +282,7 @@ test "each mail about the team goes once to the supervisor and once to the deput
 
     expect ann.newest().decided_by == "tess"
     expect_mail(both, "ann has canceled their leave for Apr 6–8, 2027.", () => {
-      ann.client.send(Server.requests.cancel(Seen.of(ann.newest())))
+      ann.cancel(ann.newest())
     })
 
     expect_mail(["tess"], "bob has asked for Apr 6, 2027.", () => {

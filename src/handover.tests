@@ -4,11 +4,11 @@ import tasks
 import server/scenarios { checkpoint, set_peer, wait }
 import ./account { signed_in }
 import ./allowances
-import ./decisions
 import ./main { play }
-import ./office { Staffing, expect_mail, hire, mail_after, mail_to, usual, with_deputy }
+import ./office {
+  Staffing, accepting, asking, expect_mail, hire, mail_after, mail_to, usual, with_deputy,
+}
 import ./people
-import ./requests
 
 with scenarios
 
@@ -20,7 +20,7 @@ test "the admin is told of a waiting request whose supervisor steps down, and ca
     stepping_down =
       each(Server.people.set_disabled(sam.id, true), Server.people.set_role(sam.id, :employee))
     expect_mail(["admin"], text, () => admin.send(stepping_down))
-    expect admin.send(Server.decisions.accept(Seen.of(ann.newest()))) succeeds
+    expect admin.send(accepting(ann.newest())) succeeds
   })
 }
 
@@ -44,8 +44,8 @@ test "only the requests that still wait are handed over, oldest first" {
   play(() => {
     Staffing { ann, sam, uma, .. } = with_deputy()
     asked = [5, 6, 7, 8].map(day => ann.ask("2027-04-0{day}", "2027-04-0{day}"))
-    ann.client.send(Server.requests.withdraw(Seen.of(asked[0])))
-    sam.client.send(Server.decisions.send_back(Seen.of(asked[1]), "Audit"))
+    ann.withdraw(asked[0])
+    sam.send_back(asked[1], "Audit")
     expect mail_after(() => sam.set_deputy(uma.id))
       == ["uma: ann has asked for Apr 7, 2027.", "uma: ann has asked for Apr 8, 2027."]
   })
@@ -96,7 +96,7 @@ test "a request that's sent just as its sender is moved reaches the new supervis
     since = checkpoint()
     _ = simulate(only: [], () => {
       tasks.map_index(2, i => if i == 0 {
-        ann.client.post_call(office.asking("2027-04-05", "2027-04-07"))
+        ann.client.post_call(asking("2027-04-05", "2027-04-07"))
       } else {
         admin.post_call(Server.allowances.rearrange(ann.id, Edit.of(usual(sam.id), usual(uma.id))))
       })

@@ -3,12 +3,10 @@ import calls { Seen }
 import test_tabs { css }
 import server/scenarios { wait }
 import ./account { signed_in }
-import ./decisions
 import ./ledger { Status }
 import ./main { play }
 import ./office { Staffing, ann_and_sam, hire, with_deputy }
 import ./people
-import ./requests
 
 with scenarios, test_tabs
 
@@ -72,7 +70,7 @@ test "if the open request is withdrawn, the next doesn't slide under the Accept 
     (first, _) = (ann.ask("2027-04-09", "2027-04-09"), ann.ask("2027-05-03", "2027-05-03"))
     tab = sam.client.open_tab("/requests")
     expect tab.is_visible("Accept")
-    ann.client.send(Server.requests.withdraw(Seen.of(first)))
+    ann.withdraw(first)
     wait(15s)
     expect tab.is_visible(no_longer_waiting)
     expect not tab.is_visible("Accept")
@@ -113,8 +111,8 @@ test "whatever becomes of the open request, the screen ends in the same words, a
     tab = tess.client.open_tab("/requests")
     match each(Fate.all) {
       :accepted => sam.accept(request)
-      :returned => sam.client.send(Server.decisions.send_back(Seen.of(request), "Audit"))
-      :withdrawn => ann.client.send(Server.requests.withdraw(Seen.of(request)))
+      :returned => sam.send_back(request, "Audit")
+      :withdrawn => ann.withdraw(request)
       :new_deputy => sam.set_deputy(uma.id)
       :no_deputy => sam.set_deputy(none)
       :moved => ann.set_supervisor(uma.id)

@@ -8,9 +8,8 @@ import ../share/calendar { Week }
 import ../share/outlook { Wish }
 import ./account { signed_in }
 import ./allowances { Arrangement }
-import ./decisions
 import ./main { play }
-import ./office { Worker, ann_and_sam, hire, listed, mail_after, usual }
+import ./office { Worker, accepting, ann_and_sam, hire, listed, mail_after, usual }
 import ./requests
 import ./team
 import ./workplace
@@ -18,10 +17,6 @@ import ./workplace
 with scenarios
 
 const three_days = Week { thursday: 0, friday: 0 }
-
-fn cancel(worker: Worker, request: requests.ShownRequest) {
-  worker.client.send(Server.requests.cancel(Seen.of(request)))
-}
 
 test "a shorter week makes booked leave cheaper, and the old week brings its cost back" {
   play(() => {
@@ -83,7 +78,7 @@ test "days through today stay as they are, and so does the rest if it's canceled
     wait(24h * 9)
     short_days = Week { monday: 6, tuesday: 6, wednesday: 6, thursday: 6, friday: 6 }
     if each(false, true) {
-      cancel(ann, ann.newest())
+      ann.cancel(ann.newest())
       split: List<Text> = ["Mar 8–10, 2027: accepted, 24 h", "Mar 11–12, 2027: canceled, 16 h"]
       expect listed(ann) == split
       ann.set_week(short_days)
@@ -106,7 +101,7 @@ test "a week that would put a day in two requests is refused, until one of them 
     expect listed(ann) == ["Jul 13–15, 2027: waiting, 16 h", "Jul 14, 2027: accepted, 0 h"]
     expect ann.set_week(Week {}) fails e
       and e.message == "With that week, Jul 14, 2027 would be in two requests."
-    cancel(ann, wednesday)
+    ann.cancel(wednesday)
     ann.set_week(Week {})
     expect listed(ann) == ["Jul 13–15, 2027: waiting, 24 h", "Jul 14, 2027: canceled, 0 h"]
   })
@@ -146,7 +141,7 @@ test "a new week mails nobody, charges no holiday and leaves a returned request 
     (admin, (ann, sam)) = (signed_in("admin"), ann_and_sam())
     admin.send(Server.workplace.add_holiday(date("2027-07-15"), "Fair"))
     ann.set_week(three_days)
-    sam.client.send(Server.decisions.send_back(Seen.of(ann.ask("2027-05-05", "2027-05-10")), "No"))
+    sam.send_back(ann.ask("2027-05-05", "2027-05-10"), "No")
     sam.accept(ann.ask("2027-07-14", "2027-07-19"))
     expect mail_after(() => ann.set_week(Week {})) == []
     expect listed(ann) == ["May 5–10, 2027: returned, 16 h", "Jul 14–19, 2027: accepted, 24 h"]
@@ -161,7 +156,7 @@ test "leave that's canceled with no working day left isn't charged again by a la
     sam.accept(ann.ask("2027-03-01", "2027-03-05"))
     ann.set_week(three_days)
     wait(48h)
-    cancel(ann, ann.newest())
+    ann.cancel(ann.newest())
     ann.set_week(Week {})
     expect listed(ann) == ["Mar 1–3, 2027: accepted, 24 h", "Mar 4–5, 2027: canceled, 0 h"]
   })
@@ -173,7 +168,7 @@ test "leave that has cost nothing so far is canceled whole, and mailed as that" 
     sam.accept(ann.ask("2027-03-02", "2027-03-03"))
     ann.set_week(Week { tuesday: 0 })
     wait(24h)
-    expect mail_after(() => cancel(ann, ann.newest()))
+    expect mail_after(() => ann.cancel(ann.newest()))
       == ["sam: ann has canceled their leave for Mar 2–3, 2027."]
     expect listed(ann) == ["Mar 2–3, 2027: canceled, 8 h"]
   })
@@ -206,11 +201,11 @@ test "of an acceptance and a week that don't fit together, only one is saved, ev
   play(() => {
     (admin, (ann, sam)) = (signed_in("admin"), ann_and_sam())
     ann.set_week(three_days)
-    seen = Seen.of(ann.ask("2027-03-08", "2027-03-16"))
+    request = ann.ask("2027-03-08", "2027-03-16")
     change = Edit.of(Arrangement { ..usual(sam.id), week: three_days }, usual(sam.id))
     replies = simulate(only: [], () => {
       tasks.map_index(2, i => if i == 0 {
-        sam.client.post_call(Server.decisions.accept(seen))
+        sam.client.post_call(accepting(request))
       } else {
         admin.post_call(Server.allowances.rearrange(ann.id, change))
       })

@@ -6,11 +6,9 @@ import ../share/calendar { Week }
 import ./account { UserName, mailed_code, signed_in }
 import ./allowances
 import ./balances
-import ./decisions
 import ./main { play }
-import ./office { Worker, ann_and_sam, hire, mail_after, mail_since, mail_to, usual }
+import ./office { Worker, accepting, ann_and_sam, hire, mail_after, mail_since, mail_to, usual }
 import ./people
-import ./requests
 import ./reset
 
 with scenarios
@@ -22,13 +20,13 @@ test "each step is mailed to just the person who needs to know" {
       == ["sam: ann has asked for Apr 9–12, 2027."]
     expect mail_after(() => sam.accept(ann.newest()))
       == ["ann: Your request for Apr 9–12, 2027 was accepted."]
-    expect mail_after(() => ann.client.send(Server.requests.cancel(Seen.of(ann.newest()))))
+    expect mail_after(() => ann.cancel(ann.newest()))
       == ["sam: ann has canceled their leave for Apr 9–12, 2027."]
     expect mail_after(() => { _ = sam.ask("2027-05-03", "2027-05-03") })
       == ["admin: sam has asked for May 3, 2027."]
 
-    returning = Server.decisions.send_back(Seen.of(ann.ask("2027-05-03", "2027-05-03")), "No")
-    expect mail_after(() => sam.client.send(returning))
+    request = ann.ask("2027-05-03", "2027-05-03")
+    expect mail_after(() => sam.send_back(request, "No"))
       == ["ann: Your request for May 3, 2027 was returned."]
   })
 }
@@ -74,7 +72,7 @@ test "asking and withdrawing over and over doesn't flood a supervisor" {
     ((ann, _), since) = (ann_and_sam(), checkpoint())
     for _ in 0..120 {
       request = ann.ask("2027-04-09", "2027-04-09") catch _ { continue }
-      ann.client.send(Server.requests.withdraw(Seen.of(request)))
+      ann.withdraw(request)
     }
 
     wait(1m)
@@ -113,7 +111,7 @@ test "no mail has a note, a reason or a balance" {
     (ann, sam) = ann_and_sam()
     since = checkpoint()
     request = ann.ask("2027-04-09", "2027-04-09", "Surgery")
-    sam.client.send(Server.decisions.send_back(Seen.of(request), "Audit"))
+    sam.send_back(request, "Audit")
     wait(20s)
     expect mail_since(since).map(it => "{it.reader}: {it.body}") == [
       "ann: Your request for Apr 9, 2027 was returned.\n\nhttps://app.example\n",
@@ -152,7 +150,7 @@ test "nobody is mailed about leave that they couldn't look up when the mail is s
 
     // This has mail waiting for the admins too.
     reshuffle(:take_ann, sam.id, ann)
-    ann.client.send(Server.requests.cancel(Seen.of(ann.newest())))
+    ann.cancel(ann.newest())
     reshuffle(:give_ann, sam.id, ann)
 
     reshuffle(each(Reshuffle.all), each(sam.id, ada.id), ann)
@@ -178,6 +176,6 @@ test "a request is always mailed to someone who can accept it" {
     reshuffle(each(Reshuffle.all), boss_id, ann)
     readers = readers_after(() => { _ = ann.ask("2027-04-09", "2027-04-12") })
     expect not readers.is_empty()
-    expect signed_in(readers[0]).send(Server.decisions.accept(Seen.of(ann.newest()))) succeeds
+    expect signed_in(readers[0]).send(accepting(ann.newest())) succeeds
   })
 }

@@ -5,7 +5,7 @@ import test_tabs { BrowserTab }
 import server/scenarios { Checkpoint, TestClient, checkpoint, wait }
 import ../share/samples { date }
 import ../share/wording { span_text }
-import ../share/allowance { Terms }
+import ../share/allowance { Reason, Terms }
 import ../share/calendar { Week }
 import ../share/hours { Hours, hours_text }
 import ../share/outlook { Wish }
@@ -87,6 +87,8 @@ pub fn listed(worker: Worker) -> List<Text> {
 }
 
 // ## Asking and deciding
+// A Worker's method sends a call. A function such as `asking` only makes it, for a test that sends
+// it as someone else, twice, or at the same moment as another.
 
 pub fn asking(first: Str, last: Str, note: Str = "") -> ExportCall<()> {
   Server.requests.send(Wish { first: date(first), last: date(last) }, note)
@@ -124,9 +126,27 @@ pub fn Worker.book(self, boss: Worker, first: Str, last: Str, note: Str = "") ->
   @newest()
 }
 
-pub fn Worker.accept(self, request: ShownRequest) {
-  @client.send(Server.decisions.accept(Seen.of(request)))
+pub fn accepting(request: ShownRequest) -> ExportCall<()> {
+  Server.decisions.accept(Seen.of(request))
 }
+
+pub fn Worker.accept(self, request: ShownRequest) { @client.send(accepting(request)) }
+
+pub fn returning(request: ShownRequest, reason: Reason) -> ExportCall<()> {
+  Server.decisions.send_back(Seen.of(request), reason)
+}
+
+pub fn Worker.send_back(self, request: ShownRequest, reason: Reason) {
+  @client.send(returning(request, reason))
+}
+
+pub fn Worker.withdraw(self, request: ShownRequest) {
+  @client.send(Server.requests.withdraw(Seen.of(request)))
+}
+
+pub fn canceling(leave: ShownRequest) -> ExportCall<()> { Server.requests.cancel(Seen.of(leave)) }
+
+pub fn Worker.cancel(self, leave: ShownRequest) { @client.send(canceling(leave)) }
 
 // ## What an admin does to someone
 

@@ -1,14 +1,11 @@
-import calls { Seen }
 import random
 import ../share/samples { date }
 import server/scenarios {
   Behavior, Checkpoint, checkpoint, kill, set_peer, set_peer_behavior, start, wait,
 }
 import ../share/wording { span_text }
-import ./decisions
 import ./main { play }
 import ./office { Staffing, Worker, ann_and_sam, hire, mail_to, with_deputy }
-import ./requests
 
 with scenarios
 
@@ -36,7 +33,7 @@ test "a return that was held up goes out before the acceptance that followed it"
     request = ann.ask("2027-04-05", "2027-04-07")
     wait(20s)
     set_peer("smtp", :down)
-    sam.client.send(Server.decisions.send_back(Seen.of(request), "Audit"))
+    sam.send_back(request, "Audit")
     again = ann.ask("2027-04-05", "2027-04-07")
     half_outage = each(1m, 5m, 750s)
     wait(half_outage)
@@ -68,7 +65,7 @@ test "one reader's deferred mail holds up nobody else's, and a cancellation does
 
     wait(10m)
     set_peer("smtp", :ok)
-    ann.client.send(Server.requests.cancel(Seen.of(leave)))
+    ann.cancel(leave)
     wait(15m)
     expect mail_to("sam", since) == [asked, "ann has canceled their leave for Apr 5–7, 2027."]
   })
@@ -171,13 +168,13 @@ fn Story.go_on(edit self, boss: Worker, edit dice: random.Rng) {
 
   dates = span_text(request.first, request.last)
   if request.status is :accepted {
-    @worker.client.send(Server.requests.cancel(Seen.of(request)))
+    @worker.cancel(request)
     @tell_deciders("{@name} has canceled their leave for {dates}.")
   } else if dice.below(2) == 0 {
     boss.accept(request)
     @told.push((copy @name, "Your request for {dates} was accepted."))
   } else {
-    boss.client.send(Server.decisions.send_back(Seen.of(request), "Audit"))
+    boss.send_back(request, "Audit")
     @told.push((copy @name, "Your request for {dates} was returned."))
   }
 }

@@ -5,9 +5,8 @@ import server/scenarios { TestClient, anonymous, checkpoint, wait }
 import ./account { mailed_code, signed_in }
 import ./allowances
 import ./balances
-import ./decisions
 import ./main { play }
-import ./office { ann_and_sam, hire, usual }
+import ./office { accepting, ann_and_sam, hire, usual }
 import ./people
 import ./reset
 import ./roles { Role }
@@ -122,8 +121,8 @@ test "a supervisor who is invited again keeps his name, team and deputy, and joi
     )
 
     anonymous().send(Server.reset.set_password(mailed_code("sam", since), "a-password"))
-    accepting = Server.decisions.accept(Seen.of(ann.ask("2027-04-05", "2027-04-07")))
-    expect signed_in("sam").send(accepting) succeeds
+    request = ann.ask("2027-04-05", "2027-04-07")
+    expect signed_in("sam").send(accepting(request)) succeeds
     expect admin.send(Server.people.invite("Samuel", "sam@example.com", :employee)) fails e
       and e.code == "taken"
   })

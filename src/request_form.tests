@@ -1,10 +1,8 @@
 // Asking for leave on the page, and taking it back.
-import calls { Seen }
 import random
 import test_tabs { BrowserTab, css }
 import server/scenarios { becomes_true, wait }
 import ../share/samples { date }
-import ./decisions
 import ./main { play }
 import ./office { ann_and_sam, hire, type_dates, with_july_trip }
 
@@ -84,7 +82,7 @@ test "an open page shows that a request was returned, and why" {
   play(() => {
     (ann, sam) = ann_and_sam()
     (request, tab) = (ann.ask("2027-04-09", "2027-04-09"), ann.client.open_tab("/"))
-    sam.client.send(Server.decisions.send_back(Seen.of(request), "That's audit week"))
+    sam.send_back(request, "That's audit week")
     expect becomes_true(15s, () => tab.is_visible("sam: “That's audit week”"))
     expect tab.texts(css(".requests .badge")) == ["Returned"] and tab.count(css(".band")) == 0
   })

@@ -1,7 +1,6 @@
 import server/scenarios { kill, start, wait }
 import ../share/samples { date, day_off }
 import ./account { joined }
-import ./decisions
 import ./main { play }
 import ./office { ann_and_sam, asking, hire }
 
@@ -16,7 +15,7 @@ test "a request waits, and holds its days but not its hours until it's withdrawn
     expect ann.balance_on("2027-03-31") == 40
     expect ann.ask("2027-03-08", "2027-03-09") fails e
       and e.message == "You've already asked for Mar 8, 2027."
-    ann.client.send(Server.requests.withdraw(Seen.of(request)))
+    ann.withdraw(request)
     expect ann.ask("2027-03-08", "2027-03-09").id != request.id
   })
 }
@@ -52,7 +51,7 @@ test "a newcomer can't ask for leave, and nobody can withdraw another's request"
     (ann, sam) = ann_and_sam()
     expect joined("mal").send(asking("2027-03-05", "2027-03-05")) fails e and e.kind is :forbidden
     (anns, sams) = (ann.ask("2027-03-05", "2027-03-05"), sam.ask("2027-03-05", "2027-03-05"))
-    expect sam.client.send(Server.requests.withdraw(Seen.of(anns))) fails _
+    expect sam.withdraw(anns) fails _
     expect ann.overview().requests == [anns] and sam.overview().requests == [sams]
   })
 }
@@ -77,10 +76,9 @@ test "canceling works out the ceiling's effect again, from that month on" {
     sam.accept(ann.ask("2027-07-06", "2027-07-06"))
     sam.accept(ann.ask("2027-05-03", "2027-05-05"))
     expect closings.map(day => ann.balance_on(day)) == [45, 21, 31, 33, 43]
-    ann.client.send(Server.requests.cancel(Seen.of(ann.newest())))
+    ann.cancel(ann.newest())
     expect closings.map(day => ann.balance_on(day)) == [45, 45, 45, 37, 45]
-    expect ann.client.send(Server.requests.cancel(Seen.of(ann.newest()))) fails e
-      and e.message == "Only accepted leave can be canceled."
+    expect ann.cancel(ann.newest()) fails e and e.message == "Only accepted leave can be canceled."
   })
 }
 
@@ -89,12 +87,11 @@ test "canceling leave that has begun gives back only the days after today" {
     (ann, sam) = ann_and_sam()
     sam.accept(ann.ask("2027-03-01", "2027-03-05"))
     wait(24h)
-    ann.client.send(Server.requests.cancel(Seen.of(ann.newest())))
+    ann.cancel(ann.newest())
     listed = ann.overview().requests
     expect listed.map(it => "{it.status.name} {it.days.size}") == ["accepted 2", "canceled 3"]
     expect ann.balance_on("2027-03-31") == 24
-    expect ann.client.send(Server.requests.cancel(Seen.of(listed[0]))) fails e
-      and e.message == "That leave has already been taken."
+    expect ann.cancel(listed[0]) fails e and e.message == "That leave has already been taken."
   })
 }
 
@@ -108,11 +105,11 @@ test "someone can send 100 requests a day, whatever becomes of them" {
       day = date("2027-03-02").plus_days(i / 2 * 7 + i % 2) else panic("it's near")
       request = ann.ask("{day}", "{day}")
       match i % 4 {
-        0 => ann.client.send(Server.requests.withdraw(Seen.of(request)))
-        1 => sam.client.send(Server.decisions.send_back(Seen.of(request), "No"))
+        0 => ann.withdraw(request)
+        1 => sam.send_back(request, "No")
         2 => {
           sam.accept(request)
-          ann.client.send(Server.requests.cancel(Seen.of(ann.newest())))
+          ann.cancel(ann.newest())
         }
         else => {}
       }

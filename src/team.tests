@@ -49,7 +49,7 @@ test "only accepted leave on the same days counts as also away" {
     sam.accept(bo.ask("2027-04-08", "2027-04-08"))
     sam.accept(bo.ask("2027-04-05", "2027-04-06"))
     expect sam.client.send(Server.team.waiting())[0].also_away == ["bo"]
-    bo.client.send(Server.requests.cancel(Seen.of(bo.newest())))
+    bo.cancel(bo.newest())
     expect sam.client.send(Server.team.waiting())[0].also_away.is_empty()
   })
 }

@@ -6,11 +6,9 @@ import server/scenarios
 import ./account { signed_in }
 import ./allowances
 import ./balances
-import ./decisions
 import ./main { play }
-import ./office { Worker, expect_mail, hire, mail_after, usual }
+import ./office { Worker, expect_mail, hire, mail_after, returning, usual }
 import ./people
-import ./requests
 import ./roles { Role }
 import ./team
 
@@ -148,9 +146,9 @@ fn Chart.compare_request(self, person: Int, decider: Int) {
     _ = asker.ask("2027-04-06", "2027-04-06")
   })
 
-  (seen, may_decide) = (Seen.of(asker.newest()), @decides(decider, person))
+  (request, may_decide) = (asker.newest(), @decides(decider, person))
   expect (client.send(Server.balances.of_person(asker.id)) succeeds)
     == (may_decide or decider == person)
-  expect (client.send(Server.decisions.send_back(seen, "No")) succeeds) == may_decide
-  if not may_decide { asker.client.send(Server.requests.withdraw(seen)) }
+  expect (client.send(returning(request, "No")) succeeds) == may_decide
+  if not may_decide { asker.withdraw(request) }
 }

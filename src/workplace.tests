@@ -5,8 +5,7 @@ import ../share/samples { date }
 import ./account { signed_in }
 import ./allowances
 import ./main { play }
-import ./office { ann_and_sam, hire, listed, mail_after, type_dates }
-import ./requests
+import ./office { ann_and_sam, canceling, hire, listed, mail_after, type_dates }
 import ./team
 
 with scenarios
@@ -53,7 +52,7 @@ test "an admin can't get back a day that they've taken by moving to a zone where
     bea.accept(ada.ask("2027-03-02", "2027-03-02"))
     wait(24h)
     _ = ada.client.post_call(Server.workplace.set_zone(Edit<Text?>.of("UTC", "Pacific/Honolulu")))
-    _ = ada.client.post_call(Server.requests.cancel(Seen.of(ada.newest())))
+    _ = ada.client.post_call(canceling(ada.newest()))
     expect ada.balance_on("2027-03-31") == 32
   })
 }
