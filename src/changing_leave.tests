@@ -288,6 +288,25 @@ test "a screen that's behind can't accept a change whose old leave has come to c
   })
 }
 
+test "a holiday or a week that alters neither cost doesn't put the decider's screen behind" {
+  play(() => {
+    (admin, (ann, sam)) = (signed_in("admin"), ann_and_sam())
+    _ = ann.book(sam, "2027-07-12", "2027-07-16")
+    admin.send(Server.workplace.add_holiday(date("2027-07-16"), "Fair"))
+    as_sent = ann.change(ann.newest(), "2027-07-15", "2027-07-21")
+    for day in ["2027-07-17", "2027-07-22"] {
+      admin.send(Server.workplace.add_holiday(date(day), "Fair"))
+    }
+
+    expect sam.send_back(as_sent, "Audit") succeeds
+
+    // The old leave's only Friday is the holiday, and this change has none.
+    again = ann.change(ann.overview().requests[0], "2027-07-19", "2027-07-21")
+    ann.set_week(Week { friday: each(0, 4) })
+    expect sam.accept(again) succeeds
+  })
+}
+
 test "a day that a change would share with another request stops a new week" {
   play(() => {
     (ann, sam) = ann_and_sam()

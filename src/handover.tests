@@ -1,12 +1,15 @@
 // Mail about requests that change hands while they wait.
 import calls { Edit, Seen }
 import tasks
-import server/scenarios { checkpoint, set_peer, wait }
-import ./account { signed_in }
+import test_tabs { css }
+import server/scenarios { anonymous, checkpoint, set_peer, wait }
+import ./reset
+import ./account { UserName, mailed_code, signed_in }
 import ./allowances
 import ./main { play }
 import ./office {
-  Staffing, accepting, asking, expect_mail, hire, mail_after, mail_to, usual, with_deputy,
+  Staffing, Worker, accepting, asking, expect_mail, hire, mail_after, mail_to, usual, with_deputy,
+  without_deputy,
 }
 import ./people
 
@@ -73,6 +76,72 @@ test "the admins are told in place of a supervisor who hasn't joined, and only o
     _ = ann.ask("2027-04-05", "2027-04-07")
     expect_mail(["admin"], "ann has asked for Apr 5–7, 2027.", () => ann.set_supervisor(ada_id))
     expect mail_after(() => admin.send(Server.people.withdraw(ada_id))) == []
+  })
+}
+
+test "a request that's too late is handed over too, and can only be returned" with test_tabs {
+  play(() => {
+    Staffing { ann, uma, .. } = without_deputy()
+    _ = ann.ask("2027-03-02", "2027-03-03")
+    wait(48h)
+    expect_mail(["uma"], "ann has asked for Mar 2–3, 2027.", () => ann.set_supervisor(uma.id))
+    tab = uma.client.open_tab("/requests")
+    expect tab.texts(css(".inbox .badge")) == ["Too late"] and tab.is_disabled("Accept")
+    expect tab.is_visible("Its first day has passed, so it can only be returned.")
+    expect ann.client.open_tab("/").texts(css(".requests .badge")) == ["Not decided in time"]
+    expect_mail(["ann"], "Your request for Mar 2–3, 2027 was returned.", () => {
+      uma.send_back(ann.newest(), "Too late")
+    })
+
+    expect ann.balance_on("2027-03-31") == 40
+  })
+}
+
+test "a request whose sender is moved while disabled is found only under Requests" with test_tabs {
+  play(() => {
+    (Staffing { ann, uma, .. }, admin) = (without_deputy(), signed_in("admin"))
+    expect_mail(["sam"], "ann has asked for Apr 5–7, 2027.", () => {
+      _ = ann.ask("2027-04-05", "2027-04-07")
+    })
+
+    expect mail_after(() => {
+      admin.send(Server.people.set_disabled(ann.id, true))
+      ann.set_supervisor(uma.id)
+      admin.send(Server.people.set_disabled(ann.id, false))
+    }) == []
+
+    tab = uma.client.open_tab("/requests")
+    expect_mail(["ann"], "Your request for Apr 5–7, 2027 was accepted.", () => tab.click("Accept"))
+    expect Worker { ..ann, client: signed_in("ann") }.balance_on("2027-04-30") == 26
+  })
+}
+
+test "a supervisor who joins finds a waiting request under Requests, and isn't mailed"
+    with test_tabs {
+  play(() => {
+    (admin, since) = (signed_in("admin"), checkpoint())
+    sam_id = admin.send(Server.people.invite("sam", "sam@example.com", :supervisor)).id
+    (ann, code) = (hire("ann", boss: sam_id), mailed_code("sam", since))
+    expect_mail(["admin"], "ann has asked for Apr 5–7, 2027.", () => {
+      _ = ann.ask("2027-04-05", "2027-04-07")
+    })
+
+    expect mail_after(() => anonymous().send(Server.reset.set_password(code, "a-password"))) == []
+    expect signed_in("sam").open_tab("/requests").texts(css(".card h2")) == ["ann, Apr 5–7, 2027"]
+  })
+}
+
+test "a request is handed over under the name that its sender has now" {
+  play(() => {
+    Staffing { ann, sam, uma, .. } = without_deputy()
+    expect_mail(["sam"], "ann has asked for Apr 5–7, 2027.", () => {
+      _ = ann.ask("2027-04-05", "2027-04-07")
+    })
+
+    expect_mail(["uma"], "Ann Lee has asked for Apr 5–7, 2027.", () => {
+      _ = signed_in("admin").send(Server.people.rename(ann.id, Edit<UserName>.of("ann", "Ann Lee")))
+      sam.set_deputy(uma.id)
+    })
   })
 }
 

@@ -2,6 +2,8 @@
 import calls { Seen }
 import test_tabs { css }
 import server/scenarios { wait }
+import ../share/samples { date }
+import ./workplace
 import ./account { signed_in }
 import ./ledger { Status }
 import ./main { play }
@@ -165,5 +167,33 @@ test "a change shows as short once other leave has its hours, and then as too la
     tab.reload()
     expect tab.is_disabled("Accept") and tab.texts(css(".inbox .badge")) == ["Too late"]
     expect tab.is_visible("It's too late for this change, so it can only be returned.")
+  })
+}
+
+test "a holiday in both the old leave and the new costs nothing in either, until it's removed" {
+  play(() => {
+    (admin, (ann, sam)) = (signed_in("admin"), ann_and_sam())
+    _ = ann.book(sam, "2027-04-05", "2027-04-09")
+    admin.send(Server.workplace.add_holiday(date("2027-04-07"), "Fair"))
+    change = ann.change(ann.newest(), "2027-04-06", "2027-04-13")
+    tab = sam.client.open_tab("/requests")
+    expect tab.texts(css(".old-and-new dd")) == [
+      "Apr 5–9, 2027 · 4 days (32 h) · whole days",
+      "Apr 6–13, 2027 · 5 days (40 h) · whole days",
+    ]
+    expect tab.is_visible("It fits. From then on, their lowest balance is 10 h.")
+
+    admin.send(Server.workplace.remove_holiday(date("2027-04-07")))
+    wait(15s)
+    expect tab.texts(css(".old-and-new dd")) == [
+      "Apr 5–9, 2027 · 5 days (40 h) · whole days",
+      "Apr 6–13, 2027 · 6 days (48 h) · whole days",
+    ]
+    expect tab.is_visible("It fits. From then on, their lowest balance is 2 h.")
+    expect sam.accept(change) fails e and e.code == "changed_elsewhere"
+
+    tab.reload()
+    tab.click("Accept")
+    expect ann.balance_on("2027-04-30") == 2
   })
 }

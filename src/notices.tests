@@ -31,6 +31,39 @@ test "each step is mailed to just the person who needs to know" {
   })
 }
 
+test "each mail has its own subject, and comes from the app's name" {
+  play(() => {
+    ((ann, sam), since) = (ann_and_sam(), checkpoint())
+    leave = ann.book(sam, "2027-04-05", "2027-04-07")
+    sam.send_back(ann.change(leave, "2027-04-06", "2027-04-08"), "Audit")
+    ann.cancel(ann.change(leave, "2027-04-05", "2027-04-06"))
+    wait(20s)
+    expect mail_since(since).map(it => "{it.reader}: {it.subject}") == [
+      "ann: Your request was accepted",
+      "ann: Your change was returned",
+      "sam: A request for leave",
+      "sam: A request to change leave",
+      "sam: Leave has been changed",
+      "sam: Leave has been canceled",
+    ]
+
+    for mail in mail_since(since) {
+      expect mail.sender == "Leave Not Yet Earned <app@example.com>"
+    }
+  })
+}
+
+test "canceling leave that has begun is mailed as the rest of it" {
+  play(() => {
+    (ann, sam) = ann_and_sam()
+    leave = ann.book(sam, "2027-03-01", "2027-03-05")
+    wait(24h)
+    expect mail_after(() => ann.cancel(leave))
+      == ["sam: ann has canceled the rest of their leave for Mar 1–5, 2027."]
+    expect ann.balance_on("2027-03-31") == 24
+  })
+}
+
 test "a supervisor who is made an employee before joining isn't told of their old team's requests" {
   play(() => {
     (admin, since) = (signed_in("admin"), checkpoint())

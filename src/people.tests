@@ -128,6 +128,24 @@ test "a supervisor who is invited again keeps his name, team and deputy, and joi
   })
 }
 
+test "an employee who is invited again as an admin keeps their name and role, and the page says so"
+    with scenarios, test_tabs {
+  play(() => {
+    admin = signed_in("admin")
+    _ = admin.send(Server.people.invite("Cy", "cy@example.com", :employee))
+    tab = admin.open_tab("/people")
+    tab.click("Invite someone")
+    tab.type("Their name", "Cyril")
+    tab.type("Their email", "cy@example.com")
+    tab.type("Their role", "admin")
+    tab.click("Invite")
+    expect tab.is_visible(
+      "They were already invited, and are still an employee. A new link is on its way."
+    )
+    expect tab.is_visible("Cy's allowance")
+  })
+}
+
 test "whatever a second invitation says, it changes nothing but the link" with scenarios {
   set_time_limit(2m)
   play(() => {
