@@ -4,7 +4,7 @@ import time { Date }
 import ./allowance { Allowance, Terms, TermsChange }
 import ./hours { Hours }
 import ./months { month_of }
-import ./plan { DayOff, Plan }
+import ./plan { Plan }
 
 // The balance at the end of one day of a month. Day 31 is the end of any month.
 pub spec fn balance(plan: Plan, month: Int, day: Int) -> Hours {

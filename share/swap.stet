@@ -2,31 +2,14 @@
 // dates are typed, and the server does again when they're sent.
 import time { Date }
 import ./calendar { first_date, last_date }
+import ./leave { Leave }
 import ./outlook { Outlook, Wish }
-import ./plan { DayHours, DayOff }
-
-// `days` has its working days, including any that are holidays.
-pub data Leave { first: Date, last: Date, hours_a_day: DayHours?, days: List<DayOff> }
-  where first <= last and days.all(day => first <= day.date <= last)
+import ./plan { DayOff }
 
 pub data BadChange { problem: Text }
 
 const nothing_new = "The leave already has those dates and hours a day."
 pub const too_late = "It's too late for this change, so it can only be returned."
-
-// A change that's within its leave only gives time back, and needs no decision.
-pub fn Leave.is_within(self, accepted: Leave) -> Bool {
-  has_no_longer_days = match accepted.hours_a_day {
-    some(limit) => @hours_a_day is some(hours) and hours <= limit
-    none => true
-  }
-
-  accepted.first <= @first and @last <= accepted.last and has_no_longer_days
-}
-
-pub fn Leave.wish(self) -> Wish {
-  Wish { first: @first, last: @last, hours_a_day: @hours_a_day }
-}
 
 // What `was` would become. Whether the balance covers that is left to the caller.
 pub fn changed(ahead: Outlook, was: Leave, wish: Wish) -> Leave {

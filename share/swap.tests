@@ -1,13 +1,18 @@
-import ./samples { date, day_off, sample_plan }
 import ./calendar { Holiday, Week }
 import ./hours { hours_text }
+import ./samples { date, day_off, sample_plan }
 import ./wording { span_text }
 
-fn wish_for(first: Str, last: Str, hours_a_day: DayHours? = none) -> Wish {
+fn wish_for(first: Str, last: Str, hours_a_day: plan.DayHours? = none) -> Wish {
   Wish { first: date("2027-{first}"), last: date("2027-{last}"), hours_a_day }
 }
 
-fn leave_for(first: Str, last: Str, hours_a_day: DayHours? = none, week: Week = Week {}) -> Leave {
+fn leave_for(
+  first: Str,
+  last: Str,
+  hours_a_day: plan.DayHours? = none,
+  week: Week = Week {},
+) -> Leave {
   wish = wish_for(first, last, hours_a_day)
   days = week.working_days(wish.first, wish.last, at_most: hours_a_day else 24)
   Leave { first: wish.first, last: wish.last, hours_a_day, days }
@@ -50,7 +55,7 @@ test "leave's own dates are refused, even once its last day has become a holiday
 }
 
 test "whole days count as more than any number of hours a day" {
-  hours: List<(DayHours?, DayHours?, Text)> = [
+  hours: List<(plan.DayHours?, plan.DayHours?, Text)> = [
     (none, 24, "8 h, at once"),
     (24, none, "8 h, waits"),
     (8, 9, "8 h, waits"),

@@ -1,14 +1,14 @@
-import calls { Edit, Seen }
+import calls { Edit }
 import server/access_test { Customer }
 import server/scenarios { anonymous }
 import server/two_worlds
 import ../share/samples { date }
+import ../share/shown_request { ShownRequest }
 import ./account { UserName, joined, signed_in }
 import ./allowances
 import ./main { play }
 import ./office { Staffing, accepting, ann_and_sam, asking, hire, usual, with_deputy }
 import ./people
-import ./requests
 import ./team
 import ./workplace
 
@@ -68,7 +68,7 @@ test "an employee can't tell what a colleague has, asks for or is given" with sc
       outsider.cancel(outsider.newest())
 
       // The refusal mustn't say whether Ann has a request with this id.
-      guess = requests.ShownRequest { ..outsider.newest(), person_id: ann.id }
+      guess = ShownRequest { ..outsider.newest(), person_id: ann.id }
       expect outsider.accept(guess) fails _
       expect outsider.send_back(guess, "No") fails _
     }
@@ -83,7 +83,7 @@ test "a deputy who has been replaced can't tell what the team does, and nor can 
     (admin, vi) = (signed_in("admin"), hire("vi", :supervisor))
 
     // Tess is now a former deputy, Uma is the present one, and Vi is hers.
-    _ = ann.book(tess, "2027-06-07", "2027-06-07")
+    known = ann.book(tess, "2027-06-07", "2027-06-07")
     sam.set_deputy(uma.id)
     uma.set_deputy(vi.id)
     _ = worlds.secretly(owner: admin, outsiders: [tess.client, vi.client], () => {
@@ -94,6 +94,11 @@ test "a deputy who has been replaced can't tell what the team does, and nor can 
     for outsider in [tess, vi] {
       moving = Server.workplace.set_zone(Edit<Text?>.of("UTC", "Asia/Tokyo"))
       expect outsider.client.send(moving) fails _
+
+      // The refusal mustn't say whether Ann has sent another request since.
+      guess = ShownRequest { ..known, id: known.id + 1 }
+      expect outsider.accept(guess) fails _
+      expect outsider.send_back(guess, "No") fails _
     }
   })
 }

@@ -2,10 +2,11 @@
 import time { Date }
 import server/backend { Now, User }
 import ../share/outlook { Outlook }
+import ../share/shown_request { ShownRequest }
 import ./access
 import ./account { name_of }
 import ./ledger { Ledger }
-import ./requests { ShownRequest }
+import ./requests
 import ./state { State }
 
 pub data Overview {
@@ -32,7 +33,7 @@ fn overview(db: State, today: Date, person_id: Str, ledger: Ledger) -> Overview 
     outlook: ahead,
     requests: ledger.requests
       .map((id, request) => requests.shown(db, person_id, ledger, id, request))
-      .sorted_by(request => request.first),
+      .sorted_by(request => request.leave.first),
   }
 }
 

@@ -1,5 +1,4 @@
 // Changing accepted leave on the page.
-import calls { Seen }
 import test_tabs { css }
 import server/scenarios { wait }
 import ../share/samples { date }

@@ -1,11 +1,10 @@
 // Changing accepted leave. Each figure here was worked out by hand.
-import calls { Seen }
 import tasks
 import server/scenarios { kill, start, wait }
-import ../share/samples { date }
 import ../share/calendar { Week }
 import ../share/hours { Hours }
 import ../share/room { Shortfall }
+import ../share/samples { date }
 import ./account { signed_in }
 import ./balances
 import ./main { play }

@@ -4,6 +4,7 @@ import time { Date }
 import server/backend { Tx, User }
 import ../share/allowance { Reason }
 import ../share/calendar { Holiday }
+import ../share/shown_request { ShownRequest }
 import ../share/swap
 import ./access
 import ./account { name_of }
@@ -12,7 +13,7 @@ import ./notices
 import ./request_changes {
   Requests, heeds_changes, heeds_the_date, is_decision, is_in_time, only_decides, signs_decisions,
 }
-import ./requests { ShownRequest }
+import ./requests
 import ./state { State }
 import ./swap_proofs
 

@@ -1,8 +1,9 @@
 // A supervisor's deputy.
-import calls { Edit, Seen }
+import calls { Edit }
 import tasks
 import test_tabs { css }
-import server/scenarios { checkpoint, kill, last_as_reply, set_peer, start, wait }
+import server/scenarios { kill, set_peer, start, wait }
+import ../share/shown_request { ShownRequest }
 import ./account { signed_in }
 import ./balances
 import ./main { play }
@@ -11,7 +12,6 @@ import ./office {
   without_deputy,
 }
 import ./people
-import ./requests { ShownRequest }
 import ./team
 
 with scenarios
@@ -110,7 +110,8 @@ fn expect_hidden(request: ShownRequest, outsider: Worker) {
   expect client.send(Server.balances.of_person(id)) fails e and e.kind is :not_found
   expect client.send(Server.team.standings()).all(it => it.id != id)
   expect client.send(Server.team.waiting()).all(it => it.request.person_id != id)
-  expect client.send(Server.team.away(request.first.year_month())).people.all(it => it.id != id)
+  expect client.send(Server.team.away(request.leave.first.year_month())).people
+    .all(it => it.id != id)
   expect outsider.accept(request) fails e and e.kind is :not_found
   expect outsider.send_back(request, "No") fails e and e.kind is :not_found
 }

@@ -1,9 +1,8 @@
 // Mail about requests that change hands while they wait.
-import calls { Edit, Seen }
+import calls { Edit }
 import tasks
 import test_tabs { css }
 import server/scenarios { anonymous, checkpoint, set_peer, wait }
-import ./reset
 import ./account { UserName, mailed_code, signed_in }
 import ./allowances
 import ./main { play }
@@ -12,6 +11,7 @@ import ./office {
   without_deputy,
 }
 import ./people
+import ./reset
 
 with scenarios
 

@@ -1,14 +1,13 @@
 // Deciding requests on the page.
-import calls { Seen }
 import test_tabs { css }
 import server/scenarios { wait }
+import ../share/leave { Status }
 import ../share/samples { date }
-import ./workplace
 import ./account { signed_in }
-import ./ledger { Status }
 import ./main { play }
 import ./office { Staffing, ann_and_sam, hire, with_deputy }
 import ./people
+import ./workplace
 
 with scenarios, test_tabs
 

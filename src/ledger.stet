@@ -5,9 +5,9 @@ import server/store
 import ../share/allowance { Allowance, Reason, Terms }
 import ../share/balance_spec { is_through }
 import ../share/calendar { Holiday, Week, first_date, last_date }
+import ../share/leave { Leave, Status }
 import ../share/outlook { Outlook }
 import ../share/plan { DayHours, DayOff, Plan }
-import ../share/swap { Leave }
 import ./ledger_proofs
 import ./ledger_spec {
   charges_the_same, cost, gives_back, is_plan_of, is_rearranged, keeps_charges_through, owed,
@@ -20,10 +20,9 @@ import ./request_changes {
 import ./swap_proofs
 
 pub type Note = Text where it.char_count() <= 300, "Keep the note to 300 characters."
-pub type Status = waiting | accepted | returned | canceled | changed
 
-// `days` has its working days in order, including any that are holidays. A new week changes those
-// but not its dates, and may leave it with none.
+// A request as it's saved. Its first four fields are a Leave, with its days in order. A new week
+// alters those but not its dates, and may leave it with none.
 pub data Request {
   first: Date,
   last: Date,

@@ -3,15 +3,17 @@
 import calls { Edit, ExportCall, Seen }
 import random
 import time { Date }
-import server/scenarios { TestClient, kill, start, wait }
-import ../share/samples { date }
+import server/scenarios { kill, start, wait }
 import ../share/allowance { Terms }
 import ../share/calendar { Week }
 import ../share/hours { Hours }
+import ../share/leave { Status }
 import ../share/months { month_of }
 import ../share/outlook { Wish }
 import ../share/plan { DayHours }
 import ../share/room { Shortfall }
+import ../share/samples { date }
+import ../share/shown_request { ShownRequest }
 import ../share/wording { date_text }
 import ./account { signed_in }
 import ./allowances { Arrangement }
@@ -19,7 +21,7 @@ import ./decisions
 import ./main { play }
 import ./office { Worker, hire }
 import ./paper_office { Card, Office, Refusal, later, whole_days }
-import ./requests { ShownRequest }
+import ./requests
 import ./team { Effect }
 import ./workplace
 
@@ -186,7 +188,7 @@ fn Run.ask(edit self, person: Int, first: Date, more_days: Int) {
 // This mostly moves either end by a few days, and sometimes moves all of it.
 fn Run.change(edit self, person: Int) -> Bool {
   (at, seen) = @some_request(person, :accepted) else return false
-  leave = seen.value
+  leave = seen.value.leave
   start = if @dice.below(6) == 0 { @some_day(person) } else { leave.first }
   first = later(start, @one_of([0, 0, 0, 0, 1, 3, -1, -3]))
   length = time.days_between(leave.first, leave.last)
@@ -323,7 +325,7 @@ fn Run.some_day(edit self, person: Int) -> Date {
 
 // Gives its place on the paper card, and how the server shows it. It usually has that status, and
 // isn't long over.
-fn Run.some_request(edit self, person: Int, status: requests.Status) -> (Int, Seen<ShownRequest>)? {
+fn Run.some_request(edit self, person: Int, status: Status) -> (Int, Seen<ShownRequest>)? {
   (slips, roll, since) = (copy @paper.cards[person].slips, @dice.below(8), later(@paper.today, -2))
   fitting = slips.filter(slip => match roll {
     0 => true
@@ -348,7 +350,7 @@ fn Run.compare(self, person: Int) {
   expect shown.outlook.today == today
   expect shown.requests
       .sorted_by(it => it.id)
-      .map(it => (it.id, it.status, it.first, it.last, copy it.days))
+      .map(it => (it.id, it.status, it.leave.first, it.leave.last, it.charged()))
     == card.slips.map(slip => (slip.id, slip.status, slip.first, slip.last, @paper.charged(slip)))
 
   evenings = @paper.live_through(edit card, 400)

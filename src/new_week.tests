@@ -1,15 +1,15 @@
 // What a new working week does to leave that's booked. Each figure here was worked out by hand.
-import calls { Edit, Seen }
+import calls { Edit }
 import tasks
 import test_tabs { css }
 import server/scenarios { kill, start, wait }
-import ../share/samples { date }
 import ../share/calendar { Week }
 import ../share/outlook { Wish }
+import ../share/samples { date }
 import ./account { signed_in }
 import ./allowances { Arrangement }
 import ./main { play }
-import ./office { Worker, accepting, ann_and_sam, hire, listed, mail_after, usual }
+import ./office { accepting, ann_and_sam, hire, listed, mail_after, usual }
 import ./requests
 import ./team
 import ./workplace

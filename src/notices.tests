@@ -1,8 +1,8 @@
-import calls { Edit, Seen }
+import calls { Edit }
 import server/saved_state
-import server/scenarios { Checkpoint, anonymous, checkpoint, last_as_reply, set_peer, wait }
-import ../share/samples { date, sample_plan }
+import server/scenarios { anonymous, checkpoint, set_peer, wait }
 import ../share/calendar { Week }
+import ../share/samples { date, sample_plan }
 import ./account { UserName, mailed_code, signed_in }
 import ./allowances
 import ./balances

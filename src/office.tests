@@ -3,19 +3,20 @@
 import calls { Edit, ExportCall, Seen }
 import test_tabs { BrowserTab }
 import server/scenarios { Checkpoint, TestClient, checkpoint, wait }
-import ../share/samples { date }
-import ../share/wording { span_text }
 import ../share/allowance { Reason, Terms }
 import ../share/calendar { Week }
 import ../share/hours { Hours, hours_text }
+import ../share/leave { Status }
 import ../share/outlook { Wish }
 import ../share/plan { DayHours }
+import ../share/samples { date }
+import ../share/shown_request { ShownRequest }
 import ./account { signed_in }
 import ./allowances { Arrangement }
 import ./balances { Overview }
 import ./decisions
 import ./people { invited }
-import ./requests { ShownRequest }
+import ./requests
 import ./roles { Role }
 
 // ## The people
@@ -82,7 +83,7 @@ pub fn Worker.newest(self) -> ShownRequest {
 
 pub fn listed(worker: Worker) -> List<Text> {
   worker.overview().requests.map(it => {
-    "{span_text(it.first, it.last)}: {it.status.name}, {hours_text(calendar.total(it.days))}"
+    "{it.leave.span()}: {it.status.name}, {hours_text(calendar.total(it.charged()))}"
   })
 }
 
@@ -104,7 +105,7 @@ pub fn changing(
   first: Str,
   last: Str,
   hours_a_day: DayHours? = none,
-) -> ExportCall<requests.Status> {
+) -> ExportCall<Status> {
   wish = Wish { first: date(first), last: date(last), hours_a_day }
   Server.requests.change(Seen.of(leave), wish, leave.note)
 }

@@ -1,8 +1,8 @@
 import random
-import ../share/samples { date }
 import server/scenarios {
   Behavior, Checkpoint, checkpoint, kill, set_peer, set_peer_behavior, start, wait,
 }
+import ../share/samples { date }
 import ../share/wording { span_text }
 import ./main { play }
 import ./office { Staffing, Worker, ann_and_sam, hire, mail_to, with_deputy }
@@ -166,7 +166,7 @@ fn Story.go_on(edit self, boss: Worker, edit dice: random.Rng) {
     return @tell_deciders("{@name} has asked for {span_text(day, day)}.")
   }
 
-  dates = span_text(request.first, request.last)
+  dates = request.leave.span()
   if request.status is :accepted {
     @worker.cancel(request)
     @tell_deciders("{@name} has canceled their leave for {dates}.")

@@ -3,8 +3,8 @@
 // call none of the app's arithmetic, since long_run.tests compares the two.
 import time { Date }
 import ../share/hours { Hours }
+import ../share/leave { Status }
 import ../share/plan { DayOff }
-import ./ledger { Status }
 
 pub data Slip {
   id: Int = 0,

@@ -1,4 +1,4 @@
-import calls { Edit, Seen }
+import calls { Edit }
 import tasks
 import test_tabs { open_tab }
 import server/scenarios { TestClient, anonymous, checkpoint, wait }

@@ -1,9 +1,9 @@
 // An employee's own screen. Each figure here was worked out by hand.
 import test_tabs { css, open_tab }
 import server/scenarios { wait }
-import ../share/samples { date }
 import ../share/allowance { Terms }
 import ../share/outlook { Wish }
+import ../share/samples { date }
 import ../share/wording { date_text, day_text }
 import ./account { join_by_form, signed_in }
 import ./allowances { Arrangement }

@@ -181,11 +181,13 @@ test "Enter in the first day sends the dates that she ended up with, and the nex
     type_dates(tab, "2027-09-27", "2027-10-08")
     tab.focus("First day")
     for key in ["1", "0", "0", "4", "enter"] { tab.press(key) }
-    expect (ann.newest().first, ann.newest().last) == (date("2027-10-04"), date("2027-10-08"))
+    expect (ann.newest().leave.first, ann.newest().leave.last)
+      == (date("2027-10-04"), date("2027-10-08"))
 
     tab.type("First day", "2027-09-06")
     tab.press("enter")
-    expect (ann.newest().first, ann.newest().last) == (date("2027-09-06"), date("2027-09-06"))
+    expect (ann.newest().leave.first, ann.newest().leave.last)
+      == (date("2027-09-06"), date("2027-09-06"))
   })
 }
 

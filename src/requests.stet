@@ -3,9 +3,11 @@ import calls { Seen }
 import time { Date }
 import server/backend { Tx, User }
 import ../share/calendar { Holiday }
+import ../share/leave { Status }
 import ../share/outlook { Outlook, Wish, shortfall_text }
-import ../share/plan { DayHours, DayOff }
+import ../share/plan
 import ../share/room
+import ../share/shown_request { Replaced, ShownRequest }
 import ../share/swap
 import ./access
 import ./account { name_of }
@@ -23,38 +25,15 @@ import ./swap_proofs
 const max_requests_a_day = 100
 
 pub type Note = ledger.Note
-pub type Status = ledger.Status
-
-// A request as someone saw it. The page passes this back, so that nobody acts on one that has
-// changed since. `days` has only the days that are charged, and `holidays` has the rest.
-pub data ShownRequest {
-  key id: Int,
-  person_id: Text,
-  first: Date,
-  last: Date,
-  hours_a_day: DayHours?,
-  days: List<DayOff>,
-  holidays: List<DayOff>,
-  note: Text,
-  sent: Date,
-  status: Status,
-  decided_by: Text?,
-  reason: Text?,
-  replaces: OldLeave?,  // only for a change that's waiting or was returned
-}
-
-// `days` has only the days that are charged.
-pub data OldLeave { id: Int, first: Date, last: Date, hours_a_day: DayHours?, days: List<DayOff> }
 
 pub fn shown(db: State, person_id: Str, saved: Ledger, id: Int, request: Request) -> ShownRequest {
   ShownRequest {
     id,
     person_id,
-    first: request.first,
-    last: request.last,
-    hours_a_day: request.hours_a_day,
-    days: calendar.charged(request.days, db.holidays),
-    holidays: request.days.filter(day => db.holidays.any(holiday => holiday.date == day.date)),
+    leave: request.leave(),
+    holidays: request.days.filter_map(
+      day => db.holidays.first_where(it => it.date == day.date)?.date
+    ),
     note: request.note,
     sent: request.sent,
     status: request.status,
@@ -64,19 +43,17 @@ pub fn shown(db: State, person_id: Str, saved: Ledger, id: Int, request: Request
       request.decided_by
     },
     reason: request.reason,
-    replaces: old_leave(saved, request, db.holidays),
+    replaces: replaced(saved, request, db.holidays),
   }
 }
 
-fn old_leave(saved: Ledger, change: Request, holidays: [Holiday]) -> OldLeave? {
+fn replaced(saved: Ledger, change: Request, holidays: [Holiday]) -> Replaced? {
   if change.status is not :waiting | :returned { return none }
   was = try saved.replaced_by(change)
-  OldLeave {
+  Replaced {
     id: try change.replaces,
-    first: was.first,
-    last: was.last,
-    hours_a_day: was.hours_a_day,
-    days: calendar.charged(was.days, holidays),
+    dates: was.leave().wish(),
+    charged: calendar.charged(was.days, holidays),
   }
 }
 

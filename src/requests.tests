@@ -11,7 +11,7 @@ test "a request waits, and holds its days but not its hours until it's withdrawn
     ann = hire("ann")
     request = ann.ask("2027-03-05", "2027-03-08")
     expect request.status is :waiting
-      and request.days == [day_off("2027-03-05"), day_off("2027-03-08")]
+      and request.charged() == [day_off("2027-03-05"), day_off("2027-03-08")]
     expect ann.balance_on("2027-03-31") == 40
     expect ann.ask("2027-03-08", "2027-03-09") fails e
       and e.message == "You've already asked for Mar 8, 2027."
@@ -89,7 +89,7 @@ test "canceling leave that has begun gives back only the days after today" {
     wait(24h)
     ann.cancel(ann.newest())
     listed = ann.overview().requests
-    expect listed.map(it => "{it.status.name} {it.days.size}") == ["accepted 2", "canceled 3"]
+    expect listed.map(it => "{it.status.name} {it.charged().size}") == ["accepted 2", "canceled 3"]
     expect ann.balance_on("2027-03-31") == 24
     expect ann.cancel(listed[0]) fails e and e.message == "That leave has already been taken."
   })

@@ -1,11 +1,12 @@
 // These tests break each rule on purpose. The mutations never do, so nothing else would notice if
 // one were weakened or removed.
-import ../share/samples { date, day_off, sample_plan }
 import ../share/allowance { CorrectionHours, Terms, TermsChange }
 import ../share/calendar { Week }
+import ../share/leave { Status }
 import ../share/months { month_of }
 import ../share/plan { DayHours }
-import ./ledger { Request, Status }
+import ../share/samples { date, day_off, sample_plan }
+import ./ledger { Request }
 
 fn request_for(day: Str, status: Status) -> Request {
   Request {

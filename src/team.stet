@@ -7,11 +7,11 @@ import ../share/calendar { Holiday }
 import ../share/hours { Hours }
 import ../share/plan { DayOff }
 import ../share/room { Shortfall }
-import ../share/swap
+import ../share/shown_request { ShownRequest }
 import ./access
 import ./account { name_of }
 import ./ledger { Ledger }
-import ./requests { ShownRequest }
+import ./requests
 import ./state { database, State }
 
 data Member { id: Text, name: Text, ledger: Ledger }
@@ -97,8 +97,7 @@ pub type Effect = fits(lowest: Hours) | falls_short(Shortfall) | too_late
 
 pub data Waiting { request: ShownRequest, name: Text, effect: Effect, also_away: List<Text> }
 
-// The one that begins soonest comes first. A change counts from its old first day, if that's
-// sooner.
+// The one that begins soonest comes first.
 export query waiting(user: User, now: Now) -> List<Waiting> {
   db = database.state()
   (team, today) = (members(db, user), db.today(now))
@@ -117,7 +116,13 @@ export query waiting(user: User, now: Now) -> List<Waiting> {
     }
   }
 
-  found.sorted_by(it => min(it.request.first, it.request.replaces?.first else it.request.first))
+  found.sorted_by(it => soonest_day(it.request))
+}
+
+// A change counts from its old first day, if that's sooner.
+fn soonest_day(request: ShownRequest) -> Date {
+  was = request.replaces else return request.leave.first
+  min(request.leave.first, was.dates.first)
 }
 
 export query waiting_count(user: User) -> Int {
@@ -126,24 +131,21 @@ export query waiting_count(user: User) -> Int {
 }
 
 fn effect_of(db: State, member: Member, request: ShownRequest, today: Date) -> Effect {
-  is_too_late = match request.replaces {
-    some(was) => swap.is_too_late(was.days, request.days, today)
-    none => request.first < today
-  }
-
-  if is_too_late { return :too_late }
-  fuller = member.ledger.plan(db.holidays).swapping(request.replaces?.days else [], request.days)
-  short = room.shortfall(fuller) else return :fits(room.lowest_from(fuller, request.first))
+  if request.is_too_late(today) { return :too_late }
+  fuller =
+    member.ledger.plan(db.holidays).swapping(request.replaces?.charged else [], request.charged())
+  short = room.shortfall(fuller) else return :fits(room.lowest_from(fuller, request.leave.first))
   :falls_short(short)
 }
 
 fn away_during(team: [Member], request: ShownRequest) -> List<Text> {
+  charged = request.charged()
   team.filter_map(other => {
     if other.id == request.person_id { return none }
     is_away = other.ledger.requests.any((_, theirs) => {
       theirs.status is :accepted
-        and theirs.last >= request.first
-        and theirs.days.any(day => request.days.any(asked => asked.date == day.date))
+        and theirs.last >= request.leave.first
+        and theirs.days.any(day => charged.any(asked => asked.date == day.date))
     })
 
     if is_away { some(copy other.name) } else { none }

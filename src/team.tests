@@ -1,4 +1,3 @@
-import calls { Seen }
 import server/scenarios { wait }
 import ../share/samples { date }
 import ./account { signed_in }

@@ -1,6 +1,6 @@
 // Shuffles roles, teams and deputies on the real server and on a wall chart, which is written from
 // NOTES.md and calls nothing in access.stet. They have to agree on who sees, decides and is mailed.
-import calls { Edit, Seen }
+import calls { Edit }
 import random
 import server/scenarios
 import ./account { signed_in }

@@ -4,16 +4,16 @@ import ../../share/hours { Hours, hours_number, hours_text }
 import ../../share/months
 import ../../share/outlook { Outlook }
 import ../../share/plan { DayOff, Month, Plan }
-import ../../share/wording { day_text, month_name, month_text, span_text }
+import ../../share/shown_request { ShownRequest }
+import ../../share/wording { day_text, month_name, month_text }
 import ../../src/balances { Overview }
-import ../../src/requests { ShownRequest }
 import ./chart_shapes { Frame }
 
 // Leave that's being considered. If it's a change, `in_place_of` has the old leave's days.
 pub data Trial { days: List<DayOff> = [], in_place_of: List<DayOff>? = none }
 
 pub fn Trial.of(request: ShownRequest) -> Trial {
-  Trial { days: request.days, in_place_of: request.replaces?.days }
+  Trial { days: request.charged(), in_place_of: request.replaces?.charged }
 }
 
 pub fn Trial.over(self, plan: Plan) -> Plan { plan.swapping(@in_place_of else [], @days) }
@@ -51,7 +51,7 @@ pub view BalanceChart(
     >
       <Axes frame={@frame}/>
       for request in overview.requests
-          if request.status is :accepted | :waiting and request.last >= @frame.first {
+          if request.status is :accepted | :waiting and request.leave.last >= @frame.first {
         <Band frame={@frame} request={request}/>
       }
       if @frame.bottom < 0 {
@@ -112,9 +112,9 @@ view Axes(frame: Frame) {
 view Band(frame: Frame, request: ShownRequest) {
   <div
     class="band {request.status.name}"
-    title={span_text(request.first, request.last)}
-    style.left="{frame.left(request.first)}%"
-    style.width="{frame.width(request.first, request.last)}%"
+    title={request.leave.span()}
+    style.left="{frame.left(request.leave.first)}%"
+    style.width="{frame.width(request.leave.first, request.leave.last)}%"
   ></div>
 }
 

@@ -3,40 +3,36 @@ import calls
 import widgets/toasts
 import ../../share/calendar
 import ../../share/hours { Hours, hours_text }
+import ../../share/leave { Leave }
 import ../../share/outlook { Outlook, Wish, shortfall_text }
 import ../../share/room
-import ../../share/swap { Leave }
-import ../../share/wording { cost_text, span_text }
+import ../../share/shown_request { ShownRequest }
+import ../../share/swap
+import ../../share/wording { cost_text }
 import ../../src/balances { Overview }
-import ../../src/requests { ShownRequest }
+import ../../src/requests
 import ./balance_chart { Trial }
 import ./request_form { Crowding, Entry, FreeHolidays, WishFields }
 import ./request_list { can_change }
 
-fn held(leave: ShownRequest) -> Leave {
-  Leave {
-    first: leave.first,
-    last: leave.last,
-    hours_a_day: leave.hours_a_day,
-    days: leave.days + leave.holidays,
+// What to try on the chart, which is nothing until the dates make sense.
+pub fn trial(overview: Overview, request: ShownRequest, entry: Entry) -> Trial {
+  if not can_change(overview, request) { return Trial {} }
+  wish = entry.wish() else return Trial {}
+  now = swap.changed(overview.outlook, request.leave, wish) catch _ { return Trial {} }
+  Trial {
+    days: calendar.charged(now.days, overview.outlook.holidays),
+    in_place_of: request.charged(),
   }
 }
 
-// What to try on the chart, which is nothing until the dates make sense.
-pub fn trial(overview: Overview, leave: ShownRequest, entry: Entry) -> Trial {
-  if not can_change(overview, leave) { return Trial {} }
-  wish = entry.wish() else return Trial {}
-  now = swap.changed(overview.outlook, held(leave), wish) catch _ { return Trial {} }
-  Trial { days: calendar.charged(now.days, overview.outlook.holidays), in_place_of: leave.days }
-}
-
-pub view ChangeForm(overview: Overview, leave: ShownRequest, edit entry: Entry, on.close) {
-  live decision = calls.deciding_on(leave)
+pub view ChangeForm(overview: Overview, request: ShownRequest, edit entry: Entry, on.close) {
+  live decision = calls.deciding_on(request)
 
   <form
     class="card"
     aria-label="Change leave"
-    key={leave.id}
+    key={request.id}
     on.submit={
       wish = @entry.wish() else return
       status = await Server.requests.change(@decision.seen, wish, form)
@@ -51,23 +47,23 @@ pub view ChangeForm(overview: Overview, leave: ShownRequest, edit entry: Entry, 
       await on.close()
     }
   >
-    <h2>"Change {span_text(leave.first, leave.last)}"</h2>
+    <h2>"Change {request.leave.span()}"</h2>
     <WishFields
       outlook={overview.outlook}
       entry={edit @entry}
-      note={leave.note}
+      note={request.note}
       only_last_day={
-        leave.first <= overview.outlook.today
-          and @entry.first == leave.first
-          and @entry.hours_a_day == leave.hours_a_day
+        request.leave.first <= overview.outlook.today
+          and @entry.first == request.leave.first
+          and @entry.hours_a_day == request.leave.hours_a_day
       }
     />
     <div class="verdict stack" role="status">
-      if not can_change(overview, leave) {
+      if not can_change(overview, request) {
         <p class="alert warning">"That leave can't be changed now."</p>
-      } else if @entry.wish() is some(wish) and wish != held(leave).wish() {
-        <Preview overview={overview} leave={leave} wish={wish}/>
-      } else if leave.first <= overview.outlook.today {
+      } else if @entry.wish() is some(wish) and wish != request.leave.wish() {
+        <Preview overview={overview} request={request} wish={wish}/>
+      } else if request.leave.first <= overview.outlook.today {
         <p class="muted">"It has begun, so only its last day can change."</p>
       } else {
         <p class="muted">
@@ -84,33 +80,33 @@ pub view ChangeForm(overview: Overview, leave: ShownRequest, edit entry: Entry, 
 
 type Outcome = allowed(Leave) | refused(Text)
 
-fn outcome(outlook: Outlook, leave: ShownRequest, wish: Wish) -> Outcome {
-  :allowed(swap.changed(outlook, held(leave), wish) catch bad { return :refused(bad.problem) })
+fn outcome(outlook: Outlook, request: ShownRequest, wish: Wish) -> Outcome {
+  :allowed(swap.changed(outlook, request.leave, wish) catch bad { return :refused(bad.problem) })
 }
 
-view Preview(overview: Overview, leave: ShownRequest, wish: Wish) {
-  match outcome(overview.outlook, leave, wish) {
+view Preview(overview: Overview, request: ShownRequest, wish: Wish) {
+  match outcome(overview.outlook, request, wish) {
     :refused(problem) => <p class="alert warning">{problem}</p>
-    :allowed(now) => <Swap overview={overview} leave={leave} now={now}/>
+    :allowed(now) => <Swap overview={overview} request={request} now={now}/>
   }
   <FreeHolidays outlook={overview.outlook} wish={wish}/>
 }
 
-view Swap(overview: Overview, leave: ShownRequest, now: Leave) {
+view Swap(overview: Overview, request: ShownRequest, now: Leave) {
   live days = calendar.charged(now.days, overview.outlook.holidays)
-  live swapped = overview.outlook.plan.swapping(leave.days, @days)
+  live swapped = overview.outlook.plan.swapping(request.charged(), @days)
   live swallowed =
     Outlook { ..overview.outlook, plan: @swapped }.at_risk() - overview.outlook.at_risk()
 
   <p>
-    "It would cost {cost_text(@days)} in place of {cost_text(leave.days)}. {ceiling_text(@swallowed)}"
+    "It would cost {cost_text(@days)} in place of {cost_text(request.charged())}. {ceiling_text(@swallowed)}"
   </p>
   if room.shortfall(@swapped) is some(short) {
     <p class="alert danger">"It doesn't fit. {shortfall_text(short)}"</p>
   } else {
     <p class="alert success">
       "It fits. From then on, your lowest balance is {hours_text(room.lowest_from(@swapped, now.first))}."
-      if now.is_within(held(leave)) {
+      if now.is_within(request.leave) {
         " It only gives time back, so it takes effect at once."
       } else {
         " Your leave stays as it is until this is accepted."

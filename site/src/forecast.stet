@@ -3,7 +3,7 @@ import time { Date }
 import ../../share/breaks { Break }
 import ../../share/calendar
 import ../../share/hours { hours_text }
-import ../../share/outlook { Outlook, Wish }
+import ../../share/outlook { Outlook }
 import ../../share/room
 import ../../share/wording { date_text, day_text, weekday_name }
 import ../../src/balances { Overview }

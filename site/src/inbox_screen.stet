@@ -6,7 +6,7 @@ import widgets/toasts
 import ../../share/hours { hours_text }
 import ../../share/outlook { shortfall_text }
 import ../../share/swap
-import ../../share/wording { cost_text, date_text, hours_a_day_text, span_text }
+import ../../share/wording { cost_text, date_text, hours_a_day_text }
 import ../../src/balances
 import ../../src/decisions
 import ../../src/team { Waiting }
@@ -62,9 +62,9 @@ view InboxButton(item: Waiting, ...button) {
   <button class="plain" ...>
     <Avatar name={item.name}/>
     <span class="who">
-      <b>{item.name}</b><small>{span_text(item.request.first, item.request.last)}</small>
+      <b>{item.name}</b><small>{item.request.leave.span()}</small>
       if item.request.replaces is some(was) {
-        <small>"Change from {span_text(was.first, was.last)}"</small>
+        <small>"Change from {was.span()}"</small>
       }
     </span>
     match item.effect {
@@ -83,11 +83,11 @@ view Review(item: Waiting, children: view()) {
     <hgroup>
       <h2>
         <a href="/team/{@request.person_id}">{item.name}</a>
-        ", {span_text(@request.first, @request.last)}"
+        ", {@request.leave.span()}"
       </h2>
       <p>
         if @request.replaces is none {
-          {cost_text(@request.days)}
+          {cost_text(@request.charged())}
         } else {
           "A change to accepted leave"
         }
@@ -98,11 +98,11 @@ view Review(item: Waiting, children: view()) {
       <dl class="old-and-new">
         <dt>"Old"</dt>
         <dd>
-          "{span_text(was.first, was.last)} · {cost_text(was.days)} · {hours_a_day_text(was.hours_a_day)}"
+          "{was.span()} · {cost_text(was.charged)} · {hours_a_day_text(was.dates.hours_a_day)}"
         </dd>
         <dt>"New"</dt>
         <dd>
-          "{span_text(@request.first, @request.last)} · {cost_text(@request.days)} · {hours_a_day_text(@request.hours_a_day)}"
+          "{@request.leave.span()} · {cost_text(@request.charged())} · {hours_a_day_text(@request.leave.hours_a_day)}"
         </dd>
       </dl>
     }

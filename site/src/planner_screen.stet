@@ -2,10 +2,10 @@
 import time { Date }
 import ../../share/calendar
 import ../../share/outlook { Outlook }
+import ../../share/shown_request { ShownRequest }
 import ../../share/wording { date_text, deciders_text, weekday_name }
 import ../../src/account
 import ../../src/balances { Overview }
-import ../../src/requests { ShownRequest }
 import ./change_form { ChangeForm }
 import ./figures { Figures }
 import ./forecast { Forecast }
@@ -42,12 +42,13 @@ view Planner(overview: Overview) {
   var change = Entry {}
   live changing = overview.requests.first_where(it => it.id == @changing_id)
   live trial = match @changing {
-    some(leave) => change_form.trial(overview, leave, @change)
+    some(request) => change_form.trial(overview, request, @change)
     none => @entry.trial(overview.outlook)
   }
 
-  fn begin_change(leave: ShownRequest) {
-    @changing_id = leave.id
+  fn begin_change(request: ShownRequest) {
+    @changing_id = request.id
+    leave = request.leave
     @change = Entry { first: leave.first, last: leave.last, hours_a_day: leave.hours_a_day }
     Window.focus(if leave.first <= overview.outlook.today { "last-day" } else { "first-day" })
   }
@@ -78,12 +79,12 @@ view Planner(overview: Overview) {
         <button on.click={start_from(day)}>"Start from this day"</button>
       }
     </Forecast>
-    if @changing is some(leave) {
+    if @changing is some(request) {
       <ChangeForm
         overview={overview}
-        leave={leave}
+        request={request}
         entry={edit @change}
-        key={leave.id}
+        key={request.id}
         on.close={@changing_id = none}
       />
     } else {

@@ -143,9 +143,9 @@ view GoodFit(overview: Overview, days: List<DayOff>, first: Date) {
 
 pub view Crowding(overview: Overview, tried: Plan) {
   live waiting = overview.requests.filter(it => it.status is :waiting)
-  live replaced = @waiting.flat_map(it => it.replaces?.days else [])
+  live replaced = @waiting.flat_map(it => it.replaces?.charged else [])
 
-  if not tried.swapping(@replaced, @waiting.flat_map(it => it.days)).is_covered() {
+  if not tried.swapping(@replaced, @waiting.flat_map(it => it.charged())).is_covered() {
     <p class="alert warning">"There isn't enough for both this and all that's still waiting."</p>
   }
 }

@@ -1,13 +1,13 @@
 // Someone's requests. What's still to come is listed first, and the rest is folded away.
 import calls
-import time { Date }
 import widgets/dialog
 import ../../share/calendar
 import ../../share/hours { hours_text }
-import ../../share/swap
-import ../../share/wording { cost_text, span_text }
+import ../../share/leave { Status }
+import ../../share/shown_request { ShownRequest }
+import ../../share/wording { cost_text }
 import ../../src/balances { Overview }
-import ../../src/requests { ShownRequest, Status }
+import ../../src/requests
 
 pub view RequestList(overview: Overview, is_own: Bool, on.begin_change: ShownRequest) {
   // A waiting change is listed under its leave.
@@ -44,25 +44,25 @@ pub view RequestList(overview: Overview, is_own: Bool, on.begin_change: ShownReq
   </section>
 }
 
-fn waiting_change(overview: Overview, leave: ShownRequest) -> ShownRequest? {
-  overview.requests.first_where(it => it.status is :waiting and it.replaces?.id == leave.id)
+fn waiting_change(overview: Overview, request: ShownRequest) -> ShownRequest? {
+  overview.requests.first_where(it => it.status is :waiting and it.replaces?.id == request.id)
 }
 
-pub fn can_change(overview: Overview, leave: ShownRequest) -> Bool {
-  leave.status is :accepted
-    and leave.last >= overview.outlook.today
-    and waiting_change(overview, leave) is none
+pub fn can_change(overview: Overview, request: ShownRequest) -> Bool {
+  request.status is :accepted
+    and request.leave.last >= overview.outlook.today
+    and waiting_change(overview, request) is none
 }
 
 fn is_coming(overview: Overview, request: ShownRequest) -> Bool {
   request.status is :waiting
     or waiting_change(overview, request) is not none
-    or (request.status is not :canceled | :changed and request.last >= overview.outlook.today)
+    or (request.status is not :canceled | :changed and request.leave.last >= overview.outlook.today)
 }
 
 view RequestRow(request: ShownRequest, overview: Overview, is_own: Bool, on.begin_change) {
   live today = overview.outlook.today
-  live span = span_text(request.first, request.last)
+  live span = request.leave.span()
   live decision = calls.deciding_on(request)
 
   <li
@@ -73,12 +73,12 @@ view RequestRow(request: ShownRequest, overview: Overview, is_own: Bool, on.begi
     <div>
       if request.replaces is some(was) {
         <b>"Change to {@span}"</b>
-        <small>"In place of {span_text(was.first, was.last)}"</small>
+        <small>"In place of {was.span()}"</small>
       } else {
         <b>{@span}</b>
       }
       <small>
-        {cost_text(request.days)}
+        {cost_text(request.charged())}
         if not request.note.is_blank() { " · {request.note}" }
       </small>
       if request.decided_by is some(name) and request.status is not :canceled | :changed {
@@ -101,7 +101,7 @@ view RequestRow(request: ShownRequest, overview: Overview, is_own: Bool, on.begi
         "Change"
       </button>
     }
-    if is_own and request.status is :accepted and request.last > @today {
+    if is_own and request.status is :accepted and request.leave.last > @today {
       <button
         class="ghost small"
         aria-label="Cancel {@span}"
@@ -121,15 +121,13 @@ view RequestRow(request: ShownRequest, overview: Overview, is_own: Bool, on.begi
         "Cancel"
       </button>
     }
-    (label, tone) =
-      badge(request.status, is_late: is_late(request, @today), is_over: request.last < @today)
+    (label, tone) = badge(
+      request.status,
+      is_late: request.is_too_late(@today),
+      is_over: request.leave.last < @today,
+    )
     <span class="badge {tone}">{label}</span>
   </li>
-}
-
-fn is_late(request: ShownRequest, today: Date) -> Bool {
-  was = request.replaces else return request.first < today
-  swap.is_too_late(was.days, request.days, today)
 }
 
 table badge(status: Status, is_late: Bool, is_over: Bool) -> (Literal, Literal) {
@@ -144,7 +142,7 @@ table badge(status: Status, is_late: Bool, is_over: Bool) -> (Literal, Literal) 
 
 fn effect_of_canceling(overview: Overview, request: ShownRequest) -> Text {
   outlook = overview.outlook
-  freed = request.days.filter(day => day.date > outlook.today)
+  freed = request.charged().filter(day => day.date > outlook.today)
   var lighter = copy outlook
   lighter.plan.leave.retain(day => not freed.has(day))
   swallowed = lighter.at_risk() - outlook.at_risk()
@@ -154,9 +152,9 @@ fn effect_of_canceling(overview: Overview, request: ShownRequest) -> Text {
     text += " The ceiling would then swallow {hours_text(swallowed)} more in the next year."
   }
 
-  if freed.size < request.days.size { text += " The days through today stay taken." }
+  if freed.size < request.charged().size { text += " The days through today stay taken." }
   if waiting_change(overview, request) is some(change) {
-    text += " Your change to {span_text(change.first, change.last)} is withdrawn too."
+    text += " Your change to {change.leave.span()} is withdrawn too."
   }
 
   text
