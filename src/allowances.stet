@@ -9,9 +9,9 @@ import ../share/room
 import ../share/wording { date_text }
 import ./access
 import ./account { name_of }
+import ./handover
 import ./ledger { Ledger }
 import ./ledger_spec { books_no_day_twice, is_rearranged }
-import ./notices
 import ./past
 import ./request_changes {
   heeds_the_date, is_untouched, signs_decisions, swaps_in_time, swaps_whole,
@@ -79,9 +79,10 @@ export mutation rearrange(
   )
   proof swap_proofs.no_swap_is_whole(before.requests, after.requests)
   proof swap_proofs.same_is_untouched(before.requests)
-  routings = notices.routings(db, tx, [person_id])
-  set_supervisor(edit db, tx, person_id, arrangement.supervisor_id)
-  notices.handed_over(edit db, edit tx, User.of_staff(staff), routings)
+  handover.around(staff, edit db, edit tx, [person_id], (draft, draft_tx) => {
+    set_supervisor(edit draft, draft_tx, person_id, arrangement.supervisor_id)
+  })
+
   arrangement
 }
 

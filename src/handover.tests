@@ -1,4 +1,3 @@
-// Mail about requests that change hands while they wait.
 import calls { Edit }
 import tasks
 import test_tabs { css }

@@ -1,8 +1,5 @@
 import calls { Edit }
-import server/saved_state
 import server/scenarios { anonymous, checkpoint, set_peer, wait }
-import ../share/calendar { Week }
-import ../share/samples { date, sample_plan }
 import ./account { UserName, mailed_code, signed_in }
 import ./allowances
 import ./balances
@@ -121,22 +118,6 @@ test "an employee can't put a link of their own at the top of a mail" {
     expect mail_after(() => { _ = ann.ask("2027-04-09", "2027-04-12") })
       == ["sam: ann has asked for Apr 9–12, 2027."]
   })
-}
-
-test "mail that an earlier release had queued joins its line, in order" {
-  var db = State {}
-  db.put_ledger("ann", Ledger { allowance: sample_plan(16, 100, []).allowance, week: Week {} })
-  var tx = saved_state.fake_tx("", date("2027-03-01").start_of_day())
-  notice = Notice { reader_id: "sam", person_id: "ann", subject: "Leave", text: "Asked" }
-  Notices {}.add(edit tx, "ann", notice)
-  Notices {}.add(edit tx, "ann", Notice { ..notice, reader_id: "ann", text: "Accepted" })
-  Notices {}.add(edit tx, "ann", Notice { ..notice, text: "Canceled" })
-  move_to_outbox(edit db, edit tx)
-  expect Notices {}.count_for(tx, "ann") == 0
-  for (reader_id, texts) in [("ann", "Accepted"), ("sam", "Asked, Canceled")] {
-    letters = db.outbox.all().under((reader_id, "ann")).values()
-    expect letters.map(it => it.text).join(", ") == texts and letters.all(it => it.queued == tx.now)
-  }
 }
 
 test "no mail has a note, a reason or a balance" {

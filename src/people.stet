@@ -11,7 +11,7 @@ import server/password_reset
 import ./access
 import ./account { NewName, UserName }
 import ./account_mail
-import ./notices
+import ./handover
 import ./roles { Role }
 import ./state { database, State }
 
@@ -124,10 +124,10 @@ export mutation set_role(staff: Staff, edit db: State, edit tx: Tx, id: Text, ro
 }
 
 fn give_role(staff: Staff, edit db: State, edit tx: Tx, id: Str, role: Role) {
-  before = notices.routings(db, tx, team_of(db, id))
-  members.set_role(edit tx, id, role.rank(), members.as_staff(staff), database)
-  if role is :employee { step_down(edit db, id) }
-  notices.handed_over(edit db, edit tx, User.of_staff(staff), before)
+  handover.around(staff, edit db, edit tx, team_of(db, id), (draft, draft_tx) => {
+    members.set_role(edit draft_tx, id, role.rank(), members.as_staff(staff), database)
+    if role is :employee { step_down(edit draft, id) }
+  })
 }
 
 // For someone who has left. They're signed out and can't sign in, and their rows stay.
@@ -141,10 +141,10 @@ export mutation set_disabled(
   claim if succeeds and is_disabled { is_in_no_pair(db, id) }
 
   if is_disabled {
-    before = notices.routings(db, tx, team_of(db, id))
-    members.disable(edit tx, id, members.as_staff(staff), database)
-    step_down(edit db, id)
-    notices.handed_over(edit db, edit tx, User.of_staff(staff), before)
+    handover.around(staff, edit db, edit tx, team_of(db, id), (draft, draft_tx) => {
+      members.disable(edit draft_tx, id, members.as_staff(staff), database)
+      step_down(edit draft, id)
+    })
   } else {
     members.enable(edit tx, id, members.as_staff(staff), database)
   }
@@ -172,9 +172,10 @@ export mutation set_deputy(
     fail calls.invalid("A deputy has to be a supervisor or an admin who isn't disabled.")
   }
 
-  before = notices.routings(db, tx, team_of(db, id))
-  db.deputies.put(id, deputy_id)
-  notices.handed_over(edit db, edit tx, User.of_staff(staff), before)
+  handover.around(staff, edit db, edit tx, team_of(db, id), (draft, _) => {
+    draft.deputies.put(id, deputy_id)
+  })
+
   deputy_id
 }
 
