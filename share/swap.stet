@@ -17,7 +17,7 @@ pub fn changed(ahead: Outlook, was: Leave, wish: Wish) -> Leave {
     result.hours_a_day == wish.hours_a_day and result.wish() != was.wish()
   }
 
-  claim if succeeds { is_timely(ahead, was, result) }
+  claim if succeeds { has_allowed_dates(ahead, was, result) }
   claim if succeeds and result.is_within(was) {
     every day in result.days { has_as_much(was.days, day) }
   }
@@ -53,7 +53,7 @@ pub fn changed(ahead: Outlook, was: Leave, wish: Wish) -> Leave {
 }
 
 // Leave that has begun keeps its first date, its hours a day and what's charged through today.
-pub spec fn is_timely(ahead: Outlook, was: Leave, now: Leave) -> Bool {
+pub spec fn has_allowed_dates(ahead: Outlook, was: Leave, now: Leave) -> Bool {
   now.last <= calendar.horizon(ahead.today)
     and (if was.first <= ahead.today {
       now.first == was.first
@@ -84,7 +84,7 @@ fn moved(ahead: Outlook, wish: Wish) -> Leave {
 fn with_new_end(ahead: Outlook, was: Leave, wish: Wish) -> Leave {
   require was.first <= ahead.today
   claim if succeeds {
-    result.hours_a_day == wish.hours_a_day and is_timely(ahead, was, result)
+    result.hours_a_day == wish.hours_a_day and has_allowed_dates(ahead, was, result)
   }
 
   today = ahead.today

@@ -14,7 +14,7 @@ import ./ledger { Ledger }
 import ./ledger_spec { books_no_day_twice, is_rearranged }
 import ./past
 import ./request_changes {
-  heeds_the_date, is_untouched, signs_decisions, swaps_in_time, swaps_whole,
+  heeds_the_date, is_untouched, signs_decisions, swaps_spare_the_past, swaps_whole,
 }
 import ./state { State }
 import ./swap_proofs
@@ -110,7 +110,7 @@ spec fn only_rearranges(
     and signs_decisions(was.requests, now.requests, signed_by)
     and past.signs_corrections(was.allowance.corrections, now.allowance.corrections, signed_by)
     and swaps_whole(was.requests, now.requests)
-    and swaps_in_time(was.requests, now.requests, before.holidays, today)
+    and swaps_spare_the_past(was.requests, now.requests, before.holidays, today)
     and books_no_day_twice(now)
     and now.plan(after.holidays).is_covered()
 }

@@ -11,7 +11,8 @@ import ./account { name_of }
 import ./ledger { Ledger, Request }
 import ./notices
 import ./request_changes {
-  Requests, heeds_changes, heeds_the_date, is_decision, is_in_time, only_decides, signs_decisions,
+  Requests, heeds_changes, heeds_the_date, is_decision, only_decides, signs_decisions,
+  spares_the_past,
 }
 import ./requests
 import ./state { State }
@@ -138,14 +139,14 @@ fn swap_in(
     panic("a change waits alone, beside accepted leave")
   }
 
-  check_in_time(was, change, holidays, today)
+  check_not_too_late(was, change, holidays, today)
   saved[leave_id] = Request { ..was, status: :changed }
   saved[id] = change
   proof swap_proofs.one_swap_heeds_changes(old saved, saved, leave_id, id, change, holidays, today)
 }
 
-fn check_in_time(was: Request, change: Request, holidays: [Holiday], today: Date) {
-  claim succeeds == is_in_time(was, change, holidays, today)
+fn check_not_too_late(was: Request, change: Request, holidays: [Holiday], today: Date) {
+  claim succeeds == spares_the_past(was, change, holidays, today)
 
   (old_days, new_days) =
     (calendar.charged(was.days, holidays), calendar.charged(change.days, holidays))

@@ -15,7 +15,7 @@ import ./ledger_spec {
 }
 import ./request_changes {
   costs_the_hours_worked, decides_nothing, differs_only_after, follows, heeds_the_date,
-  leaves_leave_alone, only_follows, signs_decisions, swaps_nothing,
+  keeps_leave_meanwhile, only_follows, signs_decisions, swaps_nothing,
 }
 import ./swap_proofs
 
@@ -157,7 +157,7 @@ pub fn Ledger.withdraw(edit self, id: Int) {
   }
 
   claim every today: Date { heeds_the_date(old @requests, @requests, today) }
-  claim swaps_nothing(old @requests, @requests) and leaves_leave_alone(old @requests, @requests)
+  claim swaps_nothing(old @requests, @requests) and keeps_leave_meanwhile(old @requests, @requests)
   claim identical(@allowance, old @allowance) and identical(@week, old @week)
 
   _ = @requests.swap_remove(id)
@@ -178,7 +178,7 @@ pub fn Ledger.shrink(edit self, id: Int, take smaller: Request) {
 pub fn Ledger.cancel(edit self, id: Int, today: Date) {
   claim decides_nothing(old @requests, @requests)
   claim heeds_the_date(old @requests, @requests, today)
-  claim swaps_nothing(old @requests, @requests) and leaves_leave_alone(old @requests, @requests)
+  claim swaps_nothing(old @requests, @requests) and keeps_leave_meanwhile(old @requests, @requests)
   claim gives_back(old self, self, id, today)
   claim identical(@allowance, old @allowance) and identical(@week, old @week)
 

@@ -90,7 +90,7 @@ pub fn costs_the_hours_worked(request: Request, week: Week, today: Date) -> Bool
 // The three rules about dates, together.
 pub spec fn heeds_the_date(before: Requests, after: Requests, today: Date) -> Bool {
   asks_within_a_year(before, after, today)
-    and accepts_in_time(before, after, today)
+    and accepts_by_first_day(before, after, today)
     and keeps_taken_leave(before, after, today)
 }
 
@@ -114,8 +114,9 @@ pub fn is_in_year_ahead(date: Date, today: Date) -> Bool {
   today <= date and (months < 12 or (months == 12 and date.day <= today.day))
 }
 
-// A request that has become accepted doesn't begin before today. Changes have `swaps_in_time`.
-pub fn accepts_in_time(before: Requests, after: Requests, today: Date) -> Bool {
+// A request that has become accepted doesn't begin before today. Changes have
+// `swaps_spare_the_past`.
+pub fn accepts_by_first_day(before: Requests, after: Requests, today: Date) -> Bool {
   after.all((id, request) => {
     request.status is not :accepted
       or (before.get(id) is some(was) and was.status is :accepted)
@@ -124,7 +125,7 @@ pub fn accepts_in_time(before: Requests, after: Requests, today: Date) -> Bool {
   })
 }
 
-// If leave has been changed, `swaps_in_time` looks for its days in what has replaced it.
+// If leave has been changed, `swaps_spare_the_past` looks for its days in what has replaced it.
 pub fn keeps_taken_leave(before: Requests, after: Requests, today: Date) -> Bool {
   before.all((id, was) => {
     was.status is not :accepted or after.get(id)?.status == :changed or was.days.all(day => {
@@ -146,16 +147,16 @@ pub spec fn heeds_changes(
   holidays: [Holiday],
   today: Date,
 ) -> Bool {
-  leaves_leave_alone(before, after)
+  keeps_leave_meanwhile(before, after)
     and swaps_whole(before, after)
-    and swaps_in_time(before, after, holidays, today)
+    and swaps_spare_the_past(before, after, holidays, today)
 }
 
 // What the rules ask of someone who neither owns nor decides the requests.
 pub spec fn is_untouched(before: Requests, after: Requests) -> Bool {
   decides_nothing(before, after)
     and only_decides(before, after)
-    and leaves_leave_alone(before, after)
+    and keeps_leave_meanwhile(before, after)
 }
 
 // No change has taken effect, and no leave has given way to one.
@@ -191,7 +192,7 @@ fn covers(request: Request, day: DayOff) -> Bool {
 }
 
 // Accepted leave is just as it was if a change to it is waiting, or has just been returned.
-pub fn leaves_leave_alone(before: Requests, after: Requests) -> Bool {
+pub fn keeps_leave_meanwhile(before: Requests, after: Requests) -> Bool {
   after.all((id, request) => {
     leave_id = request.replaces else return true
     was = before.get(leave_id) else return true
@@ -238,16 +239,21 @@ pub fn swaps_whole(before: Requests, after: Requests) -> Bool {
   never_both and never_neither
 }
 
-pub fn swaps_in_time(before: Requests, after: Requests, holidays: [Holiday], today: Date) -> Bool {
+pub fn swaps_spare_the_past(
+  before: Requests,
+  after: Requests,
+  holidays: [Holiday],
+  today: Date,
+) -> Bool {
   after.all((id, request) => {
     leave_id = swapped_for(before, id, request) else return true
-    before.get(leave_id) is some(was) and is_in_time(was, request, holidays, today)
+    before.get(leave_id) is some(was) and spares_the_past(was, request, holidays, today)
   })
 }
 
 // It adds no hour before today, and takes none through today. A holiday that has come is free for
 // good, so it has no hours to add or take.
-pub fn is_in_time(was: Request, change: Request, holidays: [Holiday], today: Date) -> Bool {
+pub fn spares_the_past(was: Request, change: Request, holidays: [Holiday], today: Date) -> Bool {
   change.days.all(day => day.date >= today or is_holiday(day, holidays) or covers(was, day))
     and was.days.all(day => day.date > today or is_holiday(day, holidays) or covers(change, day))
 }

@@ -207,7 +207,7 @@ fn add_change(
 fn new_change(ahead: Outlook, id: Int, was: Request, wish: Wish, note: Note) -> Request {
   require was.last >= ahead.today
   claim if succeeds {
-    result.replaces == id and swap.is_timely(ahead, was.leave(), result.leave())
+    result.replaces == id and swap.has_allowed_dates(ahead, was.leave(), result.leave())
   }
 
   claim if succeeds {

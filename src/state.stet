@@ -18,8 +18,9 @@ import ./ledger { Ledger }
 import ./outbox { Letter }
 import ./past
 import ./request_changes {
-  Requests, accepts_in_time, asks_within_a_year, decides_nothing, keeps_taken_leave, only_decides,
-  changes_wait_alone, leaves_leave_alone, only_follows, signs_decisions, swaps_in_time, swaps_whole,
+  Requests, accepts_by_first_day, asks_within_a_year, changes_wait_alone, decides_nothing,
+  keeps_leave_meanwhile, keeps_taken_leave, only_decides, only_follows, signs_decisions,
+  swaps_spare_the_past, swaps_whole,
 }
 import ./roles { Role }
 

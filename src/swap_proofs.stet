@@ -3,8 +3,9 @@ import time { Date }
 import ../share/calendar { Holiday }
 import ./ledger { Request }
 import ./request_changes {
-  Requests, decides_nothing, heeds_changes, heeds_the_date, is_in_time, is_in_year_ahead,
-  is_part_of, is_untouched, leaves_leave_alone, swaps_in_time, swaps_nothing, swaps_whole,
+  Requests, decides_nothing, heeds_changes, heeds_the_date, is_in_year_ahead, is_part_of,
+  is_untouched, keeps_leave_meanwhile, spares_the_past, swaps_nothing, swaps_spare_the_past,
+  swaps_whole,
 }
 
 pub proof fn same_is_untouched(requests: Requests) { claim is_untouched(requests, requests) }
@@ -13,7 +14,7 @@ pub proof fn no_swap_is_whole(before: Requests, after: Requests) {
   require swaps_nothing(before, after)
   claim swaps_whole(before, after)
   claim every holidays: List<Holiday> {
-    every today: Date { swaps_in_time(before, after, holidays, today) }
+    every today: Date { swaps_spare_the_past(before, after, holidays, today) }
   }
 }
 
@@ -72,10 +73,10 @@ pub proof fn one_swap_heeds_changes(
   require change.status is :accepted and change.replaces == leave_id
   require before.get(id)?.status != :accepted
   require every other, request in before { other == id or not request.waits_to_replace(leave_id) }
-  require is_in_time(before[leave_id], change, holidays, today)
-  claim leaves_leave_alone(before, after)
+  require spares_the_past(before[leave_id], change, holidays, today)
+  claim keeps_leave_meanwhile(before, after)
   claim swaps_whole(before, after)
-  claim swaps_in_time(before, after, holidays, today)
+  claim swaps_spare_the_past(before, after, holidays, today)
 }
 
 pub proof fn giving_back_breaks_no_rule(
@@ -90,7 +91,7 @@ pub proof fn giving_back_breaks_no_rule(
   require is_one_swap(before, after, leave_id, id, change) and not before.has(id)
   require change.status is :accepted and change.replaces == leave_id
   require every _, request in before { not request.waits_to_replace(leave_id) }
-  require is_in_time(before[leave_id], change, holidays, today)
+  require spares_the_past(before[leave_id], change, holidays, today)
   require is_part_of(before[leave_id], change)
   claim decides_nothing(before, after)
   claim heeds_the_date(before, after, today)
@@ -135,5 +136,5 @@ pub proof fn withdrawing_breaks_no_rule(
   claim decides_nothing(before, after)
   claim heeds_the_date(before, after, today)
   claim swaps_nothing(before, after)
-  claim leaves_leave_alone(before, after)
+  claim keeps_leave_meanwhile(before, after)
 }
