@@ -17,6 +17,9 @@ pub type Reason = Text
   where not it.is_blank() and it.char_count() <= 300, "Give a reason, in up to 300 characters."
 
 pub data Terms { monthly: Monthly, ceiling: Ceiling }
+
+// New terms, from a month on. They're saved under these names, and have nothing to do with a change
+// to accepted leave.
 pub data TermsChange { from_month: Int, terms: Terms }
 
 pub data Correction {
@@ -53,7 +56,7 @@ pub fn Allowance.terms_in(self, month: Int) -> Terms {
 pub fn Allowance.latest_terms(self) -> Terms { @changes.last()?.terms else @first_terms }
 
 // This month's hours have been earned already, so new terms begin with the next.
-pub fn Allowance.change_terms(edit self, terms: Terms, today: Date) {
+pub fn Allowance.set_terms(edit self, terms: Terms, today: Date) {
   claim every month: Int {
     terms_of(self, month) == if month > month_of(today) { terms } else { terms_of(old self, month) }
   }

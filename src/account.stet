@@ -32,14 +32,14 @@ export mutation rename(user: User, edit db: State, change: Edit<UserName>) -> Us
     fail calls.forbidden("Your leave is set up, so only an admin can change your name.")
   }
 
-  change_name(edit db, user.id, change)
+  set_name(edit db, user.id, change)
 }
 
 // The Edit has the saved name in it too, so it can't be of a NewName.
-pub fn change_name(edit db: State, person_id: Str, change: Edit<UserName>) -> UserName {
+pub fn set_name(edit db: State, person_id: Str, edited: Edit<UserName>) -> UserName {
   saved =
     db.names.get(person_id) else fail calls.not_found("That person's account has been deleted.")
-  name = NewName.of(change.over(saved))
+  name = NewName.of(edited.over(saved))
     else fail calls.invalid("A name can't have a line break or another control character.")
   db.names.put(person_id, name)
   name

@@ -13,7 +13,7 @@ import ./handover
 import ./ledger { Ledger }
 import ./ledger_spec { books_no_day_twice, is_rearranged }
 import ./past
-import ./request_changes {
+import ./request_rules {
   heeds_the_date, is_untouched, signs_decisions, swaps_spare_the_past, swaps_whole,
 }
 import ./state { State }

@@ -10,7 +10,7 @@ import ./access
 import ./account { name_of }
 import ./ledger { Ledger, Request }
 import ./notices
-import ./request_changes {
+import ./request_rules {
   Requests, heeds_changes, heeds_the_date, is_decision, only_decides, signs_decisions,
   spares_the_past,
 }

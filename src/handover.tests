@@ -144,7 +144,7 @@ test "a request is handed over under the name that its sender has now" {
   })
 }
 
-test "if a request changes hands twice while mail is held up, only its last holder is told" {
+test "if a request is handed over twice while mail is held up, only its last holder is told" {
   play(() => {
     (Staffing { ann, uma, .. }, ada) = (with_deputy(), hire("ada", :supervisor))
     set_peer("smtp", :down)

@@ -13,7 +13,7 @@ import ./ledger_spec {
   charges_the_same, cost, gives_back, is_plan_of, is_rearranged, keeps_charges_through, owed,
   still_to_take,
 }
-import ./request_changes {
+import ./request_rules {
   costs_the_hours_worked, decides_nothing, differs_only_after, follows, heeds_the_date,
   keeps_leave_meanwhile, only_follows, signs_decisions, swaps_nothing,
 }
@@ -252,12 +252,12 @@ fn Ledger.cut_back(edit self, id: Int, take left: Request, today: Date) {
 pub fn Ledger.rearrange(edit self, week: Week, terms: Terms, today: Date) {
   claim @week == week and is_rearranged(old self, self, today)
 
-  @change_week(week, today)
-  @allowance.change_terms(terms, today)
+  @set_week(week, today)
+  @allowance.set_terms(terms, today)
   proof ledger_proofs.same_past_keeps_balances(old self, self, today)
 }
 
-pub fn Ledger.change_week(edit self, week: Week, today: Date) {
+pub fn Ledger.set_week(edit self, week: Week, today: Date) {
   claim @week == week and identical(@allowance, old @allowance)
   claim if week == old @week {
     identical(self, old self)

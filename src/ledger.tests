@@ -39,10 +39,10 @@ test "a request from an earlier release follows each new week up to the longest 
   }
 
   if each(false, true) {
-    anns.change_week(Week { monday: 1, tuesday: 0, wednesday: 0, thursday: 0, friday: 0 }, today)
+    anns.set_week(Week { monday: 1, tuesday: 0, wednesday: 0, thursday: 0, friday: 0 }, today)
   }
 
-  anns.change_week(Week { monday: 10, tuesday: 10, wednesday: 10, thursday: 3, friday: 0 }, today)
+  anns.set_week(Week { monday: 10, tuesday: 10, wednesday: 10, thursday: 3, friday: 0 }, today)
   expect anns.requests.values().map(it => calendar.total(it.days)) == [15, 27]
 }
 
@@ -50,6 +50,6 @@ test "saving the same week again leaves a request that an earlier release charge
   today = date("2027-03-10")
   var anns = Ledger { allowance: sample_plan(40, 100, []).allowance, week: Week { friday: 0 } }
   anns.add(Request.upgrade(RequestV1 { days: [day_off("2027-04-09")], note: "", sent: today }))
-  anns.change_week(Week { friday: 0 }, today)
+  anns.set_week(Week { friday: 0 }, today)
   expect anns.booked() == [date("2027-04-09")]
 }

@@ -9,7 +9,7 @@ import ../share/months { month_of }
 import ../share/plan { DayOff, Plan }
 import ./ledger { Ledger, Request }
 import ./past
-import ./request_changes { heeds_the_date, only_follows, signs_decisions, swaps_nothing }
+import ./request_rules { heeds_the_date, only_follows, signs_decisions, swaps_nothing }
 
 // Each accepted day that isn't a holiday is charged, once and in full, and nothing else is.
 pub spec fn is_plan_of(charging: Plan, saved: Ledger, holidays: [Holiday]) -> Bool {

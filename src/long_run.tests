@@ -32,7 +32,7 @@ test "the server agrees with an office on paper" (seed: u32) {
   play(() => { _ = run(seed, 250) })
 }
 
-// Without this, a change to the draws could leave the comparison with nothing hard to compare.
+// Without this, an edit to the draws could leave the comparison with nothing hard to compare.
 test "a long run lasts for years, and has every event and every refusal" {
   set_time_limit(5m)
   play(() => {
@@ -153,14 +153,14 @@ fn Run.both<T: Owned>(
   call: ExportCall<T>,
   on_paper: fn(edit Office) fails Refusal,
 ) {
-  var changed = copy @paper
-  on_paper(edit changed) catch refusal {
+  var tried = copy @paper
+  on_paper(edit tried) catch refusal {
     expect @people[caller].client.send(call) fails e and e.message.contains(refusal.words)
     fail refusal
   }
 
   _ = @people[caller].client.send(call)
-  @paper = changed
+  @paper = tried
 }
 
 // Fridays come and go with the week. So this asks for one alone, or for the days around a request
@@ -342,7 +342,7 @@ fn Run.some_request(edit self, person: Int, status: Status) -> (Int, Seen<ShownR
 
 // ## Comparisons
 
-// This covers every month so far, so it also shows that the past hasn't changed.
+// This covers every month so far, so it also shows that the past is as it was.
 fn Run.compare(self, person: Int) {
   shown = @people[person].overview()
   var card = copy @paper.cards[person]

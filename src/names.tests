@@ -1,4 +1,4 @@
-// Who may change a name, and to what.
+// Who may set a name, and to what.
 import calls { Edit }
 import test_tabs { css }
 import server/scenarios { anonymous }
@@ -13,18 +13,19 @@ fn renaming(was: UserName, now: UserName) -> Edit<UserName> { Edit.of(was, now) 
 
 test "once their leave is set up, only an admin renames someone, and mail has the new name" {
   play(() => {
-    (admin, (ann, sam), change) = (signed_in("admin"), ann_and_sam(), renaming("ann", "Ann Lee"))
-    expect ann.client.send(Server.account.rename(change)) fails e and e.kind is :forbidden
+    (admin, (ann, sam), to_ann_lee) =
+      (signed_in("admin"), ann_and_sam(), renaming("ann", "Ann Lee"))
+    expect ann.client.send(Server.account.rename(to_ann_lee)) fails e and e.kind is :forbidden
     for other in [ann.client, sam.client] {
-      expect other.send(Server.people.rename(ann.id, change)) fails e and e.kind is :forbidden
+      expect other.send(Server.people.rename(ann.id, to_ann_lee)) fails e and e.kind is :forbidden
     }
 
-    expect admin.send(Server.people.rename(ann.id, change)) == "Ann Lee"
+    expect admin.send(Server.people.rename(ann.id, to_ann_lee)) == "Ann Lee"
     expect mail_after(() => { _ = ann.ask("2027-04-09", "2027-04-12") })
       == ["sam: Ann Lee has asked for Apr 9–12, 2027."]
     expect admin.send(Server.people.rename(ann.id, renaming("ann", "Anne"))) fails e
       and e.code == "changed_elsewhere"
-    expect admin.send(Server.people.rename("nobody", change)) fails e and e.kind is :not_found
+    expect admin.send(Server.people.rename("nobody", to_ann_lee)) fails e and e.kind is :not_found
   })
 }
 

@@ -51,8 +51,8 @@ test "a week that would take the balance below zero is refused, with all that ca
     ann.set_week(three_days)
     sam.accept(ann.ask("2027-03-08", "2027-03-16"))
     before = ann.overview()
-    change = Edit.of(Arrangement { ..usual(sam.id), week: three_days }, usual(none, ceiling: 200))
-    expect signed_in("admin").send(Server.allowances.rearrange(ann.id, change)) fails e
+    edited = Edit.of(Arrangement { ..usual(sam.id), week: three_days }, usual(none, ceiling: 200))
+    expect signed_in("admin").send(Server.allowances.rearrange(ann.id, edited)) fails e
       and e.message
         == "The balance would go below zero on Mar 15, 2027, and be 16 h short at its lowest."
     expect ann.overview() == before and listed(ann) == ["Mar 8–16, 2027: accepted, 40 h"]
@@ -191,8 +191,8 @@ test "an admin's own leave follows the week that they give themselves" {
   play(() => {
     (ada, bea) = (hire("ada", :admin), hire("bea", :admin))
     bea.accept(ada.ask("2027-07-16", "2027-07-19"))
-    change = Edit.of(usual(none), Arrangement { ..usual(none), week: Week { saturday: 4 } })
-    _ = ada.client.send(Server.allowances.rearrange(ada.id, change))
+    edited = Edit.of(usual(none), Arrangement { ..usual(none), week: Week { saturday: 4 } })
+    _ = ada.client.send(Server.allowances.rearrange(ada.id, edited))
     expect listed(ada) == ["Jul 16–19, 2027: accepted, 20 h"] and ada.newest().decided_by == "bea"
   })
 }
@@ -202,12 +202,12 @@ test "of an acceptance and a week that don't fit together, only one is saved, ev
     (admin, (ann, sam)) = (signed_in("admin"), ann_and_sam())
     ann.set_week(three_days)
     request = ann.ask("2027-03-08", "2027-03-16")
-    change = Edit.of(Arrangement { ..usual(sam.id), week: three_days }, usual(sam.id))
+    edited = Edit.of(Arrangement { ..usual(sam.id), week: three_days }, usual(sam.id))
     replies = simulate(only: [], () => {
       tasks.map_index(2, i => if i == 0 {
         sam.client.post_call(accepting(request))
       } else {
-        admin.post_call(Server.allowances.rearrange(ann.id, change))
+        admin.post_call(Server.allowances.rearrange(ann.id, edited))
       })
     })
 

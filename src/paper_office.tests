@@ -122,7 +122,7 @@ pub fn Office.first_trouble(self, person: Int) -> (Date, Refusal)? {
   none
 }
 
-// ## What people do. A refusal may leave the office half changed, so try these on a copy.
+// ## What people do. A refusal may leave the office half altered, so try these on a copy.
 
 fn Card.file(edit self, slip: Slip) {
   @slip_count += 1

@@ -1,4 +1,4 @@
-// Whether one change left the past as it was. No balance is saved, so an edit to anything that's
+// Whether one save left the past as it was. No balance is saved, so an edit to anything that's
 // behind us would quietly rewrite every balance since. The rules in rules.stet are worded with
 // these.
 import time { Date }
@@ -13,8 +13,8 @@ pub fn keeps_opening(before: Allowance, after: Allowance) -> Bool {
 // This month counts as past, since its hours were earned on the 1st.
 pub fn keeps_terms(before: Allowance, after: Allowance, today: Date) -> Bool {
   after.first_terms == before.first_terms
-    and after.changes.filter(change => change.from_month <= month_of(today))
-      == before.changes.filter(change => change.from_month <= month_of(today))
+    and after.changes.filter(it => it.from_month <= month_of(today))
+      == before.changes.filter(it => it.from_month <= month_of(today))
 }
 
 // Corrections are only ever added, and aren't backdated.

@@ -15,7 +15,7 @@ import ./ledger { Ledger, Request, Tally }
 import ./ledger_proofs
 import ./ledger_spec { gives_back, lowers_no_balance }
 import ./notices
-import ./request_changes {
+import ./request_rules {
   decides_nothing, heeds_changes, heeds_the_date, is_in_year_ahead, is_part_of,
 }
 import ./state { State }
@@ -67,7 +67,7 @@ pub fn as_seen(db: State, person_id: Str, saved: Ledger, seen: Seen<ShownRequest
 
 export mutation send(user: User, edit db: State, edit tx: Tx, wish: Wish, note: Note) {
   claim if succeeds {
-    changes_only_own_requests(old db, db, user, db.today(old tx.now))
+    saves_only_own_requests(old db, db, user, db.today(old tx.now))
   }
 
   var own = access.own_ledger(db, user)
@@ -141,7 +141,7 @@ export mutation change(
   note: Note,
 ) -> Status {
   claim if succeeds {
-    changes_only_own_requests(old db, db, user, db.today(old tx.now))
+    saves_only_own_requests(old db, db, user, db.today(old tx.now))
   }
 
   var own = access.own_ledger(db, user)
@@ -239,7 +239,7 @@ fn new_change(ahead: Outlook, id: Int, was: Request, wish: Wish, note: Note) -> 
 
 export mutation withdraw(user: User, edit db: State, seen: Seen<ShownRequest>) {
   claim if succeeds {
-    every today: Date { changes_only_own_requests(old db, db, user, today) }
+    every today: Date { saves_only_own_requests(old db, db, user, today) }
   }
 
   var own = access.own_ledger(db, user)
@@ -263,7 +263,7 @@ export mutation cancel(user: User, edit db: State, edit tx: Tx, seen: Seen<Shown
   }
 
   claim if succeeds {
-    changes_only_own_requests(old db, db, user, db.today(old tx.now))
+    saves_only_own_requests(old db, db, user, db.today(old tx.now))
   }
 
   var own = access.own_ledger(db, user)
@@ -284,7 +284,7 @@ export mutation cancel(user: User, edit db: State, edit tx: Tx, seen: Seen<Shown
 }
 
 // These mutations are too long for the proofs in rules.stet to look inside, so they claim this.
-spec fn changes_only_own_requests(before: State, after: State, user: User, today: Date) -> Bool {
+spec fn saves_only_own_requests(before: State, after: State, user: User, today: Date) -> Bool {
   identical(after, State { ..before, ledgers: after.ledgers, outbox: after.outbox })
     and after.ledgers.differs_only_at(before.ledgers, user.id)
     and access.find_ledger(before, user, user.id) is some(was)

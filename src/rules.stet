@@ -42,10 +42,10 @@ pub State is saved_state.Stored {
     kept_covered = checks.keeps_rule("no balance is below zero on any date", is_covered)
     proved require kept_covered
 
-    // The holidays are part of every balance, so a change to them is tested against each.
+    // The holidays are part of every balance, so a save that alters them is tested against each.
     all_are_covered = holidays == before.holidays
       or ledgers.all().values().all(row => covers_its_leave(row, holidays))
-    checks.guard_rule("no change of holidays takes a balance below zero", all_are_covered)
+    checks.guard_rule("removing a holiday takes no balance below zero", all_are_covered)
 
     once_a_day = ledgers.all_changes(before.ledgers, (_, _, now) => {
       booked = opened(now)?.booked() else []
@@ -98,14 +98,16 @@ fn rules_for_what_admins_set(before: State, after: State, edit tx: saved_state.T
   })
 
   admin_sets_allowances =
-    tx.keeps_rule("only an admin changes an allowance", same_allowances or is_admin(tx))
+    tx.keeps_rule("only an admin sets an allowance", same_allowances or is_admin(tx))
   proved require admin_sets_allowances
 
   same_workplace = after.zone == before.zone
     and after.holidays == before.holidays
     and after.supervisors.all_changes(before.supervisors, (_, _, _) => false)
-  admin_sets_workplace =
-    tx.keeps_rule("only an admin changes the workplace", same_workplace or is_admin(tx))
+  admin_sets_workplace = tx.keeps_rule(
+    "only an admin sets the holidays, the time zone or a supervisor",
+    same_workplace or is_admin(tx),
+  )
   proved require admin_sets_workplace
 
   same_deputies = after.deputies.all_changes(before.deputies, (_, _, _) => false)

@@ -1,4 +1,4 @@
-// What the server saves. Rows are held in memory, and each change is synced to a log on disk before
+// What the server saves. Rows are held in memory, and each save is synced to a log on disk before
 // the reply is sent.
 part rules
 
@@ -17,7 +17,7 @@ import ../share/room
 import ./ledger { Ledger }
 import ./outbox { Letter }
 import ./past
-import ./request_changes {
+import ./request_rules {
   Requests, accepts_by_first_day, asks_within_a_year, changes_wait_alone, decides_nothing,
   keeps_leave_meanwhile, keeps_taken_leave, only_decides, only_follows, signs_decisions,
   swaps_spare_the_past, swaps_whole,
@@ -48,20 +48,20 @@ pub fn State.today(self, now: Moment) -> Date {
   tzdata.load(@zone)?.to_local(now).date else panic("only a known time zone is saved")
 }
 
-// Every change to a ledger comes through here, and is tested against the whole future balance.
-pub fn State.put_ledger(edit self, person_id: Str, take changed: Ledger) {
-  claim succeeds == changed.plan(@holidays).is_covered()
+// Every ledger that's saved comes through here, and is tested against the whole future balance.
+pub fn State.put_ledger(edit self, person_id: Str, take saved: Ledger) {
+  claim succeeds == saved.plan(@holidays).is_covered()
   claim identical(self, State { ..old self, ledgers: @ledgers })
   claim @ledgers.differs_only_at(old @ledgers, person_id)
   claim if succeeds {
-    identical(@ledgers.row(person_id), some(Private(person_id, changed)))
+    identical(@ledgers.row(person_id), some(Private(person_id, saved)))
   }
 
-  if room.shortfall(changed.plan(@holidays)) is some(short) {
+  if room.shortfall(saved.plan(@holidays)) is some(short) {
     fail calls.invalid(shortfall_text(short))
   }
 
-  @ledgers.put(person_id, Private(person_id, changed))
+  @ledgers.put(person_id, Private(person_id, saved))
 }
 
 pub const database = saved_state.Database<State>.new()

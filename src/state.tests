@@ -96,11 +96,11 @@ test "no new name has a line break or a control character, though a saved one ma
     == "no new name has a line break or a control character"
 }
 
-test "only an admin changes an allowance or the workplace" {
+test "only an admin sets an allowance or the workplace" {
   role = each(Role.supervisor, Role.admin)
   outcomes = [
     broken_in_ledger("ann", role, anns => correct(edit anns, "2027-03-10", 8, by_id: "ann")),
-    broken_in_ledger("ann", role, anns => anns.change_week(Week { friday: 0 }, date("2027-03-10"))),
+    broken_in_ledger("ann", role, anns => anns.set_week(Week { friday: 0 }, date("2027-03-10"))),
     broken_by("ann", role, db => db.supervisors.put("ann", "bo")),
     broken_by("ann", role, db => db.holidays.clear()),
     broken_by("ann", role, db => { db.zone = "Asia/Tokyo" }),
@@ -204,20 +204,20 @@ test "no balance is below zero on any date" {
     == "no balance is below zero on any date"
 }
 
-test "no change of holidays takes a balance below zero" {
+test "removing a holiday takes no balance below zero" {
   var before = State { holidays: [Holiday { date: date("2027-03-12"), name: "Founders' Day" }] }
   var anns = anns_ledger()
   anns.allowance.opening = 8
   before.put_ledger("ann", anns)
   expect broken_from(before, "admin", :admin, db => db.holidays.clear())
-    == "no change of holidays takes a balance below zero"
+    == "removing a holiday takes no balance below zero"
 }
 
 // ## A new week
 
 fn broken_with_new_week(user_id: Str, make_edit: fn(edit Ledger)) -> Text? {
   broken_in_ledger(user_id, :admin, anns => {
-    anns.change_week(Week { wednesday: 5, thursday: 6, friday: 7 }, date("2027-03-10"))
+    anns.set_week(Week { wednesday: 5, thursday: 6, friday: 7 }, date("2027-03-10"))
     make_edit(edit anns)
   })
 }
@@ -385,10 +385,10 @@ fn older_ledger() -> Ledger {
 }
 
 fn broken_by_admin(saved: Ledger, make_edit: fn(edit Ledger)) -> Text? {
-  var before = State {}, changed = copy saved
+  var before = State {}, edited = copy saved
   before.put_ledger("ann", saved)
-  make_edit(edit changed)
-  broken_from(before, "admin", :admin, db => db.ledgers.put("ann", Private("ann", changed)))
+  make_edit(edit edited)
+  broken_from(before, "admin", :admin, db => db.ledgers.put("ann", Private("ann", edited)))
 }
 
 fn broken_in_older(make_edit: fn(edit Ledger)) -> Text? {

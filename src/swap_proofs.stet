@@ -2,7 +2,7 @@
 import time { Date }
 import ../share/calendar { Holiday }
 import ./ledger { Request }
-import ./request_changes {
+import ./request_rules {
   Requests, decides_nothing, heeds_changes, heeds_the_date, is_in_year_ahead, is_part_of,
   is_untouched, keeps_leave_meanwhile, spares_the_past, swaps_nothing, swaps_spare_the_past,
   swaps_whole,

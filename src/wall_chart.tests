@@ -101,8 +101,8 @@ fn Chart.shuffle(edit self, edit dice: random.Rng) {
       if is_allowed { @pins[person].deputy = other }
     }
     4..=7 => {
-      change = Edit.of(usual(@id_of(pin.boss)), usual(@id_of(other)))
-      expect (admin.send(Server.allowances.rearrange(pin.worker.id, change)) succeeds)
+      edited = Edit.of(usual(@id_of(pin.boss)), usual(@id_of(other)))
+      expect (admin.send(Server.allowances.rearrange(pin.worker.id, edited)) succeeds)
         == is_eligible
       if is_eligible { @pins[person].boss = other }
     }

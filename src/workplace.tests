@@ -124,9 +124,9 @@ test "a holiday that's added later doesn't move a request's dates, or block the 
 test "holidays can't be changed for today or earlier" {
   play(() => {
     today = date("2027-03-01")
-    change =
+    call =
       each(Server.workplace.add_holiday(today, "Snow day"), Server.workplace.remove_holiday(today))
-    expect signed_in("admin").send(change) fails e
+    expect signed_in("admin").send(call) fails e
       and e.message == "Only days after today can be changed."
   })
 }

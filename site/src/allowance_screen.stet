@@ -1,4 +1,4 @@
-// Where an admin sets up someone's leave, changes their terms and corrects their balance.
+// Where an admin sets up someone's leave, sets new terms and corrects their balance.
 import editing { Draft }
 import router
 import widgets/toasts

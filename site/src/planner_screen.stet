@@ -58,7 +58,7 @@ view Planner(overview: Overview) {
     @entry = Entry { first: day, last: day }
   }
 
-  task follow_first_day {
+  task pick_first_day_on_chart {
     restart on @entry.first
 
     if @entry.first is some(day) { @chosen = day }

@@ -34,7 +34,7 @@ pub fn Entry.trial(self, outlook: Outlook) -> Trial {
 }
 
 // A date field passes through other dates as it's typed in, so each starts from the same last day.
-fn Entry.follow_first_day(edit self) {
+fn Entry.adjust_last_day(edit self) {
   was = @last_before_edit else @last
   @last_before_edit = some(was)
   @last = if @first is some(day) { max(was else day, day) } else { was }
@@ -88,7 +88,7 @@ pub view WishFields(
       disabled={only_last_day}
       value={edit @entry.first}
       on.focus={@entry.last_before_edit = none}
-      on.change={@entry.follow_first_day()}
+      on.change={@entry.adjust_last_day()}
     />
     <Field
       label="Last day"

@@ -1,4 +1,4 @@
-// What one change did to one person's requests. The rules in rules.stet are worded with these.
+// What one save may do to one person's requests. The rules in rules.stet are worded with these.
 import time { Date }
 import ../share/calendar { Holiday, Week }
 import ../share/months { month_of }
@@ -87,7 +87,7 @@ pub fn costs_the_hours_worked(request: Request, week: Week, today: Date) -> Bool
     })
 }
 
-// The three rules about dates, together.
+// The rules in `rules_for_the_dates_of_requests`, together.
 pub spec fn heeds_the_date(before: Requests, after: Requests, today: Date) -> Bool {
   asks_within_a_year(before, after, today)
     and accepts_by_first_day(before, after, today)
@@ -140,7 +140,7 @@ pub fn keeps_taken_leave(before: Requests, after: Requests, today: Date) -> Bool
 // ## Changes to accepted leave
 // These call nothing in share/swap.stet, or a slip there would be in the rules too.
 
-// The three rules about changes, together.
+// The rules in `rules_for_changes_to_leave`, together.
 pub spec fn heeds_changes(
   before: Requests,
   after: Requests,
