@@ -9,7 +9,6 @@ import ./plan { DayOff }
 pub data BadChange { problem: Text }
 
 const nothing_new = "The leave already has those dates and hours a day."
-pub const too_late = "It's too late for this change, so it can only be returned."
 
 // What `was` would become. Whether the balance covers that is left to the caller.
 pub fn changed(ahead: Outlook, was: Leave, wish: Wish) -> Leave {

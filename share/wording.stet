@@ -1,9 +1,13 @@
-// Dates as people read them. The server's refusals and the page both use these, so that they match.
+// Dates, costs and refusals as people read them. The server and the page both use these, so that
+// they match.
 import time { Date }
 import ./calendar
 import ./hours { hours_text }
 import ./months
 import ./plan { DayHours, DayOff }
+
+pub const late_request = "Its first day has passed, so it can only be returned."
+pub const late_change = "It's too late for this change, so it can only be returned."
 
 pub fn month_name(date: Date) -> Str { time.month_names[date.month - 1].first_bytes(3) }
 

@@ -1,5 +1,6 @@
 // Joining, signing in, and a user's own account.
 import calls { Edit }
+import json
 import server/backend { Password, Session, User }
 import ../share/joining { anyone_may_join }
 import ../share/plain_text { is_plain }
@@ -39,10 +40,15 @@ export mutation rename(user: User, edit db: State, change: Edit<UserName>) -> Us
 pub fn set_name(edit db: State, person_id: Str, edited: Edit<UserName>) -> UserName {
   saved =
     db.names.get(person_id) else fail calls.not_found("That person's account has been deleted.")
-  name = NewName.of(edited.over(saved))
-    else fail calls.invalid("A name can't have a line break or another control character.")
+  name = new_name(edited.over(saved))
   db.names.put(person_id, name)
   name
+}
+
+// This reads the name as a call's argument is read, so that it's refused in NewName's own words.
+// `NewName.of` wouldn't give them.
+fn new_name(typed: UserName) -> NewName {
+  json.decode<NewName>(json.encode(typed)) catch refusal { fail calls.invalid("{refusal.reason}") }
 }
 
 // The page calls this twice: the first call mails a code, and the second brings it. Without that, a

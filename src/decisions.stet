@@ -6,6 +6,7 @@ import ../share/allowance { Reason }
 import ../share/calendar { Holiday }
 import ../share/shown_request { ShownRequest }
 import ../share/swap
+import ../share/wording { late_change, late_request }
 import ./access
 import ./account { name_of }
 import ./ledger { Ledger, Request }
@@ -18,30 +19,8 @@ import ./requests
 import ./state { State }
 import ./swap_proofs
 
-// `put_ledger` refuses this if the balance would go below zero, then or on any later date.
 export mutation accept(user: User, edit db: State, edit tx: Tx, seen: Seen<ShownRequest>) {
-  claim if succeeds {
-    makes_one_decision(old db, db, user, old tx.user_id, seen.value.person_id, db.today(old tx.now))
-  }
-
-  person_id = seen.value.person_id
-  var theirs = access.ledger_to_decide(db, user, person_id)
-  spec before = theirs
-  request = still_waiting(db, theirs, seen)
-  decided = Request {
-    ..request,
-    status: :accepted,
-    decided_by: name_of(db, user.id),
-    decider_id: tx.user_id,
-  }
-
-  record(edit theirs.requests, seen.value.id, decided, db.holidays, db.today(tx.now))
-  db.put_ledger(person_id, theirs)
-  notices.decided(edit db, edit tx, person_id, theirs, decided)
-
-  // These steps only shorten the search.
-  prove identical(access.find_ledger(old db, user, person_id), some(before))
-  prove identical(access.find_ledger(db, user, person_id), some(theirs))
+  decide(user, edit db, edit tx, seen, :accepted)
 }
 
 export mutation send_back(
@@ -51,6 +30,13 @@ export mutation send_back(
   seen: Seen<ShownRequest>,
   reason: Reason,
 ) {
+  decide(user, edit db, edit tx, seen, :returned(reason))
+}
+
+type Decision = accepted | returned(Reason)
+
+// `put_ledger` refuses an acceptance if the balance would go below zero, then or on any later date.
+fn decide(user: User, edit db: State, edit tx: Tx, seen: Seen<ShownRequest>, decision: Decision) {
   claim if succeeds {
     makes_one_decision(old db, db, user, old tx.user_id, seen.value.person_id, db.today(old tx.now))
   }
@@ -58,12 +44,10 @@ export mutation send_back(
   person_id = seen.value.person_id
   var theirs = access.ledger_to_decide(db, user, person_id)
   request = still_waiting(db, theirs, seen)
-  decided = Request {
-    ..request,
-    status: :returned,
-    decided_by: name_of(db, user.id),
-    decider_id: tx.user_id,
-    reason,
+  signed = Request { ..request, decided_by: name_of(db, user.id), decider_id: tx.user_id }
+  decided = match decision {
+    :accepted => Request { ..signed, status: :accepted }
+    :returned(reason) => Request { ..signed, status: :returned, reason }
   }
 
   record(edit theirs.requests, seen.value.id, decided, db.holidays, db.today(tx.now))
@@ -71,7 +55,7 @@ export mutation send_back(
   notices.decided(edit db, edit tx, person_id, theirs, decided)
 }
 
-// These mutations are too long for the proofs in rules.stet to look inside, so they claim this.
+// `decide` is too long for the proofs in rules.stet to look inside, so it claims this.
 spec fn makes_one_decision(
   before: State,
   after: State,
@@ -108,9 +92,7 @@ fn record(edit saved: Requests, id: Int, decided: Request, holidays: [Holiday], 
       return swap_in(edit saved, id, decided, leave_id, holidays, today)
     }
 
-    if decided.first < today {
-      fail calls.invalid("Its first day has passed, so it can only be returned.")
-    }
+    if decided.first < today { fail calls.invalid(late_request) }
   }
 
   saved[id] = decided
@@ -150,7 +132,7 @@ fn check_not_too_late(was: Request, change: Request, holidays: [Holiday], today:
 
   (old_days, new_days) =
     (calendar.charged(was.days, holidays), calendar.charged(change.days, holidays))
-  if swap.is_too_late(old_days, new_days, today) { fail calls.invalid(swap.too_late) }
+  if swap.is_too_late(old_days, new_days, today) { fail calls.invalid(late_change) }
 }
 
 fn still_waiting(db: State, theirs: Ledger, seen: Seen<ShownRequest>) -> Request {

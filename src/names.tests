@@ -83,6 +83,19 @@ test "a name with a line break or a control character is refused wherever it's e
   })
 }
 
+test "a renaming is refused in the same words as a new name" {
+  play(() => {
+    (admin, ann, bo) = (signed_in("admin"), hire("ann"), joined("bo"))
+    words = "A name can't have a line break or another control character."
+    expect admin.send(Server.people.rename(ann.id, renaming("ann", "Ann\nLee"))) fails e
+      and e.message == words
+    expect bo.send(Server.account.rename(renaming("bo", "Bo\u{202e}"))) fails e
+      and e.message == words
+    odd = ` Zoë "李" \ 🌴 `
+    expect admin.send(Server.people.rename(ann.id, renaming("ann", odd))) == odd
+  })
+}
+
 test "the form says what's wrong with such a name, and takes one in any script" with test_tabs {
   play(() => {
     tab = signed_in("admin").open_tab("/people")

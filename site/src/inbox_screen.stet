@@ -5,8 +5,7 @@ import locale
 import widgets/toasts
 import ../../share/hours { hours_text }
 import ../../share/outlook { shortfall_text }
-import ../../share/swap
-import ../../share/wording { cost_text, date_text, hours_a_day_text }
+import ../../share/wording { cost_text, date_text, hours_a_day_text, late_change, late_request }
 import ../../src/balances
 import ../../src/decisions
 import ../../src/team { Waiting }
@@ -115,11 +114,7 @@ view Review(item: Waiting, children: view()) {
         "It can't be accepted. {shortfall_text(short)}"
       </p>
       :too_late => <p class="alert warning">
-        if @request.replaces is none {
-          "Its first day has passed, so it can only be returned."
-        } else {
-          {swap.too_late}
-        }
+        if @request.replaces is none { {late_request} } else { {late_change} }
       </p>
     }
     if not item.also_away.is_empty() { <p>"Also away then: {locale.list(item.also_away)}."</p> }
