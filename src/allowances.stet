@@ -13,11 +13,8 @@ import ./handover
 import ./ledger { Ledger }
 import ./ledger_spec { books_no_day_twice, is_rearranged }
 import ./past
-import ./request_rules {
-  heeds_the_date, is_untouched, signs_decisions, swaps_spare_the_past, swaps_whole,
-}
+import ./request_rules { is_untouched, signs_decisions, swaps_spare_the_past, swaps_whole }
 import ./state { State }
-import ./swap_proofs
 
 // With no supervisor, a person's requests go to the admins alone.
 pub data Arrangement { terms: Terms, week: Week, supervisor_id: Text? }
@@ -37,6 +34,8 @@ export mutation set_up(
   if db.ledgers.has(person_id) { fail calls.invalid("Their leave has already been set up.") }
   given = Allowance { opened: db.today(tx.now), opening, first_terms: arrangement.terms }
   set_supervisor(edit db, tx, person_id, arrangement.supervisor_id)
+
+  // Keep this last, or the proof that no balance is below zero can't follow this mutation.
   db.put_ledger(person_id, Ledger { allowance: given, week: arrangement.week })
 }
 
@@ -65,20 +64,17 @@ export mutation rearrange(
 
   var theirs = access.ledger_of(db, User.of_staff(staff), person_id)
   arrangement = change.over(arrangement_in(db, person_id, theirs))
-  spec before = theirs
   theirs.rearrange(arrangement.week, arrangement.terms, db.today(tx.now))
   spec after = theirs
   check_shares_no_day(theirs, db.holidays)
   db.put_ledger(person_id, theirs)
 
-  // The first two steps only shorten the search.
-  prove identical(access.find_ledger(old db, User.of_staff(staff), person_id), some(before))
+  // Without this step, which says that `after` is what was saved, the claim needs `--thorough`.
   prove identical(
     access.find_ledger(State { ..old db, ledgers: db.ledgers }, User.of_staff(staff), person_id),
     some(after),
   )
-  proof swap_proofs.no_swap_is_whole(before.requests, after.requests)
-  proof swap_proofs.same_is_untouched(before.requests)
+
   handover.around(staff, edit db, edit tx, [person_id], (draft, draft_tx) => {
     set_supervisor(edit draft, draft_tx, person_id, arrangement.supervisor_id)
   })
@@ -145,10 +141,6 @@ export mutation correct(
     maker_id: tx.user_id,
   })
 
-  // These steps only shorten the search for the proofs in rules.stet.
-  proof swap_proofs.same_is_untouched(theirs.requests)
-  prove heeds_the_date(theirs.requests, theirs.requests, db.today(tx.now))
-  proof swap_proofs.no_swap_is_whole(theirs.requests, theirs.requests)
   db.put_ledger(person_id, theirs)
 }
 

@@ -273,12 +273,12 @@ export mutation cancel(user: User, edit db: State, edit tx: Tx, seen: Seen<Shown
   spec before = own
   own.cancel(seen.value.id, today)
   spec after = own
-  proof swap_proofs.no_swap_is_whole(before.requests, after.requests)
   db.put_ledger(user.id, own)
 
-  // The first two steps only shorten the search.
-  prove identical(access.find_ledger(old db, user, user.id), some(before))
+  // The second claim isn't proved without this step, which says that `after` is what was saved.
   prove identical(access.find_ledger(db, user, user.id), some(after))
+
+  // This gives the first claim its `lowers_no_balance`.
   proof ledger_proofs.giving_back_never_hurts(before, after, seen.value.id, today)
   notices.canceled(edit db, edit tx, user.id, request)
 }

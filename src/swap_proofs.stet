@@ -4,11 +4,8 @@ import ../share/calendar { Holiday }
 import ./ledger { Request }
 import ./request_rules {
   Requests, decides_nothing, heeds_changes, heeds_the_date, is_in_year_ahead, is_part_of,
-  is_untouched, keeps_leave_meanwhile, spares_the_past, swaps_nothing, swaps_spare_the_past,
-  swaps_whole,
+  keeps_leave_meanwhile, spares_the_past, swaps_nothing, swaps_spare_the_past, swaps_whole,
 }
-
-pub proof fn same_is_untouched(requests: Requests) { claim is_untouched(requests, requests) }
 
 pub proof fn no_swap_is_whole(before: Requests, after: Requests) {
   require swaps_nothing(before, after)
